@@ -1,0 +1,17 @@
+// What an account is for. The library stores a role as its rank, so a rank must never change.
+import json { Json }
+
+pub table Role | rank: Int {
+  researcher   | 0
+  scheduler    | 1
+  operator     | 2
+  admin        | 3
+}
+
+pub Role is Json
+
+pub fn of_rank(rank: Int) -> Role {
+  Role.all.first_where(role => role.rank == rank) else panic("an account's rank is that of a role")
+}
+
+pub fn operates(rank: Int) -> Bool { rank >= Role.operator.rank }

@@ -1,0 +1,30 @@
+// These tests break each rule in `State.rules` on purpose. The routes never do, so nothing else
+// would notice if a rule were weakened.
+import ./roles { Role }
+
+fn sample_state() -> State {
+  var state = State {}
+  state.projects.insert("climate", Project { leaders: ["ann"] })
+  state
+}
+
+// Returns the roles that the rules let make this edit.
+fn allowed_roles(make_edit: fn(edit State)) -> List<Role> {
+  before = sample_state()
+  var after = copy before, allowed = List<Role>()
+  make_edit(edit after)
+  for role in Role.all {
+    var tx = saved_state.fake_tx("someone", Moment.epoch(), role.rank)
+    saved_state.run_rules(before, after, edit tx)
+    if tx.broken_rule is none { allowed.push(role) }
+  }
+
+  allowed
+}
+
+const operators: List<Role> = [:operator, :admin]
+
+test "only an operator names a project's leaders" {
+  expect allowed_roles(state => state.projects.put("climate", Project { leaders: [] })) == operators
+  expect allowed_roles(state => state.projects.remove("climate")) == operators
+}

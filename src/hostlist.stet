@@ -99,3 +99,60 @@ fn parse_number(digits: Str) -> Int {
   if digits.size > max_digits { fail ListError.bad_range }
   Int(digits.to_u64() else fail ListError.bad_range)
 }
+
+// Returns a short list that expands to exactly `names`, which have to be as `expand` gives them. If
+// there are none, it's empty.
+pub fn compact(names: [Text]) -> Text {
+  claim expands_to(result, names)
+
+  list = propose_list(names)
+  if not expands_to(list, names) { panic("a compacted list doesn't expand to its names") }
+  list
+}
+
+fn expands_to(list: Str, names: [Text]) -> Bool {
+  if list.is_empty() { return names.is_empty() }
+  named = expand(list) catch _ { return false }
+  named.machines == names and named.racks.is_empty()
+}
+
+// A name that's cut around its last number. If it has none, it's all prefix.
+data Parts { prefix: Str, digits: Str, suffix: Str }
+
+fn cut_at_number(name: Str) -> Parts {
+  last = name.bytes.find_last_where(c => c.is_digit())
+    else return Parts { prefix: name, digits: "", suffix: "" }
+  var first = last
+  while first > 0 and name[first - 1].is_digit() and last - first + 1 < max_digits { first -= 1 }
+  Parts { prefix: name[..first], digits: name[first..last + 1], suffix: name[last + 1..] }
+}
+
+fn propose_list(names: [Text]) -> Text {
+  var parts = names.map(name => cut_at_number(name)), items = List<Text>()
+  parts.sort_by(name => (name.prefix, name.suffix, name.digits.size, name.digits))
+  for family in parts.chunks_by(name => (name.prefix, name.suffix, name.digits.is_empty())) {
+    Parts { prefix, digits, suffix } = family[0]
+    numbers = if family.size == 1 { "{digits}" } else { "[{compact_ranges(family)}]" }
+    items.push("{prefix}{numbers}{suffix}")
+  }
+
+  items.join(",")
+}
+
+fn compact_ranges(family: [Parts]) -> Text {
+  var ranges = List<Text>(), start = 0
+  for at, name in family {
+    first = family[start].digits
+    if family.get(at + 1) is some(next) and next.digits == successor(name.digits) { continue }
+    ranges.push(if at == start { "{first}" } else { "{first}-{name.digits}" })
+    start = at + 1
+  }
+
+  ranges.join(",")
+}
+
+// The next number with the same padding: "09" gives "10", and "99" gives "100".
+fn successor(digits: Str) -> Text {
+  number = digits.to_int() else panic("these are at most 18 digits")
+  (number + 1).zero_pad(digits.size)
+}

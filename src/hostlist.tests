@@ -59,3 +59,54 @@ test "any text is refused, or gives plain names" (pieces: List<Piece>) {
     expect not name.is_empty() and name.bytes.all(c => c is 'a' | '0'..='9' | '-')
   }
 }
+
+fn compacted(list: Str) -> Text { compact(expand(list).machines) }
+
+test "consecutive numbers become ranges" {
+  expect compact([]) == ""
+  expect compacted("cn7") == "cn7"
+  expect compacted("gpu1,cn3,cn1,cn2,cn5,cn,login") == "cn,cn[1-3,5],gpu1,login"
+  expect compacted("cn9,cn10,cn099,cn100") == "cn[9-10,099-100]"
+  expect compacted("cn1,cn01,cn02,cn2") == "cn[1-2,01-02]"
+  expect compacted("r[1-2]n[1-2].ib") == "r1n[1-2].ib,r2n[1-2].ib"
+  expect compacted("cn[000001-100000]") == "cn[000001-100000]"
+}
+
+type Stem = none_at_all | letters | ends_in_digit | long_number | dashed
+type Drawn { prefix: Stem, number: u8, width: Width, suffix: Stem }
+type Width = Int where 0 <= it <= 3
+
+table Stem.text(self) -> Str {
+  :none_at_all   => ""
+  :letters       => "n"
+  :ends_in_digit => "r0"
+  :long_number   => "99999999999999999"
+  :dashed        => "-ib"
+}
+
+fn Drawn.name(self) -> Text {
+  digits = if @width == 0 { "x" } else { Int(@number).zero_pad(@width) }
+  "{@prefix.text()}{digits}{@suffix.text()}"
+}
+
+test "a compacted list expands to exactly the original set" (first: Drawn, others: List<Drawn>) {
+  names = Set.of(([first] + others).map(drawn => drawn.name())).keys().sorted()
+  expect expand(compact(names)) == Named { machines: names, racks: [] }
+}
+
+test "every set of names around a change of width comes back the same" {
+  pool = ["n", "n0", "n00", "n08", "n09", "n099", "n10", "n100", "n11", "n8", "n9", "n99"]
+  for chosen in 1..1 << pool.size {
+    var names = List<Text>()
+    for at, name in pool {
+      if ((chosen >> at) & 1) == 1 { names.push(name) }
+    }
+
+    expect expand(compact(names)).machines == names
+  }
+}
+
+test "the check notices a name too many or too few" {
+  expect expands_to("a[1-2]", ["a1", "a2"])
+  expect not expands_to(each("a[1-3]", "a1", "a[01-02]", "a[1-2],@r", "a[", ""), ["a1", "a2"])
+}

@@ -1,0 +1,96 @@
+// Machine time. Both a job and a fault are a block: some machines, for a span of time. Machines go
+// by numbers here, so that a job on thousands of them is a few ranges.
+
+pub const max_machines = 1_000_000
+pub const max_second = 253_402_300_799  // That's the last second of the year 9999.
+
+pub type Machine = Int where 0 <= it < max_machines
+pub type Second = Int where 0 <= it <= max_second  // These count from the start of 1970.
+
+// A range includes both of its ends.
+pub data Range { first: Machine, last: Machine } where first <= last
+
+// A span includes its start, and not its end.
+pub data Span { start: Second, end: Second } where start < end
+
+pub data Block { machines: List<Range>, time: Span }
+
+pub spec fn includes(ranges: [Range], machine: Int) -> Bool {
+  any range in ranges { range.first <= machine <= range.last }
+}
+
+pub spec fn Block.covers(self, machine: Int, second: Int) -> Bool {
+  includes(@machines, machine) and @time.start <= second < @time.end
+}
+
+pub spec fn share_a_moment_on_a_machine(a: Block, b: Block) -> Bool {
+  any machine in 0..max_machines {
+    any second in 0..max_second { a.covers(machine, second) and b.covers(machine, second) }
+  }
+}
+
+pub fn ranges_of(machines: [Machine]) -> List<Range> {
+  claim every machine: Int {
+    includes(result, machine) == any given in machines { given == machine }
+  }
+
+  var ranges = List<Range>()
+  sorted = machines.sorted()
+  for at, next in sorted {
+    invariant every machine: Int {
+      includes(ranges, machine) == any given in sorted[..at] { given == machine }
+    }
+
+    if ranges.last() is some(range) and range.last + 1 == next {
+      ranges[ranges.size - 1] = Range { first: range.first, last: next }
+    } else {
+      ranges.push(Range { first: next, last: next })
+    }
+  }
+
+  ranges
+}
+
+fn common_machines(ours: [Range], theirs: [Range]) -> List<Range> {
+  claim every machine: Int {
+    includes(result, machine) == (includes(ours, machine) and includes(theirs, machine))
+  }
+
+  var common = List<Range>()
+  for i, a in ours {
+    invariant every machine: Int {
+      includes(common, machine) == (includes(ours[..i], machine) and includes(theirs, machine))
+    }
+
+    for j, b in theirs {
+      invariant every machine: Int {
+        includes(common, machine)
+          == ((includes(ours[..i], machine) and includes(theirs, machine))
+            or (a.first <= machine <= a.last and includes(theirs[..j], machine)))
+      }
+
+      (first, last) = (max(a.first, b.first), min(a.last, b.last))
+      if first <= last { common.push(Range { first, last }) }
+    }
+  }
+
+  common
+}
+
+// Returns the machine time that's in both blocks, or none if there isn't any.
+pub fn overlap(a: Block, b: Block) -> Block? {
+  claim (result is not none) == share_a_moment_on_a_machine(a, b)
+  claim every machine: Int, second: Int {
+    (result is some(both) and both.covers(machine, second))
+      == (a.covers(machine, second) and b.covers(machine, second))
+  }
+
+  (start, end) = (max(a.time.start, b.time.start), min(a.time.end, b.time.end))
+  if start >= end { return none }
+  machines = common_machines(a.machines, b.machines)
+  if machines.is_empty() { return none }
+
+  prove includes(machines, machines[0].first)
+  prove a.covers(machines[0].first, start) and b.covers(machines[0].first, start)
+  Block { machines, time: Span { start, end } }
+}

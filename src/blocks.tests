@@ -1,0 +1,22 @@
+fn block(machines: [Machine], start: Second, end: Second) -> Block {
+  Block { machines: ranges_of(machines), time: Span { start, end } }
+}
+
+test "neighboring machines make one range" {
+  expect ranges_of([7, 2, 1, 3]) == [Range { first: 1, last: 3 }, Range { first: 7, last: 7 }]
+}
+
+test "an overlap takes both a machine and a moment" {
+  job = block([1, 2, 3], 100, 200)
+  expect overlap(job, block([3, 4], 150, 300)) == block([3], 150, 200)
+  expect overlap(job, block([4], 100, 200)) is none
+  expect overlap(job, block([], 100, 200)) is none
+  expect overlap(job, block([1], 300, 400)) is none
+}
+
+test "spans that only touch share no moment" {
+  job = block([1], 100, 200)
+  expect overlap(job, each(block([1], 0, 100), block([1], 200, max_second))) is none
+  expect overlap(job, block([1], 199, max_second)) == block([1], 199, 200)
+  expect overlap(job, block([1], 0, 101)) == block([1], 100, 101)
+}

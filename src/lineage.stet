@@ -1,0 +1,140 @@
+// How results flow from job to job. Jobs are numbered from 0 here, and `inputs[job]` lists those
+// that supplied its input. Records can arrive in any order, so nothing rules out a cycle.
+
+// A job with 0 steps is one of `starts`, and any other is linked from a job with one step fewer.
+// Following those links back always ends at a start, so a cycle can't vouch for itself.
+spec fn has_reason(steps: [Size?], links: [List<Size>], starts: [Size], job: Int) -> Bool {
+  count = steps[job] else return true
+  if count == 0 {
+    return any start in starts { start == job }
+  }
+
+  any from, linked in links {
+    steps[from] is some(n) and n == count - 1 and any to in linked { to == job }
+  }
+}
+
+// Returns how many links lead from one of `starts` to each job, or none where there's no way.
+pub fn steps_from(starts: [Size], links: [List<Size>]) -> List<Size?> {
+  claim result.size == links.size
+  claim every start in starts { result.get(start) == some(some(0)) }
+  claim every from, linked in links {
+    if result[from] is not none {
+      every to in linked { result.get(to) is some(some(_)) }
+    }
+  }
+
+  claim every job in 0..links.size { has_reason(result, links, starts, job) }
+
+  var steps = List<Size?>.filled(links.size, none), queue = copy starts
+  for at, start in starts {
+    invariant steps.size == links.size
+    invariant every done in starts[..at] { steps.get(done) == some(some(0)) }
+    invariant every job, count in steps { count is none or (count == some(0) and starts.has(job)) }
+
+    steps[start] = 0
+  }
+
+  var head = 0
+  while head < queue.size {
+    invariant steps.size == links.size and 0 <= head <= queue.size
+    invariant every start in starts { steps.get(start) == some(some(0)) }
+    invariant every job in 0..links.size { has_reason(steps, links, starts, job) }
+    invariant every job, count in steps {
+      if count is not none { queue.has(job) }
+    }
+
+    invariant every from in queue[..head] {
+      every to in links[from] { steps.get(to) is some(some(_)) }
+    }
+
+    from = queue[head]
+    count = steps[from] else panic("a job is reached before it's queued")
+    for at, to in links[from] {
+      invariant steps.size == links.size and head < queue.size and queue[head] == from
+      invariant steps[from] == some(count)
+      invariant every start in starts { steps.get(start) == some(some(0)) }
+      invariant every job in 0..links.size { has_reason(steps, links, starts, job) }
+      invariant every job, known in steps {
+        if known is not none { queue.has(job) }
+      }
+
+      invariant every done in queue[..head] {
+        every next in links[done] { steps.get(next) is some(some(_)) }
+      }
+
+      invariant every next in links[from][..at] { steps.get(next) is some(some(_)) }
+
+      if steps[to] is none {
+        steps[to] = count + 1
+        queue.push(to)
+      }
+    }
+
+    head += 1
+  }
+
+  steps
+}
+
+// Returns, for each job, those that used its results.
+fn users_of(inputs: [List<Size>]) -> List<List<Size>> {
+  claim result.size == inputs.size
+  claim every job, used in inputs {
+    every input in used { input < inputs.size and result[input].has(job) }
+  }
+
+  claim every input, users in result {
+    every job in users { job < inputs.size and inputs[job].has(input) }
+  }
+
+  var users = List.filled(inputs.size, List<Size>())
+  for job, used in inputs {
+    invariant users.size == inputs.size
+    invariant every done in 0..job {
+      every input in inputs[done] { input < inputs.size and users[input].has(done) }
+    }
+
+    invariant every input, known in users {
+      every user in known { user < inputs.size and inputs[user].has(input) }
+    }
+
+    for at, next in used {
+      invariant users.size == inputs.size
+      invariant every done in 0..job {
+        every input in inputs[done] { input < inputs.size and users[input].has(done) }
+      }
+
+      invariant every input in used[..at] { input < inputs.size and users[input].has(job) }
+      invariant every input, known in users {
+        every user in known { user < inputs.size and inputs[user].has(input) }
+      }
+
+      users[next].push(job)
+    }
+  }
+
+  users
+}
+
+// Returns how many steps downstream of an exposed job each job is, or none if it isn't affected.
+pub fn steps_downstream(exposed: [Size], inputs: [List<Size>]) -> List<Size?> {
+  claim result.size == inputs.size
+  claim every job, steps in result { (steps == some(0)) == exposed.has(job) }
+
+  // Nobody who used an affected job's results goes unwarned.
+  claim every job, used in inputs {
+    every input in used {
+      if result[input] is not none { result[job] is not none }
+    }
+  }
+
+  // Nobody is warned without a chain of inputs that leads back to an exposed job.
+  claim every job, steps in result {
+    if steps is some(count) and count > 0 {
+      any input in inputs[job] { result[input] is some(n) and n == count - 1 }
+    }
+  }
+
+  steps_from(exposed, users_of(inputs))
+}

@@ -1,0 +1,16 @@
+test "a fault flows to the jobs that used a result, and never back to an input" {
+  inputs: List<List<Size>> = [[], [0], [1], [2, 1], [0]]
+  expected: List<Size?> = [none, 0, 1, 1, none]
+  expect steps_downstream([1], inputs) == expected
+}
+
+test "a cycle is affected only if something leads into it" {
+  inputs: List<List<Size>> = [[], [0, 2], [1], [4], [3]]
+  expected: List<Size?> = [0, 1, 2, none, none]
+  expect steps_downstream([0], inputs) == expected
+}
+
+test "a long chain is followed to its end" {
+  inputs = List.filled_by(200_000, job => List.filled(min(job, 1), Size(max(job - 1, 0))))
+  expect steps_downstream([0], inputs)[199_999] == 199_999
+}

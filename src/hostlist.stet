@@ -32,6 +32,10 @@ pub fn sorted_set(take names: List<Text>) -> List<Text> {
   names
 }
 
+pub fn is_name(text: Str) -> Bool {
+  1 <= text.size <= max_name_bytes and text.bytes.all(c => name_bytes.has(c))
+}
+
 // Splits a list at the commas that are outside brackets.
 fn split_items(list: Str) -> List<Text> {
   var items = List<Text>(), start = 0, in_brackets = false

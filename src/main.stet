@@ -11,12 +11,17 @@ import server/members
 import server/saved_state
 import ./accounts
 import ./projects
+import ./racks
 import ./roles { Role }
 import ./state { database }
 
 fn add_routes(edit router: http.Router<Text>) {
   accounts.add_routes(edit router)
   projects.add_routes(edit router)
+
+  // A list of scattered machines can be long.
+  router.with(http.Options { max_body: 2_000_000 }, group => { racks.add_routes(edit group) })
+
   router.health("/healthz", () => true)
 }
 

@@ -76,3 +76,21 @@ test "a project's leaders are stored once each, in lower case" {
     expect log_in("root").put("/projects/climate", leaders).json_at("leaders") == `["ann","bo"]`
   })
 }
+
+test "a rack's machines are shown as a compact list" {
+  with_server(() => {
+    root = log_in("root")
+    ann = add_user(root, "ann")
+    expect ann.put("/racks/r1", `{"machines":"cn1"}`).status() == 403
+    expect root.put("/racks/R1", `{"machines":"cn03,cn[01-02],cn07"}`).status() == 200
+    expect ann.get("/racks").json_at("racks") == `[{"name":"r1","machines":"cn[01-03,07]"}]`
+
+    for list in ["cn[2-1]", "@r1", ""] {
+      refused = root.put("/racks/r2", json.object().put("machines", list).finish())
+      expect refused.status() == 400 and refused.text_at("field") == "machines"
+    }
+
+    expect root.delete("/racks/r1").status() == 204
+    expect root.delete("/racks/r1").status() == 404
+  })
+}

@@ -5,6 +5,7 @@ import ./roles { Role }
 fn sample_state() -> State {
   var state = State {}
   state.projects.insert("climate", Project { leaders: ["ann"] })
+  state.machines.insert("cn1", 0)
   state
 }
 
@@ -27,4 +28,13 @@ const operators: List<Role> = [:operator, :admin]
 test "only an operator names a project's leaders" {
   expect allowed_roles(state => state.projects.put("climate", Project { leaders: [] })) == operators
   expect allowed_roles(state => state.projects.remove("climate")) == operators
+}
+
+test "only an operator changes a rack" {
+  expect allowed_roles(state => state.racks.put("r1", Rack { list: "cn1" })) == operators
+}
+
+test "a machine keeps its number" {
+  expect allowed_roles(state => state.machines.put("cn1", 1)).is_empty()
+  expect allowed_roles(state => state.machines.remove("cn1")).is_empty()
 }

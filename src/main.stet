@@ -10,17 +10,22 @@ import server/http
 import server/members
 import server/saved_state
 import ./accounts
+import ./notices
 import ./projects
 import ./racks
 import ./roles { Role }
 import ./state { database }
+import ./wire
 
 fn add_routes(edit router: http.Router<Text>) {
   accounts.add_routes(edit router)
   projects.add_routes(edit router)
 
   // A list of scattered machines can be long.
-  router.with(http.Options { max_body: 2_000_000 }, group => { racks.add_routes(edit group) })
+  router.with(http.Options { max_body: 2_000_000 }, group => {
+    racks.add_routes(edit group)
+    notices.add_routes(edit group)
+  })
 
   router.health("/healthz", () => true)
 }
@@ -45,7 +50,7 @@ fn main() {
         port,
         http_config,
         sign_in,
-        http.coded_errors,
+        wire.error_response,
         add_routes,
         store: database.upkeep(),
       )

@@ -1,6 +1,7 @@
 // These tests run the real server on a simulated network, disk and clock.
 import json
-import server/scenarios { Reply, TestClient, anonymous, as_user }
+import time
+import server/scenarios { Reply, TestClient, anonymous, as_user, wait }
 
 with scenarios
 
@@ -92,5 +93,93 @@ test "a rack's machines are shown as a compact list" {
 
     expect root.delete("/racks/r1").status() == 204
     expect root.delete("/racks/r1").status() == 404
+  })
+}
+
+// The time that's this many seconds after the start of 2027.
+fn at(seconds: Int) -> Text {
+  "{time.Timestamp.of(Moment.from_seconds(1_798_761_600 + seconds))}"
+}
+
+fn notice_json(machines: Str, start: Str, end: Str, allow_unknown: Bool = false) -> Text {
+  json.object()
+    .put("summary", "Bad memory")
+    .put("machines", machines)
+    .put("start", start)
+    .put("end", end)
+    .put("allow_unknown_machines", allow_unknown)
+    .finish()
+}
+
+// Returns the notice's id.
+fn post_notice(operator: TestClient, machines: Str, start: Int, end: Int) -> Text {
+  reply = operator.post("/notices", notice_json(machines, at(start), at(end), allow_unknown: true))
+  expect reply.status() == 201
+  reply.text_at("id")
+}
+
+test "a notice keeps the machines that were in its racks" {
+  with_server(() => {
+    root = log_in("root")
+    ann = add_user(root, "ann")
+    _ = root.put("/racks/r1", `{"machines":"cn[01-04]"}`)
+    _ = root.put("/racks/r2", `{"machines":"cn[05-08]"}`)
+    first = post_notice(root, "@r[1-2],cn02,gpu1", 0, 100)
+    _ = root.put("/racks/r2", `{"machines":"cn09"}`)
+    second = post_notice(root, "@R2", 0, 100)
+
+    expect ann.get("/notices/{first}").text_at("machines") == "cn[01-08],gpu1"
+    page = ann.get("/notices?limit=1")
+    expect page.text_at("notices.0.id") == second and page.text_at("notices.0.machines") == "cn09"
+    expect ann.get("/notices?cursor={page.text_at("next")}").text_at("notices.0.id") == first
+  })
+}
+
+test "a notice with a name that nobody knows is refused" {
+  with_server(() => {
+    root = log_in("root")
+    _ = root.put("/racks/r1", `{"machines":"cn[01-04]"}`)
+    typo = root.post("/notices", notice_json("cn01,cn[2-3],r1", at(0), at(9)))
+    expect typo.status() == 400 and typo.text_at("names") == "cn[2-3],r1"
+    no_rack = root.post("/notices", notice_json("@r[1-2]", at(0), at(9), allow_unknown: true))
+    expect no_rack.text_at("error") == "unknown_racks" and no_rack.text_at("names") == "r2"
+    expect root.get("/notices").int_at("notices.size") == 0
+    expect root.post("/notices", notice_json("cn01", at(0), at(9))).status() == 201
+  })
+}
+
+test "a notice's window is whole seconds, in any zone, and isn't empty" {
+  with_server(() => {
+    root = log_in("root")
+    for (start, end) in [(at(5), at(5)), (at(6), at(5)), (at(0), "2027-01-01T00:00:01.5Z")] {
+      expect root.post("/notices", notice_json("cn1", start, end, true)).text_at("field") == "end"
+    }
+
+    too_early = root.post("/notices", notice_json("cn1", "1969-12-31T23:59:59Z", at(0), true))
+    expect too_early.text_at("field") == "start"
+
+    widest = root.post(
+      "/notices",
+      notice_json("cn1", "1970-01-01T02:00:00+02:00", "9999-12-31T23:59:59Z", true),
+    )
+    expect widest.text_at("start") == "1970-01-01T00:00:00Z"
+    expect widest.text_at("end") == "9999-12-31T23:59:59Z"
+  })
+}
+
+test "only an operator posts or withdraws a notice, and a second withdrawal changes nothing" {
+  with_server(() => {
+    root = log_in("root")
+    operator = add_user(root, "olga", "operator")
+    id = post_notice(operator, "cn1", 0, 9)
+    for other in [add_user(root, "ann"), add_user(root, "slurm", "scheduler")] {
+      expect other.post("/notices", notice_json("cn1", at(0), at(9))).status() == 403
+      expect other.post("/notices/{id}/withdraw", "").status() == 403
+    }
+
+    withdrawn_at = operator.post("/notices/{id}/withdraw", "").text_at("withdrawn_at")
+    wait(1h)
+    expect operator.post("/notices/{id}/withdraw", "").text_at("withdrawn_at") == withdrawn_at
+    expect operator.post("/notices/nothing/withdraw", "").status() == 404
   })
 }

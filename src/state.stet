@@ -1,7 +1,7 @@
 // The stored data, and the rules that it follows.
 import server/saved_state { Tx }
 import server/store
-import ./blocks { Machine }
+import ./blocks { Block, Machine }
 import ./roles
 
 pub data Project { leaders: List<Text> }
@@ -14,10 +14,22 @@ pub MachineIndexes is store.Indexes<Text, Machine> {
   fn add_keys(edit self, _name: Text, machine: Machine) { @number.add_unique(machine) }
 }
 
+pub type Summary = Text where not it.is_blank() and it.size <= 4_000, "must have 1 to 4,000 bytes"
+
+// `list` names the machines of `fault`.
+pub data Notice {
+  summary: Summary,
+  fault: Block,
+  list: Text,
+  posted_at: Moment,
+  withdrawn_at: Moment? = none,
+}
+
 pub type State {
   pub projects: store.Table<Text, Project> = store.Table(),
   pub racks: store.Table<Text, Rack> = store.Table(),
   pub machines: store.Table<Text, Machine, store.InMemory, MachineIndexes> = store.Table(),
+  pub notices: store.Table<Text, Notice> = store.Table(),
 }
 
 pub State is store.Tables
@@ -30,7 +42,7 @@ pub State is saved_state.Stored {
   // This runs after every change, whichever route made it. If a rule is broken, nothing is saved.
   fn rules(before: State, after: State, edit tx: Tx) {
     // A new table won't compile until it's listed here.
-    State { projects, racks, machines } = after
+    State { projects, racks, machines, notices } = after
     by_operator = roles.operates(tx.role)
 
     leaders_guarded = projects.all_changes(before.projects, (_, _, _) => by_operator)
@@ -41,5 +53,17 @@ pub State is saved_state.Stored {
 
     numbers_fixed = machines.all_old_rows(before.machines, _ => false)
     tx.guard_rule("a machine keeps its number", numbers_fixed)
+
+    notices_guarded = notices.all_changes(before.notices, (_, _, _) => by_operator)
+    tx.guard_rule("only an operator posts or withdraws a notice", notices_guarded)
+
+    only_withdrawn = notices.all_changes(before.notices, (_, earlier, later) => {
+      posted = earlier else return true
+      posted.withdrawn_at is none
+        and later is some(edited)
+        and Notice { ..edited, withdrawn_at: none } == posted
+    })
+
+    tx.guard_rule("a notice can only be withdrawn, and that's final", only_withdrawn)
   }
 }

@@ -1,11 +1,28 @@
 // These tests break each rule in `State.rules` on purpose. The routes never do, so nothing else
 // would notice if a rule were weakened.
+import ./blocks { Span }
 import ./roles { Role }
+
+fn sample_block() -> Block {
+  Block { machines: blocks.ranges_of([0]), time: Span { start: 0, end: 9 } }
+}
+
+fn sample_notice(withdrawn_at: Moment? = none) -> Notice {
+  Notice {
+    summary: "Bad memory",
+    fault: sample_block(),
+    list: "cn1",
+    posted_at: Moment.epoch(),
+    withdrawn_at,
+  }
+}
 
 fn sample_state() -> State {
   var state = State {}
   state.projects.insert("climate", Project { leaders: ["ann"] })
   state.machines.insert("cn1", 0)
+  state.notices.insert("standing", sample_notice())
+  state.notices.insert("withdrawn", sample_notice(Moment.epoch()))
   state
 }
 
@@ -37,4 +54,17 @@ test "only an operator changes a rack" {
 test "a machine keeps its number" {
   expect allowed_roles(state => state.machines.put("cn1", 1)).is_empty()
   expect allowed_roles(state => state.machines.remove("cn1")).is_empty()
+}
+
+test "only an operator posts or withdraws a notice" {
+  expect allowed_roles(state => state.notices.insert("new", sample_notice())) == operators
+  expect allowed_roles(state => state.notices.put("standing", sample_notice(Moment.epoch())))
+    == operators
+}
+
+test "a notice can only be withdrawn, and that's final" {
+  reworded = Notice { ..sample_notice(), summary: "All is well" }
+  expect allowed_roles(state => state.notices.put("standing", reworded)).is_empty()
+  expect allowed_roles(state => state.notices.remove("standing")).is_empty()
+  expect allowed_roles(state => state.notices.put("withdrawn", sample_notice())).is_empty()
 }

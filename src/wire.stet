@@ -1,6 +1,35 @@
 // What several routes read and send in the same way.
+import error
+import json
+import time { Timestamp }
 import server/http
+import ./blocks { Second }
 
 pub type PageSize = Int where 1 <= it <= 200
 
 pub data PageWanted is http.Query { cursor: Text = "", limit: PageSize = 50 }
+
+pub fn bad_field(field: Str, reason: error.Sentence) -> error.Error {
+  error.with_field(error.bad_request(reason), field)
+}
+
+// A fraction is refused, since rounding it either way could make or hide an overlap.
+pub fn read_second(field: Str, given: Timestamp) -> Second {
+  (seconds, nanoseconds) = given.to_parts()
+  if nanoseconds != 0 { fail bad_field(field, "must be a whole second") }
+  Second.of(seconds) else fail bad_field(field, "can't be before 1970")
+}
+
+pub fn timestamp(second: Second) -> Timestamp { Timestamp.of(Moment.from_seconds(second)) }
+
+// A refusal that tells the caller which of their names it's about. Those aren't logged.
+pub fn about_names(status: u16, code: error.Sentence, message: Literal, names: Str) -> error.Error {
+  error.with_sentence(error.new(status, code: code), message, [("names", names)])
+}
+
+pub fn error_response(request: http.Request, failure: error.Error) -> http.Response {
+  some((message, values)) = failure.sentence() else return http.coded_errors(request, failure)
+  var body = json.object().put("error", failure.client_code()).put("message", message)
+  for (name, value) in values { body = body.put(name, value) }
+  http.json(failure.status, body.finish())
+}

@@ -15,11 +15,13 @@ import ./projects
 import ./racks
 import ./roles { Role }
 import ./state { database }
+import ./uploads
 import ./wire
 
 fn add_routes(edit router: http.Router<Text>) {
   accounts.add_routes(edit router)
   projects.add_routes(edit router)
+  uploads.add_routes(edit router)
 
   // A list of scattered machines can be long.
   router.with(http.Options { max_body: 2_000_000 }, group => {

@@ -2,6 +2,7 @@
 import json
 import time
 import server/scenarios { Reply, TestClient, anonymous, as_user, wait }
+import ./blocks
 
 with scenarios
 
@@ -181,5 +182,82 @@ test "only an operator posts or withdraws a notice, and a second withdrawal chan
     wait(1h)
     expect operator.post("/notices/{id}/withdraw", "").text_at("withdrawn_at") == withdrawn_at
     expect operator.post("/notices/nothing/withdraw", "").status() == 404
+  })
+}
+
+data TestJob {
+  id: Text,
+  owner: Text = "ann",
+  project: Text = "climate",
+  machines: Text = "cn1",
+  start: Int = 0,
+  end: Int = 100,
+  inputs: List<Text> = [],
+}
+
+fn upload_json(jobs: [TestJob], replace: Bool = false) -> Text {
+  records = jobs.map(job => {
+    json.object()
+      .put("id", job.id)
+      .put("owner", job.owner)
+      .put("project", job.project)
+      .put("machines", job.machines)
+      .put("start", at(job.start))
+      .put("end", at(job.end))
+      .put("inputs", job.inputs)
+      .finish()
+  })
+
+  `{"jobs":[` + records.join(",") + `],"replace":` + "{replace}}"
+}
+
+test "only the scheduler uploads, and a repeated record changes nothing" {
+  with_server(() => {
+    root = log_in("root")
+    scheduler = add_user(root, "slurm", "scheduler")
+    first = upload_json([TestJob { id: "1", machines: "cn[1-2]", inputs: ["a", "b"] }])
+    for other in [add_user(root, "ann"), add_user(root, "olga", "operator")] {
+      expect other.post("/jobs", first).status() == 403
+    }
+
+    expect scheduler.post("/jobs", first).body == `{"added":1,"replaced":0,"unchanged":0}`
+    respelled = TestJob { id: "1", owner: "Ann", machines: "cn2,CN1", inputs: ["b", "a", "b"] }
+    again = scheduler.post("/jobs", upload_json([respelled, TestJob { id: "2[7].head" }]))
+    expect again.body == `{"added":1,"replaced":0,"unchanged":1}`
+  })
+}
+
+test "a different record for an id is refused, unless it's sent as a correction" {
+  with_server(() => {
+    root = log_in("root")
+    _ = root.post("/jobs", upload_json([TestJob { id: "1" }]))
+    jobs = [TestJob { id: "2" }, TestJob { id: "1", owner: "bo" }]
+    refused = root.post("/jobs", upload_json(jobs))
+    expect refused.status() == 409 and refused.text_at("names") == "1"
+    expect root.post("/jobs", upload_json(jobs, replace: true)).body
+      == `{"added":1,"replaced":1,"unchanged":0}`
+  })
+}
+
+test "one bad record refuses the whole upload, and is named" {
+  with_server(() => {
+    root = log_in("root")
+    good = TestJob { id: "1" }
+    last = blocks.max_second - 1_798_761_600
+    for (bad, field) in [
+      (TestJob { id: "1" }, "id"),
+      (TestJob { id: "a/b" }, "id"),
+      (TestJob { id: "2", owner: "" }, "owner"),
+      (TestJob { id: "2", machines: "cn[1" }, "machines"),
+      (TestJob { id: "2", machines: "@r1" }, "machines"),
+      (TestJob { id: "2", start: 101 }, "end"),
+      (TestJob { id: "2", start: last, end: last }, "start"),
+      (TestJob { id: "2", inputs: ["2"] }, "inputs"),
+    ] {
+      reply = root.post("/jobs", upload_json([good, bad]))
+      expect reply.status() == 400 and reply.text_at("field") == "jobs[1].{field}"
+    }
+
+    expect root.post("/jobs", upload_json([good])).int_at("added") == 1
   })
 }

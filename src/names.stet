@@ -10,5 +10,15 @@ fn is_name(text: Str) -> Bool {
 pub type Name = Text
   where is_name(it), "must be 1 to 64 letters, digits or . _ - +, and not start with a dot"
 
+fn is_job_id(text: Str) -> Bool {
+  1 <= text.size <= 128
+    and not text.starts_with(".")
+    and text.bytes.all(c => c is '!'..='~' and c != '/')
+}
+
+// Schedulers have many forms of id, such as "812_4" and "812[4].head".
+pub type JobId = Text
+  where is_job_id(it), "must be 1 to 128 ASCII characters, with no space, slash or leading dot"
+
 // The form in which a user's name is stored and compared, since accounts ignore case.
 pub fn user_key(name: Str) -> Text { name.lower_ascii() }

@@ -15,3 +15,5 @@ pub fn of_rank(rank: Int) -> Role {
 }
 
 pub fn operates(rank: Int) -> Bool { rank >= Role.operator.rank }
+
+pub fn uploads(rank: Int) -> Bool { rank == Role.scheduler.rank or rank == Role.admin.rank }

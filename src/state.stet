@@ -25,11 +25,25 @@ pub data Notice {
   withdrawn_at: Moment? = none,
 }
 
+// `inputs` are the ids of jobs, sorted and without repeats. Their records may not have come yet.
+pub data Job { owner: Text, project: Text, run: Block, inputs: List<Text> }
+
+// Each of these keys ends with the job's start.
+pub data JobIndexes { owner: store.Index<(Text, Int)>, project: store.Index<(Text, Int)> }
+
+pub JobIndexes is store.Indexes<Text, Job> {
+  fn add_keys(edit self, _id: Text, job: Job) {
+    @owner.add((job.owner, job.run.time.start))
+    @project.add((job.project, job.run.time.start))
+  }
+}
+
 pub type State {
   pub projects: store.Table<Text, Project> = store.Table(),
   pub racks: store.Table<Text, Rack> = store.Table(),
   pub machines: store.Table<Text, Machine, store.InMemory, MachineIndexes> = store.Table(),
   pub notices: store.Table<Text, Notice> = store.Table(),
+  pub jobs: store.Table<Text, Job, store.InMemory, JobIndexes> = store.Table(),
 }
 
 pub State is store.Tables
@@ -42,7 +56,7 @@ pub State is saved_state.Stored {
   // This runs after every change, whichever route made it. If a rule is broken, nothing is saved.
   fn rules(before: State, after: State, edit tx: Tx) {
     // A new table won't compile until it's listed here.
-    State { projects, racks, machines, notices } = after
+    State { projects, racks, machines, notices, jobs } = after
     by_operator = roles.operates(tx.role)
 
     leaders_guarded = projects.all_changes(before.projects, (_, _, _) => by_operator)
@@ -65,5 +79,9 @@ pub State is saved_state.Stored {
     })
 
     tx.guard_rule("a notice can only be withdrawn, and that's final", only_withdrawn)
+
+    jobs_guarded =
+      jobs.all_changes(before.jobs, (_, _, later) => roles.uploads(tx.role) and later is not none)
+    tx.guard_rule("only the scheduler writes a job, and none is removed", jobs_guarded)
   }
 }

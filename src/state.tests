@@ -17,12 +17,17 @@ fn sample_notice(withdrawn_at: Moment? = none) -> Notice {
   }
 }
 
+fn sample_job(owner: Str) -> Job {
+  Job { owner, project: "climate", run: sample_block(), inputs: [] }
+}
+
 fn sample_state() -> State {
   var state = State {}
   state.projects.insert("climate", Project { leaders: ["ann"] })
   state.machines.insert("cn1", 0)
   state.notices.insert("standing", sample_notice())
   state.notices.insert("withdrawn", sample_notice(Moment.epoch()))
+  state.jobs.insert("1", sample_job("ann"))
   state
 }
 
@@ -67,4 +72,10 @@ test "a notice can only be withdrawn, and that's final" {
   expect allowed_roles(state => state.notices.put("standing", reworded)).is_empty()
   expect allowed_roles(state => state.notices.remove("standing")).is_empty()
   expect allowed_roles(state => state.notices.put("withdrawn", sample_notice())).is_empty()
+}
+
+test "only the scheduler writes a job, and none is removed" {
+  uploaders: List<Role> = [:scheduler, :admin]
+  expect allowed_roles(state => state.jobs.put(each("1", "2"), sample_job("bo"))) == uploaders
+  expect allowed_roles(state => state.jobs.remove("1")).is_empty()
 }

@@ -1,0 +1,133 @@
+// The route by which the scheduler uploads job records. An upload is saved whole, or not at all.
+import error
+import json { Json }
+import time { Timestamp }
+import server/http { Request, Response }
+import server/verbs { Verbs }
+import ./access { Scheduler }
+import ./blocks { Block, Second, Span }
+import ./hostlist
+import ./machines
+import ./names { JobId, Name }
+import ./state { database, Job, State }
+import ./wire
+
+// Other writers wait while an upload is saved, and these keep that short.
+const max_jobs = 10_000
+const max_machine_names = 500_000
+
+pub fn add_routes(edit router: http.Router<Text>) {
+  router.with(
+    http.Options { max_body: 8_000_000, cpu: 2s },
+    group => group.write("POST /jobs", upload),
+  )
+}
+
+data Record is Json {
+  id: JobId,
+  owner: Name,
+  project: Name,
+  machines: Text,
+  start: Timestamp,
+  end: Timestamp,
+  inputs: List<JobId> = [],
+}
+
+data Upload is Json { jobs: List<Record>, replace: Bool = false }
+
+// A record that's been checked, whose machines have no numbers yet.
+data NewJob {
+  id: Text,
+  owner: Text,
+  project: Text,
+  machine_names: List<Text>,
+  time: Span,
+  inputs: List<Text>,
+}
+
+data Saved is Json { added: Int = 0, replaced: Int = 0, unchanged: Int = 0 }
+
+fn upload(scheduler: Scheduler, request: Request, sent: Upload) -> Response {
+  jobs = request.compute(() => read_records(sent.jobs))
+  database.write(request, scheduler.caller, (state, _) => {
+    http.json_of(200, save(edit state, jobs, sent.replace))
+  })
+}
+
+fn read_records(records: [Record]) -> List<NewJob> {
+  if records.size > max_jobs { fail too_large() }
+  var jobs = List<NewJob>(), ids = Set<Text>(), name_count = 0
+  for at, record in records {
+    job = read_record("jobs[{at}]", record)
+    if ids.has(job.id) {
+      fail wire.bad_field("jobs[{at}].id", "is in this upload twice")
+    }
+
+    ids.add(job.id)
+    name_count += job.machine_names.size
+    if name_count > max_machine_names { fail too_large() }
+    jobs.push(job)
+  }
+
+  jobs
+}
+
+fn too_large() -> error.Error {
+  error.new(
+    413,
+    "an upload may have {max_jobs} jobs and {max_machine_names} machine names",
+    code: "too_large",
+  )
+}
+
+fn read_record(path: Str, record: Record) -> NewJob {
+  start = wire.read_second("{path}.start", record.start)
+  given_end = wire.read_second("{path}.end", record.end)
+  if given_end < start {
+    fail wire.bad_field("{path}.end", "can't be before the start")
+  }
+
+  // A job that took less than a second still ran in that second.
+  end = Second.of(max(given_end, start + 1)) else fail wire.bad_field("{path}.start", "is too late")
+  if record.inputs.has(record.id) {
+    fail wire.bad_field("{path}.inputs", "can't have the job itself")
+  }
+
+  NewJob {
+    id: record.id,
+    owner: names.user_key(record.owner),
+    project: record.project,
+    machine_names: machines.read_machines("{path}.machines", record.machines),
+    time: Span { start, end },
+    inputs: hostlist.sorted_set(record.inputs.map(input => "{input}")),
+  }
+}
+
+// Schedulers reuse ids. So a record that differs from the stored one needs `may_replace`, or a new
+// job could silently erase an affected one.
+fn save(edit state: State, jobs: [NewJob], may_replace: Bool) -> Saved {
+  var saved = Saved {}, conflicts = List<Text>()
+  for new in jobs {
+    run = Block { machines: machines.enroll(edit state, new.machine_names), time: new.time }
+    job = Job { owner: new.owner, project: new.project, run, inputs: new.inputs }
+    match state.jobs.get(new.id) {
+      none => {
+        state.jobs.insert(new.id, job)
+        saved.added += 1
+      }
+      some(stored) if stored == job => saved.unchanged += 1
+      some(_) if may_replace => {
+        state.jobs.put(new.id, job)
+        saved.replaced += 1
+      }
+      some(_) => conflicts.push(new.id)
+    }
+  }
+
+  if not conflicts.is_empty() {
+    message: Literal = "These ids have other records. To correct them, set replace."
+    fail wire.about_names(409, "ids_in_use", message, conflicts.join(" "))
+  }
+
+  saved
+}

@@ -1,0 +1,50 @@
+import ./blocks { Machine, Span }
+import ./state { Job }
+
+fn on_machine(machine: Machine) -> Block {
+  Block { machines: blocks.ranges_of([machine]), time: Span { start: 0, end: 100 } }
+}
+
+fn add_job(edit state: State, id: Str, machine: Machine, take inputs: List<Text> = []) {
+  state.jobs.insert(id, Job { owner: "ann", project: "climate", run: on_machine(machine), inputs })
+}
+
+fn add_notice(edit state: State, id: Str, machine: Machine, withdrawn_at: Moment? = none) {
+  fault = on_machine(machine)
+  state.notices.insert(id, Notice {
+    summary: "Bad",
+    fault,
+    list: "",
+    posted_at: Moment.epoch(),
+    withdrawn_at,
+  })
+}
+
+fn sample_state() -> State {
+  var state = State {}
+  add_notice(edit state, "memory", 1)
+  add_notice(edit state, "network", 2)
+  add_notice(edit state, "mistake", 0, Moment.epoch())
+  add_job(edit state, "mesh", 0)
+  add_job(edit state, "solve", 1, ["mesh"])
+  add_job(edit state, "refine", 2, ["solve"])
+  add_job(edit state, "plot", 0, ["refine", "unheard-of"])
+  state
+}
+
+test "asking about one job follows all that it drew on" {
+  state = sample_state()
+  found = assess(state, standing_faults(state, none), ["plot"])
+  expect found.status("plot") == :downstream
+    and found.upstream_notices("plot") == ["memory", "network"]
+  expect found.status("refine") == :direct and found.upstream_notices("refine") == ["memory"]
+  expect found.status("mesh") == :clear and found.status("unheard-of") == :clear
+}
+
+test "one notice can be assessed by itself" {
+  state = sample_state()
+  found = assess(state, standing_faults(state, "memory"), ["plot"])
+  expect found.status("refine") == :downstream and found.upstream_notices("plot") == ["memory"]
+  expect standing_faults(state, "mistake") == Faults {}
+  expect standing_faults(state, "nothing") fails error.Error { status: 404, .. }
+}

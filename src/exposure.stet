@@ -1,0 +1,64 @@
+// What faults did to the jobs that ran into them.
+import ./blocks { Block, max_machines, max_second, share_a_moment_on_a_machine }
+import ./machine_time { is_covered, machine_seconds }
+
+pub fn is_exposed(run: Block, fault: Block) -> Bool {
+  claim result == share_a_moment_on_a_machine(run, fault)
+
+  blocks.overlap(run, fault) is not none
+}
+
+// Returns the machine time that one of the runs shared with one of the faults.
+fn overlaps(runs: [Block], faults: [Block]) -> List<Block> {
+  claim every machine: Int, second: Int {
+    is_covered(result, machine, second)
+      == (is_covered(runs, machine, second) and is_covered(faults, machine, second))
+  }
+
+  var all = List<Block>()
+  for i, run in runs {
+    invariant every machine: Int, second: Int {
+      is_covered(all, machine, second)
+        == (is_covered(runs[..i], machine, second) and is_covered(faults, machine, second))
+    }
+
+    for j, fault in faults {
+      invariant every machine: Int, second: Int {
+        is_covered(all, machine, second)
+          == ((is_covered(runs[..i], machine, second) and is_covered(faults, machine, second))
+            or (run.covers(machine, second) and is_covered(faults[..j], machine, second)))
+      }
+
+      if blocks.overlap(run, fault) is some(both) { all.push(both) }
+    }
+  }
+
+  all
+}
+
+spec fn exposed_on(runs: [Block], faults: [Block], machine: Int) -> Int {
+  range_list(0, max_second).count(second => {
+    is_covered(runs, machine, second) and is_covered(faults, machine, second)
+  })
+}
+
+// Returns how many pairs of a machine and a second were both in use by a run and faulty.
+pub fn exposed_seconds(runs: [Block], faults: [Block]) -> Int {
+  claim result == range_list(0, max_machines).sum(machine => exposed_on(runs, faults, machine))
+
+  // However many notices there are, nobody loses more time than they used.
+  claim 0
+    <= result
+    <= range_list(0, max_machines).sum(machine => machine_time.seconds_on(runs, machine))
+
+  both = overlaps(runs, faults)
+  prove every machine in 0..max_machines {
+    machine_time.seconds_on(both, machine) == exposed_on(runs, faults, machine)
+  }
+
+  prove every machine in 0..max_machines {
+    0 <= exposed_on(runs, faults, machine) <= machine_time.seconds_on(runs, machine)
+  }
+
+  machine_seconds(both)
+}

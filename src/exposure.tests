@@ -1,0 +1,20 @@
+import ./blocks { Machine, Second, Span }
+
+fn block(machines: [Machine], start: Second, end: Second) -> Block {
+  Block { machines: blocks.ranges_of(machines), time: Span { start, end } }
+}
+
+test "overlapping notices count a machine-second once" {
+  runs = [block([1, 2, 3], 100, 200)]
+  expect exposed_seconds(runs, []) == 0
+  expect exposed_seconds(runs, [block([1, 9], 0, 150)]) == 50
+  expect exposed_seconds(runs, [block([1, 2], 0, 150), block([2, 3], 120, 999)]) == 50 + 100 + 80
+}
+
+test "so do jobs that shared a machine" {
+  expect exposed_seconds([block([1], 0, 60), block([1], 40, 100)], [block([1], 0, 100)]) == 100
+}
+
+test "one notice's machine and another's moment don't add up to an exposure" {
+  expect exposed_seconds([block([1], 100, 200)], [block([1], 0, 100), block([2], 100, 200)]) == 0
+}

@@ -2,7 +2,9 @@
 import error
 import server/http { SignedIn }
 import server/verbs { NoDatabase }
+import ./names
 import ./roles { Role }
+import ./state { database, Job, State }
 
 // An operator or an admin.
 pub check Operator { pub caller: SignedIn<Text> }
@@ -24,4 +26,23 @@ pub Scheduler is verbs.Caller<Text> {
     if not roles.uploads(by.role) { fail error.forbidden() }
     Scheduler { caller: by }
   }
+}
+
+// Anyone who's signed in. `name` is what job records and projects call them.
+pub check Viewer { pub readonly name: Text, role: Role }
+
+pub Viewer is verbs.Caller<Text> {
+  checks = []
+  fn admit(take by: SignedIn<Text>, _given: (), edit _tx: NoDatabase) -> Viewer {
+    member = database.members().get(by.id) else panic("no account is ever removed")
+    Viewer { name: names.user_key(member.name), role: roles.of_rank(by.role) }
+  }
+}
+
+// The scheduler and the operators may see any job, so that they can check what was uploaded.
+pub fn visible_job(state: State, viewer: Viewer, id: Str) -> Job? {
+  claim if viewer.role is :researcher and result is some(job) { job.owner == viewer.name }
+
+  job = try state.jobs.get(id)
+  if viewer.role is :researcher and job.owner != viewer.name { none } else { job }
 }

@@ -10,6 +10,7 @@ import server/http
 import server/members
 import server/saved_state
 import ./accounts
+import ./inbox
 import ./notices
 import ./projects
 import ./racks
@@ -20,6 +21,7 @@ import ./wire
 
 fn add_routes(edit router: http.Router<Text>) {
   accounts.add_routes(edit router)
+  inbox.add_routes(edit router)
   projects.add_routes(edit router)
   uploads.add_routes(edit router)
 

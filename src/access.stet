@@ -4,7 +4,7 @@ import server/http { SignedIn }
 import server/verbs { NoDatabase }
 import ./names
 import ./roles { Role }
-import ./state { database, Job, State }
+import ./state { database, Job, Project, State }
 
 // An operator or an admin.
 pub check Operator { pub caller: SignedIn<Text> }
@@ -45,4 +45,12 @@ pub fn visible_job(state: State, viewer: Viewer, id: Str) -> Job? {
 
   job = try state.jobs.get(id)
   if viewer.role is :researcher and job.owner != viewer.name { none } else { job }
+}
+
+pub fn may_see_totals(viewer: Viewer, project: Project?) -> Bool {
+  claim if result and viewer.role is :researcher | :scheduler {
+    project is some(known) and known.leaders.has(viewer.name)
+  }
+
+  roles.operates(viewer.role.rank) or (project is some(known) and known.leaders.has(viewer.name))
 }

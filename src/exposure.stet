@@ -1,6 +1,7 @@
 // What faults did to the jobs that ran into them.
+import json { Json }
 import ./blocks { Block, max_machines, max_second, share_a_moment_on_a_machine }
-import ./machine_time { is_covered, machine_seconds }
+import ./machine_time { area, is_covered, machine_seconds }
 
 pub fn is_exposed(run: Block, fault: Block) -> Bool {
   claim result == share_a_moment_on_a_machine(run, fault)
@@ -47,9 +48,7 @@ pub fn exposed_seconds(runs: [Block], faults: [Block]) -> Int {
   claim result == range_list(0, max_machines).sum(machine => exposed_on(runs, faults, machine))
 
   // However many notices there are, nobody loses more time than they used.
-  claim 0
-    <= result
-    <= range_list(0, max_machines).sum(machine => machine_time.seconds_on(runs, machine))
+  claim 0 <= result <= area(runs)
 
   both = overlaps(runs, faults)
   prove every machine in 0..max_machines {
@@ -61,4 +60,30 @@ pub fn exposed_seconds(runs: [Block], faults: [Block]) -> Int {
   }
 
   machine_seconds(both)
+}
+
+// Machine-seconds. `exposed` is the part of `direct` that was on a faulty machine while it was
+// faulty. Where a direct job and a downstream one shared a machine, that time is only in `direct`.
+pub data Totals is Json { exposed: Int, direct: Int, downstream: Int, total: Int }
+
+pub fn totals(direct_runs: [Block], downstream_runs: [Block], faults: [Block]) -> Totals {
+  claim result.exposed
+    == range_list(0, max_machines).sum(machine => exposed_on(direct_runs, faults, machine))
+  claim result.direct == area(direct_runs)
+  claim result.total == area(direct_runs + downstream_runs)
+  claim result.direct + result.downstream == result.total
+  claim 0 <= result.exposed <= result.direct <= result.total
+
+  all_runs = direct_runs + downstream_runs
+  prove every machine in 0..max_machines {
+    machine_time.seconds_on(direct_runs, machine) <= machine_time.seconds_on(all_runs, machine)
+  }
+
+  (direct, total) = (machine_seconds(direct_runs), machine_seconds(all_runs))
+  Totals {
+    exposed: exposed_seconds(direct_runs, faults),
+    direct,
+    downstream: total - direct,
+    total,
+  }
 }

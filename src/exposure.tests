@@ -18,3 +18,8 @@ test "so do jobs that shared a machine" {
 test "one notice's machine and another's moment don't add up to an exposure" {
   expect exposed_seconds([block([1], 100, 200)], [block([1], 0, 100), block([2], 100, 200)]) == 0
 }
+
+test "time that a downstream job shared with a direct one is counted as direct" {
+  expect totals([block([1, 2], 0, 100)], [block([2, 3], 50, 150)], [block([1], 90, 999)])
+    == Totals { exposed: 10, direct: 200, downstream: 150, total: 350 }
+}

@@ -11,6 +11,11 @@ pub spec fn seconds_on(all: [Block], machine: Int) -> Int {
   range_list(0, max_second).count(second => is_covered(all, machine, second))
 }
 
+// How many pairs of a machine and a second are in at least one of the blocks.
+pub spec fn area(all: [Block]) -> Int {
+  range_list(0, max_machines).sum(machine => seconds_on(all, machine))
+}
+
 // The seconds that have been counted on one machine, and when the last of them ended.
 data Meter { seconds: Second = 0, until: Second = 0 } where seconds <= until
 
@@ -87,9 +92,8 @@ fn machine_count(all: [Block]) -> Size {
   count
 }
 
-// Returns how many pairs of a machine and a second are in at least one of the blocks.
 pub fn machine_seconds(all: [Block]) -> Int {
-  claim result == range_list(0, max_machines).sum(machine => seconds_on(all, machine))
+  claim result == area(all)
 
   in_order = all.sorted_by(block => block.time.start)
   var meters = List.filled(machine_count(in_order), Meter {})

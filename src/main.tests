@@ -376,3 +376,39 @@ test "an inbox comes in pages, and can be narrowed to a notice or to a period" {
     expect ann.get("/inbox?from={at(9)}&to={at(8)}").status() == 400
   })
 }
+
+test "a project's leaders get its totals, and other researchers don't" {
+  with_server(() => {
+    root = log_in("root")
+    (ann, lee) = (add_user(root, "ann"), add_user(root, "lee"))
+    upload(root, [
+      TestJob { id: "solve", machines: "cn[1-4]" },
+      TestJob { id: "plot", owner: "bo", start: 100, end: 130, inputs: ["solve"] },
+      TestJob { id: "clear", machines: "cn5" },
+      TestJob { id: "theirs", project: "climate2", machines: "cn6" },
+    ])
+
+    first = post_notice(root, "cn[1-2,6]", 0, 60)
+    _ = post_notice(root, "cn2", 40, 80)
+    expect lee.get("/projects/climate/totals").status() == 404
+    _ = root.put("/projects/climate", `{"leaders":["Lee"]}`)
+
+    totals = lee.get("/projects/climate/totals")
+    expect totals.int_at("direct_jobs") == 1 and totals.int_at("downstream_jobs") == 1
+    expect totals.json_at("machine_seconds")
+      == `{"exposed":140,"direct":400,"downstream":30,"total":430}`
+    expect lee.get("/projects/climate/totals?notice={first}").int_at("machine_seconds.exposed")
+      == 120
+    expect lee.get("/projects/climate/totals?from={at(1)}").int_at("machine_seconds.total") == 30
+
+    expect lee.get("/projects").text_at("projects.0.name") == "climate"
+    expect ann.get("/projects").int_at("projects.size") == 0
+    expect ann.get("/projects/climate/totals").status() == 404
+    expect lee.get("/projects/climate2/totals").status() == 404
+    expect root.get("/projects/climate2/totals").int_at("machine_seconds.total") == 100
+    expect root.get("/projects/climat/totals").status() == 404
+
+    _ = root.put("/projects/climate", `{"leaders":[]}`)
+    expect lee.get("/projects/climate/totals").status() == 404
+  })
+}

@@ -412,3 +412,106 @@ test "a project's leaders get its totals, and other researchers don't" {
     expect lee.get("/projects/climate/totals").status() == 404
   })
 }
+
+// A model of the spec, in a world that's small enough to visit every machine and second.
+
+type Node = Int where 1 <= it <= 4
+type Tick = Int where 0 <= it <= 5
+type Slot = Int where 0 <= it <= 5
+
+data Usage { node: Node, other_node: Node, start: Tick, extra: Tick }
+
+data ModelJob {
+  slot: Slot,
+  is_anns: Bool,
+  is_climate: Bool,
+  usage: Usage,
+  input: Slot,
+  other_input: Slot,
+}
+
+type Event = record(ModelJob) | notice(Usage) | withdrawal(Slot)
+
+fn Usage.end(self) -> Int { @start + 1 + @extra }
+
+fn Usage.list(self) -> Text { "cn[{@node},{@other_node}]" }
+
+fn Usage.cells(self) -> List<(Int, Int)> {
+  var cells = List<(Int, Int)>()
+  for second in @start..@end() {
+    cells.extend([(Int(@node), second), (Int(@other_node), second)])
+  }
+
+  cells
+}
+
+fn ModelJob.inputs(self) -> List<Int> {
+  [Int(@input), Int(@other_input)].filter(input => input != @slot)
+}
+
+fn ModelJob.record(self) -> TestJob {
+  TestJob {
+    id: "{@slot}",
+    owner: if @is_anns { "ann" } else { "bo" },
+    project: if @is_climate { "climate" } else { "fusion" },
+    machines: @usage.list(),
+    start: @usage.start,
+    end: @usage.end(),
+    inputs: @inputs().map(input => "{input}"),
+  }
+}
+
+fn expect_as_modeled(ann: TestClient, jobs: [ModelJob], faults: [Usage]) {
+  faulty = Set.of(faults.flat_map(fault => fault.cells()))
+  direct = jobs.filter(job => job.usage.cells().any(cell => faulty.has(cell)))
+  var affected = copy direct
+  for _ in jobs {
+    affected =
+      jobs.filter(job => direct.has(job) or affected.any(other => job.inputs().has(other.slot)))
+  }
+
+  lines = affected.filter(job => job.is_anns).map(job => {
+    if direct.has(job) { "{job.slot} direct" } else { "{job.slot} downstream" }
+  })
+
+  expect listed(ann).sorted() == lines.sorted()
+
+  (our_direct, ours) =
+    (direct.filter(job => job.is_climate), affected.filter(job => job.is_climate))
+  direct_cells = Set.of(our_direct.flat_map(job => job.usage.cells()))
+  all_cells = Set.of(ours.flat_map(job => job.usage.cells()))
+  totals = ann.get("/projects/climate/totals")
+  expect totals.int_at("direct_jobs") == our_direct.size
+  expect totals.int_at("downstream_jobs") == ours.size - our_direct.size
+  expect totals.int_at("machine_seconds.exposed") == direct_cells.intersection(faulty).size
+  expect totals.int_at("machine_seconds.direct") == direct_cells.size
+  expect totals.int_at("machine_seconds.downstream") == all_cells.difference(direct_cells).size
+  expect totals.int_at("machine_seconds.total") == all_cells.size
+}
+
+test "the inbox and the totals match the model, in whatever order things arrive" (
+  events: [Event; 12],
+) {
+  set_time_limit(120s)
+  with_server(() => {
+    root = log_in("root")
+    ann = add_user(root, "ann")
+    _ = root.put("/projects/climate", `{"leaders":["ann"]}`)
+    var jobs = Map<Int, ModelJob>(), standing = List<(Text, Usage)>()
+    for event in events {
+      match event {
+        :record(job) => {
+          upload(root, [job.record()], replace: true)
+          jobs[job.slot] = job
+        }
+        :notice(fault) =>
+          standing.push((post_notice(root, fault.list(), fault.start, fault.end()), fault))
+        :withdrawal(which) => if which < standing.size {
+          expect root.post("/notices/{standing.remove(which).0}/withdraw", "").status() == 200
+        }
+      }
+
+      expect_as_modeled(ann, jobs.values(), standing.map(((_, fault)) => fault))
+    }
+  })
+}

@@ -1,7 +1,8 @@
 // These tests run the real server on a simulated network, disk and clock.
 import json
+import tasks
 import time
-import server/scenarios { Reply, TestClient, anonymous, as_user, wait }
+import server/scenarios { Reply, TestClient, anonymous, as_user, power_loss, start, wait }
 import ./blocks
 
 with scenarios
@@ -513,5 +514,72 @@ test "the inbox and the totals match the model, in whatever order things arrive"
 
       expect_as_modeled(ann, jobs.values(), standing.map(((_, fault)) => fault))
     }
+  })
+}
+
+// Several callers at once, and failures.
+
+test "uploads and a notice that name the same new machines at once still match" {
+  with_server(() => {
+    root = log_in("root")
+    ann = add_user(root, "ann")
+    _ = simulate(only: [], () => tasks.map_index(3, i => {
+      if i == 0 {
+        _ = post_notice(root, "cn[2-3]", 0, 100)
+      } else {
+        upload(root, [TestJob { id: "{i}", machines: "cn[{i}-{i + 1}]" }])
+      }
+
+      ann.get("/inbox").status()
+    }))
+
+    expect ann.get("/jobs/1").text_at("exposures.0.machines") == "cn2"
+    expect ann.get("/jobs/2").text_at("exposures.0.machines") == "cn[2-3]"
+  })
+}
+
+test "when two different records for an id race, only one is saved" {
+  with_server(() => {
+    root = log_in("root")
+    statuses = simulate(only: [], () => tasks.map_index(2, i => {
+      root.post("/jobs", upload_json([TestJob { id: "1", owner: "user{i}" }])).status()
+    }))
+
+    expect statuses.sorted() == [200, 409]
+    expect root.get("/jobs/1").text_at("owner")
+      == if statuses[0] == 200 { "user0" } else { "user1" }
+  })
+}
+
+fn send_pair(root: TestClient) -> Reply {
+  root.post("/jobs", upload_json([
+    TestJob { id: "1" },
+    TestJob { id: "2", machines: "cn2", inputs: ["1"] },
+  ]))
+}
+
+fn send_notice(root: TestClient) -> Reply {
+  root.with_header("idempotency-key", "k").post("/notices", notice_json("cn1", at(0), at(9), true))
+}
+
+test "whatever fails, what was acknowledged is kept, an upload is whole, and a retry is harmless" {
+  with_server(() => {
+    root = log_in("root")
+    ann = add_user(root, "ann")
+    replies = simulate(() => tasks.map_index(2, i => if i == 0 {
+      send_pair(root)
+    } else {
+      send_notice(root)
+    }))
+
+    expect ann.get("/jobs/1").status() == ann.get("/jobs/2").status()
+    if replies[0].end is :status(200) { expect ann.get("/jobs/1").status() == 200 }
+    if replies[1].end is :status(201) { expect ann.get("/notices").int_at("notices.size") == 1 }
+
+    expect send_pair(root).status() == 200 and send_notice(root).status() == 201
+    power_loss()
+    start([])
+    expect ann.get("/notices").int_at("notices.size") == 1
+    expect listed(ann) == ["2 downstream", "1 direct"]
   })
 }

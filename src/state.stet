@@ -66,7 +66,8 @@ pub State is saved_state.Stored {
     tx.guard_rule("only an operator changes a rack", racks_guarded)
 
     numbers_fixed = machines.all_old_rows(before.machines, _ => false)
-    tx.guard_rule("a machine keeps its number", numbers_fixed)
+    kept_numbers_fixed = tx.keeps_rule("a machine keeps its number", numbers_fixed)
+    proved require kept_numbers_fixed
 
     notices_guarded = notices.all_changes(before.notices, (_, _, _) => by_operator)
     tx.guard_rule("only an operator posts or withdraws a notice", notices_guarded)
@@ -78,7 +79,9 @@ pub State is saved_state.Stored {
         and Notice { ..edited, withdrawn_at: none } == posted
     })
 
-    tx.guard_rule("a notice can only be withdrawn, and that's final", only_withdrawn)
+    kept_only_withdrawn =
+      tx.keeps_rule("a notice can only be withdrawn, and that's final", only_withdrawn)
+    proved require kept_only_withdrawn
 
     jobs_guarded =
       jobs.all_changes(before.jobs, (_, _, later) => roles.uploads(tx.role) and later is not none)

@@ -14,6 +14,18 @@ pub data Range { first: Machine, last: Machine } where first <= last
 pub data Span { start: Second, end: Second } where start < end
 
 pub data Block { machines: List<Range>, time: Span }
+  where every i in 1..machines.size { machines[i - 1].last < machines[i].first }
+
+spec fn is_ordered(ranges: [Range]) -> Bool {
+  every i in 0..ranges.size {
+    every j in 0..i { ranges[j].last < ranges[i].first }
+  }
+}
+
+proof fn neighbors_give_order(ranges: [Range]) {
+  require every i in 1..ranges.size { ranges[i - 1].last < ranges[i].first }
+  claim is_ordered(ranges)
+}
 
 pub spec fn includes(ranges: [Range], machine: Int) -> Bool {
   any range in ranges { range.first <= machine <= range.last }
@@ -41,7 +53,7 @@ pub fn ranges_of(machines: [Machine]) -> List<Range> {
       includes(ranges, machine) == any given in sorted[..at] { given == machine }
     }
 
-    if ranges.last() is some(range) and range.last + 1 == next {
+    if ranges.last() is some(range) and range.last <= next <= range.last + 1 {
       ranges[ranges.size - 1] = Range { first: range.first, last: next }
     } else {
       ranges.push(Range { first: next, last: next })
@@ -51,7 +63,9 @@ pub fn ranges_of(machines: [Machine]) -> List<Range> {
   ranges
 }
 
+// Both lists can have tens of thousands of ranges, so this doesn't try each pair of them.
 fn common_machines(ours: [Range], theirs: [Range]) -> List<Range> {
+  proved require is_ordered(theirs)
   claim every machine: Int {
     includes(result, machine) == (includes(ours, machine) and includes(theirs, machine))
   }
@@ -62,15 +76,18 @@ fn common_machines(ours: [Range], theirs: [Range]) -> List<Range> {
       includes(common, machine) == (includes(ours[..i], machine) and includes(theirs, machine))
     }
 
-    for j, b in theirs {
+    var j = theirs.partition_point(b => b.last < a.first)
+    prove every k in 0..theirs.size { (theirs[k].last < a.first) == (k < j) }
+    while theirs.get(j) is some(b) and b.first <= a.last {
+      invariant 0 <= j <= theirs.size and every k in j..theirs.size { a.first <= theirs[k].last }
       invariant every machine: Int {
         includes(common, machine)
           == ((includes(ours[..i], machine) and includes(theirs, machine))
             or (a.first <= machine <= a.last and includes(theirs[..j], machine)))
       }
 
-      (first, last) = (max(a.first, b.first), min(a.last, b.last))
-      if first <= last { common.push(Range { first, last }) }
+      common.push(Range { first: max(a.first, b.first), last: min(a.last, b.last) })
+      j += 1
     }
   }
 
@@ -87,6 +104,7 @@ pub fn overlap(a: Block, b: Block) -> Block? {
 
   (start, end) = (max(a.time.start, b.time.start), min(a.time.end, b.time.end))
   if start >= end { return none }
+  proof neighbors_give_order(b.machines)
   machines = common_machines(a.machines, b.machines)
   if machines.is_empty() { return none }
 

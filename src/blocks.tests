@@ -3,7 +3,7 @@ fn block(machines: [Machine], start: Second, end: Second) -> Block {
 }
 
 test "neighboring machines make one range" {
-  expect ranges_of([7, 2, 1, 3]) == [Range { first: 1, last: 3 }, Range { first: 7, last: 7 }]
+  expect ranges_of([7, 2, 1, 3, 2]) == [Range { first: 1, last: 3 }, Range { first: 7, last: 7 }]
 }
 
 test "an overlap takes both a machine and a moment" {
@@ -19,4 +19,11 @@ test "spans that only touch share no moment" {
   expect overlap(job, each(block([1], 0, 100), block([1], 200, max_second))) is none
   expect overlap(job, block([1], 199, max_second)) == block([1], 199, 200)
   expect overlap(job, block([1], 0, 101)) == block([1], 100, 101)
+}
+
+test "an overlap has the machines that are in both blocks" (ours: List<u8>, theirs: List<u8>) {
+  (a, b) = (ours.map(n => Machine(n)), theirs.map(n => Machine(n)))
+  both = a.filter(machine => b.has(machine))
+  found = overlap(block(a, 0, 1), block(b, 0, 1))
+  expect (found?.machines else []) == ranges_of(both)
 }

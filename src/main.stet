@@ -21,12 +21,16 @@ import ./wire
 
 fn add_routes(edit router: http.Router<Text>) {
   accounts.add_routes(edit router)
-  inbox.add_routes(edit router)
-  projects.add_routes(edit router)
   uploads.add_routes(edit router)
 
+  // A report on a million jobs takes more memory than a request usually gets.
+  router.with(http.Options { memory: 1 << 30 }, group => {
+    inbox.add_routes(edit group)
+    projects.add_routes(edit group)
+  })
+
   // A list of scattered machines can be long.
-  router.with(http.Options { max_body: 2_000_000 }, group => {
+  router.with(http.Options { max_body: 2_000_000, cpu: 2s }, group => {
     racks.add_routes(edit group)
     notices.add_routes(edit group)
   })

@@ -14,7 +14,7 @@ import ./wire
 
 // Other writers wait while an upload is saved, and these keep that short.
 const max_jobs = 10_000
-const max_machine_names = 500_000
+const max_machine_names = 200_000
 
 pub fn add_routes(edit router: http.Router<Text>) {
   router.with(

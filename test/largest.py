@@ -1,0 +1,145 @@
+#!/usr/bin/env python3
+"""Runs the built server at its limits, and with a busy center's jobs, and then kills it.
+
+PROGRAM is the server, and PORT and URL say where it listens. JOBS sets how many jobs to upload.
+"""
+import json
+import os
+import subprocess
+import time
+import urllib.error
+import urllib.request
+from concurrent.futures import ThreadPoolExecutor
+
+JOBS = int(os.environ.get("JOBS", 100_000))
+MACHINES = 10_000
+HOUR = 3600
+PASSWORD = "a long password"
+
+
+def start():
+    settings = dict(os.environ, ADMIN_NAME="root", ADMIN_PASSWORD=PASSWORD)
+    server = subprocess.Popen([os.environ["PROGRAM"]], env=settings, stdout=subprocess.PIPE)
+    assert server.stdout.readline(), "the server didn't start"
+    return server
+
+
+def call(token, method, path, body=None, status=200):
+    headers = {"content-type": "application/json"}
+    if token:
+        headers["authorization"] = f"Bearer {token}"
+    data = None if body is None else json.dumps(body).encode()
+    request = urllib.request.Request(os.environ["URL"] + path, data, headers, method=method)
+    began = time.monotonic()
+    try:
+        response = urllib.request.urlopen(request, timeout=120)
+    except urllib.error.HTTPError as refusal:
+        response = refusal
+    reply = response.read()
+    print(f"{time.monotonic() - began:6.2f} s {method} {path}")
+    assert response.status == status, (response.status, reply[:500])
+    return json.loads(reply)
+
+
+def log_in(name):
+    return call(None, "POST", "/login", {"name": name, "password": PASSWORD})["token"]
+
+
+def add_researcher(root, name):
+    call(root, "POST", "/accounts", {"name": name, "password": PASSWORD, "role": "researcher"}, 201)
+    return log_in(name)
+
+
+def at(second):
+    return time.strftime("%Y-%m-%dT%H:%M:%SZ", time.gmtime(1_700_000_000 + second))
+
+
+def job(id, owner, machines, start, end, inputs=()):
+    return {"id": id, "owner": owner, "project": f"{owner}-project", "machines": machines,
+            "start": at(start), "end": at(end), "inputs": list(inputs)}
+
+
+def post_notice(root, machines, start, end, status=201):
+    notice = {"summary": "Bad memory", "machines": machines, "start": at(start), "end": at(end)}
+    return call(root, "POST", "/notices", notice, status)
+
+
+def try_largest_requests(root):
+    """Lists of 100,000 names, one of which has no two neighbors, and uploads at both limits."""
+    bo = add_researcher(root, "bo")
+    whole = "big[000001-100000]"
+    odd = "big[" + ",".join(f"{n:06}" for n in range(1, 100_000, 2)) + "]"
+    assert call(root, "PUT", "/racks/big", {"machines": whole})["machines"] == whole
+    assert post_notice(root, "@big", -100, -50)["machines"] == whole
+    assert post_notice(root, odd, -60, -40)["machines"] == odd
+    post_notice(root, "@big,cn00000", -100, -50, status=400)
+
+    wide = [job(f"wide{n}", "bo", whole, -100, 0) for n in range(4)]
+    wide += [job(f"odd{n}", "bo", odd, -100, 0) for n in range(2)]
+    call(root, "POST", "/jobs", {"jobs": wide[:2] + [job("one", "bo", "big000001", 0, 1)]}, 413)
+    for first in range(0, 6, 2):
+        assert call(root, "POST", "/jobs", {"jobs": wide[first:first + 2]})["added"] == 2
+
+    small = [job(f"small{n}", "cy", "cn00000", 0, 1) for n in range(10_001)]
+    call(root, "POST", "/jobs", {"jobs": small}, 413)
+    many = [job(f"many{n}", "cy", f"new{n}-[01-20]", 0, 1) for n in range(10_000)]
+    assert call(root, "POST", "/jobs", {"jobs": many})["added"] == 10_000
+
+    exposed = 100_000 * 50 + 50_000 * 10
+    verdict = call(bo, "GET", "/jobs/wide0")
+    assert verdict["exposed_machine_seconds"] == exposed
+    assert [exposure["machines"] for exposure in verdict["exposures"]] == [whole, odd]
+    assert call(bo, "GET", "/inbox")["direct_jobs"] == 6
+    assert call(root, "GET", "/projects/bo-project/totals")["machine_seconds"]["exposed"] == exposed
+
+
+def load_center(root):
+    """One researcher fills the center with hour-long jobs of 10 machines, all in one chain."""
+    at_once = MACHINES // 10
+    for first in range(0, JOBS, 10_000):
+        jobs = []
+        for n in range(first, min(first + 10_000, JOBS)):
+            hour, machine = n // at_once, n % at_once * 10
+            machines = f"cn[{machine:05}-{machine + 9:05}]"
+            inputs = [str(n - 1)] if n else []
+            jobs.append(job(str(n), "ann", machines, hour * HOUR, (hour + 1) * HOUR, inputs))
+        call(root, "POST", "/jobs", {"jobs": jobs})
+
+    # 200 notices cover the first 101 machines for 48 hours, and most of that time more than once.
+    for n in range(100):
+        post_notice(root, f"cn[{n:05}-{n + 1:05}]", 0, 30 * HOUR)
+        post_notice(root, f"cn[{n:05}-{n + 1:05}]", 20 * HOUR, 48 * HOUR)
+
+
+def check_center(root, ann):
+    direct = 11 * 48
+    inbox = call(ann, "GET", "/inbox?limit=200")
+    assert (inbox["direct_jobs"], inbox["downstream_jobs"]) == (direct, JOBS - direct)
+    assert inbox["jobs"][0]["status"] == "downstream"
+    assert len(inbox["jobs"][0]["upstream_notices"]) == 200
+    assert call(root, "GET", "/projects/ann-project/totals")["machine_seconds"] == {
+        "exposed": 101 * 48 * HOUR,
+        "direct": direct * 10 * HOUR,
+        "downstream": (JOBS - direct) * 10 * HOUR,
+        "total": JOBS * 10 * HOUR,
+    }
+
+
+server = start()
+try:
+    root = log_in("root")
+    ann = add_researcher(root, "ann")
+    call(root, "PUT", "/racks/all", {"machines": f"cn[00000-{MACHINES - 1:05}]"})
+    try_largest_requests(root)
+    load_center(root)
+    with ThreadPoolExecutor(8) as pool:
+        list(pool.map(lambda _: check_center(root, ann), range(8)))
+
+    server.kill()
+    server.wait()
+    server = start()
+    check_center(root, ann)
+    server.terminate()
+    assert server.wait(60) == 0, "the server didn't stop cleanly"
+finally:
+    server.kill()

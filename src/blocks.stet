@@ -22,11 +22,6 @@ spec fn is_ordered(ranges: [Range]) -> Bool {
   }
 }
 
-proof fn neighbors_give_order(ranges: [Range]) {
-  require every i in 1..ranges.size { ranges[i - 1].last < ranges[i].first }
-  claim is_ordered(ranges)
-}
-
 pub spec fn includes(ranges: [Range], machine: Int) -> Bool {
   any range in ranges { range.first <= machine <= range.last }
 }
@@ -72,14 +67,8 @@ fn common_machines(ours: [Range], theirs: [Range]) -> List<Range> {
 
   var common = List<Range>()
   for i, a in ours {
-    invariant every machine: Int {
-      includes(common, machine) == (includes(ours[..i], machine) and includes(theirs, machine))
-    }
-
     var j = theirs.partition_point(b => b.last < a.first)
-    prove every k in 0..theirs.size { (theirs[k].last < a.first) == (k < j) }
     while theirs.get(j) is some(b) and b.first <= a.last {
-      invariant 0 <= j <= theirs.size and every k in j..theirs.size { a.first <= theirs[k].last }
       invariant every machine: Int {
         includes(common, machine)
           == ((includes(ours[..i], machine) and includes(theirs, machine))
@@ -104,11 +93,9 @@ pub fn overlap(a: Block, b: Block) -> Block? {
 
   (start, end) = (max(a.time.start, b.time.start), min(a.time.end, b.time.end))
   if start >= end { return none }
-  proof neighbors_give_order(b.machines)
   machines = common_machines(a.machines, b.machines)
   if machines.is_empty() { return none }
 
-  prove includes(machines, machines[0].first)
   prove a.covers(machines[0].first, start) and b.covers(machines[0].first, start)
   Block { machines, time: Span { start, end } }
 }

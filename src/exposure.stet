@@ -18,11 +18,6 @@ fn overlaps(runs: [Block], faults: [Block]) -> List<Block> {
 
   var all = List<Block>()
   for i, run in runs {
-    invariant every machine: Int, second: Int {
-      is_covered(all, machine, second)
-        == (is_covered(runs[..i], machine, second) and is_covered(faults, machine, second))
-    }
-
     for j, fault in faults {
       invariant every machine: Int, second: Int {
         is_covered(all, machine, second)
@@ -50,16 +45,7 @@ pub fn exposed_seconds(runs: [Block], faults: [Block]) -> Int {
   // However many notices there are, nobody loses more time than they used.
   claim 0 <= result <= area(runs)
 
-  both = overlaps(runs, faults)
-  prove every machine in 0..max_machines {
-    machine_time.seconds_on(both, machine) == exposed_on(runs, faults, machine)
-  }
-
-  prove every machine in 0..max_machines {
-    0 <= exposed_on(runs, faults, machine) <= machine_time.seconds_on(runs, machine)
-  }
-
-  machine_seconds(both)
+  machine_seconds(overlaps(runs, faults))
 }
 
 // Machine-seconds. `exposed` is the part of `direct` that was on a faulty machine while it was
@@ -75,10 +61,6 @@ pub fn totals(direct_runs: [Block], downstream_runs: [Block], faults: [Block]) -
   claim 0 <= result.exposed <= result.direct <= result.total
 
   all_runs = direct_runs + downstream_runs
-  prove every machine in 0..max_machines {
-    machine_time.seconds_on(direct_runs, machine) <= machine_time.seconds_on(all_runs, machine)
-  }
-
   (direct, total) = (machine_seconds(direct_runs), machine_seconds(all_runs))
   Totals {
     exposed: exposed_seconds(direct_runs, faults),

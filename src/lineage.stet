@@ -28,32 +28,22 @@ pub fn steps_from(starts: [Size], links: [List<Size>]) -> List<Size?> {
 
   var steps = List<Size?>.filled(links.size, none), queue = copy starts
   for at, start in starts {
-    invariant steps.size == links.size
     invariant every done in starts[..at] { steps.get(done) == some(some(0)) }
-    invariant every job, count in steps { count is none or (count == some(0) and starts.has(job)) }
 
     steps[start] = 0
   }
 
   var head = 0
   while head < queue.size {
-    invariant steps.size == links.size and 0 <= head <= queue.size
-    invariant every start in starts { steps.get(start) == some(some(0)) }
-    invariant every job in 0..links.size { has_reason(steps, links, starts, job) }
-    invariant every job, count in steps {
-      if count is not none { queue.has(job) }
-    }
-
-    invariant every from in queue[..head] {
-      every to in links[from] { steps.get(to) is some(some(_)) }
+    // This is why the search is complete once the queue runs out.
+    invariant every done in queue[..head] {
+      every next in links[done] { steps.get(next) is some(some(_)) }
     }
 
     from = queue[head]
     count = steps[from] else panic("a job is reached before it's queued")
     for at, to in links[from] {
-      invariant steps.size == links.size and head < queue.size and queue[head] == from
       invariant steps[from] == some(count)
-      invariant every start in starts { steps.get(start) == some(some(0)) }
       invariant every job in 0..links.size { has_reason(steps, links, starts, job) }
       invariant every job, known in steps {
         if known is not none { queue.has(job) }
@@ -90,28 +80,7 @@ fn users_of(inputs: [List<Size>]) -> List<List<Size>> {
 
   var users = List.filled(inputs.size, List<Size>())
   for job, used in inputs {
-    invariant users.size == inputs.size
-    invariant every done in 0..job {
-      every input in inputs[done] { input < inputs.size and users[input].has(done) }
-    }
-
-    invariant every input, known in users {
-      every user in known { user < inputs.size and inputs[user].has(input) }
-    }
-
-    for at, next in used {
-      invariant users.size == inputs.size
-      invariant every done in 0..job {
-        every input in inputs[done] { input < inputs.size and users[input].has(done) }
-      }
-
-      invariant every input in used[..at] { input < inputs.size and users[input].has(job) }
-      invariant every input, known in users {
-        every user in known { user < inputs.size and inputs[user].has(input) }
-      }
-
-      users[next].push(job)
-    }
+    for next in used { users[next].push(job) }
   }
 
   users

@@ -38,31 +38,8 @@ fn add_block(edit meters: List<Meter>, block: Block) {
       }
   }
 
-  for at, range in block.machines {
-    invariant meters.size == (old meters).size
-    invariant every machine in 0..meters.size {
-      meters[machine]
-        == if includes(block.machines[..at], machine) {
-          (old meters)[machine].after(block.time)
-        } else {
-          (old meters)[machine]
-        }
-    }
-
-    spec before = meters
-    for next in range.first..range.last + 1 {
-      invariant meters.size == before.size
-      invariant every machine in 0..meters.size {
-        meters[machine]
-          == if range.first <= machine < next {
-            before[machine].after(block.time)
-          } else {
-            before[machine]
-          }
-      }
-
-      meters[next] = meters[next].after(block.time)
-    }
+  for range in block.machines {
+    for next in range.first..range.last + 1 { meters[next] = meters[next].after(block.time) }
   }
 }
 
@@ -74,19 +51,8 @@ fn machine_count(all: [Block]) -> Size {
   }
 
   var count = 0
-  for i, block in all {
-    invariant 0 <= count <= max_machines
-    invariant every done in all[..i] {
-      every range in done.machines { range.last < count }
-    }
-
-    spec earlier = count
-    for j, range in block.machines {
-      invariant earlier <= count <= max_machines
-      invariant every done in block.machines[..j] { done.last < count }
-
-      count = max(count, range.last + 1)
-    }
+  for block in all {
+    for range in block.machines { count = max(count, range.last + 1) }
   }
 
   count
@@ -99,15 +65,11 @@ pub fn machine_seconds(all: [Block]) -> Int {
   var meters = List.filled(machine_count(in_order), Meter {})
   spec size = meters.size
   spec var now = 0
-  proof nothing_counted()
   for at, block in in_order {
-    invariant meters.size == size
-    invariant 0 <= now and every later in in_order[at..] { now <= later.time.start }
     invariant every machine in 0..size { is_metered(meters[machine], in_order[..at], machine, now) }
 
     spec before = meters
     add_block(edit meters, block)
-    prove in_order[..at + 1] == in_order[..at] + [block]
     prove every machine in 0..size {
       is_metered(meters[machine], in_order[..at + 1], machine, block.time.start)
     } by {
@@ -121,10 +83,6 @@ pub fn machine_seconds(all: [Block]) -> Int {
     seconds_on(all, machine) == seconds_on(in_order, machine)
   } by {
     same_cover(all, in_order, machine)
-  }
-
-  prove every machine in size..max_machines { seconds_on(in_order, machine) == 0 } by {
-    unused_machine(in_order, machine)
   }
 
   proof meters_add_up(meters, all)

@@ -7,15 +7,6 @@ spec fn is_metered(meter: Meter, done: [Block], machine: Int, now: Int) -> Bool 
   }
 }
 
-proof fn nothing_counted() {
-  claim every machine: Int { is_metered(Meter {}, [], machine, 0) }
-}
-
-proof fn unused_machine(all: [Block], machine: Int) {
-  require every block in all { not includes(block.machines, machine) }
-  claim seconds_on(all, machine) == 0
-}
-
 proof fn same_cover(a: [Block], b: [Block], machine: Int) {
   require every second in 0..max_second {
     is_covered(a, machine, second) == is_covered(b, machine, second)
@@ -57,14 +48,7 @@ proof fn one_more_block(
   require after == if includes(block.machines, machine) { before.after(block.time) } else { before }
   claim is_metered(after, done + [block], machine, block.time.start)
 
-  prove every second: Int {
-    is_covered(done + [block], machine, second)
-      == (is_covered(done, machine, second) or block.covers(machine, second))
-  }
-
-  if after == before {
-    same_cover(done, done + [block], machine)
-  } else {
+  if after != before {
     new_seconds(
       done,
       done + [block],
@@ -84,7 +68,4 @@ proof fn meters_add_up(meters: [Meter], all: [Block]) {
     == range_list(0, max_machines).sum(machine => seconds_on(all, machine))
 
   range_list_join(0, meters.size, max_machines)
-  prove range_list(meters.size, max_machines).sum(machine => seconds_on(all, machine)) == 0
-  prove meters.sum(meter => meter.seconds)
-    == range_list(0, meters.size).sum(machine => seconds_on(all, machine))
 }

@@ -22,3 +22,23 @@
 6. No other researcher sees my jobs, and only my project's leaders and the operators see its totals.
 7. Only operators post or withdraw notices, and only the scheduler writes job records. (An admin may
    do both.)
+
+## Other rules that a user would notice
+- Users' names ignore case, as machines' and racks' do. Jobs' ids and projects' names don't.
+- Accounts are disabled, and never renamed or removed, so nobody inherits another's jobs. An admin
+  can't edit an admin's account, even their own, other than by changing their own password.
+- An admin who sets someone's password can sign in as them.
+- A job or a project can name a user who has no account yet. They see it once they have one.
+- An upload is saved whole or not at all. A record that's sent again changes nothing. One that
+  differs from the stored record gets 409, unless the upload sets `replace`.
+- An id stands for one job for good. A scheduler that reuses ids, or reruns a job under its old one,
+  has to tell the runs apart, as by adding the start time. Jobs are never removed.
+- A job's record needs its end, can't name racks, and can't list the job as its own input. Its
+  inputs needn't have ended before it began.
+- All of a job's results count as affected, even if the fault covered only its last second.
+- A job that's both exposed and downstream is `direct`, and still shows its affected inputs.
+- A verdict says which of the job's inputs are affected, even those that are someone else's jobs.
+- To correct a notice, post a new one and withdraw the old. A withdrawal is final.
+- A machine may be in several racks.
+- Times are from 1970 to 9999, and may be in the future.
+- Someone else's job or project gets 404, as does a project that has no jobs and was never `PUT`.

@@ -85,6 +85,14 @@ def try_largest_requests(root):
     many = [job(f"many{n}", "cy", f"new{n}-[01-20]", 0, 1) for n in range(10_000)]
     assert call(root, "POST", "/jobs", {"jobs": many})["added"] == 10_000
 
+    moved = [dict(record, owner="di", machines="cn00000") for record in many]
+    assert len(call(root, "POST", "/jobs", {"jobs": moved}, 409)["names"].split()) == 10_000
+
+    # This body is just under 8 MB.
+    inputs = [f"{n:06}x" for n in range(720_000)]
+    call(root, "POST", "/jobs", {"jobs": [job("gather", "cy", "cn00000", -9, -8, inputs)]})
+    assert call(root, "GET", "/jobs/gather")["missing_inputs"] == inputs
+
     exposed = 100_000 * 50 + 50_000 * 10
     verdict = call(bo, "GET", "/jobs/wide0")
     assert verdict["exposed_machine_seconds"] == exposed
@@ -125,6 +133,15 @@ def check_center(root, ann):
     }
 
 
+def fill_machines(root):
+    """The service already knows 310,000 machines, and this takes it to its million."""
+    for n in range(69):
+        call(root, "PUT", f"/racks/spare{n}", {"machines": f"spare{n}-[1-10000]"})
+    refusal = call(root, "PUT", "/racks/more", {"machines": "one-more"}, 409)
+    assert refusal["error"] == "too_many_machines"
+    call(root, "PUT", "/racks/more", {"machines": "spare68-10000"})
+
+
 server = start()
 try:
     root = log_in("root")
@@ -139,6 +156,7 @@ try:
     server.wait()
     server = start()
     check_center(root, ann)
+    fill_machines(root)
     server.terminate()
     assert server.wait(60) == 0, "the server didn't stop cleanly"
 finally:

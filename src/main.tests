@@ -381,6 +381,27 @@ test "an inbox comes in pages, and can be narrowed to a notice or to a period" {
   })
 }
 
+test "large verdicts end a page early, and following `next` still gives each job once" {
+  set_time_limit(120s)
+  with_server(() => {
+    root = log_in("root")
+    ann = add_user(root, "ann")
+    _ = post_notice(root, "cn1", 0, 100)
+
+    // Each verdict lists all of these as missing. Every third job is clear, so pages skip some.
+    inputs = List.filled_by(2_000, i => i.zero_pad(128))
+    upload(root, List.filled_by(9, i => if i % 3 == 1 {
+      TestJob { id: "{i}", machines: "cn2" }
+    } else {
+      TestJob { id: "{i}", inputs }
+    }))
+
+    first = ann.get("/inbox?limit=200")
+    expect first.int_at("direct_jobs") == 6 and first.int_at("jobs.size") < 6
+    expect listed(ann, "limit=200") == [8, 6, 5, 3, 2, 0].map(id => "{id} direct")
+  })
+}
+
 test "a project's leaders get its totals, and other researchers don't" {
   with_server(() => {
     root = log_in("root")

@@ -133,6 +133,23 @@ def check_center(root, ann):
     }
 
 
+def follow_short_pages(root):
+    """10,000 chained jobs are downstream of 250 notices, so 200 verdicts don't fit in a page."""
+    eve = add_researcher(root, "eve")
+    jobs = [job(f"link{n}", "eve", "cn09999", n - 50_000, n - 49_999, [f"link{n - 1}"] if n else [])
+            for n in range(10_000)]
+    call(root, "POST", "/jobs", {"jobs": jobs})
+    notices = [post_notice(root, "cn09999", -50_000, -49_999)["id"] for _ in range(250)]
+
+    pages = [call(eve, "GET", "/inbox?limit=200")]
+    while "next" in pages[-1]:
+        pages.append(call(eve, "GET", f"/inbox?limit=200&cursor={pages[-1]['next']}"))
+    assert 0 < len(pages[0]["jobs"]) < 200
+    verdicts = [verdict for page in pages for verdict in page["jobs"]]
+    assert [verdict["id"] for verdict in verdicts] == [record["id"] for record in reversed(jobs)]
+    assert all(verdict["upstream_notices"] == notices for verdict in verdicts[:-1])
+
+
 def fill_machines(root):
     """The service already knows 310,000 machines, and this takes it to its million."""
     for n in range(69):
@@ -156,6 +173,7 @@ try:
     server.wait()
     server = start()
     check_center(root, ann)
+    follow_short_pages(root)
     fill_machines(root)
     server.terminate()
     assert server.wait(60) == 0, "the server didn't stop cleanly"

@@ -438,107 +438,309 @@ test "a project's leaders get its totals, and other researchers don't" {
   })
 }
 
-// A model of the spec, in a world that's small enough to visit every machine and second.
+// A model of the spec, in a world that's small enough to visit every machine and second. It calls
+// none of the server's code.
 
 type Node = Int where 1 <= it <= 4
 type Tick = Int where 0 <= it <= 5
 type Slot = Int where 0 <= it <= 5
+type RackNumber = Int where 1 <= it <= 2
+type PageLimit = Int where 1 <= it <= 3
 
-data Usage { node: Node, other_node: Node, start: Tick, extra: Tick }
+data Nodes { one: Node, other: Node }
 
+// A length of 0 is a job whose start equals its end.
 data ModelJob {
   slot: Slot,
   is_anns: Bool,
   is_climate: Bool,
-  usage: Usage,
+  nodes: Nodes,
+  start: Tick,
+  length: Tick,
   input: Slot,
   other_input: Slot,
 }
 
-type Event = record(ModelJob) | notice(Usage) | withdrawal(Slot)
+data Posting { node: Node, rack: RackNumber?, start: Tick, extra: Tick }
 
-fn Usage.end(self) -> Int { @start + 1 + @extra }
+type Event =
+  | record(ModelJob)
+  | notice(Posting)
+  | withdrawal(Slot)
+  | rack(RackNumber, Nodes)
+  | rack_removal(RackNumber)
 
-fn Usage.list(self) -> Text { "cn[{@node},{@other_node}]" }
+// What's asked after an event. `notice` picks one of those posted so far, even if it's withdrawn.
+data Question {
+  notice: Slot? = none,
+  from: Tick? = none,
+  period: Tick? = none,
+  limit: PageLimit = 3,
+}
 
-fn Usage.cells(self) -> List<(Int, Int)> {
-  var cells = List<(Int, Int)>()
-  for second in @start..@end() {
-    cells.extend([(Int(@node), second), (Int(@other_node), second)])
-  }
+type Cell = (Int, Int)  // a node and a second
 
+data ModelNotice { id: Text, nodes: List<Int>, start: Int, end: Int, stands: Bool = true }
+
+data Model {
+  jobs: Map<Int, ModelJob> = Map(),
+  notices: List<ModelNotice> = [],
+  racks: Map<Int, List<Int>> = Map(),
+}
+
+fn cells_of(nodes: [Int], start: Int, end: Int) -> Set<Cell> {
+  var cells = Set<Cell>()
+  for second in start..end { cells.extend(nodes.map(node => (node, second))) }
   cells
 }
 
-fn ModelJob.inputs(self) -> List<Int> {
-  [Int(@input), Int(@other_input)].filter(input => input != @slot)
+// Writes nodes as the server does, such as "cn3" or "cn[1-2,4]".
+fn list_of(nodes: Set<Int>) -> Text {
+  if nodes.size == 1 { return "cn{nodes.keys()[0]}" }
+  ranges = nodes.keys().sorted().filter(node => not nodes.has(node - 1)).map(first => {
+    var last = first
+    while nodes.has(last + 1) { last += 1 }
+    if last == first { "{first}" } else { "{first}-{last}" }
+  })
+
+  "cn[{ranges.join(",")}]"
 }
+
+fn Nodes.both(self) -> List<Int> { [@one, @other] }
+
+fn ModelNotice.cells(self) -> Set<Cell> { cells_of(@nodes, @start, @end) }
+
+fn ModelJob.end(self) -> Int { @start + max(@length, 1) }
+
+fn ModelJob.cells(self) -> Set<Cell> { cells_of(@nodes.both(), @start, @end()) }
+
+fn ModelJob.met(self, notice: ModelNotice) -> Bool { @cells().has_any(notice.cells()) }
+
+fn ModelJob.owner(self) -> Text {
+  if @is_anns { "ann" } else { "bo" }
+}
+
+fn ModelJob.project(self) -> Text {
+  if @is_climate { "climate" } else { "fusion" }
+}
+
+fn ModelJob.inputs(self) -> List<Int> {
+  Set.of([Int(@input), Int(@other_input)]).keys().filter(input => input != @slot).sorted()
+}
+
+fn ids_of(slots: [Int]) -> List<Text> { slots.map(slot => "{slot}") }
 
 fn ModelJob.record(self) -> TestJob {
   TestJob {
     id: "{@slot}",
-    owner: if @is_anns { "ann" } else { "bo" },
-    project: if @is_climate { "climate" } else { "fusion" },
-    machines: @usage.list(),
-    start: @usage.start,
-    end: @usage.end(),
-    inputs: @inputs().map(input => "{input}"),
+    owner: @owner(),
+    project: @project(),
+    machines: "cn[{@nodes.one},{@nodes.other}]",
+    start: @start,
+    end: @start + @length,
+    inputs: ids_of(@inputs()),
   }
 }
 
-fn expect_as_modeled(ann: TestClient, jobs: [ModelJob], faults: [Usage]) {
-  faulty = Set.of(faults.flat_map(fault => fault.cells()))
-  direct = jobs.filter(job => job.usage.cells().any(cell => faulty.has(cell)))
-  var affected = copy direct
-  for _ in jobs {
-    affected =
-      jobs.filter(job => direct.has(job) or affected.any(other => job.inputs().has(other.slot)))
+// Makes the event happen, both in the server and in the model.
+fn Model.apply(edit self, root: TestClient, event: Event) {
+  match event {
+    :record(job) => {
+      upload(root, [job.record()], replace: true)
+      @jobs[job.slot] = job
+    }
+    :notice(posting) => @post(root, posting)
+    :withdrawal(which) => if which < @notices.size {
+      expect root.post("/notices/{@notices[which].id}/withdraw", "").status() == 200
+      @notices[which].stands = false
+    }
+    :rack(rack, nodes) => {
+      body = json.object().put("machines", "cn{nodes.one},cn{nodes.other}").finish()
+      expect root.put("/racks/r{rack}", body).status() == 200
+      @racks[rack] = nodes.both()
+    }
+    :rack_removal(rack) => {
+      was_there = @racks.swap_remove(rack) is not none
+      expect root.delete("/racks/r{rack}").status() == if was_there { 204 } else { 404 }
+    }
+  }
+}
+
+fn Model.post(edit self, root: TestClient, posting: Posting) {
+  (start, end) = (posting.start, posting.start + 1 + posting.extra)
+  list = "cn{posting.node}" + (posting.rack.map(rack => ",@r{rack}") else "")
+  reply = root.post("/notices", notice_json(list, at(start), at(end), allow_unknown: true))
+  var nodes: List<Int> = [posting.node]
+  if posting.rack is some(rack) {
+    in_rack = @racks.get(rack) else {
+      expect reply.text_at("error") == "unknown_racks"
+      return
+    }
+
+    nodes.extend(in_rack)
   }
 
-  lines = affected.filter(job => job.is_anns).map(job => {
-    if direct.has(job) { "{job.slot} direct" } else { "{job.slot} downstream" }
+  expect reply.text_at("machines") == list_of(Set.of(nodes))
+  @notices.push(ModelNotice { id: reply.text_at("id"), nodes, start, end })
+}
+
+// The jobs whose results this one drew on, however indirectly. In a cycle, it's one of them.
+fn Model.upstream(self, job: ModelJob) -> List<ModelJob> {
+  var slots = Set.of(job.inputs())
+  for _, _ in @jobs {
+    for slot in slots.keys() { slots.extend(@jobs.get(slot)?.inputs() else []) }
+  }
+
+  @jobs.values().filter(other => slots.has(other.slot))
+}
+
+fn Model.status(self, job: ModelJob, counted: [ModelNotice]) -> Text {
+  if counted.any(notice => job.met(notice)) { return "direct" }
+  if counted.any(notice => @upstream(job).any(other => other.met(notice))) { return "downstream" }
+  "clear"
+}
+
+fn faulty_cells(notices: [ModelNotice]) -> Set<Cell> {
+  Set.of(notices.flat_map(notice => notice.cells().keys()))
+}
+
+fn exposure_json(job: ModelJob, notice: ModelNotice) -> Text {
+  both = job.cells().intersection(notice.cells()).keys()
+  seconds = both.map(cell => cell.1).sorted()
+  json.object()
+    .put("notice", notice.id)
+    .put("machines", list_of(Set.of(both.map(cell => cell.0))))
+    .put("start", at(seconds[0]))
+    .put("end", at(seconds[seconds.size - 1] + 1))
+    .finish()
+}
+
+fn Model.expect_verdict(self, verdict: json.Node, job: ModelJob, counted: [ModelNotice]) {
+  expect verdict.at("id").text() == "{job.slot}" and verdict.at("project").text() == job.project()
+  expect verdict.at("start").text() == at(job.start) and verdict.at("end").text() == at(job.end())
+  expect verdict.at("status").text() == @status(job, counted)
+  expect verdict.at("exposed_machine_seconds").int()
+    == job.cells().intersection(faulty_cells(counted)).size
+
+  exposures = counted.filter(notice => job.met(notice)).map(notice => exposure_json(job, notice))
+  expect verdict.at("exposures").json() == "[{exposures.join(",")}]"
+
+  affected = job.inputs().filter(slot => {
+    @jobs.get(slot) is some(input) and @status(input, counted) != "clear"
   })
 
-  expect listed(ann).sorted() == lines.sorted()
+  upstream = counted.filter(notice => @upstream(job).any(other => other.met(notice)))
+  missing = job.inputs().filter(slot => not @jobs.has(slot))
+  expect verdict.at("affected_inputs").decode<List<Text>>() == ids_of(affected)
+  expect verdict.at("upstream_notices").decode<List<Text>>() == upstream.map(notice => notice.id)
+  expect verdict.at("missing_inputs").decode<List<Text>>() == ids_of(missing)
+}
 
-  (our_direct, ours) =
-    (direct.filter(job => job.is_climate), affected.filter(job => job.is_climate))
-  direct_cells = Set.of(our_direct.flat_map(job => job.usage.cells()))
-  all_cells = Set.of(ours.flat_map(job => job.usage.cells()))
-  totals = ann.get("/projects/climate/totals")
-  expect totals.int_at("direct_jobs") == our_direct.size
-  expect totals.int_at("downstream_jobs") == ours.size - our_direct.size
-  expect totals.int_at("machine_seconds.exposed") == direct_cells.intersection(faulty).size
+// A question, as a query string and as the notices and the jobs that it's about.
+data Asked { query: Text, counted: List<ModelNotice>, jobs: List<ModelJob> }
+
+fn Model.ask(self, question: Question) -> Asked {
+  var asked = Asked {
+    query: "",
+    counted: @notices.filter(notice => notice.stands),
+    jobs: @jobs.values(),
+  }
+
+  if question.notice is some(which) and not @notices.is_empty() {
+    id = @notices[which % @notices.size].id
+    asked.query += "&notice={id}"
+    asked.counted.retain(notice => notice.id == id)
+  }
+
+  if question.from is some(from) {
+    asked.query += "&from={at(from)}"
+    asked.jobs.retain(job => job.start >= from)
+  }
+
+  if question.period is some(period) {
+    to = (question.from else 0) + period
+    asked.query += "&to={at(to)}"
+    asked.jobs.retain(job => job.start < to)
+  }
+
+  asked
+}
+
+fn Model.expect_inbox(self, client: TestClient, owner: Str, asked: Asked, limit: Int) {
+  theirs = asked.jobs.filter(job => job.owner() == owner)
+  statuses = theirs.map(job => @status(job, asked.counted))
+  var left = theirs.filter(job => @status(job, asked.counted) != "clear"), cursor = ""
+  left.sort_by(job => (job.start, job.slot))
+  loop {
+    page = json.parse(client.get("/inbox?cursor={cursor}&limit={limit}{asked.query}").body)
+    expect page.at("direct_jobs").int() == statuses.count(status => status == "direct")
+    expect page.at("downstream_jobs").int() == statuses.count(status => status == "downstream")
+    expect page.at("jobs").items().count() == min(limit, left.size)
+    for verdict in page.at("jobs").items() {
+      @expect_verdict(verdict, left.remove(left.size - 1), asked.counted)
+    }
+
+    cursor = page.at("next").opt_text() else break
+  }
+
+  expect left.is_empty()
+}
+
+fn Model.expect_totals(self, leader: TestClient, asked: Asked) {
+  ours = asked.jobs.filter(job => job.is_climate)
+  direct = ours.filter(job => @status(job, asked.counted) == "direct")
+  downstream = ours.filter(job => @status(job, asked.counted) == "downstream")
+  direct_cells = Set.of(direct.flat_map(job => job.cells().keys()))
+  all_cells = Set.of((direct + downstream).flat_map(job => job.cells().keys()))
+  totals = leader.get("/projects/climate/totals?{asked.query}")
+  expect totals.int_at("direct_jobs") == direct.size
+  expect totals.int_at("downstream_jobs") == downstream.size
+  expect totals.int_at("machine_seconds.exposed")
+    == direct_cells.intersection(faulty_cells(asked.counted)).size
   expect totals.int_at("machine_seconds.direct") == direct_cells.size
   expect totals.int_at("machine_seconds.downstream") == all_cells.difference(direct_cells).size
   expect totals.int_at("machine_seconds.total") == all_cells.size
 }
 
-test "the inbox and the totals match the model, in whatever order things arrive" (
-  events: [Event; 12],
-) {
-  set_time_limit(120s)
+fn Model.expect_jobs(self, client: TestClient, owner: Str) {
+  for slot in 0..=5 {
+    reply = client.get("/jobs/{slot}")
+    job = @jobs.values().first_where(job => job.slot == slot and job.owner() == owner) else {
+      expect reply.status() == 404
+      continue
+    }
+
+    @expect_verdict(json.parse(reply.body).root(), job, @ask(Question {}).counted)
+    expect reply.text_at("machines") == list_of(Set.of(job.nodes.both()))
+    expect reply.json_at("inputs") == json.encode(ids_of(job.inputs()))
+  }
+}
+
+fn expect_as_modeled(steps: [(Event, Question)]) {
   with_server(() => {
     root = log_in("root")
-    ann = add_user(root, "ann")
+    (ann, bo) = (add_user(root, "ann"), add_user(root, "bo"))
     _ = root.put("/projects/climate", `{"leaders":["ann"]}`)
-    var jobs = Map<Int, ModelJob>(), standing = List<(Text, Usage)>()
-    for event in events {
-      match event {
-        :record(job) => {
-          upload(root, [job.record()], replace: true)
-          jobs[job.slot] = job
-        }
-        :notice(fault) =>
-          standing.push((post_notice(root, fault.list(), fault.start, fault.end()), fault))
-        :withdrawal(which) => if which < standing.size {
-          expect root.post("/notices/{standing.remove(which).0}/withdraw", "").status() == 200
-        }
+    var model = Model {}
+    for (event, question) in steps {
+      model.apply(root, event)
+      for asked in [model.ask(Question {}), model.ask(question)] {
+        model.expect_inbox(ann, "ann", asked, question.limit)
+        model.expect_inbox(bo, "bo", asked, question.limit)
+        model.expect_totals(ann, asked)
       }
-
-      expect_as_modeled(ann, jobs.values(), standing.map(((_, fault)) => fault))
     }
+
+    model.expect_jobs(ann, "ann")
+    model.expect_jobs(bo, "bo")
   })
+}
+
+test "every verdict and total matches the model, in whatever order things arrive" (
+  steps: [(Event, Question); 20],
+) {
+  set_time_limit(5m)
+  expect_as_modeled(steps)
 }
 
 // Several callers at once, and failures.

@@ -29,7 +29,7 @@ pub Scheduler is verbs.Caller<Text> {
 }
 
 // Anyone who's signed in. `name` is what job records and projects call them.
-pub check Viewer { pub readonly name: Text, role: Role }
+pub check Viewer { pub readonly name: Text, pub readonly role: Role }
 
 pub Viewer is verbs.Caller<Text> {
   checks = []
@@ -43,14 +43,20 @@ pub Viewer is verbs.Caller<Text> {
 pub fn visible_job(state: State, viewer: Viewer, id: Str) -> Job? {
   claim if viewer.role is :researcher and result is some(job) { job.owner == viewer.name }
 
+  // Nobody is refused a job that they may see, or given another in its place.
+  claim result is none or result == state.jobs.row(id)
+  claim if state.jobs.row(id) is some(job) {
+    (result is not none) == (job.owner == viewer.name or viewer.role is not :researcher)
+  }
+
   job = try state.jobs.get(id)
   if viewer.role is :researcher and job.owner != viewer.name { none } else { job }
 }
 
 pub fn may_see_totals(viewer: Viewer, project: Project?) -> Bool {
-  claim if result and viewer.role is :researcher | :scheduler {
-    project is some(known) and known.leaders.has(viewer.name)
-  }
+  claim result
+    == (viewer.role is :operator | :admin
+      or (project is some(known) and known.leaders.has(viewer.name)))
 
   roles.operates(viewer.role.rank) or (project is some(known) and known.leaders.has(viewer.name))
 }

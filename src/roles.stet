@@ -11,9 +11,15 @@ pub table Role | rank: Int {
 pub Role is Json
 
 pub fn of_rank(rank: Int) -> Role {
+  claim result.rank == rank
+
   Role.all.first_where(role => role.rank == rank) else panic("an account's rank is that of a role")
 }
 
 pub fn operates(rank: Int) -> Bool { rank >= Role.operator.rank }
 
 pub fn uploads(rank: Int) -> Bool { rank == Role.scheduler.rank or rank == Role.admin.rank }
+
+// The routes and the rules on stored data both rest on these two.
+claim every role: Role { operates(role.rank) == (role is :operator | :admin) }
+claim every role: Role { uploads(role.rank) == (role is :scheduler | :admin) }

@@ -2,32 +2,105 @@
 // stale, or depend on the order in which notices and records came.
 import error
 import json { Json }
-import ./blocks { Block }
+import ./affected {
+  Chain, counted_fault, drew_on, inputs_of, is_direct, is_downstream, leads_to, met,
+}
+import ./blocks { Block, share_a_moment_on_a_machine }
 import ./exposure
 import ./lineage
 import ./state { Notice, State }
 
+part proofs/assessment
+
 pub type Status = direct | downstream | clear
 pub Status is Json
+
+pub spec fn true_status(state: State, wanted: Text?, id: Str) -> Status {
+  opaque
+
+  if is_direct(state, wanted, id) { return :direct }
+  if is_downstream(state, wanted, id) { :downstream } else { :clear }
+}
 
 // The faults that count. `notices` has the id of each one's notice.
 pub data Faults { notices: List<Text> = [], blocks: List<Block> = [] }
 
+// Every notice that counts is here once, with its own fault, and no other is.
+pub spec fn Faults.are_standing(self, state: State, wanted: Text?) -> Bool {
+  @notices.size == @blocks.size
+    and @notices.all_distinct(id => id)
+    and (every at, id in @notices { counted_fault(state, wanted, id) == some(@blocks[at]) })
+    and every id: Text {
+      if counted_fault(state, wanted, id) is not none { @notices.has(id) }
+    }
+}
+
 // Returns the faults of all the notices that stand, or just of the one that's `wanted`.
-pub fn standing_faults(state: State, wanted: Text?) -> Faults {
+fn standing_faults(state: State, wanted: Text?) -> Faults {
+  claim fails == (wanted is some(id) and state.notices.row(id) is none)
+  claim if succeeds { result.are_standing(state, wanted) }
+
   notices: List<(Text, Notice)> = match wanted {
     some(id) => [(id, error.found(state.notices.get(id)))]
     none => state.notices.all().to_list()
   }
 
+  prove every id: Text {
+    if counted_fault(state, wanted, id) is not none {
+      any row in notices { row.0 == id }
+    }
+  }
+
+  prove every row in notices { state.notices.row(row.0) == some(row.1) }
+  prove notices.all_distinct(row => row.0)
+
   var faults = Faults {}
-  for (id, notice) in notices {
+  for at, (id, notice) in notices {
+    invariant faults.notices.size == faults.blocks.size
+    invariant every i, kept in faults.notices {
+      counted_fault(state, wanted, kept) == some(faults.blocks[i])
+    }
+
+    invariant every row in notices[..at] {
+      if row.1.withdrawn_at is none { faults.notices.has(row.0) }
+    }
+
+    invariant every kept in faults.notices {
+      any row in notices[..at] { row.0 == kept }
+    }
+
+    invariant faults.notices.all_distinct(kept => kept)
+
     if notice.withdrawn_at is not none { continue }
     faults.notices.push(id)
     faults.blocks.push(notice.fault)
   }
 
   faults
+}
+
+// Jobs' ids, each under a number, which is its place in `ids`.
+type Numbering { ids: List<Text> = [], numbers: Map<Text, Size> = Map() }
+  claim every id, number in @numbers { @ids.get(number) == some(id) }
+  claim every id in @ids { @numbers.has(id) }
+
+// Returns these jobs' numbers, and gives the next one to each that's new.
+fn Numbering.add(edit self, ids: [Text]) -> List<Size> {
+  claim (old @ids).is_prefix_of(@ids)
+  claim are_numbers(result, ids, @ids)
+
+  var numbers = List<Size>()
+  for at, id in ids {
+    invariant (old @ids).is_prefix_of(@ids)
+    invariant are_numbers(numbers, ids[..at], @ids)
+
+    numbers.push(@numbers.get_or_insert_by(id, () => {
+      @ids.push(id)
+      @ids.size - 1
+    }))
+  }
+
+  numbers
 }
 
 // A job that was directly exposed, and the positions of the faults that it met.
@@ -37,60 +110,97 @@ data Hit { job: Size, faults: List<Size> }
 pub type Assessment {
   pub readonly faults: Faults,
   numbers: Map<Text, Size>,
+  ids: ProofOnly<List<Text>>,
   inputs: List<List<Size>>,
   hits: List<Hit>,
   steps: List<Size?>,
 }
 
-// An input whose record hasn't come yet counts as clear.
-pub fn assess(state: State, take faults: Faults, ids: [Text]) -> Assessment {
-  var numbers = Map<Text, Size>(), queue = List<Text>()
-  for id in ids { _ = number_of(edit numbers, edit queue, id) }
+// This is an assessment of these stored rows.
+pub spec fn Assessment.is_of(self, state: State, wanted: Text?) -> Bool {
+  opaque
 
-  var inputs = List<List<Size>>(), hits = List<Hit>()
-  while inputs.size < queue.size {
+  @faults.are_standing(state, wanted)
+    and (every id, number in @numbers { @ids.get(number) == some(id) })
+    and are_inputs(state, @ids, @inputs)
+    and are_hits(state, @faults.blocks, @ids, @hits)
+    and @steps.size == @ids.size
+    and every number, id in @ids { status_at(@steps[number]) == true_status(state, wanted, id) }
+}
+
+// An input whose record hasn't come yet counts as clear.
+pub fn assess(state: State, wanted: Text?, ids: [Text]) -> Assessment {
+  claim fails == (wanted is some(id) and state.notices.row(id) is none)
+  claim if succeeds {
+    result.faults.are_standing(state, wanted) and result.is_of(state, wanted)
+  }
+
+  faults = standing_faults(state, wanted)
+  var jobs = Numbering {}, inputs = List<List<Size>>(), hits = List<Hit>()
+  _ = jobs.add(ids)
+  while inputs.size < jobs.ids.size {
+    invariant inputs.size <= jobs.ids.size
+    invariant every n, numbers in inputs {
+      are_numbers(numbers, inputs_of(state, jobs.ids[n]), jobs.ids)
+    }
+
+    invariant are_hits(state, faults.blocks, jobs.ids[..inputs.size], hits)
+
     number = inputs.size
-    job = state.jobs.get(queue[number]) else {
+    job = state.jobs.get(jobs.ids[number]) else {
       inputs.push([])
       continue
     }
 
-    inputs.push(job.inputs.map(input => number_of(edit numbers, edit queue, input)))
-    met = faults_met(job.run, faults.blocks)
-    if not met.is_empty() { hits.push(Hit { job: number, faults: met }) }
+    inputs.push(jobs.add(job.inputs))
+    positions = faults_met(job.run, faults.blocks)
+    if not positions.is_empty() { hits.push(Hit { job: number, faults: positions }) }
   }
 
-  steps = lineage.steps_downstream(hits.map(hit => hit.job), inputs)
-  Assessment { faults, numbers, inputs, hits, steps }
-}
+  exposed = hits.map(hit => hit.job)
+  steps = lineage.steps_downstream(exposed, inputs)
+  proof hits_are_direct(state, wanted, faults, jobs.ids, hits)
+  prove every number, id in jobs.ids { exposed.has(number) == is_direct(state, wanted, id) }
+  prove every number, id in jobs.ids {
+    status_at(steps[number]) == true_status(state, wanted, id)
+  } by {
+    steps_are_true(state, wanted, jobs.ids, inputs, steps, number)
+  }
 
-// A job that's new gets the next number, which is its place in the queue.
-fn number_of(edit numbers: Map<Text, Size>, edit queue: List<Text>, id: Str) -> Size {
-  numbers.get_or_insert_by(id, () => {
-    queue.push(id)
-    queue.size - 1
-  })
+  Assessment { faults, numbers: take jobs.numbers, ids: proof_only(jobs.ids), inputs, hits, steps }
 }
 
 fn faults_met(run: Block, faults: [Block]) -> List<Size> {
-  var met = List<Size>()
+  claim are_met(result, run, faults)
+
+  var positions = List<Size>()
   for at, fault in faults {
-    if exposure.is_exposed(run, fault) { met.push(at) }
+    invariant are_met(positions, run, faults[..at])
+
+    if exposure.is_exposed(run, fault) { positions.push(at) }
   }
 
-  met
+  positions
 }
 
 fn Assessment.number(self, id: Str) -> Size {
   @numbers.get(id) else panic("only an assessed job or its input is asked about")
 }
 
-pub fn Assessment.status(self, id: Str) -> Status {
-  match @steps[@number(id)] {
+fn status_at(steps: Size?) -> Status {
+  match steps {
     some(0) => :direct
     some(_) => :downstream
     none => :clear
   }
+}
+
+pub fn Assessment.status(self, id: Str) -> Status {
+  claim every state: State, wanted: Text? {
+    if @is_of(state, wanted) { result == true_status(state, wanted, id) }
+  }
+
+  status_at(@steps[@number(id)])
 }
 
 // Returns the notices that exposed any job whose results this one drew on.

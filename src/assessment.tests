@@ -34,7 +34,7 @@ fn sample_state() -> State {
 
 test "asking about one job follows all that it drew on" {
   state = sample_state()
-  found = assess(state, standing_faults(state, none), ["plot"])
+  found = assess(state, none, ["plot"])
   expect found.status("plot") == :downstream
     and found.upstream_notices("plot") == ["memory", "network"]
   expect found.status("refine") == :direct and found.upstream_notices("refine") == ["memory"]
@@ -43,7 +43,7 @@ test "asking about one job follows all that it drew on" {
 
 test "one notice can be assessed by itself" {
   state = sample_state()
-  found = assess(state, standing_faults(state, "memory"), ["plot"])
+  found = assess(state, "memory", ["plot"])
   expect found.status("refine") == :downstream and found.upstream_notices("plot") == ["memory"]
   expect standing_faults(state, "mistake") == Faults {}
   expect standing_faults(state, "nothing") fails error.Error { status: 404, .. }

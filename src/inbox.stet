@@ -72,7 +72,7 @@ fn inbox(viewer: Viewer, request: Request, scope: Scope, wanted: PageWanted) -> 
   owner = viewer.name
   database.read(request, state => {
     ids = state.jobs.all_by(it => it.owner).from((owner, from)).before((owner, to)).keys()
-    found = assessment.assess(state, assessment.standing_faults(state, scope.notice), ids)
+    found = assessment.assess(state, scope.notice, ids)
     newest_first =
       state.jobs.all_by(it => it.owner).from((owner, from)).before((owner, to)).reversed()
     page = newest_first.page(wanted.cursor, wanted.limit, (id, job) => {
@@ -100,7 +100,7 @@ data JobView is Json {
 fn show_job(viewer: Viewer, request: Request, id: Str) -> JobView {
   database.read(request, state => {
     job = error.found(access.visible_job(state, viewer, id))
-    found = assessment.assess(state, assessment.standing_faults(state, none), [id])
+    found = assessment.assess(state, none, [id])
     JobView {
       verdict: format.Flat { value: verdict(state, found, id, job) },
       owner: job.owner,

@@ -59,7 +59,7 @@ fn show_totals(viewer: Viewer, request: Request, project: Name, scope: Scope) ->
     if not (exists and access.may_see_totals(viewer, stored)) { fail error.not_found() }
 
     ids = state.jobs.all_by(it => it.project).from((project, from)).before((project, to)).keys()
-    found = assessment.assess(state, assessment.standing_faults(state, scope.notice), ids)
+    found = assessment.assess(state, scope.notice, ids)
     direct = runs(state, ids.filter(id => found.status(id) is :direct))
     downstream = runs(state, ids.filter(id => found.status(id) is :downstream))
     TotalsView {

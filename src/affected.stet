@@ -1,0 +1,47 @@
+// What it means for a stored job to be affected, in terms of the stored rows alone. Only claims use
+// this. `wanted` narrows a question to one notice, and is none if it's about all of them.
+import ./blocks { Block, share_a_moment_on_a_machine }
+import ./state { State }
+
+// The fault of this notice, if it stands and is among those asked about.
+pub spec fn counted_fault(state: State, wanted: Text?, notice: Str) -> Block? {
+  posted = state.notices.contents().get(notice) else return none
+  if posted.withdrawn_at is not none or (wanted is some(only) and only != notice) { return none }
+  posted.fault
+}
+
+pub spec fn met(state: State, wanted: Text?, id: Str, notice: Str) -> Bool {
+  state.jobs.contents().get(id) is some(job)
+    and counted_fault(state, wanted, notice) is some(fault)
+    and share_a_moment_on_a_machine(job.run, fault)
+}
+
+pub spec fn is_direct(state: State, wanted: Text?, id: Str) -> Bool {
+  any notice: Text { met(state, wanted, id, notice) }
+}
+
+// A job whose record hasn't come has no inputs.
+pub spec fn inputs_of(state: State, id: Str) -> List<Text> {
+  if state.jobs.contents().get(id) is some(job) { job.inputs } else { [] }
+}
+
+// Going from a job to one of its inputs, `links` times over, can lead from `id` to `source`.
+pub spec fn leads_to(state: State, id: Str, source: Str, links: Int) -> Bool {
+  decreases links
+
+  if links <= 0 { return id == source }
+  any input in inputs_of(state, id) { leads_to(state, input, source, links - 1) }
+}
+
+pub spec data Chain { links: Int }
+
+// The job `id` used the results of `source`, however indirectly.
+pub spec fn drew_on(state: State, id: Str, source: Str) -> Bool {
+  any chain: Chain { chain.links > 0 and leads_to(state, id, source, chain.links) }
+}
+
+pub spec fn is_downstream(state: State, wanted: Text?, id: Str) -> Bool {
+  any source: Text {
+    drew_on(state, id, source) and is_direct(state, wanted, source)
+  }
+}

@@ -45,3 +45,14 @@ pub spec fn is_downstream(state: State, wanted: Text?, id: Str) -> Bool {
     drew_on(state, id, source) and is_direct(state, wanted, source)
   }
 }
+
+// These are just the notices that were met by a job whose results the job `id` drew on.
+pub spec fn are_upstream(notices: [Text], state: State, wanted: Text?, id: Str) -> Bool {
+  opaque
+
+  every notice: Text {
+    notices.has(notice) == any source: Text {
+      drew_on(state, id, source) and met(state, wanted, source, notice)
+    }
+  }
+}

@@ -3,7 +3,7 @@
 import error
 import json { Json }
 import ./affected {
-  Chain, counted_fault, drew_on, inputs_of, is_direct, is_downstream, leads_to, met,
+  are_upstream, Chain, counted_fault, drew_on, inputs_of, is_direct, is_downstream, leads_to, met,
 }
 import ./blocks { Block, share_a_moment_on_a_machine }
 import ./exposure
@@ -205,20 +205,61 @@ pub fn Assessment.status(self, id: Str) -> Status {
 
 // Returns the notices that exposed any job whose results this one drew on.
 pub fn Assessment.upstream_notices(self, id: Str) -> List<Text> {
-  affected_inputs = @inputs[@number(id)].filter(input => @steps[input] is not none)
-  if affected_inputs.is_empty() { return [] }
-
-  upstream = lineage.steps_from(affected_inputs, @inputs)
-  var is_met = List.filled(@faults.notices.size, false), notices = List<Text>()
-  for hit in @hits {
-    if upstream[hit.job] is not none {
-      for fault in hit.faults { is_met[fault] = true }
-    }
+  claim every state: State, wanted: Text? {
+    if @is_of(state, wanted) { are_upstream(result, state, wanted, id) }
   }
 
-  for at, notice in @faults.notices {
-    if is_met[at] { notices.push(notice) }
+  job = @number(id)
+  affected_inputs = @inputs[job].filter(input => @steps[input] is not none)
+  if affected_inputs.is_empty() {
+    prove every state: State, wanted: Text? {
+      if @is_of(state, wanted) { are_upstream([], state, wanted, id) }
+    } by {
+      none_upstream(self, state, wanted, job)
+    }
+
+    return []
+  }
+
+  upstream = lineage.steps_from(affected_inputs, @inputs)
+  notices = notices_met(@faults.notices, @hits, upstream)
+  prove every state: State, wanted: Text? {
+    if @is_of(state, wanted) { are_upstream(notices, state, wanted, id) }
+  } by {
+    all_upstream(self, state, wanted, job, affected_inputs, upstream, notices)
   }
 
   notices
+}
+
+// Returns the notices that were met by one of the jobs that are `reached`.
+fn notices_met(notices: [Text], hits: [Hit], reached: [Size?]) -> List<Text> {
+  claim are_notices_met(result, notices, hits, reached)
+
+  var is_met = List.filled(notices.size, false), found = List<Text>()
+  for done, hit in hits {
+    invariant is_met.size == notices.size
+    invariant every at in 0..notices.size { is_met[at] == is_reached(at, hits[..done], reached) }
+
+    if reached[hit.job] is not none {
+      for next, fault in hit.faults {
+        invariant is_met.size == notices.size
+        invariant every at in 0..notices.size {
+          is_met[at]
+            == (is_reached(at, hits[..done], reached)
+              or any earlier in hit.faults[..next] { earlier == at })
+        }
+
+        is_met[fault] = true
+      }
+    }
+  }
+
+  for at, notice in notices {
+    invariant are_notices_met(found, notices[..at], hits, reached)
+
+    if is_met[at] { found.push(notice) }
+  }
+
+  found
 }

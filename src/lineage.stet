@@ -3,7 +3,7 @@
 
 // A job with 0 steps is one of `starts`, and any other is linked from a job with one step fewer.
 // Following those links back always ends at a start, so a cycle can't vouch for itself.
-spec fn has_reason(steps: [Size?], links: [List<Size>], starts: [Size], job: Int) -> Bool {
+pub spec fn has_reason(steps: [Size?], links: [List<Size>], starts: [Size], job: Int) -> Bool {
   count = steps[job] else return true
   if count == 0 {
     return any start in starts { start == job }

@@ -189,3 +189,272 @@ proof fn chain_is_drawn_on(state: State, id: Str, source: Str, chain: Chain) {
   require chain.links > 0, leads_to(state, id, source, chain.links)
   claim drew_on(state, id, source)
 }
+
+// The fault at this position was met by one of the jobs that are `reached`.
+spec fn is_reached(at: Int, hits: [Hit], reached: [Size?]) -> Bool {
+  any hit in hits {
+    reached.get(hit.job) is some(some(_)) and any fault in hit.faults { fault == at }
+  }
+}
+
+spec fn are_notices_met(found: [Text], notices: [Text], hits: [Hit], reached: [Size?]) -> Bool {
+  (every at, notice in notices {
+    if is_reached(at, hits, reached) { found.has(notice) }
+  })
+    and every notice in found {
+      any at, other in notices { other == notice and is_reached(at, hits, reached) }
+    }
+}
+
+proof fn one_more_link(state: State, id: Str, middle: Str, source: Str, links: Int) {
+  require links >= 0, leads_to(state, id, middle, links)
+  require any input in inputs_of(state, middle) { input == source }
+  claim leads_to(state, id, source, links + 1)
+  decreases links
+
+  if links > 0
+      and inputs_of(state, id).first_where(input => leads_to(state, input, middle, links - 1))
+        is some(input) {
+    one_more_link(state, input, middle, source, links - 1)
+  }
+}
+
+// What `lineage.steps_from` gives, if it starts from some of the inputs of `job`.
+spec fn are_reached(inputs: [List<Size>], job: Size, starts: [Size], reached: [Size?]) -> Bool {
+  reached.size == inputs.size
+    and job < inputs.size
+    and (every start in starts {
+      inputs[job].has(start) and reached.get(start) == some(some(0))
+    })
+    and (every from, linked in inputs {
+      if reached[from] is not none {
+        every to in linked { reached.get(to) is some(some(_)) }
+      }
+    })
+    and every other in 0..inputs.size { lineage.has_reason(reached, inputs, starts, other) }
+}
+
+proof fn reached_is_drawn_on(
+  state: State,
+  ids: [Text],
+  inputs: [List<Size>],
+  job: Size,
+  starts: [Size],
+  reached: [Size?],
+  other: Int,
+  count: Int,
+) {
+  require are_inputs(state, ids, inputs), are_reached(inputs, job, starts, reached)
+  require 0 <= other < ids.size, reached[other] is some(n) and n == count
+  claim leads_to(state, ids[job], ids[other], count + 1)
+  decreases count
+
+  prove lineage.has_reason(reached, inputs, starts, other)
+
+  if count == 0 {
+    prove any input in inputs[job] { input == other }
+    one_more_link(state, ids[job], ids[job], ids[other], 0)
+  } else {
+    prove every from, linked in inputs {
+      if reached[from] is some(n) and n == count - 1 and (any to in linked { to == other }) {
+        leads_to(state, ids[job], ids[other], count + 1)
+      }
+    } by {
+      reached_is_drawn_on(state, ids, inputs, job, starts, reached, from, count - 1)
+      one_more_link(state, ids[job], ids[from], ids[other], count)
+    }
+  }
+}
+
+proof fn source_is_reached(
+  state: State,
+  ids: [Text],
+  inputs: [List<Size>],
+  job: Size,
+  starts: [Size],
+  reached: [Size?],
+  from: Size,
+  source: Str,
+  links: Int,
+) {
+  require are_inputs(state, ids, inputs), are_reached(inputs, job, starts, reached)
+  require from < ids.size, reached[from] is not none, leads_to(state, ids[from], source, links)
+  claim any other, id in ids { id == source and reached[other] is not none }
+  decreases links
+
+  if links > 0
+      and inputs_of(state, ids[from]).find_where(input => leads_to(state, input, source, links - 1))
+        is some(at) {
+    source_is_reached(state, ids, inputs, job, starts, reached, inputs[from][at], source, links - 1)
+  }
+}
+
+// A chain from `job` to an exposed job begins with one of its affected inputs.
+proof fn first_link(
+  found: Assessment,
+  state: State,
+  wanted: Text?,
+  job: Size,
+  source: Str,
+  links: Int,
+) {
+  require found.is_of(state, wanted), job < found.ids.size
+  require links > 0,
+    leads_to(state, found.ids[job], source, links),
+    is_direct(state, wanted, source)
+  claim any input in found.inputs[job] {
+    found.steps[input] is not none and leads_to(state, found.ids[input], source, links - 1)
+  }
+
+  if inputs_of(state, found.ids[job]).find_where(input => leads_to(state, input, source, links - 1))
+      is some(at) {
+    input = found.inputs[job][at]
+    if links > 1 {
+      chain_is_drawn_on(state, found.ids[input], source, Chain { links: links - 1 })
+      prove is_downstream(state, wanted, found.ids[input])
+    }
+
+    prove true_status(state, wanted, found.ids[input]) is not :clear
+    prove found.steps[input] is not none
+  }
+}
+
+proof fn none_upstream(found: Assessment, state: State, wanted: Text?, job: Size) {
+  require found.is_of(state, wanted), job < found.ids.size
+  require every input in found.inputs[job] { found.steps[input] is none }
+  claim are_upstream([], state, wanted, found.ids[job])
+
+  prove every source: Text, chain: Chain {
+    if chain.links > 0
+        and leads_to(state, found.ids[job], source, chain.links)
+        and is_direct(state, wanted, source) {
+      false
+    }
+  } by {
+    first_link(found, state, wanted, job, source, chain.links)
+  }
+}
+
+spec fn is_search(
+  found: Assessment,
+  job: Size,
+  starts: [Size],
+  reached: [Size?],
+  notices: [Text],
+) -> Bool {
+  are_reached(found.inputs, job, starts, reached)
+    and (every input in found.inputs[job] {
+      if found.steps.get(input) is some(some(_)) { starts.has(input) }
+    })
+    and are_notices_met(notices, found.faults.notices, found.hits, reached)
+}
+
+proof fn listed_is_upstream(
+  found: Assessment,
+  state: State,
+  wanted: Text?,
+  job: Size,
+  starts: [Size],
+  reached: [Size?],
+  at: Int,
+) {
+  require found.is_of(state, wanted), are_reached(found.inputs, job, starts, reached)
+  require 0 <= at < found.faults.notices.size, is_reached(at, found.hits, reached)
+  claim any source in found.ids {
+    drew_on(state, found.ids[job], source) and met(state, wanted, source, found.faults.notices[at])
+  }
+
+  if found.hits.first_where(hit => is_reached(at, [hit], reached)) is some(hit)
+      and reached[hit.job] is some(count) {
+    source = found.ids[hit.job]
+    reached_is_drawn_on(state, found.ids, found.inputs, job, starts, reached, hit.job, count)
+    chain_is_drawn_on(state, found.ids[job], source, Chain { links: count + 1 })
+    hit_is_met(state, wanted, found.faults, source, hit.faults)
+    prove met(state, wanted, source, found.faults.notices[at])
+  }
+}
+
+proof fn upstream_is_listed(
+  found: Assessment,
+  state: State,
+  wanted: Text?,
+  job: Size,
+  starts: [Size],
+  reached: [Size?],
+  notices: [Text],
+  source: Text,
+  links: Int,
+  notice: Text,
+) {
+  require found.is_of(state, wanted), is_search(found, job, starts, reached, notices)
+  require links > 0,
+    leads_to(state, found.ids[job], source, links),
+    met(state, wanted, source, notice)
+  require is_direct(state, wanted, source)
+  claim notices.has(notice)
+
+  first_link(found, state, wanted, job, source, links)
+  prove every input in starts {
+    if leads_to(state, found.ids[input], source, links - 1) {
+      any other, id in found.ids { id == source and reached[other] is not none }
+    }
+  } by {
+    source_is_reached(
+      state,
+      found.ids,
+      found.inputs,
+      job,
+      starts,
+      reached,
+      input,
+      source,
+      links - 1,
+    )
+  }
+
+  hits_are_direct(state, wanted, found.faults, found.ids, found.hits)
+  prove any hit in found.hits {
+    found.ids[hit.job] == source and reached[hit.job] is not none
+  }
+
+  if found.hits.first_where(hit => found.ids[hit.job] == source and reached[hit.job] is not none)
+      is some(hit) {
+    hit_is_met(state, wanted, found.faults, source, hit.faults)
+    if found.faults.notices.find(notice) is some(at) { prove is_reached(at, found.hits, reached) }
+  }
+}
+
+proof fn all_upstream(
+  found: Assessment,
+  state: State,
+  wanted: Text?,
+  job: Size,
+  starts: [Size],
+  reached: [Size?],
+  notices: [Text],
+) {
+  require found.is_of(state, wanted), is_search(found, job, starts, reached, notices)
+  claim are_upstream(notices, state, wanted, found.ids[job])
+
+  prove every at, notice in found.faults.notices {
+    if is_reached(at, found.hits, reached) {
+      any source in found.ids {
+        drew_on(state, found.ids[job], source) and met(state, wanted, source, notice)
+      }
+    }
+  } by {
+    listed_is_upstream(found, state, wanted, job, starts, reached, at)
+  }
+
+  prove every source: Text, chain: Chain, notice: Text {
+    if chain.links > 0
+        and leads_to(state, found.ids[job], source, chain.links)
+        and met(state, wanted, source, notice) {
+      notices.has(notice)
+    }
+  } by {
+    upstream_is_listed(
+      found, state, wanted, job, starts, reached, notices, source, chain.links, notice,
+    )
+  }
+}

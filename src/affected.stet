@@ -1,6 +1,6 @@
 // What it means for a stored job to be affected, in terms of the stored rows alone. Only claims use
 // this. `wanted` narrows a question to one notice, and is none if it's about all of them.
-import ./blocks { Block, share_a_moment_on_a_machine }
+import ./blocks { Block, max_machines, max_second, share_a_moment_on_a_machine }
 import ./state { State }
 
 // The fault of this notice, if it stands and is among those asked about.
@@ -55,4 +55,24 @@ pub spec fn are_upstream(notices: [Text], state: State, wanted: Text?, id: Str) 
       drew_on(state, id, source) and met(state, wanted, source, notice)
     }
   }
+}
+
+pub spec fn is_faulty(state: State, wanted: Text?, machine: Int, second: Int) -> Bool {
+  any notice: Text {
+    counted_fault(state, wanted, notice) is some(fault) and fault.covers(machine, second)
+  }
+}
+
+// How many pairs of a machine and a second pass the test.
+pub spec fn time_where(counts: fn(Int, Int) -> Bool) -> Int {
+  range_list(0, max_machines)
+    .sum(machine => range_list(0, max_second).count(second => counts(machine, second)))
+}
+
+pub proof fn same_time(a: fn(Int, Int) -> Bool, b: fn(Int, Int) -> Bool) {
+  require every machine in 0..max_machines {
+    every second in 0..max_second { a(machine, second) == b(machine, second) }
+  }
+
+  claim time_where(a) == time_where(b)
 }

@@ -3,11 +3,13 @@
 import error
 import json { Json }
 import ./affected {
-  are_upstream, Chain, counted_fault, drew_on, inputs_of, is_direct, is_downstream, leads_to, met,
+  are_upstream, Chain, counted_fault, drew_on, inputs_of, is_direct, is_downstream, is_faulty,
+  leads_to, met,
 }
 import ./blocks { Block, share_a_moment_on_a_machine }
 import ./exposure
 import ./lineage
+import ./machine_time { is_covered }
 import ./state { Notice, State }
 
 part proofs/assessment
@@ -33,6 +35,13 @@ pub spec fn Faults.are_standing(self, state: State, wanted: Text?) -> Bool {
     and every id: Text {
       if counted_fault(state, wanted, id) is not none { @notices.has(id) }
     }
+}
+
+pub proof fn faults_cover(faults: Faults, state: State, wanted: Text?) {
+  require faults.are_standing(state, wanted)
+  claim every machine: Int, second: Int {
+    is_covered(faults.blocks, machine, second) == is_faulty(state, wanted, machine, second)
+  }
 }
 
 // Returns the faults of all the notices that stand, or just of the one that's `wanted`.

@@ -32,7 +32,7 @@ fn overlaps(runs: [Block], faults: [Block]) -> List<Block> {
   all
 }
 
-spec fn exposed_on(runs: [Block], faults: [Block], machine: Int) -> Int {
+pub spec fn exposed_on(runs: [Block], faults: [Block], machine: Int) -> Int {
   range_list(0, max_second).count(second => {
     is_covered(runs, machine, second) and is_covered(faults, machine, second)
   })

@@ -11,7 +11,7 @@ import ./blocks
 import ./exposure
 import ./machines
 import ./state { database, Job, State }
-import ./wire { PageWanted, Scope }
+import ./wire { PageWanted, Question, Scope }
 
 pub fn add_routes(edit router: http.Router<Text>) {
   router.read("GET /inbox", inbox)
@@ -68,7 +68,7 @@ fn exposures(state: State, found: Assessment, job: Job) -> List<Exposure> {
 data Inbox is Json { direct_jobs: Int, downstream_jobs: Int, jobs: List<Verdict>, next: Text? }
 
 fn inbox(viewer: Viewer, request: Request, scope: Scope, wanted: PageWanted) -> Inbox {
-  (from, to) = scope.starts()
+  Question { from, to, .. } = scope.question()
   owner = viewer.name
   database.read(request, state => {
     ids = state.jobs.all_by(it => it.owner).from((owner, from)).before((owner, to)).keys()

@@ -4,12 +4,16 @@ import json { Json }
 import server/http { Request, Response }
 import server/verbs { Verbs }
 import ./access { Operator, Viewer }
-import ./assessment
-import ./blocks { Block }
+import ./affected { is_faulty, time_where }
+import ./assessment { Faults, Status, true_status }
+import ./blocks { Block, Second, max_machines }
 import ./exposure { Totals }
+import ./machine_time { area, is_covered }
 import ./names { Name }
 import ./state { database, Project, State }
-import ./wire { PageWanted, Scope }
+import ./wire { PageWanted, Question, Scope }
+
+part proofs/projects
 
 pub fn add_routes(edit router: http.Router<Text>) {
   router.read("GET /projects", list)
@@ -50,27 +54,133 @@ data TotalsView is Json {
 }
 
 fn show_totals(viewer: Viewer, request: Request, project: Name, scope: Scope) -> TotalsView {
-  (from, to) = scope.starts()
-  database.read(request, state => {
-    // A misspelled name gets 404, since totals of zero would look like good news.
-    stored = state.projects.get(project)
-    has_jobs = state.jobs.all_by(it => it.project).under(project).limit(1).count() > 0
-    exists = stored is not none or has_jobs
-    if not (exists and access.may_see_totals(viewer, stored)) { fail error.not_found() }
+  question = scope.question()
+  database.read(request, state => totals_for(state, viewer, project, question))
+}
 
-    ids = state.jobs.all_by(it => it.project).from((project, from)).before((project, to)).keys()
-    found = assessment.assess(state, scope.notice, ids)
-    direct = runs(state, ids.filter(id => found.status(id) is :direct))
-    downstream = runs(state, ids.filter(id => found.status(id) is :downstream))
-    TotalsView {
-      project,
-      direct_jobs: direct.size,
-      downstream_jobs: downstream.size,
-      machine_seconds: exposure.totals(direct, downstream, found.faults.blocks),
-    }
+fn totals_for(state: State, viewer: Viewer, project: Str, question: Question) -> TotalsView {
+  spec stored_row = state.projects.row(project)
+  spec is_allowed = viewer.role is :operator | :admin
+    or (stored_row is some(known) and known.leaders.has(viewer.name))
+
+  // An outsider's refusal is the same whatever is stored.
+  claim if not is_allowed { fails refusal and identical(refusal, error.not_found()) }
+  claim if is_allowed and stored_row is not none {
+    fails == (question.notice is some(id) and state.notices.row(id) is none)
+  }
+
+  claim if succeeds {
+    are_true_totals(result.machine_seconds, state, project, question)
+  }
+
+  // A misspelled name gets 404, since totals of zero would look like good news.
+  stored = state.projects.get(project)
+  has_jobs = state.jobs.all_by(it => it.project).under(project).limit(1).count() > 0
+  exists = stored is not none or has_jobs
+  if not (exists and access.may_see_totals(viewer, stored)) { fail error.not_found() }
+
+  add_up(state, project, question)
+}
+
+// The job `id` is the project's, and started in the period that's asked about.
+spec fn is_asked(state: State, project: Str, question: Question, id: Str) -> Bool {
+  state.jobs.contents().get(id) is some(job)
+    and job.project == project
+    and question.from <= job.run.time.start < question.to
+}
+
+// One of those jobs has this status, and was running on the machine in that second.
+spec fn is_used(
+  state: State,
+  project: Str,
+  question: Question,
+  status: Status,
+  machine: Int,
+  second: Int,
+) -> Bool {
+  any id: Text {
+    is_asked(state, project, question, id)
+      and true_status(state, question.notice, id) == status
+      and state.jobs.contents().get(id) is some(job)
+      and job.run.covers(machine, second)
+  }
+}
+
+spec fn are_true_totals(time: Totals, state: State, project: Str, question: Question) -> Bool {
+  opaque
+
+  exposed = time_where((machine, second) => {
+    is_used(state, project, question, :direct, machine, second)
+      and is_faulty(state, question.notice, machine, second)
   })
+
+  direct =
+    time_where((machine, second) => is_used(state, project, question, :direct, machine, second))
+  total = time_where((machine, second) => {
+    is_used(state, project, question, :direct, machine, second)
+      or is_used(state, project, question, :downstream, machine, second)
+  })
+
+  time.exposed == exposed
+    and time.direct == direct
+    and time.downstream == total - direct
+    and time.total == total
+}
+
+fn add_up(state: State, project: Str, question: Question) -> TotalsView {
+  claim fails == (question.notice is some(id) and state.notices.row(id) is none)
+  claim if succeeds {
+    are_true_totals(result.machine_seconds, state, project, question)
+  }
+
+  ids = jobs_started(state, project, question.from, question.to)
+  prove every id in ids { is_asked(state, project, question, id) }
+  prove every id: Text {
+    if is_asked(state, project, question, id) { ids.has(id) }
+  }
+
+  found = assessment.assess(state, question.notice, ids)
+  direct = runs(state, ids.filter(id => found.status(id) is :direct))
+  downstream = runs(state, ids.filter(id => found.status(id) is :downstream))
+  machine_seconds = exposure.totals(direct, downstream, found.faults.blocks)
+  prove are_runs(direct, state, project, question, :direct)
+  prove are_runs(downstream, state, project, question, :downstream)
+  proof totals_are_true(machine_seconds, state, project, question, direct, downstream, found.faults)
+  TotalsView {
+    project,
+    direct_jobs: direct.size,
+    downstream_jobs: downstream.size,
+    machine_seconds,
+  }
+}
+
+fn jobs_started(state: State, project: Str, from: Second, to: Second) -> List<Text> {
+  claim every id in result { state.jobs.row(id) is some(job) and job.project == project }
+  claim every id in result {
+    if state.jobs.row(id) is some(job) and job.project == project { from <= job.run.time.start }
+  }
+
+  claim every id in result {
+    if state.jobs.row(id) is some(job) and job.project == project { job.run.time.start < to }
+  }
+
+  claim every id: Text {
+    if state.jobs.row(id) is some(job)
+        and job.project == project
+        and from <= job.run.time.start < to {
+      result.has(id)
+    }
+  }
+
+  state.jobs.all_by(it => it.project).from((project, from)).before((project, to)).keys()
 }
 
 fn runs(state: State, ids: [Text]) -> List<Block> {
+  claim every machine: Int, second: Int {
+    is_covered(result, machine, second) == any id in ids {
+      state.jobs.contents().get(id) is some(job) and job.run.covers(machine, second)
+    }
+  }
+
   ids.map(id => (state.jobs.get(id) else panic("the index only has stored jobs")).run)
 }

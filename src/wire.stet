@@ -12,11 +12,14 @@ pub data PageWanted is http.Query { cursor: Text = "", limit: PageSize = 50 }
 // Narrows a report to one notice, or to the jobs that started at `from` or later, and before `to`.
 pub data Scope is http.Query { notice: Text?, from: Timestamp?, to: Timestamp? }
 
-pub fn Scope.starts(self) -> (Second, Second) {
+// A scope that's been checked.
+pub data Question { notice: Text?, from: Second, to: Second }
+
+pub fn Scope.question(self) -> Question {
   from = @from.map(given => read_second("from", given)) else 0
   to = @to.map(given => read_second("to", given)) else blocks.max_second
   if to < from { fail bad_field("to", "can't be before from") }
-  (from, to)
+  Question { notice: @notice, from, to }
 }
 
 pub fn bad_field(field: Str, reason: error.Sentence) -> error.Error {

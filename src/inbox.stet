@@ -6,9 +6,11 @@ import time { Timestamp }
 import server/http { Request }
 import server/verbs { Verbs }
 import ./access { Viewer }
-import ./assessment { Assessment, Status }
-import ./blocks
+import ./affected { are_upstream, is_faulty, met, time_where }
+import ./assessment { Assessment, Status, true_status }
+import ./blocks { share_a_moment_on_a_machine }
 import ./exposure
+import ./machine_time { is_covered }
 import ./machines
 import ./state { database, Job, State }
 import ./wire { PageWanted, Question, Scope }
@@ -34,14 +36,64 @@ data Verdict is Json {
   missing_inputs: List<Text>,
 }
 
+// The verdict is on a stored job, and says what the stored jobs and notices imply.
+spec fn Verdict.is_true(self, state: State, wanted: Text?) -> Bool {
+  opaque
+
+  job = state.jobs.contents().get(@id) else return false
+  exposed = time_where(
+    (machine, second) => job.run.covers(machine, second)
+      and is_faulty(state, wanted, machine, second)
+  )
+  @project == job.project
+    and @status == true_status(state, wanted, @id)
+    and @exposed_machine_seconds == exposed
+    and are_exposures(@exposures, state, wanted, @id)
+    and @affected_inputs
+      == job.inputs.filter(input => true_status(state, wanted, input) is not :clear)
+    and are_upstream(@upstream_notices, state, wanted, @id)
+    and @missing_inputs == job.inputs.filter(input => state.jobs.contents().get(input) is none)
+}
+
+spec fn are_exposures(all: [Exposure], state: State, wanted: Text?, id: Str) -> Bool {
+  every notice: Text {
+    met(state, wanted, id, notice) == any shown in all { shown.notice == notice }
+  }
+}
+
 fn verdict(state: State, found: Assessment, id: Str, job: Job) -> Verdict {
+  claim result.id == id
+  claim every wanted: Text? {
+    if found.is_of(state, wanted) and state.jobs.row(id) == some(job) {
+      result.is_true(state, wanted)
+    }
+  }
+
+  exposed = exposure.exposed_seconds([job.run], found.faults.blocks)
+  prove every wanted: Text? {
+    if found.is_of(state, wanted) {
+      exposed == time_where(
+        (machine, second) => job.run.covers(machine, second)
+          and is_faulty(state, wanted, machine, second)
+      )
+    }
+  } by {
+    assessment.faults_cover(found.faults, state, wanted)
+    affected.same_time(
+      (machine, second) => is_covered([job.run], machine, second)
+        and is_covered(found.faults.blocks, machine, second),
+      (machine, second) => job.run.covers(machine, second)
+        and is_faulty(state, wanted, machine, second),
+    )
+  }
+
   Verdict {
     id,
     project: job.project,
     start: wire.timestamp(job.run.time.start),
     end: wire.timestamp(job.run.time.end),
     status: found.status(id),
-    exposed_machine_seconds: exposure.exposed_seconds([job.run], found.faults.blocks),
+    exposed_machine_seconds: exposed,
     exposures: exposures(state, found, job),
     affected_inputs: job.inputs.filter(input => found.status(input) is not :clear),
     upstream_notices: found.upstream_notices(id),
@@ -50,6 +102,12 @@ fn verdict(state: State, found: Assessment, id: Str, job: Job) -> Verdict {
 }
 
 fn exposures(state: State, found: Assessment, job: Job) -> List<Exposure> {
+  claim every notice: Text {
+    (any shown in result { shown.notice == notice }) == any at, fault in found.faults.blocks {
+      found.faults.notices.get(at) == some(notice) and share_a_moment_on_a_machine(job.run, fault)
+    }
+  }
+
   var all = List<Exposure>()
   for at, fault in found.faults.blocks {
     both = blocks.overlap(job.run, fault) else continue
@@ -68,25 +126,67 @@ fn exposures(state: State, found: Assessment, job: Job) -> List<Exposure> {
 data Inbox is Json { direct_jobs: Int, downstream_jobs: Int, jobs: List<Verdict>, next: Text? }
 
 fn inbox(viewer: Viewer, request: Request, scope: Scope, wanted: PageWanted) -> Inbox {
-  Question { from, to, .. } = scope.question()
-  owner = viewer.name
-  database.read(request, state => {
-    ids = state.jobs.all_by(it => it.owner).from((owner, from)).before((owner, to)).keys()
-    found = assessment.assess(state, scope.notice, ids)
-    newest_first =
-      state.jobs.all_by(it => it.owner).from((owner, from)).before((owner, to)).reversed()
-    page = newest_first.page(wanted.cursor, wanted.limit, (id, job) => {
-      if found.status(id) is :clear { return none }
-      verdict(state, found, id, job)
-    })
+  question = scope.question()
+  database.read(request, state => inbox_of(state, viewer, question, wanted))
+}
 
-    Inbox {
-      direct_jobs: ids.count(id => found.status(id) is :direct),
-      downstream_jobs: ids.count(id => found.status(id) is :downstream),
-      jobs: page.items,
-      next: page.next,
-    }
+// That the pages together have every listed job, and the counts, are only tested.
+fn inbox_of(state: State, viewer: Viewer, question: Question, wanted: PageWanted) -> Inbox {
+  claim fails == (question.notice is some(id) and state.notices.row(id) is none)
+  claim if succeeds {
+    every shown in result.jobs { is_listed(state, viewer, question, shown.id) }
+  }
+
+  (owner, from, to) = (viewer.name, question.from, question.to)
+  ids = state.jobs.all_by(it => it.owner).from((owner, from)).before((owner, to)).keys()
+  found = assessment.assess(state, question.notice, ids)
+  newest_first =
+    state.jobs.all_by(it => it.owner).from((owner, from)).before((owner, to)).reversed()
+  prove every id: Text {
+    if newest_first.plan.rows.get(id) is some(job) { state.jobs.row(id) == some(job) }
+  }
+
+  page = newest_first.page(wanted.cursor, wanted.limit, (id, job) => {
+    listing(state, viewer, question, found, id, job)
   })
+
+  Inbox {
+    direct_jobs: ids.count(id => found.status(id) is :direct),
+    downstream_jobs: ids.count(id => found.status(id) is :downstream),
+    jobs: page.items,
+    next: page.next,
+  }
+}
+
+// The job is the viewer's own, started in the period that's asked about, and is affected.
+spec fn is_listed(state: State, viewer: Viewer, question: Question, id: Str) -> Bool {
+  state.jobs.contents().get(id) is some(job)
+    and job.owner == viewer.name
+    and question.from <= job.run.time.start < question.to
+    and true_status(state, question.notice, id) is not :clear
+}
+
+// This decides what an inbox lists. The index only saves it from being asked about every job.
+fn listing(
+  state: State,
+  viewer: Viewer,
+  question: Question,
+  found: Assessment,
+  id: Str,
+  job: Job,
+) -> Verdict? {
+  spec is_stored = found.is_of(state, question.notice) and state.jobs.row(id) == some(job)
+  claim if is_stored {
+    (result is not none) == is_listed(state, viewer, question, id)
+  }
+
+  claim if is_stored and result is some(shown) {
+    shown.id == id and shown.is_true(state, question.notice)
+  }
+
+  is_asked = job.owner == viewer.name and question.from <= job.run.time.start < question.to
+  if not is_asked or found.status(id) is :clear { return none }
+  verdict(state, found, id, job)
 }
 
 data JobView is Json {
@@ -96,16 +196,26 @@ data JobView is Json {
   inputs: List<Text>,
 }
 
-// Someone else's job gets 404, as if it didn't exist.
 fn show_job(viewer: Viewer, request: Request, id: Str) -> JobView {
-  database.read(request, state => {
-    job = error.found(access.visible_job(state, viewer, id))
-    found = assessment.assess(state, none, [id])
-    JobView {
-      verdict: format.Flat { value: verdict(state, found, id, job) },
-      owner: job.owner,
-      machines: machines.list_of(state, job.run.machines),
-      inputs: job.inputs,
-    }
-  })
+  database.read(request, state => job_for(state, viewer, id))
+}
+
+fn job_for(state: State, viewer: Viewer, id: Str) -> JobView {
+  spec may_see = state.jobs.row(id) is some(stored)
+    and (stored.owner == viewer.name or viewer.role is not :researcher)
+
+  // Someone else's job gets the very same refusal as one that doesn't exist.
+  claim if not may_see { fails refusal and identical(refusal, error.not_found()) }
+  claim if may_see {
+    succeeds and result.verdict.value.id == id and result.verdict.value.is_true(state, none)
+  }
+
+  job = error.found(access.visible_job(state, viewer, id))
+  found = assessment.assess(state, none, [id])
+  JobView {
+    verdict: format.Flat { value: verdict(state, found, id, job) },
+    owner: job.owner,
+    machines: machines.list_of(state, job.run.machines),
+    inputs: job.inputs,
+  }
 }

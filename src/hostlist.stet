@@ -1,4 +1,11 @@
 // Compact lists of machine names, such as "cn[001-004,010],gpu7,@rack[1-2]".
+import ./notation {
+  bracketed, counted, first_of, is_bracket, is_item, is_list, is_name_byte, is_number, is_open,
+  is_pattern, is_range, item_machines, item_racks, items_of, joined, last_of, machines_in,
+  numbers_in, pieces, racks_in, spelled, value,
+}
+
+part proofs/expanding
 
 pub const max_names = 100_000
 const max_name_bytes = 253  // That's the limit on a host's name.
@@ -13,8 +20,21 @@ pub data Named { machines: List<Text>, racks: List<Text> }
 
 // Fails with a ListError. A name that's written twice counts twice toward `max_names`.
 pub fn expand(list: Str) -> Named {
+  claim succeeds == is_list(list)
+  claim if succeeds { is_set_of(result.machines, machines_in(list)) }
+  claim if succeeds { is_set_of(result.racks, racks_in(list)) }
+
   var named = Named { machines: [], racks: [] }
-  for item in split_items(list.lower_ascii()) {
+  items = split_items(list.lower_ascii())
+  prove items == items_of(list)
+  for at, item in items {
+    invariant every done in items[..at] { is_item(done) }
+    invariant named.machines == items_of(list)[..at].flat_map(done => item_machines(done))
+    invariant named.racks == items_of(list)[..at].flat_map(done => item_racks(done))
+    invariant named.machines.size + named.racks.size <= max_names
+
+    proof first_pieces(items_of(list), at, done => item_machines(done))
+    proof first_pieces(items_of(list), at, done => item_racks(done))
     room = max_names - named.machines.size - named.racks.size
     if item.strip_prefix("@") is some(racks) {
       named.racks.append(expand_item(racks, room))
@@ -26,7 +46,20 @@ pub fn expand(list: Str) -> Named {
   Named { machines: sorted_set(named.machines), racks: sorted_set(named.racks) }
 }
 
+// `names` has those of `given`, in order and once each.
+pub spec fn is_set_of(names: [Text], given: [[u8]]) -> Bool {
+  (every j in 0..names.size {
+    every i in 0..j { names[i] < names[j] }
+  })
+    and (every name in names { given.has(name) })
+    and every name in given {
+      any kept in names { kept == name }
+    }
+}
+
 pub fn sorted_set(take names: List<Text>) -> List<Text> {
+  claim is_set_of(result, old names)
+
   names.sort()
   names.dedup()
   names
@@ -38,12 +71,20 @@ pub fn is_name(text: Str) -> Bool {
 
 // Splits a list at the commas that are outside brackets.
 fn split_items(list: Str) -> List<Text> {
+  claim result == pieces(list).map(piece => piece.trim())
+
   var items = List<Text>(), start = 0, in_brackets = false
+  spec var done: List<List<u8>> = []
   for at, byte in list.bytes {
+    invariant start <= at and in_brackets == is_open(list.bytes[..at])
+    invariant pieces(list.bytes[..at]) == done + [list.bytes[start..at]]
+    invariant items == done.map(piece => piece.trim())
+
     if byte == '[' { in_brackets = true }
     if byte == ']' { in_brackets = false }
     if byte == ',' and not in_brackets {
       items.push(list[start..at].trim())
+      spec done = done + [list.bytes[start..at]]
       start = at + 1
     }
   }
@@ -54,11 +95,21 @@ fn split_items(list: Str) -> List<Text> {
 
 // Several brackets multiply, so "r[1-2]n[1-3]" has six names.
 fn expand_item(item: Str, room: Int) -> List<Text> {
+  claim succeeds == (item.size > 0 and is_pattern(item) and fits(spelled(item), room))
+  claim if succeeds { result == spelled(item) }
+
+  proof joined_to_nothing(spelled(item))
+  prove if is_pattern(item) { spelled(item).size > 0 } by { pattern_has_names(item) }
   if item.is_empty() { fail ListError.empty_name }
   if room < 1 { fail ListError.too_many }
   var names: List<Text> = [""], rest = item
   loop {
+    invariant 1 <= names.size <= room
+    invariant joined(names, spelled(rest)) == spelled(item)
+    invariant can_finish(names, rest, room) == (is_pattern(item) and fits(spelled(item), room))
+
     (literal, bracket) = rest.cut('[')
+    proof next_part(names, rest, room)
     if literal.has(']') { fail ListError.bad_brackets }
     if not literal.bytes.all(c => name_bytes.has(c)) { fail ListError.bad_character }
     names = with_endings(names, [literal])
@@ -71,9 +122,23 @@ fn expand_item(item: Str, room: Int) -> List<Text> {
 }
 
 fn with_endings(names: [Text], endings: [Text]) -> List<Text> {
+  claim succeeds == are_short(joined(names, endings))
+  claim if succeeds {
+    result == joined(names, endings) and result.size == names.size * endings.size
+  }
+
+  proof joined_members(names, endings)
+  proof joined_size(names, endings)
   var longer = List<Text>()
-  for name in names {
-    for ending in endings {
+  for i, name in names {
+    invariant longer == joined(names[..i], endings) and are_short(longer)
+
+    proof joined_one_more(names[..i], name, endings)
+    for j, ending in endings {
+      invariant longer
+        == joined(names[..i], endings) + endings[..j].map(tail => name.bytes + tail.bytes)
+      invariant are_short(longer)
+
       if name.size + ending.size > max_name_bytes { fail ListError.long_name }
       longer.push(name + ending)
     }
@@ -85,21 +150,54 @@ fn with_endings(names: [Text], endings: [Text]) -> List<Text> {
 // Expands what's between two brackets. A range's first number sets the padding, so "08-10" has "09"
 // and "8-10" has "9". One whose last number is padded differently, such as "8-010", is refused.
 fn expand_ranges(ranges: Str, room: Int) -> List<Text> {
+  proved require room >= 0
+  claim succeeds == (is_bracket(ranges) and bracketed(ranges).size <= room)
+  claim if succeeds { result == bracketed(ranges) and result.size > 0 }
+
+  prove if is_bracket(ranges) { bracketed(ranges).size > 0 } by { bracket_has_numbers(ranges) }
   var numbers = List<Text>()
+  spec all = ranges.bytes.parts(',')
+  spec var at = 0
   for range in ranges.split(',') {
-    (before, after) = range.cut('-')
-    (first_digits, last_digits) = (before.trim(), (after else before).trim())
-    (first, last) = (parse_number(first_digits), parse_number(last_digits))
-    width = first_digits.size
-    if last < first or last.zero_pad(width) != last_digits { fail ListError.bad_range }
-    if last - first >= room - numbers.size { fail ListError.too_many }
-    for number in first..=last { numbers.push(number.zero_pad(width)) }
+    invariant 0 <= at <= all.size and _rest.remaining() == all[at..]
+    invariant every done in all[..at] { is_range(done) }
+    invariant numbers == all[..at].flat_map(done => numbers_in(done)) and numbers.size <= room
+
+    proof first_pieces(all, at, done => numbers_in(done))
+    prove range == all[at]
+    add_range(edit numbers, range, room)
+    spec at += 1
   }
 
   numbers
 }
 
+fn add_range(edit numbers: List<Text>, range: Str, room: Int) {
+  claim succeeds == (is_range(range) and old numbers.size + numbers_in(range).size <= room)
+  claim if succeeds { numbers == old numbers + numbers_in(range) }
+
+  (before, after) = range.cut('-')
+  (first_digits, last_digits) = (before.trim(), (after else before).trim())
+  prove first_digits == first_of(range) and last_digits == last_of(range)
+  (first, last) = (parse_number(first_digits), parse_number(last_digits))
+  width = first_digits.size
+  if last < first or last.zero_pad(width) != last_digits { fail ListError.bad_range }
+  if last - first >= room - numbers.size { fail ListError.too_many }
+  for number in first..last + 1 {
+    invariant numbers == old numbers + counted(first, number - 1, width)
+
+    numbers.push(number.zero_pad(width))
+  }
+}
+
 fn parse_number(digits: Str) -> Int {
+  claim succeeds == is_number(digits)
+  claim if succeeds { result == value(digits) }
+
+  prove if is_number(digits) { value(digits) < 1_000_000_000_000_000_000 } by {
+    number_is_small(digits)
+  }
+
   if digits.size > max_digits { fail ListError.bad_range }
   Int(digits.to_u64() else fail ListError.bad_range)
 }

@@ -1,0 +1,222 @@
+part of hostlist
+
+proof fn joined_one_more(heads: [[u8]], head: [u8], tails: [[u8]]) {
+  claim joined(heads + [head], tails) == joined(heads, tails) + tails.map(tail => head + tail)
+}
+
+proof fn joined_size(heads: [[u8]], tails: [[u8]]) {
+  claim joined(heads, tails).size == heads.size * tails.size
+  decreases heads.size
+
+  if heads.last() is some(head) {
+    joined_size(heads[..heads.size - 1], tails)
+    joined_one_more(heads[..heads.size - 1], head, tails)
+  }
+}
+
+proof fn joined_members(heads: [[u8]], tails: [[u8]]) {
+  claim every head in heads {
+    every tail in tails { joined(heads, tails).has(head + tail) }
+  }
+
+  claim every name in joined(heads, tails) {
+    any head in heads {
+      any tail in tails { name == head + tail }
+    }
+  }
+}
+
+proof fn joined_split(a: [[u8]], b: [[u8]], tails: [[u8]]) {
+  claim joined(a + b, tails) == joined(a, tails) + joined(b, tails)
+
+  flat_map_join(a, b, head => tails.map(tail => head + tail))
+}
+
+proof fn prefixed_joined(head: [u8], middles: [[u8]], tails: [[u8]]) {
+  claim joined(middles, tails).map(tail => head + tail)
+    == joined(middles.map(middle => head + middle), tails)
+  decreases middles.size
+
+  if middles.last() is some(middle) {
+    earlier = middles[..middles.size - 1]
+    prefixed_joined(head, earlier, tails)
+    joined_one_more(earlier, middle, tails)
+    joined_one_more(earlier.map(other => head + other), head + middle, tails)
+    prove middles.map(other => head + other) == earlier.map(other => head + other) + [head + middle]
+    prove tails.map(tail => middle + tail).map(tail => head + tail)
+      == tails.map(tail => head + middle + tail)
+  }
+}
+
+proof fn joined_regroups(heads: [[u8]], middles: [[u8]], tails: [[u8]]) {
+  claim joined(heads, joined(middles, tails)) == joined(joined(heads, middles), tails)
+  decreases heads.size
+
+  if heads.last() is some(head) {
+    earlier = heads[..heads.size - 1]
+    prove heads == earlier + [head]
+    joined_regroups(earlier, middles, tails)
+    joined_one_more(earlier, head, joined(middles, tails))
+    joined_one_more(earlier, head, middles)
+    joined_split(joined(earlier, middles), middles.map(middle => head + middle), tails)
+    prefixed_joined(head, middles, tails)
+  }
+}
+
+proof fn joined_to_nothing(tails: [[u8]]) { claim joined([[]], tails) == tails }
+
+spec fn are_short(names: [[u8]]) -> Bool {
+  every name in names { name.size <= max_name_bytes }
+}
+
+spec fn fits(names: [[u8]], room: Int) -> Bool { names.size <= room and are_short(names) }
+
+proof fn heads_fit(heads: [[u8]], tails: [[u8]], room: Int) {
+  require tails.size > 0, fits(joined(heads, tails), room)
+  claim fits(heads, room)
+
+  joined_size(heads, tails)
+  joined_members(heads, tails)
+  prove every head in heads { joined(heads, tails).has(head + tails[0]) }
+}
+
+proof fn bracket_has_numbers(ranges: [u8]) {
+  require is_bracket(ranges)
+  claim bracketed(ranges).size > 0
+
+  prove numbers_in(ranges.parts(',')[ranges.parts(',').size - 1]).size > 0
+}
+
+proof fn pattern_has_names(pattern: [u8]) {
+  require is_pattern(pattern)
+  claim spelled(pattern).size > 0
+  decreases pattern.size
+
+  (literal, bracket) = pattern.cut('[')
+  if bracket is some(opened) and opened.cut(']').1 is some(rest) {
+    numbers = bracketed(opened.cut(']').0)
+    pattern_has_names(rest)
+    bracket_has_numbers(opened.cut(']').0)
+    joined_size([literal], numbers)
+    joined_size(joined([literal], numbers), spelled(rest))
+  }
+}
+
+// Expanding `rest` after each of `names` would keep within the limits.
+spec fn can_finish(names: [[u8]], rest: [u8], room: Int) -> Bool {
+  opaque
+
+  is_pattern(rest) and fits(joined(names, spelled(rest)), room)
+}
+
+proof fn last_literal(names: [[u8]], rest: [u8], room: Int) {
+  require rest.cut('[').1 is none
+  claim joined(names, spelled(rest)) == joined(names, [rest.cut('[').0])
+  claim can_finish(names, rest, room)
+    == ((every c in rest.cut('[').0 { is_name_byte(c) })
+      and fits(joined(names, [rest.cut('[').0]), room))
+}
+
+proof fn next_bracket(
+  names: [[u8]],
+  pattern: [u8],
+  literal: [u8],
+  ranges: [u8],
+  rest: [u8],
+  room: Int,
+) {
+  require names.size > 0, literal == pattern.cut('[').0
+  require pattern.cut('[').1 is some(opened)
+    and opened.cut(']').0 == ranges
+    and opened.cut(']').1 == some(rest)
+
+  spec started = joined(names, [literal])
+  spec longer = joined(started, bracketed(ranges))
+  claim joined(names, spelled(pattern)) == joined(longer, spelled(rest))
+  claim can_finish(names, pattern, room)
+    == ((every c in literal { is_name_byte(c) })
+      and is_bracket(ranges)
+      and can_finish(longer, rest, room))
+  claim if can_finish(names, pattern, room) {
+    are_short(started) and are_short(longer) and bracketed(ranges).size <= room / names.size
+  }
+
+  prove spelled(pattern) == joined(joined([literal], bracketed(ranges)), spelled(rest))
+  joined_regroups(names, joined([literal], bracketed(ranges)), spelled(rest))
+  joined_regroups(names, [literal], bracketed(ranges))
+  if can_finish(names, pattern, room) {
+    pattern_has_names(rest)
+    bracket_has_numbers(ranges)
+    heads_fit(longer, spelled(rest), room)
+    heads_fit(started, bracketed(ranges), room)
+    joined_size(names, [literal])
+    joined_size(started, bracketed(ranges))
+    prove names.size * bracketed(ranges).size <= room
+  }
+}
+
+// A `flat_map` of the first items is no longer than that of them all.
+proof fn first_pieces(all: [[u8]], count: Int, f: fn([u8]) -> List<List<u8>>) {
+  require 0 <= count < all.size
+  claim all[..count + 1].flat_map(f) == all[..count].flat_map(f) + f(all[count])
+  claim all[..count + 1].flat_map(f).size <= all.flat_map(f).size
+
+  flat_map_join(all[..count + 1], all[count + 1..], f)
+  prove all == all[..count + 1] + all[count + 1..]
+}
+
+// All that `expand_item` needs to know of one pass.
+proof fn next_part(names: [[u8]], pattern: [u8], room: Int) {
+  require names.size > 0
+
+  spec literal = pattern.cut('[').0
+  spec started = joined(names, [literal])
+  claim if can_finish(names, pattern, room) {
+    are_short(started) and every c in literal { is_name_byte(c) }
+  }
+
+  claim if pattern.cut('[').1 is some(opened) {
+    ranges = opened.cut(']').0
+    longer = joined(started, bracketed(ranges))
+    if opened.cut(']').1 is some(rest) {
+      joined(names, spelled(pattern)) == joined(longer, spelled(rest))
+        and can_finish(names, pattern, room)
+          == ((every c in literal { is_name_byte(c) })
+            and is_bracket(ranges)
+            and can_finish(longer, rest, room))
+        and if can_finish(names, pattern, room) {
+          are_short(longer) and bracketed(ranges).size <= room / names.size
+        }
+    } else {
+      not can_finish(names, pattern, room)
+    }
+  } else {
+    joined(names, spelled(pattern)) == started
+      and can_finish(names, pattern, room)
+        == ((every c in literal { is_name_byte(c) }) and fits(started, room))
+  }
+
+  if pattern.cut('[').1 is some(opened) {
+    if opened.cut(']').1 is some(rest) {
+      next_bracket(names, pattern, literal, opened.cut(']').0, rest, room)
+    }
+  } else {
+    last_literal(names, pattern, room)
+  }
+}
+
+proof fn digits_are_bounded(digits: [u8]) {
+  require every c in digits { '0' <= c <= '9' }
+  claim value(digits) < pow10(digits.size)
+  decreases digits.size
+
+  if digits.size > 0 { digits_are_bounded(digits[..digits.size - 1]) }
+}
+
+proof fn number_is_small(digits: [u8]) {
+  require is_number(digits)
+  claim value(digits) < 1_000_000_000_000_000_000
+
+  digits_are_bounded(digits)
+  pow10_grows(digits.size, 18)
+}

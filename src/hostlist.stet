@@ -1,11 +1,11 @@
 // Compact lists of machine names, such as "cn[001-004,010],gpu7,@rack[1-2]".
 import ./notation {
   bracketed, counted, first_of, is_bracket, is_item, is_list, is_name_byte, is_number, is_open,
-  is_pattern, is_range, item_machines, item_racks, items_of, joined, last_of, machines_in,
-  numbers_in, pieces, racks_in, spelled, value,
+  is_pattern, is_plain_name, is_racks, is_range, item_machines, item_racks, items_of, joined,
+  last_of, machines_in, numbers_in, pieces, racks_in, spelled, value,
 }
 
-part proofs/expanding
+part proofs/compacting, proofs/expanding
 
 pub const max_names = 100_000
 const max_name_bytes = 253  // That's the limit on a host's name.
@@ -23,6 +23,7 @@ pub fn expand(list: Str) -> Named {
   claim succeeds == is_list(list)
   claim if succeeds { is_set_of(result.machines, machines_in(list)) }
   claim if succeeds { is_set_of(result.racks, racks_in(list)) }
+  claim if succeeds { are_plain(result.machines) and are_plain(result.racks) }
 
   var named = Named { machines: [], racks: [] }
   items = split_items(list.lower_ascii())
@@ -43,6 +44,7 @@ pub fn expand(list: Str) -> Named {
     }
   }
 
+  proof listed_names_are_plain(list)
   Named { machines: sorted_set(named.machines), racks: sorted_set(named.racks) }
 }
 
@@ -202,59 +204,163 @@ fn parse_number(digits: Str) -> Int {
   Int(digits.to_u64() else fail ListError.bad_range)
 }
 
-// Returns a short list that expands to exactly `names`, which have to be as `expand` gives them. If
-// there are none, it's empty.
-pub fn compact(names: [Text]) -> Text {
-  claim expands_to(result, names)
-
-  list = propose_list(names)
-  if not expands_to(list, names) { panic("a compacted list doesn't expand to its names") }
-  list
+pub spec fn are_plain(names: [Text]) -> Bool {
+  every name in names { is_plain_name(name) }
 }
 
-fn expands_to(list: Str, names: [Text]) -> Bool {
-  if list.is_empty() { return names.is_empty() }
-  named = expand(list) catch _ { return false }
-  named.machines == names and named.racks.is_empty()
+// The list is well formed, has no racks, and names just these machines.
+pub spec fn is_list_of(list: [u8], names: [Text]) -> Bool {
+  (is_list(list) or names.size > max_names)
+    and racks_in(list).size == 0
+    and (every name in names { machines_in(list).has(name) })
+    and every name in machines_in(list) {
+      any given in names { given == name }
+    }
+}
+
+// Returns a short list that expands to exactly `names`. If there are none, it's empty.
+pub fn compact(names: [Text]) -> Text {
+  claim never panics
+  claim if names.size > 0 and are_plain(names) { is_list_of(result, names) }
+
+  var parts = names.map(name => cut_at_number(name)), items = List<Text>()
+  prove every at, name in names { parts[at].whole() == name }
+  spec unsorted = parts
+  parts.sort_by(name => (name.prefix, name.suffix, name.digits.size, name.digits))
+  prove every name in parts { name.is_cut() }
+  prove every name in parts {
+    any given in names { given == name.whole() }
+  }
+
+  prove every given in names {
+    any name in parts { given == name.whole() }
+  }
+
+  families = parts.chunks_by(name => (name.prefix, name.suffix, name.digits.is_empty()))
+  prove every family in families { is_family(family) }
+  for at, family in families {
+    invariant items.size == at
+    invariant every i, item in items {
+      if are_plain_parts(families[i]) { is_written(item, families[i]) }
+    }
+
+    items.push(write_family(family))
+  }
+
+  prove identical(families.flat_map(family => family), parts)
+  prove if names.size > 0 and are_plain(names) { is_list_of(items.join(","), names) } by {
+    list_is_written(names, parts, families, items)
+  }
+
+  items.join(",")
+}
+
+// The spec's rule, on the two functions together.
+pub proof fn compacted_list_expands(names: [Text]) {
+  require 1 <= names.size <= max_names, are_plain(names)
+  require every j in 0..names.size {
+    every i in 0..j { names[i] < names[j] }
+  }
+
+  claim if compact(names) returns list {
+    expand(list) succeeds and expand(list).machines == names and expand(list).racks.is_empty()
+  }
+
+  if compact(names) returns list {
+    prove is_list(list)
+    if expand(list) returns named {
+      prove every name in names { named.machines.has(name) }
+      prove every name in named.machines { names.has(name) }
+      same_members_sorted(named.machines, names, (a, b) => a < b)
+      prove named.racks.size == 0
+    }
+  }
 }
 
 // A name that's cut around its last number. If it has none, it's all prefix.
 data Parts { prefix: Str, digits: Str, suffix: Str }
 
 fn cut_at_number(name: Str) -> Parts {
+  claim result.whole() == name and result.is_cut()
+
   last = name.bytes.find_last_where(c => c.is_digit())
     else return Parts { prefix: name, digits: "", suffix: "" }
   var first = last
-  while first > 0 and name[first - 1].is_digit() and last - first + 1 < max_digits { first -= 1 }
+  while first > 0 and name[first - 1].is_digit() and last - first + 1 < max_digits {
+    invariant 0 <= first <= last and last - first < max_digits
+    invariant every at in first..last + 1 { '0' <= name[at] <= '9' }
+
+    first -= 1
+  }
+
   Parts { prefix: name[..first], digits: name[first..last + 1], suffix: name[last + 1..] }
 }
 
-fn propose_list(names: [Text]) -> Text {
-  var parts = names.map(name => cut_at_number(name)), items = List<Text>()
-  parts.sort_by(name => (name.prefix, name.suffix, name.digits.size, name.digits))
-  for family in parts.chunks_by(name => (name.prefix, name.suffix, name.digits.is_empty())) {
-    Parts { prefix, digits, suffix } = family[0]
-    numbers = if family.size == 1 { "{digits}" } else { "[{compact_ranges(family)}]" }
-    items.push("{prefix}{numbers}{suffix}")
+// Writes names that differ only in their numbers as one item.
+fn write_family(family: [Parts]) -> Text {
+  proved require is_family(family)
+  claim if are_plain_parts(family) { is_written(result, family) }
+
+  Parts { prefix, digits, suffix } = family[0]
+  if family.size == 1 or digits.is_empty() {
+    prove if are_plain_parts(family) { is_written(family[0].whole(), family) } by {
+      name_is_written(family)
+    }
+
+    return "{prefix}{digits}{suffix}"
   }
 
-  items.join(",")
+  ranges = compact_ranges(family)
+  prove if are_plain_parts(family) {
+    is_written(prefix.bytes + ['['] + ranges.bytes + [']'] + suffix.bytes, family)
+  } by {
+    bracket_is_written(family, ranges)
+  }
+
+  "{prefix}[{ranges}]{suffix}"
 }
 
 fn compact_ranges(family: [Parts]) -> Text {
+  proved require family.size > 0, every name in family { is_number(name.digits) }
+  claim are_ranges_of(result, digits_of(family))
+
   var ranges = List<Text>(), start = 0
+  spec all = digits_of(family)
+  proof run_starts(all[0])
+  prove all[0..1] == [all[0]]
   for at, name in family {
+    invariant 0 <= start <= at and ranges.size <= start
+    invariant start < family.size or start == at
+    invariant at < family.size or start == at
+    invariant every range in ranges { is_written_range(range) }
+    invariant ranges.flat_map(range => numbers_in(range)) == all[..start]
+    invariant at == family.size or is_run(all[start..at + 1])
+
     first = family[start].digits
-    if family.get(at + 1) is some(next) and next.digits == successor(name.digits) { continue }
-    ranges.push(if at == start { "{first}" } else { "{first}-{name.digits}" })
+    if family.get(at + 1) is some(next) and next.digits == successor(name.digits) {
+      proof run_grows(all[start..at + 1], next.digits)
+      prove all[start..at + 1] + [next.digits.bytes] == all[start..at + 2]
+      continue
+    }
+
+    range = if at == start { "{first}" } else { "{first}-{name.digits}" }
+    proof run_is_range(all[start..at + 1], range)
+    ranges.push(range)
+    prove all[..start] + all[start..at + 1] == all[..at + 1]
     start = at + 1
+    prove if start < family.size { is_run(all[start..start + 1]) } by { run_starts(all[start]) }
   }
 
+  proof ranges_are_written(ranges)
   ranges.join(",")
 }
 
 // The next number with the same padding: "09" gives "10", and "99" gives "100".
 fn successor(digits: Str) -> Text {
+  proved require is_number(digits)
+  claim result == zero_padded(value(digits) + 1, digits.size)
+
+  proof number_is_small(digits)
   number = digits.to_int() else panic("these are at most 18 digits")
   (number + 1).zero_pad(digits.size)
 }

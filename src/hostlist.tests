@@ -105,8 +105,3 @@ test "every set of names around a change of width comes back the same" {
     expect expand(compact(names)).machines == names
   }
 }
-
-test "the check notices a name too many or too few" {
-  expect expands_to("a[1-2]", ["a1", "a2"])
-  expect not expands_to(each("a[1-3]", "a1", "a[01-02]", "a[1-2],@r", "a[", ""), ["a1", "a2"])
-}

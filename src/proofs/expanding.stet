@@ -220,3 +220,86 @@ proof fn number_is_small(digits: [u8]) {
   digits_are_bounded(digits)
   pow10_grows(digits.size, 18)
 }
+
+// Every name that a list has is one that can be compacted.
+
+spec fn is_lower(text: [u8]) -> Bool {
+  every c in text { not 'A' <= c <= 'Z' }
+}
+
+proof fn pieces_are_lower(text: [u8]) {
+  require is_lower(text)
+  claim every piece in pieces(text) { is_lower(piece) }
+  decreases text.size
+
+  if text.size > 0 { pieces_are_lower(text[..text.size - 1]) }
+}
+
+proof fn items_are_lower(list: [u8]) {
+  claim every item in items_of(list) { is_lower(item) }
+
+  pieces_are_lower(list.map(c => c.lower_ascii()))
+}
+
+proof fn bracket_has_digits(ranges: [u8]) {
+  claim every digits in bracketed(ranges) { digits.size > 0 and is_plain_text(digits) }
+
+  prove every range in ranges.parts(',') {
+    every digits in numbers_in(range) { digits.size > 0 and is_plain_text(digits) }
+  } by {
+    range_has_digits(range)
+  }
+}
+
+proof fn range_has_digits(range: [u8]) {
+  claim every digits in numbers_in(range) { digits.size > 0 and is_plain_text(digits) }
+
+  (first, last, width) = (value(first_of(range)), value(last_of(range)), first_of(range).size)
+  prove every number in first..last + 1 { is_plain_text(zero_padded(number, width)) } by {
+    padded_reads_back(number, width)
+  }
+}
+
+proof fn joined_is_plain(heads: [[u8]], tails: [[u8]]) {
+  require every head in heads { is_plain_text(head) }
+  require every tail in tails { is_plain_text(tail) }
+  claim every name in joined(heads, tails) { is_plain_text(name) }
+  claim if (every head in heads { head.size > 0 }) or (every tail in tails { tail.size > 0 }) {
+    every name in joined(heads, tails) { name.size > 0 }
+  }
+
+  joined_members(heads, tails)
+}
+
+proof fn spelled_is_plain(pattern: [u8]) {
+  require is_pattern(pattern), is_lower(pattern)
+  claim every name in spelled(pattern) {
+    is_plain_text(name) and (name.size > 0 or pattern.size == 0)
+  }
+
+  decreases pattern.size
+
+  (literal, bracket) = pattern.cut('[')
+  prove is_plain_text(literal)
+  if bracket is some(opened) and opened.cut(']').1 is some(rest) {
+    numbers = bracketed(opened.cut(']').0)
+    spelled_is_plain(rest)
+    bracket_has_digits(opened.cut(']').0)
+    joined_is_plain([literal], numbers)
+    joined_is_plain(joined([literal], numbers), spelled(rest))
+  }
+}
+
+proof fn listed_names_are_plain(list: [u8]) {
+  require every item in items_of(list) { is_item(item) }
+  claim every name in machines_in(list) { is_plain_name(name) }
+  claim every name in racks_in(list) { is_plain_name(name) }
+
+  items_are_lower(list)
+  prove every item in items_of(list) {
+    (every name in item_machines(item) { is_plain_name(name) })
+      and every name in item_racks(item) { is_plain_name(name) }
+  } by {
+    spelled_is_plain(if is_racks(item) { item[1..] } else { item })
+  }
+}

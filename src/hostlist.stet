@@ -16,36 +16,39 @@ const name_bytes = ascii_set_where(c => c.is_letter() or c.is_digit() or c is '.
 pub type ListError = empty_name | bad_character | bad_brackets | bad_range | long_name | too_many
 
 // What a list names. Each is in lower case, sorted, and without repeats.
-pub data Named { machines: List<Text>, racks: List<Text> }
+pub type Named { pub readonly machines: List<Text>, pub readonly racks: List<Text> }
+  claim are_plain(@machines) and are_plain(@racks)
+  claim 1 <= @machines.size + @racks.size <= max_names
 
 // Fails with a ListError. A name that's written twice counts twice toward `max_names`.
 pub fn expand(list: Str) -> Named {
   claim succeeds == is_list(list)
   claim if succeeds { is_set_of(result.machines, machines_in(list)) }
   claim if succeeds { is_set_of(result.racks, racks_in(list)) }
-  claim if succeeds { are_plain(result.machines) and are_plain(result.racks) }
 
-  var named = Named { machines: [], racks: [] }
+  var machines = List<Text>(), racks = List<Text>()
   items = split_items(list.lower_ascii())
   prove items == items_of(list)
+  prove items.size > 0
   for at, item in items {
     invariant every done in items[..at] { is_item(done) }
-    invariant named.machines == items_of(list)[..at].flat_map(done => item_machines(done))
-    invariant named.racks == items_of(list)[..at].flat_map(done => item_racks(done))
-    invariant named.machines.size + named.racks.size <= max_names
+    invariant machines == items_of(list)[..at].flat_map(done => item_machines(done))
+    invariant racks == items_of(list)[..at].flat_map(done => item_racks(done))
+    invariant machines.size + racks.size <= max_names
+    invariant at == 0 or machines.size + racks.size > 0
 
     proof first_pieces(items_of(list), at, done => item_machines(done))
     proof first_pieces(items_of(list), at, done => item_racks(done))
-    room = max_names - named.machines.size - named.racks.size
-    if item.strip_prefix("@") is some(racks) {
-      named.racks.append(expand_item(racks, room))
+    room = max_names - machines.size - racks.size
+    if item.strip_prefix("@") is some(pattern) {
+      racks.append(expand_item(pattern, room))
     } else {
-      named.machines.append(expand_item(item, room))
+      machines.append(expand_item(item, room))
     }
   }
 
   proof listed_names_are_plain(list)
-  Named { machines: sorted_set(named.machines), racks: sorted_set(named.racks) }
+  Named { machines: sorted_set(machines), racks: sorted_set(racks) }
 }
 
 // `names` has those of `given`, in order and once each.
@@ -60,7 +63,7 @@ pub spec fn is_set_of(names: [Text], given: [[u8]]) -> Bool {
 }
 
 pub fn sorted_set(take names: List<Text>) -> List<Text> {
-  claim is_set_of(result, old names)
+  claim is_set_of(result, old names) and result.size <= old names.size
 
   names.sort()
   names.dedup()
@@ -98,7 +101,7 @@ fn split_items(list: Str) -> List<Text> {
 // Several brackets multiply, so "r[1-2]n[1-3]" has six names.
 fn expand_item(item: Str, room: Int) -> List<Text> {
   claim succeeds == (item.size > 0 and is_pattern(item) and fits(spelled(item), room))
-  claim if succeeds { result == spelled(item) }
+  claim if succeeds { result == spelled(item) and result.size > 0 }
 
   proof joined_to_nothing(spelled(item))
   prove if is_pattern(item) { spelled(item).size > 0 } by { pattern_has_names(item) }

@@ -2,8 +2,10 @@
 // and keeps it for good.
 import error
 import ./blocks { Machine, Range }
-import ./hostlist { ListError, Named }
+import ./hostlist { ListError, Named, are_plain, is_set_of }
+import ./notation { is_list, is_plain_name, machines_in, racks_in }
 import ./state { State }
+import ./validity { Machines, are_numbered, is_machine_list, is_valid, keeps_numbers, stand_for }
 
 table reason(problem: ListError) -> error.Sentence {
   :empty_name    => "has an empty name"
@@ -20,11 +22,20 @@ pub fn refusal(field: Str, problem: ListError) -> error.Error {
 
 // Expands the list that a caller sent as `field`, or fails with 400.
 pub fn read_list(field: Str, list: Str) -> Named {
+  claim succeeds == is_list(list)
+  claim if succeeds {
+    is_set_of(result.machines, machines_in(list)) and is_set_of(result.racks, racks_in(list))
+  }
+
   hostlist.expand(list) catch problem { fail refusal(field, problem) }
 }
 
 // The same, for a list that can't have racks in it.
 pub fn read_machines(field: Str, list: Str) -> List<Text> {
+  claim succeeds == is_machine_list(list)
+  claim if succeeds { is_set_of(result, machines_in(list)) }
+  claim if succeeds { are_plain(result) and 1 <= result.size <= hostlist.max_names }
+
   named = read_list(field, list)
   if not named.racks.is_empty() {
     fail error.with_field(error.bad_request("can't name a rack", code: "bad_list"), field)
@@ -35,10 +46,21 @@ pub fn read_machines(field: Str, list: Str) -> List<Text> {
 
 // Returns the numbers of these machines, and gives one to each that's new.
 pub fn enroll(edit state: State, names: [Text]) -> List<Range> {
+  claim keeps_numbers(old state.machines, state.machines)
+  claim if succeeds { stand_for(state.machines, result, names) }
+  claim if is_valid(old state) and are_plain(names) { is_valid(state) }
+
   var numbers = List<Machine>(), new_names = List<Text>()
-  for name in names {
+  spec var done: List<Text> = []
+  for at, name in names {
+    invariant are_numbers_of(state.machines, numbers, done)
+    invariant every given in names[..at] { done.has(given) or new_names.has(given) }
+    invariant every given in done { names.has(given) }
+    invariant every given in new_names { names.has(given) }
+
     if state.machines.get(name) is some(number) {
       numbers.push(number)
+      spec done = done + [name]
     } else {
       new_names.push(name)
     }
@@ -46,16 +68,41 @@ pub fn enroll(edit state: State, names: [Text]) -> List<Range> {
 
   // This puts cn10 after cn9, so that machines that are used together tend to make one range.
   new_names.sort_by(name => name.size)
-  for name in new_names {
-    number = Machine.of(state.machines.size()) else fail error.conflict(
-      "the service can't know more than a million machines",
-      code: "too_many_machines",
-    )
-    state.machines.insert(name, number)
-    numbers.push(number)
+  for at, name in new_names {
+    invariant keeps_numbers(old state.machines, state.machines)
+    invariant if is_valid(old state) and are_plain(names) { is_valid(state) }
+    invariant are_numbers_of(state.machines, numbers, done + new_names[..at])
+
+    numbers.push(add_machine(edit state, name))
   }
 
+  prove are_numbers_of(state.machines, numbers, done + new_names)
+  prove every name in names { (done + new_names).has(name) }
+  prove every name in done + new_names { names.has(name) }
   blocks.ranges_of(numbers)
+}
+
+spec fn are_numbers_of(machines: Machines, numbers: [Machine], names: [Text]) -> Bool {
+  numbers.size == names.size
+    and every at, name in names { machines.contents().get(name) == some(numbers[at]) }
+}
+
+fn add_machine(edit state: State, name: Str) -> Machine {
+  claim keeps_numbers(old state.machines, state.machines)
+  claim if succeeds { state.machines.row(name) == some(result) }
+  claim if is_valid(old state) and is_plain_name(name) { is_valid(state) }
+
+  number = Machine.of(state.machines.size()) else fail error.conflict(
+    "the service can't know more than a million machines",
+    code: "too_many_machines",
+  )
+  state.machines.insert(name, number)
+  prove if is_valid(old state) and is_plain_name(name) { is_valid(state) } by {
+    prove are_numbered(state.machines)
+    validity.stays_valid(old state, state)
+  }
+
+  number
 }
 
 // Returns the machines' names, sorted.

@@ -5,10 +5,12 @@ import time { Timestamp }
 import server/http { Created, Reply, Request, Response, SignedIn }
 import server/verbs { Verbs }
 import ./access { Operator }
-import ./blocks { Block, Span }
-import ./hostlist { Named }
+import ./blocks { Block, Range, Span }
+import ./hostlist { Named, are_plain }
 import ./machines
+import ./notation { is_plain_name, machines_in }
 import ./state { database, Notice, State, Summary }
+import ./validity { are_known, has_machine, is_machine_list, is_valid, keeps_numbers, shows }
 import ./wire { PageWanted }
 
 pub fn add_routes(edit router: http.Router<Text>) {
@@ -68,12 +70,11 @@ fn post(operator: Operator, request: Request, new: NewNotice) -> Response {
   if end <= start { fail wire.bad_field("end", "must be after the start") }
   named = request.compute(() => machines.read_list("machines", new.machines))
   database.write(request, operator.caller, (state, tx) => {
-    names = with_racks(state, named)
-    if not new.allow_unknown_machines { refuse_unknown(state, named.machines) }
+    (ranges, list) = enroll_named(edit state, named, new.allow_unknown_machines)
     notice = Notice {
       summary: new.summary,
-      fault: Block { machines: machines.enroll(edit state, names), time: Span { start, end } },
-      list: hostlist.compact(names),
+      fault: Block { machines: ranges, time: Span { start, end } },
+      list,
       posted_at: tx.now,
     }
 
@@ -83,8 +84,52 @@ fn post(operator: Operator, request: Request, new: NewNotice) -> Response {
   })
 }
 
-// Returns the machines that are named, and those that are now in the racks that are.
+// The machine is named by itself, or is now in one of the racks that are.
+spec fn is_meant(state: State, machines: [Text], racks: [Text], name: Text) -> Bool {
+  machines.has(name) or any rack in racks {
+    state.racks.contents().get(rack) is some(stored) and machines_in(stored.list).has(name)
+  }
+}
+
+// Returns the machines that a notice is about, as the numbers to match and as the list to show.
+fn enroll_named(edit state: State, named: Named, allow_unknown: Bool) -> (List<Range>, Text) {
+  claim keeps_numbers(old state.machines, state.machines)
+  claim if is_valid(old state) { is_valid(state) }
+  claim if succeeds and is_valid(old state) {
+    is_machine_list(result.1)
+      and are_known(state.machines, result.0)
+      and shows(state.machines, result.1, result.0)
+  }
+
+  claim if succeeds and is_valid(old state) {
+    every name: Text {
+      has_machine(state.machines, result.0, name)
+        == is_meant(old state, named.machines, named.racks, name)
+    }
+  }
+
+  names = with_racks(state, named)
+  if not allow_unknown { refuse_unknown(state, named.machines) }
+  ranges = machines.enroll(edit state, names)
+  prove if is_valid(old state) {
+    are_known(state.machines, ranges)
+      and every name: Text { has_machine(state.machines, ranges, name) == names.has(name) }
+  } by {
+    validity.just_those_names(state.machines, ranges, names)
+  }
+
+  (ranges, hostlist.compact(names))
+}
+
 fn with_racks(state: State, named: Named) -> List<Text> {
+  claim if succeeds { are_plain(result) and result.size <= hostlist.max_names }
+  claim if succeeds and is_valid(state) { result.size > 0 }
+  claim if succeeds {
+    every name: Text {
+      result.has(name) == is_meant(state, named.machines, named.racks, name)
+    }
+  }
+
   unknown = named.racks.filter(rack => not state.racks.has(rack))
   if not unknown.is_empty() {
     fail wire.about_names(
@@ -96,12 +141,29 @@ fn with_racks(state: State, named: Named) -> List<Text> {
   }
 
   var names = Set.of(named.machines)
-  for (_, rack) in state.racks.get_all(named.racks) {
-    names.extend((hostlist.expand(rack.list) catch _ { panic("a stored list expands") }).machines)
+  for at, rack in named.racks {
+    invariant every name: Text {
+      names.has(name) == is_meant(state, named.machines, named.racks[..at], name)
+    }
+
+    invariant every name in names { is_plain_name(name) }
+    invariant names.size <= hostlist.max_names
+    invariant if is_valid(state) and (at > 0 or named.machines.size > 0) { names.size > 0 }
+
+    names.extend(machines_of(state, rack))
     if names.size > hostlist.max_names { fail machines.refusal("machines", :too_many) }
   }
 
   names.keys().sorted()
+}
+
+fn machines_of(state: State, rack: Str) -> List<Text> {
+  claim state.racks.row(rack) is some(stored)
+    and every name: Text { result.has(name) == machines_in(stored.list).has(name) }
+  claim are_plain(result) and if is_valid(state) { result.size > 0 }
+
+  stored = state.racks.get(rack) else panic("the rack was just found")
+  (hostlist.expand(stored.list) catch _ { panic("a stored list expands") }).machines
 }
 
 // A notice about "cn7" in place of "cn007" would warn nobody, and look just like one that worked.

@@ -4,9 +4,11 @@ import json { Json }
 import server/http { Request, Response, SignedIn }
 import server/verbs { Verbs }
 import ./access { Operator }
-import ./hostlist
+import ./hostlist { are_plain }
 import ./machines
-import ./state { database, Rack }
+import ./notation { machines_in }
+import ./state { database, Rack, State }
+import ./validity { is_machine_list, is_valid }
 import ./wire { PageWanted }
 
 pub fn add_routes(edit router: http.Router<Text>) {
@@ -30,18 +32,36 @@ fn list(_: SignedIn<Text>, request: Request, wanted: PageWanted) -> RackPage {
 
 data NewRack is Json { machines: Text }
 
-fn put(operator: Operator, request: Request, rack: RackName, new: NewRack) -> Response {
-  names = request.compute(() => machines.read_machines("machines", new.machines))
-  view = RackView {
-    name: rack.lower_ascii(),
-    machines: request.compute(() => hostlist.compact(names)),
+// A rack's machines, and the compact list that's stored for them.
+type Contents { names: List<Text>, list: Text }
+  claim are_plain(@names) and is_machine_list(@list)
+
+fn read_contents(given: Str) -> Contents {
+  claim succeeds == is_machine_list(given)
+  claim if succeeds {
+    every name: Text {
+      machines_in(result.list).has(name) == machines_in(given).has(name)
+    }
   }
 
+  names = machines.read_machines("machines", given)
+  Contents { names, list: hostlist.compact(names) }
+}
+
+fn put(operator: Operator, request: Request, rack: RackName, new: NewRack) -> Response {
+  contents = request.compute(() => read_contents(new.machines))
+  name = rack.lower_ascii()
   database.write(request, operator.caller, (state, _) => {
-    _ = machines.enroll(edit state, names)
-    state.racks.put(view.name, Rack { list: view.machines })
-    http.json_of(200, view)
+    save(edit state, name, contents)
+    http.json_of(200, RackView { name, machines: contents.list })
   })
+}
+
+fn save(edit state: State, name: Str, contents: Contents) {
+  claim if is_valid(old state) { is_valid(state) }
+
+  _ = machines.enroll(edit state, contents.names)
+  state.racks.put(name, Rack { list: contents.list })
 }
 
 fn delete(operator: Operator, request: Request, rack: RackName) -> Response {

@@ -3,6 +3,7 @@ import server/saved_state { Tx }
 import server/store
 import ./blocks { Block, Machine }
 import ./roles
+import ./validity { is_valid }
 
 pub data Project { leaders: List<Text> }
 
@@ -86,5 +87,9 @@ pub State is saved_state.Stored {
     jobs_guarded =
       jobs.all_changes(before.jobs, (_, _, later) => roles.uploads(tx.role) and later is not none)
     tx.guard_rule("only the scheduler writes a job, and none is removed", jobs_guarded)
+
+    if not tx.skips_proof {
+      proved require if is_valid(before) { is_valid(after) }
+    }
   }
 }

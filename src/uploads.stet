@@ -6,10 +6,11 @@ import server/http { Request, Response }
 import server/verbs { Verbs }
 import ./access { Scheduler }
 import ./blocks { Block, Second, Span }
-import ./hostlist
+import ./hostlist { are_plain }
 import ./machines
 import ./names { JobId, Name }
 import ./state { database, Job, State }
+import ./validity { are_known, is_valid, keeps_numbers }
 import ./wire
 
 // Other writers wait while an upload is saved, and these keep that short.
@@ -36,7 +37,7 @@ data Record is Json {
 data Upload is Json { jobs: List<Record>, replace: Bool = false }
 
 // A record that's been checked, whose machines have no numbers yet.
-data NewJob {
+type NewJob {
   id: Text,
   owner: Text,
   project: Text,
@@ -44,6 +45,7 @@ data NewJob {
   time: Span,
   inputs: List<Text>,
 }
+  claim are_plain(@machine_names)
 
 data Saved is Json { added: Int = 0, replaced: Int = 0, unchanged: Int = 0 }
 
@@ -106,9 +108,16 @@ fn read_record(path: Str, record: Record) -> NewJob {
 // Schedulers reuse ids. So a record that differs from the stored one needs `may_replace`, or a new
 // job could silently erase an affected one.
 fn save(edit state: State, jobs: [NewJob], may_replace: Bool) -> Saved {
+  claim keeps_numbers(old state.machines, state.machines)
+  claim if is_valid(old state) { is_valid(state) }
+
   var saved = Saved {}, conflicts = List<Text>()
   for new in jobs {
+    invariant keeps_numbers(old state.machines, state.machines)
+    invariant if is_valid(old state) { is_valid(state) }
+
     run = Block { machines: machines.enroll(edit state, new.machine_names), time: new.time }
+    prove are_known(state.machines, run.machines)
     job = Job { owner: new.owner, project: new.project, run, inputs: new.inputs }
     match state.jobs.get(new.id) {
       none => {

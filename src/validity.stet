@@ -1,0 +1,161 @@
+// What's true of the stored rows, which joins machines' names to the numbers that are matched.
+// `State.rules` proves that every change keeps it true. Nothing checks it as the server runs.
+import server/store
+import ./affected { met }
+import ./blocks { Machine, Range, includes }
+import ./notation { is_list, is_plain_name, machines_in, racks_in }
+import ./state { MachineIndexes, Notice, State }
+
+pub type Machines = store.Table<Text, Machine, store.InMemory, MachineIndexes>
+
+// No two names have one number, and the next number to be given out is free.
+pub spec fn are_numbered(machines: Machines) -> Bool {
+  opaque
+
+  (every name: Text {
+    if machines.contents().get(name) is some(number) {
+      number < machines.size() and is_plain_name(name)
+    }
+  })
+    and every name: Text, other: Text {
+      if machines.contents().get(name) is some(number)
+          and machines.contents().get(other) == some(number) {
+        name == other
+      }
+    }
+}
+
+pub spec fn keeps_numbers(before: Machines, after: Machines) -> Bool {
+  every name: Text {
+    if before.contents().get(name) is some(number) { after.contents().get(name) == some(number) }
+  }
+}
+
+pub spec fn has_machine(machines: Machines, ranges: [Range], name: Str) -> Bool {
+  machines.contents().get(name) is some(number) and includes(ranges, number)
+}
+
+// The ranges have the numbers of these names, and no others.
+pub spec fn stand_for(machines: Machines, ranges: [Range], names: [Text]) -> Bool {
+  opaque
+
+  (every name in names { has_machine(machines, ranges, name) }) and every number: Int {
+    if includes(ranges, number) {
+      any name in names { machines.contents().get(name) is some(n) and n == number }
+    }
+  }
+}
+
+// Each of these numbers has been given out, so none can go to a machine that's named later.
+pub spec fn are_known(machines: Machines, ranges: [Range]) -> Bool {
+  opaque
+
+  every number: Int {
+    if includes(ranges, number) {
+      any name: Text { machines.contents().get(name) is some(n) and n == number }
+    }
+  }
+}
+
+// A well-formed list without racks.
+pub spec fn is_machine_list(list: [u8]) -> Bool { is_list(list) and racks_in(list).size == 0 }
+
+// The list names just the machines that have these numbers.
+pub spec fn shows(machines: Machines, list: [u8], ranges: [Range]) -> Bool {
+  opaque
+
+  every name: Text {
+    machines_in(list).has(name) == has_machine(machines, ranges, name)
+  }
+}
+
+pub spec fn is_valid_notice(machines: Machines, notice: Notice) -> Bool {
+  is_machine_list(notice.list)
+    and are_known(machines, notice.fault.machines)
+    and shows(machines, notice.list, notice.fault.machines)
+}
+
+pub spec fn is_valid(state: State) -> Bool {
+  are_numbered(state.machines)
+    and (every id: Text {
+      if state.notices.contents().get(id) is some(notice) {
+        is_valid_notice(state.machines, notice)
+      }
+    })
+    and (every name: Text {
+      if state.racks.contents().get(name) is some(rack) { is_machine_list(rack.list) }
+    })
+    and every id: Text {
+      if state.jobs.contents().get(id) is some(job) { are_known(state.machines, job.run.machines) }
+    }
+}
+
+pub proof fn new_state_is_valid() { claim is_valid(State {}) }
+
+// The spec's first rule, in the words of the notice that a researcher reads.
+pub proof fn met_means_named(state: State, id: Text, notice_id: Text) {
+  require is_valid(state)
+  claim if state.jobs.row(id) is some(job) and state.notices.row(notice_id) is some(notice) {
+    (ran, failed) = (job.run.time, notice.fault.time)
+    met(state, none, id, notice_id)
+      == (notice.withdrawn_at is none
+        and ran.start < failed.end
+        and failed.start < ran.end
+        and any name: Text {
+          machines_in(notice.list).has(name) and has_machine(state.machines, job.run.machines, name)
+        })
+  }
+
+  if state.jobs.row(id) is some(job) and state.notices.row(notice_id) is some(notice) {
+    prove is_valid_notice(state.machines, notice)
+    second = max(job.run.time.start, notice.fault.time.start)
+    prove every name: Text {
+      if state.machines.contents().get(name) is some(number)
+          and job.run.covers(number, second)
+          and notice.fault.covers(number, second) {
+        blocks.share_a_moment_on_a_machine(job.run, notice.fault)
+      }
+    }
+  }
+}
+
+// Numbering more machines changes the meaning of no stored ranges.
+pub proof fn ranges_keep_meaning(before: Machines, after: Machines, ranges: [Range]) {
+  require keeps_numbers(before, after), are_numbered(after), are_known(before, ranges)
+  claim are_known(after, ranges)
+  claim every name: Text {
+    has_machine(after, ranges, name) == has_machine(before, ranges, name)
+  }
+}
+
+pub proof fn stays_valid(before: State, after: State) {
+  require is_valid(before),
+    keeps_numbers(before.machines, after.machines),
+    are_numbered(after.machines)
+  require identical(after.notices, before.notices),
+    identical(after.racks, before.racks),
+    identical(after.jobs, before.jobs)
+  claim is_valid(after)
+
+  prove every id: Text {
+    if before.notices.contents().get(id) is some(notice) { is_valid_notice(after.machines, notice) }
+  } by {
+    if before.notices.contents().get(id) is some(notice) {
+      ranges_keep_meaning(before.machines, after.machines, notice.fault.machines)
+    }
+  }
+
+  prove every id: Text {
+    if before.jobs.contents().get(id) is some(job) { are_known(after.machines, job.run.machines) }
+  } by {
+    if before.jobs.contents().get(id) is some(job) {
+      ranges_keep_meaning(before.machines, after.machines, job.run.machines)
+    }
+  }
+}
+
+pub proof fn just_those_names(machines: Machines, ranges: [Range], names: [Text]) {
+  require are_numbered(machines), stand_for(machines, ranges, names)
+  claim are_known(machines, ranges)
+  claim every name: Text { has_machine(machines, ranges, name) == names.has(name) }
+}

@@ -6,11 +6,12 @@ import server/http { Request, Response }
 import server/verbs { Verbs }
 import ./access { Scheduler }
 import ./blocks { Block, Second, Span }
-import ./hostlist { are_plain }
+import ./hostlist { are_plain, is_set_of }
 import ./machines
 import ./names { JobId, Name }
+import ./notation { machines_in }
 import ./state { database, Job, State }
-import ./validity { are_known, is_valid, keeps_numbers }
+import ./validity { are_known, is_valid, keeps_numbers, stand_for }
 import ./wire
 
 // Other writers wait while an upload is saved, and these keep that short.
@@ -57,9 +58,21 @@ fn upload(scheduler: Scheduler, request: Request, sent: Upload) -> Response {
 }
 
 fn read_records(records: [Record]) -> List<NewJob> {
+  claim if succeeds {
+    result.size == records.size and result.all_distinct(job => job.id)
+  }
+
+  claim if succeeds {
+    every at, job in result { job.is_read_from(records[at]) }
+  }
+
   if records.size > max_jobs { fail too_large() }
   var jobs = List<NewJob>(), ids = Set<Text>(), name_count = 0
   for at, record in records {
+    invariant jobs.size == at and jobs.all_distinct(job => job.id)
+    invariant every job in jobs { ids.has(job.id) }
+    invariant every i, job in jobs { job.is_read_from(records[i]) }
+
     job = read_record("jobs[{at}]", record)
     if ids.has(job.id) {
       fail wire.bad_field("jobs[{at}].id", "is in this upload twice")
@@ -82,7 +95,20 @@ fn too_large() -> error.Error {
   )
 }
 
+// This leaves out the times, whose reading is only tested.
+spec fn NewJob.is_read_from(self, record: Record) -> Bool {
+  opaque
+
+  @id == record.id
+    and @owner == record.owner.lower_ascii()
+    and @project == record.project
+    and is_set_of(@machine_names, machines_in(record.machines))
+    and is_set_of(@inputs, record.inputs)
+}
+
 fn read_record(path: Str, record: Record) -> NewJob {
+  claim if succeeds { result.id == record.id and result.is_read_from(record) }
+
   start = wire.read_second("{path}.start", record.start)
   given_end = wire.read_second("{path}.end", record.end)
   if given_end < start {
@@ -105,18 +131,56 @@ fn read_record(path: Str, record: Record) -> NewJob {
   }
 }
 
+spec fn NewJob.is_stored(self, state: State) -> Bool {
+  state.jobs.contents().get(@id) is some(job)
+    and job.owner == @owner
+    and job.project == @project
+    and job.run.time == @time
+    and job.inputs == @inputs
+    and stand_for(state.machines, job.run.machines, @machine_names)
+}
+
 // Schedulers reuse ids. So a record that differs from the stored one needs `may_replace`, or a new
 // job could silently erase an affected one.
 fn save(edit state: State, jobs: [NewJob], may_replace: Bool) -> Saved {
   claim keeps_numbers(old state.machines, state.machines)
   claim if is_valid(old state) { is_valid(state) }
+  claim if succeeds and jobs.all_distinct(new => new.id) {
+    every new in jobs { new.is_stored(state) }
+  }
+
+  // No other job changes, and nor does any stored one without `may_replace`.
+  claim every id: Text {
+    if not jobs.any(new => new.id == id)
+        or (not may_replace and (old state).jobs.contents().has(id)) {
+      state.jobs.contents().get(id) == (old state).jobs.contents().get(id)
+    }
+  }
 
   var saved = Saved {}, conflicts = List<Text>()
-  for new in jobs {
+  for at, new in jobs {
     invariant keeps_numbers(old state.machines, state.machines)
     invariant if is_valid(old state) { is_valid(state) }
+    invariant if conflicts.is_empty() and jobs.all_distinct(each => each.id) {
+      every done in jobs[..at] { done.is_stored(state) }
+    }
 
+    invariant every id: Text {
+      if not jobs.any(each => each.id == id)
+          or (not may_replace and (old state).jobs.contents().has(id)) {
+        state.jobs.contents().get(id) == (old state).jobs.contents().get(id)
+      }
+    }
+
+    spec before = state.machines
     run = Block { machines: machines.enroll(edit state, new.machine_names), time: new.time }
+    prove every done in jobs[..at] {
+      if state.jobs.contents().get(done.id) is some(job)
+          and stand_for(before, job.run.machines, done.machine_names) {
+        stand_for(state.machines, job.run.machines, done.machine_names)
+      }
+    }
+
     prove are_known(state.machines, run.machines)
     job = Job { owner: new.owner, project: new.project, run, inputs: new.inputs }
     match state.jobs.get(new.id) {

@@ -91,6 +91,13 @@ pub fn overlap(a: Block, b: Block) -> Block? {
       == (a.covers(machine, second) and b.covers(machine, second))
   }
 
+  claim if result is some(both) {
+    both.machines.size > 0 and every machine: Int {
+      includes(both.machines, machine)
+        == (includes(a.machines, machine) and includes(b.machines, machine))
+    }
+  }
+
   (start, end) = (max(a.time.start, b.time.start), min(a.time.end, b.time.end))
   if start >= end { return none }
   machines = common_machines(a.machines, b.machines)

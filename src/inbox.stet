@@ -8,11 +8,13 @@ import server/verbs { Verbs }
 import ./access { Viewer }
 import ./affected { are_upstream, is_faulty, met, time_where }
 import ./assessment { Assessment, Status, true_status }
-import ./blocks { share_a_moment_on_a_machine }
+import ./blocks { Block, share_a_moment_on_a_machine }
 import ./exposure
 import ./machine_time { is_covered }
 import ./machines
+import ./notation { machines_in }
 import ./state { database, Job, State }
+import ./validity { are_known, has_machine, is_valid }
 import ./wire { PageWanted, Question, Scope }
 
 pub fn add_routes(edit router: http.Router<Text>) {
@@ -110,16 +112,33 @@ fn exposures(state: State, found: Assessment, job: Job) -> List<Exposure> {
 
   var all = List<Exposure>()
   for at, fault in found.faults.blocks {
-    both = blocks.overlap(job.run, fault) else continue
-    all.push(Exposure {
-      notice: found.faults.notices[at],
-      machines: machines.list_of(state, both.machines),
-      start: wire.timestamp(both.time.start),
-      end: wire.timestamp(both.time.end),
-    })
+    if exposure_to(state, job.run, found.faults.notices[at], fault) is some(shown) {
+      all.push(shown)
+    }
   }
 
   all
+}
+
+fn exposure_to(state: State, run: Block, notice: Str, fault: Block) -> Exposure? {
+  claim (result is not none) == share_a_moment_on_a_machine(run, fault)
+  claim if result is some(shown) { shown.notice == notice }
+  claim if result is some(shown) and is_valid(state) and are_known(state.machines, run.machines) {
+    every name: Text {
+      machines_in(shown.machines).has(name)
+        == (has_machine(state.machines, run.machines, name)
+          and has_machine(state.machines, fault.machines, name))
+    }
+  }
+
+  both = try blocks.overlap(run, fault)
+  prove if are_known(state.machines, run.machines) { are_known(state.machines, both.machines) }
+  Exposure {
+    notice,
+    machines: machines.list_of(state, both.machines),
+    start: wire.timestamp(both.time.start),
+    end: wire.timestamp(both.time.end),
+  }
 }
 
 // The counts cover every page.

@@ -5,7 +5,10 @@ import ./blocks { Machine, Range }
 import ./hostlist { ListError, Named, are_plain, is_set_of }
 import ./notation { is_list, is_plain_name, machines_in, racks_in }
 import ./state { State }
-import ./validity { Machines, are_numbered, is_machine_list, is_valid, keeps_numbers, stand_for }
+import ./validity {
+  Machines, are_known, are_numbered, has_machine, shows, is_machine_list, is_valid, keeps_numbers,
+  stand_for,
+}
 
 table reason(problem: ListError) -> error.Sentence {
   :empty_name    => "has an empty name"
@@ -107,14 +110,46 @@ fn add_machine(edit state: State, name: Str) -> Machine {
 
 // Returns the machines' names, sorted.
 pub fn names_of(state: State, ranges: [Range]) -> List<Text> {
+  claim every name: Text {
+    result.has(name) == has_machine(state.machines, ranges, name)
+  }
+
   var names = List<Text>()
-  for range in ranges {
-    names.append(
-      state.machines.all_by(it => it.number).from(range.first).through(range.last).keys()
-    )
+  for at, range in ranges {
+    invariant every name: Text {
+      names.has(name) == has_machine(state.machines, ranges[..at], name)
+    }
+
+    names.append(names_in(state, range))
   }
 
   hostlist.sorted_set(names)
 }
 
-pub fn list_of(state: State, ranges: [Range]) -> Text { hostlist.compact(names_of(state, ranges)) }
+fn names_in(state: State, range: Range) -> List<Text> {
+  claim every name in result {
+    state.machines.row(name) is some(number) and range.first <= number <= range.last
+  }
+
+  claim every name: Text {
+    if state.machines.row(name) is some(number) and range.first <= number <= range.last {
+      result.has(name)
+    }
+  }
+
+  state.machines.all_by(it => it.number).from(range.first).through(range.last).keys()
+}
+
+pub fn list_of(state: State, ranges: [Range]) -> Text {
+  claim if are_numbered(state.machines) and are_known(state.machines, ranges) and ranges.size > 0 {
+    shows(state.machines, result, ranges)
+  }
+
+  names = names_of(state, ranges)
+  prove if are_known(state.machines, ranges) and ranges.size > 0 { names.size > 0 } by {
+    prove blocks.includes(ranges, ranges[0].first)
+  }
+
+  prove if are_numbered(state.machines) { are_plain(names) }
+  hostlist.compact(names)
+}

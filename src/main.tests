@@ -884,3 +884,19 @@ test "nobody else can tell that Ann has an affected job" {
     _ = worlds.secretly(owner: ann, outsiders: [bo, anonymous()], () => root.post("/jobs", secret))
   })
 }
+
+// Bo's own job is in the same project, on the same machine and in the same period, but he doesn't
+// lead it.
+test "a colleague can't tell that Ann's job is exposed, or what the project's totals are" {
+  set_time_limit(120s)
+  two_worlds.run(with_server, worlds => {
+    root = log_in("root")
+    (ann, bo) = (add_user(root, "ann"), add_user(root, "bo"))
+    _ = post_notice(root, "cn[1-2]", 0, 100)
+    _ = root.put("/projects/climate", `{"leaders":["ann"]}`)
+    upload(root, [TestJob { id: "solve", owner: "bo" }])
+    secret = upload_json([TestJob { id: "plot", machines: "cn[1-2]" }])
+    _ = worlds.secretly(owner: ann, outsiders: [bo], () => root.post("/jobs", secret))
+    worlds.also_get(["/inbox?limit=1", "/jobs/plot", "/projects/climate/totals"])
+  })
+}

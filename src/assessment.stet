@@ -54,21 +54,9 @@ fn standing_faults(state: State, wanted: Text?) -> Faults {
     none => state.notices.all().to_list()
   }
 
-  prove every id: Text {
-    if counted_fault(state, wanted, id) is not none {
-      any row in notices { row.0 == id }
-    }
-  }
-
-  prove every row in notices { state.notices.row(row.0) == some(row.1) }
-  prove notices.all_distinct(row => row.0)
-
   var faults = Faults {}
   for at, (id, notice) in notices {
     invariant faults.notices.size == faults.blocks.size
-    invariant every i, kept in faults.notices {
-      counted_fault(state, wanted, kept) == some(faults.blocks[i])
-    }
 
     invariant every row in notices[..at] {
       if row.1.withdrawn_at is none { faults.notices.has(row.0) }
@@ -99,10 +87,7 @@ fn Numbering.add(edit self, ids: [Text]) -> List<Size> {
   claim are_numbers(result, ids, @ids)
 
   var numbers = List<Size>()
-  for at, id in ids {
-    invariant (old @ids).is_prefix_of(@ids)
-    invariant are_numbers(numbers, ids[..at], @ids)
-
+  for id in ids {
     numbers.push(@numbers.get_or_insert_by(id, () => {
       @ids.push(id)
       @ids.size - 1
@@ -148,11 +133,11 @@ pub fn assess(state: State, wanted: Text?, ids: [Text]) -> Assessment {
   var jobs = Numbering {}, inputs = List<List<Size>>(), hits = List<Hit>()
   _ = jobs.add(ids)
   while inputs.size < jobs.ids.size {
-    invariant inputs.size <= jobs.ids.size
     invariant every n, numbers in inputs {
       are_numbers(numbers, inputs_of(state, jobs.ids[n]), jobs.ids)
     }
 
+    // Just those jobs that have been visited and were exposed are in `hits`.
     invariant are_hits(state, faults.blocks, jobs.ids[..inputs.size], hits)
 
     number = inputs.size
@@ -184,8 +169,6 @@ fn faults_met(run: Block, faults: [Block]) -> List<Size> {
 
   var positions = List<Size>()
   for at, fault in faults {
-    invariant are_met(positions, run, faults[..at])
-
     if exposure.is_exposed(run, fault) { positions.push(at) }
   }
 
@@ -247,12 +230,8 @@ fn notices_met(notices: [Text], hits: [Hit], reached: [Size?]) -> List<Text> {
 
   var is_met = List.filled(notices.size, false), found = List<Text>()
   for done, hit in hits {
-    invariant is_met.size == notices.size
-    invariant every at in 0..notices.size { is_met[at] == is_reached(at, hits[..done], reached) }
-
     if reached[hit.job] is not none {
       for next, fault in hit.faults {
-        invariant is_met.size == notices.size
         invariant every at in 0..notices.size {
           is_met[at]
             == (is_reached(at, hits[..done], reached)
@@ -265,8 +244,6 @@ fn notices_met(notices: [Text], hits: [Hit], reached: [Size?]) -> List<Text> {
   }
 
   for at, notice in notices {
-    invariant are_notices_met(found, notices[..at], hits, reached)
-
     if is_met[at] { found.push(notice) }
   }
 

@@ -103,7 +103,6 @@ fn expand_item(item: Str, room: Int) -> List<Text> {
   claim succeeds == (item.size > 0 and is_pattern(item) and fits(spelled(item), room))
   claim if succeeds { result == spelled(item) and result.size > 0 }
 
-  proof joined_to_nothing(spelled(item))
   prove if is_pattern(item) { spelled(item).size > 0 } by { pattern_has_names(item) }
   if item.is_empty() { fail ListError.empty_name }
   if room < 1 { fail ListError.too_many }
@@ -133,16 +132,13 @@ fn with_endings(names: [Text], endings: [Text]) -> List<Text> {
   }
 
   proof joined_members(names, endings)
-  proof joined_size(names, endings)
   var longer = List<Text>()
   for i, name in names {
     invariant longer == joined(names[..i], endings) and are_short(longer)
 
-    proof joined_one_more(names[..i], name, endings)
     for j, ending in endings {
       invariant longer
         == joined(names[..i], endings) + endings[..j].map(tail => name.bytes + tail.bytes)
-      invariant are_short(longer)
 
       if name.size + ending.size > max_name_bytes { fail ListError.long_name }
       longer.push(name + ending)
@@ -165,11 +161,8 @@ fn expand_ranges(ranges: Str, room: Int) -> List<Text> {
   spec var at = 0
   for range in ranges.split(',') {
     invariant 0 <= at <= all.size and _rest.remaining() == all[at..]
-    invariant every done in all[..at] { is_range(done) }
     invariant numbers == all[..at].flat_map(done => numbers_in(done)) and numbers.size <= room
 
-    proof first_pieces(all, at, done => numbers_in(done))
-    prove range == all[at]
     add_range(edit numbers, range, room)
     spec at += 1
   }
@@ -199,10 +192,6 @@ fn parse_number(digits: Str) -> Int {
   claim succeeds == is_number(digits)
   claim if succeeds { result == value(digits) }
 
-  prove if is_number(digits) { value(digits) < 1_000_000_000_000_000_000 } by {
-    number_is_small(digits)
-  }
-
   if digits.size > max_digits { fail ListError.bad_range }
   Int(digits.to_u64() else fail ListError.bad_range)
 }
@@ -227,28 +216,11 @@ pub fn compact(names: [Text]) -> Text {
   claim if names.size > 0 and are_plain(names) { is_list_of(result, names) }
 
   var parts = names.map(name => cut_at_number(name)), items = List<Text>()
-  prove every at, name in names { parts[at].whole() == name }
-  spec unsorted = parts
   parts.sort_by(name => (name.prefix, name.suffix, name.digits.size, name.digits))
   prove every name in parts { name.is_cut() }
-  prove every name in parts {
-    any given in names { given == name.whole() }
-  }
-
-  prove every given in names {
-    any name in parts { given == name.whole() }
-  }
 
   families = parts.chunks_by(name => (name.prefix, name.suffix, name.digits.is_empty()))
-  prove every family in families { is_family(family) }
-  for at, family in families {
-    invariant items.size == at
-    invariant every i, item in items {
-      if are_plain_parts(families[i]) { is_written(item, families[i]) }
-    }
-
-    items.push(write_family(family))
-  }
+  for family in families { items.push(write_family(family)) }
 
   prove identical(families.flat_map(family => family), parts)
   prove if names.size > 0 and are_plain(names) { is_list_of(items.join(","), names) } by {
@@ -270,10 +242,7 @@ pub proof fn compacted_list_expands(names: [Text]) {
   }
 
   if compact(names) returns list {
-    prove is_list(list)
     if expand(list) returns named {
-      prove every name in names { named.machines.has(name) }
-      prove every name in named.machines { names.has(name) }
       same_members_sorted(named.machines, names, (a, b) => a < b)
       prove named.racks.size == 0
     }
@@ -289,13 +258,7 @@ fn cut_at_number(name: Str) -> Parts {
   last = name.bytes.find_last_where(c => c.is_digit())
     else return Parts { prefix: name, digits: "", suffix: "" }
   var first = last
-  while first > 0 and name[first - 1].is_digit() and last - first + 1 < max_digits {
-    invariant 0 <= first <= last and last - first < max_digits
-    invariant every at in first..last + 1 { '0' <= name[at] <= '9' }
-
-    first -= 1
-  }
-
+  while first > 0 and name[first - 1].is_digit() and last - first + 1 < max_digits { first -= 1 }
   Parts { prefix: name[..first], digits: name[first..last + 1], suffix: name[last + 1..] }
 }
 
@@ -330,28 +293,21 @@ fn compact_ranges(family: [Parts]) -> Text {
   var ranges = List<Text>(), start = 0
   spec all = digits_of(family)
   proof run_starts(all[0])
-  prove all[0..1] == [all[0]]
   for at, name in family {
-    invariant 0 <= start <= at and ranges.size <= start
-    invariant start < family.size or start == at
     invariant at < family.size or start == at
-    invariant every range in ranges { is_written_range(range) }
     invariant ranges.flat_map(range => numbers_in(range)) == all[..start]
     invariant at == family.size or is_run(all[start..at + 1])
 
     first = family[start].digits
     if family.get(at + 1) is some(next) and next.digits == successor(name.digits) {
       proof run_grows(all[start..at + 1], next.digits)
-      prove all[start..at + 1] + [next.digits.bytes] == all[start..at + 2]
       continue
     }
 
     range = if at == start { "{first}" } else { "{first}-{name.digits}" }
     proof run_is_range(all[start..at + 1], range)
     ranges.push(range)
-    prove all[..start] + all[start..at + 1] == all[..at + 1]
     start = at + 1
-    prove if start < family.size { is_run(all[start..start + 1]) } by { run_starts(all[start]) }
   }
 
   proof ranges_are_written(ranges)

@@ -132,7 +132,6 @@ fn exposure_to(state: State, run: Block, notice: Str, fault: Block) -> Exposure?
   }
 
   both = try blocks.overlap(run, fault)
-  prove if are_known(state.machines, run.machines) { are_known(state.machines, both.machines) }
   Exposure {
     notice,
     machines: machines.list_of(state, both.machines),

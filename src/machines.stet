@@ -58,8 +58,6 @@ pub fn enroll(edit state: State, names: [Text]) -> List<Range> {
   for at, name in names {
     invariant are_numbers_of(state.machines, numbers, done)
     invariant every given in names[..at] { done.has(given) or new_names.has(given) }
-    invariant every given in done { names.has(given) }
-    invariant every given in new_names { names.has(given) }
 
     if state.machines.get(name) is some(number) {
       numbers.push(number)
@@ -72,8 +70,6 @@ pub fn enroll(edit state: State, names: [Text]) -> List<Range> {
   // This puts cn10 after cn9, so that machines that are used together tend to make one range.
   new_names.sort_by(name => name.size)
   for at, name in new_names {
-    invariant keeps_numbers(old state.machines, state.machines)
-    invariant if is_valid(old state) and are_plain(names) { is_valid(state) }
     invariant are_numbers_of(state.machines, numbers, done + new_names[..at])
 
     numbers.push(add_machine(edit state, name))
@@ -101,7 +97,6 @@ fn add_machine(edit state: State, name: Str) -> Machine {
   )
   state.machines.insert(name, number)
   prove if is_valid(old state) and is_plain_name(name) { is_valid(state) } by {
-    prove are_numbered(state.machines)
     validity.stays_valid(old state, state)
   }
 
@@ -150,6 +145,5 @@ pub fn list_of(state: State, ranges: [Range]) -> Text {
     prove blocks.includes(ranges, ranges[0].first)
   }
 
-  prove if are_numbered(state.machines) { are_plain(names) }
   hostlist.compact(names)
 }

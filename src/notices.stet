@@ -111,6 +111,8 @@ fn enroll_named(edit state: State, named: Named, allow_unknown: Bool) -> (List<R
   names = with_racks(state, named)
   if not allow_unknown { refuse_unknown(state, named.machines) }
   ranges = machines.enroll(edit state, names)
+
+  // No other name shares one of these numbers.
   prove if is_valid(old state) {
     are_known(state.machines, ranges)
       and every name: Text { has_machine(state.machines, ranges, name) == names.has(name) }

@@ -71,7 +71,6 @@ fn read_records(records: [Record]) -> List<NewJob> {
   for at, record in records {
     invariant jobs.size == at and jobs.all_distinct(job => job.id)
     invariant every job in jobs { ids.has(job.id) }
-    invariant every i, job in jobs { job.is_read_from(records[i]) }
 
     job = read_record("jobs[{at}]", record)
     if ids.has(job.id) {
@@ -159,17 +158,8 @@ fn save(edit state: State, jobs: [NewJob], may_replace: Bool) -> Saved {
 
   var saved = Saved {}, conflicts = List<Text>()
   for at, new in jobs {
-    invariant keeps_numbers(old state.machines, state.machines)
-    invariant if is_valid(old state) { is_valid(state) }
     invariant if conflicts.is_empty() and jobs.all_distinct(each => each.id) {
       every done in jobs[..at] { done.is_stored(state) }
-    }
-
-    invariant every id: Text {
-      if not jobs.any(each => each.id == id)
-          or (not may_replace and (old state).jobs.contents().has(id)) {
-        state.jobs.contents().get(id) == (old state).jobs.contents().get(id)
-      }
     }
 
     spec before = state.machines
@@ -181,7 +171,6 @@ fn save(edit state: State, jobs: [NewJob], may_replace: Bool) -> Saved {
       }
     }
 
-    prove are_known(state.machines, run.machines)
     job = Job { owner: new.owner, project: new.project, run, inputs: new.inputs }
     match state.jobs.get(new.id) {
       none => {

@@ -137,6 +137,7 @@ pub proof fn stays_valid(before: State, after: State) {
     identical(after.jobs, before.jobs)
   claim is_valid(after)
 
+  // A stored notice or job only has numbers that were already given out, so it gains no machine.
   prove every id: Text {
     if before.notices.contents().get(id) is some(notice) { is_valid_notice(after.machines, notice) }
   } by {

@@ -49,29 +49,12 @@ proof fn hit_is_met(state: State, wanted: Text?, faults: Faults, id: Str, positi
   require faults.are_standing(state, wanted), is_hit(state, faults.blocks, id, positions)
   claim every at, notice in faults.notices { positions.has(at) == met(state, wanted, id, notice) }
   claim is_direct(state, wanted, id)
-
-  prove met(state, wanted, id, faults.notices[positions[0]])
-}
-
-proof fn missed_is_not_direct(state: State, wanted: Text?, faults: Faults, id: Str) {
-  require faults.are_standing(state, wanted), is_missed(state, faults.blocks, id)
-  claim not is_direct(state, wanted, id)
 }
 
 proof fn hits_are_direct(state: State, wanted: Text?, faults: Faults, ids: [Text], hits: [Hit]) {
   require faults.are_standing(state, wanted), are_hits(state, faults.blocks, ids, hits)
   claim every job, id in ids {
     is_direct(state, wanted, id) == any hit in hits { hit.job == job }
-  }
-
-  prove every hit in hits { is_direct(state, wanted, ids[hit.job]) } by {
-    hit_is_met(state, wanted, faults, ids[hit.job], hit.faults)
-  }
-
-  prove every id in ids {
-    if is_missed(state, faults.blocks, id) { not is_direct(state, wanted, id) }
-  } by {
-    missed_is_not_direct(state, wanted, faults, id)
   }
 }
 
@@ -115,16 +98,11 @@ proof fn marked_has_source(
 
   decreases count
 
-  if count == 0 {
-    prove leads_to(state, ids[job], ids[job], 0)
-  } else if inputs[job].find_where(input => steps[input] is some(n) and n == count - 1)
-      is some(at) {
+  if count == 0 {} else if inputs[job].find_where(
+    input => steps[input] is some(n) and n == count - 1
+  ) is some(at) {
     input = inputs[job][at]
     marked_has_source(state, wanted, ids, inputs, steps, input, count - 1)
-    prove inputs_of(state, ids[job])[at] == ids[input]
-    prove every source in ids {
-      if leads_to(state, ids[input], source, count - 1) { leads_to(state, ids[job], source, count) }
-    }
   }
 }
 
@@ -164,13 +142,6 @@ proof fn steps_are_true(
   if steps[job] is some(count) {
     if count > 0 {
       marked_has_source(state, wanted, ids, inputs, steps, job, count)
-      prove every source in ids {
-        if leads_to(state, ids[job], source, count) { drew_on(state, ids[job], source) }
-      } by {
-        chain_is_drawn_on(state, ids[job], source, Chain { links: count })
-      }
-
-      prove is_downstream(state, wanted, ids[job])
     }
   } else {
     prove every source: Text, chain: Chain {
@@ -180,14 +151,7 @@ proof fn steps_are_true(
     } by {
       source_marks(state, wanted, ids, inputs, steps, job, source, chain.links)
     }
-
-    prove not is_downstream(state, wanted, ids[job])
   }
-}
-
-proof fn chain_is_drawn_on(state: State, id: Str, source: Str, chain: Chain) {
-  require chain.links > 0, leads_to(state, id, source, chain.links)
-  claim drew_on(state, id, source)
 }
 
 // The fault at this position was met by one of the jobs that are `reached`.
@@ -249,12 +213,7 @@ proof fn reached_is_drawn_on(
   claim leads_to(state, ids[job], ids[other], count + 1)
   decreases count
 
-  prove lineage.has_reason(reached, inputs, starts, other)
-
-  if count == 0 {
-    prove any input in inputs[job] { input == other }
-    one_more_link(state, ids[job], ids[job], ids[other], 0)
-  } else {
+  if count == 0 {} else {
     prove every from, linked in inputs {
       if reached[from] is some(n) and n == count - 1 and (any to in linked { to == other }) {
         leads_to(state, ids[job], ids[other], count + 1)
@@ -304,18 +263,6 @@ proof fn first_link(
     is_direct(state, wanted, source)
   claim any input in found.inputs[job] {
     found.steps[input] is not none and leads_to(state, found.ids[input], source, links - 1)
-  }
-
-  if inputs_of(state, found.ids[job]).find_where(input => leads_to(state, input, source, links - 1))
-      is some(at) {
-    input = found.inputs[job][at]
-    if links > 1 {
-      chain_is_drawn_on(state, found.ids[input], source, Chain { links: links - 1 })
-      prove is_downstream(state, wanted, found.ids[input])
-    }
-
-    prove true_status(state, wanted, found.ids[input]) is not :clear
-    prove found.steps[input] is not none
   }
 }
 
@@ -368,9 +315,7 @@ proof fn listed_is_upstream(
       and reached[hit.job] is some(count) {
     source = found.ids[hit.job]
     reached_is_drawn_on(state, found.ids, found.inputs, job, starts, reached, hit.job, count)
-    chain_is_drawn_on(state, found.ids[job], source, Chain { links: count + 1 })
     hit_is_met(state, wanted, found.faults, source, hit.faults)
-    prove met(state, wanted, source, found.faults.notices[at])
   }
 }
 
@@ -413,9 +358,6 @@ proof fn upstream_is_listed(
   }
 
   hits_are_direct(state, wanted, found.faults, found.ids, found.hits)
-  prove any hit in found.hits {
-    found.ids[hit.job] == source and reached[hit.job] is not none
-  }
 
   if found.hits.first_where(hit => found.ids[hit.job] == source and reached[hit.job] is not none)
       is some(hit) {

@@ -12,14 +12,6 @@ proof fn same_digits(a: [u8], b: [u8]) {
   if a.size > 0 { same_digits(a[..a.size - 1], b[..b.size - 1]) }
 }
 
-proof fn decimal_is_short(number: Int, width: Int) {
-  require 0 <= number < pow10(width), width >= 1
-  claim decimal(number).size <= width
-  decreases width
-
-  if number >= 10 { decimal_is_short(number / 10, width - 1) }
-}
-
 proof fn decimal_grows(a: Int, b: Int) {
   require 0 <= a <= b
   claim decimal(a).size <= decimal(b).size
@@ -32,8 +24,6 @@ proof fn padded_reads_back(number: Int, width: Int) {
   require 0 <= number
   claim value(zero_padded(number, width)) == number
   claim every c in zero_padded(number, width) { '0' <= c <= '9' }
-
-  int_reads_back(number, width)
 }
 
 proof fn number_is_padded(digits: [u8]) {
@@ -41,8 +31,6 @@ proof fn number_is_padded(digits: [u8]) {
   claim zero_padded(value(digits), digits.size) == digits
 
   digits_are_bounded(digits)
-  decimal_is_short(value(digits), digits.size)
-  padded_reads_back(value(digits), digits.size)
   same_digits(zero_padded(value(digits), digits.size), digits)
 }
 
@@ -70,8 +58,6 @@ proof fn run_grows(run: [[u8]], next: [u8]) {
   last = value(run[0]) + run.size - 1
   padded_reads_back(last, run[0].size)
   decimal_grows(last, last + 1)
-  prove run[run.size - 1] == zero_padded(last, run[0].size)
-  prove next == zero_padded(last + 1, run[0].size)
 }
 
 // Ranges.
@@ -92,11 +78,7 @@ proof fn run_is_range(run: [[u8]], range: [u8]) {
 
   (first, last) = (run[0], run[run.size - 1])
   number_is_trimmed(first)
-  number_is_trimmed(last)
-  cut_join(first, '-', last)
-  prove first_of(range) == first and last_of(range) == last
   padded_reads_back(value(first) + run.size - 1, first.size)
-  prove value(last) == value(first) + run.size - 1
   prove counted(value(first), value(last), first.size) == run
 }
 
@@ -112,12 +94,7 @@ proof fn ranges_split_back(ranges: [[u8]]) {
   claim every c in ranges.join(",") { '0' <= c <= '9' or c == '-' or c == ',' }
   decreases ranges.size
 
-  (earlier, last) = (ranges[..ranges.size - 1], ranges[ranges.size - 1])
-  parts_one(last, ',')
-  if ranges.size > 1 {
-    ranges_split_back(earlier)
-    parts_join(earlier.join(","), ',', last)
-  }
+  if ranges.size > 1 { ranges_split_back(ranges[..ranges.size - 1]) }
 }
 
 proof fn ranges_are_written(ranges: [[u8]]) {
@@ -184,28 +161,12 @@ proof fn piece_continues(piece: [u8], more: [u8]) {
   claim pieces(piece + more) == [piece + more] and is_open(piece + more) == is_open(piece)
   decreases more.size
 
-  if more.size > 0 {
-    piece_continues(piece, more[..more.size - 1])
-    prove (piece + more)[..piece.size + more.size - 1] == piece + more[..more.size - 1]
-    prove is_open(piece + more) == is_open(piece)
-  } else {
-    prove piece + more == piece
-  }
-}
-
-proof fn piece_gets_bracket(piece: [u8], c: u8) {
-  require pieces(piece) == [piece], c == '[' or c == ']'
-  claim pieces(piece + [c]) == [piece + [c]] and is_open(piece + [c]) == (c == '[')
-
-  prove (piece + [c])[..piece.size] == piece
+  if more.size > 0 { piece_continues(piece, more[..more.size - 1]) }
 }
 
 proof fn plain_text_is_literal(text: [u8]) {
   require is_plain_text(text)
   claim stands_alone(text) and is_pattern(text) and spelled(text) == [text]
-
-  piece_continues([], text)
-  cut_join(text, '[', [])
 }
 
 proof fn name_is_written(family: [Parts]) {
@@ -213,7 +174,6 @@ proof fn name_is_written(family: [Parts]) {
   claim is_written(family[0].whole(), family)
 
   plain_text_is_literal(family[0].whole())
-  prove every name in family { name.whole() == family[0].whole() }
 }
 
 proof fn bracket_stands_alone(prefix: [u8], ranges: [u8], suffix: [u8]) {
@@ -222,29 +182,12 @@ proof fn bracket_stands_alone(prefix: [u8], ranges: [u8], suffix: [u8]) {
   claim stands_alone(prefix + ['['] + ranges + [']'] + suffix)
 
   plain_text_is_literal(prefix)
-  piece_gets_bracket(prefix, '[')
   piece_continues(prefix + ['['], ranges)
-  piece_gets_bracket(prefix + ['['] + ranges, ']')
-  piece_continues(prefix + ['['] + ranges + [']'], suffix)
 }
 
 proof fn joined_around(prefix: [u8], numbers: [[u8]], suffix: [u8]) {
   claim joined(joined([prefix], numbers), [suffix])
     == numbers.map(digits => prefix + digits + suffix)
-
-  prove joined([prefix], numbers) == numbers.map(digits => prefix + digits)
-
-  joined_to_one(joined([prefix], numbers), suffix)
-}
-
-proof fn joined_to_one(heads: [[u8]], tail: [u8]) {
-  claim joined(heads, [tail]) == heads.map(head => head + tail)
-  decreases heads.size
-
-  if heads.last() is some(head) {
-    joined_to_one(heads[..heads.size - 1], tail)
-    joined_one_more(heads[..heads.size - 1], head, [tail])
-  }
 }
 
 proof fn bracket_is_spelled(prefix: [u8], ranges: [u8], suffix: [u8], numbers: [[u8]]) {
@@ -253,21 +196,9 @@ proof fn bracket_is_spelled(prefix: [u8], ranges: [u8], suffix: [u8], numbers: [
   spec item = prefix + ['['] + ranges + [']'] + suffix
   claim is_pattern(item) and spelled(item) == numbers.map(digits => prefix + digits + suffix)
 
-  prove item == prefix + ['['] + (ranges + [']'] + suffix)
   cut_join(prefix, '[', ranges + [']'] + suffix)
-  cut_join(ranges, ']', suffix)
   plain_text_is_literal(suffix)
   joined_around(prefix, numbers, suffix)
-}
-
-proof fn ends_are_plain(name: Parts) {
-  require is_plain_name(name.whole())
-  claim is_plain_text(name.prefix) and is_plain_text(name.suffix)
-
-  prove every at, c in name.prefix.bytes { name.whole()[at] == c }
-  prove every at, c in name.suffix.bytes {
-    name.whole()[name.prefix.size + name.digits.size + at] == c
-  }
 }
 
 proof fn bracket_is_written(family: [Parts], ranges: [u8]) {
@@ -276,12 +207,9 @@ proof fn bracket_is_written(family: [Parts], ranges: [u8]) {
   spec item = family[0].prefix.bytes + ['['] + ranges + [']'] + family[0].suffix.bytes
   claim is_written(item, family)
 
-  ends_are_plain(family[0])
   bracket_stands_alone(family[0].prefix, ranges, family[0].suffix)
   bracket_is_spelled(family[0].prefix, ranges, family[0].suffix, digits_of(family))
-  prove spelled(item).size == family.size
   prove every at, name in family { spelled(item)[at] == name.whole() }
-  prove not is_racks(item)
   prove is_item(item)
 }
 
@@ -293,15 +221,7 @@ proof fn pieces_after_comma(list: [u8], more: [u8]) {
   claim is_open(list + [','] + more) == is_open(more)
   decreases more.size
 
-  whole = list + [','] + more
-  if more.size > 0 {
-    pieces_after_comma(list, more[..more.size - 1])
-    prove whole[..whole.size - 1] == list + [','] + more[..more.size - 1]
-    prove is_open(whole) == is_open(more)
-  } else {
-    prove whole[..whole.size - 1] == list
-    prove not is_open(whole)
-  }
+  if more.size > 0 { pieces_after_comma(list, more[..more.size - 1]) }
 }
 
 proof fn pieces_split_back(items: [[u8]]) {
@@ -322,7 +242,6 @@ proof fn items_split_back(items: [[u8]]) {
   claim items_of(items.join(",")) == items
 
   pieces_split_back(items)
-  prove items.join(",").map(c => c.lower_ascii()) == items.join(",")
   prove every item in items { item.trim() == item }
 }
 
@@ -343,8 +262,6 @@ proof fn items_are_written(families: [[Parts]], items: [[u8]]) {
     last = items.size - 1
     items_are_written(families[..last], items[..last])
     prove is_written(items[last], families[last])
-    prove machines == items[..last].flat_map(item => item_machines(item)) + spelled(items[last])
-    prove identical(parts, families[..last].flat_map(family => family) + families[last])
   }
 }
 
@@ -365,12 +282,9 @@ proof fn list_is_written(names: [Text], parts: [Parts], families: [[Parts]], ite
 
   claim is_list_of(items.join(","), names)
 
-  prove are_plain_parts(parts)
   prove every family in families { are_plain_parts(family) }
   prove every item in items { stands_alone(item) and is_item(item) }
 
   items_split_back(items)
   items_are_written(families, items)
-  prove machines_in(items.join(",")) == items.flat_map(item => item_machines(item))
-  prove racks_in(items.join(",")).size == 0
 }

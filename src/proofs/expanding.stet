@@ -8,10 +8,7 @@ proof fn joined_size(heads: [[u8]], tails: [[u8]]) {
   claim joined(heads, tails).size == heads.size * tails.size
   decreases heads.size
 
-  if heads.last() is some(head) {
-    joined_size(heads[..heads.size - 1], tails)
-    joined_one_more(heads[..heads.size - 1], head, tails)
-  }
+  if heads.last() is some(head) { joined_size(heads[..heads.size - 1], tails) }
 }
 
 proof fn joined_members(heads: [[u8]], tails: [[u8]]) {
@@ -26,12 +23,6 @@ proof fn joined_members(heads: [[u8]], tails: [[u8]]) {
   }
 }
 
-proof fn joined_split(a: [[u8]], b: [[u8]], tails: [[u8]]) {
-  claim joined(a + b, tails) == joined(a, tails) + joined(b, tails)
-
-  flat_map_join(a, b, head => tails.map(tail => head + tail))
-}
-
 proof fn prefixed_joined(head: [u8], middles: [[u8]], tails: [[u8]]) {
   claim joined(middles, tails).map(tail => head + tail)
     == joined(middles.map(middle => head + middle), tails)
@@ -40,11 +31,7 @@ proof fn prefixed_joined(head: [u8], middles: [[u8]], tails: [[u8]]) {
   if middles.last() is some(middle) {
     earlier = middles[..middles.size - 1]
     prefixed_joined(head, earlier, tails)
-    joined_one_more(earlier, middle, tails)
     joined_one_more(earlier.map(other => head + other), head + middle, tails)
-    prove middles.map(other => head + other) == earlier.map(other => head + other) + [head + middle]
-    prove tails.map(tail => middle + tail).map(tail => head + tail)
-      == tails.map(tail => head + middle + tail)
   }
 }
 
@@ -54,16 +41,10 @@ proof fn joined_regroups(heads: [[u8]], middles: [[u8]], tails: [[u8]]) {
 
   if heads.last() is some(head) {
     earlier = heads[..heads.size - 1]
-    prove heads == earlier + [head]
     joined_regroups(earlier, middles, tails)
-    joined_one_more(earlier, head, joined(middles, tails))
-    joined_one_more(earlier, head, middles)
-    joined_split(joined(earlier, middles), middles.map(middle => head + middle), tails)
     prefixed_joined(head, middles, tails)
   }
 }
-
-proof fn joined_to_nothing(tails: [[u8]]) { claim joined([[]], tails) == tails }
 
 spec fn are_short(names: [[u8]]) -> Bool {
   every name in names { name.size <= max_name_bytes }
@@ -76,15 +57,11 @@ proof fn heads_fit(heads: [[u8]], tails: [[u8]], room: Int) {
   claim fits(heads, room)
 
   joined_size(heads, tails)
-  joined_members(heads, tails)
-  prove every head in heads { joined(heads, tails).has(head + tails[0]) }
 }
 
 proof fn bracket_has_numbers(ranges: [u8]) {
   require is_bracket(ranges)
   claim bracketed(ranges).size > 0
-
-  prove numbers_in(ranges.parts(',')[ranges.parts(',').size - 1]).size > 0
 }
 
 proof fn pattern_has_names(pattern: [u8]) {
@@ -92,13 +69,9 @@ proof fn pattern_has_names(pattern: [u8]) {
   claim spelled(pattern).size > 0
   decreases pattern.size
 
-  (literal, bracket) = pattern.cut('[')
-  if bracket is some(opened) and opened.cut(']').1 is some(rest) {
-    numbers = bracketed(opened.cut(']').0)
+  if pattern.cut('[').1 is some(opened) and opened.cut(']').1 is some(rest) {
     pattern_has_names(rest)
     bracket_has_numbers(opened.cut(']').0)
-    joined_size([literal], numbers)
-    joined_size(joined([literal], numbers), spelled(rest))
   }
 }
 
@@ -107,14 +80,6 @@ spec fn can_finish(names: [[u8]], rest: [u8], room: Int) -> Bool {
   opaque
 
   is_pattern(rest) and fits(joined(names, spelled(rest)), room)
-}
-
-proof fn last_literal(names: [[u8]], rest: [u8], room: Int) {
-  require rest.cut('[').1 is none
-  claim joined(names, spelled(rest)) == joined(names, [rest.cut('[').0])
-  claim can_finish(names, rest, room)
-    == ((every c in rest.cut('[').0 { is_name_byte(c) })
-      and fits(joined(names, [rest.cut('[').0]), room))
 }
 
 proof fn next_bracket(
@@ -141,17 +106,13 @@ proof fn next_bracket(
     are_short(started) and are_short(longer) and bracketed(ranges).size <= room / names.size
   }
 
-  prove spelled(pattern) == joined(joined([literal], bracketed(ranges)), spelled(rest))
   joined_regroups(names, joined([literal], bracketed(ranges)), spelled(rest))
-  joined_regroups(names, [literal], bracketed(ranges))
   if can_finish(names, pattern, room) {
     pattern_has_names(rest)
     bracket_has_numbers(ranges)
     heads_fit(longer, spelled(rest), room)
     heads_fit(started, bracketed(ranges), room)
     joined_size(names, [literal])
-    joined_size(started, bracketed(ranges))
-    prove names.size * bracketed(ranges).size <= room
   }
 }
 
@@ -161,7 +122,6 @@ proof fn first_pieces(all: [[u8]], count: Int, f: fn([u8]) -> List<List<u8>>) {
   claim all[..count + 1].flat_map(f) == all[..count].flat_map(f) + f(all[count])
   claim all[..count + 1].flat_map(f).size <= all.flat_map(f).size
 
-  flat_map_join(all[..count + 1], all[count + 1..], f)
   prove all == all[..count + 1] + all[count + 1..]
 }
 
@@ -200,8 +160,6 @@ proof fn next_part(names: [[u8]], pattern: [u8], room: Int) {
     if opened.cut(']').1 is some(rest) {
       next_bracket(names, pattern, literal, opened.cut(']').0, rest, room)
     }
-  } else {
-    last_literal(names, pattern, room)
   }
 }
 
@@ -216,9 +174,6 @@ proof fn digits_are_bounded(digits: [u8]) {
 proof fn number_is_small(digits: [u8]) {
   require is_number(digits)
   claim value(digits) < 1_000_000_000_000_000_000
-
-  digits_are_bounded(digits)
-  pow10_grows(digits.size, 18)
 }
 
 // Every name that a list has is one that can be compacted.
@@ -246,17 +201,6 @@ proof fn bracket_has_digits(ranges: [u8]) {
 
   prove every range in ranges.parts(',') {
     every digits in numbers_in(range) { digits.size > 0 and is_plain_text(digits) }
-  } by {
-    range_has_digits(range)
-  }
-}
-
-proof fn range_has_digits(range: [u8]) {
-  claim every digits in numbers_in(range) { digits.size > 0 and is_plain_text(digits) }
-
-  (first, last, width) = (value(first_of(range)), value(last_of(range)), first_of(range).size)
-  prove every number in first..last + 1 { is_plain_text(zero_padded(number, width)) } by {
-    padded_reads_back(number, width)
   }
 }
 
@@ -285,7 +229,6 @@ proof fn spelled_is_plain(pattern: [u8]) {
     numbers = bracketed(opened.cut(']').0)
     spelled_is_plain(rest)
     bracket_has_digits(opened.cut(']').0)
-    joined_is_plain([literal], numbers)
     joined_is_plain(joined([literal], numbers), spelled(rest))
   }
 }

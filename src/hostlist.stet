@@ -22,6 +22,8 @@ pub type Named { pub readonly machines: List<Text>, pub readonly racks: List<Tex
 
 // Fails with a ListError. A name that's written twice counts twice toward `max_names`.
 pub fn expand(list: Str) -> Named {
+  claim never panics
+  claim terminates
   claim succeeds == is_list(list)
   claim if succeeds { is_set_of(result.machines, machines_in(list)) }
   claim if succeeds { is_set_of(result.racks, racks_in(list)) }
@@ -100,6 +102,7 @@ fn split_items(list: Str) -> List<Text> {
 
 // Several brackets multiply, so "r[1-2]n[1-3]" has six names.
 fn expand_item(item: Str, room: Int) -> List<Text> {
+  claim never panics
   claim succeeds == (item.size > 0 and is_pattern(item) and fits(spelled(item), room))
   claim if succeeds { result == spelled(item) and result.size > 0 }
 
@@ -190,7 +193,13 @@ fn add_range(edit numbers: List<Text>, range: Str, room: Int) {
 
 fn parse_number(digits: Str) -> Int {
   claim succeeds == is_number(digits)
-  claim if succeeds { result == value(digits) }
+  claim if succeeds {
+    result == value(digits) and 0 <= result < 1_000_000_000_000_000_000
+  }
+
+  prove if is_number(digits) { value(digits) < 1_000_000_000_000_000_000 } by {
+    number_is_small(digits)
+  }
 
   if digits.size > max_digits { fail ListError.bad_range }
   Int(digits.to_u64() else fail ListError.bad_range)
@@ -213,6 +222,7 @@ pub spec fn is_list_of(list: [u8], names: [Text]) -> Bool {
 // Returns a short list that expands to exactly `names`. If there are none, it's empty.
 pub fn compact(names: [Text]) -> Text {
   claim never panics
+  claim terminates
   claim if names.size > 0 and are_plain(names) { is_list_of(result, names) }
 
   var parts = names.map(name => cut_at_number(name)), items = List<Text>()

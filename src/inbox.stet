@@ -51,6 +51,10 @@ spec fn Verdict.is_true(self, state: State, wanted: Text?) -> Bool {
     and @status == true_status(state, wanted, @id)
     and @exposed_machine_seconds == exposed
     and are_exposures(@exposures, state, wanted, @id)
+    and (every shown in @exposures {
+      affected.counted_fault(state, wanted, shown.notice) is some(fault)
+        and names_shared(state, shown.machines, job.run, fault)
+    })
     and @affected_inputs
       == job.inputs.filter(input => true_status(state, wanted, input) is not :clear)
     and are_upstream(@upstream_notices, state, wanted, @id)
@@ -60,6 +64,21 @@ spec fn Verdict.is_true(self, state: State, wanted: Text?) -> Bool {
 spec fn are_exposures(all: [Exposure], state: State, wanted: Text?, id: Str) -> Bool {
   every notice: Text {
     met(state, wanted, id, notice) == any shown in all { shown.notice == notice }
+  }
+}
+
+// The list names just the machines that are in both blocks.
+spec fn names_shared(state: State, list: Str, run: Block, fault: Block) -> Bool {
+  opaque
+
+  if is_valid(state) and are_known(state.machines, run.machines) {
+    every name: Text {
+      machines_in(list).has(name)
+        == (has_machine(state.machines, run.machines, name)
+          and has_machine(state.machines, fault.machines, name))
+    }
+  } else {
+    true
   }
 }
 
@@ -104,6 +123,13 @@ fn verdict(state: State, found: Assessment, id: Str, job: Job) -> Verdict {
 }
 
 fn exposures(state: State, found: Assessment, job: Job) -> List<Exposure> {
+  claim every shown in result {
+    any at, fault in found.faults.blocks {
+      found.faults.notices.get(at) == some(shown.notice)
+        and names_shared(state, shown.machines, job.run, fault)
+    }
+  }
+
   claim every notice: Text {
     (any shown in result { shown.notice == notice }) == any at, fault in found.faults.blocks {
       found.faults.notices.get(at) == some(notice) and share_a_moment_on_a_machine(job.run, fault)
@@ -123,13 +149,7 @@ fn exposures(state: State, found: Assessment, job: Job) -> List<Exposure> {
 fn exposure_to(state: State, run: Block, notice: Str, fault: Block) -> Exposure? {
   claim (result is not none) == share_a_moment_on_a_machine(run, fault)
   claim if result is some(shown) { shown.notice == notice }
-  claim if result is some(shown) and is_valid(state) and are_known(state.machines, run.machines) {
-    every name: Text {
-      machines_in(shown.machines).has(name)
-        == (has_machine(state.machines, run.machines, name)
-          and has_machine(state.machines, fault.machines, name))
-    }
-  }
+  claim if result is some(shown) { names_shared(state, shown.machines, run, fault) }
 
   both = try blocks.overlap(run, fault)
   Exposure {

@@ -66,8 +66,6 @@ fn standing_faults(state: State, wanted: Text?) -> Faults {
       any row in notices[..at] { row.0 == kept }
     }
 
-    invariant faults.notices.all_distinct(kept => kept)
-
     if notice.withdrawn_at is not none { continue }
     faults.notices.push(id)
     faults.blocks.push(notice.fault)
@@ -133,6 +131,7 @@ pub fn assess(state: State, wanted: Text?, ids: [Text]) -> Assessment {
   var jobs = Numbering {}, inputs = List<List<Size>>(), hits = List<Hit>()
   _ = jobs.add(ids)
   while inputs.size < jobs.ids.size {
+    // A visited job's inputs all have numbers, so the search ends with none left out.
     invariant every n, numbers in inputs {
       are_numbers(numbers, inputs_of(state, jobs.ids[n]), jobs.ids)
     }

@@ -158,7 +158,6 @@ fn expand_ranges(ranges: Str, room: Int) -> List<Text> {
   claim succeeds == (is_bracket(ranges) and bracketed(ranges).size <= room)
   claim if succeeds { result == bracketed(ranges) and result.size > 0 }
 
-  prove if is_bracket(ranges) { bracketed(ranges).size > 0 } by { bracket_has_numbers(ranges) }
   var numbers = List<Text>()
   spec all = ranges.bytes.parts(',')
   spec var at = 0
@@ -195,10 +194,6 @@ fn parse_number(digits: Str) -> Int {
   claim succeeds == is_number(digits)
   claim if succeeds {
     result == value(digits) and 0 <= result < 1_000_000_000_000_000_000
-  }
-
-  prove if is_number(digits) { value(digits) < 1_000_000_000_000_000_000 } by {
-    number_is_small(digits)
   }
 
   if digits.size > max_digits { fail ListError.bad_range }

@@ -70,6 +70,7 @@ pub fn enroll(edit state: State, names: [Text]) -> List<Range> {
   // This puts cn10 after cn9, so that machines that are used together tend to make one range.
   new_names.sort_by(name => name.size)
   for at, name in new_names {
+    // Numbering one more machine leaves the numbers that were found so far as they were.
     invariant are_numbers_of(state.machines, numbers, done + new_names[..at])
 
     numbers.push(add_machine(edit state, name))

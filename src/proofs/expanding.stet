@@ -121,8 +121,6 @@ proof fn first_pieces(all: [[u8]], count: Int, f: fn([u8]) -> List<List<u8>>) {
   require 0 <= count < all.size
   claim all[..count + 1].flat_map(f) == all[..count].flat_map(f) + f(all[count])
   claim all[..count + 1].flat_map(f).size <= all.flat_map(f).size
-
-  prove all == all[..count + 1] + all[count + 1..]
 }
 
 // All that `expand_item` needs to know of one pass.

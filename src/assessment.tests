@@ -1,3 +1,4 @@
+import tasks
 import ./blocks { Machine, Span }
 import ./state { Job }
 
@@ -47,4 +48,24 @@ test "one notice can be assessed by itself" {
   expect found.status("refine") == :downstream and found.upstream_notices("plot") == ["memory"]
   expect standing_faults(state, "mistake") == Faults {}
   expect standing_faults(state, "nothing") fails error.Error { status: 404, .. }
+}
+
+// A request may use 1 GiB. These tests scale that down, and their data with it.
+const little_memory = tasks.Limits { memory: 2 << 20 }
+
+test "withdrawn notices with long lists don't use up a report's memory" {
+  var state = sample_state()
+  list = "n".repeat(500_000)
+  for n in 0..40 {
+    state.notices.insert("long{n}", Notice {
+      summary: "Bad",
+      fault: on_machine(0),
+      list,
+      posted_at: Moment.epoch(),
+      withdrawn_at: Moment.epoch(),
+    })
+  }
+
+  status = tasks.isolated(limits: little_memory, () => assess(state, none, ["mesh"]).status("mesh"))
+  expect status == :clear
 }

@@ -69,3 +69,30 @@ test "withdrawn notices with long lists don't use up a report's memory" {
   status = tasks.isolated(limits: little_memory, () => assess(state, none, ["mesh"]).status("mesh"))
   expect status == :clear
 }
+
+type Bulk = summary | list | machines
+
+// Only a standing notice's machines and time matter to a report, so nothing else may add to it.
+test "a report takes no memory for notices' text, or for those that don't count" (
+  bulk: Bulk,
+  is_withdrawn: Bool,
+  is_narrowed: Bool,
+) {
+  var notice = Notice { summary: "Bad", fault: on_machine(3), list: "", posted_at: Moment.epoch() }
+  if is_withdrawn { notice.withdrawn_at = Moment.epoch() }
+  match bulk {
+    :summary => notice.summary = "n".repeat(4_000)
+    :list => notice.list = "n".repeat(4_000)
+    :machines => if is_withdrawn or is_narrowed {
+      machines = blocks.ranges_of(List.filled_by(250, i => Machine(3 + 2 * i)))
+      notice.fault = Block { ..notice.fault, machines }
+    }
+  }
+
+  var state = sample_state()
+  for n in 0..1_000 { state.notices.insert("bulky{n}", notice) }
+  wanted: Text? = if is_narrowed { "memory" } else { none }
+  status =
+    tasks.isolated(limits: little_memory, () => assess(state, wanted, ["plot"]).status("plot"))
+  expect status == :downstream
+}

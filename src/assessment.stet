@@ -49,29 +49,32 @@ fn standing_faults(state: State, wanted: Text?) -> Faults {
   claim fails == (wanted is some(id) and state.notices.row(id) is none)
   claim if succeeds { result.are_standing(state, wanted) }
 
-  notices: List<(Text, Notice)> = match wanted {
-    some(id) => [(id, error.found(state.notices.get(id)))]
-    none => state.notices.all().to_list()
+  ids: List<Text> = match wanted {
+    some(id) => [id]
+    none => state.notices.all().keys()
   }
 
   var faults = Faults {}
-  for at, (id, notice) in notices {
+  for at, id in ids {
     invariant faults.notices.size == faults.blocks.size
-
-    invariant every row in notices[..at] {
-      if row.1.withdrawn_at is none { faults.notices.has(row.0) }
+    invariant every done in ids[..at] { state.notices.row(done) is not none }
+    invariant every done in ids[..at] {
+      if counted_fault(state, wanted, done) is not none { faults.notices.has(done) }
     }
 
-    invariant every kept in faults.notices {
-      any row in notices[..at] { row.0 == kept }
-    }
+    invariant every kept in faults.notices { ids[..at].has(kept) }
 
-    if notice.withdrawn_at is not none { continue }
+    // A notice's list can be megabytes long, so this doesn't copy the row.
+    fault = error.found(state.notices.read(id, notice => fault_if_standing(notice))) else continue
     faults.notices.push(id)
-    faults.blocks.push(notice.fault)
+    faults.blocks.push(fault)
   }
 
   faults
+}
+
+fn fault_if_standing(notice: Notice) -> Block? {
+  if notice.withdrawn_at is none { notice.fault } else { none }
 }
 
 // Jobs' ids, each under a number, which is its place in `ids`.

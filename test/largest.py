@@ -133,6 +133,16 @@ def check_center(root, ann):
     }
 
 
+def repeat_a_notice(root):
+    """150 more notices each cover every one of the center's jobs, and the totals count it once."""
+    for n in range(150):
+        post_notice(root, "@all", 0, JOBS * HOUR + n)
+    used = JOBS * 10 * HOUR
+    assert call(root, "GET", "/projects/ann-project/totals")["machine_seconds"] == {
+        "exposed": used, "direct": used, "downstream": 0, "total": used,
+    }
+
+
 def follow_short_pages(root):
     """10,000 chained jobs are downstream of 250 notices, so 200 verdicts don't fit in a page."""
     eve = add_researcher(root, "eve")
@@ -174,6 +184,7 @@ try:
     server = start()
     check_center(root, ann)
     follow_short_pages(root)
+    repeat_a_notice(root)
     fill_machines(root)
     server.terminate()
     assert server.wait(60) == 0, "the server didn't stop cleanly"

@@ -1,3 +1,4 @@
+import tasks
 import ./blocks { Machine, Second, Span }
 
 fn block(machines: [Machine], start: Second, end: Second) -> Block {
@@ -22,4 +23,25 @@ test "one notice's machine and another's moment don't add up to an exposure" {
 test "time that a downstream job shared with a direct one is counted as direct" {
   expect totals([block([1, 2], 0, 100)], [block([2, 3], 50, 150)], [block([1], 90, 999)])
     == Totals { exposed: 10, direct: 200, downstream: 150, total: 350 }
+}
+
+// How 400 blocks cover the same 400 machines for the same 400 seconds.
+type Layout = each_has_all | one_for_each_machine | one_for_each_second
+
+fn laid_out(layout: Layout) -> List<Block> {
+  all = List.filled_by(400, n => Machine(n))
+  List.filled_by(400, n => match layout {
+    :each_has_all => block(all, 0, 400)
+    :one_for_each_machine => block([Machine(n)], 0, 400)
+    :one_for_each_second => block(all, Second(n), Second(n + 1))
+  })
+}
+
+test "totals need memory for each job and notice, and not for each pair" (
+  jobs: Layout,
+  notices: Layout,
+) {
+  (runs, faults) = (laid_out(jobs), laid_out(notices))
+  time = tasks.isolated(limits: tasks.Limits { memory: 1 << 20 }, () => totals(runs, [], faults))
+  expect time == Totals { exposed: 160_000, direct: 160_000, downstream: 0, total: 160_000 }
 }

@@ -1,35 +1,14 @@
 // What faults did to the jobs that ran into them.
 import json { Json }
 import ./blocks { Block, max_machines, max_second, share_a_moment_on_a_machine }
-import ./machine_time { area, is_covered, machine_seconds }
+import ./machine_time { area, is_covered, machine_seconds, seconds_on }
+
+part proofs/exposure
 
 pub fn is_exposed(run: Block, fault: Block) -> Bool {
   claim result == share_a_moment_on_a_machine(run, fault)
 
   blocks.overlap(run, fault) is not none
-}
-
-// Returns the machine time that one of the runs shared with one of the faults.
-fn overlaps(runs: [Block], faults: [Block]) -> List<Block> {
-  claim every machine: Int, second: Int {
-    is_covered(result, machine, second)
-      == (is_covered(runs, machine, second) and is_covered(faults, machine, second))
-  }
-
-  var all = List<Block>()
-  for i, run in runs {
-    for j, fault in faults {
-      invariant every machine: Int, second: Int {
-        is_covered(all, machine, second)
-          == ((is_covered(runs[..i], machine, second) and is_covered(faults, machine, second))
-            or (run.covers(machine, second) and is_covered(faults[..j], machine, second)))
-      }
-
-      if blocks.overlap(run, fault) is some(both) { all.push(both) }
-    }
-  }
-
-  all
 }
 
 pub spec fn exposed_on(runs: [Block], faults: [Block], machine: Int) -> Int {
@@ -45,7 +24,29 @@ pub fn exposed_seconds(runs: [Block], faults: [Block]) -> Int {
   // However many notices there are, nobody loses more time than they used.
   claim 0 <= result <= area(runs)
 
-  machine_seconds(overlaps(runs, faults))
+  // The sum of the two counts the shared time twice, and the two together count it once. So this
+  // never has to pair each run with each fault.
+  proof shared_area(runs, faults)
+  proof shared_is_part(runs, faults)
+  machine_seconds(runs) + machine_seconds(faults) - machine_seconds(runs + faults)
+}
+
+// The same for one run, which doesn't have to add up the faults that it never met.
+pub fn exposed_seconds_of(run: Block, faults: [Block]) -> Int {
+  claim result == range_list(0, max_machines).sum(machine => exposed_on([run], faults, machine))
+  claim 0 <= result <= area([run])
+
+  var shared = List<Block>()
+  for at, fault in faults {
+    invariant every machine: Int, second: Int {
+      is_covered(shared, machine, second)
+        == (run.covers(machine, second) and is_covered(faults[..at], machine, second))
+    }
+
+    if blocks.overlap(run, fault) is some(both) { shared.push(both) }
+  }
+
+  machine_seconds(shared)
 }
 
 // Machine-seconds. `exposed` is the part of `direct` that was on a faulty machine while it was

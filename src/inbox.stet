@@ -90,7 +90,7 @@ fn verdict(state: State, found: Assessment, id: Str, job: Job) -> Verdict {
     }
   }
 
-  exposed = exposure.exposed_seconds([job.run], found.faults.blocks)
+  exposed = exposure.exposed_seconds_of(job.run, found.faults.blocks)
   prove every wanted: Text? {
     if found.is_of(state, wanted) {
       exposed == time_where(

@@ -1,5 +1,5 @@
 import tasks
-import ./blocks { Machine, Span }
+import ./blocks { Machine, Second, Span }
 import ./state { Job }
 
 fn on_machine(machine: Machine) -> Block {
@@ -95,4 +95,39 @@ test "a report takes no memory for notices' text, or for those that don't count"
   status =
     tasks.isolated(limits: little_memory, () => assess(state, wanted, ["plot"]).status("plot"))
   expect status == :downstream
+}
+
+// The notices and the jobs take turns on one machine, a second each. So no job meets a notice.
+const history = 30_000
+
+fn during(start: Int, end: Int) -> Block {
+  Block { ..on_machine(0), time: Span { start: Second(start), end: Second(end) } }
+}
+
+fn add_fault(edit state: State, id: Str, take fault: Block) {
+  state.notices.insert(id, Notice { summary: "Bad", fault, list: "", posted_at: Moment.epoch() })
+}
+
+fn expect_quickly_clear(take state: State) {
+  ids = List.filled_by(history, n => "{n}")
+  for n, id in ids {
+    run = during(2 * n + 1, 2 * n + 2)
+    state.jobs.insert(id, Job { owner: "ann", project: "climate", run, inputs: [] })
+  }
+
+  is_clear = tasks.isolated(limits: tasks.Limits { cpu: :total(3s) }, () => {
+    found = assess(state, none, ids)
+    ids.all(id => found.status(id) is :clear)
+  })
+
+  expect is_clear
+}
+
+test "years of notices don't make a report too slow" {
+  var state = State {}
+  for n in 0..history {
+    add_fault(edit state, n.zero_pad(5), during(2 * n, 2 * n + 1))
+  }
+
+  expect_quickly_clear(state)
 }

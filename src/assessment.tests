@@ -131,3 +131,31 @@ test "years of notices don't make a report too slow" {
 
   expect_quickly_clear(state)
 }
+
+type Posting = in_order | latest_first | shuffled
+type Few = Int where 0 <= it <= 10
+
+// A notice that's open until further notice is near every later job, but mustn't make others so.
+test "a report's time doesn't grow with the notices from other times" (
+  posting: Posting,
+  open_ended: Few,
+) {
+  set_time_limit(120s)
+  var state = State {}
+  for n in 0..history {
+    place = match posting {
+      :in_order => n
+      :latest_first => history - n
+      :shuffled => n * 7_919 % history
+    }
+
+    add_fault(edit state, place.zero_pad(5), during(2 * n, 2 * n + 1))
+  }
+
+  for n in 0..open_ended {
+    time = Span { start: Second(n * history / 5), end: blocks.max_second }
+    add_fault(edit state, "open{n}", Block { ..on_machine(1), time })
+  }
+
+  expect_quickly_clear(state)
+}

@@ -11,6 +11,7 @@ import ./exposure
 import ./lineage
 import ./machine_time { is_covered }
 import ./state { Notice, State }
+import ./timeline { Timeline }
 
 part proofs/assessment
 
@@ -131,6 +132,7 @@ pub fn assess(state: State, wanted: Text?, ids: [Text]) -> Assessment {
   }
 
   faults = standing_faults(state, wanted)
+  by_time = timeline.of(faults.blocks)
   var jobs = Numbering {}, inputs = List<List<Size>>(), hits = List<Hit>()
   _ = jobs.add(ids)
   while inputs.size < jobs.ids.size {
@@ -149,7 +151,7 @@ pub fn assess(state: State, wanted: Text?, ids: [Text]) -> Assessment {
     }
 
     inputs.push(jobs.add(job.inputs))
-    positions = faults_met(job.run, faults.blocks)
+    positions = faults_met(job.run, faults.blocks, by_time)
     if not positions.is_empty() { hits.push(Hit { job: number, faults: positions }) }
   }
 
@@ -166,15 +168,11 @@ pub fn assess(state: State, wanted: Text?, ids: [Text]) -> Assessment {
   Assessment { faults, numbers: take jobs.numbers, ids: proof_only(jobs.ids), inputs, hits, steps }
 }
 
-fn faults_met(run: Block, faults: [Block]) -> List<Size> {
+fn faults_met(run: Block, faults: [Block], by_time: Timeline) -> List<Size> {
+  proved require by_time.is_of(faults)
   claim are_met(result, run, faults)
 
-  var positions = List<Size>()
-  for at, fault in faults {
-    if exposure.is_exposed(run, fault) { positions.push(at) }
-  }
-
-  positions
+  by_time.near(run.time).filter(at => exposure.is_exposed(run, faults[at]))
 }
 
 fn Assessment.number(self, id: Str) -> Size {

@@ -330,6 +330,22 @@ test "a verdict says what a job shared with each notice, and counts the time onc
   })
 }
 
+// The scheduler may be refused an id, but only as the upload comes, while it can still choose
+// another.
+fn expect_readable_if_accepted(root: TestClient, id: Str) {
+  reply = root.post("/jobs", upload_json([TestJob { id }]))
+  if reply.status() == 200 {
+    job = root.get("/jobs/{id.percent_encode()}")
+    expect job.status() == 200 and job.text_at("id") == id
+  } else {
+    expect reply.status() == 400 and reply.text_at("field") == "jobs[0].id"
+  }
+}
+
+test "no job is stored under an id that a path would take for dots" {
+  with_server(() => expect_readable_if_accepted(log_in("root"), each("7;.", `head\..\7`)))
+}
+
 test "an inbox lists jobs that used affected results, through other people's jobs" {
   with_server(() => {
     root = log_in("root")

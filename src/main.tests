@@ -346,6 +346,30 @@ test "no job is stored under an id that a path would take for dots" {
   with_server(() => expect_readable_if_accepted(log_in("root"), each("7;.", `head\..\7`)))
 }
 
+type IdPart = letter | dot | two_dots | escaped_dot | mark
+
+test "any job that's accepted can be read by its id" (parts: [IdPart; 4]) {
+  with_server(() => {
+    root = log_in("root")
+    for byte in 0..128 {
+      mark = Char(u8(byte))
+      if u8(byte).is_letter() or mark.is_digit() { continue }
+      expect_readable_if_accepted(
+        root,
+        parts
+          .map(part => match part {
+            :letter => "x"
+            :dot => "."
+            :two_dots => ".."
+            :escaped_dot => "%2e"
+            :mark => "{mark}"
+          })
+          .join(""),
+      )
+    }
+  })
+}
+
 test "an inbox lists jobs that used affected results, through other people's jobs" {
   with_server(() => {
     root = log_in("root")

@@ -31,6 +31,8 @@
 - A job or a project can name a user who has no account yet. They see it once they have one.
 - An upload is saved whole or not at all. A record that's sent again changes nothing. One that
   differs from the stored record gets 409, unless the upload sets `replace`.
+- A job's id is 1 to 128 printable ASCII characters that a path can hold. So it has no space, slash
+  or leading dot, and no `.` or `..` that's set off by `\` or `;`.
 - An id stands for one job for good. A scheduler that reuses ids, or reruns a job under its old one,
   has to tell the runs apart, as by adding the start time. Jobs are never removed.
 - A job's record needs its end, can't name racks, and can't list the job as its own input. Its

@@ -153,6 +153,33 @@ test "a notice with a name that nobody knows is refused" {
   })
 }
 
+test "a rack's name without its @ is never taken for a new machine" {
+  with_server(() => {
+    root = log_in("root")
+    _ = root.put("/racks/r1", `{"machines":"cn[01-04]"}`)
+    for refused in [
+      root.post("/notices", notice_json("r1,gpu1", at(0), at(9), allow_unknown: true)),
+      root.put("/racks/row1", `{"machines":"R1,cn05"}`),
+    ] {
+      expect refused.status() == 400
+      expect refused.text_at("error") == "rack_as_machine" and refused.text_at("names") == "r1"
+    }
+
+    expect root.post("/notices", notice_json("r1", at(0), at(9))).status() == 400
+  })
+}
+
+test "a machine can share its name with a rack" {
+  with_server(() => {
+    root = log_in("root")
+    expect root.put("/racks/gpu1", `{"machines":"gpu1"}`).status() == 200
+    expect root.put("/racks/big", `{"machines":"cn1"}`).status() == 200
+    upload(root, [TestJob { id: "1", machines: "big" }])
+    expect root.post("/notices", notice_json("gpu1,big", at(0), at(9))).status() == 201
+    expect root.get("/jobs/1").text_at("status") == "direct"
+  })
+}
+
 test "a notice's window is whole seconds, in any zone, and isn't empty" {
   with_server(() => {
     root = log_in("root")

@@ -52,6 +52,11 @@ pub fn enroll(edit state: State, names: [Text]) -> List<Range> {
   claim keeps_numbers(old state.machines, state.machines)
   claim if succeeds { stand_for(state.machines, result, names) }
   claim if is_valid(old state) and are_plain(names) { is_valid(state) }
+  claim every name: Text {
+    if state.machines.contents().has(name) {
+      (old state).machines.contents().has(name) or names.has(name)
+    }
+  }
 
   var numbers = List<Machine>(), new_names = List<Text>()
   spec var done: List<Text> = []

@@ -10,7 +10,9 @@ import ./hostlist { Named, are_plain }
 import ./machines
 import ./notation { is_plain_name, machines_in }
 import ./state { database, Notice, State, Summary }
-import ./validity { are_known, has_machine, is_machine_list, is_valid, keeps_numbers, shows }
+import ./validity {
+  are_known, has_machine, is_machine_list, is_valid, keeps_numbers, keeps_racks_apart, shows,
+}
 import ./wire { PageWanted }
 
 pub fn add_routes(edit router: http.Router<Text>) {
@@ -94,6 +96,7 @@ spec fn is_meant(state: State, machines: [Text], racks: [Text], name: Text) -> B
 // Returns the machines that a notice is about, as the numbers to match and as the list to show.
 fn enroll_named(edit state: State, named: Named, allow_unknown: Bool) -> (List<Range>, Text) {
   claim keeps_numbers(old state.machines, state.machines)
+  claim keeps_racks_apart(old state, state)
   claim if is_valid(old state) { is_valid(state) }
   claim if succeeds and is_valid(old state) {
     is_machine_list(result.1)

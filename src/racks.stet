@@ -8,7 +8,7 @@ import ./hostlist { are_plain }
 import ./machines
 import ./notation { machines_in }
 import ./state { database, Rack, State }
-import ./validity { is_machine_list, is_valid }
+import ./validity { is_machine_list, is_valid, keeps_racks_apart }
 import ./wire { PageWanted }
 
 pub fn add_routes(edit router: http.Router<Text>) {
@@ -59,6 +59,7 @@ fn put(operator: Operator, request: Request, rack: RackName, new: NewRack) -> Re
 
 fn save(edit state: State, name: Str, contents: Contents) {
   claim if is_valid(old state) { is_valid(state) }
+  claim keeps_racks_apart(old state, state)
 
   _ = machines.enroll(edit state, contents.names)
   state.racks.put(name, Rack { list: contents.list })

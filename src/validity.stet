@@ -31,6 +31,15 @@ pub spec fn keeps_numbers(before: Machines, after: Machines) -> Bool {
   }
 }
 
+// No name that stood only for a rack has become a machine's.
+pub spec fn keeps_racks_apart(before: State, after: State) -> Bool {
+  every name: Text {
+    if before.racks.contents().has(name) and after.machines.contents().has(name) {
+      before.machines.contents().has(name)
+    }
+  }
+}
+
 pub spec fn has_machine(machines: Machines, ranges: [Range], name: Str) -> Bool {
   machines.contents().get(name) is some(number) and includes(ranges, number)
 }

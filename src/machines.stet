@@ -9,6 +9,7 @@ import ./validity {
   Machines, are_known, are_numbered, has_machine, shows, is_machine_list, is_valid, keeps_numbers,
   stand_for,
 }
+import ./wire
 
 table reason(problem: ListError) -> error.Sentence {
   :empty_name    => "has an empty name"
@@ -45,6 +46,22 @@ pub fn read_machines(field: Str, list: Str) -> List<Text> {
   }
 
   named.machines
+}
+
+// A list with "r1" in place of "@r1" would leave out the whole rack, and look as if it had worked.
+pub fn refuse_bare_racks(state: State, names: [Text]) {
+  claim succeeds == every name in names {
+    if state.racks.contents().has(name) { state.machines.contents().has(name) }
+  }
+
+  racks = names.filter(name => state.racks.has(name) and not state.machines.has(name))
+  if racks.is_empty() { return }
+  fail wire.about_names(
+    400,
+    "rack_as_machine",
+    "These are racks, and not machines. In a notice, put @ before them. In a rack, list their machines.",
+    hostlist.compact(racks),
+  )
 }
 
 // Returns the numbers of these machines, and gives one to each that's new.

@@ -113,6 +113,7 @@ fn enroll_named(edit state: State, named: Named, allow_unknown: Bool) -> (List<R
 
   names = with_racks(state, named)
   if not allow_unknown { refuse_unknown(state, named.machines) }
+  machines.refuse_bare_racks(state, names)
   ranges = machines.enroll(edit state, names)
 
   // No other name shares one of these numbers.

@@ -61,6 +61,7 @@ fn save(edit state: State, name: Str, contents: Contents) {
   claim if is_valid(old state) { is_valid(state) }
   claim keeps_racks_apart(old state, state)
 
+  machines.refuse_bare_racks(state, contents.names)
   _ = machines.enroll(edit state, contents.names)
   state.racks.put(name, Rack { list: contents.list })
 }

@@ -48,12 +48,15 @@ spec fn Verdict.is_true(self, state: State, wanted: Text?) -> Bool {
       and is_faulty(state, wanted, machine, second)
   )
   @project == job.project
+    and wire.is_at(@start, job.run.time.start)
+    and wire.is_at(@end, job.run.time.end)
     and @status == true_status(state, wanted, @id)
     and @exposed_machine_seconds == exposed
     and are_exposures(@exposures, state, wanted, @id)
     and (every shown in @exposures {
       affected.counted_fault(state, wanted, shown.notice) is some(fault)
         and names_shared(state, shown.machines, job.run, fault)
+        and shown.is_time_shared(job.run, fault)
     })
     and @affected_inputs
       == job.inputs.filter(input => true_status(state, wanted, input) is not :clear)
@@ -65,6 +68,13 @@ spec fn are_exposures(all: [Exposure], state: State, wanted: Text?, id: Str) -> 
   every notice: Text {
     met(state, wanted, id, notice) == any shown in all { shown.notice == notice }
   }
+}
+
+spec fn Exposure.is_time_shared(self, run: Block, fault: Block) -> Bool {
+  opaque
+
+  wire.is_at(@start, max(run.time.start, fault.time.start))
+    and wire.is_at(@end, min(run.time.end, fault.time.end))
 }
 
 // The list names just the machines that are in both blocks.
@@ -127,6 +137,7 @@ fn exposures(state: State, found: Assessment, job: Job) -> List<Exposure> {
     any at, fault in found.faults.blocks {
       found.faults.notices.get(at) == some(shown.notice)
         and names_shared(state, shown.machines, job.run, fault)
+        and shown.is_time_shared(job.run, fault)
     }
   }
 
@@ -150,6 +161,7 @@ fn exposure_to(state: State, run: Block, notice: Str, fault: Block) -> Exposure?
   claim (result is not none) == share_a_moment_on_a_machine(run, fault)
   claim if result is some(shown) { shown.notice == notice }
   claim if result is some(shown) { names_shared(state, shown.machines, run, fault) }
+  claim if result is some(shown) { shown.is_time_shared(run, fault) }
 
   both = try blocks.overlap(run, fault)
   Exposure {

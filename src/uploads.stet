@@ -94,13 +94,15 @@ fn too_large() -> error.Error {
   )
 }
 
-// This leaves out the times, whose reading is only tested.
 spec fn NewJob.is_read_from(self, record: Record) -> Bool {
   opaque
 
   @id == record.id
     and @owner == record.owner.lower_ascii()
     and @project == record.project
+    and wire.is_at(record.start, @time.start)
+    and (wire.is_at(record.end, @time.end)
+      or (wire.is_at(record.end, @time.start) and @time.end == @time.start + 1))
     and is_set_of(@machine_names, machines_in(record.machines))
     and is_set_of(@inputs, record.inputs)
 }

@@ -68,22 +68,56 @@ data NewNotice is Json {
 }
 
 fn post(operator: Operator, request: Request, new: NewNotice) -> Response {
-  (start, end) = (wire.read_second("start", new.start), wire.read_second("end", new.end))
-  if end <= start { fail wire.bad_field("end", "must be after the start") }
+  time = read_window(new)
   named = request.compute(() => machines.read_list("machines", new.machines))
   database.write(request, operator.caller, (state, tx) => {
-    (ranges, list) = enroll_named(edit state, named, new.allow_unknown_machines)
-    notice = Notice {
-      summary: new.summary,
-      fault: Block { machines: ranges, time: Span { start, end } },
-      list,
-      posted_at: tx.now,
-    }
-
     id = tx.new_id()
-    state.notices.insert(id, notice)
+    notice = save(edit state, id, new, named, time, tx.now)
     Created(view(id, notice)).respond()
   })
+}
+
+fn read_window(new: NewNotice) -> Span {
+  claim if succeeds {
+    wire.is_at(new.start, result.start) and wire.is_at(new.end, result.end)
+  }
+
+  (start, end) = (wire.read_second("start", new.start), wire.read_second("end", new.end))
+  if end <= start { fail wire.bad_field("end", "must be after the start") }
+  Span { start, end }
+}
+
+fn save(
+  edit state: State,
+  id: Str,
+  new: NewNotice,
+  named: Named,
+  time: Span,
+  now: Moment,
+) -> Notice {
+  claim if succeeds {
+    state.notices.row(id) == some(result)
+      and result.withdrawn_at is none
+      and result.fault.time == time
+  }
+
+  claim if succeeds and is_valid(old state) {
+    every name: Text {
+      has_machine(state.machines, result.fault.machines, name)
+        == is_meant(old state, named.machines, named.racks, name)
+    }
+  }
+
+  (ranges, list) = enroll_named(edit state, named, new.allow_unknown_machines)
+  notice = Notice {
+    summary: new.summary,
+    fault: Block { machines: ranges, time },
+    list,
+    posted_at: now,
+  }
+
+  state.notices.insert(id, notice)
+  notice
 }
 
 // The machine is named by itself, or is now in one of the racks that are.

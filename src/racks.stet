@@ -60,6 +60,9 @@ fn put(operator: Operator, request: Request, rack: RackName, new: NewRack) -> Re
 fn save(edit state: State, name: Str, contents: Contents) {
   claim if is_valid(old state) { is_valid(state) }
   claim keeps_racks_apart(old state, state)
+  claim if succeeds {
+    state.racks.row(name) is some(rack) and rack.list == contents.list
+  }
 
   machines.refuse_bare_racks(state, contents.names)
   _ = machines.enroll(edit state, contents.names)

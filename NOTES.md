@@ -1,6 +1,14 @@
 # Notes
 
 ## Open questions about the spec
+- **Who can remove an admin?** Here nobody can, not even an admin who's added at a restart. So one
+  who has left, or was promoted by mistake, or whose password was stolen, keeps every right for
+  good. The admin from `ADMIN_NAME` could outrank the others, or admins could edit each other, in
+  which case one stolen session could shut out the rest.
+- **Should a mistyped machine ever be forgotten?** Here a name stays known once any rack, job or
+  notice has had it, even a withdrawn one. So after a rack or a notice has had `cn7` for `cn007`, a
+  notice about `cn7` is accepted, and warns nobody. Such names also count toward the million for
+  good. A notice's reply could list the machines that no job has run on.
 - **What if a machine moves to another rack?** A notice names the machines that are in the rack when
   it's posted, and keeps them. If one moved between the fault and the notice, name it by itself.
 - **Do two jobs that shared a machine count its time twice?** The spec only speaks of overlapping

@@ -58,7 +58,6 @@ fn standing_faults(state: State, wanted: Text?) -> Faults {
   var faults = Faults {}
   for at, id in ids {
     invariant faults.notices.size == faults.blocks.size
-    invariant every done in ids[..at] { state.notices.row(done) is not none }
     invariant every done in ids[..at] {
       if counted_fault(state, wanted, done) is not none { faults.notices.has(done) }
     }

@@ -81,8 +81,6 @@ pub fn machine_seconds(all: [Block]) -> Int {
 
   prove every machine in 0..max_machines {
     seconds_on(all, machine) == seconds_on(in_order, machine)
-  } by {
-    same_cover(all, in_order, machine)
   }
 
   proof meters_add_up(meters, all)

@@ -98,8 +98,6 @@ pub fn enroll(edit state: State, names: [Text]) -> List<Range> {
     numbers.push(add_machine(edit state, name))
   }
 
-  prove are_numbers_of(state.machines, numbers, done + new_names)
-  prove every name in names { (done + new_names).has(name) }
   prove every name in done + new_names { names.has(name) }
   blocks.ranges_of(numbers)
 }

@@ -155,6 +155,7 @@ fn enroll_named(edit state: State, named: Named, allow_unknown: Bool) -> (List<R
     are_known(state.machines, ranges)
       and every name: Text { has_machine(state.machines, ranges, name) == names.has(name) }
   } by {
+    // That's because the numbering is one to one.
     validity.just_those_names(state.machines, ranges, names)
   }
 
@@ -187,7 +188,6 @@ fn with_racks(state: State, named: Named) -> List<Text> {
     }
 
     invariant every name in names { is_plain_name(name) }
-    invariant names.size <= hostlist.max_names
     invariant if is_valid(state) and (at > 0 or named.machines.size > 0) { names.size > 0 }
 
     names.extend(machines_of(state, rack))

@@ -146,7 +146,7 @@ pub proof fn stays_valid(before: State, after: State) {
     identical(after.jobs, before.jobs)
   claim is_valid(after)
 
-  // A stored notice or job only has numbers that were already given out, so it gains no machine.
+  // A stored notice only has numbers that were already given out, so it gains no machine.
   prove every id: Text {
     if before.notices.contents().get(id) is some(notice) { is_valid_notice(after.machines, notice) }
   } by {
@@ -155,6 +155,7 @@ pub proof fn stays_valid(before: State, after: State) {
     }
   }
 
+  // Nor does a stored job.
   prove every id: Text {
     if before.jobs.contents().get(id) is some(job) { are_known(after.machines, job.run.machines) }
   } by {

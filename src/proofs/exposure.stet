@@ -1,10 +1,5 @@
 part of exposure
 
-proof fn shared_seconds(runs: [Block], faults: [Block], machine: Int) {
-  claim exposed_on(runs, faults, machine) + seconds_on(runs + faults, machine)
-    == seconds_on(runs, machine) + seconds_on(faults, machine)
-}
-
 proof fn shared_area(runs: [Block], faults: [Block]) {
   claim range_list(0, max_machines).sum(machine => exposed_on(runs, faults, machine))
     == area(runs) + area(faults) - area(runs + faults)
@@ -12,8 +7,6 @@ proof fn shared_area(runs: [Block], faults: [Block]) {
   prove every machine in 0..max_machines {
     exposed_on(runs, faults, machine) + seconds_on(runs + faults, machine)
       == seconds_on(runs, machine) + seconds_on(faults, machine)
-  } by {
-    shared_seconds(runs, faults, machine)
   }
 }
 

@@ -7,14 +7,6 @@ spec fn is_metered(meter: Meter, done: [Block], machine: Int, now: Int) -> Bool 
   }
 }
 
-proof fn same_cover(a: [Block], b: [Block], machine: Int) {
-  require every second in 0..max_second {
-    is_covered(a, machine, second) == is_covered(b, machine, second)
-  }
-
-  claim seconds_on(a, machine) == seconds_on(b, machine)
-}
-
 // If `more` covers what `done` does and the new seconds from `from` to `to`, its count is that much
 // higher.
 proof fn new_seconds(done: [Block], more: [Block], machine: Int, from: Int, to: Int, limit: Int) {

@@ -1,22 +1,7 @@
 # Notes
 
 ## Open questions about the spec
-- **Who can remove an admin?** Here nobody can, not even an admin who's added at a restart. So one
-  who has left, or was promoted by mistake, or whose password was stolen, keeps every right for
-  good. The admin from `ADMIN_NAME` could outrank the others, or admins could edit each other, in
-  which case one stolen session could shut out the rest.
-- **Should a mistyped machine ever be forgotten?** Here a name stays known once any rack, job or
-  notice has had it, even a withdrawn one. So after a rack or a notice has had `cn7` for `cn007`, a
-  notice about `cn7` is accepted, and warns nobody. Such names also count toward the million for
-  good. A notice's reply could list the machines that no job has run on.
-- **What if a machine moves to another rack?** A notice names the machines that are in the rack when
-  it's posted, and keeps them. If one moved between the fault and the notice, name it by itself.
-- **Do two jobs that shared a machine count its time twice?** The spec only speaks of overlapping
-  notices. Here no total counts a machine-second twice, whether notices or jobs overlap.
-- **Did a job that starts and ends in the same second run at all?** Here it ran for that one second,
-  so that its owner is warned.
-- **How far does "used their results" reach?** Here to any depth, across owners and projects.
-- **How are owners told?** Only by their inbox. No mail is sent, and nothing is marked as read.
+None.
 
 ## Rules that must always hold
 1. My job is called directly affected if it shared both a machine and a moment with a fault, and
@@ -30,11 +15,20 @@
 6. No other researcher sees my jobs, and only my project's leaders and the operators see its totals.
 7. Only operators post or withdraw notices, and only the scheduler writes job records. (An admin may
    do both.)
+8. Whoever starts the service can shut out any admin, and no admin can edit an admin whom they don't
+   outrank.
+9. An operator who posts a notice is told of every machine in it on which no stored job ran.
+10. Data saved by an earlier version gives every account the role that it had.
 
 ## Other rules that a user would notice
 - Users' names ignore case, as machines' and racks' do. Jobs' ids and projects' names don't.
-- Accounts are disabled, and never renamed or removed, so nobody inherits another's jobs. An admin
-  can't edit an admin's account, even their own, other than by changing their own password.
+- Accounts are disabled, and never renamed or removed, so nobody inherits another's jobs.
+- An admin made at a start outranks every admin made through the API or at an earlier start. Other
+  admins are equals, as are all those in data from before admins had standings.
+- A `PATCH` of an admin whom the caller doesn't outrank gets 403 `outranked`, even if it's empty, or
+  of the caller's own account. They can still change their own password.
+- A role that's given through the API, even `admin`, makes the account an ordinary holder of it.
+- A start with a name that's been used adds nobody, and changes nobody's standing.
 - An admin who sets someone's password can sign in as them.
 - A job or a project can name a user who has no account yet. They see it once they have one.
 - An upload is saved whole or not at all. A record that's sent again changes nothing. One that
@@ -50,5 +44,14 @@
 - A verdict says which of the job's inputs are affected, even those that are someone else's jobs.
 - To correct a notice, post a new one and withdraw the old. A withdrawal is final.
 - A machine may be in several racks.
+- A machine is known only while a rack has it or a stored job ran on it. A notice doesn't make it
+  known, and matches jobs whether or not its machines are known.
+- Every name ever seen counts toward the million machines, even if it's no longer known.
+- A notice names the machines that are in a rack when it's posted, and keeps them. If one moved
+  between the fault and the notice, name it by itself.
+- No total counts a machine-second twice, whether notices or jobs overlap.
+- A job that starts and ends in the same second ran for that one second.
+- "Used their results" reaches to any depth, across owners and projects.
+- Owners are told by their inbox alone. No mail is sent, and nothing is marked as read.
 - Times are from 1970 to 9999, and may be in the future.
 - Someone else's job or project gets 404, as does a project that has no jobs and was never `PUT`.

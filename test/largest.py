@@ -1,48 +1,17 @@
 #!/usr/bin/env python3
 """Runs the built server at its limits, and with a busy center's jobs, and then kills it.
 
-PROGRAM is the server, and PORT and URL say where it listens. JOBS sets how many jobs to upload.
+JOBS sets how many jobs to upload.
 """
-import json
 import os
-import subprocess
 import time
-import urllib.error
-import urllib.request
 from concurrent.futures import ThreadPoolExecutor
+
+from harness import PASSWORD, call, log_in, start
 
 JOBS = int(os.environ.get("JOBS", 100_000))
 MACHINES = 10_000
 HOUR = 3600
-PASSWORD = "a long password"
-
-
-def start():
-    settings = dict(os.environ, ADMIN_NAME="root", ADMIN_PASSWORD=PASSWORD)
-    server = subprocess.Popen([os.environ["PROGRAM"]], env=settings, stdout=subprocess.PIPE)
-    assert server.stdout.readline(), "the server didn't start"
-    return server
-
-
-def call(token, method, path, body=None, status=200):
-    headers = {"content-type": "application/json"}
-    if token:
-        headers["authorization"] = f"Bearer {token}"
-    data = None if body is None else json.dumps(body).encode()
-    request = urllib.request.Request(os.environ["URL"] + path, data, headers, method=method)
-    began = time.monotonic()
-    try:
-        response = urllib.request.urlopen(request, timeout=120)
-    except urllib.error.HTTPError as refusal:
-        response = refusal
-    reply = response.read()
-    print(f"{time.monotonic() - began:6.2f} s {method} {path}")
-    assert response.status == status, (response.status, reply[:500])
-    return json.loads(reply)
-
-
-def log_in(name):
-    return call(None, "POST", "/login", {"name": name, "password": PASSWORD})["token"]
 
 
 def add_researcher(root, name):

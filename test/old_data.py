@@ -1,0 +1,46 @@
+#!/usr/bin/env python3
+"""Starts the built server on old-data/, which the build at commit 270a954 saved.
+
+Never save that folder again with a later build, since it would agree with that build's mistakes.
+It has the accounts in ROLES, of which root came from ADMIN_NAME, and job 1, which is ann's and ran
+on cn1. Rack r1 was cn7 and is now cn007, and a notice names cn8.
+"""
+import os
+import shutil
+from pathlib import Path
+
+from harness import PASSWORD, call, start
+
+ROLES = {"root": "admin", "ann": "researcher", "bob": "researcher", "slurm": "scheduler",
+         "olga": "operator", "ada": "admin"}
+HOUR = {"start": "2027-01-02T10:00:00Z", "end": "2027-01-02T11:00:00Z"}
+
+
+def check_roles():
+    """Each account shows the role that it had, and has that role's rights and no others."""
+    for name, role in ROLES.items():
+        account = call(None, "POST", "/login", {"name": name, "password": PASSWORD})
+        assert account["role"] == role, (name, account["role"])
+
+        def expect(is_allowed, method, path, body=None, status=200, refusal=403):
+            call(account["token"], method, path, body, status if is_allowed else refusal)
+
+        operates = role in ("operator", "admin")
+        job = dict(HOUR, id=f"by-{name}", owner="cy", project="fusion", machines="cn2")
+        notice = dict(HOUR, summary="Bad memory", machines="cn1")
+        new_account = {"name": f"by-{name}", "password": PASSWORD, "role": "researcher"}
+        expect(name != "bob", "GET", "/jobs/1", refusal=404)
+        expect(role in ("scheduler", "admin"), "POST", "/jobs", {"jobs": [job]})
+        expect(operates, "GET", "/projects/climate/totals", refusal=404)
+        expect(operates, "POST", "/notices", notice, 201)
+        expect(operates, "PUT", "/racks/r2", {"machines": "cn2"})
+        expect(role == "admin", "POST", "/accounts", new_account, 201)
+
+
+os.environ["DATA"] = str(shutil.copytree(Path(__file__).parent / "old-data", "data"))
+server = start()
+try:
+    check_roles()
+finally:
+    server.kill()
+    server.wait()

@@ -1,6 +1,7 @@
 // Who may do what. Handlers don't test the caller themselves.
 import error
-import server/http { SignedIn }
+import server/http { SignedIn, Staff }
+import server/members { Member }
 import server/verbs { NoDatabase }
 import ./names
 import ./roles { Role }
@@ -37,6 +38,13 @@ pub Viewer is verbs.Caller<Text> {
     member = database.members().get(by.id) else panic("no account is ever removed")
     Viewer { name: names.user_key(member.name), role: roles.of_rank(by.role) }
   }
+}
+
+// The library checks this too at each edit, but a request that edits nothing would get past that.
+pub fn require_outranks(admin: Staff<Text>, account: Member) {
+  claim succeeds == (admin.role > account.role)
+
+  if admin.role <= account.role { fail error.forbidden(code: "outranked") }
 }
 
 // The scheduler and the operators may see any job, so that they can check what was uploaded.

@@ -6,6 +6,7 @@ import server/account { Password }
 import server/http { Anyone, Created, NoLimit, Reply, Request, Response, SignedIn, Staff }
 import server/members { Member }
 import server/verbs { Verbs }
+import ./access
 import ./names { Name }
 import ./roles { Role }
 import ./state { database }
@@ -66,10 +67,13 @@ fn create(admin: Staff<Text>, request: Request, new: NewAccount) -> Response {
 
 data AccountChanges is Json { role: Role?, password: Text?, disabled: Bool? }
 
-fn change(admin: Staff<Text>, request: Request, name: Name, changes: AccountChanges) -> Response {
+// `name` isn't a Name, since ADMIN_NAME allows more, such as an email address.
+fn change(admin: Staff<Text>, request: Request, name: Str, changes: AccountChanges) -> Response {
   hash = changes.password.map(password => members.hash_password(password, database))
   database.write(request, admin, (_, tx) => {
-    id = error.found(tx.members.by_name(name)).id
+    account = error.found(tx.members.by_name(name))
+    access.require_outranks(admin, account)
+    id = account.id
     permission = members.as_staff(admin)
     if hash is some(new_hash) {
       members.set_password(edit tx, id, new_hash, permission, database)
@@ -81,7 +85,7 @@ fn change(admin: Staff<Text>, request: Request, name: Name, changes: AccountChan
       none => {}
     }
 
-    // This comes last, since an admin can't edit an account that has become an admin's.
+    // This comes last, since an admin can't edit an account that has become their equal.
     if changes.role is some(role) {
       members.set_role(edit tx, id, role.rank, permission, database)
     }

@@ -4,7 +4,7 @@ import tasks
 import time
 import server/access_test { Customer }
 import server/request_search
-import server/scenarios { Reply, TestClient, anonymous, as_user, power_loss, start, wait }
+import server/scenarios { Reply, TestClient, anonymous, as_user, kill, power_loss, start, wait }
 import server/two_worlds
 import ./blocks
 
@@ -60,6 +60,97 @@ test "an admin changes an account's role and password, and disables it" {
 
     expect root.patch("/accounts/nobody", `{"disabled":true}`).status() == 404
     expect root.patch("/accounts/root", `{"disabled":true}`).status() == 403
+  })
+}
+
+// Names an admin at a start, as ADMIN_NAME does.
+fn restart_as(name: Str) {
+  kill()
+  start(["ADMIN_NAME={name}", "ADMIN_PASSWORD={name} password"])
+}
+
+fn set_disabled(admin: TestClient, name: Str, disabled: Bool) -> Reply {
+  admin.patch("/accounts/{name.percent_encode()}", json.object().put("disabled", disabled).finish())
+}
+
+fn is_outranked(reply: Reply) -> Bool {
+  reply.status() == 403 and reply.text_at("error") == "outranked"
+}
+
+test "an admin made at a start can shut out or demote the others, who are equals" {
+  with_server(() => {
+    root = log_in("root")
+    (bob, cy) = (add_user(root, "bob", "admin"), add_user(root, "cy", "admin"))
+    for body in [`{"disabled":true}`, `{"role":"admin"}`, `{"password":"a thief's own"}`, "\{}"] {
+      for name in ["cy", "root", "bob"] { expect is_outranked(bob.patch("/accounts/{name}", body)) }
+      expect is_outranked(root.patch("/accounts/root", body))
+    }
+
+    expect set_disabled(root, "bob", true).body == `{"name":"bob","role":"admin","disabled":true}`
+    expect bob.get("/inbox").status() == 401 and try_login("bob", "bob password").status() == 403
+
+    expect root.patch("/accounts/cy", `{"role":"researcher"}`).status() == 200
+    expect cy.post("/accounts", account_json("dee", "admin")).status() == 403
+    expect cy.get("/inbox").status() == 200
+  })
+}
+
+test "an admin made at a later start outranks earlier ones, until the API gives them a role" {
+  with_server(() => {
+    restart_as("rescue")
+    restart_as("root")
+    (root, rescue) = (log_in("root"), log_in("rescue"))
+    expect is_outranked(set_disabled(root, "rescue", true))
+    expect set_disabled(rescue, "root", true).text_at("role") == "admin"
+    expect set_disabled(rescue, "root", false).status() == 200
+
+    root_again = log_in("root")
+    _ = add_user(rescue, "dee", "admin")
+    expect set_disabled(root_again, "dee", true).status() == 200
+    expect rescue.patch("/accounts/root", `{"role":"admin"}`).status() == 200
+    expect is_outranked(set_disabled(root_again, "dee", false))
+  })
+}
+
+test "a start with a name that's been used changes nobody's standing" {
+  with_server(() => {
+    root = log_in("root")
+    (bob, _) = (add_user(root, "bob", "admin"), add_user(root, "ann"))
+    for name in ["bob", "ann", "ROOT"] { restart_as(name) }
+    expect is_outranked(set_disabled(bob, "root", true))
+    expect try_login("ann", "ann password").text_at("role") == "researcher"
+    expect set_disabled(root, "bob", true).status() == 200
+
+    restart_as("rescue")
+    expect set_disabled(log_in("rescue"), "root", true).status() == 200
+    restart_as("root")
+    expect try_login("root", "root password").status() == 403
+  })
+}
+
+test "an admin can be shut out whatever name a start gave them" {
+  with_server(() => {
+    name = each("ops@example.org", "Site Admin", ".ops", "rené", "50%?#")
+    restart_as(name)
+    restart_as("rescue")
+    expect set_disabled(log_in("rescue"), name, true).status() == 200
+    expect try_login(name, "{name} password").status() == 403
+  })
+}
+
+test "an admin who's being shut out can't strike back, or come back" {
+  with_server(() => {
+    restart_as("rescue")
+    (thief, rescue) = (log_in("root"), log_in("rescue"))
+    statuses = simulate(only: [], () => tasks.map_index(3, i => match i {
+      0 => set_disabled(rescue, "root", true).status()
+      1 => set_disabled(thief, "rescue", true).status()
+      else => set_disabled(thief, "root", false).status()
+    }))
+
+    expect statuses[0] == 200 and statuses[1] is 401 | 403 and statuses[2] is 401 | 403
+    expect thief.get("/inbox").status() == 401 and rescue.get("/inbox").status() == 200
+    expect try_login("root", "root password").status() == 403
   })
 }
 

@@ -9,7 +9,7 @@ import os
 import shutil
 from pathlib import Path
 
-from harness import PASSWORD, call, start
+from harness import PASSWORD, call, log_in, start
 
 ROLES = {"root": "admin", "ann": "researcher", "bob": "researcher", "slurm": "scheduler",
          "olga": "operator", "ada": "admin"}
@@ -37,10 +37,23 @@ def check_roles():
         expect(role == "admin", "POST", "/accounts", new_account, 201)
 
 
+def disable(admin, name, status):
+    call(log_in(admin), "PATCH", f"/accounts/{name}", {"disabled": True}, status)
+
+
 os.environ["DATA"] = str(shutil.copytree(Path(__file__).parent / "old-data", "data"))
 server = start()
 try:
     check_roles()
+
+    # The saved admins are equals, and one who's made at a start outranks them both.
+    disable("root", "ada", 403)
+    disable("ada", "root", 403)
+    server.kill()
+    server.wait()
+    server = start("rescue")
+    disable("rescue", "ada", 200)
+    disable("rescue", "root", 200)
 finally:
     server.kill()
     server.wait()

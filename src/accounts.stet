@@ -10,8 +10,10 @@ import ./access
 import ./names { Name }
 import ./roles { Role }
 import ./state { database }
+import ./wire { PageWanted }
 
 pub fn add_routes(edit router: http.Router<Text>) {
+  router.read("GET /accounts", list)
   router.write("POST /logout", log_out)
 
   // These hash a password, so they get a longer time limit.
@@ -27,6 +29,13 @@ data AccountView is Json { name: Text, role: Role, disabled: Bool }
 
 fn view(member: Member) -> AccountView {
   AccountView { name: member.name, role: roles.of_rank(member.role), disabled: member.disabled }
+}
+
+data AccountPage is Json { accounts: List<AccountView>, next: Text? }
+
+fn list(_: Staff<Text>, wanted: PageWanted) -> AccountPage {
+  page = database.members().list(wanted.cursor, wanted.limit)
+  AccountPage { accounts: page.items.map(member => view(member)), next: page.next }
 }
 
 data Credentials is Json { name: Text, password: Password }

@@ -154,6 +154,50 @@ test "an admin who's being shut out can't strike back, or come back" {
   })
 }
 
+// Returns each account as JSON, from all of the pages.
+fn listed_accounts(admin: TestClient, limit: Int) -> List<Text> {
+  var accounts = List<Text>(), cursor = ""
+  loop {
+    page = json.parse(admin.get("/accounts?limit={limit}&cursor={cursor}").body)
+    expect 1 <= page.at("accounts").items().count() <= limit
+    for account in page.at("accounts").items() { accounts.push(account.json()) }
+    cursor = page.at("next").opt_text() else return accounts
+  }
+}
+
+test "admins alone get the accounts, each on one page" {
+  with_server(() => {
+    root = log_in("root")
+    _ = add_user(root, "bob", "admin")
+    cy = add_user(root, "cy", "admin")
+    _ = add_user(root, "ann")
+    _ = set_disabled(root, "bob", true)
+    for limit in 1..=5 {
+      expect listed_accounts(cy, limit) == listed_accounts(root, 50)
+    }
+
+    for role in ["operator", "scheduler", "researcher"] {
+      _ = root.patch("/accounts/cy", json.object().put("role", role).finish())
+      expect cy.get("/accounts").status() == 403
+    }
+
+    expect anonymous().get("/accounts").status() == 401
+    expect listed_accounts(root, 3) == [
+      `{"name":"root","role":"admin","disabled":false}`,
+      `{"name":"bob","role":"admin","disabled":true}`,
+      `{"name":"cy","role":"researcher","disabled":false}`,
+      `{"name":"ann","role":"researcher","disabled":false}`,
+    ]
+
+    // As in the other lists, a cursor that no page gave starts again, and so skips nobody.
+    for cursor in ["0", "m1", "zzz"] {
+      expect root.get("/accounts?cursor={cursor}").int_at("accounts.size") == 4
+    }
+
+    expect root.get("/accounts?limit=201").status() == 400
+  })
+}
+
 test "users change their own passwords" {
   with_server(() => {
     ann = add_user(log_in("root"), "ann")

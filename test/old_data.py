@@ -34,6 +34,7 @@ def check_roles():
         expect(operates, "GET", "/projects/climate/totals", refusal=404)
         expect(operates, "POST", "/notices", notice, 201)
         expect(operates, "PUT", "/racks/r2", {"machines": "cn2"})
+        expect(role == "admin", "GET", "/accounts")
         expect(role == "admin", "POST", "/accounts", new_account, 201)
 
 

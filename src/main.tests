@@ -432,6 +432,46 @@ fn upload(scheduler: TestClient, jobs: [TestJob], replace: Bool = false) {
   expect scheduler.post("/jobs", upload_json(jobs, replace)).status() == 200
 }
 
+// Posts a notice that has to be accepted, and returns its `machines_without_jobs`.
+fn without_jobs(operator: TestClient, machines: Str, allow_unknown: Bool = false) -> Text? {
+  reply = operator.post("/notices", notice_json(machines, at(0), at(9), allow_unknown))
+  expect reply.status() == 201
+  json.parse(reply.body).at("machines_without_jobs").opt_text()
+}
+
+test "only the reply to a post says which of a notice's machines no job ran on" {
+  with_server(() => {
+    root = log_in("root")
+    _ = root.put("/racks/r1", `{"machines":"cn[001-004]"}`)
+    upload(root, [TestJob { id: "1", machines: "cn[001-002]" }])
+    expect without_jobs(root, "cn1", allow_unknown: true) == "cn1"
+
+    posted = root.post("/notices", notice_json("@r1", at(0), at(9)))
+    expect posted.text_at("machines_without_jobs") == "cn[003-004]"
+    path = "/notices/{posted.text_at("id")}"
+    for other in [root.get(path), root.get("/notices"), root.post("{path}/withdraw", "")] {
+      expect other.status() == 200 and not other.contains("machines_without_jobs")
+    }
+
+    year = 365 * 86_400
+    later = root.post("/notices", notice_json("cn001", at(year), at(year + 9)))
+    expect later.status() == 201 and not later.contains("machines_without_jobs")
+  })
+}
+
+test "a repeated notice gets its first reply, though its rack has gone" {
+  with_server(() => {
+    root = log_in("root")
+    _ = root.put("/racks/r1", `{"machines":"cn[1-2]"}`)
+    (keyed, notice) =
+      (root.with_header("idempotency-key", "k"), notice_json("@r1,cn2", at(0), at(9)))
+    first = keyed.post("/notices", notice)
+    _ = root.delete("/racks/r1")
+    again = keyed.post("/notices", notice)
+    expect again.status() == 201 and again.body == first.body
+  })
+}
+
 // Returns each listed job's id and status, from all of the pages.
 fn listed(researcher: TestClient, query: Str = "") -> List<Text> {
   var lines = List<Text>(), cursor = ""
@@ -768,6 +808,8 @@ fn Model.apply(edit self, root: TestClient, event: Event) {
   }
 }
 
+fn Model.has_job(self, node: Int) -> Bool { @jobs.values().any(job => job.nodes.both().has(node)) }
+
 fn Model.post(edit self, root: TestClient, posting: Posting) {
   (start, end) = (posting.start, posting.start + 1 + posting.extra)
   list = "cn{posting.node}" + (posting.rack.map(rack => ",@r{rack}") else "")
@@ -783,6 +825,9 @@ fn Model.post(edit self, root: TestClient, posting: Posting) {
   }
 
   expect reply.text_at("machines") == list_of(Set.of(nodes))
+  idle = nodes.filter(node => not @has_job(node))
+  expect json.parse(reply.body).at("machines_without_jobs").opt_text()
+    == if idle.is_empty() { none } else { some(list_of(Set.of(idle))) }
   @notices.push(ModelNotice { id: reply.text_at("id"), nodes, start, end })
 }
 
@@ -963,6 +1008,26 @@ test "uploads and a notice that name the same new machines at once still match" 
 
     expect ann.get("/jobs/1").text_at("exposures.0.machines") == "cn2"
     expect ann.get("/jobs/2").text_at("exposures.0.machines") == "cn[2-3]"
+  })
+}
+
+test "a notice that races with a correction and a rack's change is accepted, with a true reply" {
+  with_server(() => {
+    root = log_in("root")
+    _ = root.put("/racks/r1", `{"machines":"cn[1-2]"}`)
+    upload(root, [TestJob { id: "1", machines: "cn1" }, TestJob { id: "2", machines: "cn[1,3]" }])
+    keyed = root.with_header("idempotency-key", "k")
+    replies = simulate(only: [], () => tasks.map_index(3, i => match i {
+      0 => root.post("/jobs", upload_json([TestJob { id: "1", machines: "cn9" }], replace: true))
+      1 => root.put("/racks/r1", `{"machines":"cn[1,3-4]"}`)
+      else => keyed.post("/notices", notice_json("@r1", at(0), at(9)))
+    }))
+
+    // Job 2 was on cn1 and cn3 throughout.
+    expect replies.map(reply => reply.status()) == [200, 200, 201]
+    expect replies[2].text_at("machines_without_jobs")
+      == if replies[2].text_at("machines") == "cn[1-2]" { "cn2" } else { "cn4" }
+    expect root.get("/notices").int_at("notices.size") == 1
   })
 }
 

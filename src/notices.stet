@@ -10,6 +10,7 @@ import ./hostlist { Named, are_plain }
 import ./machines
 import ./notation { is_plain_name, machines_in }
 import ./state { database, Notice, State, Summary }
+import ./usage { Outdated, Survey }
 import ./validity {
   are_known, has_machine, is_machine_list, is_valid, keeps_numbers, keeps_racks_apart, shows,
 }
@@ -30,9 +31,10 @@ data NoticeView is Json {
   machines: Text,
   posted_at: Moment,
   withdrawn_at: Moment?,
+  machines_without_jobs: Text?,  // Only the reply to a post has this.
 }
 
-fn view(id: Str, notice: Notice) -> NoticeView {
+fn view(id: Str, notice: Notice, machines_without_jobs: Text? = none) -> NoticeView {
   NoticeView {
     id,
     summary: notice.summary,
@@ -41,6 +43,7 @@ fn view(id: Str, notice: Notice) -> NoticeView {
     machines: notice.list,
     posted_at: notice.posted_at,
     withdrawn_at: notice.withdrawn_at,
+    machines_without_jobs,
   }
 }
 
@@ -70,11 +73,27 @@ data NewNotice is Json {
 fn post(operator: Operator, request: Request, new: NewNotice) -> Response {
   time = read_window(new)
   named = request.compute(() => machines.read_list("machines", new.machines))
-  database.write(request, operator.caller, (state, tx) => {
-    id = tx.new_id()
-    notice = save(edit state, id, new, named, time, tx.now)
-    Created(view(id, notice)).respond()
+  usage.until_confirmed(() => {
+    survey = database.read(request, state => survey_named(state, named))
+    without_jobs = request.compute(() => list_if_any(survey.without_jobs))
+    database.write(request, operator.caller, (state, tx) => {
+      id = tx.new_id()
+      notice = save(edit state, id, new, named, survey, time, tx.now) catch Outdated(_) {
+        fail usage.start_again(edit tx)
+      }
+
+      Created(view(id, notice, without_jobs)).respond()
+    })
   })
+}
+
+// This leaves any refusal to the change, since a repeat of a saved request has to get its reply.
+fn survey_named(state: State, named: Named) -> Survey {
+  usage.survey(state, with_racks(state, named) catch _ { [] })
+}
+
+fn list_if_any(names: [Text]) -> Text? {
+  if names.is_empty() { none } else { hostlist.compact(names) }
 }
 
 fn read_window(new: NewNotice) -> Span {
@@ -92,6 +111,7 @@ fn save(
   id: Str,
   new: NewNotice,
   named: Named,
+  survey: Survey,
   time: Span,
   now: Moment,
 ) -> Notice {
@@ -108,7 +128,7 @@ fn save(
     }
   }
 
-  (ranges, list) = enroll_named(edit state, named, new.allow_unknown_machines)
+  (ranges, list) = enroll_named(edit state, named, survey, new.allow_unknown_machines)
   notice = Notice {
     summary: new.summary,
     fault: Block { machines: ranges, time },
@@ -128,7 +148,12 @@ spec fn is_meant(state: State, machines: [Text], racks: [Text], name: Text) -> B
 }
 
 // Returns the machines that a notice is about, as the numbers to match and as the list to show.
-fn enroll_named(edit state: State, named: Named, allow_unknown: Bool) -> (List<Range>, Text) {
+fn enroll_named(
+  edit state: State,
+  named: Named,
+  survey: Survey,
+  allow_unknown: Bool,
+) -> (List<Range>, Text) {
   claim keeps_numbers(old state.machines, state.machines)
   claim keeps_racks_apart(old state, state)
   claim if is_valid(old state) { is_valid(state) }
@@ -146,6 +171,7 @@ fn enroll_named(edit state: State, named: Named, allow_unknown: Bool) -> (List<R
   }
 
   names = with_racks(state, named)
+  survey.confirm(state, names)
   if not allow_unknown { refuse_unknown(state, named.machines) }
   machines.refuse_bare_racks(state, names)
   ranges = machines.enroll(edit state, names)

@@ -1,0 +1,36 @@
+import ./blocks { Block, Span }
+import ./machines
+import ./state { Job }
+
+fn names_in(list: Str) -> List<Text> { machines.read_machines("machines", list) }
+
+fn put_job(edit state: State, id: Str, list: Str) {
+  run = Block {
+    machines: machines.enroll(edit state, names_in(list)),
+    time: Span { start: 0, end: 9 },
+  }
+
+  state.jobs.put(id, Job { owner: "ann", project: "climate", run, inputs: [] })
+}
+
+test "a survey points only to the jobs that add a machine" {
+  var state = State {}
+  put_job(edit state, "1", "cn[1-2]")
+  put_job(edit state, "2", "cn[2,9]")
+  put_job(edit state, "3", "cn[2-3]")
+  found = survey(state, names_in("cn[1-4]"))
+  expect found.without_jobs == ["cn4"] and found.jobs == ["1", "3"]
+}
+
+test "a survey is outdated once a job that it rests on moves, or there's another machine" {
+  var state = State {}
+  put_job(edit state, "1", "cn1")
+  put_job(edit state, "2", "cn1")
+  found = survey(state, names_in("cn[1-2]"))
+  expect found.confirm(state, names_in("cn[1-3]")) fails Outdated {}
+
+  put_job(edit state, "2", "cn9")
+  expect found.confirm(state, names_in("cn[1-2]")) succeeds
+  put_job(edit state, "1", "cn9")
+  expect found.confirm(state, names_in("cn[1-2]")) fails Outdated {}
+}

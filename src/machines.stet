@@ -1,10 +1,10 @@
 // Machines, as callers name them and as they're stored. Each gets a number when it's first named,
-// and keeps it for good.
+// and keeps it for good, even once it's no longer known.
 import error
 import ./blocks { Machine, Range }
 import ./hostlist { ListError, Named, are_plain, is_set_of }
 import ./notation { is_list, is_plain_name, machines_in, racks_in }
-import ./state { State }
+import ./state { Rack, State }
 import ./validity {
   Machines, are_known, are_numbered, has_machine, shows, is_machine_list, is_valid, keeps_numbers,
   stand_for,
@@ -48,13 +48,22 @@ pub fn read_machines(field: Str, list: Str) -> List<Text> {
   named.machines
 }
 
-// A list with "r1" in place of "@r1" would leave out the whole rack, and look as if it had worked.
-pub fn refuse_bare_racks(state: State, names: [Text]) {
-  claim succeeds == every name in names {
-    if state.racks.contents().has(name) { state.machines.contents().has(name) }
-  }
+pub fn of_rack(rack: Rack) -> List<Text> {
+  claim every name: Text { result.has(name) == machines_in(rack.list).has(name) }
+  claim are_plain(result) and if is_machine_list(rack.list) { result.size > 0 }
 
-  racks = names.filter(name => state.racks.has(name) and not state.machines.has(name))
+  (hostlist.expand(rack.list) catch _ { panic("a stored list expands") }).machines
+}
+
+pub fn named_like_racks(state: State, names: [Text]) -> List<Text> {
+  names.filter(name => state.racks.has(name))
+}
+
+// A list with "r1" in place of "@r1" would leave out the whole rack, and look as if it had worked.
+pub fn refuse_bare_racks(state: State, unknown: [Text]) {
+  claim succeeds == every name in unknown { not state.racks.contents().has(name) }
+
+  racks = named_like_racks(state, unknown)
   if racks.is_empty() { return }
   fail wire.about_names(
     400,

@@ -459,6 +459,83 @@ test "only the reply to a post says which of a notice's machines no job ran on" 
   })
 }
 
+// Posts a notice that has to be refused for its unknown machines, and returns them.
+fn unknown_in(operator: TestClient, machines: Str) -> Text {
+  reply = operator.post("/notices", notice_json(machines, at(0), at(9)))
+  expect reply.status() == 400 and reply.text_at("error") == "unknown_machines"
+  reply.text_at("names")
+}
+
+test "a notice doesn't make a machine known, whether it stands or not" {
+  with_server(() => {
+    root = log_in("root")
+    _ = root.put("/racks/r1", `{"machines":"cn[001-004]"}`)
+    upload(root, [TestJob { id: "1", machines: "cn[001-002]" }])
+    expect unknown_in(root, "cn1") == "cn1"
+    id = post_notice(root, "cn1", 0, 9)
+    expect unknown_in(root, "cn1") == "cn1"
+    expect root.post("/notices/{id}/withdraw", "").status() == 200
+    expect unknown_in(root, "cn1") == "cn1"
+  })
+}
+
+test "a rack's machines are forgotten once it's corrected or deleted" {
+  with_server(() => {
+    root = log_in("root")
+    _ = root.put("/racks/r2", `{"machines":"cn[5-8]"}`)
+    expect without_jobs(root, "@r2") == "cn[5-8]"
+    _ = root.put("/racks/r2", `{"machines":"cn[005-008]"}`)
+    expect unknown_in(root, "cn[5-6],cn007") == "cn[5-6]"
+    expect without_jobs(root, "cn007") == "cn007"
+    _ = root.delete("/racks/r2")
+    expect unknown_in(root, "cn007") == "cn007"
+  })
+}
+
+test "a notice matches a later job, whose machine is known until its record is replaced" {
+  with_server(() => {
+    root = log_in("root")
+    (day, hour) = (86_400, 3_600)
+    _ = post_notice(root, "gpu1", day, 2 * day)
+    job = TestJob { id: "2", machines: "gpu1", start: day + 10 * hour, end: day + 11 * hour }
+    upload(root, [job])
+    verdict = root.get("/jobs/2")
+    expect verdict.text_at("status") == "direct"
+    expect verdict.int_at("exposed_machine_seconds") == 3_600
+    expect root.post("/notices", notice_json("gpu1", at(2 * day), at(3 * day))).status() == 201
+
+    upload(root, [TestJob { ..job, machines: "gpu2" }], replace: true)
+    expect root.get("/jobs/2").text_at("status") == "clear"
+    expect unknown_in(root, "gpu1") == "gpu1"
+  })
+}
+
+test "a rack's name passes for a machine's only while a rack or a job has that machine" {
+  with_server(() => {
+    root = log_in("root")
+    by_job = each(true, false)
+    _ = post_notice(root, "r1", 0, 9)
+    if by_job {
+      upload(root, [TestJob { id: "1", machines: "r1" }])
+    } else {
+      _ = root.put("/racks/old", `{"machines":"r1"}`)
+    }
+
+    _ = root.put("/racks/r1", `{"machines":"cn[1-4]"}`)
+    expect without_jobs(root, "r1", allow_unknown: true) == if by_job { none } else { some("r1") }
+    expect root.put("/racks/row1", `{"machines":"r1"}`).status() == 200
+
+    upload(root, [TestJob { id: "1", machines: "cn1" }], replace: true)
+    for rack in ["old", "row1"] { _ = root.delete("/racks/{rack}") }
+    for refused in [
+      root.post("/notices", notice_json("r1,gpu1", at(0), at(9), allow_unknown: true)),
+      root.put("/racks/row1", `{"machines":"r1,cn5"}`),
+    ] {
+      expect refused.text_at("error") == "rack_as_machine" and refused.text_at("names") == "r1"
+    }
+  })
+}
+
 test "a repeated notice gets its first reply, though its rack has gone" {
   with_server(() => {
     root = log_in("root")
@@ -810,10 +887,15 @@ fn Model.apply(edit self, root: TestClient, event: Event) {
 
 fn Model.has_job(self, node: Int) -> Bool { @jobs.values().any(job => job.nodes.both().has(node)) }
 
+fn Model.knows(self, node: Int) -> Bool {
+  @has_job(node) or @racks.values().any(nodes => nodes.has(node))
+}
+
+// The notice is first sent without the flag, and again with it if that's refused.
 fn Model.post(edit self, root: TestClient, posting: Posting) {
   (start, end) = (posting.start, posting.start + 1 + posting.extra)
   list = "cn{posting.node}" + (posting.rack.map(rack => ",@r{rack}") else "")
-  reply = root.post("/notices", notice_json(list, at(start), at(end), allow_unknown: true))
+  var reply = root.post("/notices", notice_json(list, at(start), at(end)))
   var nodes: List<Int> = [posting.node]
   if posting.rack is some(rack) {
     in_rack = @racks.get(rack) else {
@@ -822,6 +904,12 @@ fn Model.post(edit self, root: TestClient, posting: Posting) {
     }
 
     nodes.extend(in_rack)
+  }
+
+  if not @knows(posting.node) {
+    expect reply.text_at("error") == "unknown_machines"
+    expect reply.text_at("names") == "cn{posting.node}"
+    reply = root.post("/notices", notice_json(list, at(start), at(end), allow_unknown: true))
   }
 
   expect reply.text_at("machines") == list_of(Set.of(nodes))
@@ -1028,6 +1116,20 @@ test "a notice that races with a correction and a rack's change is accepted, wit
     expect replies[2].text_at("machines_without_jobs")
       == if replies[2].text_at("machines") == "cn[1-2]" { "cn2" } else { "cn4" }
     expect root.get("/notices").int_at("notices.size") == 1
+  })
+}
+
+test "a machine that stays in one rack is never taken for unknown while its other racks change" {
+  with_server(() => {
+    root = log_in("root")
+    for rack in ["a", "b", "r1"] { _ = root.put("/racks/{rack}", `{"machines":"r1"}`) }
+    statuses = simulate(only: [], () => tasks.map_index(3, i => match i {
+      0 => root.delete("/racks/a").status()
+      1 => root.put("/racks/b", `{"machines":"r1,cn1"}`).status()
+      else => root.post("/notices", notice_json("r1", at(0), at(9))).status()
+    }))
+
+    expect statuses == [204, 200, 201]
   })
 }
 

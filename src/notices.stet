@@ -74,7 +74,7 @@ fn post(operator: Operator, request: Request, new: NewNotice) -> Response {
   time = read_window(new)
   named = request.compute(() => machines.read_list("machines", new.machines))
   usage.until_confirmed(() => {
-    survey = database.read(request, state => survey_named(state, named))
+    survey = database.read(request, state => survey_named(state, named, new.allow_unknown_machines))
     without_jobs = request.compute(() => list_if_any(survey.without_jobs))
     database.write(request, operator.caller, (state, tx) => {
       id = tx.new_id()
@@ -88,8 +88,14 @@ fn post(operator: Operator, request: Request, new: NewNotice) -> Response {
 }
 
 // This leaves any refusal to the change, since a repeat of a saved request has to get its reply.
-fn survey_named(state: State, named: Named) -> Survey {
-  usage.survey(state, with_racks(state, named) catch _ { [] })
+fn survey_named(state: State, named: Named, allow_unknown: Bool) -> Survey {
+  names = with_racks(state, named) catch _ { return usage.survey(state, [], []) }
+  usage.survey(state, names, must_know(state, named, allow_unknown))
+}
+
+// The machines that get the notice refused if they're unknown. Those in its racks are known.
+fn must_know(state: State, named: Named, allow_unknown: Bool) -> List<Text> {
+  if allow_unknown { machines.named_like_racks(state, named.machines) } else { named.machines }
 }
 
 fn list_if_any(names: [Text]) -> Text? {
@@ -171,9 +177,9 @@ fn enroll_named(
   }
 
   names = with_racks(state, named)
-  survey.confirm(state, names)
-  if not allow_unknown { refuse_unknown(state, named.machines) }
-  machines.refuse_bare_racks(state, names)
+  survey.confirm(state, names, must_know(state, named, allow_unknown))
+  if not allow_unknown { refuse_unknown(survey.unknown) }
+  machines.refuse_bare_racks(state, survey.unknown)
   ranges = machines.enroll(edit state, names)
 
   // No other name shares one of these numbers.
@@ -228,18 +234,16 @@ fn machines_of(state: State, rack: Str) -> List<Text> {
     and every name: Text { result.has(name) == machines_in(stored.list).has(name) }
   claim are_plain(result) and if is_valid(state) { result.size > 0 }
 
-  stored = state.racks.get(rack) else panic("the rack was just found")
-  (hostlist.expand(stored.list) catch _ { panic("a stored list expands") }).machines
+  machines.of_rack(state.racks.get(rack) else panic("the rack was just found"))
 }
 
 // A notice about "cn7" in place of "cn007" would warn nobody, and look just like one that worked.
-fn refuse_unknown(state: State, names: [Text]) {
-  unknown = names.filter(name => not state.machines.has(name))
+fn refuse_unknown(unknown: [Text]) {
   if unknown.is_empty() { return }
   fail wire.about_names(
     400,
     "unknown_machines",
-    "No rack or job has had these machines. Put @ before a rack's name, or set allow_unknown_machines.",
+    "No rack or stored job has these machines. Put @ before a rack's name, or set allow_unknown_machines.",
     hostlist.compact(unknown),
   )
 }

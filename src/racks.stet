@@ -8,6 +8,7 @@ import ./hostlist { are_plain }
 import ./machines
 import ./notation { machines_in }
 import ./state { database, Rack, State }
+import ./usage { Outdated, Survey }
 import ./validity { is_machine_list, is_valid, keeps_racks_apart }
 import ./wire { PageWanted }
 
@@ -51,20 +52,29 @@ fn read_contents(given: Str) -> Contents {
 fn put(operator: Operator, request: Request, rack: RackName, new: NewRack) -> Response {
   contents = request.compute(() => read_contents(new.machines))
   name = rack.lower_ascii()
-  database.write(request, operator.caller, (state, _) => {
-    save(edit state, name, contents)
-    http.json_of(200, RackView { name, machines: contents.list })
+  usage.until_confirmed(() => {
+    survey = database.read(request, state => {
+      suspects = machines.named_like_racks(state, contents.names)
+      usage.survey(state, suspects, suspects)
+    })
+
+    database.write(request, operator.caller, (state, tx) => {
+      save(edit state, name, contents, survey) catch Outdated(_) { fail usage.start_again(edit tx) }
+      http.json_of(200, RackView { name, machines: contents.list })
+    })
   })
 }
 
-fn save(edit state: State, name: Str, contents: Contents) {
+fn save(edit state: State, name: Str, contents: Contents, survey: Survey) {
   claim if is_valid(old state) { is_valid(state) }
   claim keeps_racks_apart(old state, state)
   claim if succeeds {
     state.racks.row(name) is some(rack) and rack.list == contents.list
   }
 
-  machines.refuse_bare_racks(state, contents.names)
+  suspects = machines.named_like_racks(state, contents.names)
+  survey.confirm(state, suspects, suspects)
+  machines.refuse_bare_racks(state, survey.unknown)
   _ = machines.enroll(edit state, contents.names)
   state.racks.put(name, Rack { list: contents.list })
 }

@@ -38,6 +38,15 @@ def check_roles():
         expect(role == "admin", "POST", "/accounts", new_account, 201)
 
 
+def check_machines():
+    """Only the machines of saved jobs and racks are known, though the others have numbers."""
+    olga = log_in("olga")
+    notice = dict(HOUR, summary="Bad memory", machines="cn[1,7-8],cn007")
+    assert call(olga, "POST", "/notices", notice, 400)["names"] == "cn[7-8]"
+    notice["machines"] = "cn1,cn007"
+    assert call(olga, "POST", "/notices", notice, 201)["machines_without_jobs"] == "cn007"
+
+
 def disable(admin, name, status):
     call(log_in(admin), "PATCH", f"/accounts/{name}", {"disabled": True}, status)
 
@@ -46,6 +55,7 @@ os.environ["DATA"] = str(shutil.copytree(Path(__file__).parent / "old-data", "da
 server = start()
 try:
     check_roles()
+    check_machines()
 
     # The saved admins are equals, and one who's made at a start outranks them both.
     disable("root", "ada", 403)

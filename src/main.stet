@@ -29,8 +29,8 @@ fn add_routes(edit router: http.Router<Text>) {
     projects.add_routes(edit group)
   })
 
-  // A list of scattered machines can be long.
-  router.with(http.Options { max_body: 2_000_000, cpu: 2s }, group => {
+  // A list of scattered machines can be long, and its names can take 25 MB for each copy.
+  router.with(http.Options { max_body: 2_000_000, cpu: 2s, memory: 1 << 30 }, group => {
     racks.add_routes(edit group)
     notices.add_routes(edit group)
   })

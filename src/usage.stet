@@ -1,6 +1,6 @@
 // Finds the machines that no job ran on, and the unknown ones, which no rack has either. That can
 // take a look at every job and rack, which is too long for a change, since other writers wait for
-// one and it's stopped after a second. So a route makes a survey first, and its change only
+// one and it's stopped at its CPU limit. So a route makes a survey first, and its change only
 // confirms it, from the few rows that the survey points to.
 import error
 import server/http { Response }

@@ -28,9 +28,9 @@ def job(id, owner, machines, start, end, inputs=()):
             "start": at(start), "end": at(end), "inputs": list(inputs)}
 
 
-def post_notice(root, machines, start, end, status=201):
+def post_notice(root, machines, start, end, status=201, **more):
     notice = {"summary": "Bad memory", "machines": machines, "start": at(start), "end": at(end)}
-    return call(root, "POST", "/notices", notice, status)
+    return call(root, "POST", "/notices", dict(notice, **more), status)
 
 
 def try_largest_requests(root):
@@ -39,7 +39,8 @@ def try_largest_requests(root):
     whole = "big[000001-100000]"
     odd = "big[" + ",".join(f"{n:06}" for n in range(1, 100_000, 2)) + "]"
     assert call(root, "PUT", "/racks/big", {"machines": whole})["machines"] == whole
-    assert post_notice(root, "@big", -100, -50)["machines"] == whole
+    posted = post_notice(root, "@big", -100, -50)
+    assert posted["machines"] == posted["machines_without_jobs"] == whole
     assert post_notice(root, odd, -60, -40)["machines"] == odd
     post_notice(root, "@big,cn00000", -100, -50, status=400)
 
@@ -129,13 +130,47 @@ def follow_short_pages(root):
     assert all(verdict["upstream_notices"] == notices for verdict in verdicts[:-1])
 
 
+def name_the_longest(root):
+    """100,000 names of 253 bytes that don't compact, first unknown and then in a rack."""
+    longest = "x" * 245 + "[00000-99999]-a0"
+    assert post_notice(root, longest, 0, 1, status=400)["error"] == "unknown_machines"
+    posted = post_notice(root, longest, 0, 1, allow_unknown_machines=True)
+    assert len(posted["machines"]) > 25_000_000
+    assert posted["machines_without_jobs"] == posted["machines"]
+    assert post_notice(root, longest, 0, 1, status=400)["error"] == "unknown_machines"
+    call(root, "PUT", "/racks/longest", {"machines": longest})
+    assert post_notice(root, longest, 0, 1)["machines_without_jobs"] == posted["machines"]
+
+
+def post_during_corrections(root):
+    """A machine without jobs takes a look at every job, while the job that's found first moves."""
+    call(root, "PUT", "/racks/idle", {"machines": "idle1"})
+
+    def correct():
+        for n in range(200):
+            moved = job("!first", "fay", f"cn0000{n % 2}", 0, 1)
+            call(root, "POST", "/jobs", {"jobs": [moved], "replace": True})
+
+    with ThreadPoolExecutor(1) as pool:
+        corrections = pool.submit(correct)
+        for _ in range(10):
+            assert post_notice(root, "cn00000,@idle", 0, 1)["machines_without_jobs"] == "idle1"
+        corrections.result()
+
+
 def fill_machines(root):
-    """The service already knows 310,000 machines, and this takes it to its million."""
-    for n in range(69):
+    """The service has already seen 410,001 names, and this takes it to its million."""
+    call(root, "PUT", "/racks/spare", {"machines": "spare-[1-9999]"})
+    for n in range(58):
         call(root, "PUT", f"/racks/spare{n}", {"machines": f"spare{n}-[1-10000]"})
     refusal = call(root, "PUT", "/racks/more", {"machines": "one-more"}, 409)
     assert refusal["error"] == "too_many_machines"
-    call(root, "PUT", "/racks/more", {"machines": "spare68-10000"})
+    call(root, "PUT", "/racks/more", {"machines": "spare57-10000"})
+
+    # This machine is in the last rack, and is unknown once no rack has it.
+    assert post_notice(root, "spare9-1", 0, 1)["machines_without_jobs"] == "spare9-1"
+    call(root, "PUT", "/racks/spare9", {"machines": "spare9-2"})
+    assert post_notice(root, "spare9-[1-2]", 0, 1, status=400)["names"] == "spare9-1"
 
 
 server = start()
@@ -154,6 +189,8 @@ try:
     check_center(root, ann)
     follow_short_pages(root)
     repeat_a_notice(root)
+    name_the_longest(root)
+    post_during_corrections(root)
     fill_machines(root)
     server.terminate()
     assert server.wait(60) == 0, "the server didn't stop cleanly"

@@ -46,6 +46,8 @@ None.
 - A machine may be in several racks.
 - A machine is known only while a rack has it or a stored job ran on it. A notice doesn't make it
   known, and matches jobs whether or not its machines are known.
+- A job that's uploaded while a notice is being posted may be too late to make a machine known, or
+  to take it out of `machines_without_jobs`. It's matched all the same.
 - Every name ever seen counts toward the million machines, even if it's no longer known.
 - A notice names the machines that are in a rack when it's posted, and keeps them. If one moved
   between the fault and the notice, name it by itself.

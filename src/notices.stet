@@ -6,13 +6,14 @@ import server/http { Created, Reply, Request, Response, SignedIn }
 import server/verbs { Verbs }
 import ./access { Operator }
 import ./blocks { Block, Range, Span }
-import ./hostlist { Named, are_plain }
+import ./hostlist { Named, are_plain, is_list_of }
 import ./machines
 import ./notation { is_plain_name, machines_in }
 import ./state { database, Notice, State, Summary }
 import ./usage { Outdated, Survey }
 import ./validity {
-  are_known, has_machine, is_machine_list, is_valid, keeps_numbers, keeps_racks_apart, shows,
+  are_known, has_job, has_machine, is_in_use, is_machine_list, is_valid, keeps_numbers,
+  keeps_racks_apart, shows,
 }
 import ./wire { PageWanted }
 
@@ -95,10 +96,18 @@ fn survey_named(state: State, named: Named, allow_unknown: Bool) -> Survey {
 
 // The machines that get the notice refused if they're unknown. Those in its racks are known.
 fn must_know(state: State, named: Named, allow_unknown: Bool) -> List<Text> {
+  claim every name: Text {
+    result.has(name)
+      == (named.machines.has(name) and (not allow_unknown or state.racks.contents().has(name)))
+  }
+
   if allow_unknown { machines.named_like_racks(state, named.machines) } else { named.machines }
 }
 
 fn list_if_any(names: [Text]) -> Text? {
+  claim (result is none) == names.is_empty()
+  claim if result is some(list) and are_plain(names) { is_list_of(list, names) }
+
   if names.is_empty() { none } else { hostlist.compact(names) }
 }
 
@@ -134,6 +143,10 @@ fn save(
     }
   }
 
+  claim if succeeds {
+    are_accounted_for(old state, named, survey, new.allow_unknown_machines)
+  }
+
   (ranges, list) = enroll_named(edit state, named, survey, new.allow_unknown_machines)
   notice = Notice {
     summary: new.summary,
@@ -153,6 +166,22 @@ spec fn is_meant(state: State, machines: [Text], racks: [Text], name: Text) -> B
   }
 }
 
+spec fn are_accounted_for(state: State, named: Named, survey: Survey, allow_unknown: Bool) -> Bool {
+  // The reply's list has each of the notice's machines that no job ran on, and none but its own.
+  are_plain(survey.without_jobs)
+    and (every name: Text {
+      if is_meant(state, named.machines, named.racks, name) {
+        has_job(state, name) or survey.without_jobs.has(name)
+      } else {
+        not survey.without_jobs.has(name)
+      }
+    })
+    // An unknown machine needs the flag, and can't have a rack's name even then.
+    and every name in named.machines {
+      is_in_use(state, name) or (allow_unknown and not state.racks.contents().has(name))
+    }
+}
+
 // Returns the machines that a notice is about, as the numbers to match and as the list to show.
 fn enroll_named(
   edit state: State,
@@ -161,7 +190,8 @@ fn enroll_named(
   allow_unknown: Bool,
 ) -> (List<Range>, Text) {
   claim keeps_numbers(old state.machines, state.machines)
-  claim keeps_racks_apart(old state, state)
+  claim if is_valid(old state) { keeps_racks_apart(old state, state) }
+  claim if succeeds { are_accounted_for(old state, named, survey, allow_unknown) }
   claim if is_valid(old state) { is_valid(state) }
   claim if succeeds and is_valid(old state) {
     is_machine_list(result.1)

@@ -9,7 +9,7 @@ import ./machines
 import ./notation { machines_in }
 import ./state { database, Rack, State }
 import ./usage { Outdated, Survey }
-import ./validity { is_machine_list, is_valid, keeps_racks_apart }
+import ./validity { is_in_use, is_machine_list, is_valid, keeps_racks_apart }
 import ./wire { PageWanted }
 
 pub fn add_routes(edit router: http.Router<Text>) {
@@ -36,6 +36,9 @@ data NewRack is Json { machines: Text }
 // A rack's machines, and the compact list that's stored for them.
 type Contents { names: List<Text>, list: Text }
   claim are_plain(@names) and is_machine_list(@list)
+  claim every name: Text {
+    if machines_in(@list).has(name) { @names.has(name) }
+  }
 
 fn read_contents(given: Str) -> Contents {
   claim succeeds == is_machine_list(given)
@@ -70,6 +73,12 @@ fn save(edit state: State, name: Str, contents: Contents, survey: Survey) {
   claim keeps_racks_apart(old state, state)
   claim if succeeds {
     state.racks.row(name) is some(rack) and rack.list == contents.list
+  }
+
+  claim if succeeds {
+    every machine in contents.names {
+      if (old state).racks.contents().has(machine) { is_in_use(old state, machine) }
+    }
   }
 
   suspects = machines.named_like_racks(state, contents.names)

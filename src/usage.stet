@@ -5,9 +5,11 @@
 import error
 import server/http { Response }
 import server/saved_state { Tx }
-import ./blocks { Range }
+import ./blocks { Range, includes }
 import ./machines
+import ./notation { machines_in }
 import ./state { Rack, State }
+import ./validity { has_job, is_in_a_rack, is_in_use, is_valid, ran_on }
 
 // What was found of some machines. `jobs` between them ran on all but those in `without_jobs`.
 pub type Survey {
@@ -19,8 +21,31 @@ pub type Survey {
 
 // `must_know` are some of `names`, and only they can be `unknown`.
 pub fn survey(state: State, names: [Text], must_know: [Text]) -> Survey {
+  proved require every name in must_know { names.has(name) }
+  claim every name: Text {
+    result.without_jobs.has(name) == (names.has(name) and not has_job(state, name))
+  }
+
+  claim if is_valid(state) {
+    every name: Text {
+      result.unknown.has(name) == (must_know.has(name) and not is_in_use(state, name))
+    }
+  }
+
   var search = Search(state, names), jobs = List<Text>()
   for row in state.jobs.all() {
+    invariant every name in names {
+      if search.has_found(state, name) { has_job(state, name) }
+    }
+
+    invariant every name in names {
+      every id: Text {
+        if ran_on(state, id, name) and not _rest.rows_left().has(id) {
+          search.has_found(state, name)
+        }
+      }
+    }
+
     if search.is_over() { break }
     if search.cross_off(row.value().run.machines) { jobs.push(row.key()) }
   }
@@ -41,8 +66,24 @@ pub data Outdated {}
 
 // Fails with Outdated unless the survey's rows still account for the same ones of these machines.
 pub fn Survey.confirm(self, state: State, names: [Text], must_know: [Text]) {
+  proved require every name in must_know { names.has(name) }
+  claim if succeeds {
+    (every name in names { has_job(state, name) or @without_jobs.has(name) })
+      and every name in @without_jobs { names.has(name) }
+  }
+
+  claim if succeeds {
+    every name in must_know {
+      @unknown.has(name) or (is_in_use(state, name) and state.machines.contents().has(name))
+    }
+  }
+
   var search = Search(state, names)
   for id in @jobs {
+    invariant every name in names {
+      if search.has_found(state, name) { has_job(state, name) }
+    }
+
     ranges = state.jobs.read(id, job => job.run.machines) else panic("no job is ever removed")
     _ = search.cross_off(ranges)
   }
@@ -51,6 +92,9 @@ pub fn Survey.confirm(self, state: State, names: [Text], must_know: [Text]) {
     and @racked.racks.all(((name, rack)) => state.racks.get(name) == some(rack))
     and @racked.not_found(state, search.not_found(state, must_know)) == @unknown
   if not holds { fail Outdated {} }
+
+  prove every found in @racked.racks { state.racks.contents().get(found.0) == some(found.1) }
+  prove every name in @racked.names { is_in_a_rack(state, name) }
 }
 
 // A change fails with this to have `until_confirmed` start its request again.
@@ -72,8 +116,17 @@ pub fn until_confirmed(attempt: fn() -> Response fails error.Error) -> Response 
 // `wanted` has a 1 under the number of each machine that's still to be found, and none is before
 // `first`. It has bytes so that a wide job's part of it is quick to search.
 type Search { wanted: List<u8>, first: Size = 0 }
+  claim every number in 0..@first { not @wants(number) }
+
+spec fn Search.wants(self, number: Int) -> Bool { @wanted.get(number) == some(1) }
+
+spec fn Search.has_found(self, state: State, name: Text) -> Bool {
+  state.machines.contents().get(name) is some(number) and not @wants(number)
+}
 
 fn Search.new(state: State, names: [Text]) -> Search {
+  claim every name in names { not result.has_found(state, name) }
+
   var wanted = List.filled(state.machines.size(), u8(0))
   for name in names {
     if state.machines.get(name) is some(number) { wanted[number] = 1 }
@@ -83,12 +136,21 @@ fn Search.new(state: State, names: [Text]) -> Search {
 }
 
 fn Search.is_over(edit self) -> Bool {
+  claim @wanted == old @wanted
+  claim if result {
+    every number: Int { not @wants(number) }
+  }
+
   while @first < @wanted.size and @wanted[@first] != 1 { @first += 1 }
   @first >= @wanted.size
 }
 
 // Returns whether any of these machines was still wanted.
 fn Search.cross_off(edit self, ranges: [Range]) -> Bool {
+  claim every number: Int {
+    @wants(number) == ((old self).wants(number) and not includes(ranges, number))
+  }
+
   var found = false
   for range in ranges {
     if @wanted[range.first..range.last + 1].find(1) is not none {
@@ -102,16 +164,40 @@ fn Search.cross_off(edit self, ranges: [Range]) -> Bool {
 
 // A name that has no number has never been in a job.
 fn Search.not_found(self, state: State, names: [Text]) -> List<Text> {
+  claim every name: Text {
+    result.has(name) == (names.has(name) and not @has_found(state, name))
+  }
+
   names.filter(name => not (state.machines.get(name) is some(number) and @wanted[number] != 1))
 }
 
 // Some machines, and the racks that they were found in.
 type Racked { names: Set<Text> = Set(), racks: List<(Text, Rack)> = [] }
+  claim every name in @names {
+    any found in @racks { machines_in(found.1.list).has(name) }
+  }
 
 fn find_in_racks(state: State, wanted: Set<Text>) -> Racked {
+  claim every name: Text {
+    result.names.has(name) == (wanted.has(name) and is_in_a_rack(state, name))
+  }
+
   var racked = Racked {}
   for row in state.racks.all() {
-    if racked.names.size == wanted.size { break }
+    invariant every name in racked.names { wanted.has(name) and is_in_a_rack(state, name) }
+    invariant every name in wanted {
+      every id: Text {
+        if state.racks.contents().get(id) is some(done) and machines_in(done.list).has(name) {
+          racked.names.has(name) or _rest.rows_left().has(id)
+        }
+      }
+    }
+
+    if racked.names.size == wanted.size {
+      proof pigeonhole(racked.names.keys(), name => name, wanted.keys())
+      break
+    }
+
     rack = row.value()
     found = machines.of_rack(rack).filter(name => wanted.has(name) and not racked.names.has(name))
     if found.is_empty() { continue }

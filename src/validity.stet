@@ -4,7 +4,7 @@ import server/store
 import ./affected { met }
 import ./blocks { Machine, Range, includes }
 import ./notation { is_list, is_plain_name, machines_in, racks_in }
-import ./state { MachineIndexes, Notice, State }
+import ./state { MachineIndexes, Notice, Rack, State }
 
 pub type Machines = store.Table<Text, Machine, store.InMemory, MachineIndexes>
 
@@ -42,6 +42,26 @@ pub spec fn keeps_racks_apart(before: State, after: State) -> Bool {
 
 pub spec fn has_machine(machines: Machines, ranges: [Range], name: Str) -> Bool {
   machines.contents().get(name) is some(number) and includes(ranges, number)
+}
+
+// The job `id` is stored, and ran on this machine.
+pub spec fn ran_on(state: State, id: Text, name: Text) -> Bool {
+  state.jobs.contents().get(id) is some(job) and has_machine(state.machines, job.run.machines, name)
+}
+
+pub spec fn has_job(state: State, name: Text) -> Bool {
+  any id: Text { ran_on(state, id, name) }
+}
+
+pub spec fn is_in_a_rack(state: State, name: Text) -> Bool {
+  any rack: Text {
+    state.racks.contents().get(rack) is some(stored) and machines_in(stored.list).has(name)
+  }
+}
+
+// This is what a caller means by a known machine. Its having a number isn't enough.
+pub spec fn is_in_use(state: State, name: Text) -> Bool {
+  has_job(state, name) or is_in_a_rack(state, name)
 }
 
 // The ranges have the numbers of these names, and no others.
@@ -84,6 +104,12 @@ pub spec fn is_valid_notice(machines: Machines, notice: Notice) -> Bool {
     and shows(machines, notice.list, notice.fault.machines)
 }
 
+pub spec fn is_valid_rack(machines: Machines, rack: Rack) -> Bool {
+  is_machine_list(rack.list) and every name: Text {
+    if machines_in(rack.list).has(name) { machines.contents().has(name) }
+  }
+}
+
 pub spec fn is_valid(state: State) -> Bool {
   are_numbered(state.machines)
     and (every id: Text {
@@ -92,7 +118,7 @@ pub spec fn is_valid(state: State) -> Bool {
       }
     })
     and (every name: Text {
-      if state.racks.contents().get(name) is some(rack) { is_machine_list(rack.list) }
+      if state.racks.contents().get(name) is some(rack) { is_valid_rack(state.machines, rack) }
     })
     and every id: Text {
       if state.jobs.contents().get(id) is some(job) { are_known(state.machines, job.run.machines) }

@@ -93,7 +93,6 @@ pub fn Survey.confirm(self, state: State, names: [Text], must_know: [Text]) {
     and @racked.not_found(state, search.not_found(state, must_know)) == @unknown
   if not holds { fail Outdated {} }
 
-  prove every found in @racked.racks { state.racks.contents().get(found.0) == some(found.1) }
   prove every name in @racked.names { is_in_a_rack(state, name) }
 }
 

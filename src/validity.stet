@@ -177,6 +177,7 @@ pub proof fn stays_valid(before: State, after: State) {
     if before.notices.contents().get(id) is some(notice) { is_valid_notice(after.machines, notice) }
   } by {
     if before.notices.contents().get(id) is some(notice) {
+      // Those numbers still stand for the same names.
       ranges_keep_meaning(before.machines, after.machines, notice.fault.machines)
     }
   }
@@ -186,6 +187,7 @@ pub proof fn stays_valid(before: State, after: State) {
     if before.jobs.contents().get(id) is some(job) { are_known(after.machines, job.run.machines) }
   } by {
     if before.jobs.contents().get(id) is some(job) {
+      // For the same reason.
       ranges_keep_meaning(before.machines, after.machines, job.run.machines)
     }
   }

@@ -1,4 +1,4 @@
-"""Starts and calls the built server. PROGRAM is the server, and PORT and URL say where it listens."""
+"""Starts and calls the built server, which is PROGRAM. PORT and URL say where it listens."""
 import json
 import os
 import subprocess

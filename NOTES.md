@@ -19,6 +19,12 @@ None.
    outrank.
 9. An operator who posts a notice is told of every machine in it on which no stored job ran.
 10. Data saved by an earlier version gives every account the role that it had.
+11. Every notice that reaches my job is open on it, unless I've discarded the job, or checked that
+    notice somewhere on every chain by which it comes.
+12. Answers change no status, no list that leaves out `show`, and no count or total other than
+    `open_jobs` and `discarded`.
+13. No other researcher can change my answers, or learn anything of them, apart from a leader's
+    `discarded` total.
 
 ## Other rules that a user would notice
 - Users' names ignore case, as machines' and racks' do. Jobs' ids and projects' names don't.
@@ -54,6 +60,15 @@ None.
 - No total counts a machine-second twice, whether notices or jobs overlap.
 - A job that starts and ends in the same second ran for that one second.
 - "Used their results" reaches to any depth, across owners and projects.
-- Owners are told by their inbox alone. No mail is sent, and nothing is marked as read.
+- Owners are told by their inbox alone. No mail is sent, and reading a verdict closes nothing.
+- An empty `note` is no note. A notice id counts toward a request's 100,000 each time that it's sent.
+- `saved` counts every entry, even one that changes nothing.
+- A 404 from `POST /answers` doesn't say which entry it's about. A request that's too large gets 413
+  first, and one that gives a job twice gets 400 before any 404.
+- A check on a discarded job still counts for the jobs that used its results.
+- Replacing a job's record removes only that job's answer. Checks on later jobs stay, and count.
+- Nothing that drew on an open job in a cycle is first, so `show=first` can be empty while jobs are
+  open. `show=open` lists them.
+- An answer is part of its verdict, so it can move the point at which a large page ends early.
 - Times are from 1970 to 9999, and may be in the future.
 - Someone else's job or project gets 404, as does a project that has no jobs and was never `PUT`.

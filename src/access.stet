@@ -30,13 +30,17 @@ pub Scheduler is verbs.Caller<Text> {
 }
 
 // Anyone who's signed in. `name` is what job records and projects call them.
-pub check Viewer { pub readonly name: Text, pub readonly role: Role }
+pub check Viewer {
+  pub readonly caller: SignedIn<Text>,
+  pub readonly name: Text,
+  pub readonly role: Role,
+}
 
 pub Viewer is verbs.Caller<Text> {
   checks = []
   fn admit(take by: SignedIn<Text>, _given: (), edit _tx: NoDatabase) -> Viewer {
     member = database.members().get(by.id) else panic("no account is ever removed")
-    Viewer { name: names.user_key(member.name), role: roles.of_rank(by.role) }
+    Viewer { name: names.user_key(member.name), role: roles.of_rank(by.role), caller: by }
   }
 }
 
@@ -59,6 +63,13 @@ pub fn visible_job(state: State, viewer: Viewer, id: Str) -> Job? {
 
   job = try state.jobs.get(id)
   if viewer.role is :researcher and job.owner != viewer.name { none } else { job }
+}
+
+// No role lets anyone answer for someone else.
+pub fn may_answer(state: State, viewer: Viewer, id: Str) -> Bool {
+  claim result == (state.jobs.row(id) is some(job) and job.owner == viewer.name)
+
+  state.jobs.read(id, job => job.owner == viewer.name) else false
 }
 
 pub fn may_see_totals(viewer: Viewer, project: Project?) -> Bool {

@@ -13,7 +13,7 @@ import ./exposure
 import ./machine_time { is_covered }
 import ./machines
 import ./notation { machines_in }
-import ./state { database, Job, State }
+import ./state { Answer, database, Job, State }
 import ./validity { are_known, has_machine, is_valid }
 import ./wire { PageWanted, Question, Scope }
 
@@ -36,6 +36,7 @@ data Verdict is Json {
   affected_inputs: List<Text>,
   upstream_notices: List<Text>,
   missing_inputs: List<Text>,
+  answer: Answer?,
 }
 
 // The verdict is on a stored job, and says what the stored jobs and notices imply.
@@ -62,6 +63,7 @@ spec fn Verdict.is_true(self, state: State, wanted: Text?) -> Bool {
       == job.inputs.filter(input => true_status(state, wanted, input) is not :clear)
     and are_upstream(@upstream_notices, state, wanted, @id)
     and @missing_inputs == job.inputs.filter(input => state.jobs.contents().get(input) is none)
+    and @answer == state.answers.contents().get(@id)
 }
 
 spec fn are_exposures(all: [Exposure], state: State, wanted: Text?, id: Str) -> Bool {
@@ -129,6 +131,7 @@ fn verdict(state: State, found: Assessment, id: Str, job: Job) -> Verdict {
     affected_inputs: job.inputs.filter(input => found.status(input) is not :clear),
     upstream_notices: found.upstream_notices(id),
     missing_inputs: job.inputs.filter(input => not state.jobs.has(input)),
+    answer: state.answers.get(id),
   }
 }
 

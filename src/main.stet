@@ -10,6 +10,7 @@ import server/http
 import server/members
 import server/saved_state
 import ./accounts
+import ./answers
 import ./inbox
 import ./notices
 import ./projects
@@ -22,6 +23,7 @@ import ./wire
 fn add_routes(edit router: http.Router<Text>) {
   accounts.add_routes(edit router)
   uploads.add_routes(edit router)
+  answers.add_routes(edit router)
 
   // A report on a million jobs takes more memory than a request usually gets.
   router.with(http.Options { memory: 1 << 30 }, group => {

@@ -757,6 +757,118 @@ test "a project's leaders get its totals, and other researchers don't" {
   })
 }
 
+data TestAnswer { job: Text, checked: List<Text> = [], discarded: Bool = false, note: Text? = none }
+TestAnswer is json.Json
+
+fn try_answers(owner: TestClient, entries: [TestAnswer]) -> Reply {
+  owner.post("/answers", `{"answers":` + json.encode(entries) + "}")
+}
+
+fn answer(owner: TestClient, entries: [TestAnswer]) {
+  reply = try_answers(owner, entries)
+  expect reply.status() == 200 and reply.body == json.object().put("saved", entries.size).finish()
+}
+
+// Returns the job's answer as JSON, if it has one.
+fn answer_of(reader: TestClient, id: Str) -> Text? {
+  job = reader.get("/jobs/{id}")
+  expect job.status() == 200
+  if job.contains(`"answer"`) { job.json_at("answer") } else { none }
+}
+
+const just_discarded = `{"checked":[],"discarded":true}`
+
+test "an entry replaces a job's whole answer, and one that says nothing removes it" {
+  with_server(() => {
+    root = log_in("root")
+    ann = add_user(root, "ann")
+    upload(root, [TestJob { id: "1" }])
+
+    // Neither of these reaches the job, and one doesn't stand.
+    (first, second) = (post_notice(root, "cn8", 0, 9), post_notice(root, "cn9", 0, 9))
+    _ = root.post("/notices/{first}/withdraw", "")
+    answer(ann, [TestAnswer { job: "1", checked: [second, first, second], note: "fine" }])
+    expected =
+      json.object().put("checked", [first, second]).put("discarded", false).put("note", "fine")
+    expect answer_of(ann, "1") == expected.finish() and answer_of(root, "1") == answer_of(ann, "1")
+
+    answer(ann, [TestAnswer { job: "1", discarded: true }])
+    expect answer_of(ann, "1") == just_discarded
+    answer(ann, [TestAnswer { job: "1", note: "é".repeat(250) }])
+    expect ann.get("/jobs/1").text_at("answer.note").size == 500
+
+    nothing = each(`{"job":"1"}`, `{"job":"1","checked":[],"discarded":false,"note":""}`)
+    for _ in 0..2 {
+      expect ann.post("/answers", `{"answers":[` + nothing + "]}").int_at("saved") == 1
+      expect answer_of(ann, "1") is none
+    }
+
+    answer(ann, [])
+  })
+}
+
+test "for every role, someone else's job gets the 404 of one that doesn't exist" {
+  with_server(() => {
+    root = log_in("root")
+    bob = add_user(root, "bob", each("researcher", "scheduler", "operator", "admin"))
+    upload(root, [TestJob { id: "a" }, TestJob { id: "c", owner: "Bob" }])
+    own = TestAnswer { job: "c", discarded: true }
+    missing = try_answers(bob, [own, TestAnswer { job: "nope", discarded: true }])
+    for job in ["a", "", "../a", "n".repeat(10_000)] {
+      for discarded in [true, false] {
+        refused = try_answers(bob, [own, TestAnswer { job, discarded }])
+        expect refused.status() == 404 and refused.body == missing.body
+      }
+    }
+
+    expect answer_of(root, "a") is none and answer_of(root, "c") is none
+    expect try_answers(anonymous(), [own]).status() == 401
+    answer(bob, [own])
+  })
+}
+
+test "one bad entry refuses the whole request" {
+  with_server(() => {
+    root = log_in("root")
+    ann = add_user(root, "ann")
+    upload(root, [TestJob { id: "1" }, TestJob { id: "2" }])
+    for (bad, status) in [
+      (TestAnswer { job: "2", checked: ["nope"] }, 404),
+      (TestAnswer { job: "2", checked: ["n".repeat(10_000)] }, 404),
+      (TestAnswer { job: "1" }, 400),
+      (TestAnswer { job: "2", note: "é".repeat(250) + "!" }, 400),
+    ] {
+      expect try_answers(ann, [TestAnswer { job: "1", discarded: true }, bad]).status() == status
+      expect answer_of(ann, "1") is none
+    }
+  })
+}
+
+test "an answer is gone for good once its job's record changes, and not before" {
+  with_server(() => {
+    root = log_in("root")
+    ann = add_user(root, "ann")
+    job = TestJob { id: "1" }
+    changed = each(
+      TestJob { ..job, owner: "bo" },
+      TestJob { ..job, project: "fusion" },
+      TestJob { ..job, machines: "cn2" },
+      TestJob { ..job, end: 99 },
+      TestJob { ..job, inputs: ["2"] },
+    )
+    upload(root, [job, TestJob { id: "2" }])
+    answer(ann, ["1", "2"].map(id => TestAnswer { job: id, discarded: true }))
+    upload(root, [job], replace: true)
+    expect root.post("/jobs", upload_json([changed])).status() == 409
+    expect answer_of(ann, "1") == just_discarded
+
+    for record in [changed, job] {
+      upload(root, [record], replace: true)
+      expect answer_of(root, "1") is none and answer_of(root, "2") == just_discarded
+    }
+  })
+}
+
 // A model of the spec, in a world that's small enough to visit every machine and second. It calls
 // none of the server's code.
 
@@ -1146,6 +1258,39 @@ test "when two different records for an id race, only one is saved" {
   })
 }
 
+test "an answer that races with a change of owner never reaches the new owner" {
+  with_server(() => {
+    root = log_in("root")
+    ann = add_user(root, "ann")
+    upload(root, [TestJob { id: "1" }, TestJob { id: "2" }])
+    statuses = simulate(only: [], () => tasks.map_index(2, i => if i == 0 {
+      root.post("/jobs", upload_json([TestJob { id: "2", owner: "bo" }], replace: true)).status()
+    } else {
+      try_answers(ann, ["1", "2"].map(job => TestAnswer { job, discarded: true })).status()
+    }))
+
+    expect statuses[0] == 200 and statuses[1] is 200 | 404
+    expect (answer_of(root, "1") is not none) == (statuses[1] == 200)
+    expect answer_of(root, "2") is none
+  })
+}
+
+test "whatever fails, racing answers are each saved whole, and kept once acknowledged" {
+  with_server(() => {
+    root = log_in("root")
+    ann = add_user(root, "ann")
+    upload(root, [TestJob { id: "1" }, TestJob { id: "2" }])
+    replies = simulate(() => tasks.map_index(2, i => {
+      try_answers(ann, ["1", "2"].map(job => TestAnswer { job, note: "from {i}" }))
+    }))
+
+    power_loss()
+    start([])
+    expect answer_of(ann, "1") == answer_of(ann, "2")
+    if replies.any(reply => reply.end is :status(200)) { expect answer_of(ann, "1") is not none }
+  })
+}
+
 fn send_pair(root: TestClient) -> Reply {
   root.post("/jobs", upload_json([
     TestJob { id: "1" },
@@ -1214,6 +1359,11 @@ fn set_up_customer(name: Str) -> Customer {
   ])
 
   _ = researcher.get("/notices/{researcher.get("/notices").text_at("notices.0.id")}")
+  notice = researcher.get("/notices").text_at("notices.0.id")
+  answer(researcher, [
+    TestAnswer { job: "{name}-plot", checked: [notice], discarded: true, note: "{name} reran it" },
+  ])
+
   _ = researcher.get("/jobs/{name}-plot")
   _ = researcher.get("/inbox?from={at(0)}&to={at(9)}")
   _ = researcher.get("/projects/{project}/totals?from={at(0)}&to={at(9)}")
@@ -1267,5 +1417,23 @@ test "a colleague can't tell that Ann's job is exposed, or what the project's to
     secret = upload_json([TestJob { id: "plot", machines: "cn[1-2]" }])
     _ = worlds.secretly(owner: ann, outsiders: [bo], () => root.post("/jobs", secret))
     worlds.also_get(["/inbox?limit=1", "/jobs/plot", "/projects/climate/totals"])
+  })
+}
+
+// Bo leads another project, and his job there used the results of the one that Ann answers.
+test "a colleague can't tell that Ann has answered a job" {
+  set_time_limit(120s)
+  two_worlds.run(with_server, worlds => {
+    root = log_in("root")
+    (ann, bo) = (add_user(root, "ann"), add_user(root, "bo"))
+    notice = post_notice(root, "cn1", 0, 100)
+    _ = root.put("/projects/fusion", `{"leaders":["bo"]}`)
+    upload(root, [
+      TestJob { id: "solve" },
+      TestJob { id: "plot", owner: "bo", project: "fusion", machines: "cn2", inputs: ["solve"] },
+    ])
+
+    secret = TestAnswer { job: "solve", checked: [notice], discarded: true, note: "rerun" }
+    _ = worlds.secretly(owner: ann, outsiders: [bo], () => try_answers(ann, [secret]))
   })
 }

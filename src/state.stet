@@ -1,7 +1,9 @@
 // The stored data, and the rules that it follows.
+import json { Json }
 import server/saved_state { Tx }
 import server/store
 import ./blocks { Block, Machine }
+import ./names
 import ./roles
 import ./validity { is_valid }
 
@@ -39,12 +41,19 @@ pub JobIndexes is store.Indexes<Text, Job> {
   }
 }
 
+pub type Note = Text where it.size <= 500, "can't have more than 500 bytes"
+
+// What a job's owner has said of it. `checked` are the ids of notices, sorted and without repeats.
+pub data Answer { checked: List<Text>, discarded: Bool, note: Note? }
+pub Answer is Json
+
 pub type State {
   pub projects: store.Table<Text, Project> = store.Table(),
   pub racks: store.Table<Text, Rack> = store.Table(),
   pub machines: store.Table<Text, Machine, store.InMemory, MachineIndexes> = store.Table(),
   pub notices: store.Table<Text, Notice> = store.Table(),
   pub jobs: store.Table<Text, Job, store.InMemory, JobIndexes> = store.Table(),
+  pub answers: store.Table<Text, Answer> = store.Table(),  // Each is under its job's id.
 }
 
 pub State is store.Tables
@@ -57,7 +66,7 @@ pub State is saved_state.Stored {
   // This runs after every change, whichever route made it. If a rule is broken, nothing is saved.
   fn rules(before: State, after: State, edit tx: Tx) {
     // A new table won't compile until it's listed here.
-    State { projects, racks, machines, notices, jobs } = after
+    State { projects, racks, machines, notices, jobs, answers } = after
     by_operator = roles.operates(tx.role)
 
     leaders_guarded = projects.all_changes(before.projects, (_, _, _) => by_operator)
@@ -87,6 +96,19 @@ pub State is saved_state.Stored {
     jobs_guarded =
       jobs.all_changes(before.jobs, (_, _, later) => roles.uploads(tx.role) and later is not none)
     tx.guard_rule("only the scheduler writes a job, and none is removed", jobs_guarded)
+
+    answers_guarded = answers.all_changes(before.answers, (id, _, later) => {
+      job = jobs.get(id) else return false
+      (later is none and before.jobs.get(id) != some(job))
+        or (tx.members.get(tx.user_id) is some(caller) and names.user_key(caller.name) == job.owner)
+    })
+
+    tx.guard_rule("only its owner answers a job", answers_guarded)
+
+    none_stale =
+      jobs.all_changes(before.jobs, (id, earlier, _) => earlier is none or not answers.has(id))
+    kept_none_stale = tx.keeps_rule("a job whose record changes loses its answer", none_stale)
+    proved require kept_none_stale
 
     if not tx.skips_proof {
       proved require if is_valid(before) { is_valid(after) }

@@ -1,5 +1,6 @@
 // These tests break each rule in `State.rules` on purpose. The routes never do, so nothing else
 // would notice if a rule were weakened.
+import server/members
 import ./blocks { Span }
 import ./roles { Role }
 
@@ -21,6 +22,8 @@ fn sample_job(owner: Str) -> Job {
   Job { owner, project: "climate", run: sample_block(), inputs: [] }
 }
 
+fn sample_answer() -> Answer { Answer { checked: [], discarded: true, note: none } }
+
 fn sample_state() -> State {
   var state = State {}
   state.projects.insert("climate", Project { leaders: ["ann"] })
@@ -28,16 +31,22 @@ fn sample_state() -> State {
   state.notices.insert("standing", sample_notice())
   state.notices.insert("withdrawn", sample_notice(Moment.epoch()))
   state.jobs.insert("1", sample_job("ann"))
+  state.jobs.insert("answered", sample_job("ann"))
+  state.answers.insert("answered", sample_answer())
   state
 }
 
 // Returns the roles that the rules let make this edit.
-fn allowed_roles(make_edit: fn(edit State)) -> List<Role> {
+fn allowed_roles(make_edit: fn(edit State)) -> List<Role> { allowed_roles_of("someone", make_edit) }
+
+fn allowed_roles_of(name: Str, make_edit: fn(edit State)) -> List<Role> {
   before = sample_state()
   var after = copy before, allowed = List<Role>()
   make_edit(edit after)
   for role in Role.all {
     var tx = saved_state.fake_tx("someone", Moment.epoch(), role.rank)
+    member = members.add_account(edit tx, name, members.no_password(), database)
+    saved_state.act_as(edit tx, member.id)
     saved_state.run_rules(before, after, edit tx)
     if tx.broken_rule is none { allowed.push(role) }
   }
@@ -78,4 +87,20 @@ test "only the scheduler writes a job, and none is removed" {
   uploaders: List<Role> = [:scheduler, :admin]
   expect allowed_roles(state => state.jobs.put(each("1", "2"), sample_job("bo"))) == uploaders
   expect allowed_roles(state => state.jobs.remove("1")).is_empty()
+}
+
+test "only its owner answers a job" {
+  expect allowed_roles_of("Ann", state => state.answers.put("1", sample_answer())) == Role.all
+  expect allowed_roles_of("Ann", state => state.answers.remove("answered")) == Role.all
+  expect allowed_roles_of("Ann", state => state.answers.put("nope", sample_answer())).is_empty()
+  expect allowed_roles(state => state.answers.put("1", sample_answer())).is_empty()
+  expect allowed_roles(state => state.answers.remove("answered")).is_empty()
+}
+
+test "a job whose record changes loses its answer" {
+  expect allowed_roles(state => state.jobs.put("answered", sample_job("bo"))).is_empty()
+  expect allowed_roles(state => {
+    state.jobs.put("answered", sample_job("bo"))
+    state.answers.remove("answered")
+  }) == [:scheduler, :admin]
 }

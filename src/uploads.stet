@@ -182,6 +182,7 @@ fn save(edit state: State, jobs: [NewJob], may_replace: Bool) -> Saved {
       some(stored) if stored == job => saved.unchanged += 1
       some(_) if may_replace => {
         state.jobs.put(new.id, job)
+        state.answers.remove(new.id)  // It was about the old record.
         saved.replaced += 1
       }
       some(_) => conflicts.push(new.id)

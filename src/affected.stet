@@ -57,6 +57,10 @@ pub spec fn are_upstream(notices: [Text], state: State, wanted: Text?, id: Str) 
   }
 }
 
+pub spec fn is_discarded(state: State, id: Str) -> Bool {
+  state.answers.contents().get(id) is some(answer) and answer.discarded
+}
+
 pub spec fn is_faulty(state: State, wanted: Text?, machine: Int, second: Int) -> Bool {
   any notice: Text {
     counted_fault(state, wanted, notice) is some(fault) and fault.covers(machine, second)

@@ -51,13 +51,20 @@ pub fn exposed_seconds_of(run: Block, faults: [Block]) -> Int {
 
 // Machine-seconds. `exposed` is the part of `direct` that was on a faulty machine while it was
 // faulty. Where a direct job and a downstream one shared a machine, that time is only in `direct`.
-pub data Totals is Json { exposed: Int, direct: Int, downstream: Int, total: Int }
+// `discarded` is the part of `total` that was used by jobs that their owners have discarded.
+pub data Totals is Json { exposed: Int, direct: Int, downstream: Int, total: Int, discarded: Int }
 
-pub fn totals(direct_runs: [Block], downstream_runs: [Block], faults: [Block]) -> Totals {
+pub fn totals(
+  direct_runs: [Block],
+  downstream_runs: [Block],
+  discarded_runs: [Block],
+  faults: [Block],
+) -> Totals {
   claim result.exposed
     == range_list(0, max_machines).sum(machine => exposed_on(direct_runs, faults, machine))
   claim result.direct == area(direct_runs)
   claim result.total == area(direct_runs + downstream_runs)
+  claim result.discarded == area(discarded_runs)
   claim result.direct + result.downstream == result.total
   claim 0 <= result.exposed <= result.direct <= result.total
 
@@ -68,5 +75,6 @@ pub fn totals(direct_runs: [Block], downstream_runs: [Block], faults: [Block]) -
     direct,
     downstream: total - direct,
     total,
+    discarded: machine_seconds(discarded_runs),
   }
 }

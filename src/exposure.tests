@@ -21,8 +21,8 @@ test "one notice's machine and another's moment don't add up to an exposure" {
 }
 
 test "time that a downstream job shared with a direct one is counted as direct" {
-  expect totals([block([1, 2], 0, 100)], [block([2, 3], 50, 150)], [block([1], 90, 999)])
-    == Totals { exposed: 10, direct: 200, downstream: 150, total: 350 }
+  expect totals([block([1, 2], 0, 100)], [block([2, 3], 50, 150)], [], [block([1], 90, 999)])
+    == Totals { exposed: 10, direct: 200, downstream: 150, total: 350, discarded: 0 }
 }
 
 // How 400 blocks cover the same 400 machines for the same 400 seconds.
@@ -42,6 +42,13 @@ test "totals need memory for each job and notice, and not for each pair" (
   notices: Layout,
 ) {
   (runs, faults) = (laid_out(jobs), laid_out(notices))
-  time = tasks.isolated(limits: tasks.Limits { memory: 1 << 20 }, () => totals(runs, [], faults))
-  expect time == Totals { exposed: 160_000, direct: 160_000, downstream: 0, total: 160_000 }
+  time =
+    tasks.isolated(limits: tasks.Limits { memory: 1 << 20 }, () => totals(runs, [], runs, faults))
+  expect time == Totals {
+    exposed: 160_000,
+    direct: 160_000,
+    downstream: 0,
+    total: 160_000,
+    discarded: 160_000,
+  }
 }

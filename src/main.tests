@@ -740,7 +740,7 @@ test "a project's leaders get its totals, and other researchers don't" {
     totals = lee.get("/projects/climate/totals")
     expect totals.int_at("direct_jobs") == 1 and totals.int_at("downstream_jobs") == 1
     expect totals.json_at("machine_seconds")
-      == `{"exposed":140,"direct":400,"downstream":30,"total":430}`
+      == `{"exposed":140,"direct":400,"downstream":30,"total":430,"discarded":0}`
     expect lee.get("/projects/climate/totals?notice={first}").int_at("machine_seconds.exposed")
       == 120
     expect lee.get("/projects/climate/totals?from={at(1)}").int_at("machine_seconds.total") == 30
@@ -869,6 +869,34 @@ test "an answer is gone for good once its job's record changes, and not before" 
   })
 }
 
+test "the discarded total counts affected jobs' time once, whoever owns them" {
+  with_server(() => {
+    root = log_in("root")
+    (ann, bo) = (add_user(root, "ann"), add_user(root, "bo"))
+    upload(root, [
+      TestJob { id: "solve", machines: "cn[1-2]" },
+      TestJob { id: "plot", owner: "bo", start: 90, end: 130, inputs: ["solve"] },
+      TestJob { id: "kept", machines: "cn3", inputs: ["solve"] },
+      TestJob { id: "clear", machines: "cn4" },
+    ])
+
+    _ = post_notice(root, "cn2", 0, 10)
+    late = post_notice(root, "cn1", 120, 125)
+    answer(ann, ["solve", "clear"].map(job => TestAnswer { job, discarded: true }))
+    answer(ann, [TestAnswer { job: "kept", note: "still looking" }])
+    answer(bo, [TestAnswer { job: "plot", checked: [late], discarded: true }])
+    for (query, seconds) in [
+      ("", 230),
+      ("notice={late}", 40),
+      ("from={at(1)}", 40),
+      ("to={at(1)}", 200),
+    ] {
+      expect root.get("/projects/climate/totals?{query}").int_at("machine_seconds.discarded")
+        == seconds
+    }
+  })
+}
+
 // A model of the spec, in a world that's small enough to visit every machine and second. It calls
 // none of the server's code.
 
@@ -894,12 +922,22 @@ data ModelJob {
 
 data Posting { node: Node, rack: RackNumber?, start: Tick, extra: Tick }
 
+// `checked` and `other_checked` each pick one of the notices posted so far.
+data ModelEntry {
+  slot: Slot,
+  checked: Slot?,
+  other_checked: Slot?,
+  discarded: Bool,
+  has_note: Bool,
+}
+
 type Event =
   | record(ModelJob)
   | notice(Posting)
   | withdrawal(Slot)
   | rack(RackNumber, Nodes)
   | rack_removal(RackNumber)
+  | entry(ModelEntry)
 
 // What's asked after an event. `notice` picks one of those posted so far, even if it's withdrawn.
 data Question {
@@ -917,6 +955,7 @@ data Model {
   jobs: Map<Int, ModelJob> = Map(),
   notices: List<ModelNotice> = [],
   racks: Map<Int, List<Int>> = Map(),
+  answers: Map<Int, TestAnswer> = Map(),
 }
 
 fn cells_of(nodes: [Int], start: Int, end: Int) -> Set<Cell> {
@@ -973,11 +1012,23 @@ fn ModelJob.record(self) -> TestJob {
   }
 }
 
+fn ModelJob.is_same_record(self, other: ModelJob) -> Bool {
+  (@owner(), @project(), @cells(), @inputs())
+    == (other.owner(), other.project(), other.cells(), other.inputs())
+}
+
+data Clients { root: TestClient, ann: TestClient, bo: TestClient }
+
 // Makes the event happen, both in the server and in the model.
-fn Model.apply(edit self, root: TestClient, event: Event) {
+fn Model.apply(edit self, clients: Clients, event: Event) {
+  root = clients.root
   match event {
     :record(job) => {
       upload(root, [job.record()], replace: true)
+      if @jobs.get(job.slot) is some(stored) and not stored.is_same_record(job) {
+        _ = @answers.swap_remove(job.slot)
+      }
+
       @jobs[job.slot] = job
     }
     :notice(posting) => @post(root, posting)
@@ -994,7 +1045,34 @@ fn Model.apply(edit self, root: TestClient, event: Event) {
       was_there = @racks.swap_remove(rack) is not none
       expect root.delete("/racks/r{rack}").status() == if was_there { 204 } else { 404 }
     }
+    :entry(entry) => @answer(clients, entry)
   }
+}
+
+// Both researchers send the entry, and only the job's owner is heard.
+fn Model.answer(edit self, clients: Clients, entry: ModelEntry) {
+  picks = if @notices.is_empty() {
+    []
+  } else {
+    [entry.checked, entry.other_checked].filter_map(pick => pick)
+  }
+
+  sent = TestAnswer {
+    job: "{entry.slot}",
+    checked: picks.map(pick => @notices[pick % @notices.size].id),
+    discarded: entry.discarded,
+    note: if entry.has_note { "rerun" } else { none },
+  }
+
+  for (name, client) in [("ann", clients.ann), ("bo", clients.bo)] {
+    is_theirs = @jobs.get(entry.slot) is some(job) and job.owner() == name
+    expect try_answers(client, [sent]).status() == if is_theirs { 200 } else { 404 }
+    if is_theirs { @answers[entry.slot] = sent }
+  }
+}
+
+fn Model.answer_to(self, job: ModelJob) -> TestAnswer {
+  @answers.get(job.slot) else TestAnswer { job: "{job.slot}" }
 }
 
 fn Model.has_job(self, node: Int) -> Bool { @jobs.values().any(job => job.nodes.both().has(node)) }
@@ -1081,6 +1159,15 @@ fn Model.expect_verdict(self, verdict: json.Node, job: ModelJob, counted: [Model
   expect verdict.at("affected_inputs").decode<List<Text>>() == ids_of(affected)
   expect verdict.at("upstream_notices").decode<List<Text>>() == upstream.map(notice => notice.id)
   expect verdict.at("missing_inputs").decode<List<Text>>() == ids_of(missing)
+
+  (given, shown) = (@answer_to(job), verdict.at("answer"))
+  if given == TestAnswer { job: given.job } {
+    expect not verdict.json().contains(`"answer"`)
+  } else {
+    expect shown.at("checked").decode<List<Text>>() == Set.of(given.checked).keys().sorted()
+    expect shown.at("discarded").bool() == given.discarded
+      and shown.at("note").opt_text() == given.note
+  }
 }
 
 // A question, as a query string and as the notices and the jobs that it's about.
@@ -1147,6 +1234,10 @@ fn Model.expect_totals(self, leader: TestClient, asked: Asked) {
   expect totals.int_at("machine_seconds.direct") == direct_cells.size
   expect totals.int_at("machine_seconds.downstream") == all_cells.difference(direct_cells).size
   expect totals.int_at("machine_seconds.total") == all_cells.size
+
+  discarded = (direct + downstream).filter(job => @answer_to(job).discarded)
+  expect totals.int_at("machine_seconds.discarded")
+    == Set.of(discarded.flat_map(job => job.cells().keys())).size
 }
 
 fn Model.expect_jobs(self, client: TestClient, owner: Str) {
@@ -1170,7 +1261,7 @@ fn expect_as_modeled(steps: [(Event, Question)]) {
     _ = root.put("/projects/climate", `{"leaders":["ann"]}`)
     var model = Model {}
     for (event, question) in steps {
-      model.apply(root, event)
+      model.apply(Clients { root, ann, bo }, event)
       for asked in [model.ask(Question {}), model.ask(question)] {
         model.expect_inbox(ann, "ann", asked, question.limit)
         model.expect_inbox(bo, "bo", asked, question.limit)

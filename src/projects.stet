@@ -4,7 +4,7 @@ import json { Json }
 import server/http { Request, Response }
 import server/verbs { Verbs }
 import ./access { Operator, Viewer }
-import ./affected { is_faulty, time_where }
+import ./affected { is_discarded, is_faulty, time_where }
 import ./assessment { Faults, Status, true_status }
 import ./blocks { Block, Second, max_machines }
 import ./exposure { Totals }
@@ -106,6 +106,17 @@ spec fn is_used(
   }
 }
 
+// One of those jobs is affected and discarded, and was running on the machine in that second.
+spec fn is_lost(state: State, project: Str, question: Question, machine: Int, second: Int) -> Bool {
+  any id: Text {
+    is_asked(state, project, question, id)
+      and true_status(state, question.notice, id) is not :clear
+      and is_discarded(state, id)
+      and state.jobs.contents().get(id) is some(job)
+      and job.run.covers(machine, second)
+  }
+}
+
 spec fn are_true_totals(time: Totals, state: State, project: Str, question: Question) -> Bool {
   opaque
 
@@ -125,6 +136,8 @@ spec fn are_true_totals(time: Totals, state: State, project: Str, question: Ques
     and time.direct == direct
     and time.downstream == total - direct
     and time.total == total
+    and time.discarded
+      == time_where((machine, second) => is_lost(state, project, question, machine, second))
 }
 
 fn add_up(state: State, project: Str, question: Question) -> TotalsView {
@@ -142,10 +155,15 @@ fn add_up(state: State, project: Str, question: Question) -> TotalsView {
   found = assessment.assess(state, question.notice, ids)
   direct = runs(state, ids.filter(id => found.status(id) is :direct))
   downstream = runs(state, ids.filter(id => found.status(id) is :downstream))
-  machine_seconds = exposure.totals(direct, downstream, found.faults.blocks)
+  discarded =
+    runs(state, ids.filter(id => was_discarded(state, id) and found.status(id) is not :clear))
+  machine_seconds = exposure.totals(direct, downstream, discarded, found.faults.blocks)
   prove are_runs(direct, state, project, question, :direct)
   prove are_runs(downstream, state, project, question, :downstream)
-  proof totals_are_true(machine_seconds, state, project, question, direct, downstream, found.faults)
+  prove are_lost_runs(discarded, state, project, question)
+  proof totals_are_true(
+    machine_seconds, state, project, question, direct, downstream, discarded, found.faults,
+  )
   TotalsView {
     project,
     direct_jobs: direct.size,
@@ -173,6 +191,12 @@ fn jobs_started(state: State, project: Str, from: Second, to: Second) -> List<Te
   }
 
   state.jobs.all_by(it => it.project).from((project, from)).before((project, to)).keys()
+}
+
+fn was_discarded(state: State, id: Str) -> Bool {
+  claim result == is_discarded(state, id)
+
+  state.answers.read(id, answer => answer.discarded) else false
 }
 
 fn runs(state: State, ids: [Text]) -> List<Block> {

@@ -100,6 +100,7 @@ def check_center(root, ann):
         "direct": direct * 10 * HOUR,
         "downstream": (JOBS - direct) * 10 * HOUR,
         "total": JOBS * 10 * HOUR,
+        "discarded": 0,
     }
 
 
@@ -109,7 +110,7 @@ def repeat_a_notice(root):
         post_notice(root, "@all", 0, JOBS * HOUR + n)
     used = JOBS * 10 * HOUR
     assert call(root, "GET", "/projects/ann-project/totals")["machine_seconds"] == {
-        "exposed": used, "direct": used, "downstream": 0, "total": used,
+        "exposed": used, "direct": used, "downstream": 0, "total": used, "discarded": 0,
     }
 
 

@@ -12,6 +12,12 @@ spec fn are_runs(
   }
 }
 
+spec fn are_lost_runs(all: [Block], state: State, project: Str, question: Question) -> Bool {
+  every machine: Int, second: Int {
+    is_covered(all, machine, second) == is_lost(state, project, question, machine, second)
+  }
+}
+
 proof fn totals_are_true(
   time: Totals,
   state: State,
@@ -19,10 +25,12 @@ proof fn totals_are_true(
   question: Question,
   direct: [Block],
   downstream: [Block],
+  discarded: [Block],
   faults: Faults,
 ) {
   require are_runs(direct, state, project, question, :direct)
   require are_runs(downstream, state, project, question, :downstream)
+  require are_lost_runs(discarded, state, project, question), time.discarded == area(discarded)
   require faults.are_standing(state, question.notice)
   require time.exposed == range_list(0, max_machines)
     .sum(machine => exposure.exposed_on(direct, faults.blocks, machine))
@@ -45,5 +53,9 @@ proof fn totals_are_true(
     (machine, second) => is_covered(direct + downstream, machine, second),
     (machine, second) => is_used(state, project, question, :direct, machine, second)
       or is_used(state, project, question, :downstream, machine, second),
+  )
+  affected.same_time(
+    (machine, second) => is_covered(discarded, machine, second),
+    (machine, second) => is_lost(state, project, question, machine, second),
   )
 }

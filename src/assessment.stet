@@ -99,15 +99,15 @@ fn Numbering.add(edit self, ids: [Text]) -> List<Size> {
 }
 
 // A job that was directly exposed, and the positions of the faults that it met.
-data Hit { job: Size, faults: List<Size> }
+pub data Hit { job: Size, faults: List<Size> }
 
 // The jobs that were asked about and all that they drew on, each under a number.
 pub type Assessment {
   pub readonly faults: Faults,
   numbers: Map<Text, Size>,
-  ids: ProofOnly<List<Text>>,
-  inputs: List<List<Size>>,
-  hits: List<Hit>,
+  pub readonly ids: List<Text>,
+  pub readonly inputs: List<List<Size>>,
+  pub readonly hits: List<Hit>,
   steps: List<Size?>,
 }
 
@@ -164,7 +164,8 @@ pub fn assess(state: State, wanted: Text?, ids: [Text]) -> Assessment {
     steps_are_true(state, wanted, jobs.ids, inputs, steps, number)
   }
 
-  Assessment { faults, numbers: take jobs.numbers, ids: proof_only(jobs.ids), inputs, hits, steps }
+  Numbering { ids: numbered, numbers } = take jobs
+  Assessment { faults, numbers, ids: numbered, inputs, hits, steps }
 }
 
 fn faults_met(run: Block, faults: [Block], by_time: Timeline) -> List<Size> {
@@ -174,7 +175,7 @@ fn faults_met(run: Block, faults: [Block], by_time: Timeline) -> List<Size> {
   by_time.near(run.time).filter(at => exposure.is_exposed(run, faults[at]))
 }
 
-fn Assessment.number(self, id: Str) -> Size {
+pub fn Assessment.number(self, id: Str) -> Size {
   @numbers.get(id) else panic("only an assessed job or its input is asked about")
 }
 

@@ -14,6 +14,7 @@ import ./machine_time { is_covered }
 import ./machines
 import ./notation { machines_in }
 import ./state { Answer, database, Job, State }
+import ./triage { Triage }
 import ./validity { are_known, has_machine, is_valid }
 import ./wire { PageWanted, Question, Scope }
 
@@ -36,6 +37,7 @@ data Verdict is Json {
   affected_inputs: List<Text>,
   upstream_notices: List<Text>,
   missing_inputs: List<Text>,
+  open_notices: List<Text>,
   answer: Answer?,
 }
 
@@ -94,14 +96,15 @@ spec fn names_shared(state: State, list: Str, run: Block, fault: Block) -> Bool 
   }
 }
 
-fn verdict(state: State, found: Assessment, id: Str, job: Job) -> Verdict {
+fn verdict(state: State, answered: Triage, id: Str, job: Job) -> Verdict {
   claim result.id == id
   claim every wanted: Text? {
-    if found.is_of(state, wanted) and state.jobs.row(id) == some(job) {
+    if answered.found.is_of(state, wanted) and state.jobs.row(id) == some(job) {
       result.is_true(state, wanted)
     }
   }
 
+  found = answered.found
   exposed = exposure.exposed_seconds_of(job.run, found.faults.blocks)
   prove every wanted: Text? {
     if found.is_of(state, wanted) {
@@ -120,6 +123,8 @@ fn verdict(state: State, found: Assessment, id: Str, job: Job) -> Verdict {
     )
   }
 
+  (shared, upstream) = (exposures(state, found, job), found.upstream_notices(id))
+  open_notices = answered.open_notices(id, shared.map(shown => shown.notice) + upstream)
   Verdict {
     id,
     project: job.project,
@@ -127,10 +132,11 @@ fn verdict(state: State, found: Assessment, id: Str, job: Job) -> Verdict {
     end: wire.timestamp(job.run.time.end),
     status: found.status(id),
     exposed_machine_seconds: exposed,
-    exposures: exposures(state, found, job),
+    exposures: shared,
     affected_inputs: job.inputs.filter(input => found.status(input) is not :clear),
-    upstream_notices: found.upstream_notices(id),
+    upstream_notices: upstream,
     missing_inputs: job.inputs.filter(input => not state.jobs.has(input)),
+    open_notices,
     answer: state.answers.get(id),
   }
 }
@@ -176,7 +182,13 @@ fn exposure_to(state: State, run: Block, notice: Str, fault: Block) -> Exposure?
 }
 
 // The counts cover every page.
-data Inbox is Json { direct_jobs: Int, downstream_jobs: Int, jobs: List<Verdict>, next: Text? }
+data Inbox is Json {
+  direct_jobs: Int,
+  downstream_jobs: Int,
+  open_jobs: Int,
+  jobs: List<Verdict>,
+  next: Text?,
+}
 
 fn inbox(viewer: Viewer, request: Request, scope: Scope, wanted: PageWanted) -> Inbox {
   question = scope.question()
@@ -192,7 +204,7 @@ fn inbox_of(state: State, viewer: Viewer, question: Question, wanted: PageWanted
 
   (owner, from, to) = (viewer.name, question.from, question.to)
   ids = state.jobs.all_by(it => it.owner).from((owner, from)).before((owner, to)).keys()
-  found = assessment.assess(state, question.notice, ids)
+  answered = triage.of(state, assessment.assess(state, question.notice, ids), owner)
   newest_first =
     state.jobs.all_by(it => it.owner).from((owner, from)).before((owner, to)).reversed()
   prove every id: Text {
@@ -200,12 +212,13 @@ fn inbox_of(state: State, viewer: Viewer, question: Question, wanted: PageWanted
   }
 
   page = newest_first.page(wanted.cursor, wanted.limit, (id, job) => {
-    listing(state, viewer, question, found, id, job)
+    listing(state, viewer, question, answered, id, job)
   })
 
   Inbox {
-    direct_jobs: ids.count(id => found.status(id) is :direct),
-    downstream_jobs: ids.count(id => found.status(id) is :downstream),
+    direct_jobs: ids.count(id => answered.found.status(id) is :direct),
+    downstream_jobs: ids.count(id => answered.found.status(id) is :downstream),
+    open_jobs: ids.count(id => answered.is_open(id)),
     jobs: page.items,
     next: page.next,
   }
@@ -224,11 +237,11 @@ fn listing(
   state: State,
   viewer: Viewer,
   question: Question,
-  found: Assessment,
+  answered: Triage,
   id: Str,
   job: Job,
 ) -> Verdict? {
-  spec is_stored = found.is_of(state, question.notice) and state.jobs.row(id) == some(job)
+  spec is_stored = answered.found.is_of(state, question.notice) and state.jobs.row(id) == some(job)
   claim if is_stored {
     (result is not none) == is_listed(state, viewer, question, id)
   }
@@ -238,8 +251,8 @@ fn listing(
   }
 
   is_asked = job.owner == viewer.name and question.from <= job.run.time.start < question.to
-  if not is_asked or found.status(id) is :clear { return none }
-  verdict(state, found, id, job)
+  if not is_asked or answered.found.status(id) is :clear { return none }
+  verdict(state, answered, id, job)
 }
 
 data JobView is Json {
@@ -264,9 +277,9 @@ fn job_for(state: State, viewer: Viewer, id: Str) -> JobView {
   }
 
   job = error.found(access.visible_job(state, viewer, id))
-  found = assessment.assess(state, none, [id])
+  answered = triage.of(state, assessment.assess(state, none, [id]), job.owner)
   JobView {
-    verdict: format.Flat { value: verdict(state, found, id, job) },
+    verdict: format.Flat { value: verdict(state, answered, id, job) },
     owner: job.owner,
     machines: machines.list_of(state, job.run.machines),
     inputs: job.inputs,

@@ -1,5 +1,6 @@
 // How results flow from job to job. Jobs are numbered from 0 here, and `inputs[job]` lists those
 // that supplied its input. Records can arrive in any order, so nothing rules out a cycle.
+import bitset { BitSet }
 
 // A job with 0 steps is one of `starts`, and any other is linked from a job with one step fewer.
 // Following those links back always ends at a start, so a cycle can't vouch for itself.
@@ -68,7 +69,7 @@ pub fn steps_from(starts: [Size], links: [List<Size>]) -> List<Size?> {
 }
 
 // Returns, for each job, those that used its results.
-fn users_of(inputs: [List<Size>]) -> List<List<Size>> {
+pub fn users_of(inputs: [List<Size>]) -> List<List<Size>> {
   claim result.size == inputs.size
   claim every job, used in inputs {
     every input in used { input < inputs.size and result[input].has(job) }
@@ -106,4 +107,18 @@ pub fn steps_downstream(exposed: [Size], inputs: [List<Size>]) -> List<Size?> {
   }
 
   steps_from(exposed, users_of(inputs))
+}
+
+// Returns the jobs to which results flow from one of `starts`, by way of none of `stops`. That
+// includes a chain's two ends. A report can keep thousands of these, so each takes a bit for a job.
+pub fn flow(take starts: BitSet, stops: BitSet, users: [List<Size>]) -> BitSet {
+  starts.remove_all(stops)
+  var waiting = starts.list(), reached = starts
+  while waiting.pop() is some(from) {
+    for user in users[from] {
+      if not stops.has(user) and reached.add(user) { waiting.push(user) }
+    }
+  }
+
+  reached
 }

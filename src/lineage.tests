@@ -14,3 +14,10 @@ test "a long chain is followed to its end" {
   inputs = List.filled_by(200_000, job => List.filled(min(job, 1), Size(max(job - 1, 0))))
   expect steps_downstream([0], inputs)[199_999] == 199_999
 }
+
+test "results flow around a stop, and neither from it nor through it" {
+  users = users_of([[], [0], [0], [1, 2], [1], [3, 6], [5]])
+  expect flow(BitSet.of([0]), BitSet.of([1]), users).list() == [0, 2, 3, 5, 6]
+  expect flow(BitSet.of([0]), BitSet.of([1, 2]), users).list() == [0]
+  expect flow(BitSet.of([0, 6]), BitSet.of([0]), users).list() == [5, 6]
+}

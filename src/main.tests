@@ -869,6 +869,36 @@ test "an answer is gone for good once its job's record changes, and not before" 
   })
 }
 
+fn open_on(reader: TestClient, id: Str) -> List<Text> {
+  json.decode<List<Text>>(reader.get("/jobs/{id}").json_at("open_notices"))
+}
+
+test "a notice stays open until its owner has checked it on every chain by which it comes" {
+  with_server(() => {
+    root = log_in("root")
+    (ann, bo) = (add_user(root, "ann"), add_user(root, "bo"))
+    notice = post_notice(root, "cn9", 0, 100)
+    upload(root, [
+      TestJob { id: "solve", owner: "bo", machines: "cn9" },
+      TestJob { id: "left", inputs: ["solve"] },
+      TestJob { id: "right", inputs: ["solve"] },
+      TestJob { id: "plot", inputs: ["left", "right"] },
+      TestJob { id: "hit", machines: "cn9", inputs: ["plot"] },
+    ])
+
+    answer(bo, [TestAnswer { job: "solve", checked: [notice] }])
+    answer(ann, [
+      TestAnswer { job: "left", checked: [notice] },
+      TestAnswer { job: "right", discarded: true },
+    ])
+    expect open_on(ann, "right").is_empty() and open_on(ann, "plot") == [notice]
+
+    answer(ann, [TestAnswer { job: "right", checked: [notice], discarded: true }])
+    expect open_on(ann, "plot").is_empty() and open_on(ann, "hit") == [notice]
+    expect ann.get("/inbox").int_at("open_jobs") == 1
+  })
+}
+
 test "the discarded total counts affected jobs' time once, whoever owns them" {
   with_server(() => {
     root = log_in("root")
@@ -1125,6 +1155,29 @@ fn Model.status(self, job: ModelJob, counted: [ModelNotice]) -> Text {
   "clear"
 }
 
+// Some chain leads from the job to one that the notice hit, and `owner` has checked it on none of
+// the chain's jobs. A chain needn't visit a job twice, so it leaves out those in `path`.
+fn Model.has_open_chain(self, owner: Str, job: ModelJob, notice: ModelNotice, path: [Int]) -> Bool {
+  if job.owner() == owner and @answer_to(job).checked.has(notice.id) { return false }
+  job.met(notice) or job.inputs().any(slot => {
+    not path.has(slot)
+      and @jobs.get(slot) is some(input)
+      and @has_open_chain(owner, input, notice, path + [slot])
+  })
+}
+
+fn Model.open_notices(self, job: ModelJob, counted: [ModelNotice]) -> List<Text> {
+  if @answer_to(job).discarded { return [] }
+  counted
+    .filter(notice => @has_open_chain(job.owner(), job, notice, []))
+    .map(notice => notice.id)
+    .sorted()
+}
+
+fn Model.is_open(self, job: ModelJob, counted: [ModelNotice]) -> Bool {
+  not @open_notices(job, counted).is_empty()
+}
+
 fn faulty_cells(notices: [ModelNotice]) -> Set<Cell> {
   Set.of(notices.flat_map(notice => notice.cells().keys()))
 }
@@ -1159,6 +1212,7 @@ fn Model.expect_verdict(self, verdict: json.Node, job: ModelJob, counted: [Model
   expect verdict.at("affected_inputs").decode<List<Text>>() == ids_of(affected)
   expect verdict.at("upstream_notices").decode<List<Text>>() == upstream.map(notice => notice.id)
   expect verdict.at("missing_inputs").decode<List<Text>>() == ids_of(missing)
+  expect verdict.at("open_notices").decode<List<Text>>() == @open_notices(job, counted)
 
   (given, shown) = (@answer_to(job), verdict.at("answer"))
   if given == TestAnswer { job: given.job } {
@@ -1209,6 +1263,7 @@ fn Model.expect_inbox(self, client: TestClient, owner: Str, asked: Asked, limit:
     page = json.parse(client.get("/inbox?cursor={cursor}&limit={limit}{asked.query}").body)
     expect page.at("direct_jobs").int() == statuses.count(status => status == "direct")
     expect page.at("downstream_jobs").int() == statuses.count(status => status == "downstream")
+    expect page.at("open_jobs").int() == theirs.count(job => @is_open(job, asked.counted))
     expect page.at("jobs").items().count() == min(limit, left.size)
     for verdict in page.at("jobs").items() {
       @expect_verdict(verdict, left.remove(left.size - 1), asked.counted)
@@ -1278,6 +1333,27 @@ test "every verdict and total matches the model, in whatever order things arrive
   steps: [(Event, Question); 20],
 ) {
   set_time_limit(5m)
+  expect_as_modeled(steps)
+}
+
+// Most of those runs have few answers on affected jobs. Here every job is stored, and notices
+// stand, before the first answer.
+test "what answers leave open matches the model" (
+  jobs: [ModelJob; 6],
+  postings: [Posting; 3],
+  entries: [(ModelEntry, Question); 6],
+) {
+  set_time_limit(5m)
+  var steps = List<(Event, Question)>()
+  for slot, job in jobs {
+    steps.push((:record(ModelJob { ..job, slot: Slot(slot) }), Question {}))
+  }
+
+  for posting in postings {
+    steps.push((:notice(Posting { ..posting, rack: none }), Question {}))
+  }
+
+  for (entry, question) in entries { steps.push((:entry(entry), question)) }
   expect_as_modeled(steps)
 }
 

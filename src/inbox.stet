@@ -1,4 +1,5 @@
 // The routes that tell a researcher which of their jobs are affected.
+import bitset { BitSet }
 import error
 import format
 import json { Json }
@@ -14,7 +15,7 @@ import ./machine_time { is_covered }
 import ./machines
 import ./notation { machines_in }
 import ./state { Answer, database, Job, State }
-import ./triage { Triage }
+import ./triage { Show, Triage }
 import ./validity { are_known, has_machine, is_valid }
 import ./wire { PageWanted, Question, Scope }
 
@@ -190,13 +191,27 @@ data Inbox is Json {
   next: Text?,
 }
 
-fn inbox(viewer: Viewer, request: Request, scope: Scope, wanted: PageWanted) -> Inbox {
+data Filter is http.Query { show: Show = :all }
+
+fn inbox(
+  viewer: Viewer,
+  request: Request,
+  scope: Scope,
+  filter: Filter,
+  wanted: PageWanted,
+) -> Inbox {
   question = scope.question()
-  database.read(request, state => inbox_of(state, viewer, question, wanted))
+  database.read(request, state => inbox_of(state, viewer, question, filter.show, wanted))
 }
 
 // That the pages together have every listed job, and the counts, are only tested.
-fn inbox_of(state: State, viewer: Viewer, question: Question, wanted: PageWanted) -> Inbox {
+fn inbox_of(
+  state: State,
+  viewer: Viewer,
+  question: Question,
+  show: Show,
+  wanted: PageWanted,
+) -> Inbox {
   claim fails == (question.notice is some(id) and state.notices.row(id) is none)
   claim if succeeds {
     every shown in result.jobs { is_listed(state, viewer, question, shown.id) }
@@ -205,6 +220,7 @@ fn inbox_of(state: State, viewer: Viewer, question: Question, wanted: PageWanted
   (owner, from, to) = (viewer.name, question.from, question.to)
   ids = state.jobs.all_by(it => it.owner).from((owner, from)).before((owner, to)).keys()
   answered = triage.of(state, assessment.assess(state, question.notice, ids), owner)
+  only = answered.narrowed(state, show)
   newest_first =
     state.jobs.all_by(it => it.owner).from((owner, from)).before((owner, to)).reversed()
   prove every id: Text {
@@ -212,7 +228,7 @@ fn inbox_of(state: State, viewer: Viewer, question: Question, wanted: PageWanted
   }
 
   page = newest_first.page(wanted.cursor, wanted.limit, (id, job) => {
-    listing(state, viewer, question, answered, id, job)
+    listing(state, viewer, question, answered, only, id, job)
   })
 
   Inbox {
@@ -238,6 +254,7 @@ fn listing(
   viewer: Viewer,
   question: Question,
   answered: Triage,
+  only: BitSet?,
   id: Str,
   job: Job,
 ) -> Verdict? {
@@ -252,6 +269,7 @@ fn listing(
 
   is_asked = job.owner == viewer.name and question.from <= job.run.time.start < question.to
   if not is_asked or answered.found.status(id) is :clear { return none }
+  if only is some(kept) and not kept.has(answered.found.number(id)) { return none }
   verdict(state, answered, id, job)
 }
 

@@ -5,9 +5,13 @@ import ./hostlist
 import ./lineage
 import ./state { State }
 
+// Which of the affected jobs an inbox lists.
+pub type Show = all | open | first
+
 // The sets hold the assessment's numbers. They only mean something for the owner's own jobs.
 pub type Triage {
   pub readonly found: Assessment,
+  owner: Text,
   still_reached: Map<Text, BitSet>,  // by each notice that's been checked on one of the jobs
   discarded: BitSet,
   open: BitSet,
@@ -30,7 +34,7 @@ pub fn of(state: State, take found: Assessment, owner: Str) -> Triage {
   }
 
   open.remove_all(discarded)
-  Triage { found, still_reached, discarded, open }
+  Triage { found, owner, still_reached, discarded, open }
 }
 
 // `checks` has the jobs on which each notice has been checked.
@@ -80,4 +84,21 @@ pub fn Triage.open_notices(self, id: Str, reaching: [Text]) -> List<Text> {
   job = @found.number(id)
   if @discarded.has(job) { return [] }
   hostlist.sorted_set(reaching.filter(notice => @still_reached.get(notice)?.has(job) else true))
+}
+
+// Returns the numbers of the jobs that `show` doesn't hide, or none if it hides nothing.
+pub fn Triage.narrowed(self, state: State, show: Show) -> BitSet? {
+  match show {
+    :all => none
+    :open => @open
+    :first => @first(state)
+  }
+}
+
+// The owner's open jobs that drew on no open job of theirs. One in a cycle drew on itself.
+fn Triage.first(self, state: State) -> BitSet {
+  inputs = @found.inputs
+  own = @open.list().filter(job => is_owned(state, @owner, @found.ids[job]))
+  in_doubt = lineage.flow(BitSet.of(own), BitSet.new(), lineage.users_of(inputs))
+  BitSet.of(own.filter(job => not inputs[job].any(input => in_doubt.has(input))))
 }

@@ -69,7 +69,7 @@ pub fn steps_from(starts: [Size], links: [List<Size>]) -> List<Size?> {
 }
 
 // Returns, for each job, those that used its results.
-pub fn users_of(inputs: [List<Size>]) -> List<List<Size>> {
+fn users_of(inputs: [List<Size>]) -> List<List<Size>> {
   claim result.size == inputs.size
   claim every job, used in inputs {
     every input in used { input < inputs.size and result[input].has(job) }
@@ -109,13 +109,27 @@ pub fn steps_downstream(exposed: [Size], inputs: [List<Size>]) -> List<Size?> {
   steps_from(exposed, users_of(inputs))
 }
 
+// What `users_of` gives, packed into one list, since a report may follow each link hundreds of
+// times. A job's users are from its place in `bounds` up to the next job's.
+pub type Users { bounds: List<u32>, all: List<u32> }
+
+pub fn Users.new(inputs: [List<Size>]) -> Users {
+  var bounds: List<u32> = [0], all = List<u32>()
+  for users in users_of(inputs) {
+    for user in users { all.push(u32(user)) }
+    bounds.push(u32(all.size))
+  }
+
+  Users { bounds, all }
+}
+
 // Returns the jobs to which results flow from one of `starts`, by way of none of `stops`. That
 // includes a chain's two ends. A report can keep thousands of these, so each takes a bit for a job.
-pub fn flow(take starts: BitSet, stops: BitSet, users: [List<Size>]) -> BitSet {
+pub fn Users.flow(self, take starts: BitSet, stops: BitSet) -> BitSet {
   starts.remove_all(stops)
   var waiting = starts.list(), reached = starts
   while waiting.pop() is some(from) {
-    for user in users[from] {
+    for user in @all[@bounds[from]..@bounds[from + 1]] {
       if not stops.has(user) and reached.add(user) { waiting.push(user) }
     }
   }

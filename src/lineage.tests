@@ -16,8 +16,8 @@ test "a long chain is followed to its end" {
 }
 
 test "results flow around a stop, and neither from it nor through it" {
-  users = users_of([[], [0], [0], [1, 2], [1], [3, 6], [5]])
-  expect flow(BitSet.of([0]), BitSet.of([1]), users).list() == [0, 2, 3, 5, 6]
-  expect flow(BitSet.of([0]), BitSet.of([1, 2]), users).list() == [0]
-  expect flow(BitSet.of([0, 6]), BitSet.of([0]), users).list() == [5, 6]
+  users = Users([[], [0], [0], [1, 2], [1], [3, 6], [5]])
+  expect users.flow(BitSet.of([0]), BitSet.of([1])).list() == [0, 2, 3, 5, 6]
+  expect users.flow(BitSet.of([0]), BitSet.of([1, 2])).list() == [0]
+  expect users.flow(BitSet.of([0, 6]), BitSet.of([0])).list() == [5, 6]
 }

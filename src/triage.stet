@@ -20,15 +20,15 @@ pub type Triage {
 pub fn of(state: State, take found: Assessment, owner: Str) -> Triage {
   Answered { checks, discarded } = answered_by(state, owner, found.ids)
   is_checked = found.faults.notices.map(notice => checks.has(notice))
-  users = lineage.users_of(found.inputs)
+  users = lineage.Users(found.inputs)
 
   // Nothing stops a notice that's never been checked, so one search does for all of those.
-  var open = lineage.flow(hit_by_unchecked(found.hits, is_checked), BitSet.new(), users)
+  var open = users.flow(hit_by_unchecked(found.hits, is_checked), BitSet.new())
   var still_reached = Map<Text, BitSet>()
   for at, starts in hit_by_each_checked(found.hits, is_checked) {
     notice = found.faults.notices[at]
     stops = checks.get(notice) else continue
-    reached = lineage.flow(starts, BitSet.of(stops), users)
+    reached = users.flow(starts, BitSet.of(stops))
     open.add_all(reached)
     still_reached[notice] = reached
   }
@@ -99,6 +99,6 @@ pub fn Triage.narrowed(self, state: State, show: Show) -> BitSet? {
 fn Triage.first(self, state: State) -> BitSet {
   inputs = @found.inputs
   own = @open.list().filter(job => is_owned(state, @owner, @found.ids[job]))
-  in_doubt = lineage.flow(BitSet.of(own), BitSet.new(), lineage.users_of(inputs))
+  in_doubt = lineage.Users(inputs).flow(BitSet.of(own), BitSet.new())
   BitSet.of(own.filter(job => not inputs[job].any(input => in_doubt.has(input))))
 }

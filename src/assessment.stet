@@ -98,8 +98,21 @@ fn Numbering.add(edit self, ids: [Text]) -> List<Size> {
   numbers
 }
 
-// A job that was directly exposed, and the positions of the faults that it met.
-pub data Hit { job: Size, faults: List<Size> }
+// Jobs that were directly exposed, and the positions of the faults that each of them met. A wide
+// fault hits many jobs alike, so those share a hit, and a verdict goes through its faults once.
+pub data Hit { jobs: List<Size>, faults: List<Size> }
+
+// The jobs that met each list of faults.
+type Groups = Map<List<Size>, List<Size>>
+
+fn hits_of(take groups: Groups) -> List<Hit> {
+  claim every hit in result { (old groups).get(hit.faults) == some(hit.jobs) }
+  claim every faults, jobs in old groups { result.has(Hit { jobs, faults }) }
+
+  var hits = List<Hit>()
+  for (faults, jobs) in take groups.into_list() { hits.push(Hit { jobs, faults }) }
+  hits
+}
 
 // The jobs that were asked about and all that they drew on, each under a number.
 pub type Assessment {
@@ -132,7 +145,7 @@ pub fn assess(state: State, wanted: Text?, ids: [Text]) -> Assessment {
 
   faults = standing_faults(state, wanted)
   by_time = timeline.of(faults.blocks)
-  var jobs = Numbering {}, inputs = List<List<Size>>(), hits = List<Hit>()
+  var jobs = Numbering {}, inputs = List<List<Size>>(), groups = Groups()
   _ = jobs.add(ids)
   while inputs.size < jobs.ids.size {
     // A visited job's inputs all have numbers, so the search ends with none left out.
@@ -140,8 +153,8 @@ pub fn assess(state: State, wanted: Text?, ids: [Text]) -> Assessment {
       are_numbers(numbers, inputs_of(state, jobs.ids[n]), jobs.ids)
     }
 
-    // Just those jobs that have been visited and were exposed are in `hits`.
-    invariant are_hits(state, faults.blocks, jobs.ids[..inputs.size], hits)
+    // Just those jobs that have been visited and were exposed are in `groups`.
+    invariant are_grouped(state, faults.blocks, jobs.ids[..inputs.size], groups)
 
     number = inputs.size
     job = state.jobs.get(jobs.ids[number]) else {
@@ -151,10 +164,12 @@ pub fn assess(state: State, wanted: Text?, ids: [Text]) -> Assessment {
 
     inputs.push(jobs.add(job.inputs))
     positions = faults_met(job.run, faults.blocks, by_time)
-    if not positions.is_empty() { hits.push(Hit { job: number, faults: positions }) }
+    if not positions.is_empty() { groups.get_or_insert(positions, []).push(number) }
   }
 
-  exposed = hits.map(hit => hit.job)
+  hits = hits_of(groups)
+  prove are_hits(state, faults.blocks, jobs.ids, hits)
+  exposed = hits.flat_map(hit => hit.jobs)
   steps = lineage.steps_downstream(exposed, inputs)
   proof hits_are_direct(state, wanted, faults, jobs.ids, hits)
   prove every number, id in jobs.ids { exposed.has(number) == is_direct(state, wanted, id) }
@@ -230,7 +245,7 @@ fn notices_met(notices: [Text], hits: [Hit], reached: [Size?]) -> List<Text> {
 
   var is_met = List.filled(notices.size, false), found = List<Text>()
   for done, hit in hits {
-    if reached[hit.job] is not none {
+    if hit.jobs.any(job => reached[job] is not none) {
       for next, fault in hit.faults {
         invariant every at in 0..notices.size {
           is_met[at]

@@ -159,3 +159,13 @@ test "a report's time doesn't grow with the notices from other times" (
 
   expect_quickly_clear(state)
 }
+
+test "jobs that met the same notices take memory for that list once" {
+  var state = State {}
+  for n in 0..300 { add_notice(edit state, n.zero_pad(3), 0) }
+  ids = List.filled_by(2_000, n => "{n}")
+  for n, id in ids { add_job(edit state, id, 0, ["{n - 1}"]) }
+  upstream =
+    tasks.isolated(limits: little_memory, () => assess(state, none, ids).upstream_notices("1999"))
+  expect upstream.size == 300
+}

@@ -59,7 +59,9 @@ fn is_owned(state: State, owner: Str, id: Str) -> Bool {
 fn hit_by_unchecked(hits: [Hit], is_checked: [Bool]) -> BitSet {
   var jobs = BitSet.new()
   for hit in hits {
-    if hit.faults.any(fault => not is_checked[fault]) { jobs.add(hit.job) }
+    if hit.faults.any(fault => not is_checked[fault]) {
+      for job in hit.jobs { jobs.add(job) }
+    }
   }
 
   jobs
@@ -70,7 +72,9 @@ fn hit_by_each_checked(hits: [Hit], is_checked: [Bool]) -> List<BitSet> {
   var jobs = List.filled(is_checked.size, BitSet.new())
   for hit in hits {
     for fault in hit.faults {
-      if is_checked[fault] { jobs[fault].add(hit.job) }
+      if is_checked[fault] {
+        for job in hit.jobs { jobs[fault].add(job) }
+      }
     }
   }
 

@@ -36,12 +36,30 @@ spec fn is_missed(state: State, faults: [Block], id: Str) -> Bool {
   if state.jobs.contents().get(id) is some(job) { are_met([], job.run, faults) } else { true }
 }
 
+spec fn is_in_a_hit(job: Int, hits: [Hit]) -> Bool {
+  any hit in hits {
+    any each in hit.jobs { each == job }
+  }
+}
+
 spec fn are_hits(state: State, faults: [Block], ids: [Text], hits: [Hit]) -> Bool {
   (every hit in hits {
-    hit.job < ids.size and is_hit(state, faults, ids[hit.job], hit.faults)
+    every job in hit.jobs {
+      job < ids.size and is_hit(state, faults, ids[job], hit.faults)
+    }
+  }) and every job, id in ids { is_missed(state, faults, id) or is_in_a_hit(job, hits) }
+}
+
+spec fn are_grouped(state: State, faults: [Block], ids: [Text], groups: Groups) -> Bool {
+  (every positions, jobs in groups {
+    every job in jobs {
+      job < ids.size and is_hit(state, faults, ids[job], positions)
+    }
   })
     and every job, id in ids {
-      is_missed(state, faults, id) or any hit in hits { hit.job == job }
+      is_missed(state, faults, id) or any _, jobs in groups {
+        any each in jobs { each == job }
+      }
     }
 }
 
@@ -53,9 +71,7 @@ proof fn hit_is_met(state: State, wanted: Text?, faults: Faults, id: Str, positi
 
 proof fn hits_are_direct(state: State, wanted: Text?, faults: Faults, ids: [Text], hits: [Hit]) {
   require faults.are_standing(state, wanted), are_hits(state, faults.blocks, ids, hits)
-  claim every job, id in ids {
-    is_direct(state, wanted, id) == any hit in hits { hit.job == job }
-  }
+  claim every job, id in ids { is_direct(state, wanted, id) == is_in_a_hit(job, hits) }
 }
 
 // What `lineage.steps_downstream` gives, if it starts from the directly affected jobs.
@@ -157,7 +173,8 @@ proof fn steps_are_true(
 // The fault at this position was met by one of the jobs that are `reached`.
 spec fn is_reached(at: Int, hits: [Hit], reached: [Size?]) -> Bool {
   any hit in hits {
-    reached.get(hit.job) is some(some(_)) and any fault in hit.faults { fault == at }
+    (any job in hit.jobs { reached.get(job) is some(some(_)) })
+      and any fault in hit.faults { fault == at }
   }
 }
 
@@ -312,9 +329,10 @@ proof fn listed_is_upstream(
   }
 
   if found.hits.first_where(hit => is_reached(at, [hit], reached)) is some(hit)
-      and reached[hit.job] is some(count) {
-    source = found.ids[hit.job]
-    reached_is_drawn_on(state, found.ids, found.inputs, job, starts, reached, hit.job, count)
+      and hit.jobs.first_where(each => reached[each] is not none) is some(exposed)
+      and reached[exposed] is some(count) {
+    source = found.ids[exposed]
+    reached_is_drawn_on(state, found.ids, found.inputs, job, starts, reached, exposed, count)
     hit_is_met(state, wanted, found.faults, source, hit.faults)
   }
 }
@@ -359,8 +377,9 @@ proof fn upstream_is_listed(
 
   hits_are_direct(state, wanted, found.faults, found.ids, found.hits)
 
-  if found.hits.first_where(hit => found.ids[hit.job] == source and reached[hit.job] is not none)
-      is some(hit) {
+  if found.hits.first_where(
+    hit => hit.jobs.any(each => found.ids[each] == source and reached[each] is not none)
+  ) is some(hit) {
     hit_is_met(state, wanted, found.faults, source, hit.faults)
     if found.faults.notices.find(notice) is some(at) { prove is_reached(at, found.hits, reached) }
   }

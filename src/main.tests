@@ -844,6 +844,16 @@ test "one bad entry refuses the whole request" {
   })
 }
 
+test "a request's answers may take 8 MB" {
+  with_server(() => {
+    root = log_in("root")
+    empty = `{"answers":[]}`
+    largest = empty + " ".repeat(8_000_000 - empty.size)
+    expect root.post("/answers", largest).status() == 200
+    expect root.post("/answers", largest + " ").status() == 413
+  })
+}
+
 test "an answer is gone for good once its job's record changes, and not before" {
   with_server(() => {
     root = log_in("root")

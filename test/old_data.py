@@ -47,6 +47,15 @@ def check_machines():
     assert call(olga, "POST", "/notices", notice, 201)["machines_without_jobs"] == "cn007"
 
 
+def check_answers():
+    """The saved job has no answer until its owner gives one."""
+    ann = log_in("ann")
+    verdict = call(ann, "GET", "/jobs/1")
+    assert "answer" not in verdict and verdict["open_notices"]
+    call(ann, "POST", "/answers", {"answers": [{"job": "1", "checked": verdict["open_notices"]}]})
+    assert call(ann, "GET", "/jobs/1")["open_notices"] == []
+
+
 def disable(admin, name, status):
     call(log_in(admin), "PATCH", f"/accounts/{name}", {"disabled": True}, status)
 
@@ -56,6 +65,7 @@ server = start()
 try:
     check_roles()
     check_machines()
+    check_answers()
 
     # The saved admins are equals, and one who's made at a start outranks them both.
     disable("root", "ada", 403)

@@ -1,0 +1,84 @@
+#!/usr/bin/env python3
+"""Runs the built server on the largest requests to POST /answers, and on a long answered chain."""
+import time
+
+from harness import PASSWORD, call, log_in, start
+
+JOBS = 100_000
+NOTICES = 300
+ENTRIES = 10_000
+
+
+def at(second):
+    return time.strftime("%Y-%m-%dT%H:%M:%SZ", time.gmtime(1_700_000_000 + second))
+
+
+def upload(root, first, project="p", replace=False):
+    """Job n runs in second n, on the results of the one before."""
+    jobs = [{"id": str(n), "owner": "ann", "project": project, "machines": "cn1", "start": at(n),
+             "end": at(n + 1), "inputs": [str(n - 1)] if n else []}
+            for n in range(first, first + ENTRIES)]
+    return call(root, "POST", "/jobs", {"jobs": jobs, "replace": replace})
+
+
+def post_notices(root):
+    """Each hits the first half of the chain."""
+    notice = {"summary": "Bad memory", "machines": "cn1", "start": at(0), "end": at(JOBS // 2)}
+    return [call(root, "POST", "/notices", notice, 201)["id"] for _ in range(NOTICES)]
+
+
+def send(ann, entries, status=200):
+    return call(ann, "POST", "/answers", {"answers": entries}, status)
+
+
+def answer_the_latest(ann, notices):
+    """The first 30 entries check all the notices between them, and the later half discard.
+
+    So each notice stays open on 90,000 jobs. The request is at both limits, and just under 8 MB.
+    """
+    entries = [{"job": str(JOBS - ENTRIES + n), "checked": notices[n % 30 * 10:][:10],
+                "discarded": n >= ENTRIES // 2, "note": "n" * 370} for n in range(ENTRIES)]
+    send(ann, entries + [{"job": "0"}], 413)
+    send(ann, [dict(entries[0], checked=notices[:11])] + entries[1:], 413)
+    send(ann, [{"job": "0", "checked": [""] * 1_990_000}], 413)
+    send(ann, [{"job": ""}] * 600_000, 413)
+    assert call(ann, "GET", "/inbox")["open_jobs"] == JOBS
+    assert send(ann, entries) == {"saved": ENTRIES}
+
+
+def check_reports(root, ann, notices):
+    open_jobs = JOBS - ENTRIES + 29
+    latest = call(ann, "GET", "/inbox?limit=200")
+    assert latest["open_jobs"] == open_jobs and latest["jobs"][0]["answer"]["discarded"]
+    still_open = call(ann, "GET", "/inbox?show=open&limit=200")["jobs"]
+    assert still_open[0]["id"] == str(open_jobs - 1)
+    assert [job["open_notices"] for job in still_open[:2]] == [notices[-10:], notices[-20:]]
+    assert [job["id"] for job in call(ann, "GET", "/inbox?show=first")["jobs"]] == ["0"]
+    assert call(root, "GET", f"/jobs/{JOBS - ENTRIES - 1}")["open_notices"] == notices
+    assert call(root, "GET", "/projects/p/totals")["machine_seconds"]["discarded"] == ENTRIES // 2
+
+
+def replace_the_answered(root, ann):
+    assert upload(root, JOBS - ENTRIES, project="q", replace=True)["replaced"] == ENTRIES
+    assert call(ann, "GET", "/inbox")["open_jobs"] == JOBS
+
+
+server = start()
+try:
+    root = log_in("root")
+    call(root, "POST", "/accounts", {"name": "ann", "password": PASSWORD, "role": "researcher"}, 201)
+    ann = log_in("ann")
+    for first in range(0, JOBS, ENTRIES):
+        upload(root, first)
+    notices = post_notices(root)
+    answer_the_latest(ann, notices)
+    check_reports(root, ann, notices)
+
+    server.kill()
+    server.wait()
+    server = start()
+    check_reports(root, ann, notices)
+    replace_the_answered(root, ann)
+finally:
+    server.kill()
+    server.wait()

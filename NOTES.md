@@ -69,6 +69,7 @@ None.
 - Replacing a job's record removes only that job's answer. Checks on later jobs stay, and count.
 - Nothing that drew on an open job in a cycle is first, so `show=first` can be empty while jobs are
   open. `show=open` lists them.
-- An answer is part of its verdict, so it can move the point at which a large page ends early.
+- `answer` and `open_notices` don't count toward the megabyte at which a page ends early, so that
+  answering never moves a page's end. A page with very long answers needs a smaller `limit`.
 - Times are from 1970 to 9999, and may be in the future.
 - Someone else's job or project gets 404, as does a project that has no jobs and was never `PUT`.

@@ -38,8 +38,6 @@ data Verdict is Json {
   affected_inputs: List<Text>,
   upstream_notices: List<Text>,
   missing_inputs: List<Text>,
-  open_notices: List<Text>,
-  answer: Answer?,
 }
 
 // The verdict is on a stored job, and says what the stored jobs and notices imply.
@@ -66,7 +64,6 @@ spec fn Verdict.is_true(self, state: State, wanted: Text?) -> Bool {
       == job.inputs.filter(input => true_status(state, wanted, input) is not :clear)
     and are_upstream(@upstream_notices, state, wanted, @id)
     and @missing_inputs == job.inputs.filter(input => state.jobs.contents().get(input) is none)
-    and @answer == state.answers.contents().get(@id)
 }
 
 spec fn are_exposures(all: [Exposure], state: State, wanted: Text?, id: Str) -> Bool {
@@ -97,15 +94,14 @@ spec fn names_shared(state: State, list: Str, run: Block, fault: Block) -> Bool 
   }
 }
 
-fn verdict(state: State, answered: Triage, id: Str, job: Job) -> Verdict {
+fn verdict(state: State, found: Assessment, id: Str, job: Job) -> Verdict {
   claim result.id == id
   claim every wanted: Text? {
-    if answered.found.is_of(state, wanted) and state.jobs.row(id) == some(job) {
+    if found.is_of(state, wanted) and state.jobs.row(id) == some(job) {
       result.is_true(state, wanted)
     }
   }
 
-  found = answered.found
   exposed = exposure.exposed_seconds_of(job.run, found.faults.blocks)
   prove every wanted: Text? {
     if found.is_of(state, wanted) {
@@ -124,8 +120,6 @@ fn verdict(state: State, answered: Triage, id: Str, job: Job) -> Verdict {
     )
   }
 
-  (shared, upstream) = (exposures(state, found, job), found.upstream_notices(id))
-  open_notices = answered.open_notices(id, shared.map(shown => shown.notice) + upstream)
   Verdict {
     id,
     project: job.project,
@@ -133,12 +127,10 @@ fn verdict(state: State, answered: Triage, id: Str, job: Job) -> Verdict {
     end: wire.timestamp(job.run.time.end),
     status: found.status(id),
     exposed_machine_seconds: exposed,
-    exposures: shared,
+    exposures: exposures(state, found, job),
     affected_inputs: job.inputs.filter(input => found.status(input) is not :clear),
-    upstream_notices: upstream,
+    upstream_notices: found.upstream_notices(id),
     missing_inputs: job.inputs.filter(input => not state.jobs.has(input)),
-    open_notices,
-    answer: state.answers.get(id),
   }
 }
 
@@ -182,12 +174,28 @@ fn exposure_to(state: State, run: Block, notice: Str, fault: Block) -> Exposure?
   }
 }
 
+// A verdict, with what the job's owner has answered, and what that leaves open.
+data AnsweredVerdict is Json {
+  verdict: format.Flat<Verdict>,
+  open_notices: List<Text>,
+  answer: Answer?,
+}
+
+fn with_answer(state: State, answered: Triage, shown: Verdict) -> AnsweredVerdict {
+  reaching = shown.exposures.map(shared => shared.notice) + shown.upstream_notices
+  AnsweredVerdict {
+    verdict: format.Flat { value: shown },
+    open_notices: answered.open_notices(shown.id, reaching),
+    answer: state.answers.get(shown.id),
+  }
+}
+
 // The counts cover every page.
 data Inbox is Json {
   direct_jobs: Int,
   downstream_jobs: Int,
   open_jobs: Int,
-  jobs: List<Verdict>,
+  jobs: List<AnsweredVerdict>,
   next: Text?,
 }
 
@@ -214,7 +222,7 @@ fn inbox_of(
 ) -> Inbox {
   claim fails == (question.notice is some(id) and state.notices.row(id) is none)
   claim if succeeds {
-    every shown in result.jobs { is_listed(state, viewer, question, shown.id) }
+    every shown in result.jobs { is_listed(state, viewer, question, shown.verdict.value.id) }
   }
 
   (owner, from, to) = (viewer.name, question.from, question.to)
@@ -227,15 +235,16 @@ fn inbox_of(
     if newest_first.plan.rows.get(id) is some(job) { state.jobs.row(id) == some(job) }
   }
 
+  // Large verdicts end a page early. Answers are added afterward, so that they can't move its end.
   page = newest_first.page(wanted.cursor, wanted.limit, (id, job) => {
-    listing(state, viewer, question, answered, only, id, job)
+    listing(state, viewer, question, answered.found, only, id, job)
   })
 
   Inbox {
     direct_jobs: ids.count(id => answered.found.status(id) is :direct),
     downstream_jobs: ids.count(id => answered.found.status(id) is :downstream),
     open_jobs: ids.count(id => answered.is_open(id)),
-    jobs: page.items,
+    jobs: page.items.map(shown => with_answer(state, answered, shown)),
     next: page.next,
   }
 }
@@ -253,12 +262,12 @@ fn listing(
   state: State,
   viewer: Viewer,
   question: Question,
-  answered: Triage,
+  found: Assessment,
   only: BitSet?,
   id: Str,
   job: Job,
 ) -> Verdict? {
-  spec is_stored = answered.found.is_of(state, question.notice) and state.jobs.row(id) == some(job)
+  spec is_stored = found.is_of(state, question.notice) and state.jobs.row(id) == some(job)
   claim if is_stored {
     (result is not none) == is_listed(state, viewer, question, id)
   }
@@ -268,13 +277,13 @@ fn listing(
   }
 
   is_asked = job.owner == viewer.name and question.from <= job.run.time.start < question.to
-  if not is_asked or answered.found.status(id) is :clear { return none }
-  if only is some(kept) and not kept.has(answered.found.number(id)) { return none }
-  verdict(state, answered, id, job)
+  if not is_asked or found.status(id) is :clear { return none }
+  if only is some(kept) and not kept.has(found.number(id)) { return none }
+  verdict(state, found, id, job)
 }
 
 data JobView is Json {
-  verdict: format.Flat<Verdict>,
+  answered: format.Flat<AnsweredVerdict>,
   owner: Text,
   machines: Text,
   inputs: List<Text>,
@@ -291,13 +300,17 @@ fn job_for(state: State, viewer: Viewer, id: Str) -> JobView {
   // Someone else's job gets the very same refusal as one that doesn't exist.
   claim if not may_see { fails refusal and identical(refusal, error.not_found()) }
   claim if may_see {
-    succeeds and result.verdict.value.id == id and result.verdict.value.is_true(state, none)
+    succeeds
+      and result.answered.value.verdict.value.id == id
+      and result.answered.value.verdict.value.is_true(state, none)
   }
 
   job = error.found(access.visible_job(state, viewer, id))
   answered = triage.of(state, assessment.assess(state, none, [id]), job.owner)
   JobView {
-    verdict: format.Flat { value: verdict(state, answered, id, job) },
+    answered: format.Flat {
+      value: with_answer(state, answered, verdict(state, answered.found, id, job)),
+    },
     owner: job.owner,
     machines: machines.list_of(state, job.run.machines),
     inputs: job.inputs,

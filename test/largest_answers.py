@@ -42,8 +42,14 @@ def answer_the_latest(ann, notices):
     send(ann, [dict(entries[0], checked=notices[:11])] + entries[1:], 413)
     send(ann, [{"job": "0", "checked": [""] * 1_990_000}], 413)
     send(ann, [{"job": ""}] * 600_000, 413)
-    assert call(ann, "GET", "/inbox")["open_jobs"] == JOBS
+    before = call(ann, "GET", "/inbox?limit=200")
+    assert before["open_jobs"] == JOBS and len(before["jobs"]) < 200
     assert send(ann, entries) == {"saved": ENTRIES}
+
+    # The page ends early, and just where it did.
+    after = call(ann, "GET", "/inbox?limit=200")
+    assert [job["id"] for job in after["jobs"]] == [job["id"] for job in before["jobs"]]
+    assert after["next"] == before["next"]
 
 
 def check_reports(root, ann, notices):

@@ -61,6 +61,74 @@ pub spec fn is_discarded(state: State, id: Str) -> Bool {
   state.answers.contents().get(id) is some(answer) and answer.discarded
 }
 
+pub spec fn is_owned_by(state: State, owner: Str, id: Str) -> Bool {
+  state.jobs.contents().get(id) is some(job) and job.owner == owner
+}
+
+pub spec fn has_checked(state: State, owner: Str, id: Str, notice: Str) -> Bool {
+  is_owned_by(state, owner, id)
+    and state.answers.contents().get(id) is some(answer)
+    and answer.checked.has(notice)
+}
+
+// The notice hit the job, or one that it drew on.
+pub spec fn reaches(state: State, wanted: Text?, id: Str, notice: Str) -> Bool {
+  met(state, wanted, id, notice) or any source: Text {
+    drew_on(state, id, source) and met(state, wanted, source, notice)
+  }
+}
+
+// A chain of this many links leads from `id` to a job that the notice hit, and `owner` has checked
+// the notice on none of the chain's jobs.
+pub spec fn comes_unchecked(
+  state: State,
+  wanted: Text?,
+  owner: Str,
+  id: Str,
+  notice: Str,
+  links: Int,
+) -> Bool {
+  decreases links
+
+  if has_checked(state, owner, id, notice) { return false }
+  if links <= 0 { return met(state, wanted, id, notice) }
+  any input in inputs_of(state, id) {
+    comes_unchecked(state, wanted, owner, input, notice, links - 1)
+  }
+}
+
+pub spec fn still_reaches(state: State, wanted: Text?, owner: Str, id: Str, notice: Str) -> Bool {
+  opaque
+
+  any chain: Chain {
+    chain.links >= 0 and comes_unchecked(state, wanted, owner, id, notice, chain.links)
+  }
+}
+
+pub spec fn is_open_on(state: State, wanted: Text?, id: Str, notice: Str) -> Bool {
+  state.jobs.contents().get(id) is some(job)
+    and not is_discarded(state, id)
+    and still_reaches(state, wanted, job.owner, id, notice)
+}
+
+pub spec fn is_open(state: State, wanted: Text?, id: Str) -> Bool {
+  opaque
+
+  any notice: Text { is_open_on(state, wanted, id, notice) }
+}
+
+pub spec fn is_first(state: State, wanted: Text?, id: Str) -> Bool {
+  opaque
+
+  state.jobs.contents().get(id) is some(job)
+    and is_open(state, wanted, id)
+    and not any source: Text {
+      drew_on(state, id, source)
+        and is_owned_by(state, job.owner, source)
+        and is_open(state, wanted, source)
+    }
+}
+
 pub spec fn is_faulty(state: State, wanted: Text?, machine: Int, second: Int) -> Bool {
   any notice: Text {
     counted_fault(state, wanted, notice) is some(fault) and fault.covers(machine, second)

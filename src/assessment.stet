@@ -136,6 +136,25 @@ pub spec fn Assessment.is_of(self, state: State, wanted: Text?) -> Bool {
     and every number, id in @ids { status_at(@steps[number]) == true_status(state, wanted, id) }
 }
 
+pub spec fn has_hit(hits: [Hit], job: Int, fault: Int) -> Bool {
+  any hit in hits {
+    (any each in hit.jobs { each == job }) and any each in hit.faults { each == fault }
+  }
+}
+
+// What the parts of an assessment that other modules can read mean.
+pub proof fn parts_are_true(found: Assessment, state: State, wanted: Text?) {
+  require found.is_of(state, wanted)
+  claim found.faults.are_standing(state, wanted) and are_inputs(state, found.ids, found.inputs)
+  claim every job, id in found.ids {
+    every at, notice in found.faults.notices {
+      has_hit(found.hits, job, at) == met(state, wanted, id, notice)
+    }
+  } by {
+    hits_are_met(state, wanted, found.faults, found.ids, found.hits, job, at)
+  }
+}
+
 // An input whose record hasn't come yet counts as clear.
 pub fn assess(state: State, wanted: Text?, ids: [Text]) -> Assessment {
   claim fails == (wanted is some(id) and state.notices.row(id) is none)
@@ -191,6 +210,10 @@ fn faults_met(run: Block, faults: [Block], by_time: Timeline) -> List<Size> {
 }
 
 pub fn Assessment.number(self, id: Str) -> Size {
+  claim every state: State, wanted: Text? {
+    if @is_of(state, wanted) { result < @ids.size and @ids[result] == id }
+  }
+
   @numbers.get(id) else panic("only an assessed job or its input is asked about")
 }
 

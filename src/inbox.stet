@@ -1,5 +1,4 @@
 // The routes that tell a researcher which of their jobs are affected.
-import bitset { BitSet }
 import error
 import format
 import json { Json }
@@ -7,7 +6,7 @@ import time { Timestamp }
 import server/http { Request }
 import server/verbs { Verbs }
 import ./access { Viewer }
-import ./affected { are_upstream, is_faulty, met, time_where }
+import ./affected { are_upstream, is_faulty, is_owned_by, met, reaches, time_where }
 import ./assessment { Assessment, Status, true_status }
 import ./blocks { Block, share_a_moment_on_a_machine }
 import ./exposure
@@ -15,7 +14,7 @@ import ./machine_time { is_covered }
 import ./machines
 import ./notation { machines_in }
 import ./state { Answer, database, Job, State }
-import ./triage { Show, Triage }
+import ./triage { Selection, Show, Triage, are_open, is_shown }
 import ./validity { are_known, has_machine, is_valid }
 import ./wire { PageWanted, Question, Scope }
 
@@ -181,13 +180,44 @@ data AnsweredVerdict is Json {
   answer: Answer?,
 }
 
+spec fn AnsweredVerdict.is_true(self, state: State, wanted: Text?, id: Str) -> Bool {
+  @verdict.value.id == id
+    and @verdict.value.is_true(state, wanted)
+    and are_open(@open_notices, state, wanted, id)
+    and @answer == state.answers.contents().get(id)
+}
+
 fn with_answer(state: State, answered: Triage, shown: Verdict) -> AnsweredVerdict {
+  claim result.verdict.value.id == shown.id
+  claim every wanted: Text? {
+    if answered.is_of(state, wanted)
+        and is_owned_by(state, answered.owner, shown.id)
+        and shown.is_true(state, wanted) {
+      result.is_true(state, wanted, shown.id)
+    }
+  }
+
   reaching = shown.exposures.map(shared => shared.notice) + shown.upstream_notices
+  prove every wanted: Text?, notice: Text {
+    if shown.is_true(state, wanted) {
+      reaching.has(notice) == reaches(state, wanted, shown.id, notice)
+    }
+  }
+
   AnsweredVerdict {
     verdict: format.Flat { value: shown },
     open_notices: answered.open_notices(shown.id, reaching),
     answer: state.answers.get(shown.id),
   }
+}
+
+fn with_answers(state: State, answered: Triage, verdicts: [Verdict]) -> List<AnsweredVerdict> {
+  claim result.size == verdicts.size
+  claim every at, shown in result { shown.verdict.value.id == verdicts[at].id }
+
+  var all = List<AnsweredVerdict>()
+  for shown in verdicts { all.push(with_answer(state, answered, shown)) }
+  all
 }
 
 // The counts cover every page.
@@ -222,39 +252,48 @@ fn inbox_of(
 ) -> Inbox {
   claim fails == (question.notice is some(id) and state.notices.row(id) is none)
   claim if succeeds {
-    every shown in result.jobs { is_listed(state, viewer, question, shown.verdict.value.id) }
+    every shown in result.jobs {
+      is_listed(state, viewer, question, show, shown.verdict.value.id)
+    }
   }
 
   (owner, from, to) = (viewer.name, question.from, question.to)
   ids = state.jobs.all_by(it => it.owner).from((owner, from)).before((owner, to)).keys()
-  answered = triage.of(state, assessment.assess(state, question.notice, ids), owner)
-  only = answered.narrowed(state, show)
+  answered = triage.of(state, question.notice, owner, ids)
+  (found, selected) = (answered.found, answered.select(state, show))
+  prove selected.is_of(state, question.notice, viewer.name, found.ids)
   newest_first =
     state.jobs.all_by(it => it.owner).from((owner, from)).before((owner, to)).reversed()
   prove every id: Text {
     if newest_first.plan.rows.get(id) is some(job) { state.jobs.row(id) == some(job) }
   }
 
-  // Large verdicts end a page early. Answers are added afterward, so that they can't move its end.
   page = newest_first.page(wanted.cursor, wanted.limit, (id, job) => {
-    listing(state, viewer, question, answered.found, only, id, job)
+    listing(state, viewer, question, found, selected, id, job)
   })
 
+  prove every shown in page.items { is_listed(state, viewer, question, show, shown.id) }
+
+  // Large verdicts end a page early. Answers are added afterward, so that they can't move its end.
   Inbox {
-    direct_jobs: ids.count(id => answered.found.status(id) is :direct),
-    downstream_jobs: ids.count(id => answered.found.status(id) is :downstream),
+    direct_jobs: ids.count(id => found.status(id) is :direct),
+    downstream_jobs: ids.count(id => found.status(id) is :downstream),
     open_jobs: ids.count(id => answered.is_open(id)),
-    jobs: page.items.map(shown => with_answer(state, answered, shown)),
+    jobs: with_answers(state, answered, page.items),
     next: page.next,
   }
 }
 
-// The job is the viewer's own, started in the period that's asked about, and is affected.
-spec fn is_listed(state: State, viewer: Viewer, question: Question, id: Str) -> Bool {
+// The job is the viewer's own, started in the period that's asked about, is affected, and isn't
+// hidden by `show`.
+spec fn is_listed(state: State, viewer: Viewer, question: Question, show: Show, id: Str) -> Bool {
+  opaque
+
   state.jobs.contents().get(id) is some(job)
     and job.owner == viewer.name
     and question.from <= job.run.time.start < question.to
     and true_status(state, question.notice, id) is not :clear
+    and is_shown(state, question.notice, show, id)
 }
 
 // This decides what an inbox lists. The index only saves it from being asked about every job.
@@ -263,13 +302,13 @@ fn listing(
   viewer: Viewer,
   question: Question,
   found: Assessment,
-  only: BitSet?,
+  selected: Selection,
   id: Str,
   job: Job,
 ) -> Verdict? {
   spec is_stored = found.is_of(state, question.notice) and state.jobs.row(id) == some(job)
-  claim if is_stored {
-    (result is not none) == is_listed(state, viewer, question, id)
+  claim if is_stored and selected.is_of(state, question.notice, viewer.name, found.ids) {
+    (result is not none) == is_listed(state, viewer, question, selected.show, id)
   }
 
   claim if is_stored and result is some(shown) {
@@ -278,7 +317,7 @@ fn listing(
 
   is_asked = job.owner == viewer.name and question.from <= job.run.time.start < question.to
   if not is_asked or found.status(id) is :clear { return none }
-  if only is some(kept) and not kept.has(found.number(id)) { return none }
+  if not selected.has(found.number(id)) { return none }
   verdict(state, found, id, job)
 }
 
@@ -299,14 +338,10 @@ fn job_for(state: State, viewer: Viewer, id: Str) -> JobView {
 
   // Someone else's job gets the very same refusal as one that doesn't exist.
   claim if not may_see { fails refusal and identical(refusal, error.not_found()) }
-  claim if may_see {
-    succeeds
-      and result.answered.value.verdict.value.id == id
-      and result.answered.value.verdict.value.is_true(state, none)
-  }
+  claim if may_see { succeeds and result.answered.value.is_true(state, none, id) }
 
   job = error.found(access.visible_job(state, viewer, id))
-  answered = triage.of(state, assessment.assess(state, none, [id]), job.owner)
+  answered = triage.of(state, none, job.owner, [id])
   JobView {
     answered: format.Flat {
       value: with_answer(state, answered, verdict(state, answered.found, id, job)),

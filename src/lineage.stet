@@ -1,6 +1,9 @@
 // How results flow from job to job. Jobs are numbered from 0 here, and `inputs[job]` lists those
 // that supplied its input. Records can arrive in any order, so nothing rules out a cycle.
 import bitset { BitSet }
+import ./affected { Chain }
+
+part proofs/lineage
 
 // A job with 0 steps is one of `starts`, and any other is linked from a job with one step fewer.
 // Following those links back always ends at a start, so a cycle can't vouch for itself.
@@ -111,27 +114,127 @@ pub fn steps_downstream(exposed: [Size], inputs: [List<Size>]) -> List<Size?> {
 
 // What `users_of` gives, packed into one list, since a report may follow each link hundreds of
 // times. A job's users are from its place in `bounds` up to the next job's.
-pub type Users { bounds: List<u32>, all: List<u32> }
+pub type Users {
+  pub readonly inputs: ProofOnly<List<List<Size>>>,
+  bounds: List<u32>,
+  all: List<u32>,
+}
+  claim @bounds.size == @inputs.size + 1
+  claim every from in 0..@inputs.size {
+    are_users(@inputs, from, @all, @bounds[from], @bounds[from + 1])
+  }
 
 pub fn Users.new(inputs: [List<Size>]) -> Users {
+  claim result.inputs == inputs
+
   var bounds: List<u32> = [0], all = List<u32>()
-  for users in users_of(inputs) {
-    for user in users { all.push(u32(user)) }
+  for done, users in users_of(inputs) {
+    invariant bounds.size == done + 1 and bounds[done] == all.size
+    invariant every from in 0..done { are_users(inputs, from, all, bounds[from], bounds[from + 1]) }
+
+    spec before = all
+    for at, user in users {
+      invariant all.size == before.size + at and before.is_prefix_of(all)
+      invariant every i in 0..at { all[before.size + i] == users[i] }
+
+      all.push(u32(user))
+    }
+
+    proof packed(inputs, done, users, before, all)
+    prove every from in 0..done {
+      are_users(inputs, from, all, bounds[from], bounds[from + 1])
+    } by {
+      still_users(inputs, from, before, all, bounds[from], bounds[from + 1])
+    }
+
     bounds.push(u32(all.size))
   }
 
-  Users { bounds, all }
+  Users { inputs: proof_only(inputs), bounds, all }
+}
+
+fn Users.of(self, from: Size) -> [u32] {
+  claim from < @inputs.size
+  claim every user in result { is_input(@inputs, from, user) }
+  claim every job in 0..@inputs.size {
+    if is_input(@inputs, from, job) {
+      any user in result { user == job }
+    }
+  }
+
+  @all[@bounds[from]..@bounds[from + 1]]
+}
+
+// Going from a job to one of its inputs, `links` times over, can lead from `job` to one of
+// `starts`, and touch none of `stops`.
+pub spec fn flows_to(
+  inputs: [List<Size>],
+  starts: BitSet,
+  stops: BitSet,
+  job: Int,
+  links: Int,
+) -> Bool {
+  decreases links
+
+  if job < 0 or job >= inputs.size or stops.has(job) { return false }
+  if links <= 0 { return starts.has(job) }
+  any input in inputs[job] { flows_to(inputs, starts, stops, input, links - 1) }
+}
+
+pub spec fn is_fed(inputs: [List<Size>], starts: BitSet, stops: BitSet, job: Int) -> Bool {
+  opaque
+
+  any chain: Chain {
+    chain.links >= 0 and flows_to(inputs, starts, stops, job, chain.links)
+  }
 }
 
 // Returns the jobs to which results flow from one of `starts`, by way of none of `stops`. That
 // includes a chain's two ends. A report can keep thousands of these, so each takes a bit for a job.
-pub fn Users.flow(self, take starts: BitSet, stops: BitSet) -> BitSet {
-  starts.remove_all(stops)
-  var waiting = starts.list(), reached = starts
+pub fn Users.flow(self, starts: BitSet, stops: BitSet) -> BitSet {
+  claim every job in 0..@inputs.size { result.has(job) == is_fed(@inputs, starts, stops, job) }
+
+  var reached = copy starts
+  reached.remove_all(stops)
+  var waiting = reached.list()
+  prove every job in 0..@inputs.size {
+    if reached.has(job) { is_fed(@inputs, starts, stops, job) }
+  } by {
+    is_fed_by(@inputs, starts, stops, job, Chain { links: 0 })
+  }
+
   while waiting.pop() is some(from) {
-    for user in @all[@bounds[from]..@bounds[from + 1]] {
+    invariant every job in waiting { reached.has(job) }
+    invariant is_searched(@inputs, starts, stops, reached)
+    invariant every job in 0..@inputs.size {
+      if reached.has(job) {
+        (any next in waiting { next == job }) or is_followed(@inputs, stops, reached, job)
+      }
+    }
+
+    users = @of(from)
+    for at, user in users {
+      invariant reached.has(from) and every job in waiting { reached.has(job) }
+      invariant is_searched(@inputs, starts, stops, reached)
+      invariant every job in 0..@inputs.size {
+        if reached.has(job) and job != from {
+          (any next in waiting { next == job }) or is_followed(@inputs, stops, reached, job)
+        }
+      }
+
+      invariant every done in users[..at] { stops.has(done) or reached.has(done) }
+
+      proof feeds_its_user(@inputs, starts, stops, from, user)
       if not stops.has(user) and reached.add(user) { waiting.push(user) }
     }
+
+    prove is_followed(@inputs, stops, reached, from)
+  }
+
+  prove every job: Size, chain: Chain {
+    if flows_to(@inputs, starts, stops, job, chain.links) { reached.has(job) }
+  } by {
+    none_is_missed(@inputs, starts, stops, reached, job, chain.links)
   }
 
   reached

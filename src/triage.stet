@@ -1,9 +1,15 @@
 // Works out what one owner's answers leave open. Like an assessment, nothing of this is saved.
 import bitset { BitSet }
-import ./assessment { Assessment, Hit }
+import ./affected {
+  Chain, comes_unchecked, drew_on, has_checked, inputs_of, is_discarded, is_owned_by, leads_to, met,
+  reaches, still_reaches,
+}
+import ./assessment { Assessment, Hit, are_inputs, has_hit }
 import ./hostlist
-import ./lineage
+import ./lineage { flows_to, is_fed }
 import ./state { State }
+
+part proofs/triage
 
 // Which of the affected jobs an inbox lists.
 pub type Show = all | open | first
@@ -11,57 +17,139 @@ pub type Show = all | open | first
 // The sets hold the assessment's numbers. They only mean something for the owner's own jobs.
 pub type Triage {
   pub readonly found: Assessment,
-  owner: Text,
+  pub readonly owner: Text,
   still_reached: Map<Text, BitSet>,  // by each notice that's been checked on one of the jobs
   discarded: BitSet,
   open: BitSet,
 }
 
-pub fn of(state: State, take found: Assessment, owner: Str) -> Triage {
+// This is a triage of these stored rows.
+pub spec fn Triage.is_of(self, state: State, wanted: Text?) -> Bool {
+  opaque
+
+  @found.is_of(state, wanted)
+    and are_discarded(state, @owner, @found.ids, @discarded)
+    and are_still_reached(state, wanted, @owner, @found.ids, @still_reached)
+    and every job, id in @found.ids {
+      if is_owned_by(state, @owner, id) { @open.has(job) == affected.is_open(state, wanted, id) }
+    }
+}
+
+// Assesses these jobs, and applies the owner's answers on them and on all that they drew on.
+pub fn of(state: State, wanted: Text?, owner: Str, ids: [Text]) -> Triage {
+  claim fails == (wanted is some(id) and state.notices.row(id) is none)
+  claim if succeeds {
+    result.owner == owner and result.found.is_of(state, wanted) and result.is_of(state, wanted)
+  }
+
+  found = assessment.assess(state, wanted, ids)
+  proof assessment.parts_are_true(found, state, wanted)
   Answered { checks, discarded } = answered_by(state, owner, found.ids)
   is_checked = found.faults.notices.map(notice => checks.has(notice))
   users = lineage.Users(found.inputs)
 
   // Nothing stops a notice that's never been checked, so one search does for all of those.
-  var open = users.flow(hit_by_unchecked(found.hits, is_checked), BitSet.new())
+  (sources, no_stops) = (hit_by_unchecked(found.hits, is_checked), BitSet.new())
+  var open = users.flow(sources, no_stops)
+  spec unchecked_reach = open
+  proof unchecked_are_fed(state, wanted, found, checks, is_checked, sources, no_stops)
+
   var still_reached = Map<Text, BitSet>()
   for at, starts in hit_by_each_checked(found.hits, is_checked) {
+    invariant every notice: Text {
+      still_reached.has(notice) == (checks.has(notice) and found.faults.notices[..at].has(notice))
+    }
+
+    invariant every notice, jobs in still_reached {
+      is_reach(state, wanted, owner, found.ids, notice, jobs)
+    }
+
+    invariant every job in 0..found.ids.size {
+      open.has(job) == (unchecked_reach.has(job) or any _, jobs in still_reached { jobs.has(job) })
+    }
+
     notice = found.faults.notices[at]
-    stops = checks.get(notice) else continue
-    reached = users.flow(starts, BitSet.of(stops))
+    stops = BitSet.of(checks.get(notice) else continue)
+    reached = users.flow(starts, stops)
+    proof checked_is_fed(
+      state, wanted, owner, found.ids, found.inputs, notice, starts, stops, reached,
+    )
     open.add_all(reached)
     still_reached[notice] = reached
   }
 
+  proof all_are_covered(state, wanted, owner, found, checks, still_reached, unchecked_reach, open)
   open.remove_all(discarded)
+  prove every job, id in found.ids {
+    if is_owned_by(state, owner, id) { open.has(job) == affected.is_open(state, wanted, id) }
+  } by {
+    open_means_reached(state, wanted, owner, id)
+  }
+
   Triage { found, owner, still_reached, discarded, open }
 }
 
-// `checks` has the jobs on which each notice has been checked.
-type Answered { checks: Map<Text, List<Size>> = Map(), discarded: BitSet = BitSet.new() }
+// The jobs on which each notice has been checked.
+type Checks = Map<Text, List<Size>>
+
+type Answered { checks: Checks = Map(), discarded: BitSet = BitSet.new() }
 
 fn answered_by(state: State, owner: Str, ids: [Text]) -> Answered {
+  claim are_discarded(state, owner, ids, result.discarded)
+    and are_checks(state, owner, ids, result.checks)
+
   var answered = Answered {}
   for job, id in ids {
+    invariant every other: Int {
+      answered.discarded.has(other)
+        == (0 <= other < job
+          and is_owned_by(state, owner, ids[other])
+          and is_discarded(state, ids[other]))
+    }
+
+    invariant every other: Int, notice: Text {
+      has_check(answered.checks, notice, other)
+        == (0 <= other < job and has_checked(state, owner, ids[other], notice))
+    }
+
     answer = state.answers.get(id) else continue
     if not is_owned(state, owner, id) { continue }
     if answer.discarded { answered.discarded.add(job) }
-    for notice in answer.checked { answered.checks.get_or_insert(notice, []).push(job) }
+    add_checks(edit answered.checks, job, answer.checked)
   }
 
   answered
 }
 
+fn add_checks(edit checks: Checks, job: Size, notices: [Text]) {
+  claim every other: Int, notice: Text {
+    has_check(checks, notice, other)
+      == (has_check(old checks, notice, other) or (other == job and notices.has(notice)))
+  }
+
+  for notice in notices { checks.get_or_insert(notice, []).push(job) }
+}
+
 fn is_owned(state: State, owner: Str, id: Str) -> Bool {
+  claim result == is_owned_by(state, owner, id)
+
   state.jobs.read(id, job => job.owner == owner) else false
 }
 
 fn hit_by_unchecked(hits: [Hit], is_checked: [Bool]) -> BitSet {
+  claim every job: Int {
+    result.has(job)
+      == any fault, checked in is_checked { not checked and has_hit(hits, job, fault) }
+  }
+
   var jobs = BitSet.new()
-  for hit in hits {
-    if hit.faults.any(fault => not is_checked[fault]) {
-      for job in hit.jobs { jobs.add(job) }
+  for done, hit in hits {
+    invariant every job: Int {
+      jobs.has(job)
+        == any fault, checked in is_checked { not checked and has_hit(hits[..done], job, fault) }
     }
+
+    if hit.faults.any(fault => not is_checked[fault]) { add_jobs(edit jobs, hit) }
   }
 
   jobs
@@ -69,40 +157,154 @@ fn hit_by_unchecked(hits: [Hit], is_checked: [Bool]) -> BitSet {
 
 // Returns the jobs that met each fault, or an empty set for one that hasn't been checked.
 fn hit_by_each_checked(hits: [Hit], is_checked: [Bool]) -> List<BitSet> {
+  claim result.size == is_checked.size
+  claim every fault, jobs in result {
+    every job: Int {
+      jobs.has(job) == (is_checked[fault] and has_hit(hits, job, fault))
+    }
+  }
+
   var jobs = List.filled(is_checked.size, BitSet.new())
-  for hit in hits {
-    for fault in hit.faults {
-      if is_checked[fault] {
-        for job in hit.jobs { jobs[fault].add(job) }
+  for done, hit in hits {
+    invariant every fault, each in jobs {
+      every job: Int {
+        each.has(job) == (is_checked[fault] and has_hit(hits[..done], job, fault))
       }
+    }
+
+    for next, fault in hit.faults {
+      invariant every other, each in jobs {
+        every job: Int {
+          each.has(job)
+            == (is_checked[other]
+              and (has_hit(hits[..done], job, other)
+                or ((any given in hit.jobs { given == job })
+                  and any earlier in hit.faults[..next] { earlier == other })))
+        }
+      }
+
+      if is_checked[fault] { add_jobs(edit jobs[fault], hit) }
     }
   }
 
   jobs
 }
 
-pub fn Triage.is_open(self, id: Str) -> Bool { @open.has(@found.number(id)) }
+fn add_jobs(edit jobs: BitSet, hit: Hit) {
+  claim every job: Int {
+    jobs.has(job) == ((old jobs).has(job) or any each in hit.jobs { each == job })
+  }
+
+  for job in hit.jobs { jobs.add(job) }
+}
+
+pub fn Triage.is_open(self, id: Str) -> Bool {
+  claim every state: State, wanted: Text? {
+    if @is_of(state, wanted) and is_owned_by(state, @owner, id) {
+      result == affected.is_open(state, wanted, id)
+    }
+  }
+
+  @open.has(@found.number(id))
+}
+
+// These are just the notices that are open on the job, sorted and without repeats.
+pub spec fn are_open(notices: [Text], state: State, wanted: Text?, id: Str) -> Bool {
+  opaque
+
+  (every j in 0..notices.size {
+    every i in 0..j { notices[i] < notices[j] }
+  })
+    and every notice: Text {
+      notices.has(notice) == affected.is_open_on(state, wanted, id, notice)
+    }
+}
 
 // `reaching` are the notices that hit the job, or any that it drew on.
 pub fn Triage.open_notices(self, id: Str, reaching: [Text]) -> List<Text> {
+  claim every state: State, wanted: Text? {
+    if @is_of(state, wanted)
+        and is_owned_by(state, @owner, id)
+        and (every notice: Text { reaching.has(notice) == reaches(state, wanted, id, notice) }) {
+      are_open(result, state, wanted, id)
+    }
+  }
+
   job = @found.number(id)
+  prove every state: State, wanted: Text?, notice: Text {
+    if still_reaches(state, wanted, @owner, id, notice) { reaches(state, wanted, id, notice) }
+  } by {
+    still_reaching_reaches(state, wanted, @owner, id, notice)
+  }
+
   if @discarded.has(job) { return [] }
   hostlist.sorted_set(reaching.filter(notice => @still_reached.get(notice)?.has(job) else true))
 }
 
-// Returns the numbers of the jobs that `show` doesn't hide, or none if it hides nothing.
-pub fn Triage.narrowed(self, state: State, show: Show) -> BitSet? {
+pub spec fn is_shown(state: State, wanted: Text?, show: Show, id: Str) -> Bool {
   match show {
-    :all => none
-    :open => @open
-    :first => @first(state)
+    :all => true
+    :open => affected.is_open(state, wanted, id)
+    :first => affected.is_first(state, wanted, id)
   }
+}
+
+// The jobs that `show` doesn't hide.
+pub type Selection { pub readonly show: Show, jobs: BitSet }
+
+pub fn Selection.has(self, job: Size) -> Bool { @show is :all or @jobs.has(job) }
+
+pub spec fn Selection.is_of(self, state: State, wanted: Text?, owner: Str, ids: [Text]) -> Bool {
+  opaque
+
+  every job, id in ids {
+    if is_owned_by(state, owner, id) {
+      (@show is :all or @jobs.has(job)) == is_shown(state, wanted, @show, id)
+    }
+  }
+}
+
+pub fn Triage.select(self, state: State, show: Show) -> Selection {
+  claim result.show == show
+  claim every wanted: Text? {
+    if @is_of(state, wanted) { result.is_of(state, wanted, @owner, @found.ids) }
+  }
+
+  Selection { show, jobs: if show is :first { @first(state) } else { @open } }
 }
 
 // The owner's open jobs that drew on no open job of theirs. One in a cycle drew on itself.
 fn Triage.first(self, state: State) -> BitSet {
+  claim every wanted: Text? {
+    if @is_of(state, wanted) {
+      every job, id in @found.ids {
+        if is_owned_by(state, @owner, id) {
+          result.has(job) == affected.is_first(state, wanted, id)
+        }
+      }
+    }
+  }
+
   inputs = @found.inputs
   own = @open.list().filter(job => is_owned(state, @owner, @found.ids[job]))
-  in_doubt = lineage.Users(inputs).flow(BitSet.of(own), BitSet.new())
+  (starts, no_stops) = (BitSet.of(own), BitSet.new())
+  in_doubt = lineage.Users(inputs).flow(starts, no_stops)
+  prove every job, id in @found.ids {
+    starts.has(job) == (@open.has(job) and is_owned_by(state, @owner, id))
+  }
+
+  prove every wanted: Text? {
+    if @is_of(state, wanted) {
+      every job, id in @found.ids {
+        if is_owned_by(state, @owner, id) {
+          affected.is_first(state, wanted, id)
+            == (starts.has(job) and not any input in inputs[job] { in_doubt.has(input) })
+        }
+      }
+    }
+  } by {
+    firsts_are_true(self, state, wanted, starts, no_stops, in_doubt)
+  }
+
   BitSet.of(own.filter(job => not inputs[job].any(input => in_doubt.has(input))))
 }

@@ -141,6 +141,15 @@ spec fn NewJob.is_stored(self, state: State) -> Bool {
     and stand_for(state.machines, job.run.machines, @machine_names)
 }
 
+// An answer stays if its job's record does.
+spec fn keeps_answers(before: State, after: State) -> Bool {
+  every id: Text {
+    if after.jobs.contents().get(id) == before.jobs.contents().get(id) {
+      after.answers.contents().get(id) == before.answers.contents().get(id)
+    }
+  }
+}
+
 // Schedulers reuse ids. So a record that differs from the stored one needs `may_replace`, or a new
 // job could silently erase an affected one.
 fn save(edit state: State, jobs: [NewJob], may_replace: Bool) -> Saved {
@@ -158,11 +167,21 @@ fn save(edit state: State, jobs: [NewJob], may_replace: Bool) -> Saved {
     }
   }
 
+  claim if jobs.all_distinct(new => new.id) { keeps_answers(old state, state) }
+
   var saved = Saved {}, conflicts = List<Text>()
   for at, new in jobs {
     invariant if conflicts.is_empty() and jobs.all_distinct(each => each.id) {
       every done in jobs[..at] { done.is_stored(state) }
     }
+
+    invariant every id: Text {
+      if not jobs[..at].any(done => done.id == id) {
+        state.jobs.contents().get(id) == (old state).jobs.contents().get(id)
+      }
+    }
+
+    invariant if jobs.all_distinct(each => each.id) { keeps_answers(old state, state) }
 
     spec before = state.machines
     run = Block { machines: machines.enroll(edit state, new.machine_names), time: new.time }

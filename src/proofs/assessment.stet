@@ -2,12 +2,12 @@ part of assessment
 
 // In all of these, `ids` has the id of the job that has each number.
 
-spec fn are_numbers(numbers: [Size], given: [Text], ids: [Text]) -> Bool {
+pub spec fn are_numbers(numbers: [Size], given: [Text], ids: [Text]) -> Bool {
   numbers.size == given.size
     and every at, number in numbers { number < ids.size and ids[number] == given[at] }
 }
 
-spec fn are_inputs(state: State, ids: [Text], inputs: [List<Size>]) -> Bool {
+pub spec fn are_inputs(state: State, ids: [Text], inputs: [List<Size>]) -> Bool {
   inputs.size == ids.size
     and every job, numbers in inputs { are_numbers(numbers, inputs_of(state, ids[job]), ids) }
 }
@@ -67,6 +67,28 @@ proof fn hit_is_met(state: State, wanted: Text?, faults: Faults, id: Str, positi
   require faults.are_standing(state, wanted), is_hit(state, faults.blocks, id, positions)
   claim every at, notice in faults.notices { positions.has(at) == met(state, wanted, id, notice) }
   claim is_direct(state, wanted, id)
+}
+
+proof fn hits_are_met(
+  state: State,
+  wanted: Text?,
+  faults: Faults,
+  ids: [Text],
+  hits: [Hit],
+  job: Int,
+  at: Int,
+) {
+  require faults.are_standing(state, wanted), are_hits(state, faults.blocks, ids, hits)
+  require 0 <= job < ids.size, 0 <= at < faults.notices.size
+  claim has_hit(hits, job, at) == met(state, wanted, ids[job], faults.notices[at])
+
+  prove every hit in hits {
+    if any each in hit.jobs { each == job } {
+      (any each in hit.faults { each == at }) == met(state, wanted, ids[job], faults.notices[at])
+    }
+  } by {
+    hit_is_met(state, wanted, faults, ids[job], hit.faults)
+  }
 }
 
 proof fn hits_are_direct(state: State, wanted: Text?, faults: Faults, ids: [Text], hits: [Hit]) {

@@ -1,0 +1,607 @@
+part of triage
+
+// In all of these, `ids` has the id of the job that has each number.
+
+spec fn are_discarded(state: State, owner: Str, ids: [Text], discarded: BitSet) -> Bool {
+  every job, id in ids {
+    discarded.has(job) == (is_owned_by(state, owner, id) and is_discarded(state, id))
+  }
+}
+
+spec fn has_check(checks: Checks, notice: Text, job: Int) -> Bool {
+  checks.get(notice) is some(jobs) and any each in jobs { each == job }
+}
+
+spec fn are_checks(state: State, owner: Str, ids: [Text], checks: Checks) -> Bool {
+  every job, id in ids {
+    every notice: Text {
+      has_check(checks, notice, job) == has_checked(state, owner, id, notice)
+    }
+  }
+}
+
+spec fn is_reach(
+  state: State,
+  wanted: Text?,
+  owner: Str,
+  ids: [Text],
+  notice: Str,
+  jobs: BitSet,
+) -> Bool {
+  opaque
+
+  every job, id in ids {
+    jobs.has(job) == still_reaches(state, wanted, owner, id, notice)
+  }
+}
+
+spec fn are_still_reached(
+  state: State,
+  wanted: Text?,
+  owner: Str,
+  ids: [Text],
+  by_notice: Map<Text, BitSet>,
+) -> Bool {
+  every job, id in ids {
+    every notice: Text {
+      still_reaches(state, wanted, owner, id, notice) == match by_notice.get(notice) {
+        some(jobs) => jobs.has(job)
+        none => reaches(state, wanted, id, notice)
+      }
+    }
+  }
+}
+
+proof fn open_means_reached(state: State, wanted: Text?, owner: Str, id: Str) {
+  require is_owned_by(state, owner, id)
+  claim affected.is_open(state, wanted, id)
+    == (not is_discarded(state, id)
+      and any notice: Text { still_reaches(state, wanted, owner, id, notice) })
+
+  prove every notice: Text {
+    affected.is_open_on(state, wanted, id, notice)
+      == (not is_discarded(state, id) and still_reaches(state, wanted, owner, id, notice))
+  }
+}
+
+// A search for one notice, which stops where it's been checked.
+
+proof fn flow_is_chain(
+  state: State,
+  wanted: Text?,
+  owner: Str,
+  ids: [Text],
+  inputs: [List<Size>],
+  notice: Str,
+  starts: BitSet,
+  stops: BitSet,
+  job: Int,
+  links: Int,
+) {
+  require are_inputs(state, ids, inputs), 0 <= job < ids.size
+  require every other, id in ids {
+    starts.has(other) == met(state, wanted, id, notice)
+      and stops.has(other) == has_checked(state, owner, id, notice)
+  }
+
+  claim flows_to(inputs, starts, stops, job, links)
+    == comes_unchecked(state, wanted, owner, ids[job], notice, links)
+  decreases links
+
+  if links > 0 {
+    prove every at, input in inputs[job] {
+      flows_to(inputs, starts, stops, input, links - 1)
+        == comes_unchecked(state, wanted, owner, inputs_of(state, ids[job])[at], notice, links - 1)
+    } by {
+      flow_is_chain(state, wanted, owner, ids, inputs, notice, starts, stops, input, links - 1)
+    }
+  }
+}
+
+proof fn checked_is_fed(
+  state: State,
+  wanted: Text?,
+  owner: Str,
+  ids: [Text],
+  inputs: [List<Size>],
+  notice: Str,
+  starts: BitSet,
+  stops: BitSet,
+  reached: BitSet,
+) {
+  require are_inputs(state, ids, inputs)
+  require every job, id in ids { starts.has(job) == met(state, wanted, id, notice) }
+  require every job, id in ids { stops.has(job) == has_checked(state, owner, id, notice) }
+  require every job in 0..ids.size { reached.has(job) == is_fed(inputs, starts, stops, job) }
+  claim is_reach(state, wanted, owner, ids, notice, reached)
+
+  prove every job, id in ids {
+    is_fed(inputs, starts, stops, job) == still_reaches(state, wanted, owner, id, notice)
+  } by {
+    prove every chain: Chain {
+      flows_to(inputs, starts, stops, job, chain.links)
+        == comes_unchecked(state, wanted, owner, id, notice, chain.links)
+    } by {
+      flow_is_chain(state, wanted, owner, ids, inputs, notice, starts, stops, job, chain.links)
+    }
+  }
+}
+
+// A search that nothing stops.
+
+spec fn is_free(state: State, ids: [Text], inputs: [List<Size>], stops: BitSet) -> Bool {
+  are_inputs(state, ids, inputs) and every job in 0..ids.size { not stops.has(job) }
+}
+
+proof fn flow_has_source(
+  state: State,
+  ids: [Text],
+  inputs: [List<Size>],
+  starts: BitSet,
+  stops: BitSet,
+  job: Int,
+  links: Int,
+) {
+  require is_free(state, ids, inputs, stops), flows_to(inputs, starts, stops, job, links)
+  claim any start, source in ids {
+    starts.has(start) and leads_to(state, ids[job], source, links)
+  }
+
+  decreases links
+
+  if links > 0
+      and inputs[job].find_where(input => flows_to(inputs, starts, stops, input, links - 1))
+        is some(at) {
+    flow_has_source(state, ids, inputs, starts, stops, inputs[job][at], links - 1)
+    prove inputs_of(state, ids[job])[at] == ids[inputs[job][at]]
+  }
+}
+
+spec fn is_start(ids: [Text], starts: BitSet, source: Str) -> Bool {
+  every job, id in ids {
+    if id == source { starts.has(job) }
+  }
+}
+
+proof fn source_flows(
+  state: State,
+  ids: [Text],
+  inputs: [List<Size>],
+  starts: BitSet,
+  stops: BitSet,
+  job: Int,
+  source: Str,
+  links: Int,
+) {
+  require is_free(state, ids, inputs, stops), 0 <= job < ids.size
+  require leads_to(state, ids[job], source, links), is_start(ids, starts, source)
+  claim flows_to(inputs, starts, stops, job, links)
+  decreases links
+
+  if links > 0
+      and inputs_of(state, ids[job]).find_where(input => leads_to(state, input, source, links - 1))
+        is some(at) {
+    source_flows(state, ids, inputs, starts, stops, inputs[job][at], source, links - 1)
+  }
+}
+
+proof fn draws_on(state: State, id: Str, source: Str, chain: Chain) {
+  require chain.links > 0, leads_to(state, id, source, chain.links)
+  claim drew_on(state, id, source)
+}
+
+proof fn fed_has_source(
+  state: State,
+  ids: [Text],
+  inputs: [List<Size>],
+  starts: BitSet,
+  stops: BitSet,
+  job: Int,
+) {
+  require is_free(state, ids, inputs, stops),
+    0 <= job < ids.size,
+    is_fed(inputs, starts, stops, job)
+  claim any start, source in ids {
+    starts.has(start) and (source == ids[job] or drew_on(state, ids[job], source))
+  }
+
+  prove every chain: Chain {
+    if chain.links >= 0 and flows_to(inputs, starts, stops, job, chain.links) {
+      any start, source in ids {
+        starts.has(start) and (source == ids[job] or drew_on(state, ids[job], source))
+      }
+    }
+  } by {
+    flow_has_source(state, ids, inputs, starts, stops, job, chain.links)
+  }
+}
+
+proof fn source_feeds(
+  state: State,
+  ids: [Text],
+  inputs: [List<Size>],
+  starts: BitSet,
+  stops: BitSet,
+  job: Int,
+  source: Str,
+) {
+  require is_free(state, ids, inputs, stops), 0 <= job < ids.size
+  require source == ids[job] or drew_on(state, ids[job], source), is_start(ids, starts, source)
+  claim is_fed(inputs, starts, stops, job)
+
+  if source == ids[job] {
+    lineage.is_fed_by(inputs, starts, stops, job, Chain { links: 0 })
+  } else {
+    prove every chain: Chain {
+      if chain.links > 0 and leads_to(state, ids[job], source, chain.links) {
+        is_fed(inputs, starts, stops, job)
+      }
+    } by {
+      source_flows(state, ids, inputs, starts, stops, job, source, chain.links)
+      lineage.is_fed_by(inputs, starts, stops, job, chain)
+    }
+  }
+}
+
+spec fn is_reached_unchecked(state: State, wanted: Text?, checks: Checks, id: Str) -> Bool {
+  any notice: Text {
+    not checks.has(notice) and reaches(state, wanted, id, notice)
+  }
+}
+
+proof fn unchecked_are_fed(
+  state: State,
+  wanted: Text?,
+  found: Assessment,
+  checks: Checks,
+  is_checked: [Bool],
+  starts: BitSet,
+  stops: BitSet,
+) {
+  require found.is_of(state, wanted), every job: Int { not stops.has(job) }
+  require is_checked == found.faults.notices.map(notice => checks.has(notice))
+  require every job: Int {
+    starts.has(job)
+      == any fault, checked in is_checked { not checked and has_hit(found.hits, job, fault) }
+  }
+
+  claim every job, id in found.ids {
+    is_fed(found.inputs, starts, stops, job) == is_reached_unchecked(state, wanted, checks, id)
+  }
+
+  assessment.parts_are_true(found, state, wanted)
+  (ids, inputs) = (found.ids, found.inputs)
+  prove every job, id in ids {
+    if starts.has(job) {
+      any notice: Text { not checks.has(notice) and met(state, wanted, id, notice) }
+    }
+  }
+
+  prove every source: Text, notice: Text {
+    if not checks.has(notice) and met(state, wanted, source, notice) {
+      is_start(ids, starts, source)
+    }
+  } by {
+    if found.faults.notices.find(notice) is some(at) { prove not is_checked[at] }
+  }
+
+  prove every job, id in ids {
+    if is_fed(inputs, starts, stops, job) { is_reached_unchecked(state, wanted, checks, id) }
+  } by {
+    fed_has_source(state, ids, inputs, starts, stops, job)
+  }
+
+  prove every job, id in ids {
+    every source: Text {
+      if (source == id or drew_on(state, id, source)) and is_start(ids, starts, source) {
+        is_fed(inputs, starts, stops, job)
+      }
+    }
+  } by {
+    source_feeds(state, ids, inputs, starts, stops, job, source)
+  }
+}
+
+// How a notice's still reaching a job compares with its reaching it.
+
+proof fn chain_has_source(
+  state: State,
+  wanted: Text?,
+  owner: Str,
+  id: Str,
+  notice: Str,
+  links: Int,
+) {
+  require comes_unchecked(state, wanted, owner, id, notice, links)
+  claim any source: Text {
+    leads_to(state, id, source, links) and met(state, wanted, source, notice)
+  }
+
+  decreases links
+
+  if links <= 0 {
+    prove leads_to(state, id, id, links)
+  } else if inputs_of(state, id)
+        .first_where(input => comes_unchecked(state, wanted, owner, input, notice, links - 1))
+      is some(input) {
+    chain_has_source(state, wanted, owner, input, notice, links - 1)
+    prove every source: Text {
+      if leads_to(state, input, source, links - 1) { leads_to(state, id, source, links) }
+    }
+  }
+}
+
+proof fn still_reaching_reaches(state: State, wanted: Text?, owner: Str, id: Str, notice: Str) {
+  require still_reaches(state, wanted, owner, id, notice)
+  claim reaches(state, wanted, id, notice)
+
+  prove every chain: Chain {
+    if chain.links >= 0 and comes_unchecked(state, wanted, owner, id, notice, chain.links) {
+      reaches(state, wanted, id, notice)
+    }
+  } by {
+    chain_has_source(state, wanted, owner, id, notice, chain.links)
+  }
+}
+
+proof fn source_comes_unchecked(
+  state: State,
+  wanted: Text?,
+  owner: Str,
+  ids: [Text],
+  inputs: [List<Size>],
+  notice: Str,
+  job: Int,
+  source: Str,
+  links: Int,
+) {
+  require are_inputs(state, ids, inputs), 0 <= job < ids.size
+  require every id in ids { not has_checked(state, owner, id, notice) }
+  require leads_to(state, ids[job], source, links), met(state, wanted, source, notice)
+  claim comes_unchecked(state, wanted, owner, ids[job], notice, links)
+  decreases links
+
+  if links > 0
+      and inputs_of(state, ids[job]).find_where(input => leads_to(state, input, source, links - 1))
+        is some(at) {
+    source_comes_unchecked(
+      state,
+      wanted,
+      owner,
+      ids,
+      inputs,
+      notice,
+      inputs[job][at],
+      source,
+      links - 1,
+    )
+  }
+}
+
+proof fn still_reaches_by(
+  state: State,
+  wanted: Text?,
+  owner: Str,
+  id: Str,
+  notice: Str,
+  chain: Chain,
+) {
+  require chain.links >= 0, comes_unchecked(state, wanted, owner, id, notice, chain.links)
+  claim still_reaches(state, wanted, owner, id, notice)
+}
+
+proof fn unchecked_still_reaches(
+  state: State,
+  wanted: Text?,
+  owner: Str,
+  ids: [Text],
+  inputs: [List<Size>],
+  notice: Str,
+  job: Int,
+) {
+  require are_inputs(state, ids, inputs), 0 <= job < ids.size
+  require every id in ids { not has_checked(state, owner, id, notice) }
+  require reaches(state, wanted, ids[job], notice)
+  claim still_reaches(state, wanted, owner, ids[job], notice)
+
+  if met(state, wanted, ids[job], notice) {
+    still_reaches_by(state, wanted, owner, ids[job], notice, Chain { links: 0 })
+  } else {
+    prove every source: Text, chain: Chain {
+      if chain.links > 0
+          and leads_to(state, ids[job], source, chain.links)
+          and met(state, wanted, source, notice) {
+        still_reaches(state, wanted, owner, ids[job], notice)
+      }
+    } by {
+      source_comes_unchecked(state, wanted, owner, ids, inputs, notice, job, source, chain.links)
+      still_reaches_by(state, wanted, owner, ids[job], notice, chain)
+    }
+  }
+}
+
+// Each notice is in one of the searches, or reaches nothing.
+proof fn all_are_covered(
+  state: State,
+  wanted: Text?,
+  owner: Str,
+  found: Assessment,
+  checks: Checks,
+  by_notice: Map<Text, BitSet>,
+  unchecked: BitSet,
+  all: BitSet,
+) {
+  require found.is_of(state, wanted), are_checks(state, owner, found.ids, checks)
+  require every notice: Text {
+    by_notice.has(notice) == (checks.has(notice) and found.faults.notices.has(notice))
+  }
+
+  require every notice, jobs in by_notice {
+    is_reach(state, wanted, owner, found.ids, notice, jobs)
+  }
+
+  require every job, id in found.ids {
+    unchecked.has(job) == is_reached_unchecked(state, wanted, checks, id)
+  }
+
+  require every job in 0..found.ids.size {
+    all.has(job) == (unchecked.has(job) or any _, jobs in by_notice { jobs.has(job) })
+  }
+
+  claim are_still_reached(state, wanted, owner, found.ids, by_notice)
+  claim every job, id in found.ids {
+    all.has(job) == any notice: Text { still_reaches(state, wanted, owner, id, notice) }
+  }
+
+  assessment.parts_are_true(found, state, wanted)
+  prove every id: Text, notice: Text {
+    if still_reaches(state, wanted, owner, id, notice) {
+      reaches(state, wanted, id, notice) and found.faults.notices.has(notice)
+    }
+  } by {
+    still_reaching_reaches(state, wanted, owner, id, notice)
+  }
+
+  prove every job, id in found.ids {
+    every notice: Text {
+      if not by_notice.has(notice) and reaches(state, wanted, id, notice) {
+        not checks.has(notice) and still_reaches(state, wanted, owner, id, notice)
+      }
+    }
+  } by {
+    prove found.faults.notices.has(notice)
+    prove every other, each in found.ids {
+      not has_check(checks, notice, other) and not has_checked(state, owner, each, notice)
+    }
+
+    unchecked_still_reaches(state, wanted, owner, found.ids, found.inputs, notice, job)
+  }
+
+  prove every notice, jobs in by_notice {
+    every job, id in found.ids {
+      jobs.has(job) == still_reaches(state, wanted, owner, id, notice)
+    }
+  }
+}
+
+// What's first.
+
+proof fn drew_on_by_an_input(state: State, id: Str, source: Str) {
+  claim drew_on(state, id, source)
+    == any input in inputs_of(state, id) { input == source or drew_on(state, input, source) }
+
+  prove every chain: Chain {
+    if chain.links > 0 and leads_to(state, id, source, chain.links) {
+      any input in inputs_of(state, id) { input == source or drew_on(state, input, source) }
+    }
+  } by {
+    if inputs_of(state, id).first_where(input => leads_to(state, input, source, chain.links - 1))
+          is some(input)
+        and chain.links > 1 {
+      draws_on(state, input, source, Chain { links: chain.links - 1 })
+    }
+  }
+
+  prove every input in inputs_of(state, id) {
+    every chain: Chain {
+      if chain.links >= 0 and leads_to(state, input, source, chain.links) {
+        drew_on(state, id, source)
+      }
+    }
+  } by {
+    draws_on(state, id, source, Chain { links: chain.links + 1 })
+  }
+
+  if inputs_of(state, id).has(source) {
+    prove leads_to(state, source, source, 0)
+    draws_on(state, id, source, Chain { links: 1 })
+  }
+}
+
+spec fn drew_on_own_open(state: State, wanted: Text?, owner: Str, id: Str) -> Bool {
+  any source: Text {
+    drew_on(state, id, source)
+      and is_owned_by(state, owner, source)
+      and affected.is_open(state, wanted, source)
+  }
+}
+
+proof fn input_is_in_doubt(
+  state: State,
+  wanted: Text?,
+  owner: Str,
+  ids: [Text],
+  inputs: [List<Size>],
+  starts: BitSet,
+  stops: BitSet,
+  job: Int,
+) {
+  require is_free(state, ids, inputs, stops), 0 <= job < ids.size
+  require every other, id in ids {
+    starts.has(other) == (is_owned_by(state, owner, id) and affected.is_open(state, wanted, id))
+  }
+
+  claim drew_on_own_open(state, wanted, owner, ids[job])
+    == any input in inputs[job] { is_fed(inputs, starts, stops, input) }
+
+  prove every at, input in inputs[job] {
+    if is_fed(inputs, starts, stops, input) { drew_on_own_open(state, wanted, owner, ids[job]) }
+  } by {
+    fed_has_source(state, ids, inputs, starts, stops, input)
+    prove inputs_of(state, ids[job])[at] == ids[input]
+    prove every source in ids {
+      if source == ids[input] or drew_on(state, ids[input], source) {
+        drew_on(state, ids[job], source)
+      }
+    } by {
+      drew_on_by_an_input(state, ids[job], source)
+    }
+  }
+
+  prove every source: Text {
+    if drew_on(state, ids[job], source)
+        and is_owned_by(state, owner, source)
+        and affected.is_open(state, wanted, source) {
+      any input in inputs[job] { is_fed(inputs, starts, stops, input) }
+    }
+  } by {
+    drew_on_by_an_input(state, ids[job], source)
+    if inputs_of(state, ids[job])
+          .find_where(input => input == source or drew_on(state, input, source))
+        is some(at) {
+      source_feeds(state, ids, inputs, starts, stops, inputs[job][at], source)
+    }
+  }
+}
+
+proof fn firsts_are_true(
+  answered: Triage,
+  state: State,
+  wanted: Text?,
+  starts: BitSet,
+  stops: BitSet,
+  in_doubt: BitSet,
+) {
+  require answered.is_of(state, wanted), every job: Int { not stops.has(job) }
+  require every job, id in answered.found.ids {
+    starts.has(job) == (answered.open.has(job) and is_owned_by(state, answered.owner, id))
+  }
+
+  require every job in 0..answered.found.inputs.size {
+    in_doubt.has(job) == is_fed(answered.found.inputs, starts, stops, job)
+  }
+
+  claim answered.found.inputs.size == answered.found.ids.size
+  claim every job, id in answered.found.ids {
+    if is_owned_by(state, answered.owner, id) {
+      affected.is_first(state, wanted, id)
+        == (starts.has(job) and not any input in answered.found.inputs[job] { in_doubt.has(input) })
+    }
+  } by {
+    input_is_in_doubt(
+      state, wanted, answered.owner, answered.found.ids, answered.found.inputs, starts, stops, job,
+    )
+  }
+
+  assessment.parts_are_true(answered.found, state, wanted)
+}

@@ -49,6 +49,12 @@ pub fn exposed_seconds_of(run: Block, faults: [Block]) -> Int {
   machine_seconds(shared)
 }
 
+pub spec fn are_among(part: [Block], all: [Block]) -> Bool {
+  every machine: Int, second: Int {
+    if is_covered(part, machine, second) { is_covered(all, machine, second) }
+  }
+}
+
 // Machine-seconds. `exposed` is the part of `direct` that was on a faulty machine while it was
 // faulty. Where a direct job and a downstream one shared a machine, that time is only in `direct`.
 // `discarded` is the part of `total` that was used by jobs that their owners have discarded.
@@ -67,6 +73,11 @@ pub fn totals(
   claim result.discarded == area(discarded_runs)
   claim result.direct + result.downstream == result.total
   claim 0 <= result.exposed <= result.direct <= result.total
+
+  // No more time is asked back than the affected jobs used.
+  claim if are_among(discarded_runs, direct_runs + downstream_runs) {
+    0 <= result.discarded <= result.total
+  }
 
   all_runs = direct_runs + downstream_runs
   (direct, total) = (machine_seconds(direct_runs), machine_seconds(all_runs))

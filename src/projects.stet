@@ -146,6 +146,10 @@ fn add_up(state: State, project: Str, question: Question) -> TotalsView {
     are_true_totals(result.machine_seconds, state, project, question)
   }
 
+  claim if succeeds {
+    result.machine_seconds.discarded <= result.machine_seconds.total
+  }
+
   ids = jobs_started(state, project, question.from, question.to)
   prove every id in ids { is_asked(state, project, question, id) }
   prove every id: Text {
@@ -161,6 +165,7 @@ fn add_up(state: State, project: Str, question: Question) -> TotalsView {
   prove are_runs(direct, state, project, question, :direct)
   prove are_runs(downstream, state, project, question, :downstream)
   prove are_lost_runs(discarded, state, project, question)
+  prove exposure.are_among(discarded, direct + downstream)
   proof totals_are_true(
     machine_seconds, state, project, question, direct, downstream, discarded, found.faults,
   )

@@ -378,7 +378,7 @@ proof fn source_comes_unchecked(
   }
 }
 
-proof fn still_reaches_by(
+pub proof fn still_reaches_by(
   state: State,
   wanted: Text?,
   owner: Str,

@@ -5,7 +5,7 @@ import server/http { Request, Response }
 import server/verbs { Verbs }
 import ./access { Operator, Viewer }
 import ./affected { is_discarded, is_faulty, time_where }
-import ./assessment { Faults, Status, true_status }
+import ./assessment { Assessment, Faults, Status, true_status }
 import ./blocks { Block, Second, max_machines }
 import ./exposure { Totals }
 import ./machine_time { area, is_covered }
@@ -157,15 +157,15 @@ fn add_up(state: State, project: Str, question: Question) -> TotalsView {
   }
 
   found = assessment.assess(state, question.notice, ids)
-  direct = runs(state, ids.filter(id => found.status(id) is :direct))
-  downstream = runs(state, ids.filter(id => found.status(id) is :downstream))
-  discarded =
-    runs(state, ids.filter(id => was_discarded(state, id) and found.status(id) is not :clear))
+  direct = runs_with(state, found, ids, :direct)
+  downstream = runs_with(state, found, ids, :downstream)
+  discarded = discarded_runs(state, found, ids)
   machine_seconds = exposure.totals(direct, downstream, discarded, found.faults.blocks)
+  prove are_asked(ids, state, project, question)
   prove are_runs(direct, state, project, question, :direct)
   prove are_runs(downstream, state, project, question, :downstream)
   prove are_lost_runs(discarded, state, project, question)
-  prove exposure.are_among(discarded, direct + downstream)
+  proof lost_was_used(state, project, question, direct, downstream, discarded)
   proof totals_are_true(
     machine_seconds, state, project, question, direct, downstream, discarded, found.faults,
   )
@@ -198,10 +198,29 @@ fn jobs_started(state: State, project: Str, from: Second, to: Second) -> List<Te
   state.jobs.all_by(it => it.project).from((project, from)).before((project, to)).keys()
 }
 
-fn was_discarded(state: State, id: Str) -> Bool {
-  claim result == is_discarded(state, id)
+fn runs_with(state: State, found: Assessment, ids: [Text], status: Status) -> List<Block> {
+  claim every project: Text, question: Question {
+    if found.is_of(state, question.notice) and are_asked(ids, state, project, question) {
+      are_runs(result, state, project, question, status)
+    }
+  }
 
-  state.answers.read(id, answer => answer.discarded) else false
+  runs(state, ids.filter(id => found.status(id) == status))
+}
+
+fn discarded_runs(state: State, found: Assessment, ids: [Text]) -> List<Block> {
+  claim every project: Text, question: Question {
+    if found.is_of(state, question.notice) and are_asked(ids, state, project, question) {
+      are_lost_runs(result, state, project, question)
+    }
+  }
+
+  discarded = ids.filter(id => state.answers.read(id, answer => answer.discarded) else false)
+  prove every id: Text {
+    discarded.has(id) == (ids.has(id) and is_discarded(state, id))
+  }
+
+  runs(state, discarded.filter(id => found.status(id) is not :clear))
 }
 
 fn runs(state: State, ids: [Text]) -> List<Block> {

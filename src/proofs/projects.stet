@@ -1,5 +1,11 @@
 part of projects
 
+spec fn are_asked(ids: [Text], state: State, project: Str, question: Question) -> Bool {
+  (every id in ids { is_asked(state, project, question, id) }) and every id: Text {
+    if is_asked(state, project, question, id) { ids.has(id) }
+  }
+}
+
 spec fn are_runs(
   all: [Block],
   state: State,
@@ -7,15 +13,33 @@ spec fn are_runs(
   question: Question,
   status: Status,
 ) -> Bool {
+  opaque
+
   every machine: Int, second: Int {
     is_covered(all, machine, second) == is_used(state, project, question, status, machine, second)
   }
 }
 
 spec fn are_lost_runs(all: [Block], state: State, project: Str, question: Question) -> Bool {
+  opaque
+
   every machine: Int, second: Int {
     is_covered(all, machine, second) == is_lost(state, project, question, machine, second)
   }
+}
+
+proof fn lost_was_used(
+  state: State,
+  project: Str,
+  question: Question,
+  direct: [Block],
+  downstream: [Block],
+  discarded: [Block],
+) {
+  require are_runs(direct, state, project, question, :direct)
+  require are_runs(downstream, state, project, question, :downstream)
+  require are_lost_runs(discarded, state, project, question)
+  claim exposure.are_among(discarded, direct + downstream)
 }
 
 proof fn totals_are_true(

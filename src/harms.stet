@@ -2,11 +2,10 @@
 // calls these, and the gate proves them.
 import ./affected {
   Chain, comes_unchecked, drew_on, inputs_of, is_discarded, is_first, is_open, is_open_on,
-  is_owned_by, leads_to, met, still_reaches,
+  is_owned_by, leads_to, met,
 }
 import ./assessment { true_status }
 import ./state { State }
-import ./triage
 
 // Each job used the next one's results, and the notice hit the last.
 spec fn carries(state: State, wanted: Text?, jobs: [Text], notice: Str) -> Bool {
@@ -35,9 +34,6 @@ pub proof fn only_my_answer_closes(
 
   if every id in jobs { not affected.has_checked(state, me, id, notice) } {
     unchecked_chain(state, wanted, me, jobs, notice, 0)
-    chain = Chain { links: jobs.size - 1 }
-    prove comes_unchecked(state, wanted, me, jobs[0], notice, chain.links)
-    triage.still_reaches_by(state, wanted, me, jobs[0], notice, chain)
   }
 }
 
@@ -47,10 +43,7 @@ proof fn unchecked_chain(state: State, wanted: Text?, me: Str, jobs: [Text], not
   claim comes_unchecked(state, wanted, me, jobs[at], notice, jobs.size - 1 - at)
   decreases jobs.size - at
 
-  if at + 1 < jobs.size {
-    unchecked_chain(state, wanted, me, jobs, notice, at + 1)
-    prove inputs_of(state, jobs[at]).has(jobs[at + 1])
-  }
+  if at + 1 < jobs.size { unchecked_chain(state, wanted, me, jobs, notice, at + 1) }
 }
 
 spec fn differ_only_in_answers(a: State, b: State) -> Bool {
@@ -63,10 +56,6 @@ pub proof fn answers_change_no_status(a: State, b: State, wanted: Text?, id: Str
   claim true_status(a, wanted, id) == true_status(b, wanted, id)
 
   same_sources(a, b, id)
-  prove every job: Text, notice: Text { met(a, wanted, job, notice) == met(b, wanted, job, notice) }
-  prove every job: Text {
-    affected.is_direct(a, wanted, job) == affected.is_direct(b, wanted, job)
-  }
 }
 
 proof fn same_sources(a: State, b: State, id: Str) {
@@ -131,10 +120,6 @@ proof fn same_open(a: State, b: State, wanted: Text?, me: Str, id: Str) {
       == comes_unchecked(b, wanted, me, id, notice, chain.links)
   } by {
     same_chains(a, b, wanted, me, id, notice, chain.links)
-  }
-
-  prove every notice: Text {
-    still_reaches(a, wanted, me, id, notice) == still_reaches(b, wanted, me, id, notice)
   }
 }
 

@@ -130,7 +130,6 @@ pub fn Users.new(inputs: [List<Size>]) -> Users {
   var bounds: List<u32> = [0], all = List<u32>()
   for done, users in users_of(inputs) {
     invariant bounds.size == done + 1 and bounds[done] == all.size
-    invariant every from in 0..done { are_users(inputs, from, all, bounds[from], bounds[from + 1]) }
 
     spec before = all
     for at, user in users {
@@ -141,11 +140,6 @@ pub fn Users.new(inputs: [List<Size>]) -> Users {
     }
 
     proof packed(inputs, done, users, before, all)
-    prove every from in 0..done {
-      are_users(inputs, from, all, bounds[from], bounds[from + 1])
-    } by {
-      still_users(inputs, from, before, all, bounds[from], bounds[from + 1])
-    }
 
     bounds.push(u32(all.size))
   }
@@ -199,8 +193,6 @@ pub fn Users.flow(self, starts: BitSet, stops: BitSet) -> BitSet {
   var waiting = reached.list()
   prove every job in 0..@inputs.size {
     if reached.has(job) { is_fed(@inputs, starts, stops, job) }
-  } by {
-    is_fed_by(@inputs, starts, stops, job, Chain { links: 0 })
   }
 
   while waiting.pop() is some(from) {

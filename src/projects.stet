@@ -152,19 +152,12 @@ fn add_up(state: State, project: Str, question: Question) -> TotalsView {
 
   ids = jobs_started(state, project, question.from, question.to)
   prove every id in ids { is_asked(state, project, question, id) }
-  prove every id: Text {
-    if is_asked(state, project, question, id) { ids.has(id) }
-  }
 
   found = assessment.assess(state, question.notice, ids)
   direct = runs_with(state, found, ids, :direct)
   downstream = runs_with(state, found, ids, :downstream)
   discarded = discarded_runs(state, found, ids)
   machine_seconds = exposure.totals(direct, downstream, discarded, found.faults.blocks)
-  prove are_asked(ids, state, project, question)
-  prove are_runs(direct, state, project, question, :direct)
-  prove are_runs(downstream, state, project, question, :downstream)
-  prove are_lost_runs(discarded, state, project, question)
   proof lost_was_used(state, project, question, direct, downstream, discarded)
   proof totals_are_true(
     machine_seconds, state, project, question, direct, downstream, discarded, found.faults,

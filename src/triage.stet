@@ -143,12 +143,7 @@ fn hit_by_unchecked(hits: [Hit], is_checked: [Bool]) -> BitSet {
   }
 
   var jobs = BitSet.new()
-  for done, hit in hits {
-    invariant every job: Int {
-      jobs.has(job)
-        == any fault, checked in is_checked { not checked and has_hit(hits[..done], job, fault) }
-    }
-
+  for hit in hits {
     if hit.faults.any(fault => not is_checked[fault]) { add_jobs(edit jobs, hit) }
   }
 
@@ -166,12 +161,6 @@ fn hit_by_each_checked(hits: [Hit], is_checked: [Bool]) -> List<BitSet> {
 
   var jobs = List.filled(is_checked.size, BitSet.new())
   for done, hit in hits {
-    invariant every fault, each in jobs {
-      every job: Int {
-        each.has(job) == (is_checked[fault] and has_hit(hits[..done], job, fault))
-      }
-    }
-
     for next, fault in hit.faults {
       invariant every other, each in jobs {
         every job: Int {

@@ -181,8 +181,6 @@ fn save(edit state: State, jobs: [NewJob], may_replace: Bool) -> Saved {
       }
     }
 
-    invariant if jobs.all_distinct(each => each.id) { keeps_answers(old state, state) }
-
     spec before = state.machines
     run = Block { machines: machines.enroll(edit state, new.machine_names), time: new.time }
     prove every done in jobs[..at] {

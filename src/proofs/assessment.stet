@@ -86,8 +86,6 @@ proof fn hits_are_met(
     if any each in hit.jobs { each == job } {
       (any each in hit.faults { each == at }) == met(state, wanted, ids[job], faults.notices[at])
     }
-  } by {
-    hit_is_met(state, wanted, faults, ids[job], hit.faults)
   }
 }
 
@@ -310,6 +308,7 @@ proof fn none_upstream(found: Assessment, state: State, wanted: Text?, job: Size
   require every input in found.inputs[job] { found.steps[input] is none }
   claim are_upstream([], state, wanted, found.ids[job])
 
+  // There's no chain to an exposed job.
   prove every source: Text, chain: Chain {
     if chain.links > 0
         and leads_to(state, found.ids[job], source, chain.links)
@@ -317,6 +316,7 @@ proof fn none_upstream(found: Assessment, state: State, wanted: Text?, job: Size
       false
     }
   } by {
+    // Its first link would be an affected input.
     first_link(found, state, wanted, job, source, chain.links)
   }
 }

@@ -28,20 +28,6 @@ proof fn packed(inputs: [List<Size>], from: Int, users: [Size], before: [u32], a
   require all.size == before.size + users.size
   require every i in 0..users.size { all[before.size + i] == users[i] }
   claim are_users(inputs, from, all, before.size, all.size)
-
-  prove every at in before.size..all.size { all[at] == users[at - before.size] }
-}
-
-proof fn still_users(
-  inputs: [List<Size>],
-  from: Int,
-  before: [u32],
-  all: [u32],
-  start: Int,
-  end: Int,
-) {
-  require are_users(inputs, from, before, start, end), before.is_prefix_of(all)
-  claim are_users(inputs, from, all, start, end)
 }
 
 // The search has the starts, and no job without a reason.
@@ -61,13 +47,7 @@ spec fn is_followed(inputs: [List<Size>], stops: BitSet, reached: BitSet, from: 
   }
 }
 
-pub proof fn is_fed_by(
-  inputs: [List<Size>],
-  starts: BitSet,
-  stops: BitSet,
-  job: Int,
-  chain: Chain,
-) {
+proof fn is_fed_by(inputs: [List<Size>], starts: BitSet, stops: BitSet, job: Int, chain: Chain) {
   require chain.links >= 0, flows_to(inputs, starts, stops, job, chain.links)
   claim is_fed(inputs, starts, stops, job)
 }
@@ -107,6 +87,5 @@ proof fn none_is_missed(
       and inputs[job].first_where(input => flows_to(inputs, starts, stops, input, links - 1))
         is some(input) {
     none_is_missed(inputs, starts, stops, reached, input, links - 1)
-    prove is_input(inputs, input, job)
   }
 }

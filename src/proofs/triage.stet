@@ -57,11 +57,6 @@ proof fn open_means_reached(state: State, wanted: Text?, owner: Str, id: Str) {
   claim affected.is_open(state, wanted, id)
     == (not is_discarded(state, id)
       and any notice: Text { still_reaches(state, wanted, owner, id, notice) })
-
-  prove every notice: Text {
-    affected.is_open_on(state, wanted, id, notice)
-      == (not is_discarded(state, id) and still_reaches(state, wanted, owner, id, notice))
-  }
 }
 
 // A search for one notice, which stops where it's been checked.
@@ -153,7 +148,6 @@ proof fn flow_has_source(
       and inputs[job].find_where(input => flows_to(inputs, starts, stops, input, links - 1))
         is some(at) {
     flow_has_source(state, ids, inputs, starts, stops, inputs[job][at], links - 1)
-    prove inputs_of(state, ids[job])[at] == ids[inputs[job][at]]
   }
 }
 
@@ -229,16 +223,13 @@ proof fn source_feeds(
   require source == ids[job] or drew_on(state, ids[job], source), is_start(ids, starts, source)
   claim is_fed(inputs, starts, stops, job)
 
-  if source == ids[job] {
-    lineage.is_fed_by(inputs, starts, stops, job, Chain { links: 0 })
-  } else {
+  if source != ids[job] {
     prove every chain: Chain {
       if chain.links > 0 and leads_to(state, ids[job], source, chain.links) {
         is_fed(inputs, starts, stops, job)
       }
     } by {
       source_flows(state, ids, inputs, starts, stops, job, source, chain.links)
-      lineage.is_fed_by(inputs, starts, stops, job, chain)
     }
   }
 }
@@ -271,18 +262,11 @@ proof fn unchecked_are_fed(
 
   assessment.parts_are_true(found, state, wanted)
   (ids, inputs) = (found.ids, found.inputs)
-  prove every job, id in ids {
-    if starts.has(job) {
-      any notice: Text { not checks.has(notice) and met(state, wanted, id, notice) }
-    }
-  }
 
   prove every source: Text, notice: Text {
     if not checks.has(notice) and met(state, wanted, source, notice) {
       is_start(ids, starts, source)
     }
-  } by {
-    if found.faults.notices.find(notice) is some(at) { prove not is_checked[at] }
   }
 
   prove every job, id in ids {
@@ -319,15 +303,11 @@ proof fn chain_has_source(
 
   decreases links
 
-  if links <= 0 {
-    prove leads_to(state, id, id, links)
-  } else if inputs_of(state, id)
-        .first_where(input => comes_unchecked(state, wanted, owner, input, notice, links - 1))
-      is some(input) {
+  if links > 0
+      and inputs_of(state, id)
+          .first_where(input => comes_unchecked(state, wanted, owner, input, notice, links - 1))
+        is some(input) {
     chain_has_source(state, wanted, owner, input, notice, links - 1)
-    prove every source: Text {
-      if leads_to(state, input, source, links - 1) { leads_to(state, id, source, links) }
-    }
   }
 }
 
@@ -378,18 +358,6 @@ proof fn source_comes_unchecked(
   }
 }
 
-pub proof fn still_reaches_by(
-  state: State,
-  wanted: Text?,
-  owner: Str,
-  id: Str,
-  notice: Str,
-  chain: Chain,
-) {
-  require chain.links >= 0, comes_unchecked(state, wanted, owner, id, notice, chain.links)
-  claim still_reaches(state, wanted, owner, id, notice)
-}
-
 proof fn unchecked_still_reaches(
   state: State,
   wanted: Text?,
@@ -404,9 +372,7 @@ proof fn unchecked_still_reaches(
   require reaches(state, wanted, ids[job], notice)
   claim still_reaches(state, wanted, owner, ids[job], notice)
 
-  if met(state, wanted, ids[job], notice) {
-    still_reaches_by(state, wanted, owner, ids[job], notice, Chain { links: 0 })
-  } else {
+  if not met(state, wanted, ids[job], notice) {
     prove every source: Text, chain: Chain {
       if chain.links > 0
           and leads_to(state, ids[job], source, chain.links)
@@ -415,7 +381,6 @@ proof fn unchecked_still_reaches(
       }
     } by {
       source_comes_unchecked(state, wanted, owner, ids, inputs, notice, job, source, chain.links)
-      still_reaches_by(state, wanted, owner, ids[job], notice, chain)
     }
   }
 }
@@ -453,7 +418,6 @@ proof fn all_are_covered(
     all.has(job) == any notice: Text { still_reaches(state, wanted, owner, id, notice) }
   }
 
-  assessment.parts_are_true(found, state, wanted)
   prove every id: Text, notice: Text {
     if still_reaches(state, wanted, owner, id, notice) {
       reaches(state, wanted, id, notice) and found.faults.notices.has(notice)
@@ -469,11 +433,6 @@ proof fn all_are_covered(
       }
     }
   } by {
-    prove found.faults.notices.has(notice)
-    prove every other, each in found.ids {
-      not has_check(checks, notice, other) and not has_checked(state, owner, each, notice)
-    }
-
     unchecked_still_reaches(state, wanted, owner, found.ids, found.inputs, notice, job)
   }
 
@@ -565,7 +524,6 @@ proof fn input_is_in_doubt(
       any input in inputs[job] { is_fed(inputs, starts, stops, input) }
     }
   } by {
-    drew_on_by_an_input(state, ids[job], source)
     if inputs_of(state, ids[job])
           .find_where(input => input == source or drew_on(state, input, source))
         is some(at) {
@@ -602,6 +560,4 @@ proof fn firsts_are_true(
       state, wanted, answered.owner, answered.found.ids, answered.found.inputs, starts, stops, job,
     )
   }
-
-  assessment.parts_are_true(answered.found, state, wanted)
 }

@@ -61,7 +61,7 @@ None.
 - A job that starts and ends in the same second ran for that one second.
 - "Used their results" reaches to any depth, across owners and projects.
 - Owners are told by their inbox alone. No mail is sent, and reading a verdict closes nothing.
-- An empty `note` is no note. A notice id counts toward a request's 100,000 each time that it's sent.
+- An empty `note` is no note. A notice id counts toward a request's 100,000 each time it's sent.
 - `saved` counts every entry, even one that changes nothing.
 - A 404 from `POST /answers` doesn't say which entry it's about. A request that's too large gets 413
   first, and one that gives a job twice gets 400 before any 404.

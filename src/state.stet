@@ -97,10 +97,11 @@ pub State is saved_state.Stored {
       jobs.all_changes(before.jobs, (_, _, later) => roles.uploads(tx.role) and later is not none)
     tx.guard_rule("only the scheduler writes a job, and none is removed", jobs_guarded)
 
+    // A record can be megabytes long, so an owner's change doesn't copy it.
+    caller = tx.members.get(tx.user_id).map(member => names.user_key(member.name))
     answers_guarded = answers.all_changes(before.answers, (id, _, later) => {
-      job = jobs.get(id) else return false
-      (later is none and before.jobs.get(id) != some(job))
-        or (tx.members.get(tx.user_id) is some(caller) and names.user_key(caller.name) == job.owner)
+      (jobs.read(id, job => caller == some(job.owner)) else false)
+        or (later is none and before.jobs.get(id) != jobs.get(id))
     })
 
     tx.guard_rule("only its owner answers a job", answers_guarded)

@@ -72,7 +72,8 @@ def replace_the_answered(root, ann):
 server = start()
 try:
     root = log_in("root")
-    call(root, "POST", "/accounts", {"name": "ann", "password": PASSWORD, "role": "researcher"}, 201)
+    account = {"name": "ann", "password": PASSWORD, "role": "researcher"}
+    call(root, "POST", "/accounts", account, 201)
     ann = log_in("ann")
     for first in range(0, JOBS, ENTRIES):
         upload(root, first)

@@ -1,7 +1,10 @@
 # Notes
 
 ## Open questions about the spec
-None.
+- Should a researcher see other people in a notice's `owners`? Any account can read a notice, and the
+  ticket that added the list doesn't say who gets it. But an entry tells of its owner's jobs and
+  answers, which rules 6 and 13 keep from other researchers. So a researcher's list has their own
+  entry at most. Operators, admins and the scheduler, who can read every job, get it whole.
 
 ## Rules that must always hold
 1. My job is called directly affected if it shared both a machine and a moment with a fault, and
@@ -25,6 +28,10 @@ None.
     `open_jobs` and `discarded`.
 13. No other researcher can change my answers, or learn anything of them, apart from a leader's
     `discarded` total.
+14. An entry in a notice's `owners` has the three counts that its owner's inbox gives with `?notice=`
+    for that notice.
+15. `owners` names nobody twice, and leaves out nobody whom the notice reaches, except that a
+    researcher isn't shown anyone else (rules 6 and 13).
 
 ## Other rules that a user would notice
 - Users' names ignore case, as machines' and racks' do. Jobs' ids and projects' names don't.
@@ -71,5 +78,6 @@ None.
   open. `show=open` lists them.
 - `answer` and `open_notices` don't count toward the megabyte at which a page ends early, so that
   answering never moves a page's end. A page with very long answers needs a smaller `limit`.
+- Leading a project doesn't show a researcher its members' entries in `owners`.
 - Times are from 1970 to 9999, and may be in the future.
 - Someone else's job or project gets 404, as does a project that has no jobs and was never `PUT`.

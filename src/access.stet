@@ -65,6 +65,12 @@ pub fn visible_job(state: State, viewer: Viewer, id: Str) -> Job? {
   if viewer.role is :researcher and job.owner != viewer.name { none } else { job }
 }
 
+// The ids of all the jobs that `visible_job` would give the viewer.
+pub fn visible_jobs(state: State, viewer: Viewer) -> List<Text> {
+  if viewer.role is not :researcher { return state.jobs.all().keys() }
+  state.jobs.all_by(it => it.owner).under(viewer.name).keys()
+}
+
 // No role lets anyone answer for someone else.
 pub fn may_answer(state: State, viewer: Viewer, id: Str) -> Bool {
   claim result == (state.jobs.row(id) is some(job) and job.owner == viewer.name)

@@ -1108,6 +1108,104 @@ test "a researcher works through an inbox, as notices and records keep coming" {
   })
 }
 
+data OwnerEntry { owner: Text, direct_jobs: Int, downstream_jobs: Int, open_jobs: Int }
+OwnerEntry is json.Json
+
+fn entries_in(reader: TestClient, notice: Str) -> List<OwnerEntry> {
+  json.decode_strict<List<OwnerEntry>>(reader.get("/notices/{notice}").json_at("owners"))
+}
+
+// Writes each entry as "owner direct/downstream/open".
+fn owners_in(reader: TestClient, notice: Str) -> Text {
+  entries_in(reader, notice)
+    .map(entry => "{entry.owner} {entry.direct_jobs}/{entry.downstream_jobs}/{entry.open_jobs}")
+    .join(", ")
+}
+
+test "a notice shows whom it hit and who has yet to answer, as answers and records keep coming" {
+  with_server(() => {
+    root = log_in("root")
+    (olga, ann, bob) =
+      (add_user(root, "olga", "operator"), add_user(root, "ann"), add_user(root, "bob"))
+    f = TestJob { ..study_job("f", "cn1", clock(10, 30)), owner: "dee", end: clock(11) }
+    upload(root, [
+      study_job("a", "cn[1-2]", clock(10)),
+      study_job("b", "cn3", clock(11), ["a"]),
+      TestJob { ..study_job("c", "cn3", clock(12), ["b"]), owner: "bob" },
+      TestJob { ..study_job("d", "cn1", clock(10, 15)), owner: "bob", end: clock(10, 45) },
+      TestJob { ..study_job("e", "cn4", clock(13), ["c"]), owner: "Cy" },
+      f,
+    ])
+
+    n = post_notice(olga, "cn1", clock(10), clock(10, 30))
+    expect owners_in(olga, n) == "ann 1/1/2, bob 1/1/2, cy 0/1/1"
+
+    answer(ann, [TestAnswer { job: "a", checked: [n] }])
+    expect owners_in(olga, n) == "bob 1/1/2, cy 0/1/1, ann 1/1/0"
+
+    answer(bob, [TestAnswer { job: "d", discarded: true }])
+    expect owners_in(olga, n) == "bob 1/1/1, cy 0/1/1, ann 1/1/0"
+    answer(bob, [TestAnswer { job: "c", checked: [n] }])
+    answered = "cy 0/1/1, ann 1/1/0, bob 1/1/0"
+    expect owners_in(olga, n) == answered
+    kill()
+    start([])
+    expect owners_in(olga, n) == answered
+
+    m = post_notice(olga, "cn[2,4]", clock(10), clock(14))
+    of_m = "ann 1/1/2, bob 0/1/1, cy 1/0/1"
+    expect owners_in(olga, m) == of_m and owners_in(olga, n) == answered
+
+    upload(root, [TestJob { ..f, start: clock(10, 29) }], replace: true)
+    expect owners_in(olga, n) == "cy 0/1/1, dee 1/0/1, ann 1/1/0, bob 1/1/0"
+
+    withdrawn = olga.post("/notices/{n}/withdraw", "")
+    posted = olga.post("/notices", notice_json("cn3", at(clock(8)), at(clock(9))))
+    for reply in [withdrawn, posted] {
+      expect olga.get("/notices/{reply.text_at("id")}").body
+        == reply.body.trim_suffix("}") + `,"owners":[]}`
+    }
+
+    expect owners_in(olga, m) == of_m
+    expect [withdrawn, posted, olga.get("/notices")].all(reply => not reply.contains("owners"))
+    expect olga.get("/notices/nope").status() == 404
+  })
+}
+
+test "a researcher gets only their own entry in a notice's owners, even as a project's leader" {
+  with_server(() => {
+    root = log_in("root")
+    (ann, lee) = (add_user(root, "Ann"), add_user(root, "lee"))
+    _ = root.put("/projects/climate", `{"leaders":["ann","lee"]}`)
+    notice = post_notice(root, "cn1", 0, 100)
+    upload(root, [
+      TestJob { id: "solve", owner: "ann2" },
+      TestJob { id: "plot", machines: "cn2", inputs: ["solve"] },
+    ])
+
+    expect owners_in(ann, notice) == "ann 0/1/1" and owners_in(lee, notice) == ""
+    for role in ["scheduler", "operator", "admin"] {
+      expect owners_in(add_user(root, "the-{role}", role), notice) == "ann 0/1/1, ann2 1/0/1"
+    }
+
+    expect ann.get("/notices/nope").status() == 404
+    expect anonymous().get("/notices/{notice}").status() == 401
+  })
+}
+
+test "owners with as many open jobs go in byte order" {
+  with_server(() => {
+    root = log_in("root")
+    notice = post_notice(root, "cn1", 0, 100)
+    upload(root, ["ab", "A_b", "a9", "a10", "a-b", "a", "Z"].map(owner => TestJob {
+      id: owner,
+      owner,
+    }))
+
+    expect entries_in(root, notice).map(entry => entry.owner).join(" ") == "a a-b a10 a9 a_b ab z"
+  })
+}
+
 // A model of the spec, in a world that's small enough to visit every machine and second. It calls
 // none of the server's code.
 
@@ -1486,6 +1584,29 @@ fn Model.expect_totals(self, leader: TestClient, asked: Asked) {
     == Set.of(discarded.flat_map(job => job.cells().keys())).size
 }
 
+fn Model.expect_owners(self, clients: Clients, notice: ModelNotice) {
+  counted = [notice].filter(each => each.stands)
+  var expected = List<OwnerEntry>()
+  for (owner, client) in [("ann", clients.ann), ("bo", clients.bo)] {
+    theirs = @jobs.values().filter(job => job.owner() == owner)
+    entry = OwnerEntry {
+      owner,
+      direct_jobs: theirs.count(job => @status(job, counted) == "direct"),
+      downstream_jobs: theirs.count(job => @status(job, counted) == "downstream"),
+      open_jobs: theirs.count(job => @is_open(job, counted)),
+    }
+
+    expect counts_in(client, "notice={notice.id}")
+      == [entry.direct_jobs, entry.downstream_jobs, entry.open_jobs]
+    own = [entry].filter(_ => theirs.any(job => @status(job, counted) != "clear"))
+    expect entries_in(client, notice.id) == own
+    expected.extend(own)
+  }
+
+  if expected.size == 2 and expected[1].open_jobs > expected[0].open_jobs { expected.reverse() }
+  expect entries_in(clients.root, notice.id) == expected
+}
+
 fn Model.expect_jobs(self, client: TestClient, owner: Str) {
   for slot in 0..=5 {
     reply = client.get("/jobs/{slot}")
@@ -1505,9 +1626,11 @@ fn expect_as_modeled(steps: [(Event, Question)]) {
     root = log_in("root")
     (ann, bo) = (add_user(root, "ann"), add_user(root, "bo"))
     _ = root.put("/projects/climate", `{"leaders":["ann"]}`)
+    clients = Clients { root, ann, bo }
     var model = Model {}
     for (event, question) in steps {
-      model.apply(Clients { root, ann, bo }, event)
+      model.apply(clients, event)
+      for notice in model.notices { model.expect_owners(clients, notice) }
       for asked in [model.ask(Question {}), model.ask(question)] {
         for show in ["", "open", "first"] {
           model.expect_inbox(ann, "ann", asked, show, question.limit)
@@ -1719,7 +1842,8 @@ fn set_up_customer(name: Str) -> Customer {
     TestJob { id: "{name}-plot", owner: name, project, machines: "cn3", inputs: ["{name}-solve"] },
   ])
 
-  _ = researcher.get("/notices/{researcher.get("/notices").text_at("notices.0.id")}")
+  // The earlier notice is the one that stands, and so has owners.
+  _ = researcher.get("/notices/{researcher.get("/notices").text_at("notices.1.id")}")
   notice = researcher.get("/notices").text_at("notices.0.id")
   answer(researcher, [
     TestAnswer { job: "{name}-plot", checked: [notice], discarded: true, note: "{name} reran it" },
@@ -1757,11 +1881,12 @@ test "nobody else can tell that Ann has an affected job" {
   two_worlds.run(with_server, worlds => {
     root = log_in("root")
     (ann, bo) = (add_user(root, "ann"), add_user(root, "bo"))
-    _ = post_notice(root, "cn1", 0, 100)
+    notice = post_notice(root, "cn1", 0, 100)
     _ = root.put("/projects/fusion", `{"leaders":["bo"]}`)
     upload(root, [TestJob { id: "solve", owner: "bo", project: "fusion" }])
     secret = upload_json([TestJob { id: "plot", inputs: ["solve"] }])
     _ = worlds.secretly(owner: ann, outsiders: [bo, anonymous()], () => root.post("/jobs", secret))
+    worlds.also_get(["/notices/{notice}"])
   })
 }
 
@@ -1796,5 +1921,6 @@ test "a colleague can't tell that Ann has answered a job" {
 
     secret = TestAnswer { job: "solve", checked: [notice], discarded: true, note: "rerun" }
     _ = worlds.secretly(owner: ann, outsiders: [bo], () => try_answers(ann, [secret]))
+    worlds.also_get(["/notices/{notice}"])
   })
 }

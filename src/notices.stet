@@ -1,14 +1,16 @@
 // The routes for fault notices. Anyone who's signed in may read them.
 import error
+import format
 import json { Json }
 import time { Timestamp }
 import server/http { Created, Reply, Request, Response, SignedIn }
 import server/verbs { Verbs }
-import ./access { Operator }
+import ./access { Operator, Viewer }
 import ./blocks { Block, Range, Span }
 import ./hostlist { Named, are_plain, is_list_of }
 import ./machines
 import ./notation { is_plain_name, machines_in }
+import ./owners
 import ./state { database, Notice, State, Summary }
 import ./usage { Outdated, Survey }
 import ./validity {
@@ -59,8 +61,17 @@ fn list(_: SignedIn<Text>, request: Request, wanted: PageWanted) -> NoticePage {
   })
 }
 
-fn show(_: SignedIn<Text>, request: Request, id: Str) -> NoticeView {
-  database.read(request, state => view(id, error.found(state.notices.get(id))))
+data NoticeWithOwners is Json { notice: format.Flat<NoticeView>, owners: List<owners.Entry> }
+
+fn show(viewer: Viewer, request: Request, id: Str) -> NoticeWithOwners {
+  database.read(request, state => notice_for(state, viewer, id))
+}
+
+fn notice_for(state: State, viewer: Viewer, id: Str) -> NoticeWithOwners {
+  NoticeWithOwners {
+    notice: format.Flat { value: view(id, error.found(state.notices.get(id))) },
+    owners: owners.of(state, viewer, id),
+  }
 }
 
 data NewNotice is Json {

@@ -1,6 +1,7 @@
 // How results flow from job to job. Jobs are numbered from 0 here, and `inputs[job]` lists those
 // that supplied its input. Records can arrive in any order, so nothing rules out a cycle.
 import bitset { BitSet }
+import graph { Graph }
 import ./affected { Chain }
 
 part proofs/lineage
@@ -230,4 +231,56 @@ pub fn Users.flow(self, starts: BitSet, stops: BitSet) -> BitSet {
   }
 
   reached
+}
+
+// Returns the jobs to which results flow from `starts`. Cycles aside, each comes before its inputs.
+pub fn Users.latest_first(self, starts: BitSet) -> List<u32> {
+  links = Graph.filled_by(@bounds.size - 1, (edges, from) => {
+    for user in @of(from) { edges.add(user) }
+  })
+
+  links.postorder(starts.list().map(job => Int(job)))
+}
+
+// A word for each job has a bit for each search.
+pub const max_searches = 64
+
+// The jobs that each of several searches has reached.
+pub type Flows { words: List<u64> }
+
+pub fn Flows.has(self, search: Size, job: Size) -> Bool { (@words[job] >> search) & 1 == 1 }
+
+// Does what `flow` would for each of `stops`, all at once. `order` is from `latest_first`, so that
+// a job is visited after its inputs, and again only if a cycle brings it another search.
+pub fn Users.flow_each(self, starts: BitSet, stops: [BitSet], order: [u32]) -> Flows {
+  passes = searches_that_pass(stops, @bounds.size - 1)
+  var words = List.filled_by(passes.size, job => if starts.has(job) { passes[job] } else { 0 })
+  var waiting = copy order, is_waiting = List.filled(passes.size, false)
+  for job in order { is_waiting[job] = true }
+
+  while waiting.pop() is some(from) {
+    is_waiting[from] = false
+    arrived = words[from]
+    for user in @of(from) {
+      grown = words[user] | (arrived & passes[user])
+      if grown == words[user] { continue }
+      words[user] = grown
+      if not is_waiting[user] {
+        is_waiting[user] = true
+        waiting.push(user)
+      }
+    }
+  }
+
+  Flows { words }
+}
+
+// Returns, for each job, the searches that don't stop at it.
+fn searches_that_pass(stops: [BitSet], job_count: Size) -> List<u64> {
+  var passes = List.filled(job_count, u64.max_value())
+  for search, jobs in stops {
+    for job in jobs.list() { passes[job] &= ~(u64(1) << search) }
+  }
+
+  passes
 }

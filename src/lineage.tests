@@ -21,3 +21,22 @@ test "results flow around a stop, and neither from it nor through it" {
   expect users.flow(BitSet.of([0]), BitSet.of([1, 2])).list() == [0]
   expect users.flow(BitSet.of([0, 6]), BitSet.of([0])).list() == [5, 6]
 }
+
+type SmallJob = Int where 0 <= it < 8
+
+fn set_of(jobs: [SmallJob]) -> BitSet { BitSet.of(jobs.map(job => Size(job))) }
+
+test "searches that run at once each find what they would alone" (
+  links: List<(SmallJob, SmallJob)>,
+  exposed: [SmallJob; 2],
+  checked: [[SmallJob; 2]; 64],
+) {
+  var inputs = List.filled(8, List<Size>())
+  for (job, input) in links { inputs[job].push(input) }
+  (users, starts, stops) = (Users(inputs), set_of(exposed), checked.map(jobs => set_of(jobs)))
+  reached = users.flow_each(starts, stops, users.latest_first(starts))
+  for search, stop in stops {
+    alone = users.flow(starts, stop)
+    for job in 0..8 { expect reached.has(search, job) == alone.has(job) }
+  }
+}

@@ -1759,6 +1759,32 @@ test "an answer that races with a change of owner never reaches the new owner" {
   })
 }
 
+test "a notice's owners are those of one moment, while answers and an upload race" {
+  with_server(() => {
+    root = log_in("root")
+    (ann, bo) = (add_user(root, "ann"), add_user(root, "bo"))
+    notice = post_notice(root, "cn1", 0, 100)
+    upload(root, [TestJob { id: "1" }, TestJob { id: "2" }, TestJob { id: "3", owner: "bo" }])
+    _ = simulate(only: [], () => tasks.map_index(4, i => {
+      match i {
+        0 => answer(ann, ["1", "2"].map(job => TestAnswer { job, checked: [notice] }))
+        1 => answer(bo, [TestAnswer { job: "3", discarded: true }])
+        2 => upload(root, ["4", "5"].map(id => TestJob { id, owner: "cy" }))
+        else => {}
+      }
+
+      // Each caller sees its own write, and each of the others whole or not at all.
+      shown = owners_in(root, notice)
+      expect shown.contains("ann 2/0/0") or (i != 0 and shown.contains("ann 2/0/2"))
+      expect shown.contains("bo 1/0/0") or (i != 1 and shown.contains("bo 1/0/1"))
+      expect shown.contains("cy 2/0/2") or (i != 2 and not shown.contains("cy"))
+      shown
+    }))
+
+    expect owners_in(root, notice) == "cy 2/0/2, ann 2/0/0, bo 1/0/0"
+  })
+}
+
 test "whatever fails, racing answers are each saved whole, and kept once acknowledged" {
   with_server(() => {
     root = log_in("root")

@@ -10,7 +10,11 @@ pub data Entry is Json { owner: Text, direct_jobs: Int, downstream_jobs: Int, op
 
 // An entry tells of its owner's jobs and answers, so only the jobs that the viewer may see count.
 pub fn of(state: State, viewer: Viewer, notice: Str) -> List<Entry> {
-  ids = access.visible_jobs(state, viewer)
+  entries_for(state, notice, access.visible_jobs(state, viewer))
+}
+
+// `ids` has all of an owner's jobs, or none of them.
+fn entries_for(state: State, notice: Str, ids: [Text]) -> List<Entry> {
   found = assessment.assess(state, notice, ids)
   tallies = ids
     .group_by(id => owner_of(state, id))
@@ -61,10 +65,13 @@ fn tally(state: State, found: Assessment, notice: Str, owner: Str, ids: [Text]) 
 fn open_despite_checks(found: Assessment, checkers: [Tally]) -> Map<Text, Int> {
   users = lineage.Users(found.inputs)
   exposed = BitSet.of(found.hits.flat_map(hit => hit.jobs))
+  order = users.latest_first(exposed)
   var counts = Map<Text, Int>()
-  for checker in checkers {
-    reached = users.flow(exposed, BitSet.of(checker.checked))
-    counts[checker.owner] = checker.kept.count(job => reached.has(job))
+  for batch in checkers.chunks(lineage.max_searches) {
+    reached = users.flow_each(exposed, batch.map(checker => BitSet.of(checker.checked)), order)
+    for search, checker in batch {
+      counts[checker.owner] = checker.kept.count(job => reached.has(search, job))
+    }
   }
 
   counts

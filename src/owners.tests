@@ -1,0 +1,80 @@
+import random
+import tasks
+import ./blocks { Block, Second, Span }
+import ./state { Answer, Job, Notice }
+import ./triage
+
+fn during(start: Int, end: Int) -> Block {
+  Block { machines: blocks.ranges_of([0]), time: Span { start: Second(start), end: Second(end) } }
+}
+
+// Notice "n" hits the jobs numbered below `hit`.
+fn with_notice(hit: Int) -> State {
+  var state = State {}
+  state.notices.insert("n", Notice {
+    summary: "Bad",
+    fault: during(0, hit),
+    list: "",
+    posted_at: Moment.epoch(),
+  })
+
+  state
+}
+
+fn add_job(edit state: State, number: Int, owner: Str, inputs: [Int]) {
+  state.jobs.insert("{number}", Job {
+    owner,
+    project: "climate",
+    run: during(number, number + 1),
+    inputs: inputs.map(input => "{input}"),
+  })
+}
+
+// The model in main.tests has two owners, and so never fills a batch of searches.
+test "each of many owners gets the counts that their inbox has" (seed: u64) {
+  var state = with_notice(3), rng = random.new(seed)
+  for number in 0..450 {
+    // A job's inputs are near it, and may be later ones, so there are cycles.
+    inputs = [number - 1 - rng.below(2), number + 2 - rng.below(6)].filter(input => input != number)
+    add_job(edit state, number, "user{number % 150}", inputs)
+    state.answers.insert("{number}", Answer {
+      checked: if rng.below(2) == 0 { ["n"] } else { [] },
+      discarded: rng.below(5) == 0,
+      note: none,
+    })
+  }
+
+  entries = entries_for(state, "n", state.jobs.all().keys())
+  for user in 0..150 {
+    (owner, ids) = ("user{user}", [0, 150, 300].map(first => "{first + user}"))
+    answered = triage.of(state, "n", owner, ids)
+    expected = Entry {
+      owner,
+      direct_jobs: ids.count(id => answered.found.status(id) is :direct),
+      downstream_jobs: ids.count(id => answered.found.status(id) is :downstream),
+      open_jobs: ids.count(id => answered.is_open(id)),
+    }
+
+    expect entries.filter(entry => entry.owner == owner)
+      == [expected].filter(entry => entry.direct_jobs + entry.downstream_jobs > 0)
+  }
+}
+
+// The owners take turns along one chain, and each has checked the notice on their last job.
+test "owners who have checked a notice don't each take a search of their own" {
+  var state = with_notice(1)
+  (jobs, owners) = (60_000, 6_000)
+  for number in 0..jobs {
+    add_job(edit state, number, "user{number % owners}", [number - 1])
+  }
+
+  for number in jobs - owners..jobs {
+    state.answers.insert("{number}", Answer { checked: ["n"], discarded: false, note: none })
+  }
+
+  entries = tasks.isolated(limits: tasks.Limits { cpu: :total(3s), memory: 64 << 20 }, () => {
+    entries_for(state, "n", state.jobs.all().keys())
+  })
+
+  expect entries.size == owners and entries.all(entry => entry.open_jobs == 9)
+}

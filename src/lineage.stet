@@ -235,10 +235,13 @@ pub fn Users.flow(self, starts: BitSet, stops: BitSet) -> BitSet {
 
 // Returns the jobs to which results flow from `starts`. Cycles aside, each comes before its inputs.
 pub fn Users.latest_first(self, starts: BitSet) -> List<u32> {
+  claim has_every_start(result, starts, @inputs.size)
+
   links = Graph.filled_by(@bounds.size - 1, (edges, from) => {
     for user in @of(from) { edges.add(user) }
   })
 
+  // allow(slow-guard): it looks at each start once, as the search itself does.
   links.postorder(starts.list().map(job => Int(job)))
 }
 
@@ -248,38 +251,112 @@ pub const max_searches = 64
 // The jobs that each of several searches has reached.
 pub type Flows { words: List<u64> }
 
-pub fn Flows.has(self, search: Size, job: Size) -> Bool { (@words[job] >> search) & 1 == 1 }
+pub fn Flows.has(self, search: Size, job: Size) -> Bool {
+  claim result == @has_reached(search, job)
+
+  (@words[job] >> search) & 1 == 1
+}
 
 // Does what `flow` would for each of `stops`, all at once. `order` is from `latest_first`, so that
 // a job is visited after its inputs, and again only if a cycle brings it another search.
 pub fn Users.flow_each(self, starts: BitSet, stops: [BitSet], order: [u32]) -> Flows {
+  proved require stops.size <= max_searches, has_every_start(order, starts, @inputs.size)
+  claim every search, stop in stops {
+    every job in 0..@inputs.size {
+      result.has_reached(search, job) == is_fed(@inputs, starts, stop, job)
+    }
+  }
+
   passes = searches_that_pass(stops, @bounds.size - 1)
   var words = List.filled_by(passes.size, job => if starts.has(job) { passes[job] } else { 0 })
   var waiting = copy order, is_waiting = List.filled(passes.size, false)
-  for job in order { is_waiting[job] = true }
+  for at, job in order {
+    invariant is_waiting.size == passes.size
+    invariant every other, flag in is_waiting {
+      flag == any done in order[..at] { done == other }
+    }
+
+    is_waiting[job] = true
+  }
+
+  proof searches_begin(@inputs, starts, stops, passes, words)
 
   while waiting.pop() is some(from) {
+    invariant words.size == passes.size and is_waiting.size == passes.size
+    invariant are_searched(@inputs, starts, stops, words)
+    invariant every job, flag in is_waiting {
+      if flag {
+        any next in waiting { next == job }
+      } else {
+        has_passed_on(@inputs, passes, words, job)
+      }
+    }
+
     is_waiting[from] = false
     arrived = words[from]
-    for user in @of(from) {
+    users = @of(from)
+    for at, user in users {
+      invariant words.size == passes.size and is_waiting.size == passes.size
+      invariant words[from] == arrived and are_searched(@inputs, starts, stops, words)
+      invariant every job, flag in is_waiting {
+        if flag {
+          any next in waiting { next == job }
+        } else {
+          job == from or has_passed_on(@inputs, passes, words, job)
+        }
+      }
+
+      invariant every done in users[..at] { has_taken(words[done], arrived, passes[done]) }
+
       grown = words[user] | (arrived & passes[user])
+      proof word_grows(words[user], arrived, passes[user], grown)
       if grown == words[user] { continue }
+      spec before = words
       words[user] = grown
+      proof searches_go_on(@inputs, starts, stops, passes, before, words, from, user)
       if not is_waiting[user] {
         is_waiting[user] = true
         waiting.push(user)
       }
     }
+
+    prove has_passed_on(@inputs, passes, words, from)
   }
 
+  proof searches_end(@inputs, starts, stops, passes, words)
   Flows { words }
 }
 
 // Returns, for each job, the searches that don't stop at it.
 fn searches_that_pass(stops: [BitSet], job_count: Size) -> List<u64> {
+  proved require stops.size <= max_searches
+  claim result.size == job_count and are_passes(result, stops)
+
   var passes = List.filled(job_count, u64.max_value())
-  for search, jobs in stops {
-    for job in jobs.list() { passes[job] &= ~(u64(1) << search) }
+  proof all_bits_are_set()
+  for search, stop in stops {
+    invariant passes.size == job_count
+    invariant every job, word in passes {
+      every bit in 0..64 {
+        has_bit(word, bit) == not (bit < search and stops[bit].has(job))
+      }
+    }
+
+    jobs = stop.list()
+    for at, job in jobs {
+      invariant passes.size == job_count
+      invariant every other, word in passes {
+        every bit in 0..64 {
+          has_bit(word, bit)
+            == not ((bit < search and stops[bit].has(other))
+              or (bit == search and any done in jobs[..at] { done == other }))
+        }
+      }
+
+      word = passes[job]
+      proof bit_is_cleared(word, search)
+      passes[job] = word & ~(u64(1) << search)
+    }
   }
 
   passes

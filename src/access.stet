@@ -67,8 +67,20 @@ pub fn visible_job(state: State, viewer: Viewer, id: Str) -> Job? {
 
 // The ids of all the jobs that `visible_job` would give the viewer.
 pub fn visible_jobs(state: State, viewer: Viewer) -> List<Text> {
+  claim result.all_distinct(id => id)
+  claim every id: Text {
+    result.has(id)
+      == (state.jobs.row(id) is some(job)
+        and (job.owner == viewer.name or viewer.role is not :researcher))
+  }
+
   if viewer.role is not :researcher { return state.jobs.all().keys() }
-  state.jobs.all_by(it => it.owner).under(viewer.name).keys()
+  own = state.jobs.all_by(it => it.owner).under(viewer.name).keys()
+  prove every id: Text {
+    own.has(id) == (state.jobs.row(id) is some(job) and job.owner == viewer.name)
+  }
+
+  Set.of(own).keys()  // The store doesn't promise that an index finds a row only once.
 }
 
 // No role lets anyone answer for someone else.

@@ -1,5 +1,6 @@
 // Works out which of some stored jobs are affected. Nothing of this is saved, so an answer can't be
 // stale, or depend on the order in which notices and records came.
+import bitset { BitSet }
 import error
 import json { Json }
 import ./affected {
@@ -80,7 +81,7 @@ fn fault_if_standing(notice: Notice) -> Block? {
 // Jobs' ids, each under a number, which is its place in `ids`.
 type Numbering { ids: List<Text> = [], numbers: Map<Text, Size> = Map() }
   claim every id, number in @numbers { @ids.get(number) == some(id) }
-  claim every id in @ids { @numbers.has(id) }
+  claim every number, id in @ids { @numbers.get(id) is some(n) and n == number }
 
 // Returns these jobs' numbers, and gives the next one to each that's new.
 fn Numbering.add(edit self, ids: [Text]) -> List<Size> {
@@ -130,6 +131,7 @@ pub spec fn Assessment.is_of(self, state: State, wanted: Text?) -> Bool {
 
   @faults.are_standing(state, wanted)
     and (every id, number in @numbers { @ids.get(number) == some(id) })
+    and @ids.all_distinct(id => id)
     and are_inputs(state, @ids, @inputs)
     and are_hits(state, @faults.blocks, @ids, @hits)
     and @steps.size == @ids.size
@@ -146,6 +148,7 @@ pub spec fn has_hit(hits: [Hit], job: Int, fault: Int) -> Bool {
 pub proof fn parts_are_true(found: Assessment, state: State, wanted: Text?) {
   require found.is_of(state, wanted)
   claim found.faults.are_standing(state, wanted) and are_inputs(state, found.ids, found.inputs)
+  claim found.ids.all_distinct(id => id)
   claim every job, id in found.ids {
     every at, notice in found.faults.notices {
       has_hit(found.hits, job, at) == met(state, wanted, id, notice)
@@ -231,6 +234,26 @@ pub fn Assessment.status(self, id: Str) -> Status {
   }
 
   status_at(@steps[@number(id)])
+}
+
+// Returns the numbers of the directly affected jobs.
+pub fn Assessment.exposed(self) -> BitSet {
+  claim every state: State, wanted: Text? {
+    if @is_of(state, wanted) {
+      every job, id in @ids { result.has(job) == is_direct(state, wanted, id) }
+    }
+  }
+
+  var jobs = BitSet.new()
+  for job, steps in @steps {
+    invariant every other in 0..@steps.size {
+      jobs.has(other) == (other < job and status_at(@steps[other]) is :direct)
+    }
+
+    if status_at(steps) is :direct { jobs.add(job) }
+  }
+
+  jobs
 }
 
 // Returns the notices that exposed any job whose results this one drew on.

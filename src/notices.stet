@@ -68,6 +68,9 @@ fn show(viewer: Viewer, request: Request, id: Str) -> NoticeWithOwners {
 }
 
 fn notice_for(state: State, viewer: Viewer, id: Str) -> NoticeWithOwners {
+  claim fails == (state.notices.row(id) is none)
+  claim if succeeds { owners.are_shown(result.owners, state, viewer, id) }
+
   NoticeWithOwners {
     notice: format.Flat { value: view(id, error.found(state.notices.get(id))) },
     owners: owners.of(state, viewer, id),

@@ -2,37 +2,112 @@
 import bitset { BitSet }
 import json { Json }
 import ./access { Viewer }
-import ./assessment { Assessment }
-import ./lineage
+import ./affected {
+  has_checked, is_direct, is_discarded, is_open, is_owned_by, met, reaches, still_reaches,
+}
+import ./assessment { Assessment, true_status }
+import ./lineage { Flows, is_fed }
 import ./state { State }
+import ./triage
+
+part proofs/owners
 
 pub data Entry is Json { owner: Text, direct_jobs: Int, downstream_jobs: Int, open_jobs: Int }
 
+// How many of the owner's stored jobs pass the test.
+spec fn jobs_where(state: State, owner: Str, test: fn(Text) -> Bool) -> Int {
+  state.jobs.contents().keys().count(id => is_owned_by(state, owner, id) and test(id))
+}
+
+// These are the words in which an inbox's verdicts are proved, with `?notice=`.
+spec fn Entry.is_true(self, state: State, notice: Text) -> Bool {
+  @direct_jobs == jobs_where(state, @owner, id => true_status(state, notice, id) is :direct)
+    and @downstream_jobs
+      == jobs_where(state, @owner, id => true_status(state, notice, id) is :downstream)
+    and @open_jobs == jobs_where(state, @owner, id => is_open(state, notice, id))
+}
+
+spec fn is_reached(state: State, notice: Text, owner: Str) -> Bool {
+  opaque
+
+  any id: Text {
+    is_owned_by(state, owner, id) and reaches(state, notice, id, notice)
+  }
+}
+
+spec fn are_in_order(entries: [Entry]) -> Bool {
+  every j, later in entries {
+    every earlier in entries[..j] {
+      earlier.open_jobs > later.open_jobs
+        or (earlier.open_jobs == later.open_jobs and earlier.owner < later.owner)
+    }
+  }
+}
+
+// There's one true entry for each owner whom the notice reaches, but a researcher gets nobody
+// else's.
+pub spec fn are_shown(entries: [Entry], state: State, viewer: Viewer, notice: Text) -> Bool {
+  (every owner: Text {
+    (any entry in entries { entry.owner == owner })
+      == (is_reached(state, notice, owner)
+        and (owner == viewer.name or viewer.role is not :researcher))
+  })
+    and entries.all_distinct(entry => entry.owner)
+    and (every entry in entries { entry.is_true(state, notice) })
+    and are_in_order(entries)
+}
+
 // An entry tells of its owner's jobs and answers, so only the jobs that the viewer may see count.
-pub fn of(state: State, viewer: Viewer, notice: Str) -> List<Entry> {
+pub fn of(state: State, viewer: Viewer, notice: Text) -> List<Entry> {
+  claim fails == (state.notices.row(notice) is none)
+  claim if succeeds { are_shown(result, state, viewer, notice) }
+
   entries_for(state, notice, access.visible_jobs(state, viewer))
 }
 
-// `ids` has all of an owner's jobs, or none of them.
-fn entries_for(state: State, notice: Str, ids: [Text]) -> List<Entry> {
+fn entries_for(state: State, notice: Text, ids: [Text]) -> List<Entry> {
+  proved require are_whole(state, ids)
+  claim fails == (state.notices.row(notice) is none)
+  claim if succeeds {
+    every owner: Text {
+      (any entry in result { entry.owner == owner })
+        == (is_reached(state, notice, owner) and has_job_in(state, owner, ids))
+    }
+  }
+
+  claim if succeeds {
+    result.all_distinct(entry => entry.owner) and are_in_order(result)
+  }
+
+  claim if succeeds {
+    every entry in result { entry.is_true(state, notice) }
+  }
+
   found = assessment.assess(state, notice, ids)
-  tallies = ids
-    .group_by(id => owner_of(state, id))
-    .map((owner, theirs) => tally(state, found, notice, owner, theirs))
-    .filter(each => each.direct_jobs + each.downstream_jobs > 0)
+  tallies = tally_each(state, found, notice, by_owner(state, ids))
   left_open = open_despite_checks(found, tallies.filter(each => not each.checked.is_empty()))
-  entries = tallies.map(each => Entry {
+  in_order(tallies.map(each => Entry {
     owner: each.owner,
     direct_jobs: each.direct_jobs,
     downstream_jobs: each.downstream_jobs,
     open_jobs: left_open.get(each.owner) else each.kept.size,
-  })
+  }))
+}
+
+fn in_order(entries: [Entry]) -> List<Entry> {
+  proved require entries.all_distinct(entry => entry.owner)
+  claim is_permutation(result, entries)
+  claim result.all_distinct(entry => entry.owner) and are_in_order(result)
 
   entries.sorted_by(entry => (-entry.open_jobs, entry.owner[..]))
 }
 
-fn owner_of(state: State, id: Str) -> Text {
-  state.jobs.read(id, job => job.owner) else panic("only a stored job is visible")
+fn by_owner(state: State, ids: [Text]) -> Map<Text, List<Text>> {
+  proved require are_whole(state, ids)
+  claim every owner: Text { result.has(owner) == has_job_in(state, owner, ids) }
+  claim every owner, theirs in result { are_jobs_of(state, owner, theirs) }
+
+  ids.group_by(id => state.jobs.read(id, job => job.owner) else panic("these jobs are stored"))
 }
 
 // What the notice did to one owner's jobs. The lists hold the assessment's numbers.
@@ -44,33 +119,93 @@ data Tally {
   checked: List<Size> = [],  // the jobs on which the notice has been checked
 }
 
-fn tally(state: State, found: Assessment, notice: Str, owner: Str, ids: [Text]) -> Tally {
+// Leaves out the owners whom the notice doesn't reach.
+fn tally_each(
+  state: State,
+  found: Assessment,
+  notice: Text,
+  jobs: Map<Text, List<Text>>,
+) -> List<Tally> {
+  proved require found.is_of(state, notice)
+  proved require every owner, theirs in jobs { are_jobs_of(state, owner, theirs) }
+  claim result.all_distinct(each => each.owner)
+  claim every each in result { each.is_true(state, notice, found.ids) }
+  claim every owner: Text {
+    (any each in result { each.owner == owner })
+      == (jobs.has(owner) and is_reached(state, notice, owner))
+  }
+
+  var tallies = List<Tally>()
+  for owner, theirs in jobs {
+    invariant tallies.all_distinct(each => each.owner)
+    invariant every each in tallies { not _rest.has(each.owner) }
+
+    sum = tally(state, found, notice, owner, theirs)
+    if sum.direct_jobs + sum.downstream_jobs > 0 { tallies.push(sum) }
+  }
+
+  tallies
+}
+
+fn tally(state: State, found: Assessment, notice: Text, owner: Str, ids: [Text]) -> Tally {
+  proved require found.is_of(state, notice), are_jobs_of(state, owner, ids)
+  claim result.owner == owner and result.is_true(state, notice, found.ids)
+  claim (result.direct_jobs + result.downstream_jobs > 0) == is_reached(state, notice, owner)
+
   var sum = Tally { owner }
-  for id in ids {
+  for at, id in ids {
+    invariant sum.owner == owner and sum.is_sum_of(state, notice, found.ids, ids[..at])
+
     (job, status) = (found.number(id), found.status(id))
-    (is_checked, is_discarded) = state.answers.read(
+    (is_checked, discarded) = state.answers.read(
       id,
       answer => (answer.checked.has(notice), answer.discarded),
     ) else (false, false)
     if status is :direct { sum.direct_jobs += 1 }
     if status is :downstream { sum.downstream_jobs += 1 }
-    if status is not :clear and not is_discarded { sum.kept.push(job) }
+    if status is not :clear and not discarded { sum.kept.push(job) }
     if is_checked { sum.checked.push(job) }
   }
 
+  proof sum_is_true(sum, state, notice, found, ids)
   sum
 }
 
 // Returns each of these owners' count of open jobs. A check stops the notice for its owner alone.
 fn open_despite_checks(found: Assessment, checkers: [Tally]) -> Map<Text, Int> {
-  users = lineage.Users(found.inputs)
-  exposed = BitSet.of(found.hits.flat_map(hit => hit.jobs))
+  claim every checker in checkers { result.has(checker.owner) }
+  claim every state: State, notice: Text {
+    if are_tallies(checkers, state, notice, found) { are_open_counts(result, state, notice) }
+  }
+
+  (users, exposed) = (lineage.Users(found.inputs), found.exposed())
   order = users.latest_first(exposed)
   var counts = Map<Text, Int>()
-  for batch in checkers.chunks(lineage.max_searches) {
-    reached = users.flow_each(exposed, batch.map(checker => BitSet.of(checker.checked)), order)
+  for first in 0..checkers.size by lineage.max_searches {
+    invariant every checker in checkers.first_items(first) { counts.has(checker.owner) }
+    invariant every state: State, notice: Text {
+      if are_tallies(checkers, state, notice, found) { are_open_counts(counts, state, notice) }
+    }
+
+    batch = checkers[first..].first_items(lineage.max_searches)
+    stops = batch.map(checker => BitSet.of(checker.checked))
+    reached = users.flow_each(exposed, stops, order)
     for search, checker in batch {
-      counts[checker.owner] = checker.kept.count(job => reached.has(search, job))
+      invariant every done in checkers[..first + search] { counts.has(done.owner) }
+      invariant every state: State, notice: Text {
+        if are_tallies(checkers, state, notice, found) { are_open_counts(counts, state, notice) }
+      }
+
+      open_jobs = checker.kept.count(job => reached.has(search, job))
+      prove every state: State, notice: Text {
+        if are_tallies(checkers, state, notice, found) {
+          open_jobs == jobs_where(state, checker.owner, id => is_open(state, notice, id))
+        }
+      } by {
+        search_finds_open(checker, state, notice, found, exposed, stops[search], reached, search)
+      }
+
+      counts[checker.owner] = open_jobs
     }
   }
 

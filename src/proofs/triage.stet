@@ -52,7 +52,7 @@ spec fn are_still_reached(
   }
 }
 
-proof fn open_means_reached(state: State, wanted: Text?, owner: Str, id: Str) {
+pub proof fn open_means_reached(state: State, wanted: Text?, owner: Str, id: Str) {
   require is_owned_by(state, owner, id)
   claim affected.is_open(state, wanted, id)
     == (not is_discarded(state, id)
@@ -93,6 +93,30 @@ proof fn flow_is_chain(
   }
 }
 
+pub proof fn fed_is_still_reached(
+  state: State,
+  wanted: Text?,
+  owner: Str,
+  ids: [Text],
+  inputs: [List<Size>],
+  notice: Str,
+  starts: BitSet,
+  stops: BitSet,
+  job: Int,
+) {
+  require are_inputs(state, ids, inputs), 0 <= job < ids.size
+  require every other, id in ids { starts.has(other) == met(state, wanted, id, notice) }
+  require every other, id in ids { stops.has(other) == has_checked(state, owner, id, notice) }
+  claim is_fed(inputs, starts, stops, job) == still_reaches(state, wanted, owner, ids[job], notice)
+
+  prove every chain: Chain {
+    flows_to(inputs, starts, stops, job, chain.links)
+      == comes_unchecked(state, wanted, owner, ids[job], notice, chain.links)
+  } by {
+    flow_is_chain(state, wanted, owner, ids, inputs, notice, starts, stops, job, chain.links)
+  }
+}
+
 proof fn checked_is_fed(
   state: State,
   wanted: Text?,
@@ -113,12 +137,7 @@ proof fn checked_is_fed(
   prove every job, id in ids {
     is_fed(inputs, starts, stops, job) == still_reaches(state, wanted, owner, id, notice)
   } by {
-    prove every chain: Chain {
-      flows_to(inputs, starts, stops, job, chain.links)
-        == comes_unchecked(state, wanted, owner, id, notice, chain.links)
-    } by {
-      flow_is_chain(state, wanted, owner, ids, inputs, notice, starts, stops, job, chain.links)
-    }
+    fed_is_still_reached(state, wanted, owner, ids, inputs, notice, starts, stops, job)
   }
 }
 
@@ -311,7 +330,7 @@ proof fn chain_has_source(
   }
 }
 
-proof fn still_reaching_reaches(state: State, wanted: Text?, owner: Str, id: Str, notice: Str) {
+pub proof fn still_reaching_reaches(state: State, wanted: Text?, owner: Str, id: Str, notice: Str) {
   require still_reaches(state, wanted, owner, id, notice)
   claim reaches(state, wanted, id, notice)
 
@@ -358,7 +377,7 @@ proof fn source_comes_unchecked(
   }
 }
 
-proof fn unchecked_still_reaches(
+pub proof fn unchecked_still_reaches(
   state: State,
   wanted: Text?,
   owner: Str,

@@ -1,0 +1,230 @@
+part of owners
+
+// In all of these, `numbered` has the id of the job that has each number.
+
+spec fn has_job_in(state: State, owner: Str, ids: [Text]) -> Bool {
+  any id in ids { is_owned_by(state, owner, id) }
+}
+
+// These are stored jobs, each given once, and include all of an owner's jobs or none of them.
+spec fn are_whole(state: State, ids: [Text]) -> Bool {
+  ids.all_distinct(id => id) and every id in ids {
+    state.jobs.contents().get(id) is some(job) and every other: Text {
+      if is_owned_by(state, job.owner, other) { ids.has(other) }
+    }
+  }
+}
+
+spec fn are_jobs_of(state: State, owner: Str, ids: [Text]) -> Bool {
+  ids.all_distinct(id => id) and every id: Text { ids.has(id) == is_owned_by(state, owner, id) }
+}
+
+proof fn counts_their_jobs(state: State, owner: Str, ids: [Text], test: fn(Text) -> Bool) {
+  require are_jobs_of(state, owner, ids)
+  claim ids.count(test) == jobs_where(state, owner, test)
+
+  ours = ids.filter(test)
+  stored = state.jobs.contents().keys().filter(id => is_owned_by(state, owner, id) and test(id))
+  pigeonhole(ours, id => id, stored)
+  pigeonhole(stored, id => id, ours)
+}
+
+proof fn affected_means_reached(state: State, notice: Text, id: Str) {
+  claim (true_status(state, notice, id) is not :clear) == reaches(state, notice, id, notice)
+}
+
+proof fn open_means_still_reached(state: State, notice: Text, owner: Str, id: Str) {
+  require is_owned_by(state, owner, id)
+  claim is_open(state, notice, id)
+    == (is_kept(state, notice, id) and still_reaches(state, notice, owner, id, notice))
+
+  triage.open_means_reached(state, notice, owner, id)
+  affected_means_reached(state, notice, id)
+  prove every other: Text {
+    if still_reaches(state, notice, owner, id, other) {
+      other == notice and reaches(state, notice, id, notice)
+    }
+  } by {
+    triage.still_reaching_reaches(state, notice, owner, id, other)
+  }
+}
+
+spec fn is_kept(state: State, notice: Text, id: Str) -> Bool {
+  true_status(state, notice, id) is not :clear and not is_discarded(state, id)
+}
+
+// The tally has taken in just the jobs that are `done`.
+spec fn Tally.is_sum_of(self, state: State, notice: Text, numbered: [Text], done: [Text]) -> Bool {
+  @direct_jobs == done.count(id => true_status(state, notice, id) is :direct)
+    and @downstream_jobs == done.count(id => true_status(state, notice, id) is :downstream)
+    and assessment.are_numbers(@kept, done.filter(id => is_kept(state, notice, id)), numbered)
+    and assessment.are_numbers(
+      @checked,
+      done.filter(id => has_checked(state, @owner, id, notice)),
+      numbered,
+    )
+}
+
+spec fn Tally.is_true(self, state: State, notice: Text, numbered: [Text]) -> Bool {
+  opaque
+
+  open_jobs = jobs_where(state, @owner, id => is_open(state, notice, id))
+  @direct_jobs == jobs_where(state, @owner, id => true_status(state, notice, id) is :direct)
+    and @downstream_jobs
+      == jobs_where(state, @owner, id => true_status(state, notice, id) is :downstream)
+    and (every job, id in numbered {
+      (any each in @checked { each == job }) == has_checked(state, @owner, id, notice)
+    })
+    and (every job in @kept { job < numbered.size })
+    and @kept.count(job => is_still_reached(state, notice, @owner, numbered, job)) == open_jobs
+    and if @checked.size == 0 { @kept.size == open_jobs } else { true }
+}
+
+spec fn is_still_reached(
+  state: State,
+  notice: Text,
+  owner: Str,
+  numbered: [Text],
+  job: Int,
+) -> Bool {
+  numbered.get(job) is some(id) and still_reaches(state, notice, owner, id, notice)
+}
+
+proof fn counts_match<A: Exact, B: Exact>(a: [A], f: fn(A) -> Bool, b: [B], g: fn(B) -> Bool) {
+  require a.size == b.size, every i in 0..a.size { f(a[i]) == g(b[i]) }
+  claim a.count(f) == b.count(g)
+  decreases a.size
+
+  if a.size > 0 { counts_match(a[..a.size - 1], f, b[..b.size - 1], g) }
+}
+
+proof fn open_are_counted(sum: Tally, state: State, notice: Text, numbered: [Text], ids: [Text]) {
+  require are_jobs_of(state, sum.owner, ids), sum.is_sum_of(state, notice, numbered, ids)
+  claim sum.kept.count(job => is_still_reached(state, notice, sum.owner, numbered, job))
+    == jobs_where(state, sum.owner, id => is_open(state, notice, id))
+
+  kept = ids.filter(id => is_kept(state, notice, id))
+  prove every id in ids {
+    is_open(state, notice, id)
+      == (is_kept(state, notice, id) and still_reaches(state, notice, sum.owner, id, notice))
+  } by {
+    open_means_still_reached(state, notice, sum.owner, id)
+  }
+
+  counts_match(
+    sum.kept,
+    job => is_still_reached(state, notice, sum.owner, numbered, job),
+    kept,
+    id => is_open(state, notice, id),
+  )
+  prove kept.count(id => is_open(state, notice, id)) == ids.count(id => is_open(state, notice, id))
+  counts_their_jobs(state, sum.owner, ids, id => is_open(state, notice, id))
+}
+
+proof fn checks_are_listed(sum: Tally, state: State, notice: Text, numbered: [Text], ids: [Text]) {
+  require are_jobs_of(state, sum.owner, ids), sum.is_sum_of(state, notice, numbered, ids)
+  require numbered.all_distinct(id => id)
+  claim every job, id in numbered {
+    (any each in sum.checked { each == job }) == has_checked(state, sum.owner, id, notice)
+  }
+}
+
+proof fn unchecked_are_open(
+  sum: Tally,
+  state: State,
+  notice: Text,
+  found: Assessment,
+  ids: [Text],
+) {
+  require found.is_of(state, notice), sum.is_sum_of(state, notice, found.ids, ids)
+  require every id in found.ids { not has_checked(state, sum.owner, id, notice) }
+  claim every job in sum.kept { is_still_reached(state, notice, sum.owner, found.ids, job) }
+
+  assessment.parts_are_true(found, state, notice)
+  prove every job in sum.kept { is_still_reached(state, notice, sum.owner, found.ids, job) } by {
+    prove is_kept(state, notice, found.ids[job])
+    affected_means_reached(state, notice, found.ids[job])
+    triage.unchecked_still_reaches(state, notice, sum.owner, found.ids, found.inputs, notice, job)
+  }
+}
+
+proof fn reached_are_counted(
+  sum: Tally,
+  state: State,
+  notice: Text,
+  numbered: [Text],
+  ids: [Text],
+) {
+  require are_jobs_of(state, sum.owner, ids), sum.is_sum_of(state, notice, numbered, ids)
+  claim (sum.direct_jobs + sum.downstream_jobs > 0) == is_reached(state, notice, sum.owner)
+
+  prove every id in ids {
+    (true_status(state, notice, id) is not :clear) == reaches(state, notice, id, notice)
+  } by {
+    affected_means_reached(state, notice, id)
+  }
+}
+
+proof fn sum_is_true(sum: Tally, state: State, notice: Text, found: Assessment, ids: [Text]) {
+  require found.is_of(state, notice), are_jobs_of(state, sum.owner, ids)
+  require sum.is_sum_of(state, notice, found.ids, ids)
+  claim sum.is_true(state, notice, found.ids)
+  claim (sum.direct_jobs + sum.downstream_jobs > 0) == is_reached(state, notice, sum.owner)
+
+  assessment.parts_are_true(found, state, notice)
+  counts_their_jobs(state, sum.owner, ids, id => true_status(state, notice, id) is :direct)
+  counts_their_jobs(state, sum.owner, ids, id => true_status(state, notice, id) is :downstream)
+  reached_are_counted(sum, state, notice, found.ids, ids)
+  checks_are_listed(sum, state, notice, found.ids, ids)
+  open_are_counted(sum, state, notice, found.ids, ids)
+  if sum.checked.size == 0 { unchecked_are_open(sum, state, notice, found, ids) }
+}
+
+spec fn are_tallies(all: [Tally], state: State, notice: Text, found: Assessment) -> Bool {
+  found.is_of(state, notice) and every each in all { each.is_true(state, notice, found.ids) }
+}
+
+spec fn are_open_counts(counts: Map<Text, Int>, state: State, notice: Text) -> Bool {
+  every owner, count in counts {
+    count == jobs_where(state, owner, id => is_open(state, notice, id))
+  }
+}
+
+proof fn search_finds_open(
+  checker: Tally,
+  state: State,
+  notice: Text,
+  found: Assessment,
+  starts: BitSet,
+  stops: BitSet,
+  reached: Flows,
+  search: Int,
+) {
+  require found.is_of(state, notice), checker.is_true(state, notice, found.ids)
+  require every job, id in found.ids { starts.has(job) == is_direct(state, notice, id) }
+  require every job: Int {
+    stops.has(job) == any each in checker.checked { each == job }
+  }
+
+  require every job in 0..found.inputs.size {
+    reached.has_reached(search, job) == is_fed(found.inputs, starts, stops, job)
+  }
+
+  claim checker.kept.count(job => reached.has_reached(search, job))
+    == jobs_where(state, checker.owner, id => is_open(state, notice, id))
+
+  assessment.parts_are_true(found, state, notice)
+  (owner, ids, inputs) = (checker.owner, found.ids, found.inputs)
+  prove every job, id in ids { starts.has(job) == met(state, notice, id, notice) }
+  prove every job, id in ids {
+    is_fed(inputs, starts, stops, job) == still_reaches(state, notice, owner, id, notice)
+  } by {
+    triage.fed_is_still_reached(state, notice, owner, ids, inputs, notice, starts, stops, job)
+  }
+
+  count_same(
+    checker.kept,
+    job => reached.has_reached(search, job),
+    job => is_still_reached(state, notice, owner, ids, job),
+  )
+}

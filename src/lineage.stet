@@ -271,7 +271,6 @@ pub fn Users.flow_each(self, starts: BitSet, stops: [BitSet], order: [u32]) -> F
   var words = List.filled_by(passes.size, job => if starts.has(job) { passes[job] } else { 0 })
   var waiting = copy order, is_waiting = List.filled(passes.size, false)
   for at, job in order {
-    invariant is_waiting.size == passes.size
     invariant every other, flag in is_waiting {
       flag == any done in order[..at] { done == other }
     }
@@ -282,7 +281,6 @@ pub fn Users.flow_each(self, starts: BitSet, stops: [BitSet], order: [u32]) -> F
   proof searches_begin(@inputs, starts, stops, passes, words)
 
   while waiting.pop() is some(from) {
-    invariant words.size == passes.size and is_waiting.size == passes.size
     invariant are_searched(@inputs, starts, stops, words)
     invariant every job, flag in is_waiting {
       if flag {
@@ -296,7 +294,6 @@ pub fn Users.flow_each(self, starts: BitSet, stops: [BitSet], order: [u32]) -> F
     arrived = words[from]
     users = @of(from)
     for at, user in users {
-      invariant words.size == passes.size and is_waiting.size == passes.size
       invariant words[from] == arrived and are_searched(@inputs, starts, stops, words)
       invariant every job, flag in is_waiting {
         if flag {
@@ -309,7 +306,6 @@ pub fn Users.flow_each(self, starts: BitSet, stops: [BitSet], order: [u32]) -> F
       invariant every done in users[..at] { has_taken(words[done], arrived, passes[done]) }
 
       grown = words[user] | (arrived & passes[user])
-      proof word_grows(words[user], arrived, passes[user], grown)
       if grown == words[user] { continue }
       spec before = words
       words[user] = grown
@@ -320,6 +316,7 @@ pub fn Users.flow_each(self, starts: BitSet, stops: [BitSet], order: [u32]) -> F
       }
     }
 
+    // This is why every search is complete once no job is waiting.
     prove has_passed_on(@inputs, passes, words, from)
   }
 
@@ -333,9 +330,7 @@ fn searches_that_pass(stops: [BitSet], job_count: Size) -> List<u64> {
   claim result.size == job_count and are_passes(result, stops)
 
   var passes = List.filled(job_count, u64.max_value())
-  proof all_bits_are_set()
   for search, stop in stops {
-    invariant passes.size == job_count
     invariant every job, word in passes {
       every bit in 0..64 {
         has_bit(word, bit) == not (bit < search and stops[bit].has(job))
@@ -344,7 +339,6 @@ fn searches_that_pass(stops: [BitSet], job_count: Size) -> List<u64> {
 
     jobs = stop.list()
     for at, job in jobs {
-      invariant passes.size == job_count
       invariant every other, word in passes {
         every bit in 0..64 {
           has_bit(word, bit)

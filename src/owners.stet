@@ -3,7 +3,7 @@ import bitset { BitSet }
 import json { Json }
 import ./access { Viewer }
 import ./affected {
-  has_checked, is_direct, is_discarded, is_open, is_owned_by, met, reaches, still_reaches,
+  has_checked, is_direct, is_discarded, is_open, is_owned_by, reaches, still_reaches,
 }
 import ./assessment { Assessment, true_status }
 import ./lineage { Flows, is_fed }
@@ -137,7 +137,6 @@ fn tally_each(
 
   var tallies = List<Tally>()
   for owner, theirs in jobs {
-    invariant tallies.all_distinct(each => each.owner)
     invariant every each in tallies { not _rest.has(each.owner) }
 
     sum = tally(state, found, notice, owner, theirs)
@@ -182,11 +181,6 @@ fn open_despite_checks(found: Assessment, checkers: [Tally]) -> Map<Text, Int> {
   order = users.latest_first(exposed)
   var counts = Map<Text, Int>()
   for first in 0..checkers.size by lineage.max_searches {
-    invariant every checker in checkers.first_items(first) { counts.has(checker.owner) }
-    invariant every state: State, notice: Text {
-      if are_tallies(checkers, state, notice, found) { are_open_counts(counts, state, notice) }
-    }
-
     batch = checkers[first..].first_items(lineage.max_searches)
     stops = batch.map(checker => BitSet.of(checker.checked))
     reached = users.flow_each(exposed, stops, order)

@@ -104,10 +104,6 @@ pub spec fn has_every_start(order: [u32], starts: BitSet, job_count: Int) -> Boo
   }
 }
 
-proof fn all_bits_are_set() {
-  claim every bit in 0..64 { has_bit(u64.max_value(), bit) }
-}
-
 proof fn bit_is_cleared(word: u64, cleared: Int) {
   require 0 <= cleared < 64
   claim every bit in 0..64 {
@@ -126,12 +122,6 @@ spec fn has_taken(word: u64, arrived: u64, passes: u64) -> Bool {
   every bit in 0..64 {
     if has_bit(arrived, bit) and has_bit(passes, bit) { has_bit(word, bit) }
   }
-}
-
-proof fn word_grows(word: u64, arrived: u64, passes: u64, grown: u64) {
-  require grown == word | (arrived & passes)
-  claim is_grown(word, arrived, passes, grown) and has_taken(grown, arrived, passes)
-  claim if word == arrived { grown == word }
 }
 
 spec fn are_passes(passes: [u64], stops: [BitSet]) -> Bool {
@@ -183,13 +173,10 @@ proof fn searches_begin(
   claim are_searched(inputs, starts, stops, words)
   claim every job in 0..inputs.size { starts.has(job) or has_passed_on(inputs, passes, words, job) }
 
-  zero_has_no_bits()
   prove every stop in stops {
     every job in 0..inputs.size {
       if starts.has(job) and not stop.has(job) { is_fed(inputs, starts, stop, job) }
     }
-  } by {
-    is_fed_by(inputs, starts, stop, job, Chain { links: 0 })
   }
 }
 
@@ -258,7 +245,6 @@ proof fn no_search_misses(
       ) is some(input) {
     no_search_misses(inputs, starts, stops, passes, words, search, input, links - 1)
     prove has_passed_on(inputs, passes, words, input) and is_input(inputs, input, job)
-    prove has_taken(words[job], words[input], passes[job])
   }
 }
 

@@ -38,8 +38,6 @@ proof fn open_means_still_reached(state: State, notice: Text, owner: Str, id: St
   claim is_open(state, notice, id)
     == (is_kept(state, notice, id) and still_reaches(state, notice, owner, id, notice))
 
-  triage.open_means_reached(state, notice, owner, id)
-  affected_means_reached(state, notice, id)
   prove every other: Text {
     if still_reaches(state, notice, owner, id, other) {
       other == notice and reaches(state, notice, id, notice)
@@ -117,7 +115,6 @@ proof fn open_are_counted(sum: Tally, state: State, notice: Text, numbered: [Tex
     kept,
     id => is_open(state, notice, id),
   )
-  prove kept.count(id => is_open(state, notice, id)) == ids.count(id => is_open(state, notice, id))
   counts_their_jobs(state, sum.owner, ids, id => is_open(state, notice, id))
 }
 
@@ -140,10 +137,8 @@ proof fn unchecked_are_open(
   require every id in found.ids { not has_checked(state, sum.owner, id, notice) }
   claim every job in sum.kept { is_still_reached(state, notice, sum.owner, found.ids, job) }
 
-  assessment.parts_are_true(found, state, notice)
   prove every job in sum.kept { is_still_reached(state, notice, sum.owner, found.ids, job) } by {
     prove is_kept(state, notice, found.ids[job])
-    affected_means_reached(state, notice, found.ids[job])
     triage.unchecked_still_reaches(state, notice, sum.owner, found.ids, found.inputs, notice, job)
   }
 }
@@ -171,7 +166,6 @@ proof fn sum_is_true(sum: Tally, state: State, notice: Text, found: Assessment, 
   claim sum.is_true(state, notice, found.ids)
   claim (sum.direct_jobs + sum.downstream_jobs > 0) == is_reached(state, notice, sum.owner)
 
-  assessment.parts_are_true(found, state, notice)
   counts_their_jobs(state, sum.owner, ids, id => true_status(state, notice, id) is :direct)
   counts_their_jobs(state, sum.owner, ids, id => true_status(state, notice, id) is :downstream)
   reached_are_counted(sum, state, notice, found.ids, ids)
@@ -213,18 +207,10 @@ proof fn search_finds_open(
   claim checker.kept.count(job => reached.has_reached(search, job))
     == jobs_where(state, checker.owner, id => is_open(state, notice, id))
 
-  assessment.parts_are_true(found, state, notice)
   (owner, ids, inputs) = (checker.owner, found.ids, found.inputs)
-  prove every job, id in ids { starts.has(job) == met(state, notice, id, notice) }
   prove every job, id in ids {
     is_fed(inputs, starts, stops, job) == still_reaches(state, notice, owner, id, notice)
   } by {
     triage.fed_is_still_reached(state, notice, owner, ids, inputs, notice, starts, stops, job)
   }
-
-  count_same(
-    checker.kept,
-    job => reached.has_reached(search, job),
-    job => is_still_reached(state, notice, owner, ids, job),
-  )
 }

@@ -52,7 +52,7 @@ spec fn are_still_reached(
   }
 }
 
-pub proof fn open_means_reached(state: State, wanted: Text?, owner: Str, id: Str) {
+proof fn open_means_reached(state: State, wanted: Text?, owner: Str, id: Str) {
   require is_owned_by(state, owner, id)
   claim affected.is_open(state, wanted, id)
     == (not is_discarded(state, id)

@@ -1,10 +1,7 @@
 # Notes
 
 ## Open questions about the spec
-- Should a researcher see other people in a notice's `owners`? Any account can read a notice, and the
-  ticket that added the list doesn't say who gets it. But an entry tells of its owner's jobs and
-  answers, which rules 6 and 13 keep from other researchers. So a researcher's list has their own
-  entry at most. Operators, admins and the scheduler, who can read every job, get it whole.
+None.
 
 ## Rules that must always hold
 1. My job is called directly affected if it shared both a machine and a moment with a fault, and
@@ -32,6 +29,9 @@
     for that notice.
 15. `owners` names nobody twice, and leaves out nobody whom the notice reaches, except that a
     researcher isn't shown anyone else (rules 6 and 13).
+16. A report gives the same answer whether the racks or the jobs arrived first.
+17. Rules 3 and 15 hold however large the store is. A report is whole, or it's refused.
+18. A project's totals say `no_jobs` exactly when no stored job has that project.
 
 ## Other rules that a user would notice
 - Users' names ignore case, as machines' and racks' do. Jobs' ids and projects' names don't.

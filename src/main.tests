@@ -757,6 +757,49 @@ test "a project's leaders get its totals, and other researchers don't" {
   })
 }
 
+// The field is either true or left out.
+fn says_no_jobs(reply: Reply) -> Bool {
+  expect reply.status() == 200
+  if not reply.contains("no_jobs") { return false }
+  expect reply.json_at("no_jobs") == "true"
+  true
+}
+
+test "a project that no job has says so, for as long as that's true" {
+  with_server(() => {
+    root = log_in("root")
+    (ann, bob) = (add_user(root, "ann"), add_user(root, "bob"))
+    upload(root, [TestJob { id: "a", end: 3_600 }])
+    _ = post_notice(root, "cn1", 0, 1_800)
+    zeros = `{"exposed":0,"direct":0,"downstream":0,"total":0,"discarded":0}`
+
+    for typo in ["Climate", "climat", "climate2"] {
+      expect says_no_jobs(root.put("/projects/{typo}", `{"leaders":["ann"]}`))
+      mistaken = ann.get("/projects/{typo}/totals")
+      expect says_no_jobs(mistaken) and mistaken.json_at("machine_seconds") == zeros
+      expect bob.get("/projects/{typo}/totals").status() == 404
+    }
+
+    expect not says_no_jobs(root.put("/projects/climate", `{"leaders":["ann"]}`))
+    hit = ann.get("/projects/climate/totals")
+    expect not says_no_jobs(hit) and hit.int_at("machine_seconds.exposed") == 1_800
+    expect hit.int_at("machine_seconds.total") == 3_600
+    later = ann.get("/projects/climate/totals?from={at(86_400)}")
+    expect not says_no_jobs(later) and later.json_at("machine_seconds") == zeros
+
+    upload(root, [TestJob { id: "a", project: "Climate", end: 3_600 }], replace: true)
+    if each(false, true) {
+      kill()
+      start([])
+    }
+
+    (moved_to, left) = (ann.get("/projects/Climate/totals"), ann.get("/projects/climate/totals"))
+    expect not says_no_jobs(moved_to) and moved_to.int_at("machine_seconds.total") == 3_600
+    expect says_no_jobs(left) and left.json_at("machine_seconds") == zeros
+    expect not says_no_jobs(ann.get("/projects")) and not says_no_jobs(root.get("/projects"))
+  })
+}
+
 data TestAnswer { job: Text, checked: List<Text> = [], discarded: Bool = false, note: Text? = none }
 TestAnswer is json.Json
 

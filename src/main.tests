@@ -1614,6 +1614,7 @@ fn Model.expect_totals(self, leader: TestClient, asked: Asked) {
   direct_cells = Set.of(direct.flat_map(job => job.cells().keys()))
   all_cells = Set.of((direct + downstream).flat_map(job => job.cells().keys()))
   totals = leader.get("/projects/climate/totals?{asked.query}")
+  expect says_no_jobs(totals) == not @jobs.values().any(job => job.is_climate)
   expect totals.int_at("direct_jobs") == direct.size
   expect totals.int_at("downstream_jobs") == downstream.size
   expect totals.int_at("machine_seconds.exposed")

@@ -22,15 +22,31 @@ pub fn add_routes(edit router: http.Router<Text>) {
 }
 
 data Leaders is Json { leaders: List<Name> }
-data ProjectView is Json { name: Text, leaders: List<Text> }
+
+// Only the reply to a PUT has `no_jobs`.
+data ProjectView is Json { name: Text, leaders: List<Text>, no_jobs: Bool? = none }
 
 fn set_leaders(operator: Operator, request: Request, project: Name, wanted: Leaders) -> Response {
   var leaders = wanted.leaders.map(leader => names.user_key(leader)).sorted()
   leaders.dedup()
   database.write(request, operator.caller, (state, _) => {
     state.projects.put(project, Project { leaders })
-    http.json_of(200, ProjectView { name: project, leaders })
+    http.json_of(200, ProjectView { name: project, leaders, no_jobs: no_jobs(state, project) })
   })
+}
+
+spec fn has_jobs(state: State, project: Str) -> Bool {
+  any id: Text {
+    state.jobs.contents().get(id) is some(job) and job.project == project
+  }
+}
+
+// A typo can't be told from a new project, so a reply warns of both. It never says false.
+fn no_jobs(state: State, project: Str) -> Bool? {
+  claim if has_jobs(state, project) { result is none } else { result == some(true) }
+
+  first = state.jobs.all_by(it => it.project).under(project).limit(1).keys()
+  if first.is_empty() { true } else { none }
 }
 
 data ProjectPage is Json { projects: List<ProjectView>, next: Text? }
@@ -51,6 +67,7 @@ data TotalsView is Json {
   direct_jobs: Int,
   downstream_jobs: Int,
   machine_seconds: Totals,
+  no_jobs: Bool?,
 }
 
 fn show_totals(viewer: Viewer, request: Request, project: Name, scope: Scope) -> TotalsView {
@@ -73,10 +90,13 @@ fn totals_for(state: State, viewer: Viewer, project: Str, question: Question) ->
     are_true_totals(result.machine_seconds, state, project, question)
   }
 
+  claim if succeeds {
+    if has_jobs(state, project) { result.no_jobs is none } else { result.no_jobs == some(true) }
+  }
+
   // A misspelled name gets 404, since totals of zero would look like good news.
   stored = state.projects.get(project)
-  has_jobs = state.jobs.all_by(it => it.project).under(project).limit(1).count() > 0
-  exists = stored is not none or has_jobs
+  exists = stored is not none or no_jobs(state, project) is none
   if not (exists and access.may_see_totals(viewer, stored)) { fail error.not_found() }
 
   add_up(state, project, question)
@@ -150,6 +170,10 @@ fn add_up(state: State, project: Str, question: Question) -> TotalsView {
     result.machine_seconds.discarded <= result.machine_seconds.total
   }
 
+  claim if succeeds {
+    if has_jobs(state, project) { result.no_jobs is none } else { result.no_jobs == some(true) }
+  }
+
   ids = jobs_started(state, project, question.from, question.to)
   prove every id in ids { is_asked(state, project, question, id) }
 
@@ -167,6 +191,7 @@ fn add_up(state: State, project: Str, question: Question) -> TotalsView {
     direct_jobs: direct.size,
     downstream_jobs: downstream.size,
     machine_seconds,
+    no_jobs: no_jobs(state, project),
   }
 }
 

@@ -1,7 +1,7 @@
 // What faults did to the jobs that ran into them.
 import json { Json }
-import ./blocks { Block, max_machines, max_second, share_a_moment_on_a_machine }
-import ./machine_time { area, is_covered, machine_seconds, seconds_on }
+import ./blocks { Block, Second, max_machines, max_second, share_a_moment_on_a_machine }
+import ./machine_time { Meters, area, is_covered, machine_seconds, seconds_on }
 
 part proofs/exposure
 
@@ -17,21 +17,7 @@ pub spec fn exposed_on(runs: [Block], faults: [Block], machine: Int) -> Int {
   })
 }
 
-// Returns how many pairs of a machine and a second were both in use by a run and faulty.
-pub fn exposed_seconds(runs: [Block], faults: [Block]) -> Int {
-  claim result == range_list(0, max_machines).sum(machine => exposed_on(runs, faults, machine))
-
-  // However many notices there are, nobody loses more time than they used.
-  claim 0 <= result <= area(runs)
-
-  // The sum of the two counts the shared time twice, and the two together count it once. So this
-  // never has to pair each run with each fault.
-  proof shared_area(runs, faults)
-  proof shared_is_part(runs, faults)
-  machine_seconds(runs) + machine_seconds(faults) - machine_seconds(runs + faults)
-}
-
-// The same for one run, which doesn't have to add up the faults that it never met.
+// Returns how many pairs of a machine and a second were both in use by the run and faulty.
 pub fn exposed_seconds_of(run: Block, faults: [Block]) -> Int {
   claim result == range_list(0, max_machines).sum(machine => exposed_on([run], faults, machine))
   claim 0 <= result <= area([run])
@@ -60,32 +46,105 @@ pub spec fn are_among(part: [Block], all: [Block]) -> Bool {
 // `discarded` is the part of `total` that was used by jobs that their owners have discarded.
 pub data Totals is Json { exposed: Int, direct: Int, downstream: Int, total: Int, discarded: Int }
 
-pub fn totals(
-  direct_runs: [Block],
-  downstream_runs: [Block],
-  discarded_runs: [Block],
-  faults: [Block],
-) -> Totals {
-  claim result.exposed
-    == range_list(0, max_machines).sum(machine => exposed_on(direct_runs, faults, machine))
-  claim result.direct == area(direct_runs)
-  claim result.total == area(direct_runs + downstream_runs)
-  claim result.discarded == area(discarded_runs)
-  claim result.direct + result.downstream == result.total
+// Adds up affected runs one at a time, since together they may not fit in a report's memory.
+pub type Ledger {
+  pub readonly direct: Meters,
+  pub readonly all: Meters,
+  pub readonly discarded: Meters,
+  pub readonly faults: List<Block>,  // in order of their starts
+  faults_begun: Size,
+  direct_or_faulty: Meters,  // the direct runs, and the faults that have begun
+}
+  claim @faults_begun <= @faults.size
+  claim are_together(@direct_or_faulty.added, @direct.added, @faults[..@faults_begun])
+  claim are_among(@direct.added, @all.added) and are_among(@discarded.added, @all.added)
+
+pub fn Ledger.new(faults: [Block]) -> Ledger {
+  claim are_among(faults, result.faults) and are_among(result.faults, faults)
+  claim result.direct.added.size == 0 and result.all.added.size == 0
+  claim result.discarded.added.size == 0
+
+  Ledger {
+    direct: Meters(),
+    all: Meters(),
+    discarded: Meters(),
+    faults: faults.sorted_by(fault => fault.time.start),
+    faults_begun: 0,
+    direct_or_faulty: Meters(),
+  }
+}
+
+// This is the ledger `before`, with one more run.
+pub spec fn Ledger.follows(
+  self,
+  before: Ledger,
+  run: Block,
+  is_direct: Bool,
+  is_discarded: Bool,
+) -> Bool {
+  @faults == before.faults
+    and @all.added == before.all.added + [run]
+    and @direct.added == (if is_direct { before.direct.added + [run] } else { before.direct.added })
+    and @discarded.added
+      == if is_discarded { before.discarded.added + [run] } else { before.discarded.added }
+}
+
+// Runs have to come in order of their starts.
+pub fn Ledger.add(edit self, run: Block, is_direct: Bool, is_discarded: Bool) {
+  claim @follows(old self, run, is_direct, is_discarded)
+
+  @begin_faults(run.time.start)
+  @all.add(run)
+  if is_discarded { @discarded.add(run) }
+  if is_direct {
+    @direct.add(run)
+    @direct_or_faulty.add(run)
+  }
+}
+
+fn Ledger.begin_faults(edit self, now: Second) {
+  claim if now == max_second { @faults_begun == @faults.size }
+
+  while @faults.get(@faults_begun) is some(fault) and fault.time.start <= now {
+    invariant @faults_begun <= @faults.size
+    invariant are_together(@direct_or_faulty.added, @direct.added, @faults[..@faults_begun])
+
+    @direct_or_faulty.add(fault)
+    @faults_begun += 1
+  }
+}
+
+pub spec fn Totals.are_of(self, ledger: Ledger) -> Bool {
+  @exposed == range_list(0, max_machines)
+      .sum(machine => exposed_on(ledger.direct.added, ledger.faults, machine))
+    and @direct == area(ledger.direct.added)
+    and @total == area(ledger.all.added)
+    and @discarded == area(ledger.discarded.added)
+    and @direct + @downstream == @total
+}
+
+pub fn Ledger.totals(take self) -> Totals {
+  claim result.are_of(old self)
+
+  // However many notices there are, nobody loses more time than they used.
   claim 0 <= result.exposed <= result.direct <= result.total
 
   // No more time is asked back than the affected jobs used.
-  claim if are_among(discarded_runs, direct_runs + downstream_runs) {
-    0 <= result.discarded <= result.total
-  }
+  claim 0 <= result.discarded <= result.total
 
-  all_runs = direct_runs + downstream_runs
-  (direct, total) = (machine_seconds(direct_runs), machine_seconds(all_runs))
+  @begin_faults(max_second)
+  (direct, total) = (@direct.machine_seconds(), @all.machine_seconds())
+
+  // The sum of the two counts the shared time twice, and the two together count it once. So this
+  // never has to pair each run with each fault.
+  proof shared_area(@direct.added, @faults, @direct_or_faulty.added)
+  proof shared_is_part(@direct.added, @faults)
+  exposed = direct + machine_seconds(@faults) - @direct_or_faulty.machine_seconds()
   Totals {
-    exposed: exposed_seconds(direct_runs, faults),
+    exposed,
     direct,
     downstream: total - direct,
     total,
-    discarded: machine_seconds(discarded_runs),
+    discarded: @discarded.machine_seconds(),
   }
 }

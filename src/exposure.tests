@@ -5,6 +5,18 @@ fn block(machines: [Machine], start: Second, end: Second) -> Block {
   Block { machines: blocks.ranges_of(machines), time: Span { start, end } }
 }
 
+data Run { block: Block, is_direct: Bool = true, is_discarded: Bool = false }
+
+fn totals(runs: [Run], faults: [Block]) -> Totals {
+  var ledger = Ledger(faults)
+  for run in runs { ledger.add(run.block, run.is_direct, run.is_discarded) }
+  ledger.totals()
+}
+
+fn exposed_seconds(runs: [Block], faults: [Block]) -> Int {
+  totals(runs.map(run => Run { block: run }), faults).exposed
+}
+
 test "overlapping notices count a machine-second once" {
   runs = [block([1, 2, 3], 100, 200)]
   expect exposed_seconds(runs, []) == 0
@@ -21,7 +33,11 @@ test "one notice's machine and another's moment don't add up to an exposure" {
 }
 
 test "time that a downstream job shared with a direct one is counted as direct" {
-  expect totals([block([1, 2], 0, 100)], [block([2, 3], 50, 150)], [], [block([1], 90, 999)])
+  runs = [
+    Run { block: block([1, 2], 0, 100) },
+    Run { block: block([2, 3], 50, 150), is_direct: false },
+  ]
+  expect totals(runs, [block([1], 90, 999)])
     == Totals { exposed: 10, direct: 200, downstream: 150, total: 350, discarded: 0 }
 }
 
@@ -41,9 +57,9 @@ test "totals need memory for each job and notice, and not for each pair" (
   jobs: Layout,
   notices: Layout,
 ) {
-  (runs, faults) = (laid_out(jobs), laid_out(notices))
-  time =
-    tasks.isolated(limits: tasks.Limits { memory: 1 << 20 }, () => totals(runs, [], runs, faults))
+  runs = laid_out(jobs).map(run => Run { block: run, is_discarded: true })
+  faults = laid_out(notices)
+  time = tasks.isolated(limits: tasks.Limits { memory: 1 << 20 }, () => totals(runs, faults))
   expect time == Totals {
     exposed: 160_000,
     direct: 160_000,

@@ -43,46 +43,61 @@ fn add_block(edit meters: List<Meter>, block: Block) {
   }
 }
 
-// Returns a number that's above those of all the blocks' machines.
-fn machine_count(all: [Block]) -> Size {
-  claim result <= max_machines
-  claim every block in all {
-    every range in block.machines { range.last < result }
-  }
+// Returns a number that's above those of all the block's machines.
+fn machine_count(block: Block) -> Size {
+  claim result <= max_machines and every range in block.machines { range.last < result }
 
-  var count = 0
-  for block in all {
-    for range in block.machines { count = max(count, range.last + 1) }
-  }
+  block.machines.last().map(range => range.last + 1) else 0
+}
 
-  count
+// Adds up blocks without keeping them. A machine past the end of `each` has been in none yet.
+pub type Meters {
+  each: List<Meter> = [],
+  pub readonly now: Second = 0,
+  pub readonly added: ProofOnly<List<Block>> = proof_only([]),
+}
+  claim are_metered(@each, @added, @now)
+
+pub fn Meters.new() -> Meters {
+  claim result.added.size == 0 and result.now == 0
+
+  Meters {}
+}
+
+// Blocks have to come in order of their starts.
+pub fn Meters.add(edit self, block: Block) {
+  require @now <= block.time.start
+  claim @added == old @added + [block] and @now == block.time.start
+
+  @each.grow_to(machine_count(block), Meter {})
+  spec before = @each
+  add_block(edit @each, block)
+  proof all_take_a_block(before, @each, @added, block, @now)
+  @now = block.time.start
+  @added = proof_only(@added + [block])
+}
+
+pub fn Meters.machine_seconds(self) -> Int {
+  claim result == area(@added)
+
+  proof meters_add_up(@each, @added)
+  @each.sum(meter => meter.seconds)
 }
 
 pub fn machine_seconds(all: [Block]) -> Int {
   claim result == area(all)
 
   in_order = all.sorted_by(block => block.time.start)
-  var meters = List.filled(machine_count(in_order), Meter {})
-  spec size = meters.size
-  spec var now = 0
+  var meters = Meters()
   for at, block in in_order {
-    invariant every machine in 0..size { is_metered(meters[machine], in_order[..at], machine, now) }
+    invariant meters.added == in_order[..at]
 
-    spec before = meters
-    add_block(edit meters, block)
-    prove every machine in 0..size {
-      is_metered(meters[machine], in_order[..at + 1], machine, block.time.start)
-    } by {
-      one_more_block(before[machine], meters[machine], in_order[..at], block, machine, now)
-    }
-
-    spec now = block.time.start
+    meters.add(block)
   }
 
   prove every machine in 0..max_machines {
-    seconds_on(all, machine) == seconds_on(in_order, machine)
+    seconds_on(all, machine) == seconds_on(meters.added, machine)
   }
 
-  proof meters_add_up(meters, all)
-  meters.sum(meter => meter.seconds)
+  meters.machine_seconds()
 }

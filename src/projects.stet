@@ -7,7 +7,7 @@ import ./access { Operator, Viewer }
 import ./affected { is_discarded, is_faulty, time_where }
 import ./assessment { Assessment, Faults, Status, true_status }
 import ./blocks { Block, Second, max_machines }
-import ./exposure { Totals }
+import ./exposure { Ledger, Totals }
 import ./machine_time { area, is_covered }
 import ./names { Name }
 import ./state { database, Project, State }
@@ -178,23 +178,20 @@ fn add_up(state: State, project: Str, question: Question) -> TotalsView {
   prove every id in ids { is_asked(state, project, question, id) }
 
   found = assessment.assess(state, question.notice, ids)
-  direct = runs_with(state, found, ids, :direct)
-  downstream = runs_with(state, found, ids, :downstream)
-  discarded = discarded_runs(state, found, ids)
-  machine_seconds = exposure.totals(direct, downstream, discarded, found.faults.blocks)
-  proof lost_was_used(state, project, question, direct, downstream, discarded)
-  proof totals_are_true(
-    machine_seconds, state, project, question, direct, downstream, discarded, found.faults,
-  )
+  ledger = ledger_of(state, found, ids)
+  spec entered = ledger
+  machine_seconds = ledger.totals()
+  proof totals_are_true(machine_seconds, state, project, question, ids, entered)
   TotalsView {
     project,
-    direct_jobs: direct.size,
-    downstream_jobs: downstream.size,
+    direct_jobs: ids.count(id => found.status(id) is :direct),
+    downstream_jobs: ids.count(id => found.status(id) is :downstream),
     machine_seconds,
     no_jobs: no_jobs(state, project),
   }
 }
 
+// Returns the ids in order of the jobs' starts.
 fn jobs_started(state: State, project: Str, from: Second, to: Second) -> List<Text> {
   claim every id in result { state.jobs.row(id) is some(job) and job.project == project }
   claim every id in result {
@@ -216,37 +213,41 @@ fn jobs_started(state: State, project: Str, from: Second, to: Second) -> List<Te
   state.jobs.all_by(it => it.project).from((project, from)).before((project, to)).keys()
 }
 
-fn runs_with(state: State, found: Assessment, ids: [Text], status: Status) -> List<Block> {
-  claim every project: Text, question: Question {
-    if found.is_of(state, question.notice) and are_asked(ids, state, project, question) {
-      are_runs(result, state, project, question, status)
+fn ledger_of(state: State, found: Assessment, ids: [Text]) -> Ledger {
+  claim every wanted: Text? {
+    if found.is_of(state, wanted) {
+      has_faults(result, state, wanted) and has_runs(result, state, wanted, ids)
     }
   }
 
-  runs(state, ids.filter(id => found.status(id) == status))
-}
+  var ledger = Ledger(found.faults.blocks)
+  prove every wanted: Text? {
+    if found.is_of(state, wanted) { has_faults(ledger, state, wanted) }
+  } by {
+    assessment.faults_cover(found.faults, state, wanted)
+  }
 
-fn discarded_runs(state: State, found: Assessment, ids: [Text]) -> List<Block> {
-  claim every project: Text, question: Question {
-    if found.is_of(state, question.notice) and are_asked(ids, state, project, question) {
-      are_lost_runs(result, state, project, question)
+  spec faults = ledger.faults
+  for at, id in ids {
+    invariant ledger.faults == faults
+    invariant every wanted: Text? {
+      if found.is_of(state, wanted) { has_runs(ledger, state, wanted, ids[..at]) }
+    }
+
+    spec before = ledger
+    status = found.status(id)
+    if status is not :clear {
+      run = state.jobs.read(id, job => job.run) else panic("the index only has stored jobs")
+      discarded = state.answers.read(id, answer => answer.discarded) else false
+      ledger.add(run, status is :direct, discarded)
+    }
+
+    prove every wanted: Text? {
+      if found.is_of(state, wanted) { has_runs(ledger, state, wanted, ids[..at + 1]) }
+    } by {
+      one_more_run(before, ledger, state, wanted, ids, at)
     }
   }
 
-  discarded = ids.filter(id => state.answers.read(id, answer => answer.discarded) else false)
-  prove every id: Text {
-    discarded.has(id) == (ids.has(id) and is_discarded(state, id))
-  }
-
-  runs(state, discarded.filter(id => found.status(id) is not :clear))
-}
-
-fn runs(state: State, ids: [Text]) -> List<Block> {
-  claim every machine: Int, second: Int {
-    is_covered(result, machine, second) == any id in ids {
-      state.jobs.contents().get(id) is some(job) and job.run.covers(machine, second)
-    }
-  }
-
-  ids.map(id => (state.jobs.get(id) else panic("the index only has stored jobs")).run)
+  ledger
 }

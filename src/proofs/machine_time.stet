@@ -52,6 +52,31 @@ proof fn one_more_block(
   }
 }
 
+spec fn are_metered(meters: [Meter], done: [Block], now: Int) -> Bool {
+  meters.size <= max_machines
+    and (every machine, meter in meters { is_metered(meter, done, machine, now) })
+    and every block in done {
+      every range in block.machines { range.last < meters.size }
+    }
+}
+
+proof fn all_take_a_block(before: [Meter], after: [Meter], done: [Block], block: Block, now: Int) {
+  require are_metered(before, done, now), now <= block.time.start, after.size == before.size
+  require every range in block.machines { range.last < before.size }
+  require every machine, meter in before {
+    after[machine]
+      == if includes(block.machines, machine) { meter.after(block.time) } else { meter }
+  }
+
+  claim are_metered(after, done + [block], block.time.start)
+
+  prove every machine, meter in after {
+    is_metered(meter, done + [block], machine, block.time.start)
+  } by {
+    one_more_block(before[machine], meter, done, block, machine, now)
+  }
+}
+
 proof fn meters_add_up(meters: [Meter], all: [Block]) {
   require meters.size <= max_machines
   require every machine in 0..meters.size { meters[machine].seconds == seconds_on(all, machine) }

@@ -11,6 +11,7 @@ import ./blocks { Block, share_a_moment_on_a_machine }
 import ./exposure
 import ./lineage
 import ./machine_time { is_covered }
+import ./roster { Roster }
 import ./state { Notice, State }
 import ./timeline { Timeline }
 
@@ -166,7 +167,7 @@ pub fn assess(state: State, wanted: Text?, ids: [Text]) -> Assessment {
   }
 
   faults = standing_faults(state, wanted)
-  by_time = timeline.of(faults.blocks)
+  (by_time, by_machine) = (timeline.of(faults.blocks), roster.of(faults.blocks))
   var jobs = Numbering {}, inputs = List<List<Size>>(), groups = Groups()
   _ = jobs.add(ids)
   while inputs.size < jobs.ids.size {
@@ -185,7 +186,7 @@ pub fn assess(state: State, wanted: Text?, ids: [Text]) -> Assessment {
     }
 
     inputs.push(jobs.add(job.inputs))
-    positions = faults_met(job.run, faults.blocks, by_time)
+    positions = faults_met(job.run, faults.blocks, by_time, by_machine)
     if not positions.is_empty() { groups.get_or_insert(positions, []).push(number) }
   }
 
@@ -205,11 +206,11 @@ pub fn assess(state: State, wanted: Text?, ids: [Text]) -> Assessment {
   Assessment { faults, numbers, ids: numbered, inputs, hits, steps }
 }
 
-fn faults_met(run: Block, faults: [Block], by_time: Timeline) -> List<Size> {
-  proved require by_time.is_of(faults)
+fn faults_met(run: Block, faults: [Block], by_time: Timeline, by_machine: Roster) -> List<Size> {
+  proved require by_time.is_of(faults), by_machine.is_of(faults)
   claim are_met(result, run, faults)
 
-  by_time.near(run.time).filter(at => exposure.is_exposed(run, faults[at]))
+  by_machine.narrow(by_time.near(run.time), run).filter(at => exposure.is_exposed(run, faults[at]))
 }
 
 pub fn Assessment.number(self, id: Str) -> Size {

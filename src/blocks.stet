@@ -83,6 +83,36 @@ fn common_machines(ours: [Range], theirs: [Range]) -> List<Range> {
   common
 }
 
+fn has_any(ours: [Range], theirs: [Range]) -> Bool {
+  proved require is_ordered(theirs)
+  claim result == any machine: Int { includes(ours, machine) and includes(theirs, machine) }
+
+  for i, a in ours {
+    invariant every machine: Int {
+      not (includes(ours[..i], machine) and includes(theirs, machine))
+    }
+
+    if theirs.get(theirs.partition_point(b => b.last < a.first)) is some(b) and b.first <= a.last {
+      prove includes(ours, max(a.first, b.first)) and includes(theirs, max(a.first, b.first))
+      return true
+    }
+  }
+
+  false
+}
+
+pub fn share_a_machine(a: Block, b: Block) -> Bool {
+  claim result == any machine: Int {
+    includes(a.machines, machine) and includes(b.machines, machine)
+  }
+
+  if a.machines.size <= b.machines.size {
+    has_any(a.machines, b.machines)
+  } else {
+    has_any(b.machines, a.machines)
+  }
+}
+
 // Returns the machine time that's in both blocks, or none if there isn't any.
 pub fn overlap(a: Block, b: Block) -> Block? {
   claim (result is not none) == share_a_moment_on_a_machine(a, b)

@@ -25,5 +25,6 @@ test "an overlap has the machines that are in both blocks" (ours: List<u8>, thei
   (a, b) = (ours.map(n => Machine(n)), theirs.map(n => Machine(n)))
   both = a.filter(machine => b.has(machine))
   found = overlap(block(a, 0, 1), block(b, 0, 1))
+  expect share_a_machine(block(a, 0, 1), block(b, 0, 1)) == not both.is_empty()
   expect (found?.machines else []) == ranges_of(both)
 }

@@ -1,6 +1,6 @@
 // What faults did to the jobs that ran into them.
 import json { Json }
-import ./blocks { Block, Second, max_machines, max_second, share_a_moment_on_a_machine }
+import ./blocks { Block, includes, Second, max_machines, max_second, share_a_moment_on_a_machine }
 import ./machine_time { Meters, area, is_covered, machine_seconds, seconds_on }
 
 part proofs/exposure
@@ -8,7 +8,14 @@ part proofs/exposure
 pub fn is_exposed(run: Block, fault: Block) -> Bool {
   claim result == share_a_moment_on_a_machine(run, fault)
 
-  blocks.overlap(run, fault) is not none
+  (start, end) = (max(run.time.start, fault.time.start), min(run.time.end, fault.time.end))
+  prove every machine: Int {
+    if start < end and includes(run.machines, machine) and includes(fault.machines, machine) {
+      run.covers(machine, start) and fault.covers(machine, start)
+    }
+  }
+
+  start < end and blocks.share_a_machine(run, fault)
 }
 
 pub spec fn exposed_on(runs: [Block], faults: [Block], machine: Int) -> Int {

@@ -38,3 +38,9 @@ def read(token, path, seconds):
 
 def counts(reply):
     return reply["direct_jobs"], reply["downstream_jobs"], reply["open_jobs"]
+
+
+def chained_job(n, distances):
+    """500 owners take turns, and each job uses those that are these distances before it."""
+    inputs = [str(10_000_000 + n - back) for back in distances if back <= n]
+    return job(str(10_000_000 + n), f"user{n % 500}", f"cn{n % 1000}", n, n + 1, inputs)

@@ -78,3 +78,31 @@ test "owners who have checked a notice don't each take a search of their own" {
 
   expect entries.size == owners and entries.all(entry => entry.open_jobs == 9)
 }
+
+type Inputs = the_latest | the_earliest | in_cycles
+
+// 2,000 jobs have 500 inputs each, and get 16 bytes for each input.
+test "a report takes a few bytes for each input, wherever the inputs lead" {
+  set_time_limit(120s)
+  var state = with_notice(1)
+  shape = each(Inputs.all)
+  for number in 0..2_000 {
+    inputs = List.filled_by(500, n => match shape {
+      :the_latest => number - 1 - n
+      :the_earliest => n
+      :in_cycles => (number + 1 + 3 * n) % 2_000
+    })
+
+    add_job(edit state, number, "ann", inputs.filter(input => input != number))
+  }
+
+  state.answers.insert("1999", Answer { checked: ["n"], discarded: false, note: none })
+  tasks.isolated(limits: tasks.Limits { memory: 16_000_000 }, () => {
+    ids = state.jobs.all().keys()
+    expect entries_for(state, "n", ids)
+      == [Entry { owner: "ann", direct_jobs: 1, downstream_jobs: 1_999, open_jobs: 1_999 }]
+    answered = triage.of(state, none, "ann", ids)
+    expect not answered.select(state, :first).has(answered.found.number("1000"))
+    expect answered.found.upstream_notices("1000") == ["n"]
+  })
+}

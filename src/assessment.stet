@@ -9,7 +9,7 @@ import ./affected {
 }
 import ./blocks { Block, share_a_moment_on_a_machine }
 import ./exposure
-import ./lineage
+import ./lineage { Inputs, Users, flows_to, is_fed }
 import ./machine_time { is_covered }
 import ./roster { Roster }
 import ./state { Notice, State }
@@ -121,9 +121,11 @@ pub type Assessment {
   pub readonly faults: Faults,
   numbers: Map<Text, Size>,
   pub readonly ids: List<Text>,
-  pub readonly inputs: List<List<Size>>,
+  pub readonly inputs: Inputs,
+  pub readonly users: Users,
   pub readonly hits: List<Hit>,
-  steps: List<Size?>,
+  pub readonly exposed: BitSet,
+  reached: BitSet,  // the exposed jobs, and all that drew on one
 }
 
 // This is an assessment of these stored rows.
@@ -133,10 +135,11 @@ pub spec fn Assessment.is_of(self, state: State, wanted: Text?) -> Bool {
   @faults.are_standing(state, wanted)
     and (every id, number in @numbers { @ids.get(number) == some(id) })
     and @ids.all_distinct(id => id)
-    and are_inputs(state, @ids, @inputs)
+    and are_inputs(state, @ids, @inputs.lists)
+    and @users.inputs == @inputs.lists
     and are_hits(state, @faults.blocks, @ids, @hits)
-    and @steps.size == @ids.size
-    and every number, id in @ids { status_at(@steps[number]) == true_status(state, wanted, id) }
+    and (every job, id in @ids { @exposed.has(job) == is_direct(state, wanted, id) })
+    and every job, id in @ids { @reached.has(job) == is_affected(state, wanted, id) }
 }
 
 pub spec fn has_hit(hits: [Hit], job: Int, fault: Int) -> Bool {
@@ -148,7 +151,10 @@ pub spec fn has_hit(hits: [Hit], job: Int, fault: Int) -> Bool {
 // What the parts of an assessment that other modules can read mean.
 pub proof fn parts_are_true(found: Assessment, state: State, wanted: Text?) {
   require found.is_of(state, wanted)
-  claim found.faults.are_standing(state, wanted) and are_inputs(state, found.ids, found.inputs)
+  claim found.faults.are_standing(state, wanted)
+    and are_inputs(state, found.ids, found.inputs.lists)
+  claim found.users.inputs == found.inputs.lists
+  claim every job, id in found.ids { found.exposed.has(job) == is_direct(state, wanted, id) }
   claim found.ids.all_distinct(id => id)
   claim every job, id in found.ids {
     every at, notice in found.faults.notices {
@@ -168,42 +174,53 @@ pub fn assess(state: State, wanted: Text?, ids: [Text]) -> Assessment {
 
   faults = standing_faults(state, wanted)
   (by_time, by_machine) = (timeline.of(faults.blocks), roster.of(faults.blocks))
-  var jobs = Numbering {}, inputs = List<List<Size>>(), groups = Groups()
+  var jobs = Numbering {}, inputs = Inputs(), groups = Groups()
   _ = jobs.add(ids)
-  while inputs.size < jobs.ids.size {
+  while inputs.job_count() < jobs.ids.size {
     // A visited job's inputs all have numbers, so the search ends with none left out.
-    invariant every n, numbers in inputs {
+    invariant every n, numbers in inputs.lists {
       are_numbers(numbers, inputs_of(state, jobs.ids[n]), jobs.ids)
     }
 
     // Just those jobs that have been visited and were exposed are in `groups`.
-    invariant are_grouped(state, faults.blocks, jobs.ids[..inputs.size], groups)
+    invariant are_grouped(state, faults.blocks, jobs.ids[..inputs.lists.size], groups)
 
-    number = inputs.size
-    job = state.jobs.get(jobs.ids[number]) else {
-      inputs.push([])
-      continue
-    }
+    // A record can have many inputs or machines, so this doesn't copy it.
+    number = inputs.job_count()
+    visited = copy jobs.ids[number]
+    (numbers, positions) = state.jobs.read(visited, job => {
+      (jobs.add(job.inputs), faults_met(job.run, faults.blocks, by_time, by_machine))
+    }) else ([], [])
 
-    inputs.push(jobs.add(job.inputs))
-    positions = faults_met(job.run, faults.blocks, by_time, by_machine)
+    inputs.push(numbers)
     if not positions.is_empty() { groups.get_or_insert(positions, []).push(number) }
   }
 
   hits = hits_of(groups)
   prove are_hits(state, faults.blocks, jobs.ids, hits)
-  exposed = hits.flat_map(hit => hit.jobs)
-  steps = lineage.steps_downstream(exposed, inputs)
+  (users, exposed, no_stops) = (Users(inputs), jobs_of(hits), BitSet.new())
+  reached = users.flow(exposed, no_stops)
   proof hits_are_direct(state, wanted, faults, jobs.ids, hits)
-  prove every number, id in jobs.ids { exposed.has(number) == is_direct(state, wanted, id) }
-  prove every number, id in jobs.ids {
-    status_at(steps[number]) == true_status(state, wanted, id)
-  } by {
-    steps_are_true(state, wanted, jobs.ids, inputs, steps, number)
-  }
+  proof fed_are_affected(state, wanted, jobs.ids, inputs.lists, exposed, no_stops)
 
   Numbering { ids: numbered, numbers } = take jobs
-  Assessment { faults, numbers, ids: numbered, inputs, hits, steps }
+  Assessment { faults, numbers, ids: numbered, inputs, users, hits, exposed, reached }
+}
+
+fn jobs_of(hits: [Hit]) -> BitSet {
+  claim every job: Int { result.has(job) == is_in_a_hit(job, hits) }
+
+  var jobs = BitSet.new()
+  for hit in hits { add_jobs(edit jobs, hit) }
+  jobs
+}
+
+pub fn add_jobs(edit jobs: BitSet, hit: Hit) {
+  claim every job: Int {
+    jobs.has(job) == ((old jobs).has(job) or any each in hit.jobs { each == job })
+  }
+
+  for job in hit.jobs { jobs.add(job) }
 }
 
 fn faults_met(run: Block, faults: [Block], by_time: Timeline, by_machine: Roster) -> List<Size> {
@@ -221,40 +238,13 @@ pub fn Assessment.number(self, id: Str) -> Size {
   @numbers.get(id) else panic("only an assessed job or its input is asked about")
 }
 
-fn status_at(steps: Size?) -> Status {
-  match steps {
-    some(0) => :direct
-    some(_) => :downstream
-    none => :clear
-  }
-}
-
 pub fn Assessment.status(self, id: Str) -> Status {
   claim every state: State, wanted: Text? {
     if @is_of(state, wanted) { result == true_status(state, wanted, id) }
   }
 
-  status_at(@steps[@number(id)])
-}
-
-// Returns the numbers of the directly affected jobs.
-pub fn Assessment.exposed(self) -> BitSet {
-  claim every state: State, wanted: Text? {
-    if @is_of(state, wanted) {
-      every job, id in @ids { result.has(job) == is_direct(state, wanted, id) }
-    }
-  }
-
-  var jobs = BitSet.new()
-  for job, steps in @steps {
-    invariant every other in 0..@steps.size {
-      jobs.has(other) == (other < job and status_at(@steps[other]) is :direct)
-    }
-
-    if status_at(steps) is :direct { jobs.add(job) }
-  }
-
-  jobs
+  job = @number(id)
+  if @exposed.has(job) { :direct } else if @reached.has(job) { :downstream } else { :clear }
 }
 
 // Returns the notices that exposed any job whose results this one drew on.
@@ -263,36 +253,16 @@ pub fn Assessment.upstream_notices(self, id: Str) -> List<Text> {
     if @is_of(state, wanted) { are_upstream(result, state, wanted, id) }
   }
 
-  job = @number(id)
-  affected_inputs = @inputs[job].filter(input => @steps[input] is not none)
-  if affected_inputs.is_empty() {
-    prove every state: State, wanted: Text? {
-      if @is_of(state, wanted) { are_upstream([], state, wanted, id) }
-    } by {
-      none_upstream(self, state, wanted, job)
-    }
-
-    return []
-  }
-
-  upstream = lineage.steps_from(affected_inputs, @inputs)
-  notices = notices_met(@faults.notices, @hits, upstream)
-  prove every state: State, wanted: Text? {
-    if @is_of(state, wanted) { are_upstream(notices, state, wanted, id) }
-  } by {
-    all_upstream(self, state, wanted, job, affected_inputs, upstream, notices)
-  }
-
-  notices
+  notices_met(@faults.notices, @hits, @inputs.sources_of(@number(id)))
 }
 
 // Returns the notices that were met by one of the jobs that are `reached`.
-fn notices_met(notices: [Text], hits: [Hit], reached: [Size?]) -> List<Text> {
+fn notices_met(notices: [Text], hits: [Hit], reached: BitSet) -> List<Text> {
   claim are_notices_met(result, notices, hits, reached)
 
   var is_met = List.filled(notices.size, false), found = List<Text>()
   for done, hit in hits {
-    if hit.jobs.any(job => reached[job] is not none) {
+    if hit.jobs.any(job => reached.has(job)) {
       for next, fault in hit.faults {
         invariant every at in 0..notices.size {
           is_met[at]

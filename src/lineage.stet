@@ -3,161 +3,64 @@
 import bitset { BitSet }
 import graph { Graph }
 import ./affected { Chain }
+import ./links { Links }
 
 part proofs/lineage
 
-// A job with 0 steps is one of `starts`, and any other is linked from a job with one step fewer.
-// Following those links back always ends at a start, so a cycle can't vouch for itself.
-pub spec fn has_reason(steps: [Size?], links: [List<Size>], starts: [Size], job: Int) -> Bool {
-  count = steps[job] else return true
-  if count == 0 {
-    return any start in starts { start == job }
+// The inputs of each job. Claims read them as plain lists.
+pub type Inputs { pub readonly lists: ProofOnly<List<List<Size>>>, links: Links }
+  claim @links.job_count() == @lists.size
+  claim every job in 0..@lists.size {
+    every input: Int { @links.has(job, input) == is_input(@lists, input, job) }
   }
 
-  any from, linked in links {
-    steps[from] is some(n) and n == count - 1 and any to in linked { to == job }
-  }
+pub fn Inputs.new() -> Inputs {
+  claim result.lists.size == 0
+
+  Inputs { lists: proof_only([]), links: Links() }
 }
 
-// Returns how many links lead from one of `starts` to each job, or none where there's no way.
-pub fn steps_from(starts: [Size], links: [List<Size>]) -> List<Size?> {
-  claim result.size == links.size
-  claim every start in starts { result.get(start) == some(some(0)) }
-  claim every from, linked in links {
-    if result[from] is not none {
-      every to in linked { result.get(to) is some(some(_)) }
-    }
-  }
+pub fn Inputs.job_count(self) -> Size {
+  claim result == @lists.size
 
-  claim every job in 0..links.size { has_reason(result, links, starts, job) }
-
-  var steps = List<Size?>.filled(links.size, none), queue = copy starts
-  for at, start in starts {
-    invariant every done in starts[..at] { steps.get(done) == some(some(0)) }
-
-    steps[start] = 0
-  }
-
-  var head = 0
-  while head < queue.size {
-    // This is why the search is complete once the queue runs out.
-    invariant every done in queue[..head] {
-      every next in links[done] { steps.get(next) is some(some(_)) }
-    }
-
-    from = queue[head]
-    count = steps[from] else panic("a job is reached before it's queued")
-    for at, to in links[from] {
-      invariant steps[from] == some(count)
-      invariant every job in 0..links.size { has_reason(steps, links, starts, job) }
-      invariant every job, known in steps {
-        if known is not none { queue.has(job) }
-      }
-
-      invariant every done in queue[..head] {
-        every next in links[done] { steps.get(next) is some(some(_)) }
-      }
-
-      invariant every next in links[from][..at] { steps.get(next) is some(some(_)) }
-
-      if steps[to] is none {
-        steps[to] = count + 1
-        queue.push(to)
-      }
-    }
-
-    head += 1
-  }
-
-  steps
+  @links.job_count()
 }
 
-// Returns, for each job, those that used its results.
-fn users_of(inputs: [List<Size>]) -> List<List<Size>> {
-  claim result.size == inputs.size
-  claim every job, used in inputs {
-    every input in used { input < inputs.size and result[input].has(job) }
-  }
+// Adds the next job, which has these inputs.
+pub fn Inputs.push(edit self, inputs: List<Size>) {
+  claim @lists == old @lists + [inputs]
 
-  claim every input, users in result {
-    every job in users { job < inputs.size and inputs[job].has(input) }
-  }
-
-  var users = List.filled(inputs.size, List<Size>())
-  for job, used in inputs {
-    for next in used { users[next].push(job) }
-  }
-
-  users
+  @links.push(inputs)
+  @lists = proof_only(@lists + [inputs])
 }
 
-// Returns how many steps downstream of an exposed job each job is, or none if it isn't affected.
-pub fn steps_downstream(exposed: [Size], inputs: [List<Size>]) -> List<Size?> {
-  claim result.size == inputs.size
-  claim every job, steps in result { (steps == some(0)) == exposed.has(job) }
+pub fn Inputs.has_any(self, job: Size, among: BitSet) -> Bool {
+  claim job < @lists.size and result == any input in @lists[job] { among.has(input) }
 
-  // Nobody who used an affected job's results goes unwarned.
-  claim every job, used in inputs {
-    every input in used {
-      if result[input] is not none { result[job] is not none }
+  @links.of(job).any(input => among.has(input))
+}
+
+// Returns the jobs whose results this one drew on, however indirectly.
+pub fn Inputs.sources_of(self, job: Size) -> BitSet {
+  var reached = BitSet.new(), waiting: List<Size> = [job]
+  while waiting.pop() is some(from) {
+    for input in @links.of(from) {
+      if reached.add(input) { waiting.push(input) }
     }
   }
 
-  // Nobody is warned without a chain of inputs that leads back to an exposed job.
-  claim every job, steps in result {
-    if steps is some(count) and count > 0 {
-      any input in inputs[job] { result[input] is some(n) and n == count - 1 }
-    }
-  }
-
-  steps_from(exposed, users_of(inputs))
+  reached
 }
 
-// What `users_of` gives, packed into one list, since a report may follow each link hundreds of
-// times. A job's users are from its place in `bounds` up to the next job's.
-pub type Users {
-  pub readonly inputs: ProofOnly<List<List<Size>>>,
-  bounds: List<u32>,
-  all: List<u32>,
-}
-  claim @bounds.size == @inputs.size + 1
-  claim every from in 0..@inputs.size {
-    are_users(@inputs, from, @all, @bounds[from], @bounds[from + 1])
-  }
+// For each job, those that used its results.
+pub type Users { pub readonly inputs: ProofOnly<List<List<Size>>>, links: Links }
+  claim @links.job_count() == @inputs.size
+  claim every from: Int, job: Int { @links.has(from, job) == is_input(@inputs, from, job) }
 
-pub fn Users.new(inputs: [List<Size>]) -> Users {
-  claim result.inputs == inputs
+pub fn Users.new(inputs: Inputs) -> Users {
+  claim result.inputs == inputs.lists
 
-  var bounds: List<u32> = [0], all = List<u32>()
-  for done, users in users_of(inputs) {
-    invariant bounds.size == done + 1 and bounds[done] == all.size
-
-    spec before = all
-    for at, user in users {
-      invariant all.size == before.size + at and before.is_prefix_of(all)
-      invariant every i in 0..at { all[before.size + i] == users[i] }
-
-      all.push(u32(user))
-    }
-
-    proof packed(inputs, done, users, before, all)
-
-    bounds.push(u32(all.size))
-  }
-
-  Users { inputs: proof_only(inputs), bounds, all }
-}
-
-fn Users.of(self, from: Size) -> [u32] {
-  claim from < @inputs.size
-  claim every user in result { is_input(@inputs, from, user) }
-  claim every job in 0..@inputs.size {
-    if is_input(@inputs, from, job) {
-      any user in result { user == job }
-    }
-  }
-
-  @all[@bounds[from]..@bounds[from + 1]]
+  Users { inputs: inputs.lists, links: inputs.links.reversed() }
 }
 
 // Going from a job to one of its inputs, `links` times over, can lead from `job` to one of
@@ -205,7 +108,7 @@ pub fn Users.flow(self, starts: BitSet, stops: BitSet) -> BitSet {
       }
     }
 
-    users = @of(from)
+    users = @links.of(from)
     for at, user in users {
       invariant reached.has(from) and every job in waiting { reached.has(job) }
       invariant is_searched(@inputs, starts, stops, reached)
@@ -237,8 +140,8 @@ pub fn Users.flow(self, starts: BitSet, stops: BitSet) -> BitSet {
 pub fn Users.latest_first(self, starts: BitSet) -> List<u32> {
   claim has_every_start(result, starts, @inputs.size)
 
-  links = Graph.filled_by(@bounds.size - 1, (edges, from) => {
-    for user in @of(from) { edges.add(user) }
+  links = Graph.filled_by(@links.job_count(), (edges, from) => {
+    for user in @links.of(from) { edges.add(user) }
   })
 
   // allow(slow-guard): it looks at each start once, as the search itself does.
@@ -267,7 +170,7 @@ pub fn Users.flow_each(self, starts: BitSet, stops: [BitSet], order: [u32]) -> F
     }
   }
 
-  passes = searches_that_pass(stops, @bounds.size - 1)
+  passes = searches_that_pass(stops, @links.job_count())
   var words = List.filled_by(passes.size, job => if starts.has(job) { passes[job] } else { 0 })
   var waiting = copy order, is_waiting = List.filled(passes.size, false)
   for at, job in order {
@@ -292,7 +195,7 @@ pub fn Users.flow_each(self, starts: BitSet, stops: [BitSet], order: [u32]) -> F
 
     is_waiting[from] = false
     arrived = words[from]
-    users = @of(from)
+    users = @links.of(from)
     for at, user in users {
       invariant words[from] == arrived and are_searched(@inputs, starts, stops, words)
       invariant every job, flag in is_waiting {

@@ -1,22 +1,28 @@
+fn inputs_from(lists: [List<Size>]) -> Inputs {
+  var inputs = Inputs()
+  for list in lists { inputs.push(list) }
+  inputs
+}
+
+fn affected_by(exposed: Size, lists: [List<Size>]) -> List<Size> {
+  Users(inputs_from(lists)).flow(BitSet.of([exposed]), BitSet.new()).list()
+}
+
 test "a fault flows to the jobs that used a result, and never back to an input" {
-  inputs: List<List<Size>> = [[], [0], [1], [2, 1], [0]]
-  expected: List<Size?> = [none, 0, 1, 1, none]
-  expect steps_downstream([1], inputs) == expected
+  expect affected_by(1, [[], [0], [1], [2, 1], [0]]) == [1, 2, 3]
 }
 
 test "a cycle is affected only if something leads into it" {
-  inputs: List<List<Size>> = [[], [0, 2], [1], [4], [3]]
-  expected: List<Size?> = [0, 1, 2, none, none]
-  expect steps_downstream([0], inputs) == expected
+  expect affected_by(0, [[], [0, 2], [1], [4], [3]]) == [0, 1, 2]
 }
 
 test "a long chain is followed to its end" {
   inputs = List.filled_by(200_000, job => List.filled(min(job, 1), Size(max(job - 1, 0))))
-  expect steps_downstream([0], inputs)[199_999] == 199_999
+  expect affected_by(0, inputs).size == 200_000
 }
 
 test "results flow around a stop, and neither from it nor through it" {
-  users = Users([[], [0], [0], [1, 2], [1], [3, 6], [5]])
+  users = Users(inputs_from([[], [0], [0], [1, 2], [1], [3, 6], [5]]))
   expect users.flow(BitSet.of([0]), BitSet.of([1])).list() == [0, 2, 3, 5, 6]
   expect users.flow(BitSet.of([0]), BitSet.of([1, 2])).list() == [0]
   expect users.flow(BitSet.of([0, 6]), BitSet.of([0])).list() == [5, 6]
@@ -33,7 +39,8 @@ test "searches that run at once each find what they would alone" (
 ) {
   var inputs = List.filled(8, List<Size>())
   for (job, input) in links { inputs[job].push(input) }
-  (users, starts, stops) = (Users(inputs), set_of(exposed), checked.map(jobs => set_of(jobs)))
+  (users, starts, stops) =
+    (Users(inputs_from(inputs)), set_of(exposed), checked.map(jobs => set_of(jobs)))
   reached = users.flow_each(starts, stops, users.latest_first(starts))
   for search, stop in stops {
     alone = users.flow(starts, stop)

@@ -177,7 +177,7 @@ fn open_despite_checks(found: Assessment, checkers: [Tally]) -> Map<Text, Int> {
     if are_tallies(checkers, state, notice, found) { are_open_counts(result, state, notice) }
   }
 
-  (users, exposed) = (lineage.Users(found.inputs), found.exposed())
+  (users, exposed) = (found.users, found.exposed)
   order = users.latest_first(exposed)
   var counts = Map<Text, Int>()
   for first in 0..checkers.size by lineage.max_searches {

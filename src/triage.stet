@@ -4,7 +4,10 @@ import ./affected {
   Chain, comes_unchecked, drew_on, has_checked, inputs_of, is_discarded, is_owned_by, leads_to, met,
   reaches, still_reaches,
 }
-import ./assessment { Assessment, Hit, are_inputs, has_hit }
+import ./assessment {
+  Assessment, Hit, add_jobs, are_inputs, draws_on, fed_has_source, has_hit, is_free, is_start,
+  source_feeds,
+}
 import ./hostlist
 import ./lineage { flows_to, is_fed }
 import ./state { State }
@@ -46,11 +49,10 @@ pub fn of(state: State, wanted: Text?, owner: Str, ids: [Text]) -> Triage {
   proof assessment.parts_are_true(found, state, wanted)
   Answered { checks, discarded } = answered_by(state, owner, found.ids)
   is_checked = found.faults.notices.map(notice => checks.has(notice))
-  users = lineage.Users(found.inputs)
 
   // Nothing stops a notice that's never been checked, so one search does for all of those.
   (sources, no_stops) = (hit_by_unchecked(found.hits, is_checked), BitSet.new())
-  var open = users.flow(sources, no_stops)
+  var open = found.users.flow(sources, no_stops)
   spec unchecked_reach = open
   proof unchecked_are_fed(state, wanted, found, checks, is_checked, sources, no_stops)
 
@@ -70,9 +72,9 @@ pub fn of(state: State, wanted: Text?, owner: Str, ids: [Text]) -> Triage {
 
     notice = found.faults.notices[at]
     stops = BitSet.of(checks.get(notice) else continue)
-    reached = users.flow(starts, stops)
+    reached = found.users.flow(starts, stops)
     proof checked_is_fed(
-      state, wanted, owner, found.ids, found.inputs, notice, starts, stops, reached,
+      state, wanted, owner, found.ids, found.inputs.lists, notice, starts, stops, reached,
     )
     open.add_all(reached)
     still_reached[notice] = reached
@@ -179,14 +181,6 @@ fn hit_by_each_checked(hits: [Hit], is_checked: [Bool]) -> List<BitSet> {
   jobs
 }
 
-fn add_jobs(edit jobs: BitSet, hit: Hit) {
-  claim every job: Int {
-    jobs.has(job) == ((old jobs).has(job) or any each in hit.jobs { each == job })
-  }
-
-  for job in hit.jobs { jobs.add(job) }
-}
-
 pub fn Triage.is_open(self, id: Str) -> Bool {
   claim every state: State, wanted: Text? {
     if @is_of(state, wanted) and is_owned_by(state, @owner, id) {
@@ -274,10 +268,10 @@ fn Triage.first(self, state: State) -> BitSet {
     }
   }
 
-  inputs = @found.inputs
+  spec inputs = @found.inputs.lists
   own = @open.list().filter(job => is_owned(state, @owner, @found.ids[job]))
   (starts, no_stops) = (BitSet.of(own), BitSet.new())
-  in_doubt = lineage.Users(inputs).flow(starts, no_stops)
+  in_doubt = @found.users.flow(starts, no_stops)
   prove every job, id in @found.ids {
     starts.has(job) == (@open.has(job) and is_owned_by(state, @owner, id))
   }
@@ -295,5 +289,5 @@ fn Triage.first(self, state: State) -> BitSet {
     firsts_are_true(self, state, wanted, starts, no_stops, in_doubt)
   }
 
-  BitSet.of(own.filter(job => not inputs[job].any(input => in_doubt.has(input))))
+  BitSet.of(own.filter(job => not @found.inputs.has_any(job, in_doubt)))
 }

@@ -94,111 +94,161 @@ proof fn hits_are_direct(state: State, wanted: Text?, faults: Faults, ids: [Text
   claim every job, id in ids { is_direct(state, wanted, id) == is_in_a_hit(job, hits) }
 }
 
-// What `lineage.steps_downstream` gives, if it starts from the directly affected jobs.
-spec fn are_steps(
-  state: State,
-  wanted: Text?,
-  ids: [Text],
-  inputs: [List<Size>],
-  steps: [Size?],
-) -> Bool {
-  are_inputs(state, ids, inputs)
-    and steps.size == ids.size
-    and (every job, id in ids { (steps[job] == some(0)) == is_direct(state, wanted, id) })
-    and (every job, used in inputs {
-      every input in used {
-        if steps[input] is not none { steps[job] is not none }
-      }
-    })
-    and every job, known in steps {
-      if known is some(count) and count > 0 {
-        any input in inputs[job] { steps[input] is some(n) and n == count - 1 }
-      }
-    }
+// A search that nothing stops.
+
+pub spec fn is_free(state: State, ids: [Text], inputs: [List<Size>], stops: BitSet) -> Bool {
+  are_inputs(state, ids, inputs) and every job in 0..ids.size { not stops.has(job) }
 }
 
-proof fn marked_has_source(
+proof fn flow_has_source(
   state: State,
-  wanted: Text?,
   ids: [Text],
   inputs: [List<Size>],
-  steps: [Size?],
-  job: Size,
-  count: Int,
+  starts: BitSet,
+  stops: BitSet,
+  job: Int,
+  links: Int,
 ) {
-  require are_steps(state, wanted, ids, inputs, steps), job < ids.size
-  require steps[job] is some(n) and n == count
-  claim any source in ids {
-    leads_to(state, ids[job], source, count) and is_direct(state, wanted, source)
+  require is_free(state, ids, inputs, stops), flows_to(inputs, starts, stops, job, links)
+  claim any start, source in ids {
+    starts.has(start) and leads_to(state, ids[job], source, links)
   }
 
-  decreases count
+  decreases links
 
-  if count == 0 {} else if inputs[job].find_where(
-    input => steps[input] is some(n) and n == count - 1
-  ) is some(at) {
-    input = inputs[job][at]
-    marked_has_source(state, wanted, ids, inputs, steps, input, count - 1)
+  if links > 0
+      and inputs[job].find_where(input => flows_to(inputs, starts, stops, input, links - 1))
+        is some(at) {
+    flow_has_source(state, ids, inputs, starts, stops, inputs[job][at], links - 1)
   }
 }
 
-proof fn source_marks(
+pub spec fn is_start(ids: [Text], starts: BitSet, source: Str) -> Bool {
+  every job, id in ids {
+    if id == source { starts.has(job) }
+  }
+}
+
+proof fn source_flows(
   state: State,
-  wanted: Text?,
   ids: [Text],
   inputs: [List<Size>],
-  steps: [Size?],
-  job: Size,
+  starts: BitSet,
+  stops: BitSet,
+  job: Int,
   source: Str,
   links: Int,
 ) {
-  require are_steps(state, wanted, ids, inputs, steps), job < ids.size
-  require leads_to(state, ids[job], source, links), is_direct(state, wanted, source)
-  claim steps[job] is not none
+  require is_free(state, ids, inputs, stops), 0 <= job < ids.size
+  require leads_to(state, ids[job], source, links), is_start(ids, starts, source)
+  claim flows_to(inputs, starts, stops, job, links)
   decreases links
 
   if links > 0
       and inputs_of(state, ids[job]).find_where(input => leads_to(state, input, source, links - 1))
         is some(at) {
-    source_marks(state, wanted, ids, inputs, steps, inputs[job][at], source, links - 1)
+    source_flows(state, ids, inputs, starts, stops, inputs[job][at], source, links - 1)
   }
 }
 
-proof fn steps_are_true(
+pub proof fn draws_on(state: State, id: Str, source: Str, chain: Chain) {
+  require chain.links > 0, leads_to(state, id, source, chain.links)
+  claim drew_on(state, id, source)
+}
+
+pub proof fn fed_has_source(
+  state: State,
+  ids: [Text],
+  inputs: [List<Size>],
+  starts: BitSet,
+  stops: BitSet,
+  job: Int,
+) {
+  require is_free(state, ids, inputs, stops),
+    0 <= job < ids.size,
+    is_fed(inputs, starts, stops, job)
+  claim any start, source in ids {
+    starts.has(start) and (source == ids[job] or drew_on(state, ids[job], source))
+  }
+
+  prove every chain: Chain {
+    if chain.links >= 0 and flows_to(inputs, starts, stops, job, chain.links) {
+      any start, source in ids {
+        starts.has(start) and (source == ids[job] or drew_on(state, ids[job], source))
+      }
+    }
+  } by {
+    flow_has_source(state, ids, inputs, starts, stops, job, chain.links)
+  }
+}
+
+pub proof fn source_feeds(
+  state: State,
+  ids: [Text],
+  inputs: [List<Size>],
+  starts: BitSet,
+  stops: BitSet,
+  job: Int,
+  source: Str,
+) {
+  require is_free(state, ids, inputs, stops), 0 <= job < ids.size
+  require source == ids[job] or drew_on(state, ids[job], source), is_start(ids, starts, source)
+  claim is_fed(inputs, starts, stops, job)
+
+  if source != ids[job] {
+    prove every chain: Chain {
+      if chain.links > 0 and leads_to(state, ids[job], source, chain.links) {
+        is_fed(inputs, starts, stops, job)
+      }
+    } by {
+      source_flows(state, ids, inputs, starts, stops, job, source, chain.links)
+    }
+  }
+}
+
+spec fn is_affected(state: State, wanted: Text?, id: Str) -> Bool {
+  is_direct(state, wanted, id) or is_downstream(state, wanted, id)
+}
+
+proof fn fed_are_affected(
   state: State,
   wanted: Text?,
   ids: [Text],
   inputs: [List<Size>],
-  steps: [Size?],
-  job: Size,
+  starts: BitSet,
+  stops: BitSet,
 ) {
-  require are_steps(state, wanted, ids, inputs, steps), job < ids.size
-  claim status_at(steps[job]) == true_status(state, wanted, ids[job])
+  require is_free(state, ids, inputs, stops)
+  require every job, id in ids { starts.has(job) == is_direct(state, wanted, id) }
+  claim every job, id in ids {
+    is_fed(inputs, starts, stops, job) == is_affected(state, wanted, id)
+  }
 
-  if steps[job] is some(count) {
-    if count > 0 {
-      marked_has_source(state, wanted, ids, inputs, steps, job, count)
-    }
-  } else {
-    prove every source: Text, chain: Chain {
-      if leads_to(state, ids[job], source, chain.links) and is_direct(state, wanted, source) {
-        steps[job] is not none
+  prove every job, id in ids {
+    if is_fed(inputs, starts, stops, job) { is_affected(state, wanted, id) }
+  } by {
+    fed_has_source(state, ids, inputs, starts, stops, job)
+  }
+
+  prove every job, id in ids {
+    every source: Text {
+      if (source == id or drew_on(state, id, source)) and is_direct(state, wanted, source) {
+        is_fed(inputs, starts, stops, job)
       }
-    } by {
-      source_marks(state, wanted, ids, inputs, steps, job, source, chain.links)
     }
+  } by {
+    source_feeds(state, ids, inputs, starts, stops, job, source)
   }
 }
 
 // The fault at this position was met by one of the jobs that are `reached`.
-spec fn is_reached(at: Int, hits: [Hit], reached: [Size?]) -> Bool {
+spec fn is_reached(at: Int, hits: [Hit], reached: BitSet) -> Bool {
   any hit in hits {
-    (any job in hit.jobs { reached.get(job) is some(some(_)) })
-      and any fault in hit.faults { fault == at }
+    (any job in hit.jobs { reached.has(job) }) and any fault in hit.faults { fault == at }
   }
 }
 
-spec fn are_notices_met(found: [Text], notices: [Text], hits: [Hit], reached: [Size?]) -> Bool {
+spec fn are_notices_met(found: [Text], notices: [Text], hits: [Hit], reached: BitSet) -> Bool {
   (every at, notice in notices {
     if is_reached(at, hits, reached) { found.has(notice) }
   })
@@ -217,227 +267,5 @@ proof fn one_more_link(state: State, id: Str, middle: Str, source: Str, links: I
       and inputs_of(state, id).first_where(input => leads_to(state, input, middle, links - 1))
         is some(input) {
     one_more_link(state, input, middle, source, links - 1)
-  }
-}
-
-// What `lineage.steps_from` gives, if it starts from some of the inputs of `job`.
-spec fn are_reached(inputs: [List<Size>], job: Size, starts: [Size], reached: [Size?]) -> Bool {
-  reached.size == inputs.size
-    and job < inputs.size
-    and (every start in starts {
-      inputs[job].has(start) and reached.get(start) == some(some(0))
-    })
-    and (every from, linked in inputs {
-      if reached[from] is not none {
-        every to in linked { reached.get(to) is some(some(_)) }
-      }
-    })
-    and every other in 0..inputs.size { lineage.has_reason(reached, inputs, starts, other) }
-}
-
-proof fn reached_is_drawn_on(
-  state: State,
-  ids: [Text],
-  inputs: [List<Size>],
-  job: Size,
-  starts: [Size],
-  reached: [Size?],
-  other: Int,
-  count: Int,
-) {
-  require are_inputs(state, ids, inputs), are_reached(inputs, job, starts, reached)
-  require 0 <= other < ids.size, reached[other] is some(n) and n == count
-  claim leads_to(state, ids[job], ids[other], count + 1)
-  decreases count
-
-  if count == 0 {} else {
-    prove every from, linked in inputs {
-      if reached[from] is some(n) and n == count - 1 and (any to in linked { to == other }) {
-        leads_to(state, ids[job], ids[other], count + 1)
-      }
-    } by {
-      reached_is_drawn_on(state, ids, inputs, job, starts, reached, from, count - 1)
-      one_more_link(state, ids[job], ids[from], ids[other], count)
-    }
-  }
-}
-
-proof fn source_is_reached(
-  state: State,
-  ids: [Text],
-  inputs: [List<Size>],
-  job: Size,
-  starts: [Size],
-  reached: [Size?],
-  from: Size,
-  source: Str,
-  links: Int,
-) {
-  require are_inputs(state, ids, inputs), are_reached(inputs, job, starts, reached)
-  require from < ids.size, reached[from] is not none, leads_to(state, ids[from], source, links)
-  claim any other, id in ids { id == source and reached[other] is not none }
-  decreases links
-
-  if links > 0
-      and inputs_of(state, ids[from]).find_where(input => leads_to(state, input, source, links - 1))
-        is some(at) {
-    source_is_reached(state, ids, inputs, job, starts, reached, inputs[from][at], source, links - 1)
-  }
-}
-
-// A chain from `job` to an exposed job begins with one of its affected inputs.
-proof fn first_link(
-  found: Assessment,
-  state: State,
-  wanted: Text?,
-  job: Size,
-  source: Str,
-  links: Int,
-) {
-  require found.is_of(state, wanted), job < found.ids.size
-  require links > 0,
-    leads_to(state, found.ids[job], source, links),
-    is_direct(state, wanted, source)
-  claim any input in found.inputs[job] {
-    found.steps[input] is not none and leads_to(state, found.ids[input], source, links - 1)
-  }
-}
-
-proof fn none_upstream(found: Assessment, state: State, wanted: Text?, job: Size) {
-  require found.is_of(state, wanted), job < found.ids.size
-  require every input in found.inputs[job] { found.steps[input] is none }
-  claim are_upstream([], state, wanted, found.ids[job])
-
-  // There's no chain to an exposed job.
-  prove every source: Text, chain: Chain {
-    if chain.links > 0
-        and leads_to(state, found.ids[job], source, chain.links)
-        and is_direct(state, wanted, source) {
-      false
-    }
-  } by {
-    // Its first link would be an affected input.
-    first_link(found, state, wanted, job, source, chain.links)
-  }
-}
-
-spec fn is_search(
-  found: Assessment,
-  job: Size,
-  starts: [Size],
-  reached: [Size?],
-  notices: [Text],
-) -> Bool {
-  are_reached(found.inputs, job, starts, reached)
-    and (every input in found.inputs[job] {
-      if found.steps.get(input) is some(some(_)) { starts.has(input) }
-    })
-    and are_notices_met(notices, found.faults.notices, found.hits, reached)
-}
-
-proof fn listed_is_upstream(
-  found: Assessment,
-  state: State,
-  wanted: Text?,
-  job: Size,
-  starts: [Size],
-  reached: [Size?],
-  at: Int,
-) {
-  require found.is_of(state, wanted), are_reached(found.inputs, job, starts, reached)
-  require 0 <= at < found.faults.notices.size, is_reached(at, found.hits, reached)
-  claim any source in found.ids {
-    drew_on(state, found.ids[job], source) and met(state, wanted, source, found.faults.notices[at])
-  }
-
-  if found.hits.first_where(hit => is_reached(at, [hit], reached)) is some(hit)
-      and hit.jobs.first_where(each => reached[each] is not none) is some(exposed)
-      and reached[exposed] is some(count) {
-    source = found.ids[exposed]
-    reached_is_drawn_on(state, found.ids, found.inputs, job, starts, reached, exposed, count)
-    hit_is_met(state, wanted, found.faults, source, hit.faults)
-  }
-}
-
-proof fn upstream_is_listed(
-  found: Assessment,
-  state: State,
-  wanted: Text?,
-  job: Size,
-  starts: [Size],
-  reached: [Size?],
-  notices: [Text],
-  source: Text,
-  links: Int,
-  notice: Text,
-) {
-  require found.is_of(state, wanted), is_search(found, job, starts, reached, notices)
-  require links > 0,
-    leads_to(state, found.ids[job], source, links),
-    met(state, wanted, source, notice)
-  require is_direct(state, wanted, source)
-  claim notices.has(notice)
-
-  first_link(found, state, wanted, job, source, links)
-  prove every input in starts {
-    if leads_to(state, found.ids[input], source, links - 1) {
-      any other, id in found.ids { id == source and reached[other] is not none }
-    }
-  } by {
-    source_is_reached(
-      state,
-      found.ids,
-      found.inputs,
-      job,
-      starts,
-      reached,
-      input,
-      source,
-      links - 1,
-    )
-  }
-
-  hits_are_direct(state, wanted, found.faults, found.ids, found.hits)
-
-  if found.hits.first_where(
-    hit => hit.jobs.any(each => found.ids[each] == source and reached[each] is not none)
-  ) is some(hit) {
-    hit_is_met(state, wanted, found.faults, source, hit.faults)
-    if found.faults.notices.find(notice) is some(at) { prove is_reached(at, found.hits, reached) }
-  }
-}
-
-proof fn all_upstream(
-  found: Assessment,
-  state: State,
-  wanted: Text?,
-  job: Size,
-  starts: [Size],
-  reached: [Size?],
-  notices: [Text],
-) {
-  require found.is_of(state, wanted), is_search(found, job, starts, reached, notices)
-  claim are_upstream(notices, state, wanted, found.ids[job])
-
-  prove every at, notice in found.faults.notices {
-    if is_reached(at, found.hits, reached) {
-      any source in found.ids {
-        drew_on(state, found.ids[job], source) and met(state, wanted, source, notice)
-      }
-    }
-  } by {
-    listed_is_upstream(found, state, wanted, job, starts, reached, at)
-  }
-
-  prove every source: Text, chain: Chain, notice: Text {
-    if chain.links > 0
-        and leads_to(state, found.ids[job], source, chain.links)
-        and met(state, wanted, source, notice) {
-      notices.has(notice)
-    }
-  } by {
-    upstream_is_listed(
-      found, state, wanted, job, starts, reached, notices, source, chain.links, notice,
-    )
   }
 }

@@ -4,32 +4,6 @@ spec fn is_input(inputs: [List<Size>], from: Int, job: Int) -> Bool {
   0 <= job < inputs.size and any input in inputs[job] { input == from }
 }
 
-// `all` has just the users of `from`, between those two places.
-spec fn are_users(inputs: [List<Size>], from: Int, all: [u32], start: Int, end: Int) -> Bool {
-  opaque
-
-  0 <= start <= end <= all.size
-    and (every at in start..end { is_input(inputs, from, all[at]) })
-    and every job in 0..inputs.size {
-      if is_input(inputs, from, job) {
-        any at in start..end { all[at] == job }
-      }
-    }
-}
-
-proof fn packed(inputs: [List<Size>], from: Int, users: [Size], before: [u32], all: [u32]) {
-  require every user in users { is_input(inputs, from, user) }
-  require every job in 0..inputs.size {
-    if is_input(inputs, from, job) {
-      any user in users { user == job }
-    }
-  }
-
-  require all.size == before.size + users.size
-  require every i in 0..users.size { all[before.size + i] == users[i] }
-  claim are_users(inputs, from, all, before.size, all.size)
-}
-
 // The search has the starts, and no job without a reason.
 spec fn is_searched(inputs: [List<Size>], starts: BitSet, stops: BitSet, reached: BitSet) -> Bool {
   every job in 0..inputs.size {

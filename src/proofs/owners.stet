@@ -139,7 +139,9 @@ proof fn unchecked_are_open(
 
   prove every job in sum.kept { is_still_reached(state, notice, sum.owner, found.ids, job) } by {
     prove is_kept(state, notice, found.ids[job])
-    triage.unchecked_still_reaches(state, notice, sum.owner, found.ids, found.inputs, notice, job)
+    triage.unchecked_still_reaches(
+      state, notice, sum.owner, found.ids, found.inputs.lists, notice, job,
+    )
   }
 }
 
@@ -200,14 +202,14 @@ proof fn search_finds_open(
     stops.has(job) == any each in checker.checked { each == job }
   }
 
-  require every job in 0..found.inputs.size {
-    reached.has_reached(search, job) == is_fed(found.inputs, starts, stops, job)
+  require every job in 0..found.inputs.lists.size {
+    reached.has_reached(search, job) == is_fed(found.inputs.lists, starts, stops, job)
   }
 
   claim checker.kept.count(job => reached.has_reached(search, job))
     == jobs_where(state, checker.owner, id => is_open(state, notice, id))
 
-  (owner, ids, inputs) = (checker.owner, found.ids, found.inputs)
+  (owner, ids, inputs) = (checker.owner, found.ids, found.inputs.lists)
   prove every job, id in ids {
     is_fed(inputs, starts, stops, job) == still_reaches(state, notice, owner, id, notice)
   } by {

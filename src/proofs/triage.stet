@@ -141,117 +141,7 @@ proof fn checked_is_fed(
   }
 }
 
-// A search that nothing stops.
-
-spec fn is_free(state: State, ids: [Text], inputs: [List<Size>], stops: BitSet) -> Bool {
-  are_inputs(state, ids, inputs) and every job in 0..ids.size { not stops.has(job) }
-}
-
-proof fn flow_has_source(
-  state: State,
-  ids: [Text],
-  inputs: [List<Size>],
-  starts: BitSet,
-  stops: BitSet,
-  job: Int,
-  links: Int,
-) {
-  require is_free(state, ids, inputs, stops), flows_to(inputs, starts, stops, job, links)
-  claim any start, source in ids {
-    starts.has(start) and leads_to(state, ids[job], source, links)
-  }
-
-  decreases links
-
-  if links > 0
-      and inputs[job].find_where(input => flows_to(inputs, starts, stops, input, links - 1))
-        is some(at) {
-    flow_has_source(state, ids, inputs, starts, stops, inputs[job][at], links - 1)
-  }
-}
-
-spec fn is_start(ids: [Text], starts: BitSet, source: Str) -> Bool {
-  every job, id in ids {
-    if id == source { starts.has(job) }
-  }
-}
-
-proof fn source_flows(
-  state: State,
-  ids: [Text],
-  inputs: [List<Size>],
-  starts: BitSet,
-  stops: BitSet,
-  job: Int,
-  source: Str,
-  links: Int,
-) {
-  require is_free(state, ids, inputs, stops), 0 <= job < ids.size
-  require leads_to(state, ids[job], source, links), is_start(ids, starts, source)
-  claim flows_to(inputs, starts, stops, job, links)
-  decreases links
-
-  if links > 0
-      and inputs_of(state, ids[job]).find_where(input => leads_to(state, input, source, links - 1))
-        is some(at) {
-    source_flows(state, ids, inputs, starts, stops, inputs[job][at], source, links - 1)
-  }
-}
-
-proof fn draws_on(state: State, id: Str, source: Str, chain: Chain) {
-  require chain.links > 0, leads_to(state, id, source, chain.links)
-  claim drew_on(state, id, source)
-}
-
-proof fn fed_has_source(
-  state: State,
-  ids: [Text],
-  inputs: [List<Size>],
-  starts: BitSet,
-  stops: BitSet,
-  job: Int,
-) {
-  require is_free(state, ids, inputs, stops),
-    0 <= job < ids.size,
-    is_fed(inputs, starts, stops, job)
-  claim any start, source in ids {
-    starts.has(start) and (source == ids[job] or drew_on(state, ids[job], source))
-  }
-
-  prove every chain: Chain {
-    if chain.links >= 0 and flows_to(inputs, starts, stops, job, chain.links) {
-      any start, source in ids {
-        starts.has(start) and (source == ids[job] or drew_on(state, ids[job], source))
-      }
-    }
-  } by {
-    flow_has_source(state, ids, inputs, starts, stops, job, chain.links)
-  }
-}
-
-proof fn source_feeds(
-  state: State,
-  ids: [Text],
-  inputs: [List<Size>],
-  starts: BitSet,
-  stops: BitSet,
-  job: Int,
-  source: Str,
-) {
-  require is_free(state, ids, inputs, stops), 0 <= job < ids.size
-  require source == ids[job] or drew_on(state, ids[job], source), is_start(ids, starts, source)
-  claim is_fed(inputs, starts, stops, job)
-
-  if source != ids[job] {
-    prove every chain: Chain {
-      if chain.links > 0 and leads_to(state, ids[job], source, chain.links) {
-        is_fed(inputs, starts, stops, job)
-      }
-    } by {
-      source_flows(state, ids, inputs, starts, stops, job, source, chain.links)
-    }
-  }
-}
+// A search for all of the notices that haven't been checked.
 
 spec fn is_reached_unchecked(state: State, wanted: Text?, checks: Checks, id: Str) -> Bool {
   any notice: Text {
@@ -276,11 +166,12 @@ proof fn unchecked_are_fed(
   }
 
   claim every job, id in found.ids {
-    is_fed(found.inputs, starts, stops, job) == is_reached_unchecked(state, wanted, checks, id)
+    is_fed(found.inputs.lists, starts, stops, job)
+      == is_reached_unchecked(state, wanted, checks, id)
   }
 
   assessment.parts_are_true(found, state, wanted)
-  (ids, inputs) = (found.ids, found.inputs)
+  (ids, inputs) = (found.ids, found.inputs.lists)
 
   prove every source: Text, notice: Text {
     if not checks.has(notice) and met(state, wanted, source, notice) {
@@ -452,7 +343,7 @@ proof fn all_are_covered(
       }
     }
   } by {
-    unchecked_still_reaches(state, wanted, owner, found.ids, found.inputs, notice, job)
+    unchecked_still_reaches(state, wanted, owner, found.ids, found.inputs.lists, notice, job)
   }
 
   prove every notice, jobs in by_notice {
@@ -564,19 +455,21 @@ proof fn firsts_are_true(
     starts.has(job) == (answered.open.has(job) and is_owned_by(state, answered.owner, id))
   }
 
-  require every job in 0..answered.found.inputs.size {
-    in_doubt.has(job) == is_fed(answered.found.inputs, starts, stops, job)
+  require every job in 0..answered.found.inputs.lists.size {
+    in_doubt.has(job) == is_fed(answered.found.inputs.lists, starts, stops, job)
   }
 
-  claim answered.found.inputs.size == answered.found.ids.size
+  claim answered.found.inputs.lists.size == answered.found.ids.size
   claim every job, id in answered.found.ids {
     if is_owned_by(state, answered.owner, id) {
       affected.is_first(state, wanted, id)
-        == (starts.has(job) and not any input in answered.found.inputs[job] { in_doubt.has(input) })
+        == (starts.has(job)
+          and not any input in answered.found.inputs.lists[job] { in_doubt.has(input) })
     }
   } by {
     input_is_in_doubt(
-      state, wanted, answered.owner, answered.found.ids, answered.found.inputs, starts, stops, job,
+      state, wanted, answered.owner, answered.found.ids, answered.found.inputs.lists, starts, stops,
+      job,
     )
   }
 }

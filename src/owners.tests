@@ -106,3 +106,31 @@ test "a report takes a few bytes for each input, wherever the inputs lead" {
     expect answered.found.upstream_notices("1000") == ["n"]
   })
 }
+
+type Reach = one_job | every_job_directly | every_job_downstream
+
+// The ids are as long as PBS's. At 200 bytes a job, a report has room for five million.
+test "a notice's owners take little more memory than one copy of the jobs' ids" {
+  set_time_limit(120s)
+  (jobs, reach) = (60_000, each(Reach.all))
+  var state = with_notice(if reach is :every_job_directly { jobs } else { 1 })
+  for number in 0..jobs {
+    has_input = number > 1 or (number == 1 and reach is not :one_job)
+    state.jobs.insert(long_id(number), Job {
+      owner: "user{number % 500}",
+      project: "climate",
+      run: during(number, number + 1),
+      inputs: if has_input { [long_id(number - 1)] } else { [] },
+    })
+  }
+
+  state.answers.insert(long_id(0), Answer { checked: ["n"], discarded: false, note: none })
+  entries = tasks.isolated(limits: tasks.Limits { memory: 200 * jobs }, () => {
+    entries_for(state, "n", state.jobs.all().keys())
+  })
+
+  expect entries.sum(entry => entry.direct_jobs + entry.downstream_jobs)
+    == if reach is :one_job { 1 } else { jobs }
+}
+
+fn long_id(number: Int) -> Text { "{10_000_000 + number}.pbs-server01" }

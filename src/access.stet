@@ -66,21 +66,35 @@ pub fn visible_job(state: State, viewer: Viewer, id: Str) -> Job? {
 }
 
 // The ids of all the jobs that `visible_job` would give the viewer.
-pub fn visible_jobs(state: State, viewer: Viewer) -> List<Text> {
-  claim result.all_distinct(id => id)
+pub fn visible_jobs(state: State, viewer: Viewer) -> Set<Text> {
   claim every id: Text {
     result.has(id)
       == (state.jobs.row(id) is some(job)
         and (job.owner == viewer.name or viewer.role is not :researcher))
   }
 
-  if viewer.role is not :researcher { return state.jobs.all().keys() }
+  if viewer.role is not :researcher { return into_set(state.jobs.all().keys()) }
   own = state.jobs.all_by(it => it.owner).under(viewer.name).keys()
   prove every id: Text {
     own.has(id) == (state.jobs.row(id) is some(job) and job.owner == viewer.name)
   }
 
-  Set.of(own).keys()  // The store doesn't promise that an index finds a row only once.
+  into_set(own)
+}
+
+// This moves the ids, which `Set.of` would copy.
+fn into_set(take ids: List<Text>) -> Set<Text> {
+  claim every id: Text { result.has(id) == (old ids).has(id) }
+
+  var set = Set<Text>()
+  set.reserve(ids.size)
+  for at, next in take ids {
+    invariant every id: Text { set.has(id) == (old ids)[..at].has(id) }
+
+    set.put(next)
+  }
+
+  set
 }
 
 // No role lets anyone answer for someone else.

@@ -79,22 +79,22 @@ fn fault_if_standing(notice: Notice) -> Block? {
   if notice.withdrawn_at is none { notice.fault } else { none }
 }
 
-// Jobs' ids, each under a number, which is its place in `ids`.
-type Numbering { ids: List<Text> = [], numbers: Map<Text, Size> = Map() }
-  claim every id, number in @numbers { @ids.get(number) == some(id) }
-  claim every number, id in @ids { @numbers.get(id) is some(n) and n == number }
-
-// Returns these jobs' numbers, and gives the next one to each that's new.
-fn Numbering.add(edit self, ids: [Text]) -> List<Size> {
-  claim (old @ids).is_prefix_of(@ids)
-  claim are_numbers(result, ids, @ids)
+// Returns these jobs' positions in `numbered`, and adds each that's new.
+fn number_each(edit numbered: Set<Text>, ids: [Text]) -> List<Size> {
+  claim (old numbered).keys().is_prefix_of(numbered.keys())
+  claim are_numbers(result, ids, numbered.keys())
 
   var numbers = List<Size>()
-  for id in ids {
-    numbers.push(@numbers.get_or_insert_by(id, () => {
-      @ids.push(id)
-      @ids.size - 1
-    }))
+  for at, id in ids {
+    invariant (old numbered).keys().is_prefix_of(numbered.keys())
+    invariant are_numbers(numbers, ids[..at], numbered.keys())
+
+    if numbered.position(id) is some(number) {
+      numbers.push(number)
+    } else {
+      numbers.push(numbered.size)
+      numbered.add(id)
+    }
   }
 
   numbers
@@ -116,24 +116,25 @@ fn hits_of(take groups: Groups) -> List<Hit> {
   hits
 }
 
-// The jobs that were asked about and all that they drew on, each under a number.
+// The jobs that were asked about and all that they drew on, each under a number, which is its
+// position in `numbered`. There can be millions, so that's the only copy of their ids.
 pub type Assessment {
   pub readonly faults: Faults,
-  numbers: Map<Text, Size>,
-  pub readonly ids: List<Text>,
+  pub readonly numbered: Set<Text>,
+  pub readonly ids: ProofOnly<List<Text>>,
   pub readonly inputs: Inputs,
   pub readonly users: Users,
   pub readonly hits: List<Hit>,
   pub readonly exposed: BitSet,
-  reached: BitSet,  // the exposed jobs, and all that drew on one
+  pub readonly reached: BitSet,  // the exposed jobs, and all that drew on one
 }
+  claim @ids == @numbered.keys()
 
 // This is an assessment of these stored rows.
 pub spec fn Assessment.is_of(self, state: State, wanted: Text?) -> Bool {
   opaque
 
   @faults.are_standing(state, wanted)
-    and (every id, number in @numbers { @ids.get(number) == some(id) })
     and @ids.all_distinct(id => id)
     and are_inputs(state, @ids, @inputs.lists)
     and @users.inputs == @inputs.lists
@@ -153,6 +154,10 @@ pub proof fn parts_are_true(found: Assessment, state: State, wanted: Text?) {
   require found.is_of(state, wanted)
   claim found.faults.are_standing(state, wanted)
     and are_inputs(state, found.ids, found.inputs.lists)
+  claim every job, id in found.ids {
+    found.reached.has(job) == (true_status(state, wanted, id) is not :clear)
+  }
+
   claim found.users.inputs == found.inputs.lists
   claim every job, id in found.ids { found.exposed.has(job) == is_direct(state, wanted, id) }
   claim found.ids.all_distinct(id => id)
@@ -166,30 +171,37 @@ pub proof fn parts_are_true(found: Assessment, state: State, wanted: Text?) {
 }
 
 // An input whose record hasn't come yet counts as clear.
-pub fn assess(state: State, wanted: Text?, ids: [Text]) -> Assessment {
+pub fn assess(state: State, wanted: Text?, take asked: Set<Text>) -> Assessment {
   claim fails == (wanted is some(id) and state.notices.row(id) is none)
   claim if succeeds {
     result.faults.are_standing(state, wanted) and result.is_of(state, wanted)
   }
 
+  claim if succeeds { (old asked).keys().is_prefix_of(result.ids) }
+
   faults = standing_faults(state, wanted)
   (by_time, by_machine) = (timeline.of(faults.blocks), roster.of(faults.blocks))
-  var jobs = Numbering {}, inputs = Inputs(), groups = Groups()
-  _ = jobs.add(ids)
-  while inputs.job_count() < jobs.ids.size {
+  var numbered = asked, inputs = Inputs(), groups = Groups()
+  while inputs.job_count() < numbered.size {
+    invariant (old asked).keys().is_prefix_of(numbered.keys())
+      and inputs.lists.size <= numbered.size
+
     // A visited job's inputs all have numbers, so the search ends with none left out.
     invariant every n, numbers in inputs.lists {
-      are_numbers(numbers, inputs_of(state, jobs.ids[n]), jobs.ids)
+      are_numbers(numbers, inputs_of(state, numbered.keys()[n]), numbered.keys())
     }
 
     // Just those jobs that have been visited and were exposed are in `groups`.
-    invariant are_grouped(state, faults.blocks, jobs.ids[..inputs.lists.size], groups)
+    invariant are_grouped(state, faults.blocks, numbered.keys()[..inputs.lists.size], groups)
 
     // A record can have many inputs or machines, so this doesn't copy it.
     number = inputs.job_count()
-    visited = copy jobs.ids[number]
+    visited = copy numbered.key_at(number)
     (numbers, positions) = state.jobs.read(visited, job => {
-      (jobs.add(job.inputs), faults_met(job.run, faults.blocks, by_time, by_machine))
+      (
+        number_each(edit numbered, job.inputs),
+        faults_met(job.run, faults.blocks, by_time, by_machine),
+      )
     }) else ([], [])
 
     inputs.push(numbers)
@@ -197,14 +209,14 @@ pub fn assess(state: State, wanted: Text?, ids: [Text]) -> Assessment {
   }
 
   hits = hits_of(groups)
-  prove are_hits(state, faults.blocks, jobs.ids, hits)
+  prove are_hits(state, faults.blocks, numbered.keys(), hits)
   (users, exposed, no_stops) = (Users(inputs), jobs_of(hits), BitSet.new())
   reached = users.flow(exposed, no_stops)
-  proof hits_are_direct(state, wanted, faults, jobs.ids, hits)
-  proof fed_are_affected(state, wanted, jobs.ids, inputs.lists, exposed, no_stops)
+  proof hits_are_direct(state, wanted, faults, numbered.keys(), hits)
+  proof fed_are_affected(state, wanted, numbered.keys(), inputs.lists, exposed, no_stops)
 
-  Numbering { ids: numbered, numbers } = take jobs
-  Assessment { faults, numbers, ids: numbered, inputs, users, hits, exposed, reached }
+  spec ids = numbered.keys()
+  Assessment { faults, numbered, ids: proof_only(ids), inputs, users, hits, exposed, reached }
 }
 
 fn jobs_of(hits: [Hit]) -> BitSet {
@@ -231,11 +243,15 @@ fn faults_met(run: Block, faults: [Block], by_time: Timeline, by_machine: Roster
 }
 
 pub fn Assessment.number(self, id: Str) -> Size {
-  claim every state: State, wanted: Text? {
-    if @is_of(state, wanted) { result < @ids.size and @ids[result] == id }
-  }
+  claim result < @ids.size and @ids[result] == id
 
-  @numbers.get(id) else panic("only an assessed job or its input is asked about")
+  @numbered.position(id) else panic("only an assessed job or its input is asked about")
+}
+
+pub fn Assessment.id(self, job: Size) -> Str {
+  claim job < @ids.size and result == @ids[job]
+
+  @numbered.key_at(job)
 }
 
 pub fn Assessment.status(self, id: Str) -> Status {

@@ -35,7 +35,7 @@ fn sample_state() -> State {
 
 test "asking about one job follows all that it drew on" {
   state = sample_state()
-  found = assess(state, none, ["plot"])
+  found = assess(state, none, Set.of(["plot"]))
   expect found.status("plot") == :downstream
     and found.upstream_notices("plot") == ["memory", "network"]
   expect found.status("refine") == :direct and found.upstream_notices("refine") == ["memory"]
@@ -44,7 +44,7 @@ test "asking about one job follows all that it drew on" {
 
 test "one notice can be assessed by itself" {
   state = sample_state()
-  found = assess(state, "memory", ["plot"])
+  found = assess(state, "memory", Set.of(["plot"]))
   expect found.status("refine") == :downstream and found.upstream_notices("plot") == ["memory"]
   expect standing_faults(state, "mistake") == Faults {}
   expect standing_faults(state, "nothing") fails error.Error { status: 404, .. }
@@ -66,7 +66,10 @@ test "withdrawn notices with long lists don't use up a report's memory" {
     })
   }
 
-  status = tasks.isolated(limits: little_memory, () => assess(state, none, ["mesh"]).status("mesh"))
+  status = tasks.isolated(
+    limits: little_memory,
+    () => assess(state, none, Set.of(["mesh"])).status("mesh"),
+  )
   expect status == :clear
 }
 
@@ -92,8 +95,10 @@ test "a report takes no memory for notices' text, or for those that don't count"
   var state = sample_state()
   for n in 0..1_000 { state.notices.insert("bulky{n}", notice) }
   wanted: Text? = if is_narrowed { "memory" } else { none }
-  status =
-    tasks.isolated(limits: little_memory, () => assess(state, wanted, ["plot"]).status("plot"))
+  status = tasks.isolated(
+    limits: little_memory,
+    () => assess(state, wanted, Set.of(["plot"])).status("plot"),
+  )
   expect status == :downstream
 }
 
@@ -116,7 +121,7 @@ fn expect_quickly_clear(take state: State) {
   }
 
   is_clear = tasks.isolated(limits: tasks.Limits { cpu: :total(3s) }, () => {
-    found = assess(state, none, ids)
+    found = assess(state, none, Set.of(ids))
     ids.all(id => found.status(id) is :clear)
   })
 
@@ -165,7 +170,9 @@ test "jobs that met the same notices take memory for that list once" {
   for n in 0..300 { add_notice(edit state, n.zero_pad(3), 0) }
   ids = List.filled_by(2_000, n => "{n}")
   for n, id in ids { add_job(edit state, id, 0, ["{n - 1}"]) }
-  upstream =
-    tasks.isolated(limits: little_memory, () => assess(state, none, ids).upstream_notices("1999"))
+  upstream = tasks.isolated(
+    limits: little_memory,
+    () => assess(state, none, Set.of(ids)).upstream_notices("1999"),
+  )
   expect upstream.size == 300
 }

@@ -1,5 +1,6 @@
 // Works out whom one notice reaches, and how many of their jobs it's still open on.
 import bitset { BitSet }
+import error
 import json { Json }
 import ./access { Viewer }
 import ./affected {
@@ -62,16 +63,21 @@ pub fn of(state: State, viewer: Viewer, notice: Text) -> List<Entry> {
   claim fails == (state.notices.row(notice) is none)
   claim if succeeds { are_shown(result, state, viewer, notice) }
 
+  // A withdrawn notice reaches nobody, so no job has to be read.
+  if error.found(state.notices.read(notice, posted => posted.withdrawn_at is not none)) {
+    return []
+  }
+
   entries_for(state, notice, access.visible_jobs(state, viewer))
 }
 
-fn entries_for(state: State, notice: Text, ids: [Text]) -> List<Entry> {
-  proved require are_whole(state, ids)
+fn entries_for(state: State, notice: Text, take ids: Set<Text>) -> List<Entry> {
+  proved require are_whole(state, ids.keys())
   claim fails == (state.notices.row(notice) is none)
   claim if succeeds {
     every owner: Text {
       (any entry in result { entry.owner == owner })
-        == (is_reached(state, notice, owner) and has_job_in(state, owner, ids))
+        == (is_reached(state, notice, owner) and has_job_in(state, owner, (old ids).keys()))
     }
   }
 
@@ -83,8 +89,10 @@ fn entries_for(state: State, notice: Text, ids: [Text]) -> List<Entry> {
     every entry in result { entry.is_true(state, notice) }
   }
 
+  asked = ids.size
   found = assessment.assess(state, notice, ids)
-  tallies = tally_each(state, found, notice, by_owner(state, ids))
+  prove found.ids[..asked] == (old ids).keys()
+  tallies = tally_each(state, found, notice, by_owner(state, found, notice, asked))
   left_open = open_despite_checks(found, tallies.filter(each => not each.checked.is_empty()))
   in_order(tallies.map(each => Entry {
     owner: each.owner,
@@ -102,67 +110,84 @@ fn in_order(entries: [Entry]) -> List<Entry> {
   entries.sorted_by(entry => (-entry.open_jobs, entry.owner[..]))
 }
 
-fn by_owner(state: State, ids: [Text]) -> Map<Text, List<Text>> {
-  proved require are_whole(state, ids)
-  claim every owner: Text { result.has(owner) == has_job_in(state, owner, ids) }
-  claim every owner, theirs in result { are_jobs_of(state, owner, theirs) }
+// Groups the affected ones of the first `asked` jobs.
+fn by_owner(state: State, found: Assessment, notice: Text, asked: Size) -> Map<Text, List<Size>> {
+  proved require found.is_of(state, notice), asked <= found.ids.size
+  proved require are_whole(state, found.ids[..asked])
+  claim every owner: Text {
+    result.has(owner)
+      == (is_reached(state, notice, owner) and has_job_in(state, owner, found.ids[..asked]))
+  }
 
-  ids.group_by(id => state.jobs.read(id, job => job.owner) else panic("these jobs are stored"))
+  claim every owner, theirs in result { are_numbers_of(state, notice, owner, found.ids, theirs) }
+
+  jobs = found.reached.list().filter(job => job < asked)
+  groups = jobs.group_by(job => {
+    state.jobs.read(found.id(job), stored => stored.owner) else panic("these jobs are stored")
+  })
+
+  proof groups_are_whole(state, found, notice, asked, groups)
+  groups
 }
 
-// What the notice did to one owner's jobs. The lists hold the assessment's numbers.
+// What the notice did to one owner's affected jobs. The lists hold the assessment's numbers.
 data Tally {
   owner: Text,
   direct_jobs: Size = 0,
   downstream_jobs: Size = 0,
-  kept: List<Size> = [],     // the affected jobs that haven't been discarded
-  checked: List<Size> = [],  // the jobs on which the notice has been checked
+  kept: List<Size> = [],     // those that haven't been discarded
+  checked: List<Size> = [],  // those on which the notice has been checked
 }
 
-// Leaves out the owners whom the notice doesn't reach.
 fn tally_each(
   state: State,
   found: Assessment,
   notice: Text,
-  jobs: Map<Text, List<Text>>,
+  jobs: Map<Text, List<Size>>,
 ) -> List<Tally> {
   proved require found.is_of(state, notice)
-  proved require every owner, theirs in jobs { are_jobs_of(state, owner, theirs) }
+  proved require every owner, theirs in jobs {
+    are_numbers_of(state, notice, owner, found.ids, theirs)
+  }
+
   claim result.all_distinct(each => each.owner)
   claim every each in result { each.is_true(state, notice, found.ids) }
   claim every owner: Text {
-    (any each in result { each.owner == owner })
-      == (jobs.has(owner) and is_reached(state, notice, owner))
+    (any each in result { each.owner == owner }) == jobs.has(owner)
   }
 
   var tallies = List<Tally>()
   for owner, theirs in jobs {
     invariant every each in tallies { not _rest.has(each.owner) }
 
-    sum = tally(state, found, notice, owner, theirs)
-    if sum.direct_jobs + sum.downstream_jobs > 0 { tallies.push(sum) }
+    tallies.push(tally(state, found, notice, owner, theirs))
   }
 
   tallies
 }
 
-fn tally(state: State, found: Assessment, notice: Text, owner: Str, ids: [Text]) -> Tally {
-  proved require found.is_of(state, notice), are_jobs_of(state, owner, ids)
+fn tally(state: State, found: Assessment, notice: Text, owner: Str, jobs: [Size]) -> Tally {
+  proved require found.is_of(state, notice), are_numbers_of(state, notice, owner, found.ids, jobs)
   claim result.owner == owner and result.is_true(state, notice, found.ids)
-  claim (result.direct_jobs + result.downstream_jobs > 0) == is_reached(state, notice, owner)
 
+  spec ids = ids_of(jobs, found.ids)
+  proof assessment.parts_are_true(found, state, notice)
+  proof numbers_give_ids(state, notice, owner, found.ids, jobs)
   var sum = Tally { owner }
-  for at, id in ids {
+  for at, job in jobs {
     invariant sum.owner == owner and sum.is_sum_of(state, notice, found.ids, ids[..at])
 
-    (job, status) = (found.number(id), found.status(id))
+    id = found.id(job)
+    prove id == ids[at]
+      and is_owned_by(state, owner, id)
+      and true_status(state, notice, id) is not :clear
+    prove found.exposed.has(job) == (true_status(state, notice, id) is :direct)
     (is_checked, discarded) = state.answers.read(
       id,
       answer => (answer.checked.has(notice), answer.discarded),
     ) else (false, false)
-    if status is :direct { sum.direct_jobs += 1 }
-    if status is :downstream { sum.downstream_jobs += 1 }
-    if status is not :clear and not discarded { sum.kept.push(job) }
+    if found.exposed.has(job) { sum.direct_jobs += 1 } else { sum.downstream_jobs += 1 }
+    if not discarded { sum.kept.push(job) }
     if is_checked { sum.checked.push(job) }
   }
 
@@ -177,6 +202,7 @@ fn open_despite_checks(found: Assessment, checkers: [Tally]) -> Map<Text, Int> {
     if are_tallies(checkers, state, notice, found) { are_open_counts(result, state, notice) }
   }
 
+  if checkers.is_empty() { return Map() }
   (users, exposed) = (found.users, found.exposed)
   order = users.latest_first(exposed)
   var counts = Map<Text, Int>()

@@ -30,6 +30,11 @@ fn add_job(edit state: State, number: Int, owner: Str, inputs: [Int]) {
   })
 }
 
+fn all_entries(state: State) -> List<Entry> {
+  ids = Set.of(state.jobs.all().keys())
+  entries_for(state, "n", ids)
+}
+
 // The model in main.tests has two owners, and so never fills a batch of searches.
 test "each of many owners gets the counts that their inbox has" (seed: u64) {
   var state = with_notice(3), rng = random.new(seed)
@@ -44,7 +49,7 @@ test "each of many owners gets the counts that their inbox has" (seed: u64) {
     })
   }
 
-  entries = entries_for(state, "n", state.jobs.all().keys())
+  entries = all_entries(state)
   for user in 0..150 {
     (owner, ids) = ("user{user}", [0, 150, 300].map(first => "{first + user}"))
     answered = triage.of(state, "n", owner, ids)
@@ -73,7 +78,7 @@ test "owners who have checked a notice don't each take a search of their own" {
   }
 
   entries = tasks.isolated(limits: tasks.Limits { cpu: :total(3s), memory: 64 << 20 }, () => {
-    entries_for(state, "n", state.jobs.all().keys())
+    all_entries(state)
   })
 
   expect entries.size == owners and entries.all(entry => entry.open_jobs == 9)
@@ -99,7 +104,7 @@ test "a report takes a few bytes for each input, wherever the inputs lead" {
   state.answers.insert("1999", Answer { checked: ["n"], discarded: false, note: none })
   tasks.isolated(limits: tasks.Limits { memory: 16_000_000 }, () => {
     ids = state.jobs.all().keys()
-    expect entries_for(state, "n", ids)
+    expect all_entries(state)
       == [Entry { owner: "ann", direct_jobs: 1, downstream_jobs: 1_999, open_jobs: 1_999 }]
     answered = triage.of(state, none, "ann", ids)
     expect not answered.select(state, :first).has(answered.found.number("1000"))
@@ -125,9 +130,8 @@ test "a notice's owners take little more memory than one copy of the jobs' ids" 
   }
 
   state.answers.insert(long_id(0), Answer { checked: ["n"], discarded: false, note: none })
-  entries = tasks.isolated(limits: tasks.Limits { memory: 200 * jobs }, () => {
-    entries_for(state, "n", state.jobs.all().keys())
-  })
+  entries =
+    tasks.isolated(limits: tasks.Limits { memory: 200 * jobs }, () => { all_entries(state) })
 
   expect entries.sum(entry => entry.direct_jobs + entry.downstream_jobs)
     == if reach is :one_job { 1 } else { jobs }

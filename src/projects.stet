@@ -177,7 +177,7 @@ fn add_up(state: State, project: Str, question: Question) -> TotalsView {
   ids = jobs_started(state, project, question.from, question.to)
   prove every id in ids { is_asked(state, project, question, id) }
 
-  found = assessment.assess(state, question.notice, ids)
+  found = assessment.assess(state, question.notice, Set.of(ids))
   ledger = ledger_of(state, found, ids)
   spec entered = ledger
   machine_seconds = ledger.totals()

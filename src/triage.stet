@@ -45,9 +45,9 @@ pub fn of(state: State, wanted: Text?, owner: Str, ids: [Text]) -> Triage {
     result.owner == owner and result.found.is_of(state, wanted) and result.is_of(state, wanted)
   }
 
-  found = assessment.assess(state, wanted, ids)
+  found = assessment.assess(state, wanted, Set.of(ids))
   proof assessment.parts_are_true(found, state, wanted)
-  Answered { checks, discarded } = answered_by(state, owner, found.ids)
+  Answered { checks, discarded } = answered_by(state, owner, found)
   is_checked = found.faults.notices.map(notice => checks.has(notice))
 
   // Nothing stops a notice that's never been checked, so one search does for all of those.
@@ -96,24 +96,25 @@ type Checks = Map<Text, List<Size>>
 
 type Answered { checks: Checks = Map(), discarded: BitSet = BitSet.new() }
 
-fn answered_by(state: State, owner: Str, ids: [Text]) -> Answered {
-  claim are_discarded(state, owner, ids, result.discarded)
-    and are_checks(state, owner, ids, result.checks)
+fn answered_by(state: State, owner: Str, found: Assessment) -> Answered {
+  claim are_discarded(state, owner, found.ids, result.discarded)
+    and are_checks(state, owner, found.ids, result.checks)
 
   var answered = Answered {}
-  for job, id in ids {
+  for job in 0..found.numbered.size {
     invariant every other: Int {
       answered.discarded.has(other)
         == (0 <= other < job
-          and is_owned_by(state, owner, ids[other])
-          and is_discarded(state, ids[other]))
+          and is_owned_by(state, owner, found.ids[other])
+          and is_discarded(state, found.ids[other]))
     }
 
     invariant every other: Int, notice: Text {
       has_check(answered.checks, notice, other)
-        == (0 <= other < job and has_checked(state, owner, ids[other], notice))
+        == (0 <= other < job and has_checked(state, owner, found.ids[other], notice))
     }
 
+    id = found.id(job)
     answer = state.answers.get(id) else continue
     if not is_owned(state, owner, id) { continue }
     if answer.discarded { answered.discarded.add(job) }
@@ -269,7 +270,7 @@ fn Triage.first(self, state: State) -> BitSet {
   }
 
   spec inputs = @found.inputs.lists
-  own = @open.list().filter(job => is_owned(state, @owner, @found.ids[job]))
+  own = @open.list().filter(job => is_owned(state, @owner, @found.id(job)))
   (starts, no_stops) = (BitSet.of(own), BitSet.new())
   in_doubt = @found.users.flow(starts, no_stops)
   prove every job, id in @found.ids {

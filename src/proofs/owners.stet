@@ -15,12 +15,108 @@ spec fn are_whole(state: State, ids: [Text]) -> Bool {
   }
 }
 
-spec fn are_jobs_of(state: State, owner: Str, ids: [Text]) -> Bool {
-  ids.all_distinct(id => id) and every id: Text { ids.has(id) == is_owned_by(state, owner, id) }
+spec fn is_affected_job_of(state: State, notice: Text, owner: Str, id: Str) -> Bool {
+  is_owned_by(state, owner, id) and true_status(state, notice, id) is not :clear
 }
 
-proof fn counts_their_jobs(state: State, owner: Str, ids: [Text], test: fn(Text) -> Bool) {
-  require are_jobs_of(state, owner, ids)
+// These are the owner's affected jobs, each given once.
+spec fn are_jobs_of(state: State, notice: Text, owner: Str, ids: [Text]) -> Bool {
+  ids.all_distinct(id => id)
+    and every id: Text { ids.has(id) == is_affected_job_of(state, notice, owner, id) }
+}
+
+// The same, by their numbers.
+spec fn are_numbers_of(
+  state: State,
+  notice: Text,
+  owner: Str,
+  numbered: [Text],
+  jobs: [Size],
+) -> Bool {
+  opaque
+
+  jobs.all_distinct(job => job)
+    and (every job in jobs {
+      job < numbered.size and is_affected_job_of(state, notice, owner, numbered[job])
+    })
+    and every id: Text {
+      if is_affected_job_of(state, notice, owner, id) {
+        any job in jobs { numbered.get(job) == some(id) }
+      }
+    }
+}
+
+spec fn ids_of(jobs: [Size], numbered: [Text]) -> List<Text> {
+  jobs.map(job => numbered.get(job) else "")
+}
+
+proof fn numbers_give_ids(state: State, notice: Text, owner: Str, numbered: [Text], jobs: [Size]) {
+  require are_numbers_of(state, notice, owner, numbered, jobs), numbered.all_distinct(id => id)
+  claim are_jobs_of(state, notice, owner, ids_of(jobs, numbered))
+}
+
+proof fn groups_are_whole(
+  state: State,
+  found: Assessment,
+  notice: Text,
+  asked: Size,
+  groups: Map<Text, List<Size>>,
+) {
+  require found.is_of(state, notice), asked <= found.ids.size, are_whole(state, found.ids[..asked])
+  require every _, theirs in groups { theirs.all_distinct(job => job) and theirs.size > 0 }
+  require every owner, theirs in groups {
+    every job in theirs {
+      job < asked and found.reached.has(job) and is_owned_by(state, owner, found.ids[job])
+    }
+  }
+
+  require every job in 0..asked {
+    if found.reached.has(job) and state.jobs.contents().get(found.ids[job]) is some(stored) {
+      groups.get(stored.owner) is some(theirs) and theirs.has(job)
+    }
+  }
+
+  claim every owner: Text {
+    groups.has(owner)
+      == (is_reached(state, notice, owner) and has_job_in(state, owner, found.ids[..asked]))
+  }
+
+  claim every owner, theirs in groups { are_numbers_of(state, notice, owner, found.ids, theirs) }
+
+  assessment.parts_are_true(found, state, notice)
+  prove every id: Text {
+    (true_status(state, notice, id) is not :clear) == reaches(state, notice, id, notice)
+  } by {
+    affected_means_reached(state, notice, id)
+  }
+
+  prove every owner, theirs in groups {
+    is_affected_job_of(state, notice, owner, found.ids[theirs[0]])
+      and has_job_in(state, owner, found.ids[..asked])
+  }
+
+  prove every owner: Text, id: Text {
+    if has_job_in(state, owner, found.ids[..asked])
+        and is_affected_job_of(state, notice, owner, id) {
+      groups.get(owner) is some(theirs) and any job in theirs { found.ids.get(job) == some(id) }
+    }
+  } by {
+    prove found.ids[..asked].has(id)
+  }
+}
+
+proof fn counts_their_jobs(
+  state: State,
+  notice: Text,
+  owner: Str,
+  ids: [Text],
+  test: fn(Text) -> Bool,
+) {
+  require are_jobs_of(state, notice, owner, ids)
+  require every id: Text {
+    if is_owned_by(state, owner, id) and test(id) { true_status(state, notice, id) is not :clear }
+  }
+
   claim ids.count(test) == jobs_where(state, owner, test)
 
   ours = ids.filter(test)
@@ -97,7 +193,7 @@ proof fn counts_match<A: Exact, B: Exact>(a: [A], f: fn(A) -> Bool, b: [B], g: f
 }
 
 proof fn open_are_counted(sum: Tally, state: State, notice: Text, numbered: [Text], ids: [Text]) {
-  require are_jobs_of(state, sum.owner, ids), sum.is_sum_of(state, notice, numbered, ids)
+  require are_jobs_of(state, notice, sum.owner, ids), sum.is_sum_of(state, notice, numbered, ids)
   claim sum.kept.count(job => is_still_reached(state, notice, sum.owner, numbered, job))
     == jobs_where(state, sum.owner, id => is_open(state, notice, id))
 
@@ -115,11 +211,11 @@ proof fn open_are_counted(sum: Tally, state: State, notice: Text, numbered: [Tex
     kept,
     id => is_open(state, notice, id),
   )
-  counts_their_jobs(state, sum.owner, ids, id => is_open(state, notice, id))
+  counts_their_jobs(state, notice, sum.owner, ids, id => is_open(state, notice, id))
 }
 
 proof fn checks_are_listed(sum: Tally, state: State, notice: Text, numbered: [Text], ids: [Text]) {
-  require are_jobs_of(state, sum.owner, ids), sum.is_sum_of(state, notice, numbered, ids)
+  require are_jobs_of(state, notice, sum.owner, ids), sum.is_sum_of(state, notice, numbered, ids)
   require numbered.all_distinct(id => id)
   claim every job, id in numbered {
     (any each in sum.checked { each == job }) == has_checked(state, sum.owner, id, notice)
@@ -145,32 +241,19 @@ proof fn unchecked_are_open(
   }
 }
 
-proof fn reached_are_counted(
-  sum: Tally,
-  state: State,
-  notice: Text,
-  numbered: [Text],
-  ids: [Text],
-) {
-  require are_jobs_of(state, sum.owner, ids), sum.is_sum_of(state, notice, numbered, ids)
-  claim (sum.direct_jobs + sum.downstream_jobs > 0) == is_reached(state, notice, sum.owner)
-
-  prove every id in ids {
-    (true_status(state, notice, id) is not :clear) == reaches(state, notice, id, notice)
-  } by {
-    affected_means_reached(state, notice, id)
-  }
-}
-
 proof fn sum_is_true(sum: Tally, state: State, notice: Text, found: Assessment, ids: [Text]) {
-  require found.is_of(state, notice), are_jobs_of(state, sum.owner, ids)
+  require found.is_of(state, notice), are_jobs_of(state, notice, sum.owner, ids)
   require sum.is_sum_of(state, notice, found.ids, ids)
   claim sum.is_true(state, notice, found.ids)
-  claim (sum.direct_jobs + sum.downstream_jobs > 0) == is_reached(state, notice, sum.owner)
 
-  counts_their_jobs(state, sum.owner, ids, id => true_status(state, notice, id) is :direct)
-  counts_their_jobs(state, sum.owner, ids, id => true_status(state, notice, id) is :downstream)
-  reached_are_counted(sum, state, notice, found.ids, ids)
+  counts_their_jobs(state, notice, sum.owner, ids, id => true_status(state, notice, id) is :direct)
+  counts_their_jobs(
+    state,
+    notice,
+    sum.owner,
+    ids,
+    id => true_status(state, notice, id) is :downstream,
+  )
   checks_are_listed(sum, state, notice, found.ids, ids)
   open_are_counted(sum, state, notice, found.ids, ids)
   if sum.checked.size == 0 { unchecked_are_open(sum, state, notice, found, ids) }

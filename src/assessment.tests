@@ -176,3 +176,27 @@ test "jobs that met the same notices take memory for that list once" {
   )
   expect upstream.size == 300
 }
+
+type History = chain | braid | both_ways
+
+// Each of the first 100 jobs met a notice of its own. One verdict takes about half of the limit.
+test "the verdicts of a full page don't each take a search of their own" {
+  set_time_limit(120s)
+  var state = State {}
+  distances: List<Int> = match each(History.all) {
+    :chain => [1]
+    :braid => [1, 2, 1_000]
+    :both_ways => [1, -1]
+  }
+
+  for n in 0..100 { add_notice(edit state, n.zero_pad(3), Machine(n)) }
+  for n in 0..history {
+    add_job(edit state, "{n}", Machine(min(n, 100)), distances.map(back => "{n - back}"))
+  }
+
+  page = List.filled_by(200, n => "{history - 1 - 10 * n}")
+  tasks.isolated(limits: tasks.Limits { cpu: :total(200ms) }, () => {
+    found = assess(state, none, Set.of(page))
+    for id in page { expect found.upstream_notices(id) == found.faults.notices }
+  })
+}

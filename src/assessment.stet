@@ -262,38 +262,3 @@ pub fn Assessment.status(self, id: Str) -> Status {
   job = @number(id)
   if @exposed.has(job) { :direct } else if @reached.has(job) { :downstream } else { :clear }
 }
-
-// Returns the notices that exposed any job whose results this one drew on.
-pub fn Assessment.upstream_notices(self, id: Str) -> List<Text> {
-  claim every state: State, wanted: Text? {
-    if @is_of(state, wanted) { are_upstream(result, state, wanted, id) }
-  }
-
-  notices_met(@faults.notices, @hits, @inputs.sources_of(@number(id)))
-}
-
-// Returns the notices that were met by one of the jobs that are `reached`.
-fn notices_met(notices: [Text], hits: [Hit], reached: BitSet) -> List<Text> {
-  claim are_notices_met(result, notices, hits, reached)
-
-  var is_met = List.filled(notices.size, false), found = List<Text>()
-  for done, hit in hits {
-    if hit.jobs.any(job => reached.has(job)) {
-      for next, fault in hit.faults {
-        invariant every at in 0..notices.size {
-          is_met[at]
-            == (is_reached(at, hits[..done], reached)
-              or any earlier in hit.faults[..next] { earlier == at })
-        }
-
-        is_met[fault] = true
-      }
-    }
-  }
-
-  for at, notice in notices {
-    if is_met[at] { found.push(notice) }
-  }
-
-  found
-}

@@ -1,6 +1,8 @@
+import random
 import tasks
 import ./blocks { Machine, Second, Span }
 import ./state { Job }
+import ./upstream
 
 fn on_machine(machine: Machine) -> Block {
   Block { machines: blocks.ranges_of([machine]), time: Span { start: 0, end: 100 } }
@@ -31,6 +33,10 @@ fn sample_state() -> State {
   add_job(edit state, "refine", 2, ["solve"])
   add_job(edit state, "plot", 0, ["refine", "unheard-of"])
   state
+}
+
+fn Assessment.upstream_notices(self, id: Text) -> List<Text> {
+  upstream.of(self, [id]).notices(self, id)
 }
 
 test "asking about one job follows all that it drew on" {
@@ -170,11 +176,11 @@ test "jobs that met the same notices take memory for that list once" {
   for n in 0..300 { add_notice(edit state, n.zero_pad(3), 0) }
   ids = List.filled_by(2_000, n => "{n}")
   for n, id in ids { add_job(edit state, id, 0, ["{n - 1}"]) }
-  upstream = tasks.isolated(
+  notices = tasks.isolated(
     limits: little_memory,
     () => assess(state, none, Set.of(ids)).upstream_notices("1999"),
   )
-  expect upstream.size == 300
+  expect notices.size == 300
 }
 
 type History = chain | braid | both_ways
@@ -197,6 +203,28 @@ test "the verdicts of a full page don't each take a search of their own" {
   page = List.filled_by(200, n => "{history - 1 - 10 * n}")
   tasks.isolated(limits: tasks.Limits { cpu: :total(200ms) }, () => {
     found = assess(state, none, Set.of(page))
-    for id in page { expect found.upstream_notices(id) == found.faults.notices }
+    sources = upstream.of(found, page)
+    for id in page { expect sources.notices(found, id) == found.faults.notices }
   })
+}
+
+// The model in main.tests has six jobs, and so never fills a batch of searches.
+test "each of many jobs gets the notices that reach one of its inputs" (seed: u64) {
+  var state = State {}, rng = random.new(seed)
+  (ids, notices) = (List.filled_by(150, n => "{n}"), List.filled_by(5, n => "{n}"))
+  for n, notice in notices { add_notice(edit state, notice, Machine(n)) }
+
+  // A job's inputs are near it, and may be later ones, so there are cycles.
+  inputs = List.filled_by(150, n => List.filled_by(rng.below(3), _ => "{n + 3 - rng.below(10)}"))
+  for n, id in ids { add_job(edit state, id, Machine(rng.below(20)), inputs[n]) }
+
+  found = assess(state, none, Set.of(ids))
+  sources = upstream.of(found, ids)
+  for notice in notices {
+    alone = assess(state, notice, Set.of(ids))
+    for n, id in ids {
+      expect sources.notices(found, id).has(notice)
+        == inputs[n].any(input => alone.status(input) is not :clear)
+    }
+  }
 }

@@ -15,6 +15,7 @@ import ./machines
 import ./notation { machines_in }
 import ./state { Answer, database, Job, State }
 import ./triage { Selection, Show, Triage, are_open, is_shown }
+import ./upstream { Upstream }
 import ./validity { are_known, has_machine, is_valid }
 import ./wire { PageWanted, Question, Scope }
 
@@ -93,7 +94,8 @@ spec fn names_shared(state: State, list: Str, run: Block, fault: Block) -> Bool 
   }
 }
 
-fn verdict(state: State, found: Assessment, id: Str, job: Job) -> Verdict {
+fn verdict(state: State, found: Assessment, sources: Upstream, id: Str, job: Job) -> Verdict {
+  proved require sources.is_of(found)
   claim result.id == id
   claim every wanted: Text? {
     if found.is_of(state, wanted) and state.jobs.row(id) == some(job) {
@@ -128,7 +130,7 @@ fn verdict(state: State, found: Assessment, id: Str, job: Job) -> Verdict {
     exposed_machine_seconds: exposed,
     exposures: exposures(state, found, job),
     affected_inputs: job.inputs.filter(input => found.status(input) is not :clear),
-    upstream_notices: found.upstream_notices(id),
+    upstream_notices: sources.notices(found, id),
     missing_inputs: job.inputs.filter(input => not state.jobs.has(input)),
   }
 }
@@ -262,6 +264,18 @@ fn inbox_of(
   answered = triage.of(state, question.notice, owner, ids)
   (found, selected) = (answered.found, answered.select(state, show))
   prove selected.is_of(state, question.notice, viewer.name, found.ids)
+
+  // The page's jobs are found first, so that they can share their searches. A full page looks at
+  // one more, to see if it's the last.
+  ahead = state.jobs
+    .all_by(it => it.owner)
+    .from((owner, from))
+    .before((owner, to))
+    .reversed().page<Text>(wanted.cursor, wanted.limit + 1, (id, job) => {
+      if lists(viewer, question, found, selected, id, job) { id } else { none }
+    })
+
+  sources = upstream.of(found, ahead.items)
   newest_first =
     state.jobs.all_by(it => it.owner).from((owner, from)).before((owner, to)).reversed()
   prove every id: Text {
@@ -269,7 +283,8 @@ fn inbox_of(
   }
 
   page = newest_first.page(wanted.cursor, wanted.limit, (id, job) => {
-    listing(state, viewer, question, found, selected, id, job)
+    if not lists(viewer, question, found, selected, id, job) { return none }
+    verdict(state, found, sources, id, job)
   })
 
   prove every shown in page.items { is_listed(state, viewer, question, show, shown.id) }
@@ -297,28 +312,26 @@ spec fn is_listed(state: State, viewer: Viewer, question: Question, show: Show, 
 }
 
 // This decides what an inbox lists. The index only saves it from being asked about every job.
-fn listing(
-  state: State,
+fn lists(
   viewer: Viewer,
   question: Question,
   found: Assessment,
   selected: Selection,
   id: Str,
   job: Job,
-) -> Verdict? {
-  spec is_stored = found.is_of(state, question.notice) and state.jobs.row(id) == some(job)
-  claim if is_stored and selected.is_of(state, question.notice, viewer.name, found.ids) {
-    (result is not none) == is_listed(state, viewer, question, selected.show, id)
+) -> Bool {
+  claim every state: State {
+    if found.is_of(state, question.notice)
+        and state.jobs.row(id) == some(job)
+        and selected.is_of(state, question.notice, viewer.name, found.ids) {
+      result == is_listed(state, viewer, question, selected.show, id)
+    }
   }
 
-  claim if is_stored and result is some(shown) {
-    shown.id == id and shown.is_true(state, question.notice)
-  }
-
-  is_asked = job.owner == viewer.name and question.from <= job.run.time.start < question.to
-  if not is_asked or found.status(id) is :clear { return none }
-  if not selected.has(found.number(id)) { return none }
-  verdict(state, found, id, job)
+  job.owner == viewer.name
+    and question.from <= job.run.time.start < question.to
+    and found.status(id) is not :clear
+    and selected.has(found.number(id))
 }
 
 data JobView is Json {
@@ -342,9 +355,10 @@ fn job_for(state: State, viewer: Viewer, id: Str) -> JobView {
 
   job = error.found(access.visible_job(state, viewer, id))
   answered = triage.of(state, none, job.owner, [id])
+  sources = upstream.of(answered.found, [id])
   JobView {
     answered: format.Flat {
-      value: with_answer(state, answered, verdict(state, answered.found, id, job)),
+      value: with_answer(state, answered, verdict(state, answered.found, sources, id, job)),
     },
     owner: job.owner,
     machines: machines.list_of(state, job.run.machines),

@@ -1,9 +1,9 @@
 // How results flow from job to job. Jobs are numbered from 0 here, and `inputs[job]` lists those
 // that supplied its input. Records can arrive in any order, so nothing rules out a cycle.
 import bitset { BitSet }
-import graph { Graph }
 import ./affected { Chain }
-import ./links { Links }
+import ./flows { Flows, is_fence, is_spread, is_within, max_searches }
+import ./links { Links, has_every_start }
 
 part proofs/lineage
 
@@ -38,18 +38,6 @@ pub fn Inputs.has_any(self, job: Size, among: BitSet) -> Bool {
   claim job < @lists.size and result == any input in @lists[job] { among.has(input) }
 
   @links.of(job).any(input => among.has(input))
-}
-
-// Returns the jobs whose results this one drew on, however indirectly.
-pub fn Inputs.sources_of(self, job: Size) -> BitSet {
-  var reached = BitSet.new(), waiting: List<Size> = [job]
-  while waiting.pop() is some(from) {
-    for input in @links.of(from) {
-      if reached.add(input) { waiting.push(input) }
-    }
-  }
-
-  reached
 }
 
 // For each job, those that used its results.
@@ -140,28 +128,10 @@ pub fn Users.flow(self, starts: BitSet, stops: BitSet) -> BitSet {
 pub fn Users.latest_first(self, starts: BitSet) -> List<u32> {
   claim has_every_start(result, starts, @inputs.size)
 
-  links = Graph.filled_by(@links.job_count(), (edges, from) => {
-    for user in @links.of(from) { edges.add(user) }
-  })
-
-  // allow(slow-guard): it looks at each start once, as the search itself does.
-  links.postorder(starts.list().map(job => Int(job)))
+  @links.postorder(starts)
 }
 
-// A word for each job has a bit for each search.
-pub const max_searches = 64
-
-// The jobs that each of several searches has reached.
-pub type Flows { words: List<u64> }
-
-pub fn Flows.has(self, search: Size, job: Size) -> Bool {
-  claim result == @has_reached(search, job)
-
-  (@words[job] >> search) & 1 == 1
-}
-
-// Does what `flow` would for each of `stops`, all at once. `order` is from `latest_first`, so that
-// a job is visited after its inputs, and again only if a cycle brings it another search.
+// Does what `flow` would for each of `stops`, all at once. `order` is from `latest_first`.
 pub fn Users.flow_each(self, starts: BitSet, stops: [BitSet], order: [u32]) -> Flows {
   proved require stops.size <= max_searches, has_every_start(order, starts, @inputs.size)
   claim every search, stop in stops {
@@ -171,60 +141,61 @@ pub fn Users.flow_each(self, starts: BitSet, stops: [BitSet], order: [u32]) -> F
   }
 
   passes = searches_that_pass(stops, @links.job_count())
-  var words = List.filled_by(passes.size, job => if starts.has(job) { passes[job] } else { 0 })
-  var waiting = copy order, is_waiting = List.filled(passes.size, false)
-  for at, job in order {
-    invariant every other, flag in is_waiting {
-      flag == any done in order[..at] { done == other }
+  words = List.filled_by(passes.size, job => if starts.has(job) { passes[job] } else { 0 })
+  spec first = words
+  reached = flows.spread(words, @links, passes, order)
+  prove every search, stop in stops {
+    every job in 0..@inputs.size {
+      reached.has_reached(search, job) == is_fed(@inputs, starts, stop, job)
     }
-
-    is_waiting[job] = true
+  } by {
+    search_is_flow(self, starts, stop, passes, first, reached.words, search)
   }
 
-  proof searches_begin(@inputs, starts, stops, passes, words)
+  reached
+}
 
-  while waiting.pop() is some(from) {
-    invariant are_searched(@inputs, starts, stops, words)
-    invariant every job, flag in is_waiting {
-      if flag {
-        any next in waiting { next == job }
-      } else {
-        has_passed_on(@inputs, passes, words, job)
+// Makes a search for each of these jobs, which reaches all that it drew on.
+pub fn Inputs.sources_of_each(self, jobs: [Size]) -> Flows {
+  proved require jobs.size <= max_searches
+  claim result.words.size == @lists.size
+  claim every search, job in jobs { finds_sources(@lists, job, result, search) }
+
+  var words = List.filled(@job_count(), u64(0)), starts = BitSet.new()
+  for search, job in jobs {
+    invariant every other, word in words { word == 0 or starts.has(other) }
+    invariant every other, word in words {
+      every bit in 0..64 {
+        has_bit(word, bit) == (bit < search and @links.has(jobs[bit], other))
       }
     }
 
-    is_waiting[from] = false
-    arrived = words[from]
-    users = @links.of(from)
-    for at, user in users {
-      invariant words[from] == arrived and are_searched(@inputs, starts, stops, words)
-      invariant every job, flag in is_waiting {
-        if flag {
-          any next in waiting { next == job }
-        } else {
-          job == from or has_passed_on(@inputs, passes, words, job)
+    inputs = @links.of(job)
+    for at, input in inputs {
+      invariant every other, word in words { word == 0 or starts.has(other) }
+      invariant every other, word in words {
+        every bit in 0..64 {
+          has_bit(word, bit)
+            == ((bit < search and @links.has(jobs[bit], other))
+              or (bit == search and any done in inputs[..at] { done == other }))
         }
       }
 
-      invariant every done in users[..at] { has_taken(words[done], arrived, passes[done]) }
-
-      grown = words[user] | (arrived & passes[user])
-      if grown == words[user] { continue }
-      spec before = words
-      words[user] = grown
-      proof searches_go_on(@inputs, starts, stops, passes, before, words, from, user)
-      if not is_waiting[user] {
-        is_waiting[user] = true
-        waiting.push(user)
-      }
+      earlier = words[input]
+      proof bit_is_set(earlier, search)
+      words[input] = earlier | (u64(1) << search)
+      starts.add(input)
     }
-
-    // This is why every search is complete once no job is waiting.
-    prove has_passed_on(@inputs, passes, words, from)
   }
 
-  proof searches_end(@inputs, starts, stops, passes, words)
-  Flows { words }
+  passes = List.filled(words.size, u64.max_value())
+  spec first = words
+  reached = flows.spread(words, @links, passes, @links.postorder(starts))
+  prove every search, job in jobs { finds_sources(@lists, job, reached, search) } by {
+    search_finds_sources(self, job, passes, first, reached, search)
+  }
+
+  reached
 }
 
 // Returns, for each job, the searches that don't stop at it.

@@ -1,4 +1,6 @@
 // Links from job to job, packed into one list, since a report may hold tens of millions of them.
+import bitset { BitSet }
+import graph { Graph }
 
 part proofs/links
 
@@ -101,4 +103,25 @@ fn bounds_by_count(all: [u32], job_count: Size) -> List<u32> {
   }
 
   bounds
+}
+
+pub spec fn has_every_start(order: [u32], starts: BitSet, job_count: Int) -> Bool {
+  every job in 0..job_count {
+    if starts.has(job) {
+      any each in order { each == job }
+    }
+  }
+}
+
+// Returns the jobs to which links lead from `starts`. Cycles aside, each comes after those that
+// it's linked to.
+pub fn Links.postorder(self, starts: BitSet) -> List<u32> {
+  claim has_every_start(result, starts, @job_count())
+
+  copied = Graph.filled_by(@job_count(), (edges, from) => {
+    for to in @of(from) { edges.add(to) }
+  })
+
+  // allow(slow-guard): it looks at each start once, as the search itself does.
+  copied.postorder(starts.list().map(job => Int(job)))
 }

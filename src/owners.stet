@@ -7,7 +7,8 @@ import ./affected {
   has_checked, is_direct, is_discarded, is_open, is_owned_by, reaches, still_reaches,
 }
 import ./assessment { Assessment, true_status }
-import ./lineage { Flows, is_fed }
+import ./flows { Flows, max_searches }
+import ./lineage { is_fed }
 import ./state { State }
 import ./triage
 
@@ -206,8 +207,8 @@ fn open_despite_checks(found: Assessment, checkers: [Tally]) -> Map<Text, Int> {
   (users, exposed) = (found.users, found.exposed)
   order = users.latest_first(exposed)
   var counts = Map<Text, Int>()
-  for first in 0..checkers.size by lineage.max_searches {
-    batch = checkers[first..].first_items(lineage.max_searches)
+  for first in 0..checkers.size by max_searches {
+    batch = checkers[first..].first_items(max_searches)
     stops = batch.map(checker => BitSet.of(checker.checked))
     reached = users.flow_each(exposed, stops, order)
     for search, checker in batch {

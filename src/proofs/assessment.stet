@@ -63,12 +63,6 @@ spec fn are_grouped(state: State, faults: [Block], ids: [Text], groups: Groups) 
     }
 }
 
-proof fn hit_is_met(state: State, wanted: Text?, faults: Faults, id: Str, positions: [Size]) {
-  require faults.are_standing(state, wanted), is_hit(state, faults.blocks, id, positions)
-  claim every at, notice in faults.notices { positions.has(at) == met(state, wanted, id, notice) }
-  claim is_direct(state, wanted, id)
-}
-
 proof fn hits_are_met(
   state: State,
   wanted: Text?,
@@ -238,34 +232,5 @@ proof fn fed_are_affected(
     }
   } by {
     source_feeds(state, ids, inputs, starts, stops, job, source)
-  }
-}
-
-// The fault at this position was met by one of the jobs that are `reached`.
-spec fn is_reached(at: Int, hits: [Hit], reached: BitSet) -> Bool {
-  any hit in hits {
-    (any job in hit.jobs { reached.has(job) }) and any fault in hit.faults { fault == at }
-  }
-}
-
-spec fn are_notices_met(found: [Text], notices: [Text], hits: [Hit], reached: BitSet) -> Bool {
-  (every at, notice in notices {
-    if is_reached(at, hits, reached) { found.has(notice) }
-  })
-    and every notice in found {
-      any at, other in notices { other == notice and is_reached(at, hits, reached) }
-    }
-}
-
-proof fn one_more_link(state: State, id: Str, middle: Str, source: Str, links: Int) {
-  require links >= 0, leads_to(state, id, middle, links)
-  require any input in inputs_of(state, middle) { input == source }
-  claim leads_to(state, id, source, links + 1)
-  decreases links
-
-  if links > 0
-      and inputs_of(state, id).first_where(input => leads_to(state, input, middle, links - 1))
-        is some(input) {
-    one_more_link(state, input, middle, source, links - 1)
   }
 }

@@ -1,6 +1,6 @@
 part of lineage
 
-spec fn is_input(inputs: [List<Size>], from: Int, job: Int) -> Bool {
+pub spec fn is_input(inputs: [List<Size>], from: Int, job: Int) -> Bool {
   0 <= job < inputs.size and any input in inputs[job] { input == from }
 }
 
@@ -66,15 +66,10 @@ proof fn none_is_missed(
 
 // Several searches at once. Each has a bit in every job's word.
 
-pub spec fn Flows.has_reached(self, search: Int, job: Int) -> Bool {
-  @words.get(job) is some(word) and has_bit(word, search)
-}
-
-pub spec fn has_every_start(order: [u32], starts: BitSet, job_count: Int) -> Bool {
-  every job in 0..job_count {
-    if starts.has(job) {
-      any each in order { each == job }
-    }
+proof fn bit_is_set(word: u64, set: Int) {
+  require 0 <= set < 64
+  claim every bit in 0..64 {
+    has_bit(word | (u64(1) << set), bit) == (has_bit(word, bit) or bit == set)
   }
 }
 
@@ -82,19 +77,6 @@ proof fn bit_is_cleared(word: u64, cleared: Int) {
   require 0 <= cleared < 64
   claim every bit in 0..64 {
     has_bit(word & ~(u64(1) << cleared), bit) == (has_bit(word, bit) and bit != cleared)
-  }
-}
-
-spec fn is_grown(word: u64, arrived: u64, passes: u64, grown: u64) -> Bool {
-  every bit in 0..64 {
-    has_bit(grown, bit) == (has_bit(word, bit) or (has_bit(arrived, bit) and has_bit(passes, bit)))
-  }
-}
-
-// The word has each search that arrived and may pass.
-spec fn has_taken(word: u64, arrived: u64, passes: u64) -> Bool {
-  every bit in 0..64 {
-    if has_bit(arrived, bit) and has_bit(passes, bit) { has_bit(word, bit) }
   }
 }
 
@@ -106,141 +88,133 @@ spec fn are_passes(passes: [u64], stops: [BitSet]) -> Bool {
   }
 }
 
-// Each search has the starts, and no job without a reason.
-spec fn are_searched(inputs: [List<Size>], starts: BitSet, stops: [BitSet], words: [u64]) -> Bool {
-  opaque
-
-  every search, stop in stops {
-    every job, word in words {
-      if has_bit(word, search) {
-        is_fed(inputs, starts, stop, job)
-      } else {
-        stop.has(job) or not starts.has(job)
-      }
-    }
-  }
-}
-
-spec fn has_passed_on(inputs: [List<Size>], passes: [u64], words: [u64], from: Int) -> Bool {
-  opaque
-
-  words.size == inputs.size
-    and passes.size == inputs.size
-    and 0 <= from < inputs.size
-    and every job in 0..inputs.size {
-      if is_input(inputs, from, job) { has_taken(words[job], words[from], passes[job]) }
-    }
-}
-
-proof fn searches_begin(
-  inputs: [List<Size>],
+// The search began at `starts`, and went everywhere from there except to `stops`.
+spec fn is_finished(
+  users: Users,
   starts: BitSet,
-  stops: [BitSet],
+  stops: BitSet,
   passes: [u64],
+  first: [u64],
   words: [u64],
-) {
-  require words.size == inputs.size, passes.size == inputs.size, are_passes(passes, stops)
-  require every job, word in words {
-    word == if starts.has(job) { passes[job] } else { 0 }
-  }
-
-  claim are_searched(inputs, starts, stops, words)
-  claim every job in 0..inputs.size { starts.has(job) or has_passed_on(inputs, passes, words, job) }
-
-  prove every stop in stops {
-    every job in 0..inputs.size {
-      if starts.has(job) and not stop.has(job) { is_fed(inputs, starts, stop, job) }
-    }
-  }
-}
-
-proof fn searches_go_on(
-  inputs: [List<Size>],
-  starts: BitSet,
-  stops: [BitSet],
-  passes: [u64],
-  before: [u64],
-  words: [u64],
-  from: Int,
-  user: Int,
-) {
-  require before.size == inputs.size, words.size == inputs.size, passes.size == inputs.size
-  require stops.size <= 64, are_passes(passes, stops), are_searched(inputs, starts, stops, before)
-  require 0 <= from < inputs.size, is_input(inputs, from, user)
-  require every job, word in words { job == user or word == before[job] }
-  require is_grown(before[user], before[from], passes[user], words[user])
-  claim are_searched(inputs, starts, stops, words)
-  claim every job in 0..inputs.size {
-    if job != user and has_passed_on(inputs, passes, before, job) {
-      has_passed_on(inputs, passes, words, job)
-    }
-  }
-
-  prove every search, stop in stops {
-    if has_bit(before[from], search) { stop.has(user) or is_fed(inputs, starts, stop, user) }
-  } by {
-    feeds_its_user(inputs, starts, stop, from, user)
-  }
-}
-
-spec fn are_finished(
-  inputs: [List<Size>],
-  starts: BitSet,
-  stops: [BitSet],
-  passes: [u64],
-  words: [u64],
+  search: Int,
 ) -> Bool {
-  words.size == inputs.size
-    and passes.size == inputs.size
-    and stops.size <= 64
-    and are_passes(passes, stops)
-    and are_searched(inputs, starts, stops, words)
-    and every job in 0..inputs.size { has_passed_on(inputs, passes, words, job) }
+  0 <= search < 64
+    and is_spread(words, first, users.links, passes, search)
+    and every job in 0..users.inputs.size {
+      has_bit(passes[job], search) == (not stops.has(job))
+        and has_bit(first[job], search) == (starts.has(job) and not stops.has(job))
+    }
 }
 
 proof fn no_search_misses(
-  inputs: [List<Size>],
+  users: Users,
   starts: BitSet,
-  stops: [BitSet],
+  stops: BitSet,
   passes: [u64],
+  first: [u64],
   words: [u64],
   search: Int,
   job: Int,
   links: Int,
 ) {
-  require are_finished(inputs, starts, stops, passes, words), 0 <= search < stops.size
-  require flows_to(inputs, starts, stops[search], job, links)
-  claim 0 <= job < inputs.size and has_bit(words[job], search)
+  require is_finished(users, starts, stops, passes, first, words, search)
+  require flows_to(users.inputs, starts, stops, job, links)
+  claim 0 <= job < words.size and has_bit(words[job], search)
   decreases links
 
   if links > 0
-      and inputs[job].first_where(
-        input => flows_to(inputs, starts, stops[search], input, links - 1)
+      and users.inputs[job].first_where(
+        input => flows_to(users.inputs, starts, stops, input, links - 1)
       ) is some(input) {
-    no_search_misses(inputs, starts, stops, passes, words, search, input, links - 1)
-    prove has_passed_on(inputs, passes, words, input) and is_input(inputs, input, job)
+    no_search_misses(users, starts, stops, passes, first, words, search, input, links - 1)
+    prove users.links.has(input, job)
   }
 }
 
-proof fn searches_end(
-  inputs: [List<Size>],
+proof fn search_is_flow(
+  users: Users,
   starts: BitSet,
-  stops: [BitSet],
+  stops: BitSet,
   passes: [u64],
+  first: [u64],
   words: [u64],
+  search: Int,
 ) {
-  require are_finished(inputs, starts, stops, passes, words)
-  claim every search, stop in stops {
-    every job, word in words { has_bit(word, search) == is_fed(inputs, starts, stop, job) }
+  require is_finished(users, starts, stops, passes, first, words, search)
+  claim every job, word in words {
+    has_bit(word, search) == is_fed(users.inputs, starts, stops, job)
   }
 
-  prove every search, stop in stops {
-    every job, word in words {
-      every chain: Chain {
-        if flows_to(inputs, starts, stop, job, chain.links) { has_bit(word, search) }
-      }
+  fed = range_list(0, words.size).map(job => is_fed(users.inputs, starts, stops, job))
+  prove every job, word in first {
+    if has_bit(word, search) { fed[job] }
+  } by {
+    is_fed_by(users.inputs, starts, stops, job, Chain { links: 0 })
+  }
+
+  prove every from in 0..words.size {
+    every to in 0..words.size {
+      if fed[from] and users.links.has(from, to) { stops.has(to) or fed[to] }
     }
   } by {
-    no_search_misses(inputs, starts, stops, passes, words, search, job, chain.links)
+    feeds_its_user(users.inputs, starts, stops, from, to)
+  }
+
+  prove is_fence(fed, users.links, passes, search) and is_within(first, search, fed)
+  prove is_within(words, search, fed)
+  prove every job, word in words {
+    every chain: Chain {
+      if flows_to(users.inputs, starts, stops, job, chain.links) { has_bit(word, search) }
+    }
+  } by {
+    no_search_misses(users, starts, stops, passes, first, words, search, job, chain.links)
+  }
+}
+
+// The flagged jobs include the inputs of `job`, and of each other.
+pub spec fn holds_sources(inputs: [List<Size>], job: Int, flags: [Bool]) -> Bool {
+  flags.size == inputs.size and every user in 0..inputs.size {
+    every input in 0..inputs.size {
+      if (user == job or flags[user]) and is_input(inputs, input, user) { flags[input] }
+    }
+  }
+}
+
+// The search has reached the smallest such set.
+pub spec fn finds_sources(inputs: [List<Size>], job: Int, reached: Flows, search: Int) -> Bool {
+  opaque
+
+  (every user in 0..inputs.size {
+    every input in 0..inputs.size {
+      if (user == job or reached.has_reached(search, user)) and is_input(inputs, input, user) {
+        reached.has_reached(search, input)
+      }
+    }
+  })
+    and every flags: List<Bool> {
+      if holds_sources(inputs, job, flags) {
+        every other, flag in flags { flag or not reached.has_reached(search, other) }
+      }
+    }
+}
+
+proof fn search_finds_sources(
+  inputs: Inputs,
+  job: Size,
+  passes: [u64],
+  first: [u64],
+  reached: Flows,
+  search: Int,
+) {
+  require 0 <= search < 64, is_spread(reached.words, first, inputs.links, passes, search)
+  require every word in passes { word == u64.max_value() }
+  require every other, word in first { has_bit(word, search) == inputs.links.has(job, other) }
+  claim finds_sources(inputs.lists, job, reached, search)
+
+  prove every word in passes { has_bit(word, search) }
+  prove every flags: List<Bool> {
+    if holds_sources(inputs.lists, job, flags) { is_within(reached.words, search, flags) }
+  } by {
+    prove is_fence(flags, inputs.links, passes, search) and is_within(first, search, flags)
   }
 }

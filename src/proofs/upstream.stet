@@ -1,0 +1,215 @@
+part of upstream
+
+// In all of these, `ids` has the id of the job that has each number.
+
+spec fn has_met(hits: [Hit], sources: Flows, search: Int, fault: Int) -> Bool {
+  any hit in hits {
+    (any job in hit.jobs { sources.has_reached(search, job) })
+      and any each in hit.faults { each == fault }
+  }
+}
+
+spec fn have_gained(words: [u64], before: [u64], faults: [Size], searches: u64) -> Bool {
+  words.size == before.size and every fault, word in words {
+    every search in 0..64 {
+      has_bit(word, search)
+        == (has_bit(before[fault], search)
+          or (has_bit(searches, search) and any each in faults { each == fault }))
+    }
+  }
+}
+
+spec fn is_upstream(state: State, wanted: Text?, id: Str, notice: Str) -> Bool {
+  any source: Text {
+    drew_on(state, id, source) and met(state, wanted, source, notice)
+  }
+}
+
+// These are the positions of just the notices that are upstream of the job.
+spec fn are_positions(positions: [Size], found: Assessment, id: Str) -> Bool {
+  opaque
+
+  every state: State, wanted: Text? {
+    if found.is_of(state, wanted) {
+      every at, notice in found.faults.notices {
+        (any each in positions { each == at }) == is_upstream(state, wanted, id, notice)
+      }
+    }
+  }
+}
+
+proof fn positions_give_notices(
+  found: Assessment,
+  state: State,
+  wanted: Text?,
+  id: Str,
+  positions: [Size],
+  notices: [Text],
+) {
+  require found.is_of(state, wanted), are_positions(positions, found, id)
+  require assessment.are_numbers(positions, notices, found.faults.notices)
+  claim are_upstream(notices, state, wanted, id)
+
+  assessment.parts_are_true(found, state, wanted)
+  prove every notice in notices { is_upstream(state, wanted, id, notice) }
+  prove every notice: Text {
+    if is_upstream(state, wanted, id, notice) { notices.has(notice) }
+  } by {
+    prove found.faults.notices.has(notice)
+  }
+}
+
+proof fn one_more_link(state: State, id: Str, middle: Str, source: Str, links: Int) {
+  require links >= 0, leads_to(state, id, middle, links)
+  require any input in inputs_of(state, middle) { input == source }
+  claim leads_to(state, id, source, links + 1)
+  decreases links
+
+  if links > 0
+      and inputs_of(state, id).first_where(input => leads_to(state, input, middle, links - 1))
+        is some(input) {
+    one_more_link(state, input, middle, source, links - 1)
+  }
+}
+
+proof fn draws_on_inputs(state: State, id: Str, middle: Str, source: Str) {
+  require middle == id or drew_on(state, id, middle)
+  require any input in inputs_of(state, middle) { input == source }
+  claim drew_on(state, id, source)
+
+  prove every chain: Chain {
+    if chain.links >= 0 and leads_to(state, id, middle, chain.links) { drew_on(state, id, source) }
+  } by {
+    one_more_link(state, id, middle, source, chain.links)
+    draws_on(state, id, source, Chain { links: chain.links + 1 })
+  }
+
+  if middle == id {
+    one_more_link(state, id, id, source, 0)
+    draws_on(state, id, source, Chain { links: 1 })
+  }
+}
+
+spec fn is_search(
+  state: State,
+  ids: [Text],
+  inputs: [List<Size>],
+  job: Size,
+  sources: Flows,
+  search: Int,
+) -> Bool {
+  are_inputs(state, ids, inputs) and job < ids.size and finds_sources(inputs, job, sources, search)
+}
+
+proof fn reached_are_drawn_on(
+  state: State,
+  ids: [Text],
+  inputs: [List<Size>],
+  job: Size,
+  sources: Flows,
+  search: Int,
+) {
+  require is_search(state, ids, inputs, job, sources, search)
+  claim every other, source in ids {
+    if sources.has_reached(search, other) { drew_on(state, ids[job], source) }
+  }
+
+  flags = ids.map(source => drew_on(state, ids[job], source))
+  prove every user in 0..inputs.size {
+    every input in 0..inputs.size {
+      if (user == job or flags[user]) and is_input(inputs, input, user) { flags[input] }
+    }
+  } by {
+    draws_on_inputs(state, ids[job], ids[user], ids[input])
+  }
+
+  prove holds_sources(inputs, job, flags)
+}
+
+proof fn source_is_reached(
+  state: State,
+  ids: [Text],
+  inputs: [List<Size>],
+  job: Size,
+  sources: Flows,
+  search: Int,
+  from: Size,
+  source: Str,
+  links: Int,
+) {
+  require is_search(state, ids, inputs, job, sources, search)
+  require from < ids.size, from == job or sources.has_reached(search, from)
+  require links > 0, leads_to(state, ids[from], source, links)
+  claim any other, id in ids { id == source and sources.has_reached(search, other) }
+  decreases links
+
+  if inputs_of(state, ids[from]).find_where(input => leads_to(state, input, source, links - 1))
+      is some(at) {
+    next = inputs[from][at]
+    prove is_input(inputs, next, from) and sources.has_reached(search, next)
+    if links > 1 {
+      source_is_reached(state, ids, inputs, job, sources, search, next, source, links - 1)
+    }
+  }
+}
+
+proof fn met_are_upstream(
+  found: Assessment,
+  state: State,
+  wanted: Text?,
+  job: Size,
+  sources: Flows,
+  search: Int,
+) {
+  require found.is_of(state, wanted),
+    job < found.ids.size,
+    finds_sources(found.inputs.lists, job, sources, search)
+  require sources.words.size == found.inputs.lists.size
+  claim every at, notice in found.faults.notices {
+    has_met(found.hits, sources, search, at) == is_upstream(state, wanted, found.ids[job], notice)
+  }
+
+  assessment.parts_are_true(found, state, wanted)
+  (ids, inputs) = (found.ids, found.inputs.lists)
+  reached_are_drawn_on(state, ids, inputs, job, sources, search)
+  prove every source: Text, chain: Chain {
+    if chain.links > 0 and leads_to(state, ids[job], source, chain.links) {
+      any other, id in ids { id == source and sources.has_reached(search, other) }
+    }
+  } by {
+    source_is_reached(state, ids, inputs, job, sources, search, job, source, chain.links)
+  }
+
+  prove every at in 0..found.faults.notices.size {
+    has_met(found.hits, sources, search, at) == any other in 0..ids.size {
+      sources.has_reached(search, other) and has_hit(found.hits, other, at)
+    }
+  }
+}
+
+proof fn search_finds_upstream(
+  found: Assessment,
+  job: Size,
+  sources: Flows,
+  search: Int,
+  positions: [Size],
+) {
+  require job < found.ids.size, finds_sources(found.inputs.lists, job, sources, search)
+  require sources.words.size == found.inputs.lists.size
+  require every at in 0..found.faults.notices.size {
+    (any each in positions { each == at }) == has_met(found.hits, sources, search, at)
+  }
+
+  claim are_positions(positions, found, found.ids[job])
+
+  prove every state: State, wanted: Text? {
+    if found.is_of(state, wanted) {
+      every at, notice in found.faults.notices {
+        has_met(found.hits, sources, search, at)
+          == is_upstream(state, wanted, found.ids[job], notice)
+      }
+    }
+  } by {
+    met_are_upstream(found, state, wanted, job, sources, search)
+  }
+}

@@ -1,0 +1,124 @@
+// Works out which notices reached some jobs through their inputs. A page's jobs tend to share a
+// long history, so it's searched for many of them at once.
+import ./affected { are_upstream, Chain, drew_on, inputs_of, leads_to, met }
+import ./assessment { Assessment, Hit, are_inputs, draws_on, has_hit }
+import ./flows { Flows, max_searches }
+import ./lineage { finds_sources, holds_sources, is_input }
+import ./state { State }
+
+part proofs/upstream
+
+// Under each job's id, the positions of the faults that exposed a job whose results it drew on.
+pub type Upstream { faults: Map<Text, List<Size>> }
+
+pub spec fn Upstream.is_of(self, found: Assessment) -> Bool {
+  every id, positions in @faults { are_positions(positions, found, id) }
+}
+
+pub fn of(found: Assessment, ids: [Text]) -> Upstream {
+  claim result.is_of(found)
+
+  var faults = Map<Text, List<Size>>()
+  for first in 0..ids.size by max_searches {
+    invariant every id, positions in faults { are_positions(positions, found, id) }
+
+    batch = ids[first..].first_items(max_searches)
+    jobs = batch.map(id => found.number(id))
+    sources = found.inputs.sources_of_each(jobs)
+    words = searches_that_met(found.hits, sources, found.faults.notices.size)
+    for search, next in batch {
+      invariant every id, positions in faults { are_positions(positions, found, id) }
+
+      met_faults = positions_with(words, search)
+      proof search_finds_upstream(found, jobs[search], sources, search, met_faults)
+      faults[next] = met_faults
+    }
+  }
+
+  Upstream { faults }
+}
+
+// Returns, for each fault, a bit for each search that has reached a job that met it.
+fn searches_that_met(hits: [Hit], sources: Flows, fault_count: Size) -> List<u64> {
+  claim result.size == fault_count
+  claim every fault, word in result {
+    every search in 0..64 {
+      has_bit(word, search) == has_met(hits, sources, search, fault)
+    }
+  }
+
+  var words = List.filled(fault_count, u64(0))
+  for done, hit in hits {
+    invariant every fault, word in words {
+      every search in 0..64 {
+        has_bit(word, search) == has_met(hits[..done], sources, search, fault)
+      }
+    }
+
+    add_searches(edit words, hit.faults, searches_at_any(sources, hit.jobs))
+  }
+
+  words
+}
+
+fn searches_at_any(sources: Flows, jobs: [Size]) -> u64 {
+  claim every search in 0..64 {
+    has_bit(result, search) == any job in jobs { sources.has_reached(search, job) }
+  }
+
+  var searches: u64 = 0
+  for at, next in jobs {
+    invariant every search in 0..64 {
+      has_bit(searches, search) == any job in jobs[..at] { sources.has_reached(search, job) }
+    }
+
+    searches |= sources.words[next]
+  }
+
+  searches
+}
+
+fn add_searches(edit words: List<u64>, faults: [Size], searches: u64) {
+  claim words.size == (old words).size and have_gained(words, old words, faults, searches)
+
+  for at, fault in faults {
+    invariant have_gained(words, old words, faults[..at], searches)
+
+    words[fault] |= searches
+  }
+}
+
+fn positions_with(words: [u64], search: Size) -> List<Size> {
+  proved require search < max_searches
+  claim every at: Int {
+    (any each in result { each == at }) == (words.get(at) is some(word) and has_bit(word, search))
+  }
+
+  var positions = List<Size>()
+  for next, word in words {
+    invariant every at: Int {
+      (any each in positions { each == at }) == (0 <= at < next and has_bit(words[at], search))
+    }
+
+    if (word >> search) & 1 == 1 { positions.push(next) }
+  }
+
+  positions
+}
+
+pub fn Upstream.notices(self, found: Assessment, id: Str) -> List<Text> {
+  proved require @is_of(found)
+  claim every state: State, wanted: Text? {
+    if found.is_of(state, wanted) { are_upstream(result, state, wanted, id) }
+  }
+
+  positions = @faults.get(id) else panic("only a job that was searched for is asked about")
+  notices = positions.map(at => found.faults.notices[at])
+  prove every state: State, wanted: Text? {
+    if found.is_of(state, wanted) { are_upstream(notices, state, wanted, id) }
+  } by {
+    positions_give_notices(found, state, wanted, id, positions, notices)
+  }
+
+  notices
+}

@@ -122,6 +122,7 @@ pub type Assessment {
   pub readonly faults: Faults,
   pub readonly numbered: Set<Text>,
   pub readonly ids: ProofOnly<List<Text>>,
+  pub readonly asked: Size,  // how many were asked about, which come first
   pub readonly inputs: Inputs,
   pub readonly users: Users,
   pub readonly hits: List<Hit>,
@@ -171,20 +172,22 @@ pub proof fn parts_are_true(found: Assessment, state: State, wanted: Text?) {
 }
 
 // An input whose record hasn't come yet counts as clear.
-pub fn assess(state: State, wanted: Text?, take asked: Set<Text>) -> Assessment {
+pub fn assess(state: State, wanted: Text?, take ids: Set<Text>) -> Assessment {
   claim fails == (wanted is some(id) and state.notices.row(id) is none)
   claim if succeeds {
     result.faults.are_standing(state, wanted) and result.is_of(state, wanted)
   }
 
-  claim if succeeds { (old asked).keys().is_prefix_of(result.ids) }
+  claim if succeeds {
+    result.asked == (old ids).size and (old ids).keys().is_prefix_of(result.ids)
+  }
 
   faults = standing_faults(state, wanted)
   (by_time, by_machine) = (timeline.of(faults.blocks), roster.of(faults.blocks))
-  var numbered = asked, inputs = Inputs(), groups = Groups()
+  asked = ids.size
+  var numbered = ids, inputs = Inputs(), groups = Groups()
   while inputs.job_count() < numbered.size {
-    invariant (old asked).keys().is_prefix_of(numbered.keys())
-      and inputs.lists.size <= numbered.size
+    invariant (old ids).keys().is_prefix_of(numbered.keys()) and inputs.lists.size <= numbered.size
 
     // A visited job's inputs all have numbers, so the search ends with none left out.
     invariant every n, numbers in inputs.lists {
@@ -215,8 +218,18 @@ pub fn assess(state: State, wanted: Text?, take asked: Set<Text>) -> Assessment 
   proof hits_are_direct(state, wanted, faults, numbered.keys(), hits)
   proof fed_are_affected(state, wanted, numbered.keys(), inputs.lists, exposed, no_stops)
 
-  spec ids = numbered.keys()
-  Assessment { faults, numbered, ids: proof_only(ids), inputs, users, hits, exposed, reached }
+  spec all_ids = numbered.keys()
+  Assessment {
+    faults,
+    numbered,
+    ids: proof_only(all_ids),
+    asked,
+    inputs,
+    users,
+    hits,
+    exposed,
+    reached,
+  }
 }
 
 fn jobs_of(hits: [Hit]) -> BitSet {
@@ -262,3 +275,8 @@ pub fn Assessment.status(self, id: Str) -> Status {
   job = @number(id)
   if @exposed.has(job) { :direct } else if @reached.has(job) { :downstream } else { :clear }
 }
+
+// These count only the jobs that were asked about.
+pub fn Assessment.direct_jobs(self) -> Int { @exposed.count_in(0, @asked) }
+
+pub fn Assessment.downstream_jobs(self) -> Int { @reached.count_in(0, @asked) - @direct_jobs() }

@@ -291,8 +291,8 @@ fn inbox_of(
 
   // Large verdicts end a page early. Answers are added afterward, so that they can't move its end.
   Inbox {
-    direct_jobs: ids.count(id => found.status(id) is :direct),
-    downstream_jobs: ids.count(id => found.status(id) is :downstream),
+    direct_jobs: found.direct_jobs(),
+    downstream_jobs: found.downstream_jobs(),
     open_jobs: ids.count(id => answered.is_open(id)),
     jobs: with_answers(state, answered, page.items),
     next: page.next,

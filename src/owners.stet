@@ -90,10 +90,9 @@ fn entries_for(state: State, notice: Text, take ids: Set<Text>) -> List<Entry> {
     every entry in result { entry.is_true(state, notice) }
   }
 
-  asked = ids.size
   found = assessment.assess(state, notice, ids)
-  prove found.ids[..asked] == (old ids).keys()
-  tallies = tally_each(state, found, notice, by_owner(state, found, notice, asked))
+  prove found.ids[..found.asked] == (old ids).keys()
+  tallies = tally_each(state, found, notice, by_owner(state, found, notice))
   left_open = open_despite_checks(found, tallies.filter(each => not each.checked.is_empty()))
   in_order(tallies.map(each => Entry {
     owner: each.owner,
@@ -111,23 +110,23 @@ fn in_order(entries: [Entry]) -> List<Entry> {
   entries.sorted_by(entry => (-entry.open_jobs, entry.owner[..]))
 }
 
-// Groups the affected ones of the first `asked` jobs.
-fn by_owner(state: State, found: Assessment, notice: Text, asked: Size) -> Map<Text, List<Size>> {
-  proved require found.is_of(state, notice), asked <= found.ids.size
-  proved require are_whole(state, found.ids[..asked])
+// Groups the affected ones of the jobs that were asked about.
+fn by_owner(state: State, found: Assessment, notice: Text) -> Map<Text, List<Size>> {
+  proved require found.is_of(state, notice), found.asked <= found.ids.size
+  proved require are_whole(state, found.ids[..found.asked])
   claim every owner: Text {
     result.has(owner)
-      == (is_reached(state, notice, owner) and has_job_in(state, owner, found.ids[..asked]))
+      == (is_reached(state, notice, owner) and has_job_in(state, owner, found.ids[..found.asked]))
   }
 
   claim every owner, theirs in result { are_numbers_of(state, notice, owner, found.ids, theirs) }
 
-  jobs = found.reached.list().filter(job => job < asked)
+  jobs = found.reached.list().filter(job => job < found.asked)
   groups = jobs.group_by(job => {
     state.jobs.read(found.id(job), stored => stored.owner) else panic("these jobs are stored")
   })
 
-  proof groups_are_whole(state, found, notice, asked, groups)
+  proof groups_are_whole(state, found, notice, groups)
   groups
 }
 

@@ -184,8 +184,8 @@ fn add_up(state: State, project: Str, question: Question) -> TotalsView {
   proof totals_are_true(machine_seconds, state, project, question, ids, entered)
   TotalsView {
     project,
-    direct_jobs: ids.count(id => found.status(id) is :direct),
-    downstream_jobs: ids.count(id => found.status(id) is :downstream),
+    direct_jobs: found.direct_jobs(),
+    downstream_jobs: found.downstream_jobs(),
     machine_seconds,
     no_jobs: no_jobs(state, project),
   }

@@ -59,18 +59,19 @@ proof fn groups_are_whole(
   state: State,
   found: Assessment,
   notice: Text,
-  asked: Size,
   groups: Map<Text, List<Size>>,
 ) {
-  require found.is_of(state, notice), asked <= found.ids.size, are_whole(state, found.ids[..asked])
+  require found.is_of(state, notice),
+    found.asked <= found.ids.size,
+    are_whole(state, found.ids[..found.asked])
   require every _, theirs in groups { theirs.all_distinct(job => job) and theirs.size > 0 }
   require every owner, theirs in groups {
     every job in theirs {
-      job < asked and found.reached.has(job) and is_owned_by(state, owner, found.ids[job])
+      job < found.asked and found.reached.has(job) and is_owned_by(state, owner, found.ids[job])
     }
   }
 
-  require every job in 0..asked {
+  require every job in 0..found.asked {
     if found.reached.has(job) and state.jobs.contents().get(found.ids[job]) is some(stored) {
       groups.get(stored.owner) is some(theirs) and theirs.has(job)
     }
@@ -78,7 +79,7 @@ proof fn groups_are_whole(
 
   claim every owner: Text {
     groups.has(owner)
-      == (is_reached(state, notice, owner) and has_job_in(state, owner, found.ids[..asked]))
+      == (is_reached(state, notice, owner) and has_job_in(state, owner, found.ids[..found.asked]))
   }
 
   claim every owner, theirs in groups { are_numbers_of(state, notice, owner, found.ids, theirs) }
@@ -92,16 +93,16 @@ proof fn groups_are_whole(
 
   prove every owner, theirs in groups {
     is_affected_job_of(state, notice, owner, found.ids[theirs[0]])
-      and has_job_in(state, owner, found.ids[..asked])
+      and has_job_in(state, owner, found.ids[..found.asked])
   }
 
   prove every owner: Text, id: Text {
-    if has_job_in(state, owner, found.ids[..asked])
+    if has_job_in(state, owner, found.ids[..found.asked])
         and is_affected_job_of(state, notice, owner, id) {
       groups.get(owner) is some(theirs) and any job in theirs { found.ids.get(job) == some(id) }
     }
   } by {
-    prove found.ids[..asked].has(id)
+    prove found.ids[..found.asked].has(id)
   }
 }
 

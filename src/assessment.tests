@@ -35,9 +35,7 @@ fn sample_state() -> State {
   state
 }
 
-fn Assessment.upstream_notices(self, id: Text) -> List<Text> {
-  upstream.of(self, [id]).notices(self, id)
-}
+fn Assessment.upstream_notices(self, id: Text) -> List<Text> { upstream.of(self, [id]).notices(id) }
 
 test "asking about one job follows all that it drew on" {
   state = sample_state()
@@ -204,7 +202,7 @@ test "the verdicts of a full page don't each take a search of their own" {
   tasks.isolated(limits: tasks.Limits { cpu: :total(200ms) }, () => {
     found = assess(state, none, Set.of(page))
     sources = upstream.of(found, page)
-    for id in page { expect sources.notices(found, id) == found.faults.notices }
+    for id in page { expect sources.notices(id) == found.faults.notices }
   })
 }
 
@@ -223,7 +221,7 @@ test "each of many jobs gets the notices that reach one of its inputs" (seed: u6
   for notice in notices {
     alone = assess(state, notice, Set.of(ids))
     for n, id in ids {
-      expect sources.notices(found, id).has(notice)
+      expect sources.notices(id).has(notice)
         == inputs[n].any(input => alone.status(input) is not :clear)
     }
   }

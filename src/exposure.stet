@@ -140,6 +140,8 @@ pub fn Ledger.totals(take self) -> Totals {
   claim 0 <= result.discarded <= result.total
 
   @begin_faults(max_second)
+  proof part_is_no_more(@direct.added, @all.added)
+  proof part_is_no_more(@discarded.added, @all.added)
   (direct, total) = (@direct.machine_seconds(), @all.machine_seconds())
 
   // The sum of the two counts the shared time twice, and the two together count it once. So this

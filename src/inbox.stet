@@ -4,6 +4,7 @@ import format
 import json { Json }
 import time { Timestamp }
 import server/http { Request }
+import server/store
 import server/verbs { Verbs }
 import ./access { Viewer }
 import ./affected { are_upstream, is_faulty, is_owned_by, met, reaches, time_where }
@@ -95,10 +96,11 @@ spec fn names_shared(state: State, list: Str, run: Block, fault: Block) -> Bool 
 }
 
 fn verdict(state: State, found: Assessment, sources: Upstream, id: Str, job: Job) -> Verdict {
-  proved require sources.is_of(found)
   claim result.id == id
   claim every wanted: Text? {
-    if found.is_of(state, wanted) and state.jobs.row(id) == some(job) {
+    if found.is_of(state, wanted)
+        and sources.is_of(state, wanted)
+        and state.jobs.row(id) == some(job) {
       result.is_true(state, wanted)
     }
   }
@@ -121,6 +123,13 @@ fn verdict(state: State, found: Assessment, sources: Upstream, id: Str, job: Job
     )
   }
 
+  affected_inputs = job.inputs.filter(input => found.status(input) is not :clear)
+  prove every wanted: Text? {
+    if found.is_of(state, wanted) {
+      affected_inputs == job.inputs.filter(input => true_status(state, wanted, input) is not :clear)
+    }
+  }
+
   Verdict {
     id,
     project: job.project,
@@ -129,8 +138,8 @@ fn verdict(state: State, found: Assessment, sources: Upstream, id: Str, job: Job
     status: found.status(id),
     exposed_machine_seconds: exposed,
     exposures: exposures(state, found, job),
-    affected_inputs: job.inputs.filter(input => found.status(input) is not :clear),
-    upstream_notices: sources.notices(found, id),
+    affected_inputs,
+    upstream_notices: sources.notices(id),
     missing_inputs: job.inputs.filter(input => not state.jobs.has(input)),
   }
 }
@@ -264,29 +273,7 @@ fn inbox_of(
   answered = triage.of(state, question.notice, owner, ids)
   (found, selected) = (answered.found, answered.select(state, show))
   prove selected.is_of(state, question.notice, viewer.name, found.ids)
-
-  // The page's jobs are found first, so that they can share their searches. A full page looks at
-  // one more, to see if it's the last.
-  ahead = state.jobs
-    .all_by(it => it.owner)
-    .from((owner, from))
-    .before((owner, to))
-    .reversed().page<Text>(wanted.cursor, wanted.limit + 1, (id, job) => {
-      if lists(viewer, question, found, selected, id, job) { id } else { none }
-    })
-
-  sources = upstream.of(found, ahead.items)
-  newest_first =
-    state.jobs.all_by(it => it.owner).from((owner, from)).before((owner, to)).reversed()
-  prove every id: Text {
-    if newest_first.plan.rows.get(id) is some(job) { state.jobs.row(id) == some(job) }
-  }
-
-  page = newest_first.page(wanted.cursor, wanted.limit, (id, job) => {
-    if not lists(viewer, question, found, selected, id, job) { return none }
-    verdict(state, found, sources, id, job)
-  })
-
+  page = page_of(state, viewer, question, found, selected, wanted)
   prove every shown in page.items { is_listed(state, viewer, question, show, shown.id) }
 
   // Large verdicts end a page early. Answers are added afterward, so that they can't move its end.
@@ -297,6 +284,51 @@ fn inbox_of(
     jobs: with_answers(state, answered, page.items),
     next: page.next,
   }
+}
+
+fn page_of(
+  state: State,
+  viewer: Viewer,
+  question: Question,
+  found: Assessment,
+  selected: Selection,
+  wanted: PageWanted,
+) -> store.Page<Verdict> {
+  proved require found.is_of(state, question.notice),
+    selected.is_of(state, question.notice, viewer.name, found.ids)
+  claim every shown in result.items { is_listed(state, viewer, question, selected.show, shown.id) }
+
+  (owner, from, to) = (viewer.name, question.from, question.to)
+  sources = upstream.of(found, ids_ahead(state, viewer, question, found, selected, wanted))
+  newest_first =
+    state.jobs.all_by(it => it.owner).from((owner, from)).before((owner, to)).reversed()
+  prove every id: Text {
+    if newest_first.plan.rows.get(id) is some(job) { state.jobs.row(id) == some(job) }
+  }
+
+  newest_first.page(wanted.cursor, wanted.limit, (id, job) => {
+    listing(state, viewer, question, found, selected, sources, id, job)
+  })
+}
+
+// A page's jobs are found before their verdicts, so that they can share their searches. A full page
+// looks at one more job, to see if it's the last.
+fn ids_ahead(
+  state: State,
+  viewer: Viewer,
+  question: Question,
+  found: Assessment,
+  selected: Selection,
+  wanted: PageWanted,
+) -> List<Text> {
+  (owner, from, to) = (viewer.name, question.from, question.to)
+  newest_first =
+    state.jobs.all_by(it => it.owner).from((owner, from)).before((owner, to)).reversed()
+  page = newest_first.page<Text>(wanted.cursor, wanted.limit + 1, (id, job) => {
+    if lists(viewer, question, found, selected, id, job) { id } else { none }
+  })
+
+  page.items
 }
 
 // The job is the viewer's own, started in the period that's asked about, is affected, and isn't
@@ -311,6 +343,30 @@ spec fn is_listed(state: State, viewer: Viewer, question: Question, show: Show, 
     and is_shown(state, question.notice, show, id)
 }
 
+fn listing(
+  state: State,
+  viewer: Viewer,
+  question: Question,
+  found: Assessment,
+  selected: Selection,
+  sources: Upstream,
+  id: Str,
+  job: Job,
+) -> Verdict? {
+  spec is_stored = found.is_of(state, question.notice) and state.jobs.row(id) == some(job)
+  claim if is_stored and selected.is_of(state, question.notice, viewer.name, found.ids) {
+    (result is not none) == is_listed(state, viewer, question, selected.show, id)
+  }
+
+  claim if result is some(shown) { shown.id == id }
+  claim if is_stored and sources.is_of(state, question.notice) and result is some(shown) {
+    shown.is_true(state, question.notice)
+  }
+
+  if not lists(viewer, question, found, selected, id, job) { return none }
+  verdict(state, found, sources, id, job)
+}
+
 // This decides what an inbox lists. The index only saves it from being asked about every job.
 fn lists(
   viewer: Viewer,
@@ -320,14 +376,6 @@ fn lists(
   id: Str,
   job: Job,
 ) -> Bool {
-  claim every state: State {
-    if found.is_of(state, question.notice)
-        and state.jobs.row(id) == some(job)
-        and selected.is_of(state, question.notice, viewer.name, found.ids) {
-      result == is_listed(state, viewer, question, selected.show, id)
-    }
-  }
-
   job.owner == viewer.name
     and question.from <= job.run.time.start < question.to
     and found.status(id) is not :clear

@@ -37,6 +37,10 @@ pub fn Inputs.push(edit self, inputs: List<Size>) {
 pub fn Inputs.has_any(self, job: Size, among: BitSet) -> Bool {
   claim job < @lists.size and result == any input in @lists[job] { among.has(input) }
 
+  prove if job < @lists.size {
+    every input in @lists[job] { @links.has(job, input) }
+  }
+
   @links.of(job).any(input => among.has(input))
 }
 

@@ -69,7 +69,21 @@ pub fn of(state: State, viewer: Viewer, notice: Text) -> List<Entry> {
     return []
   }
 
-  entries_for(state, notice, access.visible_jobs(state, viewer))
+  ids = access.visible_jobs(state, viewer)
+  prove every owner: Text, id: Text {
+    if is_owned_by(state, owner, id) {
+      ids.keys().has(id) == (owner == viewer.name or viewer.role is not :researcher)
+    }
+  }
+
+  prove every owner: Text {
+    if is_reached(state, notice, owner) {
+      has_job_in(state, owner, ids.keys())
+        == (owner == viewer.name or viewer.role is not :researcher)
+    }
+  }
+
+  entries_for(state, notice, ids)
 }
 
 fn entries_for(state: State, notice: Text, take ids: Set<Text>) -> List<Entry> {
@@ -122,6 +136,7 @@ fn by_owner(state: State, found: Assessment, notice: Text) -> Map<Text, List<Siz
   claim every owner, theirs in result { are_numbers_of(state, notice, owner, found.ids, theirs) }
 
   jobs = found.reached.list().filter(job => job < found.asked)
+  prove jobs.all_distinct(job => job)
   groups = jobs.group_by(job => {
     state.jobs.read(found.id(job), stored => stored.owner) else panic("these jobs are stored")
   })

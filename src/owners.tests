@@ -109,7 +109,7 @@ test "a report takes a few bytes for each input, wherever the inputs lead" {
       == [Entry { owner: "ann", direct_jobs: 1, downstream_jobs: 1_999, open_jobs: 1_999 }]
     answered = triage.of(state, none, "ann", ids)
     expect not answered.select(state, :first).has(answered.found.number("1000"))
-    expect upstream.of(answered.found, ["1000"]).notices(answered.found, "1000") == ["n"]
+    expect upstream.of(answered.found, ["1000"]).notices("1000") == ["n"]
   })
 }
 

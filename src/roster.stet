@@ -90,11 +90,35 @@ fn Roster.faults_on_any(self, machines: [Range]) -> BitSet {
   }
 
   var named = BitSet.new()
-  for range in machines {
+  for at, range in machines {
+    invariant every machine: Int {
+      if includes(machines[..at], machine) { @has_all_on(machine, named) }
+    }
+
     for next in range.first..range.last + 1 {
-      for each in @faults_on.get(next) else continue { named.add(each) }
+      invariant every machine: Int {
+        if includes(machines[..at], machine) or range.first <= machine < next {
+          @has_all_on(machine, named)
+        }
+      }
+
+      if @faults_on.get(next) is some(positions) { add_each(edit named, positions) }
     }
   }
 
   named
+}
+
+spec fn Roster.has_all_on(self, machine: Int, named: BitSet) -> Bool {
+  every position: Int {
+    if is_on(@faults_on, machine, position) { named.has(position) }
+  }
+}
+
+fn add_each(edit named: BitSet, positions: [u32]) {
+  claim every position: Int {
+    named.has(position) == ((old named).has(position) or any each in positions { each == position })
+  }
+
+  for each in positions { named.add(each) }
 }

@@ -1,6 +1,6 @@
 // Works out which notices reached some jobs through their inputs. A page's jobs tend to share a
 // long history, so it's searched for many of them at once.
-import ./affected { are_upstream, Chain, drew_on, inputs_of, leads_to, met }
+import ./affected { are_upstream, Chain, counted_fault, drew_on, inputs_of, leads_to, met }
 import ./assessment { Assessment, Hit, are_inputs, draws_on, has_hit }
 import ./flows { Flows, max_searches }
 import ./lineage { finds_sources, holds_sources, is_input }
@@ -8,15 +8,22 @@ import ./state { State }
 
 part proofs/upstream
 
-// Under each job's id, the positions of the faults that exposed a job whose results it drew on.
-pub type Upstream { faults: Map<Text, List<Size>> }
+// Under each job's id are positions in `counted`: those of the notices that exposed a job whose
+// results it drew on.
+pub type Upstream { counted: List<Text>, faults: Map<Text, List<Size>> }
 
-pub spec fn Upstream.is_of(self, found: Assessment) -> Bool {
-  every id, positions in @faults { are_positions(positions, found, id) }
+pub spec fn Upstream.is_of(self, state: State, wanted: Text?) -> Bool {
+  opaque
+
+  (every notice: Text {
+    if counted_fault(state, wanted, notice) is not none { @counted.has(notice) }
+  }) and every id, positions in @faults { pick_upstream(positions, @counted, state, wanted, id) }
 }
 
 pub fn of(found: Assessment, ids: [Text]) -> Upstream {
-  claim result.is_of(found)
+  claim every state: State, wanted: Text? {
+    if found.is_of(state, wanted) { result.is_of(state, wanted) }
+  }
 
   var faults = Map<Text, List<Size>>()
   for first in 0..ids.size by max_searches {
@@ -35,7 +42,7 @@ pub fn of(found: Assessment, ids: [Text]) -> Upstream {
     }
   }
 
-  Upstream { faults }
+  Upstream { counted: found.faults.notices, faults }
 }
 
 // Returns, for each fault, a bit for each search that has reached a job that met it.
@@ -106,18 +113,17 @@ fn positions_with(words: [u64], search: Size) -> List<Size> {
   positions
 }
 
-pub fn Upstream.notices(self, found: Assessment, id: Str) -> List<Text> {
-  proved require @is_of(found)
+pub fn Upstream.notices(self, id: Str) -> List<Text> {
   claim every state: State, wanted: Text? {
-    if found.is_of(state, wanted) { are_upstream(result, state, wanted, id) }
+    if @is_of(state, wanted) { are_upstream(result, state, wanted, id) }
   }
 
   positions = @faults.get(id) else panic("only a job that was searched for is asked about")
-  notices = positions.map(at => found.faults.notices[at])
+  notices = positions.map(at => @counted[at])
   prove every state: State, wanted: Text? {
-    if found.is_of(state, wanted) { are_upstream(notices, state, wanted, id) }
+    if @is_of(state, wanted) { are_upstream(notices, state, wanted, id) }
   } by {
-    positions_give_notices(found, state, wanted, id, positions, notices)
+    positions_give_notices(self, state, wanted, id, positions, notices)
   }
 
   notices

@@ -23,3 +23,10 @@ proof fn shared_is_part(runs: [Block], faults: [Block]) {
     <= range_list(0, max_machines).sum(machine => exposed_on(runs, faults, machine))
     <= area(runs)
 }
+
+proof fn part_is_no_more(part: [Block], all: [Block]) {
+  require are_among(part, all)
+  claim 0 <= area(part) <= area(all)
+
+  prove every machine in 0..max_machines { seconds_on(part, machine) <= seconds_on(all, machine) }
+}

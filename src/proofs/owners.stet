@@ -148,6 +148,10 @@ spec fn is_kept(state: State, notice: Text, id: Str) -> Bool {
   true_status(state, notice, id) is not :clear and not is_discarded(state, id)
 }
 
+spec fn stops_at(state: State, notice: Text, owner: Str, id: Str) -> Bool {
+  has_checked(state, owner, id, notice) and reaches(state, notice, id, notice)
+}
+
 // The tally has taken in just the jobs that are `done`.
 spec fn Tally.is_sum_of(self, state: State, notice: Text, numbered: [Text], done: [Text]) -> Bool {
   @direct_jobs == done.count(id => true_status(state, notice, id) is :direct)
@@ -168,7 +172,7 @@ spec fn Tally.is_true(self, state: State, notice: Text, numbered: [Text]) -> Boo
     and @downstream_jobs
       == jobs_where(state, @owner, id => true_status(state, notice, id) is :downstream)
     and (every job, id in numbered {
-      (any each in @checked { each == job }) == has_checked(state, @owner, id, notice)
+      (any each in @checked { each == job }) == stops_at(state, notice, @owner, id)
     })
     and (every job in @kept { job < numbered.size })
     and @kept.count(job => is_still_reached(state, notice, @owner, numbered, job)) == open_jobs
@@ -199,9 +203,11 @@ proof fn open_are_counted(sum: Tally, state: State, notice: Text, numbered: [Tex
     == jobs_where(state, sum.owner, id => is_open(state, notice, id))
 
   kept = ids.filter(id => is_kept(state, notice, id))
-  prove every id in ids {
-    is_open(state, notice, id)
-      == (is_kept(state, notice, id) and still_reaches(state, notice, sum.owner, id, notice))
+  prove every id: Text {
+    if is_owned_by(state, sum.owner, id) {
+      is_open(state, notice, id)
+        == (is_kept(state, notice, id) and still_reaches(state, notice, sum.owner, id, notice))
+    }
   } by {
     open_means_still_reached(state, notice, sum.owner, id)
   }
@@ -219,7 +225,12 @@ proof fn checks_are_listed(sum: Tally, state: State, notice: Text, numbered: [Te
   require are_jobs_of(state, notice, sum.owner, ids), sum.is_sum_of(state, notice, numbered, ids)
   require numbered.all_distinct(id => id)
   claim every job, id in numbered {
-    (any each in sum.checked { each == job }) == has_checked(state, sum.owner, id, notice)
+    (any each in sum.checked { each == job }) == stops_at(state, notice, sum.owner, id)
+  } by {
+    affected_means_reached(state, notice, id)
+    checked = ids.filter(each => has_checked(state, sum.owner, each, notice))
+    prove checked.has(id) == stops_at(state, notice, sum.owner, id)
+    prove (any each in sum.checked { each == job }) == checked.has(id)
   }
 }
 
@@ -231,7 +242,7 @@ proof fn unchecked_are_open(
   ids: [Text],
 ) {
   require found.is_of(state, notice), sum.is_sum_of(state, notice, found.ids, ids)
-  require every id in found.ids { not has_checked(state, sum.owner, id, notice) }
+  require every id in found.ids { not stops_at(state, notice, sum.owner, id) }
   claim every job in sum.kept { is_still_reached(state, notice, sum.owner, found.ids, job) }
 
   prove every job in sum.kept { is_still_reached(state, notice, sum.owner, found.ids, job) } by {

@@ -76,7 +76,8 @@ proof fn flow_is_chain(
   require are_inputs(state, ids, inputs), 0 <= job < ids.size
   require every other, id in ids {
     starts.has(other) == met(state, wanted, id, notice)
-      and stops.has(other) == has_checked(state, owner, id, notice)
+      and (not reaches(state, wanted, id, notice)
+        or stops.has(other) == has_checked(state, owner, id, notice))
   }
 
   claim flows_to(inputs, starts, stops, job, links)
@@ -89,6 +90,20 @@ proof fn flow_is_chain(
         == comes_unchecked(state, wanted, owner, inputs_of(state, ids[job])[at], notice, links - 1)
     } by {
       flow_is_chain(state, wanted, owner, ids, inputs, notice, starts, stops, input, links - 1)
+    }
+
+    // A chain has only jobs that the notice reaches, so checks on the others don't matter.
+    prove every input in inputs_of(state, ids[job]) {
+      if comes_unchecked(state, wanted, owner, input, notice, links - 1) {
+        reaches(state, wanted, ids[job], notice)
+      }
+    } by {
+      chain_has_source(state, wanted, owner, input, notice, links - 1)
+      prove every source: Text {
+        if leads_to(state, input, source, links - 1) { drew_on(state, ids[job], source) }
+      } by {
+        draws_on(state, ids[job], source, Chain { links })
+      }
     }
   }
 }
@@ -106,7 +121,12 @@ pub proof fn fed_is_still_reached(
 ) {
   require are_inputs(state, ids, inputs), 0 <= job < ids.size
   require every other, id in ids { starts.has(other) == met(state, wanted, id, notice) }
-  require every other, id in ids { stops.has(other) == has_checked(state, owner, id, notice) }
+  require every other, id in ids {
+    if reaches(state, wanted, id, notice) {
+      stops.has(other) == has_checked(state, owner, id, notice)
+    }
+  }
+
   claim is_fed(inputs, starts, stops, job) == still_reaches(state, wanted, owner, ids[job], notice)
 
   prove every chain: Chain {
@@ -246,7 +266,10 @@ proof fn source_comes_unchecked(
   links: Int,
 ) {
   require are_inputs(state, ids, inputs), 0 <= job < ids.size
-  require every id in ids { not has_checked(state, owner, id, notice) }
+  require every id in ids {
+    not (has_checked(state, owner, id, notice) and reaches(state, wanted, id, notice))
+  }
+
   require leads_to(state, ids[job], source, links), met(state, wanted, source, notice)
   claim comes_unchecked(state, wanted, owner, ids[job], notice, links)
   decreases links
@@ -254,6 +277,7 @@ proof fn source_comes_unchecked(
   if links > 0
       and inputs_of(state, ids[job]).find_where(input => leads_to(state, input, source, links - 1))
         is some(at) {
+    draws_on(state, ids[job], source, Chain { links })
     source_comes_unchecked(
       state,
       wanted,
@@ -278,7 +302,10 @@ pub proof fn unchecked_still_reaches(
   job: Int,
 ) {
   require are_inputs(state, ids, inputs), 0 <= job < ids.size
-  require every id in ids { not has_checked(state, owner, id, notice) }
+  require every id in ids {
+    not (has_checked(state, owner, id, notice) and reaches(state, wanted, id, notice))
+  }
+
   require reaches(state, wanted, ids[job], notice)
   claim still_reaches(state, wanted, owner, ids[job], notice)
 

@@ -26,36 +26,45 @@ spec fn is_upstream(state: State, wanted: Text?, id: Str, notice: Str) -> Bool {
 }
 
 // These are the positions of just the notices that are upstream of the job.
-spec fn are_positions(positions: [Size], found: Assessment, id: Str) -> Bool {
+spec fn pick_upstream(
+  positions: [Size],
+  notices: [Text],
+  state: State,
+  wanted: Text?,
+  id: Str,
+) -> Bool {
   opaque
 
+  every at, notice in notices {
+    (any each in positions { each == at }) == is_upstream(state, wanted, id, notice)
+  }
+}
+
+spec fn are_positions(positions: [Size], found: Assessment, id: Str) -> Bool {
   every state: State, wanted: Text? {
     if found.is_of(state, wanted) {
-      every at, notice in found.faults.notices {
-        (any each in positions { each == at }) == is_upstream(state, wanted, id, notice)
-      }
+      pick_upstream(positions, found.faults.notices, state, wanted, id)
     }
   }
 }
 
 proof fn positions_give_notices(
-  found: Assessment,
+  sources: Upstream,
   state: State,
   wanted: Text?,
   id: Str,
   positions: [Size],
   notices: [Text],
 ) {
-  require found.is_of(state, wanted), are_positions(positions, found, id)
-  require assessment.are_numbers(positions, notices, found.faults.notices)
+  require sources.is_of(state, wanted), pick_upstream(positions, sources.counted, state, wanted, id)
+  require assessment.are_numbers(positions, notices, sources.counted)
   claim are_upstream(notices, state, wanted, id)
 
-  assessment.parts_are_true(found, state, wanted)
   prove every notice in notices { is_upstream(state, wanted, id, notice) }
   prove every notice: Text {
     if is_upstream(state, wanted, id, notice) { notices.has(notice) }
   } by {
-    prove found.faults.notices.has(notice)
+    prove sources.counted.has(notice)
   }
 }
 

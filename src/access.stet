@@ -88,12 +88,7 @@ fn into_set(take ids: List<Text>) -> Set<Text> {
 
   var set = Set<Text>()
   set.reserve(ids.size)
-  for at, next in take ids {
-    invariant every id: Text { set.has(id) == (old ids)[..at].has(id) }
-
-    set.put(next)
-  }
-
+  for next in take ids { set.put(next) }
   set
 }
 

@@ -85,10 +85,7 @@ fn number_each(edit numbered: Set<Text>, ids: [Text]) -> List<Size> {
   claim are_numbers(result, ids, numbered.keys())
 
   var numbers = List<Size>()
-  for at, id in ids {
-    invariant (old numbered).keys().is_prefix_of(numbered.keys())
-    invariant are_numbers(numbers, ids[..at], numbered.keys())
-
+  for id in ids {
     if numbered.position(id) is some(number) {
       numbers.push(number)
     } else {

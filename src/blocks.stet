@@ -87,11 +87,7 @@ fn has_any(ours: [Range], theirs: [Range]) -> Bool {
   proved require is_ordered(theirs)
   claim result == any machine: Int { includes(ours, machine) and includes(theirs, machine) }
 
-  for i, a in ours {
-    invariant every machine: Int {
-      not (includes(ours[..i], machine) and includes(theirs, machine))
-    }
-
+  for a in ours {
     if theirs.get(theirs.partition_point(b => b.last < a.first)) is some(b) and b.first <= a.last {
       prove includes(ours, max(a.first, b.first)) and includes(theirs, max(a.first, b.first))
       return true

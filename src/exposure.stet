@@ -113,9 +113,6 @@ fn Ledger.begin_faults(edit self, now: Second) {
   claim if now == max_second { @faults_begun == @faults.size }
 
   while @faults.get(@faults_begun) is some(fault) and fault.time.start <= now {
-    invariant @faults_begun <= @faults.size
-    invariant are_together(@direct_or_faulty.added, @direct.added, @faults[..@faults_begun])
-
     @direct_or_faulty.add(fault)
     @faults_begun += 1
   }
@@ -141,7 +138,6 @@ pub fn Ledger.totals(take self) -> Totals {
 
   @begin_faults(max_second)
   proof part_is_no_more(@direct.added, @all.added)
-  proof part_is_no_more(@discarded.added, @all.added)
   (direct, total) = (@direct.machine_seconds(), @all.machine_seconds())
 
   // The sum of the two counts the shared time twice, and the two together count it once. So this

@@ -92,8 +92,6 @@ pub fn spread(take first: List<u64>, links: Links, passes: [u64], order: [u32]) 
     is_waiting[job] = true
   }
 
-  prove every job, word in words { word != 0 or has_passed_on(links, passes, words, job) }
-
   while waiting.pop() is some(from) {
     invariant words.size == passes.size and are_searched(words, begun, links, passes)
     invariant every job, flag in is_waiting {

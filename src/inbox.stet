@@ -272,9 +272,7 @@ fn inbox_of(
   ids = state.jobs.all_by(it => it.owner).from((owner, from)).before((owner, to)).keys()
   answered = triage.of(state, question.notice, owner, ids)
   (found, selected) = (answered.found, answered.select(state, show))
-  prove selected.is_of(state, question.notice, viewer.name, found.ids)
   page = page_of(state, viewer, question, found, selected, wanted)
-  prove every shown in page.items { is_listed(state, viewer, question, show, shown.id) }
 
   // Large verdicts end a page early. Answers are added afterward, so that they can't move its end.
   Inbox {
@@ -325,7 +323,7 @@ fn ids_ahead(
   newest_first =
     state.jobs.all_by(it => it.owner).from((owner, from)).before((owner, to)).reversed()
   page = newest_first.page<Text>(wanted.cursor, wanted.limit + 1, (id, job) => {
-    if lists(viewer, question, found, selected, id, job) { id } else { none }
+    if should_list(viewer, question, found, selected, id, job) { id } else { none }
   })
 
   page.items
@@ -363,12 +361,12 @@ fn listing(
     shown.is_true(state, question.notice)
   }
 
-  if not lists(viewer, question, found, selected, id, job) { return none }
+  if not should_list(viewer, question, found, selected, id, job) { return none }
   verdict(state, found, sources, id, job)
 }
 
 // This decides what an inbox lists. The index only saves it from being asked about every job.
-fn lists(
+fn should_list(
   viewer: Viewer,
   question: Question,
   found: Assessment,

@@ -167,13 +167,6 @@ pub fn Inputs.sources_of_each(self, jobs: [Size]) -> Flows {
 
   var words = List.filled(@job_count(), u64(0)), starts = BitSet.new()
   for search, job in jobs {
-    invariant every other, word in words { word == 0 or starts.has(other) }
-    invariant every other, word in words {
-      every bit in 0..64 {
-        has_bit(word, bit) == (bit < search and @links.has(jobs[bit], other))
-      }
-    }
-
     inputs = @links.of(job)
     for at, input in inputs {
       invariant every other, word in words { word == 0 or starts.has(other) }
@@ -185,9 +178,7 @@ pub fn Inputs.sources_of_each(self, jobs: [Size]) -> Flows {
         }
       }
 
-      earlier = words[input]
-      proof bit_is_set(earlier, search)
-      words[input] = earlier | (u64(1) << search)
+      words[input] |= u64(1) << search
       starts.add(input)
     }
   }

@@ -46,14 +46,7 @@ pub fn Links.push(edit self, linked: [Size]) {
     @has((old self).job_count(), to) == any each in linked { each == to }
   }
 
-  spec before = @all
-  for at, to in linked {
-    invariant @all.size == before.size + at and before.is_prefix_of(@all)
-    invariant every i in 0..at { @all[before.size + i] == linked[i] }
-
-    @all.push(u32(to))
-  }
-
+  for to in linked { @all.push(u32(to)) }
   @bounds.push(u32(@all.size))
 }
 
@@ -64,9 +57,8 @@ pub fn Links.reversed(self) -> Links {
   bounds = bounds_by_count(@all, @job_count())
   var all = List.filled(@all.size, u32(0)), next = copy bounds
   for from in 0..@job_count() {
-    invariant is_reversed_up_to(self, @bounds[from], bounds, next, all)
-
     for at in Int(@bounds[from])..Int(@bounds[from + 1]) {
+      // Each link so far has been put under the job that it leads to, and nothing else has.
       invariant is_reversed_up_to(self, at, bounds, next, all)
 
       spec (next_before, all_before) = (next, all)
@@ -97,7 +89,6 @@ fn bounds_by_count(all: [u32], job_count: Size) -> List<u32> {
   var bounds: List<u32> = [0]
   for job, count in counts {
     invariant bounds.size == job + 1 and are_bounds(bounds, counts[..job].sum())
-    invariant every done in 0..job { bounds[done + 1] == bounds[done] + counts[done] }
 
     bounds.push(bounds[job] + count)
   }

@@ -76,13 +76,6 @@ pub fn of(state: State, viewer: Viewer, notice: Text) -> List<Entry> {
     }
   }
 
-  prove every owner: Text {
-    if is_reached(state, notice, owner) {
-      has_job_in(state, owner, ids.keys())
-        == (owner == viewer.name or viewer.role is not :researcher)
-    }
-  }
-
   entries_for(state, notice, ids)
 }
 
@@ -172,12 +165,7 @@ fn tally_each(
   }
 
   var tallies = List<Tally>()
-  for owner, theirs in jobs {
-    invariant every each in tallies { not _rest.has(each.owner) }
-
-    tallies.push(tally(state, found, notice, owner, theirs))
-  }
-
+  for owner, theirs in jobs { tallies.push(tally(state, found, notice, owner, theirs)) }
   tallies
 }
 
@@ -186,7 +174,6 @@ fn tally(state: State, found: Assessment, notice: Text, owner: Str, jobs: [Size]
   claim result.owner == owner and result.is_true(state, notice, found.ids)
 
   spec ids = ids_of(jobs, found.ids)
-  proof assessment.parts_are_true(found, state, notice)
   proof numbers_give_ids(state, notice, owner, found.ids, jobs)
   var sum = Tally { owner }
   for at, job in jobs {

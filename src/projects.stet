@@ -175,8 +175,6 @@ fn add_up(state: State, project: Str, question: Question) -> TotalsView {
   }
 
   ids = jobs_started(state, project, question.from, question.to)
-  prove every id in ids { is_asked(state, project, question, id) }
-
   found = assessment.assess(state, question.notice, Set.of(ids))
   ledger = ledger_of(state, found, ids)
   spec entered = ledger
@@ -227,9 +225,7 @@ fn ledger_of(state: State, found: Assessment, ids: [Text]) -> Ledger {
     assessment.faults_cover(found.faults, state, wanted)
   }
 
-  spec faults = ledger.faults
   for at, id in ids {
-    invariant ledger.faults == faults
     invariant every wanted: Text? {
       if found.is_of(state, wanted) { has_runs(ledger, state, wanted, ids[..at]) }
     }

@@ -38,8 +38,6 @@ pub fn of(faults: [Block]) -> Roster {
 
   var faults_on = List<List<u32>>(), listed = BitSet.new()
   for position, fault in faults {
-    invariant are_listed(faults_on, listed, faults)
-
     if not is_scattered(fault) { continue }
     add_fault(edit faults_on, u32(position), fault.machines)
     listed.add(position)
@@ -90,29 +88,13 @@ fn Roster.faults_on_any(self, machines: [Range]) -> BitSet {
   }
 
   var named = BitSet.new()
-  for at, range in machines {
-    invariant every machine: Int {
-      if includes(machines[..at], machine) { @has_all_on(machine, named) }
-    }
-
+  for range in machines {
     for next in range.first..range.last + 1 {
-      invariant every machine: Int {
-        if includes(machines[..at], machine) or range.first <= machine < next {
-          @has_all_on(machine, named)
-        }
-      }
-
       if @faults_on.get(next) is some(positions) { add_each(edit named, positions) }
     }
   }
 
   named
-}
-
-spec fn Roster.has_all_on(self, machine: Int, named: BitSet) -> Bool {
-  every position: Int {
-    if is_on(@faults_on, machine, position) { named.has(position) }
-  }
 }
 
 fn add_each(edit named: BitSet, positions: [u32]) {

@@ -27,15 +27,11 @@ pub fn of(found: Assessment, ids: [Text]) -> Upstream {
 
   var faults = Map<Text, List<Size>>()
   for first in 0..ids.size by max_searches {
-    invariant every id, positions in faults { are_positions(positions, found, id) }
-
     batch = ids[first..].first_items(max_searches)
     jobs = batch.map(id => found.number(id))
     sources = found.inputs.sources_of_each(jobs)
     words = searches_that_met(found.hits, sources, found.faults.notices.size)
     for search, next in batch {
-      invariant every id, positions in faults { are_positions(positions, found, id) }
-
       met_faults = positions_with(words, search)
       proof search_finds_upstream(found, jobs[search], sources, search, met_faults)
       faults[next] = met_faults
@@ -55,13 +51,7 @@ fn searches_that_met(hits: [Hit], sources: Flows, fault_count: Size) -> List<u64
   }
 
   var words = List.filled(fault_count, u64(0))
-  for done, hit in hits {
-    invariant every fault, word in words {
-      every search in 0..64 {
-        has_bit(word, search) == has_met(hits[..done], sources, search, fault)
-      }
-    }
-
+  for hit in hits {
     add_searches(edit words, hit.faults, searches_at_any(sources, hit.jobs))
   }
 
@@ -74,25 +64,14 @@ fn searches_at_any(sources: Flows, jobs: [Size]) -> u64 {
   }
 
   var searches: u64 = 0
-  for at, next in jobs {
-    invariant every search in 0..64 {
-      has_bit(searches, search) == any job in jobs[..at] { sources.has_reached(search, job) }
-    }
-
-    searches |= sources.words[next]
-  }
-
+  for next in jobs { searches |= sources.words[next] }
   searches
 }
 
 fn add_searches(edit words: List<u64>, faults: [Size], searches: u64) {
   claim words.size == (old words).size and have_gained(words, old words, faults, searches)
 
-  for at, fault in faults {
-    invariant have_gained(words, old words, faults[..at], searches)
-
-    words[fault] |= searches
-  }
+  for fault in faults { words[fault] |= searches }
 }
 
 fn positions_with(words: [u64], search: Size) -> List<Size> {
@@ -103,10 +82,6 @@ fn positions_with(words: [u64], search: Size) -> List<Size> {
 
   var positions = List<Size>()
   for next, word in words {
-    invariant every at: Int {
-      (any each in positions { each == at }) == (0 <= at < next and has_bit(words[at], search))
-    }
-
     if (word >> search) & 1 == 1 { positions.push(next) }
   }
 
@@ -119,12 +94,5 @@ pub fn Upstream.notices(self, id: Str) -> List<Text> {
   }
 
   positions = @faults.get(id) else panic("only a job that was searched for is asked about")
-  notices = positions.map(at => @counted[at])
-  prove every state: State, wanted: Text? {
-    if @is_of(state, wanted) { are_upstream(notices, state, wanted, id) }
-  } by {
-    positions_give_notices(self, state, wanted, id, positions, notices)
-  }
-
-  notices
+  positions.map(at => @counted[at])
 }

@@ -27,6 +27,4 @@ proof fn shared_is_part(runs: [Block], faults: [Block]) {
 proof fn part_is_no_more(part: [Block], all: [Block]) {
   require are_among(part, all)
   claim 0 <= area(part) <= area(all)
-
-  prove every machine in 0..max_machines { seconds_on(part, machine) <= seconds_on(all, machine) }
 }

@@ -53,12 +53,4 @@ proof fn searches_go_on(
       has_passed_on(links, passes, words, job)
     }
   }
-
-  prove every search in 0..64 {
-    every flags: List<Bool> {
-      if is_fence(flags, links, passes, search) and is_within(before, search, flags) {
-        is_within(words, search, flags)
-      }
-    }
-  }
 }

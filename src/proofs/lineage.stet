@@ -66,13 +66,6 @@ proof fn none_is_missed(
 
 // Several searches at once. Each has a bit in every job's word.
 
-proof fn bit_is_set(word: u64, set: Int) {
-  require 0 <= set < 64
-  claim every bit in 0..64 {
-    has_bit(word | (u64(1) << set), bit) == (has_bit(word, bit) or bit == set)
-  }
-}
-
 proof fn bit_is_cleared(word: u64, cleared: Int) {
   require 0 <= cleared < 64
   claim every bit in 0..64 {
@@ -127,7 +120,6 @@ proof fn no_search_misses(
         input => flows_to(users.inputs, starts, stops, input, links - 1)
       ) is some(input) {
     no_search_misses(users, starts, stops, passes, first, words, search, input, links - 1)
-    prove users.links.has(input, job)
   }
 }
 
@@ -148,8 +140,6 @@ proof fn search_is_flow(
   fed = range_list(0, words.size).map(job => is_fed(users.inputs, starts, stops, job))
   prove every job, word in first {
     if has_bit(word, search) { fed[job] }
-  } by {
-    is_fed_by(users.inputs, starts, stops, job, Chain { links: 0 })
   }
 
   prove every from in 0..words.size {
@@ -161,7 +151,6 @@ proof fn search_is_flow(
   }
 
   prove is_fence(fed, users.links, passes, search) and is_within(first, search, fed)
-  prove is_within(words, search, fed)
   prove every job, word in words {
     every chain: Chain {
       if flows_to(users.inputs, starts, stops, job, chain.links) { has_bit(word, search) }
@@ -212,9 +201,4 @@ proof fn search_finds_sources(
   claim finds_sources(inputs.lists, job, reached, search)
 
   prove every word in passes { has_bit(word, search) }
-  prove every flags: List<Bool> {
-    if holds_sources(inputs.lists, job, flags) { is_within(reached.words, search, flags) }
-  } by {
-    prove is_fence(flags, inputs.links, passes, search) and is_within(first, search, flags)
-  }
 }

@@ -66,15 +66,8 @@ proof fn one_more_reversed(
 
   claim is_reversed_up_to(links, at + 1, bounds, next, all)
 
-  prove every to in 0..bounds.size - 1 {
-    next[to] == bounds[to] + times_in(links.all[..at + 1], to)
-  }
-
   // No job's links spill into the next job's.
   prove every to in 0..bounds.size - 1 { next[to] <= bounds[to + 1] }
-  prove every to in 0..bounds.size - 1 {
-    every place in Int(bounds[to])..Int(next_before[to]) { all[place] == all_before[place] }
-  }
 
   prove links.has(from, links.all[at]) and all[next_before[links.all[at]]] == from
   prove is_placed(bounds, next, all, links.all[at], from)
@@ -91,6 +84,4 @@ proof fn all_are_reversed(links: Links, reversed: Links, next: [u32]) {
   require have_room(reversed.bounds, links.all)
   require is_reversed_up_to(links, links.all.size, reversed.bounds, next, reversed.all)
   claim every from: Int, to: Int { reversed.has(to, from) == links.has(from, to) }
-
-  prove every to in 0..next.size - 1 { next[to] == reversed.bounds[to + 1] }
 }

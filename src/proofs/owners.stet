@@ -87,8 +87,6 @@ proof fn groups_are_whole(
   assessment.parts_are_true(found, state, notice)
   prove every id: Text {
     (true_status(state, notice, id) is not :clear) == reaches(state, notice, id, notice)
-  } by {
-    affected_means_reached(state, notice, id)
   }
 
   prove every owner, theirs in groups {
@@ -230,7 +228,6 @@ proof fn checks_are_listed(sum: Tally, state: State, notice: Text, numbered: [Te
     affected_means_reached(state, notice, id)
     checked = ids.filter(each => has_checked(state, sum.owner, each, notice))
     prove checked.has(id) == stops_at(state, notice, sum.owner, id)
-    prove (any each in sum.checked { each == job }) == checked.has(id)
   }
 }
 

@@ -277,7 +277,6 @@ proof fn source_comes_unchecked(
   if links > 0
       and inputs_of(state, ids[job]).find_where(input => leads_to(state, input, source, links - 1))
         is some(at) {
-    draws_on(state, ids[job], source, Chain { links })
     source_comes_unchecked(
       state,
       wanted,

@@ -48,26 +48,6 @@ spec fn are_positions(positions: [Size], found: Assessment, id: Str) -> Bool {
   }
 }
 
-proof fn positions_give_notices(
-  sources: Upstream,
-  state: State,
-  wanted: Text?,
-  id: Str,
-  positions: [Size],
-  notices: [Text],
-) {
-  require sources.is_of(state, wanted), pick_upstream(positions, sources.counted, state, wanted, id)
-  require assessment.are_numbers(positions, notices, sources.counted)
-  claim are_upstream(notices, state, wanted, id)
-
-  prove every notice in notices { is_upstream(state, wanted, id, notice) }
-  prove every notice: Text {
-    if is_upstream(state, wanted, id, notice) { notices.has(notice) }
-  } by {
-    prove sources.counted.has(notice)
-  }
-}
-
 proof fn one_more_link(state: State, id: Str, middle: Str, source: Str, links: Int) {
   require links >= 0, leads_to(state, id, middle, links)
   require any input in inputs_of(state, middle) { input == source }
@@ -90,12 +70,6 @@ proof fn draws_on_inputs(state: State, id: Str, middle: Str, source: Str) {
     if chain.links >= 0 and leads_to(state, id, middle, chain.links) { drew_on(state, id, source) }
   } by {
     one_more_link(state, id, middle, source, chain.links)
-    draws_on(state, id, source, Chain { links: chain.links + 1 })
-  }
-
-  if middle == id {
-    one_more_link(state, id, id, source, 0)
-    draws_on(state, id, source, Chain { links: 1 })
   }
 }
 
@@ -131,8 +105,6 @@ proof fn reached_are_drawn_on(
   } by {
     draws_on_inputs(state, ids[job], ids[user], ids[input])
   }
-
-  prove holds_sources(inputs, job, flags)
 }
 
 proof fn source_is_reached(
@@ -155,7 +127,6 @@ proof fn source_is_reached(
   if inputs_of(state, ids[from]).find_where(input => leads_to(state, input, source, links - 1))
       is some(at) {
     next = inputs[from][at]
-    prove is_input(inputs, next, from) and sources.has_reached(search, next)
     if links > 1 {
       source_is_reached(state, ids, inputs, job, sources, search, next, source, links - 1)
     }

@@ -1,32 +1,21 @@
 // These tests run the real server on a simulated network, disk and clock.
 import json
 import tasks
-import time
 import server/access_test { Customer }
 import server/request_search
-import server/scenarios { Reply, TestClient, anonymous, as_user, kill, power_loss, start, wait }
+import server/scenarios { Reply, TestClient, anonymous, kill, power_loss, start, wait }
 import server/two_worlds
 import ./blocks
+import ./scenes/helpers {
+  OwnerEntry, TestAnswer, TestJob, account_json, add_user, answer, answer_of, at, clock, counts_in,
+  entries_in, ids_in, just_discarded, listed, log_in, notice_json, open_on, owners_in, post_notice,
+  says_no_jobs, study_job, try_answers, try_login, upload, upload_json,
+}
 
 with scenarios
 
-fn with_server(scene: fn()) {
+pub fn with_server(scene: fn()) {
   scenarios.run(main, settings: ["ADMIN_NAME=root", "ADMIN_PASSWORD=root password"], scene)
-}
-
-fn try_login(name: Str, password: Str) -> Reply {
-  anonymous().post("/login", json.object().put("name", name).put("password", password).finish())
-}
-
-fn log_in(name: Str) -> TestClient { as_user(name).with_login(try_login(name, "{name} password")) }
-
-fn account_json(name: Str, role: Str) -> Text {
-  json.object().put("name", name).put("password", "{name} password").put("role", role).finish()
-}
-
-fn add_user(root: TestClient, name: Str, role: Str = "researcher") -> TestClient {
-  expect root.post("/accounts", account_json(name, role)).status() == 201
-  log_in(name)
 }
 
 test "only an admin makes accounts, and names ignore case" {
@@ -236,28 +225,6 @@ test "a rack's machines are shown as a compact list" {
   })
 }
 
-// The time that's this many seconds after the start of 2027.
-fn at(seconds: Int) -> Text {
-  "{time.Timestamp.of(Moment.from_seconds(1_798_761_600 + seconds))}"
-}
-
-fn notice_json(machines: Str, start: Str, end: Str, allow_unknown: Bool = false) -> Text {
-  json.object()
-    .put("summary", "Bad memory")
-    .put("machines", machines)
-    .put("start", start)
-    .put("end", end)
-    .put("allow_unknown_machines", allow_unknown)
-    .finish()
-}
-
-// Returns the notice's id.
-fn post_notice(operator: TestClient, machines: Str, start: Int, end: Int) -> Text {
-  reply = operator.post("/notices", notice_json(machines, at(start), at(end), allow_unknown: true))
-  expect reply.status() == 201
-  reply.text_at("id")
-}
-
 test "a notice keeps the machines that were in its racks" {
   with_server(() => {
     root = log_in("root")
@@ -351,32 +318,6 @@ test "only an operator posts or withdraws a notice, and a second withdrawal chan
   })
 }
 
-data TestJob {
-  id: Text,
-  owner: Text = "ann",
-  project: Text = "climate",
-  machines: Text = "cn1",
-  start: Int = 0,
-  end: Int = 100,
-  inputs: List<Text> = [],
-}
-
-fn upload_json(jobs: [TestJob], replace: Bool = false) -> Text {
-  records = jobs.map(job => {
-    json.object()
-      .put("id", job.id)
-      .put("owner", job.owner)
-      .put("project", job.project)
-      .put("machines", job.machines)
-      .put("start", at(job.start))
-      .put("end", at(job.end))
-      .put("inputs", job.inputs)
-      .finish()
-  })
-
-  `{"jobs":[` + records.join(",") + `],"replace":` + "{replace}}"
-}
-
 test "only the scheduler uploads, and a repeated record changes nothing" {
   with_server(() => {
     root = log_in("root")
@@ -426,10 +367,6 @@ test "one bad record refuses the whole upload, and is named" {
 
     expect root.post("/jobs", upload_json([good])).int_at("added") == 1
   })
-}
-
-fn upload(scheduler: TestClient, jobs: [TestJob], replace: Bool = false) {
-  expect scheduler.post("/jobs", upload_json(jobs, replace)).status() == 200
 }
 
 // Posts a notice that has to be accepted, and returns its `machines_without_jobs`.
@@ -547,19 +484,6 @@ test "a repeated notice gets its first reply, though its rack has gone" {
     again = keyed.post("/notices", notice)
     expect again.status() == 201 and again.body == first.body
   })
-}
-
-// Returns each listed job's id and status, from all of the pages.
-fn listed(researcher: TestClient, query: Str = "") -> List<Text> {
-  var lines = List<Text>(), cursor = ""
-  loop {
-    page = json.parse(researcher.get("/inbox?cursor={cursor}&{query}").body)
-    for job in page.at("jobs").items() {
-      lines.push("{job.at("id").text()} {job.at("status").text()}")
-    }
-
-    cursor = page.at("next").opt_text() else return lines
-  }
 }
 
 test "a job is direct only if it shared both a machine and a moment with the fault" {
@@ -757,14 +681,6 @@ test "a project's leaders get its totals, and other researchers don't" {
   })
 }
 
-// The field is either true or left out.
-fn says_no_jobs(reply: Reply) -> Bool {
-  expect reply.status() == 200
-  if not reply.contains("no_jobs") { return false }
-  expect reply.json_at("no_jobs") == "true"
-  true
-}
-
 test "a project that no job has says so, for as long as that's true" {
   with_server(() => {
     root = log_in("root")
@@ -799,27 +715,6 @@ test "a project that no job has says so, for as long as that's true" {
     expect not says_no_jobs(ann.get("/projects")) and not says_no_jobs(root.get("/projects"))
   })
 }
-
-data TestAnswer { job: Text, checked: List<Text> = [], discarded: Bool = false, note: Text? = none }
-TestAnswer is json.Json
-
-fn try_answers(owner: TestClient, entries: [TestAnswer]) -> Reply {
-  owner.post("/answers", `{"answers":` + json.encode(entries) + "}")
-}
-
-fn answer(owner: TestClient, entries: [TestAnswer]) {
-  reply = try_answers(owner, entries)
-  expect reply.status() == 200 and reply.body == json.object().put("saved", entries.size).finish()
-}
-
-// Returns the job's answer as JSON, if it has one.
-fn answer_of(reader: TestClient, id: Str) -> Text? {
-  job = reader.get("/jobs/{id}")
-  expect job.status() == 200
-  if job.contains(`"answer"`) { job.json_at("answer") } else { none }
-}
-
-const just_discarded = `{"checked":[],"discarded":true}`
 
 test "an entry replaces a job's whole answer, and one that says nothing removes it" {
   with_server(() => {
@@ -922,10 +817,6 @@ test "an answer is gone for good once its job's record changes, and not before" 
   })
 }
 
-fn open_on(reader: TestClient, id: Str) -> List<Text> {
-  json.decode<List<Text>>(reader.get("/jobs/{id}").json_at("open_notices"))
-}
-
 test "a notice stays open until its owner has checked it on every chain by which it comes" {
   with_server(() => {
     root = log_in("root")
@@ -1005,22 +896,6 @@ test "the discarded total counts affected jobs' time once, whoever owns them" {
 // A study of five jobs, which its owners work through. Each stage goes on from the one before.
 
 data Study { root: TestClient, ann: TestClient, bob: TestClient, n: Text, m: Text = "" }
-
-// The second at this time on 2027-01-02.
-fn clock(hour: Int, minute: Int = 0) -> Int { 86_400 + hour * 3_600 + minute * 60 }
-
-fn study_job(id: Str, machines: Str, start: Int, take inputs: List<Text> = []) -> TestJob {
-  TestJob { id, project: "p", machines, start, end: start + 3_600, inputs }
-}
-
-fn ids_in(owner: TestClient, query: Str) -> Text {
-  listed(owner, query).map(line => "{line.cut(' ').0}").join(" ")
-}
-
-fn counts_in(owner: TestClient, query: Str = "") -> List<Int> {
-  page = owner.get("/inbox?{query}")
-  [page.int_at("direct_jobs"), page.int_at("downstream_jobs"), page.int_at("open_jobs")]
-}
 
 fn Study.discarded(self, query: Str = "") -> Int {
   @ann.get("/projects/p/totals?{query}").int_at("machine_seconds.discarded")
@@ -1149,20 +1024,6 @@ test "a researcher works through an inbox, as notices and records keep coming" {
     study.be_refused()
     study.get_a_late_input()
   })
-}
-
-data OwnerEntry { owner: Text, direct_jobs: Int, downstream_jobs: Int, open_jobs: Int }
-OwnerEntry is json.Json
-
-fn entries_in(reader: TestClient, notice: Str) -> List<OwnerEntry> {
-  json.decode_strict<List<OwnerEntry>>(reader.get("/notices/{notice}").json_at("owners"))
-}
-
-// Writes each entry as "owner direct/downstream/open".
-fn owners_in(reader: TestClient, notice: Str) -> Text {
-  entries_in(reader, notice)
-    .map(entry => "{entry.owner} {entry.direct_jobs}/{entry.downstream_jobs}/{entry.open_jobs}")
-    .join(", ")
 }
 
 test "a notice shows whom it hit and who has yet to answer, as answers and records keep coming" {

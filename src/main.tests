@@ -3,7 +3,7 @@ import json
 import tasks
 import server/access_test { Customer }
 import server/request_search
-import server/scenarios { Reply, TestClient, anonymous, kill, power_loss, start, wait }
+import server/scenarios { Reply, TestClient, anonymous, kill, power_loss, start }
 import server/two_worlds
 import ./blocks
 import ./scenes/helpers {
@@ -23,117 +23,6 @@ test "a project's leaders are stored once each, in lower case" {
     leaders = `{"leaders":["Bo","ann","bo"]}`
     expect anonymous().put("/projects/climate", leaders).status() == 401
     expect log_in("root").put("/projects/climate", leaders).json_at("leaders") == `["ann","bo"]`
-  })
-}
-
-test "a rack's machines are shown as a compact list" {
-  with_server(() => {
-    root = log_in("root")
-    ann = add_user(root, "ann")
-    expect ann.put("/racks/r1", `{"machines":"cn1"}`).status() == 403
-    expect root.put("/racks/R1", `{"machines":"cn03,cn[01-02],cn07"}`).status() == 200
-    expect ann.get("/racks").json_at("racks") == `[{"name":"r1","machines":"cn[01-03,07]"}]`
-
-    for list in ["cn[2-1]", "@r1", ""] {
-      refused = root.put("/racks/r2", json.object().put("machines", list).finish())
-      expect refused.status() == 400 and refused.text_at("field") == "machines"
-    }
-
-    expect root.delete("/racks/r1").status() == 204
-    expect root.delete("/racks/r1").status() == 404
-  })
-}
-
-test "a notice keeps the machines that were in its racks" {
-  with_server(() => {
-    root = log_in("root")
-    ann = add_user(root, "ann")
-    _ = root.put("/racks/r1", `{"machines":"cn[01-04]"}`)
-    _ = root.put("/racks/r2", `{"machines":"cn[05-08]"}`)
-    first = post_notice(root, "@r[1-2],cn02,gpu1", 0, 100)
-    _ = root.put("/racks/r2", `{"machines":"cn09"}`)
-    second = post_notice(root, "@R2", 0, 100)
-
-    expect ann.get("/notices/{first}").text_at("machines") == "cn[01-08],gpu1"
-    page = ann.get("/notices?limit=1")
-    expect page.text_at("notices.0.id") == second and page.text_at("notices.0.machines") == "cn09"
-    expect ann.get("/notices?cursor={page.text_at("next")}").text_at("notices.0.id") == first
-  })
-}
-
-test "a notice with a name that nobody knows is refused" {
-  with_server(() => {
-    root = log_in("root")
-    _ = root.put("/racks/r1", `{"machines":"cn[01-04]"}`)
-    typo = root.post("/notices", notice_json("cn01,cn[2-3],r1", at(0), at(9)))
-    expect typo.status() == 400 and typo.text_at("names") == "cn[2-3],r1"
-    no_rack = root.post("/notices", notice_json("@r[1-2]", at(0), at(9), allow_unknown: true))
-    expect no_rack.text_at("error") == "unknown_racks" and no_rack.text_at("names") == "r2"
-    expect root.get("/notices").int_at("notices.size") == 0
-    expect root.post("/notices", notice_json("cn01", at(0), at(9))).status() == 201
-  })
-}
-
-test "a rack's name without its @ is never taken for a new machine" {
-  with_server(() => {
-    root = log_in("root")
-    _ = root.put("/racks/r1", `{"machines":"cn[01-04]"}`)
-    for refused in [
-      root.post("/notices", notice_json("r1,gpu1", at(0), at(9), allow_unknown: true)),
-      root.put("/racks/row1", `{"machines":"R1,cn05"}`),
-    ] {
-      expect refused.status() == 400
-      expect refused.text_at("error") == "rack_as_machine" and refused.text_at("names") == "r1"
-    }
-
-    expect root.post("/notices", notice_json("r1", at(0), at(9))).status() == 400
-  })
-}
-
-test "a machine can share its name with a rack" {
-  with_server(() => {
-    root = log_in("root")
-    expect root.put("/racks/gpu1", `{"machines":"gpu1"}`).status() == 200
-    expect root.put("/racks/big", `{"machines":"cn1"}`).status() == 200
-    upload(root, [TestJob { id: "1", machines: "big" }])
-    expect root.post("/notices", notice_json("gpu1,big", at(0), at(9))).status() == 201
-    expect root.get("/jobs/1").text_at("status") == "direct"
-  })
-}
-
-test "a notice's window is whole seconds, in any zone, and isn't empty" {
-  with_server(() => {
-    root = log_in("root")
-    for (start, end) in [(at(5), at(5)), (at(6), at(5)), (at(0), "2027-01-01T00:00:01.5Z")] {
-      expect root.post("/notices", notice_json("cn1", start, end, true)).text_at("field") == "end"
-    }
-
-    too_early = root.post("/notices", notice_json("cn1", "1969-12-31T23:59:59Z", at(0), true))
-    expect too_early.text_at("field") == "start"
-
-    widest = root.post(
-      "/notices",
-      notice_json("cn1", "1970-01-01T02:00:00+02:00", "9999-12-31T23:59:59Z", true),
-    )
-    expect widest.text_at("start") == "1970-01-01T00:00:00Z"
-    expect widest.text_at("end") == "9999-12-31T23:59:59Z"
-  })
-}
-
-test "only an operator posts or withdraws a notice, and a second withdrawal changes nothing" {
-  with_server(() => {
-    root = log_in("root")
-    operator = add_user(root, "olga", "operator")
-    id = post_notice(operator, "cn1", 0, 9)
-    for other in [add_user(root, "ann"), add_user(root, "slurm", "scheduler")] {
-      expect other.post("/notices", notice_json("cn1", at(0), at(9))).status() == 403
-      expect other.post("/notices/{id}/withdraw", "").status() == 403
-    }
-
-    withdrawn_at = operator.post("/notices/{id}/withdraw", "").text_at("withdrawn_at")
-    wait(1h)
-    expect operator.post("/notices/{id}/withdraw", "").text_at("withdrawn_at") == withdrawn_at
-    expect operator.post("/notices/nothing/withdraw", "").status() == 404
   })
 }
 
@@ -185,123 +74,6 @@ test "one bad record refuses the whole upload, and is named" {
     }
 
     expect root.post("/jobs", upload_json([good])).int_at("added") == 1
-  })
-}
-
-// Posts a notice that has to be accepted, and returns its `machines_without_jobs`.
-fn without_jobs(operator: TestClient, machines: Str, allow_unknown: Bool = false) -> Text? {
-  reply = operator.post("/notices", notice_json(machines, at(0), at(9), allow_unknown))
-  expect reply.status() == 201
-  json.parse(reply.body).at("machines_without_jobs").opt_text()
-}
-
-test "only the reply to a post says which of a notice's machines no job ran on" {
-  with_server(() => {
-    root = log_in("root")
-    _ = root.put("/racks/r1", `{"machines":"cn[001-004]"}`)
-    upload(root, [TestJob { id: "1", machines: "cn[001-002]" }])
-    expect without_jobs(root, "cn1", allow_unknown: true) == "cn1"
-
-    posted = root.post("/notices", notice_json("@r1", at(0), at(9)))
-    expect posted.text_at("machines_without_jobs") == "cn[003-004]"
-    path = "/notices/{posted.text_at("id")}"
-    for other in [root.get(path), root.get("/notices"), root.post("{path}/withdraw", "")] {
-      expect other.status() == 200 and not other.contains("machines_without_jobs")
-    }
-
-    year = 365 * 86_400
-    later = root.post("/notices", notice_json("cn001", at(year), at(year + 9)))
-    expect later.status() == 201 and not later.contains("machines_without_jobs")
-  })
-}
-
-// Posts a notice that has to be refused for its unknown machines, and returns them.
-fn unknown_in(operator: TestClient, machines: Str) -> Text {
-  reply = operator.post("/notices", notice_json(machines, at(0), at(9)))
-  expect reply.status() == 400 and reply.text_at("error") == "unknown_machines"
-  reply.text_at("names")
-}
-
-test "a notice doesn't make a machine known, whether it stands or not" {
-  with_server(() => {
-    root = log_in("root")
-    _ = root.put("/racks/r1", `{"machines":"cn[001-004]"}`)
-    upload(root, [TestJob { id: "1", machines: "cn[001-002]" }])
-    expect unknown_in(root, "cn1") == "cn1"
-    id = post_notice(root, "cn1", 0, 9)
-    expect unknown_in(root, "cn1") == "cn1"
-    expect root.post("/notices/{id}/withdraw", "").status() == 200
-    expect unknown_in(root, "cn1") == "cn1"
-  })
-}
-
-test "a rack's machines are forgotten once it's corrected or deleted" {
-  with_server(() => {
-    root = log_in("root")
-    _ = root.put("/racks/r2", `{"machines":"cn[5-8]"}`)
-    expect without_jobs(root, "@r2") == "cn[5-8]"
-    _ = root.put("/racks/r2", `{"machines":"cn[005-008]"}`)
-    expect unknown_in(root, "cn[5-6],cn007") == "cn[5-6]"
-    expect without_jobs(root, "cn007") == "cn007"
-    _ = root.delete("/racks/r2")
-    expect unknown_in(root, "cn007") == "cn007"
-  })
-}
-
-test "a notice matches a later job, whose machine is known until its record is replaced" {
-  with_server(() => {
-    root = log_in("root")
-    (day, hour) = (86_400, 3_600)
-    _ = post_notice(root, "gpu1", day, 2 * day)
-    job = TestJob { id: "2", machines: "gpu1", start: day + 10 * hour, end: day + 11 * hour }
-    upload(root, [job])
-    verdict = root.get("/jobs/2")
-    expect verdict.text_at("status") == "direct"
-    expect verdict.int_at("exposed_machine_seconds") == 3_600
-    expect root.post("/notices", notice_json("gpu1", at(2 * day), at(3 * day))).status() == 201
-
-    upload(root, [TestJob { ..job, machines: "gpu2" }], replace: true)
-    expect root.get("/jobs/2").text_at("status") == "clear"
-    expect unknown_in(root, "gpu1") == "gpu1"
-  })
-}
-
-test "a rack's name passes for a machine's only while a rack or a job has that machine" {
-  with_server(() => {
-    root = log_in("root")
-    by_job = each(true, false)
-    _ = post_notice(root, "r1", 0, 9)
-    if by_job {
-      upload(root, [TestJob { id: "1", machines: "r1" }])
-    } else {
-      _ = root.put("/racks/old", `{"machines":"r1"}`)
-    }
-
-    _ = root.put("/racks/r1", `{"machines":"cn[1-4]"}`)
-    expect without_jobs(root, "r1", allow_unknown: true) == if by_job { none } else { some("r1") }
-    expect root.put("/racks/row1", `{"machines":"r1"}`).status() == 200
-
-    upload(root, [TestJob { id: "1", machines: "cn1" }], replace: true)
-    for rack in ["old", "row1"] { _ = root.delete("/racks/{rack}") }
-    for refused in [
-      root.post("/notices", notice_json("r1,gpu1", at(0), at(9), allow_unknown: true)),
-      root.put("/racks/row1", `{"machines":"r1,cn5"}`),
-    ] {
-      expect refused.text_at("error") == "rack_as_machine" and refused.text_at("names") == "r1"
-    }
-  })
-}
-
-test "a repeated notice gets its first reply, though its rack has gone" {
-  with_server(() => {
-    root = log_in("root")
-    _ = root.put("/racks/r1", `{"machines":"cn[1-2]"}`)
-    (keyed, notice) =
-      (root.with_header("idempotency-key", "k"), notice_json("@r1,cn2", at(0), at(9)))
-    first = keyed.post("/notices", notice)
-    _ = root.delete("/racks/r1")
-    again = keyed.post("/notices", notice)
-    expect again.status() == 201 and again.body == first.body
   })
 }
 

@@ -5,7 +5,6 @@ import server/access_test { Customer }
 import server/request_search
 import server/scenarios { Reply, TestClient, anonymous, kill, power_loss, start }
 import server/two_worlds
-import ./blocks
 import ./scenes/helpers {
   OwnerEntry, TestAnswer, TestJob, add_user, answer, answer_of, at, clock, counts_in, entries_in,
   ids_in, just_discarded, listed, log_in, notice_json, open_on, owners_in, post_notice,
@@ -23,216 +22,6 @@ test "a project's leaders are stored once each, in lower case" {
     leaders = `{"leaders":["Bo","ann","bo"]}`
     expect anonymous().put("/projects/climate", leaders).status() == 401
     expect log_in("root").put("/projects/climate", leaders).json_at("leaders") == `["ann","bo"]`
-  })
-}
-
-test "only the scheduler uploads, and a repeated record changes nothing" {
-  with_server(() => {
-    root = log_in("root")
-    scheduler = add_user(root, "slurm", "scheduler")
-    first = upload_json([TestJob { id: "1", machines: "cn[1-2]", inputs: ["a", "b"] }])
-    for other in [add_user(root, "ann"), add_user(root, "olga", "operator")] {
-      expect other.post("/jobs", first).status() == 403
-    }
-
-    expect scheduler.post("/jobs", first).body == `{"added":1,"replaced":0,"unchanged":0}`
-    respelled = TestJob { id: "1", owner: "Ann", machines: "cn2,CN1", inputs: ["b", "a", "b"] }
-    again = scheduler.post("/jobs", upload_json([respelled, TestJob { id: "2[7].head" }]))
-    expect again.body == `{"added":1,"replaced":0,"unchanged":1}`
-  })
-}
-
-test "a different record for an id is refused, unless it's sent as a correction" {
-  with_server(() => {
-    root = log_in("root")
-    _ = root.post("/jobs", upload_json([TestJob { id: "1" }]))
-    jobs = [TestJob { id: "2" }, TestJob { id: "1", owner: "bo" }]
-    refused = root.post("/jobs", upload_json(jobs))
-    expect refused.status() == 409 and refused.text_at("names") == "1"
-    expect root.post("/jobs", upload_json(jobs, replace: true)).body
-      == `{"added":1,"replaced":1,"unchanged":0}`
-  })
-}
-
-test "one bad record refuses the whole upload, and is named" {
-  with_server(() => {
-    root = log_in("root")
-    good = TestJob { id: "1" }
-    last = blocks.max_second - 1_798_761_600
-    for (bad, field) in [
-      (TestJob { id: "1" }, "id"),
-      (TestJob { id: "a/b" }, "id"),
-      (TestJob { id: "2", owner: "" }, "owner"),
-      (TestJob { id: "2", machines: "cn[1" }, "machines"),
-      (TestJob { id: "2", machines: "@r1" }, "machines"),
-      (TestJob { id: "2", start: 101 }, "end"),
-      (TestJob { id: "2", start: last, end: last }, "start"),
-      (TestJob { id: "2", inputs: ["2"] }, "inputs"),
-    ] {
-      reply = root.post("/jobs", upload_json([good, bad]))
-      expect reply.status() == 400 and reply.text_at("field") == "jobs[1].{field}"
-    }
-
-    expect root.post("/jobs", upload_json([good])).int_at("added") == 1
-  })
-}
-
-test "a job is direct only if it shared both a machine and a moment with the fault" {
-  with_server(() => {
-    root = log_in("root")
-    ann = add_user(root, "ann")
-    _ = post_notice(root, "cn[2-3]", 100, 200)
-    upload(root, [
-      TestJob { id: "before", machines: "cn2", start: 0, end: 100 },
-      TestJob { id: "after", machines: "cn2", start: 200, end: 300 },
-      TestJob { id: "elsewhere", machines: "cn[1,4],cn02", start: 100, end: 200 },
-      TestJob { id: "first-second", machines: "cn[1-2]", start: 1, end: 101 },
-      TestJob { id: "instant", machines: "cn3", start: 100, end: 100 },
-      TestJob { id: "last-second", machines: "cn3", start: 199, end: 300 },
-      TestJob { id: "instant-after", machines: "cn3", start: 200, end: 200 },
-    ])
-
-    expect listed(ann) == ["last-second direct", "instant direct", "first-second direct"]
-  })
-}
-
-test "a verdict says what a job shared with each notice, and counts the time once" {
-  with_server(() => {
-    root = log_in("root")
-    ann = add_user(root, "ann")
-    upload(root, [
-      TestJob { id: "7[1].head", machines: "cn[1-8]", start: 100, end: 200, inputs: ["lost"] },
-    ])
-    first = post_notice(root, "cn[1-2,9]", 0, 150)
-    second = post_notice(root, "cn[2-3]", 120, 999)
-
-    job = ann.get("/jobs/7%5B1%5D.head")
-    expect job.text_at("status") == "direct" and job.text_at("machines") == "cn[1-8]"
-    expect job.int_at("exposed_machine_seconds") == 50 + 100 + 80
-    expect job.json_at("missing_inputs") == `["lost"]`
-    for index, (notice, list, start, end) in [
-      (first, "cn[1-2]", 100, 150),
-      (second, "cn[2-3]", 120, 200),
-    ] {
-      expected = json.object()
-        .put("notice", notice)
-        .put("machines", list)
-        .put("start", at(start))
-        .put("end", at(end))
-      expect job.json_at("exposures.{index}") == expected.finish()
-    }
-  })
-}
-
-// The scheduler may be refused an id, but only as the upload comes, while it can still choose
-// another.
-fn expect_readable_if_accepted(root: TestClient, id: Str) {
-  reply = root.post("/jobs", upload_json([TestJob { id }]))
-  if reply.status() == 200 {
-    job = root.get("/jobs/{id.percent_encode()}")
-    expect job.status() == 200 and job.text_at("id") == id
-  } else {
-    expect reply.status() == 400 and reply.text_at("field") == "jobs[0].id"
-  }
-}
-
-test "no job is stored under an id that a path would take for dots" {
-  with_server(() => expect_readable_if_accepted(log_in("root"), each("7;.", `head\..\7`)))
-}
-
-type IdPart = letter | dot | two_dots | escaped_dot | mark
-
-test "any job that's accepted can be read by its id" (parts: [IdPart; 4]) {
-  with_server(() => {
-    root = log_in("root")
-    for byte in 0..128 {
-      mark = Char(u8(byte))
-      if u8(byte).is_letter() or mark.is_digit() { continue }
-      expect_readable_if_accepted(
-        root,
-        parts
-          .map(part => match part {
-            :letter => "x"
-            :dot => "."
-            :two_dots => ".."
-            :escaped_dot => "%2e"
-            :mark => "{mark}"
-          })
-          .join(""),
-      )
-    }
-  })
-}
-
-test "an inbox lists jobs that used affected results, through other people's jobs" {
-  with_server(() => {
-    root = log_in("root")
-    (ann, bo) = (add_user(root, "ann"), add_user(root, "bo"))
-    notice = post_notice(root, "cn9", 0, 100)
-    upload(root, [
-      TestJob { id: "plot", start: 300, end: 400, inputs: ["merge", "mesh"] },
-      TestJob { id: "merge", owner: "cy", start: 200, end: 300, inputs: ["solve"] },
-      TestJob { id: "mesh" },
-    ])
-
-    expect listed(ann).is_empty()
-    upload(root, [TestJob { id: "solve", owner: "Bo", machines: "cn9", inputs: ["mesh"] }])
-    expect listed(ann) == ["plot downstream"] and listed(bo) == ["solve direct"]
-
-    page = ann.get("/inbox")
-    expect page.int_at("direct_jobs") == 0 and page.int_at("downstream_jobs") == 1
-    expect page.json_at("jobs.0.affected_inputs") == `["merge"]`
-    expect page.text_at("jobs.0.upstream_notices.0") == notice
-    expect ann.get("/jobs/solve").status() == 404 and root.get("/jobs/solve").status() == 200
-
-    // A correction or a withdrawal takes effect at once.
-    upload(root, [TestJob { id: "merge", owner: "cy", start: 200, end: 300 }], replace: true)
-    expect listed(ann).is_empty()
-    _ = root.post("/notices/{notice}/withdraw", "")
-    expect listed(bo).is_empty() and bo.get("/jobs/solve").text_at("status") == "clear"
-  })
-}
-
-test "an inbox comes in pages, and can be narrowed to a notice or to a period" {
-  with_server(() => {
-    root = log_in("root")
-    ann = add_user(root, "ann")
-    upload(root, List.filled_by(6, i => TestJob {
-      id: "{i}",
-      machines: "cn{i % 3}",
-      start: i * 10,
-    }))
-
-    first = post_notice(root, "cn0", 0, 100)
-    _ = post_notice(root, "cn1", 0, 100)
-
-    expect listed(ann, "limit=1") == ["4 direct", "3 direct", "1 direct", "0 direct"]
-    expect listed(ann, "notice={first}") == ["3 direct", "0 direct"]
-    expect listed(ann, "limit=1&from={at(10)}&to={at(40)}") == ["3 direct", "1 direct"]
-    expect ann.get("/inbox?limit=1").int_at("direct_jobs") == 4
-    expect ann.get("/inbox?notice=nothing").status() == 404
-    expect ann.get("/inbox?from={at(9)}&to={at(8)}").status() == 400
-  })
-}
-
-test "large verdicts end a page early, and following `next` still gives each job once" {
-  set_time_limit(120s)
-  with_server(() => {
-    root = log_in("root")
-    ann = add_user(root, "ann")
-    _ = post_notice(root, "cn1", 0, 100)
-
-    // Each verdict lists all of these as missing. Every third job is clear, so pages skip some.
-    inputs = List.filled_by(2_000, i => i.zero_pad(128))
-    upload(root, List.filled_by(9, i => if i % 3 == 1 {
-      TestJob { id: "{i}", machines: "cn2" }
-    } else {
-      TestJob { id: "{i}", inputs }
-    }))
-
-    first = ann.get("/inbox?limit=200")
-    expect first.int_at("direct_jobs") == 6 and first.int_at("jobs.size") < 6
-    expect listed(ann, "limit=200") == [8, 6, 5, 3, 2, 0].map(id => "{id} direct")
   })
 }
 

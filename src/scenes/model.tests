@@ -50,7 +50,7 @@ type Event =
   | entry(ModelEntry)
 
 // What's asked after an event. `notice` picks one of those posted so far, even if it's withdrawn.
-data Question {
+data ModelQuestion {
   notice: Slot? = none,
   from: Tick? = none,
   period: Tick? = none,
@@ -316,7 +316,7 @@ fn Model.expect_verdict(self, verdict: json.Node, job: ModelJob, counted: [Model
 // A question, as a query string and as the notices and the jobs that it's about.
 data Asked { query: Text, counted: List<ModelNotice>, jobs: List<ModelJob> }
 
-fn Model.ask(self, question: Question) -> Asked {
+fn Model.ask(self, question: ModelQuestion) -> Asked {
   var asked = Asked {
     query: "",
     counted: @notices.filter(notice => notice.stands),
@@ -417,13 +417,13 @@ fn Model.expect_jobs(self, client: TestClient, owner: Str) {
       continue
     }
 
-    @expect_verdict(json.parse(reply.body).root(), job, @ask(Question {}).counted)
+    @expect_verdict(json.parse(reply.body).root(), job, @ask(ModelQuestion {}).counted)
     expect reply.text_at("machines") == list_of(Set.of(job.nodes.both()))
     expect reply.json_at("inputs") == json.encode(ids_of(job.inputs()))
   }
 }
 
-fn expect_as_modeled(steps: [(Event, Question)]) {
+fn expect_as_modeled(steps: [(Event, ModelQuestion)]) {
   with_server(() => {
     root = log_in("root")
     (ann, bo) = (add_user(root, "ann"), add_user(root, "bo"))
@@ -433,7 +433,7 @@ fn expect_as_modeled(steps: [(Event, Question)]) {
     for (event, question) in steps {
       model.apply(clients, event)
       for notice in model.notices { model.expect_owners(clients, notice) }
-      for asked in [model.ask(Question {}), model.ask(question)] {
+      for asked in [model.ask(ModelQuestion {}), model.ask(question)] {
         for show in ["", "open", "first"] {
           model.expect_inbox(ann, "ann", asked, show, question.limit)
           model.expect_inbox(bo, "bo", asked, show, question.limit)
@@ -449,7 +449,7 @@ fn expect_as_modeled(steps: [(Event, Question)]) {
 }
 
 test "every verdict and total matches the model, in whatever order things arrive" (
-  steps: [(Event, Question); 20],
+  steps: [(Event, ModelQuestion); 20],
 ) {
   set_time_limit(5m)
   expect_as_modeled(steps)
@@ -460,16 +460,16 @@ test "every verdict and total matches the model, in whatever order things arrive
 test "what answers leave open matches the model" (
   jobs: [ModelJob; 6],
   postings: [Posting; 3],
-  entries: [(ModelEntry, Question); 6],
+  entries: [(ModelEntry, ModelQuestion); 6],
 ) {
   set_time_limit(5m)
-  var steps = List<(Event, Question)>()
+  var steps = List<(Event, ModelQuestion)>()
   for slot, job in jobs {
-    steps.push((:record(ModelJob { ..job, slot: Slot(slot) }), Question {}))
+    steps.push((:record(ModelJob { ..job, slot: Slot(slot) }), ModelQuestion {}))
   }
 
   for posting in postings {
-    steps.push((:notice(Posting { ..posting, rack: none }), Question {}))
+    steps.push((:notice(Posting { ..posting, rack: none }), ModelQuestion {}))
   }
 
   for (entry, question) in entries { steps.push((:entry(entry), question)) }

@@ -187,3 +187,15 @@ test "users change their own passwords" {
     expect try_login("ann", "my own one").status() == 200
   })
 }
+
+test "logging out ends just that token, even after a restart" {
+  with_server(() => {
+    (first, second) = (add_user(log_in("root"), "ann"), log_in("ann"))
+    expect first.post("/logout", "").status() == 204
+    expect first.get("/inbox").status() == 401 and second.get("/inbox").status() == 200
+
+    kill()
+    start([])
+    expect first.get("/inbox").status() == 401 and second.get("/inbox").status() == 200
+  })
+}

@@ -3,8 +3,8 @@ import json
 import server/scenarios { anonymous }
 import ../main { with_server }
 import ./helpers {
-  TestAnswer, TestJob, add_user, answer, answer_of, just_discarded, listed, log_in, open_on,
-  post_notice, try_answers, upload, upload_json,
+  TestAnswer, TestJob, add_user, answer, answer_of, counts_in, just_discarded, listed, log_in,
+  open_on, post_notice, try_answers, upload, upload_json,
 }
 
 with scenarios
@@ -155,5 +155,22 @@ test "an open job in a cycle is never first, and a check opens the way" {
     for show in ["new", "", "Open", "open,first"] {
       expect ann.get("/inbox?show={show}").status() == 400
     }
+  })
+}
+
+test "a check also closes a notice that a late record brings by another input" {
+  with_server(() => {
+    root = log_in("root")
+    ann = add_user(root, "ann")
+    upload(root, [
+      TestJob { id: "a", end: 10 },
+      TestJob { id: "b", machines: "cn2", start: 20, end: 30, inputs: ["a", "x"] },
+    ])
+
+    answer(ann, [TestAnswer { job: "b", checked: [post_notice(root, "cn1", 0, 20)] }])
+    upload(root, [TestJob { id: "x", owner: "bob", start: 10, end: 20 }])
+    b = ann.get("/jobs/b")
+    expect b.json_at("affected_inputs") == `["a","x"]` and b.json_at("missing_inputs") == "[]"
+    expect open_on(ann, "b").is_empty() and counts_in(ann) == [1, 1, 1]
   })
 }

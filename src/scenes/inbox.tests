@@ -2,7 +2,7 @@
 import json
 import server/scenarios
 import ../main { with_server }
-import ./helpers { TestJob, add_user, at, listed, log_in, post_notice, upload }
+import ./helpers { TestJob, add_user, at, counts_in, ids_in, listed, log_in, post_notice, upload }
 
 with scenarios
 
@@ -122,5 +122,65 @@ test "large verdicts end a page early, and following `next` still gives each job
     first = ann.get("/inbox?limit=200")
     expect first.int_at("direct_jobs") == 6 and first.int_at("jobs.size") < 6
     expect listed(ann, "limit=200") == [8, 6, 5, 3, 2, 0].map(id => "{id} direct")
+  })
+}
+
+// The page takes four batches of searches, and the second notice hits the first job of the second.
+test "each job on a full page gets its own upstream notices" {
+  with_server(() => {
+    root = log_in("root")
+    ann = add_user(root, "ann")
+    upload(root, List.filled_by(201, i => TestJob {
+      id: "{i}",
+      machines: "cn{i}",
+      start: i,
+      end: i + 1,
+      inputs: if i == 0 { [] } else { ["{i - 1}"] },
+    }))
+
+    (n, m) = (post_notice(root, "cn0", 0, 1), post_notice(root, "cn136", 136, 137))
+    page = ann.get("/inbox?limit=200")
+    expect counts_in(ann, "limit=200") == [2, 199, 201] and page.int_at("jobs.size") == 200
+    for id in 1..=200 {
+      expected: List<Text> = if id > 136 { [n, m] } else { [n] }
+      expect page.text_at("jobs.{200 - id}.id") == "{id}"
+      expect page.json_at("jobs.{200 - id}.upstream_notices") == json.encode(expected)
+    }
+
+    last = ann.get("/inbox?limit=200&cursor={page.text_at("next")}")
+    expect last.int_at("jobs.size") == 1 and last.text_at("jobs.0.id") == "0"
+    expect last.json_at("jobs.0.upstream_notices") == "[]" and not last.contains(`"next"`)
+  })
+}
+
+test "a job that's corrected to a start past the cursor is only on a new first page" {
+  with_server(() => {
+    root = log_in("root")
+    ann = add_user(root, "ann")
+    upload(root, [("a", 10), ("b", 20), ("c", 30)].map(((id, start)) => TestJob { id, start }))
+    _ = post_notice(root, "cn1", 0, 100)
+    first = ann.get("/inbox?limit=1")
+    expect first.int_at("jobs.size") == 1 and first.text_at("jobs.0.id") == "c"
+
+    upload(root, [TestJob { id: "a", start: 40 }], replace: true)
+    query = "limit=1&cursor={first.text_at("next")}"
+    second = ann.get("/inbox?{query}")
+    expect second.int_at("jobs.size") == 1 and second.text_at("jobs.0.id") == "b"
+    expect counts_in(ann, query) == [3, 0, 3] and not second.contains(`"next"`)
+
+    expect ids_in(ann, "") == "a c b" and ann.get("/inbox").int_at("jobs.size") == 3
+    expect ann.get("/inbox?cursor=zzz").body == ann.get("/inbox").body
+  })
+}
+
+test "an input that has no record leaves a job clear, and only that job says it's missing" {
+  with_server(() => {
+    root = log_in("root")
+    ann = add_user(root, "ann")
+    upload(root, [TestJob { id: "a", inputs: ["x"] }, TestJob { id: "b", inputs: ["a"] }])
+    (a, b) = (ann.get("/jobs/a"), ann.get("/jobs/b"))
+    expect a.text_at("status") == "clear" and a.json_at("missing_inputs") == `["x"]`
+    expect b.text_at("status") == "clear" and b.json_at("missing_inputs") == "[]"
+    expect listed(ann).is_empty()
   })
 }

@@ -149,3 +149,18 @@ test "a rack's name passes for a machine's only while a rack or a job has that m
     }
   })
 }
+
+test "a machine that's spelled another way is another machine, and nothing warns of it" {
+  with_server(() => {
+    root = log_in("root")
+    upload(root, [
+      TestJob { id: "a", machines: "cn007", end: 10 },
+      TestJob { id: "b", machines: "cn007.hpc", end: 10 },
+    ])
+
+    posted = root.post("/notices", notice_json("cn007", at(0), at(10)))
+    expect posted.status() == 201 and not posted.contains("machines_without_jobs")
+    expect root.get("/jobs/a").text_at("status") == "direct"
+    expect root.get("/jobs/b").text_at("status") == "clear"
+  })
+}

@@ -12,6 +12,7 @@ import server/saved_state
 import ./accounts
 import ./answers
 import ./inbox
+import ./jobs
 import ./notices
 import ./projects
 import ./racks
@@ -28,6 +29,7 @@ fn add_routes(edit router: http.Router<Text>) {
   // A report on a million jobs takes more memory than a request usually gets.
   router.with(http.Options { memory: 1 << 30 }, group => {
     inbox.add_routes(edit group)
+    jobs.add_routes(edit group)
     projects.add_routes(edit group)
   })
 

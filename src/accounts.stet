@@ -10,7 +10,7 @@ import ./access
 import ./names { Name }
 import ./roles { Role }
 import ./state { database }
-import ./wire { PageWanted }
+import ./wire { Paging }
 
 pub fn add_routes(edit router: http.Router<Text>) {
   router.read("GET /accounts", list)
@@ -33,8 +33,8 @@ fn view(member: Member) -> AccountView {
 
 data AccountPage is Json { accounts: List<AccountView>, next: Text? }
 
-fn list(_: Staff<Text>, wanted: PageWanted) -> AccountPage {
-  page = database.members().list(wanted.cursor, wanted.limit)
+fn list(_: Staff<Text>, paging: Paging) -> AccountPage {
+  page = database.members().list(paging.cursor, paging.limit)
   AccountPage { accounts: page.items.map(member => view(member)), next: page.next }
 }
 

@@ -9,7 +9,7 @@ import ./state { database, Job, State }
 import ./triage { Selection, Show, is_shown }
 import ./upstream { Upstream }
 import ./verdicts { AnsweredVerdict, Verdict, verdict, with_answers }
-import ./wire { PageWanted, Question, Scope }
+import ./wire { Paging, Question, Scope }
 
 pub fn add_routes(edit router: http.Router<Text>) { router.read("GET /inbox", inbox) }
 
@@ -24,25 +24,13 @@ data Inbox is Json {
 
 data Filter is http.Query { show: Show = :all }
 
-fn inbox(
-  viewer: Viewer,
-  request: Request,
-  scope: Scope,
-  filter: Filter,
-  wanted: PageWanted,
-) -> Inbox {
+fn inbox(viewer: Viewer, request: Request, scope: Scope, filter: Filter, paging: Paging) -> Inbox {
   question = scope.question()
-  database.read(request, state => inbox_of(state, viewer, question, filter.show, wanted))
+  database.read(request, state => inbox_of(state, viewer, question, filter.show, paging))
 }
 
 // That the pages together have every listed job, and the counts, are only tested.
-fn inbox_of(
-  state: State,
-  viewer: Viewer,
-  question: Question,
-  show: Show,
-  wanted: PageWanted,
-) -> Inbox {
+fn inbox_of(state: State, viewer: Viewer, question: Question, show: Show, paging: Paging) -> Inbox {
   claim fails == (question.notice is some(id) and state.notices.row(id) is none)
   claim if succeeds {
     every shown in result.jobs {
@@ -54,7 +42,7 @@ fn inbox_of(
   ids = state.jobs.all_by(it => it.owner).from((owner, from)).before((owner, to)).keys()
   answered = triage.of(state, question.notice, owner, ids)
   (found, selected) = (answered.found, answered.select(state, show))
-  page = page_of(state, viewer, question, found, selected, wanted)
+  page = page_of(state, viewer, question, found, selected, paging)
 
   // Large verdicts end a page early. Answers are added afterward, so that they can't move its end.
   Inbox {
@@ -72,21 +60,21 @@ fn page_of(
   question: Question,
   found: Assessment,
   selected: Selection,
-  wanted: PageWanted,
+  paging: Paging,
 ) -> store.Page<Verdict> {
   proved require found.is_of(state, question.notice),
     selected.is_of(state, question.notice, viewer.name, found.ids)
   claim every shown in result.items { is_listed(state, viewer, question, selected.show, shown.id) }
 
   (owner, from, to) = (viewer.name, question.from, question.to)
-  sources = upstream.of(found, ids_ahead(state, viewer, question, found, selected, wanted))
+  sources = upstream.of(found, ids_ahead(state, viewer, question, found, selected, paging))
   newest_first =
     state.jobs.all_by(it => it.owner).from((owner, from)).before((owner, to)).reversed()
   prove every id: Text {
     if newest_first.plan.rows.get(id) is some(job) { state.jobs.row(id) == some(job) }
   }
 
-  newest_first.page(wanted.cursor, wanted.limit, (id, job) => {
+  newest_first.page(paging.cursor, paging.limit, (id, job) => {
     listing(state, viewer, question, found, selected, sources, id, job)
   })
 }
@@ -99,12 +87,12 @@ fn ids_ahead(
   question: Question,
   found: Assessment,
   selected: Selection,
-  wanted: PageWanted,
+  paging: Paging,
 ) -> List<Text> {
   (owner, from, to) = (viewer.name, question.from, question.to)
   newest_first =
     state.jobs.all_by(it => it.owner).from((owner, from)).before((owner, to)).reversed()
-  page = newest_first.page<Text>(wanted.cursor, wanted.limit + 1, (id, job) => {
+  page = newest_first.page<Text>(paging.cursor, paging.limit + 1, (id, job) => {
     if should_list(viewer, question, found, selected, id, job) { id } else { none }
   })
 

@@ -17,7 +17,7 @@ import ./validity {
   are_known, has_job, has_machine, is_in_use, is_machine_list, is_valid, keeps_numbers,
   keeps_racks_apart, shows,
 }
-import ./wire { PageWanted }
+import ./wire { Paging }
 
 pub fn add_routes(edit router: http.Router<Text>) {
   router.read("GET /notices", list)
@@ -52,11 +52,11 @@ fn view(id: Str, notice: Notice, machines_without_jobs: Text? = none) -> NoticeV
 
 data NoticePage is Json { notices: List<NoticeView>, next: Text? }
 
-fn list(_: SignedIn<Text>, request: Request, wanted: PageWanted) -> NoticePage {
+fn list(_: SignedIn<Text>, request: Request, paging: Paging) -> NoticePage {
   database.read(request, state => {
     page = state.notices.all()
       .reversed()
-      .page(wanted.cursor, wanted.limit, (id, notice) => view(id, notice))
+      .page(paging.cursor, paging.limit, (id, notice) => view(id, notice))
     NoticePage { notices: page.items, next: page.next }
   })
 }

@@ -11,7 +11,7 @@ import ./exposure { Ledger, Totals }
 import ./machine_time { area, is_covered }
 import ./names { Name }
 import ./state { database, Project, State }
-import ./wire { PageWanted, Question, Scope }
+import ./wire { Paging, Question, Scope }
 
 part proofs/projects
 
@@ -26,8 +26,8 @@ data Leaders is Json { leaders: List<Name> }
 // Only the reply to a PUT has `no_jobs`.
 data ProjectView is Json { name: Text, leaders: List<Text>, no_jobs: Bool? = none }
 
-fn set_leaders(operator: Operator, request: Request, project: Name, wanted: Leaders) -> Response {
-  var leaders = wanted.leaders.map(leader => names.user_key(leader)).sorted()
+fn set_leaders(operator: Operator, request: Request, project: Name, given: Leaders) -> Response {
+  var leaders = given.leaders.map(leader => names.user_key(leader)).sorted()
   leaders.dedup()
   database.write(request, operator.caller, (state, _) => {
     state.projects.put(project, Project { leaders })
@@ -51,9 +51,9 @@ fn no_jobs(state: State, project: Str) -> Bool? {
 
 data ProjectPage is Json { projects: List<ProjectView>, next: Text? }
 
-fn list(viewer: Viewer, request: Request, wanted: PageWanted) -> ProjectPage {
+fn list(viewer: Viewer, request: Request, paging: Paging) -> ProjectPage {
   database.read(request, state => {
-    page = state.projects.all().page(wanted.cursor, wanted.limit, (name, project) => {
+    page = state.projects.all().page(paging.cursor, paging.limit, (name, project) => {
       if not access.may_see_totals(viewer, project) { return none }
       ProjectView { name, leaders: project.leaders }
     })

@@ -10,7 +10,7 @@ import ./notation { machines_in }
 import ./state { database, Rack, State }
 import ./usage { Outdated, Survey }
 import ./validity { is_in_use, is_machine_list, is_valid, keeps_racks_apart }
-import ./wire { PageWanted }
+import ./wire { Paging }
 
 pub fn add_routes(edit router: http.Router<Text>) {
   router.read("GET /racks", list)
@@ -23,10 +23,10 @@ type RackName = Text where hostlist.is_name(it)
 data RackView is Json { name: Text, machines: Text }
 data RackPage is Json { racks: List<RackView>, next: Text? }
 
-fn list(_: SignedIn<Text>, request: Request, wanted: PageWanted) -> RackPage {
+fn list(_: SignedIn<Text>, request: Request, paging: Paging) -> RackPage {
   database.read(request, state => {
     page = state.racks.all()
-      .page(wanted.cursor, wanted.limit, (name, rack) => RackView { name, machines: rack.list })
+      .page(paging.cursor, paging.limit, (name, rack) => RackView { name, machines: rack.list })
     RackPage { racks: page.items, next: page.next }
   })
 }

@@ -112,48 +112,48 @@ pub fn until_confirmed(attempt: fn() -> Response fails error.Error) -> Response 
   }
 }
 
-// `wanted` has a 1 under the number of each machine that's still to be found, and none is before
+// `sought` has a 1 under the number of each machine that's still to be found, and none is before
 // `first`. It has bytes so that a wide job's part of it is quick to search.
-type Search { wanted: List<u8>, first: Size = 0 }
-  claim every number in 0..@first { not @wants(number) }
+type Search { sought: List<u8>, first: Size = 0 }
+  claim every number in 0..@first { not @seeks(number) }
 
-spec fn Search.wants(self, number: Int) -> Bool { @wanted.get(number) == some(1) }
+spec fn Search.seeks(self, number: Int) -> Bool { @sought.get(number) == some(1) }
 
 spec fn Search.has_found(self, state: State, name: Text) -> Bool {
-  state.machines.contents().get(name) is some(number) and not @wants(number)
+  state.machines.contents().get(name) is some(number) and not @seeks(number)
 }
 
 fn Search.new(state: State, names: [Text]) -> Search {
   claim every name in names { not result.has_found(state, name) }
 
-  var wanted = List.filled(state.machines.size(), u8(0))
+  var sought = List.filled(state.machines.size(), u8(0))
   for name in names {
-    if state.machines.get(name) is some(number) { wanted[number] = 1 }
+    if state.machines.get(name) is some(number) { sought[number] = 1 }
   }
 
-  Search { wanted }
+  Search { sought }
 }
 
 fn Search.is_over(edit self) -> Bool {
-  claim @wanted == old @wanted
+  claim @sought == old @sought
   claim if result {
-    every number: Int { not @wants(number) }
+    every number: Int { not @seeks(number) }
   }
 
-  while @first < @wanted.size and @wanted[@first] != 1 { @first += 1 }
-  @first >= @wanted.size
+  while @first < @sought.size and @sought[@first] != 1 { @first += 1 }
+  @first >= @sought.size
 }
 
-// Returns whether any of these machines was still wanted.
+// Returns whether any of these machines was still sought.
 fn Search.cross_off(edit self, ranges: [Range]) -> Bool {
   claim every number: Int {
-    @wants(number) == ((old self).wants(number) and not includes(ranges, number))
+    @seeks(number) == ((old self).seeks(number) and not includes(ranges, number))
   }
 
   var found = false
   for range in ranges {
-    if @wanted[range.first..range.last + 1].find(1) is not none {
-      @wanted[range.first..range.last + 1].fill(0)
+    if @sought[range.first..range.last + 1].find(1) is not none {
+      @sought[range.first..range.last + 1].fill(0)
       found = true
     }
   }
@@ -167,7 +167,7 @@ fn Search.not_found(self, state: State, names: [Text]) -> List<Text> {
     result.has(name) == (names.has(name) and not @has_found(state, name))
   }
 
-  names.filter(name => not (state.machines.get(name) is some(number) and @wanted[number] != 1))
+  names.filter(name => not (state.machines.get(name) is some(number) and @sought[number] != 1))
 }
 
 // Some machines, and the racks that they were found in.
@@ -176,15 +176,15 @@ type Racked { names: Set<Text> = Set(), racks: List<(Text, Rack)> = [] }
     any found in @racks { machines_in(found.1.list).has(name) }
   }
 
-fn find_in_racks(state: State, wanted: Set<Text>) -> Racked {
+fn find_in_racks(state: State, sought: Set<Text>) -> Racked {
   claim every name: Text {
-    result.names.has(name) == (wanted.has(name) and is_in_a_rack(state, name))
+    result.names.has(name) == (sought.has(name) and is_in_a_rack(state, name))
   }
 
   var racked = Racked {}
   for row in state.racks.all() {
-    invariant every name in racked.names { wanted.has(name) and is_in_a_rack(state, name) }
-    invariant every name in wanted {
+    invariant every name in racked.names { sought.has(name) and is_in_a_rack(state, name) }
+    invariant every name in sought {
       every id: Text {
         if state.racks.contents().get(id) is some(done) and machines_in(done.list).has(name) {
           racked.names.has(name) or _rest.rows_left().has(id)
@@ -192,13 +192,13 @@ fn find_in_racks(state: State, wanted: Set<Text>) -> Racked {
       }
     }
 
-    if racked.names.size == wanted.size {
-      proof pigeonhole(racked.names.keys(), name => name, wanted.keys())
+    if racked.names.size == sought.size {
+      proof pigeonhole(racked.names.keys(), name => name, sought.keys())
       break
     }
 
     rack = row.value()
-    found = machines.of_rack(rack).filter(name => wanted.has(name) and not racked.names.has(name))
+    found = machines.of_rack(rack).filter(name => sought.has(name) and not racked.names.has(name))
     if found.is_empty() { continue }
     racked.racks.push((row.key(), rack))
     racked.names.extend(found)

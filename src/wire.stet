@@ -7,7 +7,7 @@ import ./blocks { Second }
 
 pub type PageSize = Int where 1 <= it <= 200
 
-pub data PageWanted is http.Query { cursor: Text = "", limit: PageSize = 50 }
+pub data Paging is http.Query { cursor: Text = "", limit: PageSize = 50 }
 
 // Narrows a report to one notice, or to the jobs that started at `from` or later, and before `to`.
 pub data Scope is http.Query { notice: Text?, from: Timestamp?, to: Timestamp? }

@@ -2,7 +2,7 @@ import random
 import tasks
 import ./blocks { Machine, Second, Span }
 import ./state { Job }
-import ./upstream
+import ./upstream { Upstream }
 
 fn on_machine(machine: Machine) -> Block {
   Block { machines: blocks.ranges_of([machine]), time: Span { start: 0, end: 100 } }
@@ -35,7 +35,7 @@ fn sample_state() -> State {
   state
 }
 
-fn Assessment.upstream_notices(self, id: Text) -> List<Text> { upstream.of(self, [id]).notices(id) }
+fn Assessment.upstream_notices(self, id: Text) -> List<Text> { Upstream(self, [id]).notices(id) }
 
 test "asking about one job follows all that it drew on" {
   state = sample_state()
@@ -201,8 +201,8 @@ test "the verdicts of a full page don't each take a search of their own" {
   page = List.filled_by(200, n => "{history - 1 - 10 * n}")
   tasks.isolated(limits: tasks.Limits { cpu: :total(200ms) }, () => {
     found = assess(state, none, Set.of(page))
-    sources = upstream.of(found, page)
-    for id in page { expect sources.notices(id) == found.faults.notices }
+    upstream = Upstream(found, page)
+    for id in page { expect upstream.notices(id) == found.faults.notices }
   })
 }
 
@@ -217,11 +217,11 @@ test "each of many jobs gets the notices that reach one of its inputs" (seed: u6
   for n, id in ids { add_job(edit state, id, Machine(rng.below(20)), inputs[n]) }
 
   found = assess(state, none, Set.of(ids))
-  sources = upstream.of(found, ids)
+  upstream = Upstream(found, ids)
   for notice in notices {
     alone = assess(state, notice, Set.of(ids))
     for n, id in ids {
-      expect sources.notices(id).has(notice)
+      expect upstream.notices(id).has(notice)
         == inputs[n].any(input => alone.status(input) is not :clear)
     }
   }

@@ -6,7 +6,7 @@ import server/verbs { Verbs }
 import ./access { Viewer }
 import ./assessment { Assessment, true_status }
 import ./state { database, Job, State }
-import ./triage { Selection, Show, is_shown }
+import ./triage { Selection, Show, Triage, is_shown }
 import ./upstream { Upstream }
 import ./verdicts { AnsweredVerdict, Verdict, verdict, with_answers }
 import ./wire { Paging, Question, Scope }
@@ -40,16 +40,16 @@ fn inbox_of(state: State, viewer: Viewer, question: Question, show: Show, paging
 
   (owner, from, to) = (viewer.name, question.from, question.to)
   ids = state.jobs.all_by(it => it.owner).from((owner, from)).before((owner, to)).keys()
-  answered = triage.of(state, question.notice, owner, ids)
-  (found, selected) = (answered.found, answered.select(state, show))
+  triage = Triage(state, question.notice, owner, ids)
+  (found, selected) = (triage.found, triage.select(state, show))
   page = page_of(state, viewer, question, found, selected, paging)
 
   // Large verdicts end a page early. Answers are added afterward, so that they can't move its end.
   Inbox {
     direct_jobs: found.direct_jobs(),
     downstream_jobs: found.downstream_jobs(),
-    open_jobs: ids.count(id => answered.is_open(id)),
-    jobs: with_answers(state, answered, page.items),
+    open_jobs: ids.count(id => triage.is_open(id)),
+    jobs: with_answers(state, triage, page.items),
     next: page.next,
   }
 }
@@ -67,7 +67,7 @@ fn page_of(
   claim every shown in result.items { is_listed(state, viewer, question, selected.show, shown.id) }
 
   (owner, from, to) = (viewer.name, question.from, question.to)
-  sources = upstream.of(found, ids_ahead(state, viewer, question, found, selected, paging))
+  upstream = Upstream(found, ids_ahead(state, viewer, question, found, selected, paging))
   newest_first =
     state.jobs.all_by(it => it.owner).from((owner, from)).before((owner, to)).reversed()
   prove every id: Text {
@@ -75,7 +75,7 @@ fn page_of(
   }
 
   newest_first.page(paging.cursor, paging.limit, (id, job) => {
-    listing(state, viewer, question, found, selected, sources, id, job)
+    listing(state, viewer, question, found, selected, upstream, id, job)
   })
 }
 
@@ -117,7 +117,7 @@ fn listing(
   question: Question,
   found: Assessment,
   selected: Selection,
-  sources: Upstream,
+  upstream: Upstream,
   id: Str,
   job: Job,
 ) -> Verdict? {
@@ -127,12 +127,12 @@ fn listing(
   }
 
   claim if result is some(shown) { shown.id == id }
-  claim if is_stored and sources.is_of(state, question.notice) and result is some(shown) {
+  claim if is_stored and upstream.is_of(state, question.notice) and result is some(shown) {
     shown.is_true(state, question.notice)
   }
 
   if not should_list(viewer, question, found, selected, id, job) { return none }
-  verdict(state, found, sources, id, job)
+  verdict(state, found, upstream, id, job)
 }
 
 // This decides what an inbox lists. The index only saves it from being asked about every job.

@@ -7,14 +7,14 @@ import server/verbs { Verbs }
 import ./access { Viewer }
 import ./machines
 import ./state { database, State }
-import ./triage
-import ./upstream
+import ./triage { Triage }
+import ./upstream { Upstream }
 import ./verdicts { AnsweredVerdict, verdict, with_answer }
 
 pub fn add_routes(edit router: http.Router<Text>) { router.read("GET /jobs/:id", show_job) }
 
 data JobView is Json {
-  answered: format.Flat<AnsweredVerdict>,
+  verdict: format.Flat<AnsweredVerdict>,
   owner: Text,
   machines: Text,
   inputs: List<Text>,
@@ -30,14 +30,14 @@ fn job_for(state: State, viewer: Viewer, id: Str) -> JobView {
 
   // Someone else's job gets the very same refusal as one that doesn't exist.
   claim if not may_see { fails refusal and identical(refusal, error.not_found()) }
-  claim if may_see { succeeds and result.answered.value.is_true(state, none, id) }
+  claim if may_see { succeeds and result.verdict.value.is_true(state, none, id) }
 
   job = error.found(access.visible_job(state, viewer, id))
-  answered = triage.of(state, none, job.owner, [id])
-  sources = upstream.of(answered.found, [id])
+  triage = Triage(state, none, job.owner, [id])
+  upstream = Upstream(triage.found, [id])
   JobView {
-    answered: format.Flat {
-      value: with_answer(state, answered, verdict(state, answered.found, sources, id, job)),
+    verdict: format.Flat {
+      value: with_answer(state, triage, verdict(state, triage.found, upstream, id, job)),
     },
     owner: job.owner,
     machines: machines.list_of(state, job.run.machines),

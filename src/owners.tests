@@ -2,8 +2,8 @@ import random
 import tasks
 import ./blocks { Block, Second, Span }
 import ./state { Answer, Job, Notice }
-import ./triage
-import ./upstream
+import ./triage { Triage }
+import ./upstream { Upstream }
 
 fn during(start: Int, end: Int) -> Block {
   Block { machines: blocks.ranges_of([0]), time: Span { start: Second(start), end: Second(end) } }
@@ -53,12 +53,12 @@ test "each of many owners gets the counts that their inbox has" (seed: u64) {
   entries = all_entries(state)
   for user in 0..150 {
     (owner, ids) = ("user{user}", [0, 150, 300].map(first => "{first + user}"))
-    answered = triage.of(state, "n", owner, ids)
+    triage = Triage(state, "n", owner, ids)
     expected = Entry {
       owner,
-      direct_jobs: ids.count(id => answered.found.status(id) is :direct),
-      downstream_jobs: ids.count(id => answered.found.status(id) is :downstream),
-      open_jobs: ids.count(id => answered.is_open(id)),
+      direct_jobs: ids.count(id => triage.found.status(id) is :direct),
+      downstream_jobs: ids.count(id => triage.found.status(id) is :downstream),
+      open_jobs: ids.count(id => triage.is_open(id)),
     }
 
     expect entries.filter(entry => entry.owner == owner)
@@ -107,9 +107,9 @@ test "a report takes a few bytes for each input, wherever the inputs lead" {
     ids = state.jobs.all().keys()
     expect all_entries(state)
       == [Entry { owner: "ann", direct_jobs: 1, downstream_jobs: 1_999, open_jobs: 1_999 }]
-    answered = triage.of(state, none, "ann", ids)
-    expect not answered.select(state, :first).has(answered.found.number("1000"))
-    expect upstream.of(answered.found, ["1000"]).notices("1000") == ["n"]
+    triage = Triage(state, none, "ann", ids)
+    expect not triage.select(state, :first).has(triage.found.number("1000"))
+    expect Upstream(triage.found, ["1000"]).notices("1000") == ["n"]
   })
 }
 

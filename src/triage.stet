@@ -39,7 +39,7 @@ pub spec fn Triage.is_of(self, state: State, wanted: Text?) -> Bool {
 }
 
 // Assesses these jobs, and applies the owner's answers on them and on all that they drew on.
-pub fn of(state: State, wanted: Text?, owner: Str, ids: [Text]) -> Triage {
+pub fn Triage.new(state: State, wanted: Text?, owner: Str, ids: [Text]) -> Triage {
   claim fails == (wanted is some(id) and state.notices.row(id) is none)
   claim if succeeds {
     result.owner == owner and result.found.is_of(state, wanted) and result.is_of(state, wanted)
@@ -47,14 +47,14 @@ pub fn of(state: State, wanted: Text?, owner: Str, ids: [Text]) -> Triage {
 
   found = assessment.assess(state, wanted, Set.of(ids))
   proof assessment.parts_are_true(found, state, wanted)
-  Answered { checks, discarded } = answered_by(state, owner, found)
+  OwnAnswers { checks, discarded } = own_answers(state, owner, found)
   is_checked = found.faults.notices.map(notice => checks.has(notice))
 
   // Nothing stops a notice that's never been checked, so one search does for all of those.
-  (sources, no_stops) = (hit_by_unchecked(found.hits, is_checked), BitSet.new())
-  var open = found.users.flow(sources, no_stops)
+  (unchecked_starts, no_stops) = (hit_by_unchecked(found.hits, is_checked), BitSet.new())
+  var open = found.users.flow(unchecked_starts, no_stops)
   spec unchecked_reach = open
-  proof unchecked_are_fed(state, wanted, found, checks, is_checked, sources, no_stops)
+  proof unchecked_are_fed(state, wanted, found, checks, is_checked, unchecked_starts, no_stops)
 
   var still_reached = Map<Text, BitSet>()
   for at, starts in hit_by_each_checked(found.hits, is_checked) {
@@ -94,34 +94,34 @@ pub fn of(state: State, wanted: Text?, owner: Str, ids: [Text]) -> Triage {
 // The jobs on which each notice has been checked.
 type Checks = Map<Text, List<Size>>
 
-type Answered { checks: Checks = Map(), discarded: BitSet = BitSet.new() }
+type OwnAnswers { checks: Checks = Map(), discarded: BitSet = BitSet.new() }
 
-fn answered_by(state: State, owner: Str, found: Assessment) -> Answered {
+fn own_answers(state: State, owner: Str, found: Assessment) -> OwnAnswers {
   claim are_discarded(state, owner, found.ids, result.discarded)
     and are_checks(state, owner, found.ids, result.checks)
 
-  var answered = Answered {}
+  var own = OwnAnswers {}
   for job in 0..found.numbered.size {
     invariant every other: Int {
-      answered.discarded.has(other)
+      own.discarded.has(other)
         == (0 <= other < job
           and is_owned_by(state, owner, found.ids[other])
           and is_discarded(state, found.ids[other]))
     }
 
     invariant every other: Int, notice: Text {
-      has_check(answered.checks, notice, other)
+      has_check(own.checks, notice, other)
         == (0 <= other < job and has_checked(state, owner, found.ids[other], notice))
     }
 
     id = found.id(job)
     answer = state.answers.get(id) else continue
     if not is_owned(state, owner, id) { continue }
-    if answer.discarded { answered.discarded.add(job) }
-    add_checks(edit answered.checks, job, answer.checked)
+    if answer.discarded { own.discarded.add(job) }
+    add_checks(edit own.checks, job, answer.checked)
   }
 
-  answered
+  own
 }
 
 fn add_checks(edit checks: Checks, job: Size, notices: [Text]) {

@@ -31,8 +31,8 @@ test "notices that haven't been checked take no search or memory of their own" {
 
   state.answers.insert("0", Answer { checked: ["0"], discarded: false, note: none })
   open_jobs = tasks.isolated(limits: tasks.Limits { cpu: :total(3s), memory: 64 << 20 }, () => {
-    answered = of(state, none, "ann", ids)
-    ids.count(id => answered.is_open(id))
+    triage = Triage(state, none, "ann", ids)
+    ids.count(id => triage.is_open(id))
   })
 
   expect open_jobs == ids.size - 1

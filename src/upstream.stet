@@ -20,7 +20,7 @@ pub spec fn Upstream.is_of(self, state: State, wanted: Text?) -> Bool {
   }) and every id, positions in @faults { pick_upstream(positions, @counted, state, wanted, id) }
 }
 
-pub fn of(found: Assessment, ids: [Text]) -> Upstream {
+pub fn Upstream.new(found: Assessment, ids: [Text]) -> Upstream {
   claim every state: State, wanted: Text? {
     if found.is_of(state, wanted) { result.is_of(state, wanted) }
   }
@@ -29,11 +29,11 @@ pub fn of(found: Assessment, ids: [Text]) -> Upstream {
   for first in 0..ids.size by max_searches {
     batch = ids[first..].first_items(max_searches)
     jobs = batch.map(id => found.number(id))
-    sources = found.inputs.sources_of_each(jobs)
-    words = searches_that_met(found.hits, sources, found.faults.notices.size)
+    reached = found.inputs.sources_of_each(jobs)
+    words = searches_that_met(found.hits, reached, found.faults.notices.size)
     for search, next in batch {
       met_faults = positions_with(words, search)
-      proof search_finds_upstream(found, jobs[search], sources, search, met_faults)
+      proof search_finds_upstream(found, jobs[search], reached, search, met_faults)
       faults[next] = met_faults
     }
   }
@@ -42,29 +42,29 @@ pub fn of(found: Assessment, ids: [Text]) -> Upstream {
 }
 
 // Returns, for each fault, a bit for each search that has reached a job that met it.
-fn searches_that_met(hits: [Hit], sources: Flows, fault_count: Size) -> List<u64> {
+fn searches_that_met(hits: [Hit], reached: Flows, fault_count: Size) -> List<u64> {
   claim result.size == fault_count
   claim every fault, word in result {
     every search in 0..64 {
-      has_bit(word, search) == has_met(hits, sources, search, fault)
+      has_bit(word, search) == has_met(hits, reached, search, fault)
     }
   }
 
   var words = List.filled(fault_count, u64(0))
   for hit in hits {
-    add_searches(edit words, hit.faults, searches_at_any(sources, hit.jobs))
+    add_searches(edit words, hit.faults, searches_at_any(reached, hit.jobs))
   }
 
   words
 }
 
-fn searches_at_any(sources: Flows, jobs: [Size]) -> u64 {
+fn searches_at_any(reached: Flows, jobs: [Size]) -> u64 {
   claim every search in 0..64 {
-    has_bit(result, search) == any job in jobs { sources.has_reached(search, job) }
+    has_bit(result, search) == any job in jobs { reached.has_reached(search, job) }
   }
 
   var searches: u64 = 0
-  for next in jobs { searches |= sources.words[next] }
+  for next in jobs { searches |= reached.words[next] }
   searches
 }
 

@@ -85,11 +85,11 @@ spec fn names_shared(state: State, list: Str, run: Block, fault: Block) -> Bool 
   }
 }
 
-pub fn verdict(state: State, found: Assessment, sources: Upstream, id: Str, job: Job) -> Verdict {
+pub fn verdict(state: State, found: Assessment, upstream: Upstream, id: Str, job: Job) -> Verdict {
   claim result.id == id
   claim every wanted: Text? {
     if found.is_of(state, wanted)
-        and sources.is_of(state, wanted)
+        and upstream.is_of(state, wanted)
         and state.jobs.row(id) == some(job) {
       result.is_true(state, wanted)
     }
@@ -129,7 +129,7 @@ pub fn verdict(state: State, found: Assessment, sources: Upstream, id: Str, job:
     exposed_machine_seconds: exposed,
     exposures: exposures(state, found, job),
     affected_inputs,
-    upstream_notices: sources.notices(id),
+    upstream_notices: upstream.notices(id),
     missing_inputs: job.inputs.filter(input => not state.jobs.has(input)),
   }
 }
@@ -188,11 +188,11 @@ pub spec fn AnsweredVerdict.is_true(self, state: State, wanted: Text?, id: Str) 
     and @answer == state.answers.contents().get(id)
 }
 
-pub fn with_answer(state: State, answered: Triage, shown: Verdict) -> AnsweredVerdict {
+pub fn with_answer(state: State, triage: Triage, shown: Verdict) -> AnsweredVerdict {
   claim result.verdict.value.id == shown.id
   claim every wanted: Text? {
-    if answered.is_of(state, wanted)
-        and is_owned_by(state, answered.owner, shown.id)
+    if triage.is_of(state, wanted)
+        and is_owned_by(state, triage.owner, shown.id)
         and shown.is_true(state, wanted) {
       result.is_true(state, wanted, shown.id)
     }
@@ -207,16 +207,16 @@ pub fn with_answer(state: State, answered: Triage, shown: Verdict) -> AnsweredVe
 
   AnsweredVerdict {
     verdict: format.Flat { value: shown },
-    open_notices: answered.open_notices(shown.id, reaching),
+    open_notices: triage.open_notices(shown.id, reaching),
     answer: state.answers.get(shown.id),
   }
 }
 
-pub fn with_answers(state: State, answered: Triage, verdicts: [Verdict]) -> List<AnsweredVerdict> {
+pub fn with_answers(state: State, triage: Triage, verdicts: [Verdict]) -> List<AnsweredVerdict> {
   claim result.size == verdicts.size
   claim every at, shown in result { shown.verdict.value.id == verdicts[at].id }
 
   var all = List<AnsweredVerdict>()
-  for shown in verdicts { all.push(with_answer(state, answered, shown)) }
+  for shown in verdicts { all.push(with_answer(state, triage, shown)) }
   all
 }

@@ -469,33 +469,32 @@ proof fn input_is_in_doubt(
 }
 
 proof fn firsts_are_true(
-  answered: Triage,
+  triage: Triage,
   state: State,
   wanted: Text?,
   starts: BitSet,
   stops: BitSet,
   in_doubt: BitSet,
 ) {
-  require answered.is_of(state, wanted), every job: Int { not stops.has(job) }
-  require every job, id in answered.found.ids {
-    starts.has(job) == (answered.open.has(job) and is_owned_by(state, answered.owner, id))
+  require triage.is_of(state, wanted), every job: Int { not stops.has(job) }
+  require every job, id in triage.found.ids {
+    starts.has(job) == (triage.open.has(job) and is_owned_by(state, triage.owner, id))
   }
 
-  require every job in 0..answered.found.inputs.lists.size {
-    in_doubt.has(job) == is_fed(answered.found.inputs.lists, starts, stops, job)
+  require every job in 0..triage.found.inputs.lists.size {
+    in_doubt.has(job) == is_fed(triage.found.inputs.lists, starts, stops, job)
   }
 
-  claim answered.found.inputs.lists.size == answered.found.ids.size
-  claim every job, id in answered.found.ids {
-    if is_owned_by(state, answered.owner, id) {
+  claim triage.found.inputs.lists.size == triage.found.ids.size
+  claim every job, id in triage.found.ids {
+    if is_owned_by(state, triage.owner, id) {
       affected.is_first(state, wanted, id)
         == (starts.has(job)
-          and not any input in answered.found.inputs.lists[job] { in_doubt.has(input) })
+          and not any input in triage.found.inputs.lists[job] { in_doubt.has(input) })
     }
   } by {
     input_is_in_doubt(
-      state, wanted, answered.owner, answered.found.ids, answered.found.inputs.lists, starts, stops,
-      job,
+      state, wanted, triage.owner, triage.found.ids, triage.found.inputs.lists, starts, stops, job,
     )
   }
 }

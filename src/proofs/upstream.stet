@@ -2,9 +2,9 @@ part of upstream
 
 // In all of these, `ids` has the id of the job that has each number.
 
-spec fn has_met(hits: [Hit], sources: Flows, search: Int, fault: Int) -> Bool {
+spec fn has_met(hits: [Hit], reached: Flows, search: Int, fault: Int) -> Bool {
   any hit in hits {
-    (any job in hit.jobs { sources.has_reached(search, job) })
+    (any job in hit.jobs { reached.has_reached(search, job) })
       and any each in hit.faults { each == fault }
   }
 }
@@ -78,10 +78,10 @@ spec fn is_search(
   ids: [Text],
   inputs: [List<Size>],
   job: Size,
-  sources: Flows,
+  reached: Flows,
   search: Int,
 ) -> Bool {
-  are_inputs(state, ids, inputs) and job < ids.size and finds_sources(inputs, job, sources, search)
+  are_inputs(state, ids, inputs) and job < ids.size and finds_sources(inputs, job, reached, search)
 }
 
 proof fn reached_are_drawn_on(
@@ -89,12 +89,12 @@ proof fn reached_are_drawn_on(
   ids: [Text],
   inputs: [List<Size>],
   job: Size,
-  sources: Flows,
+  reached: Flows,
   search: Int,
 ) {
-  require is_search(state, ids, inputs, job, sources, search)
+  require is_search(state, ids, inputs, job, reached, search)
   claim every other, source in ids {
-    if sources.has_reached(search, other) { drew_on(state, ids[job], source) }
+    if reached.has_reached(search, other) { drew_on(state, ids[job], source) }
   }
 
   flags = ids.map(source => drew_on(state, ids[job], source))
@@ -112,23 +112,23 @@ proof fn source_is_reached(
   ids: [Text],
   inputs: [List<Size>],
   job: Size,
-  sources: Flows,
+  reached: Flows,
   search: Int,
   from: Size,
   source: Str,
   links: Int,
 ) {
-  require is_search(state, ids, inputs, job, sources, search)
-  require from < ids.size, from == job or sources.has_reached(search, from)
+  require is_search(state, ids, inputs, job, reached, search)
+  require from < ids.size, from == job or reached.has_reached(search, from)
   require links > 0, leads_to(state, ids[from], source, links)
-  claim any other, id in ids { id == source and sources.has_reached(search, other) }
+  claim any other, id in ids { id == source and reached.has_reached(search, other) }
   decreases links
 
   if inputs_of(state, ids[from]).find_where(input => leads_to(state, input, source, links - 1))
       is some(at) {
     next = inputs[from][at]
     if links > 1 {
-      source_is_reached(state, ids, inputs, job, sources, search, next, source, links - 1)
+      source_is_reached(state, ids, inputs, job, reached, search, next, source, links - 1)
     }
   }
 }
@@ -138,31 +138,31 @@ proof fn met_are_upstream(
   state: State,
   wanted: Text?,
   job: Size,
-  sources: Flows,
+  reached: Flows,
   search: Int,
 ) {
   require found.is_of(state, wanted),
     job < found.ids.size,
-    finds_sources(found.inputs.lists, job, sources, search)
-  require sources.words.size == found.inputs.lists.size
+    finds_sources(found.inputs.lists, job, reached, search)
+  require reached.words.size == found.inputs.lists.size
   claim every at, notice in found.faults.notices {
-    has_met(found.hits, sources, search, at) == is_upstream(state, wanted, found.ids[job], notice)
+    has_met(found.hits, reached, search, at) == is_upstream(state, wanted, found.ids[job], notice)
   }
 
   assessment.parts_are_true(found, state, wanted)
   (ids, inputs) = (found.ids, found.inputs.lists)
-  reached_are_drawn_on(state, ids, inputs, job, sources, search)
+  reached_are_drawn_on(state, ids, inputs, job, reached, search)
   prove every source: Text, chain: Chain {
     if chain.links > 0 and leads_to(state, ids[job], source, chain.links) {
-      any other, id in ids { id == source and sources.has_reached(search, other) }
+      any other, id in ids { id == source and reached.has_reached(search, other) }
     }
   } by {
-    source_is_reached(state, ids, inputs, job, sources, search, job, source, chain.links)
+    source_is_reached(state, ids, inputs, job, reached, search, job, source, chain.links)
   }
 
   prove every at in 0..found.faults.notices.size {
-    has_met(found.hits, sources, search, at) == any other in 0..ids.size {
-      sources.has_reached(search, other) and has_hit(found.hits, other, at)
+    has_met(found.hits, reached, search, at) == any other in 0..ids.size {
+      reached.has_reached(search, other) and has_hit(found.hits, other, at)
     }
   }
 }
@@ -170,14 +170,14 @@ proof fn met_are_upstream(
 proof fn search_finds_upstream(
   found: Assessment,
   job: Size,
-  sources: Flows,
+  reached: Flows,
   search: Int,
   positions: [Size],
 ) {
-  require job < found.ids.size, finds_sources(found.inputs.lists, job, sources, search)
-  require sources.words.size == found.inputs.lists.size
+  require job < found.ids.size, finds_sources(found.inputs.lists, job, reached, search)
+  require reached.words.size == found.inputs.lists.size
   require every at in 0..found.faults.notices.size {
-    (any each in positions { each == at }) == has_met(found.hits, sources, search, at)
+    (any each in positions { each == at }) == has_met(found.hits, reached, search, at)
   }
 
   claim are_positions(positions, found, found.ids[job])
@@ -185,11 +185,11 @@ proof fn search_finds_upstream(
   prove every state: State, wanted: Text? {
     if found.is_of(state, wanted) {
       every at, notice in found.faults.notices {
-        has_met(found.hits, sources, search, at)
+        has_met(found.hits, reached, search, at)
           == is_upstream(state, wanted, found.ids[job], notice)
       }
     }
   } by {
-    met_are_upstream(found, state, wanted, job, sources, search)
+    met_are_upstream(found, state, wanted, job, reached, search)
   }
 }

@@ -88,6 +88,7 @@ fn positions_with(words: [u64], search: Size) -> List<Size> {
   positions
 }
 
+// Panics unless `id` is one of the jobs that this was made for.
 pub fn Upstream.notices(self, id: Str) -> List<Text> {
   claim every state: State, wanted: Text? {
     if @is_of(state, wanted) { are_upstream(result, state, wanted, id) }

@@ -85,6 +85,7 @@ spec fn names_shared(state: State, list: Str, run: Block, fault: Block) -> Bool 
   }
 }
 
+// Panics unless both `found` and `upstream` were made for this job.
 pub fn verdict(state: State, found: Assessment, upstream: Upstream, id: Str, job: Job) -> Verdict {
   claim result.id == id
   claim every wanted: Text? {

@@ -6,8 +6,8 @@ import ./hostlist { ListError, Named, are_plain, is_set_of }
 import ./notation { is_list, is_plain_name, machines_in, racks_in }
 import ./state { Rack, State }
 import ./validity {
-  Machines, are_known, are_numbered, has_machine, shows, is_machine_list, is_valid, keeps_numbers,
-  stand_for,
+  Machines, are_given_out, are_numbered, has_machine, shows, is_machine_list, is_valid,
+  keeps_numbers, stand_for,
 }
 import ./wire
 
@@ -166,12 +166,14 @@ fn names_in(state: State, range: Range) -> List<Text> {
 }
 
 pub fn list_of(state: State, ranges: [Range]) -> Text {
-  claim if are_numbered(state.machines) and are_known(state.machines, ranges) and ranges.size > 0 {
+  claim if are_numbered(state.machines)
+      and are_given_out(state.machines, ranges)
+      and ranges.size > 0 {
     shows(state.machines, result, ranges)
   }
 
   names = names_of(state, ranges)
-  prove if are_known(state.machines, ranges) and ranges.size > 0 { names.size > 0 } by {
+  prove if are_given_out(state.machines, ranges) and ranges.size > 0 { names.size > 0 } by {
     prove blocks.includes(ranges, ranges[0].first)
   }
 

@@ -14,7 +14,7 @@ import ./owners
 import ./state { database, Notice, State, Summary }
 import ./usage { Outdated, Survey }
 import ./validity {
-  are_known, has_job, has_machine, is_in_use, is_machine_list, is_valid, keeps_numbers,
+  are_given_out, has_job, has_machine, is_known, is_machine_list, is_valid, keeps_numbers,
   keeps_racks_apart, shows,
 }
 import ./wire { Paging }
@@ -192,7 +192,7 @@ spec fn are_accounted_for(state: State, named: Named, survey: Survey, allow_unkn
     })
     // An unknown machine needs the flag, and can't have a rack's name even then.
     and every name in named.machines {
-      is_in_use(state, name) or (allow_unknown and not state.racks.contents().has(name))
+      is_known(state, name) or (allow_unknown and not state.racks.contents().has(name))
     }
 }
 
@@ -209,7 +209,7 @@ fn enroll_named(
   claim if is_valid(old state) { is_valid(state) }
   claim if succeeds and is_valid(old state) {
     is_machine_list(result.1)
-      and are_known(state.machines, result.0)
+      and are_given_out(state.machines, result.0)
       and shows(state.machines, result.1, result.0)
   }
 
@@ -228,7 +228,7 @@ fn enroll_named(
 
   // No other name shares one of these numbers.
   prove if is_valid(old state) {
-    are_known(state.machines, ranges)
+    are_given_out(state.machines, ranges)
       and every name: Text { has_machine(state.machines, ranges, name) == names.has(name) }
   } by {
     // That's because the numbering is one to one.

@@ -9,7 +9,7 @@ import ./machines
 import ./notation { machines_in }
 import ./state { database, Rack, State }
 import ./usage { Outdated, Survey }
-import ./validity { is_in_use, is_machine_list, is_valid, keeps_racks_apart }
+import ./validity { is_known, is_machine_list, is_valid, keeps_racks_apart }
 import ./wire { Paging }
 
 pub fn add_routes(edit router: http.Router<Text>) {
@@ -77,7 +77,7 @@ fn save(edit state: State, name: Str, contents: Contents, survey: Survey) {
 
   claim if succeeds {
     every machine in contents.names {
-      if (old state).racks.contents().has(machine) { is_in_use(old state, machine) }
+      if (old state).racks.contents().has(machine) { is_known(old state, machine) }
     }
   }
 

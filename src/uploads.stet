@@ -11,7 +11,7 @@ import ./machines
 import ./names { JobId, Name }
 import ./notation { machines_in }
 import ./state { database, Job, State }
-import ./validity { are_known, is_valid, keeps_numbers, stand_for }
+import ./validity { are_given_out, is_valid, keeps_numbers, stand_for }
 import ./wire
 
 // Other writers wait while an upload is saved, and these keep that short.

@@ -9,7 +9,7 @@ import ./blocks { Range, includes }
 import ./machines
 import ./notation { machines_in }
 import ./state { Rack, State }
-import ./validity { has_job, is_in_a_rack, is_in_use, is_valid, ran_on }
+import ./validity { has_job, is_in_a_rack, is_known, is_valid, ran_on }
 
 // What was found of some machines. `jobs` between them ran on all but those in `without_jobs`.
 pub type Survey {
@@ -28,7 +28,7 @@ pub fn survey(state: State, names: [Text], must_know: [Text]) -> Survey {
 
   claim if is_valid(state) {
     every name: Text {
-      result.unknown.has(name) == (must_know.has(name) and not is_in_use(state, name))
+      result.unknown.has(name) == (must_know.has(name) and not is_known(state, name))
     }
   }
 
@@ -74,7 +74,7 @@ pub fn Survey.confirm(self, state: State, names: [Text], must_know: [Text]) {
 
   claim if succeeds {
     every name in must_know {
-      @unknown.has(name) or (is_in_use(state, name) and state.machines.contents().has(name))
+      @unknown.has(name) or (is_known(state, name) and state.machines.contents().has(name))
     }
   }
 

@@ -60,7 +60,7 @@ pub spec fn is_in_a_rack(state: State, name: Text) -> Bool {
 }
 
 // This is what a caller means by a known machine. Its having a number isn't enough.
-pub spec fn is_in_use(state: State, name: Text) -> Bool {
+pub spec fn is_known(state: State, name: Text) -> Bool {
   has_job(state, name) or is_in_a_rack(state, name)
 }
 
@@ -76,7 +76,7 @@ pub spec fn stand_for(machines: Machines, ranges: [Range], names: [Text]) -> Boo
 }
 
 // Each of these numbers has been given out, so none can go to a machine that's named later.
-pub spec fn are_known(machines: Machines, ranges: [Range]) -> Bool {
+pub spec fn are_given_out(machines: Machines, ranges: [Range]) -> Bool {
   opaque
 
   every number: Int {
@@ -100,7 +100,7 @@ pub spec fn shows(machines: Machines, list: [u8], ranges: [Range]) -> Bool {
 
 pub spec fn is_valid_notice(machines: Machines, notice: Notice) -> Bool {
   is_machine_list(notice.list)
-    and are_known(machines, notice.fault.machines)
+    and are_given_out(machines, notice.fault.machines)
     and shows(machines, notice.list, notice.fault.machines)
 }
 
@@ -121,7 +121,9 @@ pub spec fn is_valid(state: State) -> Bool {
       if state.racks.contents().get(name) is some(rack) { is_valid_rack(state.machines, rack) }
     })
     and every id: Text {
-      if state.jobs.contents().get(id) is some(job) { are_known(state.machines, job.run.machines) }
+      if state.jobs.contents().get(id) is some(job) {
+        are_given_out(state.machines, job.run.machines)
+      }
     }
 }
 
@@ -156,8 +158,8 @@ pub proof fn met_means_named(state: State, id: Text, notice_id: Text) {
 
 // Numbering more machines changes the meaning of no stored ranges.
 pub proof fn ranges_keep_meaning(before: Machines, after: Machines, ranges: [Range]) {
-  require keeps_numbers(before, after), are_numbered(after), are_known(before, ranges)
-  claim are_known(after, ranges)
+  require keeps_numbers(before, after), are_numbered(after), are_given_out(before, ranges)
+  claim are_given_out(after, ranges)
   claim every name: Text {
     has_machine(after, ranges, name) == has_machine(before, ranges, name)
   }
@@ -184,7 +186,9 @@ pub proof fn stays_valid(before: State, after: State) {
 
   // Nor does a stored job.
   prove every id: Text {
-    if before.jobs.contents().get(id) is some(job) { are_known(after.machines, job.run.machines) }
+    if before.jobs.contents().get(id) is some(job) {
+      are_given_out(after.machines, job.run.machines)
+    }
   } by {
     if before.jobs.contents().get(id) is some(job) {
       // For the same reason.
@@ -195,6 +199,6 @@ pub proof fn stays_valid(before: State, after: State) {
 
 pub proof fn just_those_names(machines: Machines, ranges: [Range], names: [Text]) {
   require are_numbered(machines), stand_for(machines, ranges, names)
-  claim are_known(machines, ranges)
+  claim are_given_out(machines, ranges)
   claim every name: Text { has_machine(machines, ranges, name) == names.has(name) }
 }

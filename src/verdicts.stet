@@ -12,7 +12,7 @@ import ./notation { machines_in }
 import ./state { Answer, Job, State }
 import ./triage { Triage, are_open }
 import ./upstream { Upstream }
-import ./validity { are_known, has_machine, is_valid }
+import ./validity { are_given_out, has_machine, is_valid }
 import ./wire
 
 // The machines and the time that a job shared with one notice.
@@ -74,7 +74,7 @@ spec fn Exposure.is_time_shared(self, run: Block, fault: Block) -> Bool {
 spec fn names_shared(state: State, list: Str, run: Block, fault: Block) -> Bool {
   opaque
 
-  if is_valid(state) and are_known(state.machines, run.machines) {
+  if is_valid(state) and are_given_out(state.machines, run.machines) {
     every name: Text {
       machines_in(list).has(name)
         == (has_machine(state.machines, run.machines, name)

@@ -9,7 +9,7 @@ import ./affected {
 }
 import ./blocks { Block, share_a_moment_on_a_machine }
 import ./exposure
-import ./lineage { Inputs, Users, flows_to, is_fed }
+import ./lineage { Inputs, Consumers, flows_to, is_fed }
 import ./machine_time { is_covered }
 import ./roster { Roster }
 import ./state { Notice, State }
@@ -121,7 +121,7 @@ pub type Assessment {
   pub readonly ids: ProofOnly<List<Text>>,
   pub readonly asked: Size,  // how many were asked about, which come first
   pub readonly inputs: Inputs,
-  pub readonly users: Users,
+  pub readonly consumers: Consumers,
   pub readonly hits: List<Hit>,
   pub readonly exposed: BitSet,
   pub readonly reached: BitSet,  // the exposed jobs, and all that drew on one
@@ -135,7 +135,7 @@ pub spec fn Assessment.is_of(self, state: State, wanted: Text?) -> Bool {
   @faults.are_standing(state, wanted)
     and @ids.all_distinct(id => id)
     and are_inputs(state, @ids, @inputs.lists)
-    and @users.inputs == @inputs.lists
+    and @consumers.inputs == @inputs.lists
     and are_hits(state, @faults.blocks, @ids, @hits)
     and (every job, id in @ids { @exposed.has(job) == is_direct(state, wanted, id) })
     and every job, id in @ids { @reached.has(job) == is_affected(state, wanted, id) }
@@ -156,7 +156,7 @@ pub proof fn parts_are_true(found: Assessment, state: State, wanted: Text?) {
     found.reached.has(job) == (true_status(state, wanted, id) is not :clear)
   }
 
-  claim found.users.inputs == found.inputs.lists
+  claim found.consumers.inputs == found.inputs.lists
   claim every job, id in found.ids { found.exposed.has(job) == is_direct(state, wanted, id) }
   claim found.ids.all_distinct(id => id)
   claim every job, id in found.ids {
@@ -210,8 +210,8 @@ pub fn assess(state: State, wanted: Text?, take ids: Set<Text>) -> Assessment {
 
   hits = hits_of(groups)
   prove are_hits(state, faults.blocks, numbered.keys(), hits)
-  (users, exposed, no_stops) = (Users(inputs), jobs_of(hits), BitSet.new())
-  reached = users.flow(exposed, no_stops)
+  (consumers, exposed, no_stops) = (Consumers(inputs), jobs_of(hits), BitSet.new())
+  reached = consumers.flow(exposed, no_stops)
   proof hits_are_direct(state, wanted, faults, numbered.keys(), hits)
   proof fed_are_affected(state, wanted, numbered.keys(), inputs.lists, exposed, no_stops)
 
@@ -222,7 +222,7 @@ pub fn assess(state: State, wanted: Text?, take ids: Set<Text>) -> Assessment {
     ids: proof_only(all_ids),
     asked,
     inputs,
-    users,
+    consumers,
     hits,
     exposed,
     reached,

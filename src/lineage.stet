@@ -45,14 +45,14 @@ pub fn Inputs.has_any(self, job: Size, among: BitSet) -> Bool {
 }
 
 // For each job, those that used its results.
-pub type Users { pub readonly inputs: ProofOnly<List<List<Size>>>, links: Links }
+pub type Consumers { pub readonly inputs: ProofOnly<List<List<Size>>>, links: Links }
   claim @links.job_count() == @inputs.size
   claim every from: Int, job: Int { @links.has(from, job) == is_input(@inputs, from, job) }
 
-pub fn Users.new(inputs: Inputs) -> Users {
+pub fn Consumers.new(inputs: Inputs) -> Consumers {
   claim result.inputs == inputs.lists
 
-  Users { inputs: inputs.lists, links: inputs.links.reversed() }
+  Consumers { inputs: inputs.lists, links: inputs.links.reversed() }
 }
 
 // Going from a job to one of its inputs, `links` times over, can lead from `job` to one of
@@ -81,7 +81,7 @@ pub spec fn is_fed(inputs: [List<Size>], starts: BitSet, stops: BitSet, job: Int
 
 // Returns the jobs to which results flow from one of `starts`, by way of none of `stops`. That
 // includes a chain's two ends. A report can keep thousands of these, so each takes a bit for a job.
-pub fn Users.flow(self, starts: BitSet, stops: BitSet) -> BitSet {
+pub fn Consumers.flow(self, starts: BitSet, stops: BitSet) -> BitSet {
   claim every job in 0..@inputs.size { result.has(job) == is_fed(@inputs, starts, stops, job) }
 
   var reached = copy starts
@@ -100,8 +100,8 @@ pub fn Users.flow(self, starts: BitSet, stops: BitSet) -> BitSet {
       }
     }
 
-    users = @links.of(from)
-    for at, user in users {
+    consumers = @links.of(from)
+    for at, consumer in consumers {
       invariant reached.has(from) and every job in waiting { reached.has(job) }
       invariant is_searched(@inputs, starts, stops, reached)
       invariant every job in 0..@inputs.size {
@@ -110,10 +110,10 @@ pub fn Users.flow(self, starts: BitSet, stops: BitSet) -> BitSet {
         }
       }
 
-      invariant every done in users[..at] { stops.has(done) or reached.has(done) }
+      invariant every done in consumers[..at] { stops.has(done) or reached.has(done) }
 
-      proof feeds_its_user(@inputs, starts, stops, from, user)
-      if not stops.has(user) and reached.add(user) { waiting.push(user) }
+      proof feeds_its_consumer(@inputs, starts, stops, from, consumer)
+      if not stops.has(consumer) and reached.add(consumer) { waiting.push(consumer) }
     }
 
     prove is_followed(@inputs, stops, reached, from)
@@ -129,14 +129,14 @@ pub fn Users.flow(self, starts: BitSet, stops: BitSet) -> BitSet {
 }
 
 // Returns the jobs to which results flow from `starts`. Cycles aside, each comes before its inputs.
-pub fn Users.latest_first(self, starts: BitSet) -> List<u32> {
+pub fn Consumers.latest_first(self, starts: BitSet) -> List<u32> {
   claim has_every_start(result, starts, @inputs.size)
 
   @links.postorder(starts)
 }
 
 // Does what `flow` would for each of `stops`, all at once. `order` is from `latest_first`.
-pub fn Users.flow_each(self, starts: BitSet, stops: [BitSet], order: [u32]) -> Flows {
+pub fn Consumers.flow_each(self, starts: BitSet, stops: [BitSet], order: [u32]) -> Flows {
   proved require stops.size <= max_searches, has_every_start(order, starts, @inputs.size)
   claim every search, stop in stops {
     every job in 0..@inputs.size {

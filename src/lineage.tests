@@ -5,7 +5,7 @@ fn inputs_from(lists: [List<Size>]) -> Inputs {
 }
 
 fn affected_by(exposed: Size, lists: [List<Size>]) -> List<Size> {
-  Users(inputs_from(lists)).flow(BitSet.of([exposed]), BitSet.new()).list()
+  Consumers(inputs_from(lists)).flow(BitSet.of([exposed]), BitSet.new()).list()
 }
 
 test "a fault flows to the jobs that used a result, and never back to an input" {
@@ -22,10 +22,10 @@ test "a long chain is followed to its end" {
 }
 
 test "results flow around a stop, and neither from it nor through it" {
-  users = Users(inputs_from([[], [0], [0], [1, 2], [1], [3, 6], [5]]))
-  expect users.flow(BitSet.of([0]), BitSet.of([1])).list() == [0, 2, 3, 5, 6]
-  expect users.flow(BitSet.of([0]), BitSet.of([1, 2])).list() == [0]
-  expect users.flow(BitSet.of([0, 6]), BitSet.of([0])).list() == [5, 6]
+  consumers = Consumers(inputs_from([[], [0], [0], [1, 2], [1], [3, 6], [5]]))
+  expect consumers.flow(BitSet.of([0]), BitSet.of([1])).list() == [0, 2, 3, 5, 6]
+  expect consumers.flow(BitSet.of([0]), BitSet.of([1, 2])).list() == [0]
+  expect consumers.flow(BitSet.of([0, 6]), BitSet.of([0])).list() == [5, 6]
 }
 
 type SmallJob = Int where 0 <= it < 8
@@ -39,11 +39,11 @@ test "searches that run at once each find what they would alone" (
 ) {
   var inputs = List.filled(8, List<Size>())
   for (job, input) in links { inputs[job].push(input) }
-  (users, starts, stops) =
-    (Users(inputs_from(inputs)), set_of(exposed), checked.map(jobs => set_of(jobs)))
-  reached = users.flow_each(starts, stops, users.latest_first(starts))
+  (consumers, starts, stops) =
+    (Consumers(inputs_from(inputs)), set_of(exposed), checked.map(jobs => set_of(jobs)))
+  reached = consumers.flow_each(starts, stops, consumers.latest_first(starts))
   for search, stop in stops {
-    alone = users.flow(starts, stop)
+    alone = consumers.flow(starts, stop)
     for job in 0..8 { expect reached.has(search, job) == alone.has(job) }
   }
 }

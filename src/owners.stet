@@ -205,13 +205,13 @@ fn open_despite_checks(found: Assessment, checkers: [Tally]) -> Map<Text, Int> {
   }
 
   if checkers.is_empty() { return Map() }
-  (users, exposed) = (found.users, found.exposed)
-  order = users.latest_first(exposed)
+  (consumers, exposed) = (found.consumers, found.exposed)
+  order = consumers.latest_first(exposed)
   var counts = Map<Text, Int>()
   for first in 0..checkers.size by max_searches {
     batch = checkers[first..].first_items(max_searches)
     stops = batch.map(checker => BitSet.of(checker.checked))
-    reached = users.flow_each(exposed, stops, order)
+    reached = consumers.flow_each(exposed, stops, order)
     for search, checker in batch {
       invariant every done in checkers[..first + search] { counts.has(done.owner) }
       invariant every state: State, notice: Text {

@@ -52,7 +52,7 @@ pub fn Triage.new(state: State, wanted: Text?, owner: Str, ids: [Text]) -> Triag
 
   // Nothing stops a notice that's never been checked, so one search does for all of those.
   (unchecked_starts, no_stops) = (hit_by_unchecked(found.hits, is_checked), BitSet.new())
-  var open = found.users.flow(unchecked_starts, no_stops)
+  var open = found.consumers.flow(unchecked_starts, no_stops)
   spec unchecked_reach = open
   proof unchecked_are_fed(state, wanted, found, checks, is_checked, unchecked_starts, no_stops)
 
@@ -72,7 +72,7 @@ pub fn Triage.new(state: State, wanted: Text?, owner: Str, ids: [Text]) -> Triag
 
     notice = found.faults.notices[at]
     stops = BitSet.of(checks.get(notice) else continue)
-    reached = found.users.flow(starts, stops)
+    reached = found.consumers.flow(starts, stops)
     proof checked_is_fed(
       state, wanted, owner, found.ids, found.inputs.lists, notice, starts, stops, reached,
     )
@@ -272,7 +272,7 @@ fn Triage.first(self, state: State) -> BitSet {
   spec inputs = @found.inputs.lists
   own = @open.list().filter(job => is_owned(state, @owner, @found.id(job)))
   (starts, no_stops) = (BitSet.of(own), BitSet.new())
-  in_doubt = @found.users.flow(starts, no_stops)
+  in_doubt = @found.consumers.flow(starts, no_stops)
   prove every job, id in @found.ids {
     starts.has(job) == (@open.has(job) and is_owned_by(state, @owner, id))
   }

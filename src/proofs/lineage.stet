@@ -26,7 +26,13 @@ proof fn is_fed_by(inputs: [List<Size>], starts: BitSet, stops: BitSet, job: Int
   claim is_fed(inputs, starts, stops, job)
 }
 
-proof fn feeds_its_user(inputs: [List<Size>], starts: BitSet, stops: BitSet, from: Int, job: Int) {
+proof fn feeds_its_consumer(
+  inputs: [List<Size>],
+  starts: BitSet,
+  stops: BitSet,
+  from: Int,
+  job: Int,
+) {
   require is_fed(inputs, starts, stops, from), is_input(inputs, from, job)
   claim stops.has(job) or is_fed(inputs, starts, stops, job)
 
@@ -83,7 +89,7 @@ spec fn are_passes(passes: [u64], stops: [BitSet]) -> Bool {
 
 // The search began at `starts`, and went everywhere from there except to `stops`.
 spec fn is_finished(
-  users: Users,
+  consumers: Consumers,
   starts: BitSet,
   stops: BitSet,
   passes: [u64],
@@ -92,15 +98,15 @@ spec fn is_finished(
   search: Int,
 ) -> Bool {
   0 <= search < 64
-    and is_spread(words, first, users.links, passes, search)
-    and every job in 0..users.inputs.size {
+    and is_spread(words, first, consumers.links, passes, search)
+    and every job in 0..consumers.inputs.size {
       has_bit(passes[job], search) == (not stops.has(job))
         and has_bit(first[job], search) == (starts.has(job) and not stops.has(job))
     }
 }
 
 proof fn no_search_misses(
-  users: Users,
+  consumers: Consumers,
   starts: BitSet,
   stops: BitSet,
   passes: [u64],
@@ -110,21 +116,21 @@ proof fn no_search_misses(
   job: Int,
   links: Int,
 ) {
-  require is_finished(users, starts, stops, passes, first, words, search)
-  require flows_to(users.inputs, starts, stops, job, links)
+  require is_finished(consumers, starts, stops, passes, first, words, search)
+  require flows_to(consumers.inputs, starts, stops, job, links)
   claim 0 <= job < words.size and has_bit(words[job], search)
   decreases links
 
   if links > 0
-      and users.inputs[job].first_where(
-        input => flows_to(users.inputs, starts, stops, input, links - 1)
+      and consumers.inputs[job].first_where(
+        input => flows_to(consumers.inputs, starts, stops, input, links - 1)
       ) is some(input) {
-    no_search_misses(users, starts, stops, passes, first, words, search, input, links - 1)
+    no_search_misses(consumers, starts, stops, passes, first, words, search, input, links - 1)
   }
 }
 
 proof fn search_is_flow(
-  users: Users,
+  consumers: Consumers,
   starts: BitSet,
   stops: BitSet,
   passes: [u64],
@@ -132,39 +138,39 @@ proof fn search_is_flow(
   words: [u64],
   search: Int,
 ) {
-  require is_finished(users, starts, stops, passes, first, words, search)
+  require is_finished(consumers, starts, stops, passes, first, words, search)
   claim every job, word in words {
-    has_bit(word, search) == is_fed(users.inputs, starts, stops, job)
+    has_bit(word, search) == is_fed(consumers.inputs, starts, stops, job)
   }
 
-  fed = range_list(0, words.size).map(job => is_fed(users.inputs, starts, stops, job))
+  fed = range_list(0, words.size).map(job => is_fed(consumers.inputs, starts, stops, job))
   prove every job, word in first {
     if has_bit(word, search) { fed[job] }
   }
 
   prove every from in 0..words.size {
     every to in 0..words.size {
-      if fed[from] and users.links.has(from, to) { stops.has(to) or fed[to] }
+      if fed[from] and consumers.links.has(from, to) { stops.has(to) or fed[to] }
     }
   } by {
-    feeds_its_user(users.inputs, starts, stops, from, to)
+    feeds_its_consumer(consumers.inputs, starts, stops, from, to)
   }
 
-  prove is_fence(fed, users.links, passes, search) and is_within(first, search, fed)
+  prove is_fence(fed, consumers.links, passes, search) and is_within(first, search, fed)
   prove every job, word in words {
     every chain: Chain {
-      if flows_to(users.inputs, starts, stops, job, chain.links) { has_bit(word, search) }
+      if flows_to(consumers.inputs, starts, stops, job, chain.links) { has_bit(word, search) }
     }
   } by {
-    no_search_misses(users, starts, stops, passes, first, words, search, job, chain.links)
+    no_search_misses(consumers, starts, stops, passes, first, words, search, job, chain.links)
   }
 }
 
 // The flagged jobs include the inputs of `job`, and of each other.
 pub spec fn holds_sources(inputs: [List<Size>], job: Int, flags: [Bool]) -> Bool {
-  flags.size == inputs.size and every user in 0..inputs.size {
+  flags.size == inputs.size and every consumer in 0..inputs.size {
     every input in 0..inputs.size {
-      if (user == job or flags[user]) and is_input(inputs, input, user) { flags[input] }
+      if (consumer == job or flags[consumer]) and is_input(inputs, input, consumer) { flags[input] }
     }
   }
 }
@@ -173,9 +179,10 @@ pub spec fn holds_sources(inputs: [List<Size>], job: Int, flags: [Bool]) -> Bool
 pub spec fn finds_sources(inputs: [List<Size>], job: Int, reached: Flows, search: Int) -> Bool {
   opaque
 
-  (every user in 0..inputs.size {
+  (every consumer in 0..inputs.size {
     every input in 0..inputs.size {
-      if (user == job or reached.has_reached(search, user)) and is_input(inputs, input, user) {
+      if (consumer == job or reached.has_reached(search, consumer))
+          and is_input(inputs, input, consumer) {
         reached.has_reached(search, input)
       }
     }

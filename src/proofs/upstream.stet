@@ -98,12 +98,12 @@ proof fn reached_are_drawn_on(
   }
 
   flags = ids.map(source => drew_on(state, ids[job], source))
-  prove every user in 0..inputs.size {
+  prove every consumer in 0..inputs.size {
     every input in 0..inputs.size {
-      if (user == job or flags[user]) and is_input(inputs, input, user) { flags[input] }
+      if (consumer == job or flags[consumer]) and is_input(inputs, input, consumer) { flags[input] }
     }
   } by {
-    draws_on_inputs(state, ids[job], ids[user], ids[input])
+    draws_on_inputs(state, ids[job], ids[consumer], ids[input])
   }
 }
 

@@ -25,19 +25,21 @@ pub spec fn inputs_of(state: State, id: Str) -> List<Text> {
   if state.jobs.contents().get(id) is some(job) { job.inputs } else { [] }
 }
 
-// Going from a job to one of its inputs, `links` times over, can lead from `id` to `source`.
-pub spec fn leads_to(state: State, id: Str, source: Str, links: Int) -> Bool {
-  decreases links
+// Going from a job to one of its inputs, `length` times over, can lead from `id` to `source`.
+pub spec fn leads_to(state: State, id: Str, source: Str, length: Int) -> Bool {
+  decreases length
 
-  if links <= 0 { return id == source }
-  any input in inputs_of(state, id) { leads_to(state, input, source, links - 1) }
+  if length <= 0 { return id == source }
+  any input in inputs_of(state, id) { leads_to(state, input, source, length - 1) }
 }
 
-pub spec data Chain { links: Int }
+pub spec data Chain { length: Int }
 
 // The job `id` used the results of `source`, however indirectly.
 pub spec fn drew_on(state: State, id: Str, source: Str) -> Bool {
-  any chain: Chain { chain.links > 0 and leads_to(state, id, source, chain.links) }
+  any chain: Chain {
+    chain.length > 0 and leads_to(state, id, source, chain.length)
+  }
 }
 
 pub spec fn is_downstream(state: State, wanted: Text?, id: Str) -> Bool {
@@ -86,14 +88,14 @@ pub spec fn comes_unchecked(
   owner: Str,
   id: Str,
   notice: Str,
-  links: Int,
+  length: Int,
 ) -> Bool {
-  decreases links
+  decreases length
 
   if has_checked(state, owner, id, notice) { return false }
-  if links <= 0 { return met(state, wanted, id, notice) }
+  if length <= 0 { return met(state, wanted, id, notice) }
   any input in inputs_of(state, id) {
-    comes_unchecked(state, wanted, owner, input, notice, links - 1)
+    comes_unchecked(state, wanted, owner, input, notice, length - 1)
   }
 }
 
@@ -101,7 +103,7 @@ pub spec fn still_reaches(state: State, wanted: Text?, owner: Str, id: Str, noti
   opaque
 
   any chain: Chain {
-    chain.links >= 0 and comes_unchecked(state, wanted, owner, id, notice, chain.links)
+    chain.length >= 0 and comes_unchecked(state, wanted, owner, id, notice, chain.length)
   }
 }
 

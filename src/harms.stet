@@ -63,22 +63,22 @@ proof fn same_sources(a: State, b: State, id: Str) {
   claim every source: Text { drew_on(a, id, source) == drew_on(b, id, source) }
 
   prove every source: Text, chain: Chain {
-    leads_to(a, id, source, chain.links) == leads_to(b, id, source, chain.links)
+    leads_to(a, id, source, chain.length) == leads_to(b, id, source, chain.length)
   } by {
-    same_links(a, b, id, source, chain.links)
+    same_leads(a, b, id, source, chain.length)
   }
 }
 
-proof fn same_links(a: State, b: State, id: Str, source: Str, links: Int) {
+proof fn same_leads(a: State, b: State, id: Str, source: Str, length: Int) {
   require differ_only_in_answers(a, b)
-  claim leads_to(a, id, source, links) == leads_to(b, id, source, links)
-  decreases links
+  claim leads_to(a, id, source, length) == leads_to(b, id, source, length)
+  decreases length
 
-  if links > 0 {
+  if length > 0 {
     prove every input in inputs_of(a, id) {
-      leads_to(a, input, source, links - 1) == leads_to(b, input, source, links - 1)
+      leads_to(a, input, source, length - 1) == leads_to(b, input, source, length - 1)
     } by {
-      same_links(a, b, input, source, links - 1)
+      same_leads(a, b, input, source, length - 1)
     }
   }
 }
@@ -116,25 +116,33 @@ proof fn same_open(a: State, b: State, wanted: Text?, me: Str, id: Str) {
   claim is_open(a, wanted, id) == is_open(b, wanted, id)
 
   prove every notice: Text, chain: Chain {
-    comes_unchecked(a, wanted, me, id, notice, chain.links)
-      == comes_unchecked(b, wanted, me, id, notice, chain.links)
+    comes_unchecked(a, wanted, me, id, notice, chain.length)
+      == comes_unchecked(b, wanted, me, id, notice, chain.length)
   } by {
-    same_chains(a, b, wanted, me, id, notice, chain.links)
+    same_chains(a, b, wanted, me, id, notice, chain.length)
   }
 }
 
-proof fn same_chains(a: State, b: State, wanted: Text?, me: Str, id: Str, notice: Str, links: Int) {
+proof fn same_chains(
+  a: State,
+  b: State,
+  wanted: Text?,
+  me: Str,
+  id: Str,
+  notice: Str,
+  length: Int,
+) {
   require differ_only_for_others(a, b, me)
-  claim comes_unchecked(a, wanted, me, id, notice, links)
-    == comes_unchecked(b, wanted, me, id, notice, links)
-  decreases links
+  claim comes_unchecked(a, wanted, me, id, notice, length)
+    == comes_unchecked(b, wanted, me, id, notice, length)
+  decreases length
 
-  if links > 0 {
+  if length > 0 {
     prove every input in inputs_of(a, id) {
-      comes_unchecked(a, wanted, me, input, notice, links - 1)
-        == comes_unchecked(b, wanted, me, input, notice, links - 1)
+      comes_unchecked(a, wanted, me, input, notice, length - 1)
+        == comes_unchecked(b, wanted, me, input, notice, length - 1)
     } by {
-      same_chains(a, b, wanted, me, input, notice, links - 1)
+      same_chains(a, b, wanted, me, input, notice, length - 1)
     }
   }
 }

@@ -55,27 +55,27 @@ pub fn Consumers.new(inputs: Inputs) -> Consumers {
   Consumers { inputs: inputs.lists, links: inputs.links.reversed() }
 }
 
-// Going from a job to one of its inputs, `links` times over, can lead from `job` to one of
+// Going from a job to one of its inputs, `length` times over, can lead from `job` to one of
 // `starts`, and touch none of `stops`.
 pub spec fn flows_to(
   inputs: [List<Size>],
   starts: BitSet,
   stops: BitSet,
   job: Int,
-  links: Int,
+  length: Int,
 ) -> Bool {
-  decreases links
+  decreases length
 
   if job < 0 or job >= inputs.size or stops.has(job) { return false }
-  if links <= 0 { return starts.has(job) }
-  any input in inputs[job] { flows_to(inputs, starts, stops, input, links - 1) }
+  if length <= 0 { return starts.has(job) }
+  any input in inputs[job] { flows_to(inputs, starts, stops, input, length - 1) }
 }
 
 pub spec fn is_fed(inputs: [List<Size>], starts: BitSet, stops: BitSet, job: Int) -> Bool {
   opaque
 
   any chain: Chain {
-    chain.links >= 0 and flows_to(inputs, starts, stops, job, chain.links)
+    chain.length >= 0 and flows_to(inputs, starts, stops, job, chain.length)
   }
 }
 
@@ -120,9 +120,9 @@ pub fn Consumers.flow(self, starts: BitSet, stops: BitSet) -> BitSet {
   }
 
   prove every job: Size, chain: Chain {
-    if flows_to(@inputs, starts, stops, job, chain.links) { reached.has(job) }
+    if flows_to(@inputs, starts, stops, job, chain.length) { reached.has(job) }
   } by {
-    none_is_missed(@inputs, starts, stops, reached, job, chain.links)
+    none_is_missed(@inputs, starts, stops, reached, job, chain.length)
   }
 
   reached

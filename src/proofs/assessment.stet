@@ -101,19 +101,19 @@ proof fn flow_has_source(
   starts: BitSet,
   stops: BitSet,
   job: Int,
-  links: Int,
+  length: Int,
 ) {
-  require is_free(state, ids, inputs, stops), flows_to(inputs, starts, stops, job, links)
+  require is_free(state, ids, inputs, stops), flows_to(inputs, starts, stops, job, length)
   claim any start, source in ids {
-    starts.has(start) and leads_to(state, ids[job], source, links)
+    starts.has(start) and leads_to(state, ids[job], source, length)
   }
 
-  decreases links
+  decreases length
 
-  if links > 0
-      and inputs[job].find_where(input => flows_to(inputs, starts, stops, input, links - 1))
+  if length > 0
+      and inputs[job].find_where(input => flows_to(inputs, starts, stops, input, length - 1))
         is some(at) {
-    flow_has_source(state, ids, inputs, starts, stops, inputs[job][at], links - 1)
+    flow_has_source(state, ids, inputs, starts, stops, inputs[job][at], length - 1)
   }
 }
 
@@ -131,22 +131,22 @@ proof fn source_flows(
   stops: BitSet,
   job: Int,
   source: Str,
-  links: Int,
+  length: Int,
 ) {
   require is_free(state, ids, inputs, stops), 0 <= job < ids.size
-  require leads_to(state, ids[job], source, links), is_start(ids, starts, source)
-  claim flows_to(inputs, starts, stops, job, links)
-  decreases links
+  require leads_to(state, ids[job], source, length), is_start(ids, starts, source)
+  claim flows_to(inputs, starts, stops, job, length)
+  decreases length
 
-  if links > 0
-      and inputs_of(state, ids[job]).find_where(input => leads_to(state, input, source, links - 1))
+  if length > 0
+      and inputs_of(state, ids[job]).find_where(input => leads_to(state, input, source, length - 1))
         is some(at) {
-    source_flows(state, ids, inputs, starts, stops, inputs[job][at], source, links - 1)
+    source_flows(state, ids, inputs, starts, stops, inputs[job][at], source, length - 1)
   }
 }
 
 pub proof fn draws_on(state: State, id: Str, source: Str, chain: Chain) {
-  require chain.links > 0, leads_to(state, id, source, chain.links)
+  require chain.length > 0, leads_to(state, id, source, chain.length)
   claim drew_on(state, id, source)
 }
 
@@ -166,13 +166,13 @@ pub proof fn fed_has_source(
   }
 
   prove every chain: Chain {
-    if chain.links >= 0 and flows_to(inputs, starts, stops, job, chain.links) {
+    if chain.length >= 0 and flows_to(inputs, starts, stops, job, chain.length) {
       any start, source in ids {
         starts.has(start) and (source == ids[job] or drew_on(state, ids[job], source))
       }
     }
   } by {
-    flow_has_source(state, ids, inputs, starts, stops, job, chain.links)
+    flow_has_source(state, ids, inputs, starts, stops, job, chain.length)
   }
 }
 
@@ -191,11 +191,11 @@ pub proof fn source_feeds(
 
   if source != ids[job] {
     prove every chain: Chain {
-      if chain.links > 0 and leads_to(state, ids[job], source, chain.links) {
+      if chain.length > 0 and leads_to(state, ids[job], source, chain.length) {
         is_fed(inputs, starts, stops, job)
       }
     } by {
-      source_flows(state, ids, inputs, starts, stops, job, source, chain.links)
+      source_flows(state, ids, inputs, starts, stops, job, source, chain.length)
     }
   }
 }

@@ -22,7 +22,7 @@ spec fn is_followed(inputs: [List<Size>], stops: BitSet, reached: BitSet, from: 
 }
 
 proof fn is_fed_by(inputs: [List<Size>], starts: BitSet, stops: BitSet, job: Int, chain: Chain) {
-  require chain.links >= 0, flows_to(inputs, starts, stops, job, chain.links)
+  require chain.length >= 0, flows_to(inputs, starts, stops, job, chain.length)
   claim is_fed(inputs, starts, stops, job)
 }
 
@@ -37,13 +37,13 @@ proof fn feeds_its_consumer(
   claim stops.has(job) or is_fed(inputs, starts, stops, job)
 
   prove every chain: Chain {
-    if chain.links >= 0
-        and flows_to(inputs, starts, stops, from, chain.links)
+    if chain.length >= 0
+        and flows_to(inputs, starts, stops, from, chain.length)
         and not stops.has(job) {
       is_fed(inputs, starts, stops, job)
     }
   } by {
-    is_fed_by(inputs, starts, stops, job, Chain { links: chain.links + 1 })
+    is_fed_by(inputs, starts, stops, job, Chain { length: chain.length + 1 })
   }
 }
 
@@ -53,20 +53,20 @@ proof fn none_is_missed(
   stops: BitSet,
   reached: BitSet,
   job: Int,
-  links: Int,
+  length: Int,
 ) {
-  require is_searched(inputs, starts, stops, reached), flows_to(inputs, starts, stops, job, links)
+  require is_searched(inputs, starts, stops, reached), flows_to(inputs, starts, stops, job, length)
   require every from in 0..inputs.size {
     if reached.has(from) { is_followed(inputs, stops, reached, from) }
   }
 
   claim 0 <= job < inputs.size and reached.has(job)
-  decreases links
+  decreases length
 
-  if links > 0
-      and inputs[job].first_where(input => flows_to(inputs, starts, stops, input, links - 1))
+  if length > 0
+      and inputs[job].first_where(input => flows_to(inputs, starts, stops, input, length - 1))
         is some(input) {
-    none_is_missed(inputs, starts, stops, reached, input, links - 1)
+    none_is_missed(inputs, starts, stops, reached, input, length - 1)
   }
 }
 
@@ -114,18 +114,18 @@ proof fn no_search_misses(
   words: [u64],
   search: Int,
   job: Int,
-  links: Int,
+  length: Int,
 ) {
   require is_finished(consumers, starts, stops, passes, first, words, search)
-  require flows_to(consumers.inputs, starts, stops, job, links)
+  require flows_to(consumers.inputs, starts, stops, job, length)
   claim 0 <= job < words.size and has_bit(words[job], search)
-  decreases links
+  decreases length
 
-  if links > 0
+  if length > 0
       and consumers.inputs[job].first_where(
-        input => flows_to(consumers.inputs, starts, stops, input, links - 1)
+        input => flows_to(consumers.inputs, starts, stops, input, length - 1)
       ) is some(input) {
-    no_search_misses(consumers, starts, stops, passes, first, words, search, input, links - 1)
+    no_search_misses(consumers, starts, stops, passes, first, words, search, input, length - 1)
   }
 }
 
@@ -159,10 +159,10 @@ proof fn search_is_flow(
   prove is_fence(fed, consumers.links, passes, search) and is_within(first, search, fed)
   prove every job, word in words {
     every chain: Chain {
-      if flows_to(consumers.inputs, starts, stops, job, chain.links) { has_bit(word, search) }
+      if flows_to(consumers.inputs, starts, stops, job, chain.length) { has_bit(word, search) }
     }
   } by {
-    no_search_misses(consumers, starts, stops, passes, first, words, search, job, chain.links)
+    no_search_misses(consumers, starts, stops, passes, first, words, search, job, chain.length)
   }
 }
 

@@ -71,7 +71,7 @@ proof fn flow_is_chain(
   starts: BitSet,
   stops: BitSet,
   job: Int,
-  links: Int,
+  length: Int,
 ) {
   require are_inputs(state, ids, inputs), 0 <= job < ids.size
   require every other, id in ids {
@@ -80,29 +80,29 @@ proof fn flow_is_chain(
         or stops.has(other) == has_checked(state, owner, id, notice))
   }
 
-  claim flows_to(inputs, starts, stops, job, links)
-    == comes_unchecked(state, wanted, owner, ids[job], notice, links)
-  decreases links
+  claim flows_to(inputs, starts, stops, job, length)
+    == comes_unchecked(state, wanted, owner, ids[job], notice, length)
+  decreases length
 
-  if links > 0 {
+  if length > 0 {
     prove every at, input in inputs[job] {
-      flows_to(inputs, starts, stops, input, links - 1)
-        == comes_unchecked(state, wanted, owner, inputs_of(state, ids[job])[at], notice, links - 1)
+      flows_to(inputs, starts, stops, input, length - 1)
+        == comes_unchecked(state, wanted, owner, inputs_of(state, ids[job])[at], notice, length - 1)
     } by {
-      flow_is_chain(state, wanted, owner, ids, inputs, notice, starts, stops, input, links - 1)
+      flow_is_chain(state, wanted, owner, ids, inputs, notice, starts, stops, input, length - 1)
     }
 
     // A chain has only jobs that the notice reaches, so checks on the others don't matter.
     prove every input in inputs_of(state, ids[job]) {
-      if comes_unchecked(state, wanted, owner, input, notice, links - 1) {
+      if comes_unchecked(state, wanted, owner, input, notice, length - 1) {
         reaches(state, wanted, ids[job], notice)
       }
     } by {
-      chain_has_source(state, wanted, owner, input, notice, links - 1)
+      chain_has_source(state, wanted, owner, input, notice, length - 1)
       prove every source: Text {
-        if leads_to(state, input, source, links - 1) { drew_on(state, ids[job], source) }
+        if leads_to(state, input, source, length - 1) { drew_on(state, ids[job], source) }
       } by {
-        draws_on(state, ids[job], source, Chain { links })
+        draws_on(state, ids[job], source, Chain { length })
       }
     }
   }
@@ -130,10 +130,10 @@ pub proof fn fed_is_still_reached(
   claim is_fed(inputs, starts, stops, job) == still_reaches(state, wanted, owner, ids[job], notice)
 
   prove every chain: Chain {
-    flows_to(inputs, starts, stops, job, chain.links)
-      == comes_unchecked(state, wanted, owner, ids[job], notice, chain.links)
+    flows_to(inputs, starts, stops, job, chain.length)
+      == comes_unchecked(state, wanted, owner, ids[job], notice, chain.length)
   } by {
-    flow_is_chain(state, wanted, owner, ids, inputs, notice, starts, stops, job, chain.links)
+    flow_is_chain(state, wanted, owner, ids, inputs, notice, starts, stops, job, chain.length)
   }
 }
 
@@ -224,20 +224,20 @@ proof fn chain_has_source(
   owner: Str,
   id: Str,
   notice: Str,
-  links: Int,
+  length: Int,
 ) {
-  require comes_unchecked(state, wanted, owner, id, notice, links)
+  require comes_unchecked(state, wanted, owner, id, notice, length)
   claim any source: Text {
-    leads_to(state, id, source, links) and met(state, wanted, source, notice)
+    leads_to(state, id, source, length) and met(state, wanted, source, notice)
   }
 
-  decreases links
+  decreases length
 
-  if links > 0
+  if length > 0
       and inputs_of(state, id)
-          .first_where(input => comes_unchecked(state, wanted, owner, input, notice, links - 1))
+          .first_where(input => comes_unchecked(state, wanted, owner, input, notice, length - 1))
         is some(input) {
-    chain_has_source(state, wanted, owner, input, notice, links - 1)
+    chain_has_source(state, wanted, owner, input, notice, length - 1)
   }
 }
 
@@ -246,11 +246,11 @@ pub proof fn still_reaching_reaches(state: State, wanted: Text?, owner: Str, id:
   claim reaches(state, wanted, id, notice)
 
   prove every chain: Chain {
-    if chain.links >= 0 and comes_unchecked(state, wanted, owner, id, notice, chain.links) {
+    if chain.length >= 0 and comes_unchecked(state, wanted, owner, id, notice, chain.length) {
       reaches(state, wanted, id, notice)
     }
   } by {
-    chain_has_source(state, wanted, owner, id, notice, chain.links)
+    chain_has_source(state, wanted, owner, id, notice, chain.length)
   }
 }
 
@@ -263,19 +263,19 @@ proof fn source_comes_unchecked(
   notice: Str,
   job: Int,
   source: Str,
-  links: Int,
+  length: Int,
 ) {
   require are_inputs(state, ids, inputs), 0 <= job < ids.size
   require every id in ids {
     not (has_checked(state, owner, id, notice) and reaches(state, wanted, id, notice))
   }
 
-  require leads_to(state, ids[job], source, links), met(state, wanted, source, notice)
-  claim comes_unchecked(state, wanted, owner, ids[job], notice, links)
-  decreases links
+  require leads_to(state, ids[job], source, length), met(state, wanted, source, notice)
+  claim comes_unchecked(state, wanted, owner, ids[job], notice, length)
+  decreases length
 
-  if links > 0
-      and inputs_of(state, ids[job]).find_where(input => leads_to(state, input, source, links - 1))
+  if length > 0
+      and inputs_of(state, ids[job]).find_where(input => leads_to(state, input, source, length - 1))
         is some(at) {
     source_comes_unchecked(
       state,
@@ -286,7 +286,7 @@ proof fn source_comes_unchecked(
       notice,
       inputs[job][at],
       source,
-      links - 1,
+      length - 1,
     )
   }
 }
@@ -310,13 +310,13 @@ pub proof fn unchecked_still_reaches(
 
   if not met(state, wanted, ids[job], notice) {
     prove every source: Text, chain: Chain {
-      if chain.links > 0
-          and leads_to(state, ids[job], source, chain.links)
+      if chain.length > 0
+          and leads_to(state, ids[job], source, chain.length)
           and met(state, wanted, source, notice) {
         still_reaches(state, wanted, owner, ids[job], notice)
       }
     } by {
-      source_comes_unchecked(state, wanted, owner, ids, inputs, notice, job, source, chain.links)
+      source_comes_unchecked(state, wanted, owner, ids, inputs, notice, job, source, chain.length)
     }
   }
 }
@@ -386,30 +386,30 @@ proof fn drew_on_by_an_input(state: State, id: Str, source: Str) {
     == any input in inputs_of(state, id) { input == source or drew_on(state, input, source) }
 
   prove every chain: Chain {
-    if chain.links > 0 and leads_to(state, id, source, chain.links) {
+    if chain.length > 0 and leads_to(state, id, source, chain.length) {
       any input in inputs_of(state, id) { input == source or drew_on(state, input, source) }
     }
   } by {
-    if inputs_of(state, id).first_where(input => leads_to(state, input, source, chain.links - 1))
+    if inputs_of(state, id).first_where(input => leads_to(state, input, source, chain.length - 1))
           is some(input)
-        and chain.links > 1 {
-      draws_on(state, input, source, Chain { links: chain.links - 1 })
+        and chain.length > 1 {
+      draws_on(state, input, source, Chain { length: chain.length - 1 })
     }
   }
 
   prove every input in inputs_of(state, id) {
     every chain: Chain {
-      if chain.links >= 0 and leads_to(state, input, source, chain.links) {
+      if chain.length >= 0 and leads_to(state, input, source, chain.length) {
         drew_on(state, id, source)
       }
     }
   } by {
-    draws_on(state, id, source, Chain { links: chain.links + 1 })
+    draws_on(state, id, source, Chain { length: chain.length + 1 })
   }
 
   if inputs_of(state, id).has(source) {
     prove leads_to(state, source, source, 0)
-    draws_on(state, id, source, Chain { links: 1 })
+    draws_on(state, id, source, Chain { length: 1 })
   }
 }
 

@@ -48,16 +48,16 @@ spec fn are_positions(positions: [Size], found: Assessment, id: Str) -> Bool {
   }
 }
 
-proof fn one_more_link(state: State, id: Str, middle: Str, source: Str, links: Int) {
-  require links >= 0, leads_to(state, id, middle, links)
+proof fn one_more_link(state: State, id: Str, middle: Str, source: Str, length: Int) {
+  require length >= 0, leads_to(state, id, middle, length)
   require any input in inputs_of(state, middle) { input == source }
-  claim leads_to(state, id, source, links + 1)
-  decreases links
+  claim leads_to(state, id, source, length + 1)
+  decreases length
 
-  if links > 0
-      and inputs_of(state, id).first_where(input => leads_to(state, input, middle, links - 1))
+  if length > 0
+      and inputs_of(state, id).first_where(input => leads_to(state, input, middle, length - 1))
         is some(input) {
-    one_more_link(state, input, middle, source, links - 1)
+    one_more_link(state, input, middle, source, length - 1)
   }
 }
 
@@ -67,9 +67,11 @@ proof fn draws_on_inputs(state: State, id: Str, middle: Str, source: Str) {
   claim drew_on(state, id, source)
 
   prove every chain: Chain {
-    if chain.links >= 0 and leads_to(state, id, middle, chain.links) { drew_on(state, id, source) }
+    if chain.length >= 0 and leads_to(state, id, middle, chain.length) {
+      drew_on(state, id, source)
+    }
   } by {
-    one_more_link(state, id, middle, source, chain.links)
+    one_more_link(state, id, middle, source, chain.length)
   }
 }
 
@@ -116,19 +118,19 @@ proof fn source_is_reached(
   search: Int,
   from: Size,
   source: Str,
-  links: Int,
+  length: Int,
 ) {
   require is_search(state, ids, inputs, job, reached, search)
   require from < ids.size, from == job or reached.has_reached(search, from)
-  require links > 0, leads_to(state, ids[from], source, links)
+  require length > 0, leads_to(state, ids[from], source, length)
   claim any other, id in ids { id == source and reached.has_reached(search, other) }
-  decreases links
+  decreases length
 
-  if inputs_of(state, ids[from]).find_where(input => leads_to(state, input, source, links - 1))
+  if inputs_of(state, ids[from]).find_where(input => leads_to(state, input, source, length - 1))
       is some(at) {
     next = inputs[from][at]
-    if links > 1 {
-      source_is_reached(state, ids, inputs, job, reached, search, next, source, links - 1)
+    if length > 1 {
+      source_is_reached(state, ids, inputs, job, reached, search, next, source, length - 1)
     }
   }
 }
@@ -153,11 +155,11 @@ proof fn met_are_upstream(
   (ids, inputs) = (found.ids, found.inputs.lists)
   reached_are_drawn_on(state, ids, inputs, job, reached, search)
   prove every source: Text, chain: Chain {
-    if chain.links > 0 and leads_to(state, ids[job], source, chain.links) {
+    if chain.length > 0 and leads_to(state, ids[job], source, chain.length) {
       any other, id in ids { id == source and reached.has_reached(search, other) }
     }
   } by {
-    source_is_reached(state, ids, inputs, job, reached, search, job, source, chain.links)
+    source_is_reached(state, ids, inputs, job, reached, search, job, source, chain.length)
   }
 
   prove every at in 0..found.faults.notices.size {

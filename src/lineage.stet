@@ -171,7 +171,7 @@ pub fn Inputs.sources_of_each(self, jobs: [Size]) -> Flows {
     for at, input in inputs {
       invariant every other, word in words { word == 0 or starts.has(other) }
       invariant every other, word in words {
-        every bit in 0..64 {
+        every bit in 0..max_searches {
           has_bit(word, bit)
             == ((bit < search and @links.has(jobs[bit], other))
               or (bit == search and any done in inputs[..at] { done == other }))
@@ -201,7 +201,7 @@ fn searches_that_pass(stops: [BitSet], job_count: Size) -> List<u64> {
   var passes = List.filled(job_count, u64.max_value())
   for search, stop in stops {
     invariant every job, word in passes {
-      every bit in 0..64 {
+      every bit in 0..max_searches {
         has_bit(word, bit) == not (bit < search and stops[bit].has(job))
       }
     }
@@ -209,7 +209,7 @@ fn searches_that_pass(stops: [BitSet], job_count: Size) -> List<u64> {
     jobs = stop.list()
     for at, job in jobs {
       invariant every other, word in passes {
-        every bit in 0..64 {
+        every bit in 0..max_searches {
           has_bit(word, bit)
             == not ((bit < search and stops[bit].has(other))
               or (bit == search and any done in jobs[..at] { done == other }))

@@ -35,7 +35,7 @@ fn set_of(jobs: [SmallJob]) -> BitSet { BitSet.of(jobs.map(job => Size(job))) }
 test "searches that run at once each find what they would alone" (
   links: List<(SmallJob, SmallJob)>,
   exposed: [SmallJob; 2],
-  checked: [[SmallJob; 2]; 64],
+  checked: [[SmallJob; 2]; max_searches],
 ) {
   var inputs = List.filled(8, List<Size>())
   for (job, input) in links { inputs[job].push(input) }

@@ -45,7 +45,7 @@ pub fn Upstream.new(found: Assessment, ids: [Text]) -> Upstream {
 fn searches_that_met(hits: [Hit], reached: Flows, fault_count: Size) -> List<u64> {
   claim result.size == fault_count
   claim every fault, word in result {
-    every search in 0..64 {
+    every search in 0..max_searches {
       has_bit(word, search) == has_met(hits, reached, search, fault)
     }
   }
@@ -59,7 +59,7 @@ fn searches_that_met(hits: [Hit], reached: Flows, fault_count: Size) -> List<u64
 }
 
 fn searches_at_any(reached: Flows, jobs: [Size]) -> u64 {
-  claim every search in 0..64 {
+  claim every search in 0..max_searches {
     has_bit(result, search) == any job in jobs { reached.has_reached(search, job) }
   }
 

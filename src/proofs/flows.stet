@@ -1,14 +1,14 @@
 part of flows
 
 spec fn is_grown(word: u64, arrived: u64, passes: u64, grown: u64) -> Bool {
-  every bit in 0..64 {
+  every bit in 0..max_searches {
     has_bit(grown, bit) == (has_bit(word, bit) or (has_bit(arrived, bit) and has_bit(passes, bit)))
   }
 }
 
 // The word has each search that arrived and may pass.
 spec fn has_taken(word: u64, arrived: u64, passes: u64) -> Bool {
-  every bit in 0..64 {
+  every bit in 0..max_searches {
     if has_bit(arrived, bit) and has_bit(passes, bit) { has_bit(word, bit) }
   }
 }
@@ -17,7 +17,7 @@ spec fn has_taken(word: u64, arrived: u64, passes: u64) -> Bool {
 spec fn are_searched(words: [u64], first: [u64], links: Links, passes: [u64]) -> Bool {
   opaque
 
-  words.size == first.size and every search in 0..64 {
+  words.size == first.size and every search in 0..max_searches {
     (every job, word in first {
       if has_bit(word, search) { has_bit(words[job], search) }
     }) and is_fenced(words, first, links, passes, search)

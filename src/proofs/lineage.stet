@@ -73,8 +73,8 @@ proof fn none_is_missed(
 // Several searches at once. Each has a bit in every job's word.
 
 proof fn bit_is_cleared(word: u64, cleared: Int) {
-  require 0 <= cleared < 64
-  claim every bit in 0..64 {
+  require 0 <= cleared < max_searches
+  claim every bit in 0..max_searches {
     has_bit(word & ~(u64(1) << cleared), bit) == (has_bit(word, bit) and bit != cleared)
   }
 }
@@ -97,7 +97,7 @@ spec fn is_finished(
   words: [u64],
   search: Int,
 ) -> Bool {
-  0 <= search < 64
+  0 <= search < max_searches
     and is_spread(words, first, consumers.links, passes, search)
     and every job in 0..consumers.inputs.size {
       has_bit(passes[job], search) == (not stops.has(job))
@@ -202,7 +202,7 @@ proof fn search_finds_sources(
   reached: Flows,
   search: Int,
 ) {
-  require 0 <= search < 64, is_spread(reached.words, first, inputs.links, passes, search)
+  require 0 <= search < max_searches, is_spread(reached.words, first, inputs.links, passes, search)
   require every word in passes { word == u64.max_value() }
   require every other, word in first { has_bit(word, search) == inputs.links.has(job, other) }
   claim finds_sources(inputs.lists, job, reached, search)

@@ -11,7 +11,7 @@ spec fn has_met(hits: [Hit], reached: Flows, search: Int, fault: Int) -> Bool {
 
 spec fn have_gained(words: [u64], before: [u64], faults: [Size], searches: u64) -> Bool {
   words.size == before.size and every fault, word in words {
-    every search in 0..64 {
+    every search in 0..max_searches {
       has_bit(word, search)
         == (has_bit(before[fault], search)
           or (has_bit(searches, search) and any each in faults { each == fault }))

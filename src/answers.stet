@@ -6,7 +6,7 @@ import server/http { Request, Response }
 import server/verbs { Verbs }
 import ./access { Viewer }
 import ./affected
-import ./hostlist { is_set_of }
+import ./sorted_sets { is_set_of, sorted_set }
 import ./state { Answer, database, Note, State }
 import ./wire
 
@@ -122,5 +122,5 @@ fn Entry.answer(self) -> Answer? {
 
   note = if @note is some(text) and not text.is_empty() { @note } else { none }
   if @checked.is_empty() and not @discarded and note is none { return none }
-  Answer { checked: hostlist.sorted_set(@checked), discarded: @discarded, note }
+  Answer { checked: sorted_set(@checked), discarded: @discarded, note }
 }

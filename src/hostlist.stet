@@ -4,6 +4,7 @@ import ./notation {
   is_pattern, is_plain_name, is_racks, is_range, item_machines, item_racks, items_of, joined,
   last_of, machines_in, numbers_in, pieces, racks_in, spelled, value,
 }
+import ./sorted_sets { is_set_of, sorted_set }
 
 part proofs/compacting, proofs/expanding
 
@@ -51,25 +52,6 @@ pub fn expand(list: Str) -> Named {
 
   proof listed_names_are_plain(list)
   Named { machines: sorted_set(machines), racks: sorted_set(racks) }
-}
-
-// `names` has those of `given`, in order and once each.
-pub spec fn is_set_of(names: [Text], given: [[u8]]) -> Bool {
-  (every j in 0..names.size {
-    every i in 0..j { names[i] < names[j] }
-  })
-    and (every name in names { given.has(name) })
-    and every name in given {
-      any kept in names { kept == name }
-    }
-}
-
-pub fn sorted_set(take names: List<Text>) -> List<Text> {
-  claim is_set_of(result, old names) and result.size <= old names.size
-
-  names.sort()
-  names.dedup()
-  names
 }
 
 pub fn is_name(text: Str) -> Bool {

@@ -2,8 +2,9 @@
 // and keeps it for good, even once it's no longer known.
 import error
 import ./blocks { Machine, Range }
-import ./hostlist { ListError, Named, are_plain, is_set_of }
+import ./hostlist { ListError, Named, are_plain }
 import ./notation { is_list, is_plain_name, machines_in, racks_in }
+import ./sorted_sets { is_set_of, sorted_set }
 import ./state { Rack, State }
 import ./validity {
   Machines, are_given_out, are_numbered, has_machine, shows, is_machine_list, is_valid,
@@ -148,7 +149,7 @@ pub fn names_of(state: State, ranges: [Range]) -> List<Text> {
     names.append(names_in(state, range))
   }
 
-  hostlist.sorted_set(names)
+  sorted_set(names)
 }
 
 fn names_in(state: State, range: Range) -> List<Text> {

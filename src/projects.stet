@@ -10,6 +10,7 @@ import ./blocks { Block, Second, max_machines }
 import ./exposure { Ledger, Totals }
 import ./machine_time { area, is_covered }
 import ./names { Name }
+import ./sorted_sets { sorted_set }
 import ./state { database, Project, State }
 import ./wire { Paging, Question, Scope }
 
@@ -27,8 +28,7 @@ data Leaders is Json { leaders: List<Name> }
 data ProjectView is Json { name: Text, leaders: List<Text>, no_jobs: Bool? = none }
 
 fn set_leaders(operator: Operator, request: Request, project: Name, given: Leaders) -> Response {
-  var leaders = given.leaders.map(leader => names.user_key(leader)).sorted()
-  leaders.dedup()
+  leaders = sorted_set(given.leaders.map(leader => names.user_key(leader)))
   database.write(request, operator.caller, (state, _) => {
     state.projects.put(project, Project { leaders })
     http.json_of(200, ProjectView { name: project, leaders, no_jobs: no_jobs(state, project) })

@@ -8,8 +8,8 @@ import ./assessment {
   Assessment, Hit, add_jobs, are_inputs, draws_on, fed_has_source, has_hit, is_free, is_start,
   source_feeds,
 }
-import ./hostlist
 import ./lineage { flows_to, is_fed }
+import ./sorted_sets { sorted_set }
 import ./state { State }
 
 part proofs/triage
@@ -222,7 +222,7 @@ pub fn Triage.open_notices(self, id: Str, reaching: [Text]) -> List<Text> {
   }
 
   if @discarded.has(job) { return [] }
-  hostlist.sorted_set(reaching.filter(notice => @still_reached.get(notice)?.has(job) else true))
+  sorted_set(reaching.filter(notice => @still_reached.get(notice)?.has(job) else true))
 }
 
 pub spec fn is_shown(state: State, wanted: Text?, show: Show, id: Str) -> Bool {

@@ -6,10 +6,11 @@ import server/http { Request, Response }
 import server/verbs { Verbs }
 import ./access { Scheduler }
 import ./blocks { Block, Second, Span }
-import ./hostlist { are_plain, is_set_of }
+import ./hostlist { are_plain }
 import ./machines
 import ./names { JobId, Name }
 import ./notation { machines_in }
+import ./sorted_sets { is_set_of, sorted_set }
 import ./state { database, Job, State }
 import ./validity { are_given_out, is_valid, keeps_numbers, stand_for }
 import ./wire
@@ -128,7 +129,7 @@ fn read_record(path: Str, record: Record) -> NewJob {
     project: record.project,
     machine_names: machines.read_machines("{path}.machines", record.machines),
     time: Span { start, end },
-    inputs: hostlist.sorted_set(record.inputs.map(input => "{input}")),
+    inputs: sorted_set(record.inputs.map(input => "{input}")),
   }
 }
 

@@ -41,12 +41,22 @@ spec fn has_jobs(state: State, project: Str) -> Bool {
   }
 }
 
-// A typo can't be told from a new project, so a reply warns of both. It never says false.
-fn no_jobs(state: State, project: Str) -> Bool? {
-  claim if has_jobs(state, project) { result is none } else { result == some(true) }
+fn finds_a_job(state: State, project: Str) -> Bool {
+  claim result == has_jobs(state, project)
 
-  first = state.jobs.all_by(it => it.project).under(project).limit(1).keys()
-  if first.is_empty() { true } else { none }
+  not state.jobs.all_by(it => it.project).under(project).limit(1).keys().is_empty()
+}
+
+// A reply's `no_jobs` is true if no stored job has the project, and is otherwise left out.
+spec fn is_right_no_jobs(field: Bool?, state: State, project: Str) -> Bool {
+  if has_jobs(state, project) { field is none } else { field == some(true) }
+}
+
+// A typo can't be told from a new project, so a reply warns of both.
+fn no_jobs(state: State, project: Str) -> Bool? {
+  claim is_right_no_jobs(result, state, project)
+
+  if finds_a_job(state, project) { none } else { true }
 }
 
 data ProjectPage is Json { projects: List<ProjectView>, next: Text? }
@@ -90,13 +100,11 @@ fn totals_for(state: State, viewer: Viewer, project: Str, question: Question) ->
     are_true_totals(result.machine_seconds, state, project, question)
   }
 
-  claim if succeeds {
-    if has_jobs(state, project) { result.no_jobs is none } else { result.no_jobs == some(true) }
-  }
+  claim if succeeds { is_right_no_jobs(result.no_jobs, state, project) }
 
   // A misspelled name gets 404, since totals of zero would look like good news.
   stored = state.projects.get(project)
-  exists = stored is not none or no_jobs(state, project) is none
+  exists = stored is not none or finds_a_job(state, project)
   if not (exists and access.may_see_totals(viewer, stored)) { fail error.not_found() }
 
   add_up(state, project, question)
@@ -170,9 +178,7 @@ fn add_up(state: State, project: Str, question: Question) -> TotalsView {
     result.machine_seconds.discarded <= result.machine_seconds.total
   }
 
-  claim if succeeds {
-    if has_jobs(state, project) { result.no_jobs is none } else { result.no_jobs == some(true) }
-  }
+  claim if succeeds { is_right_no_jobs(result.no_jobs, state, project) }
 
   ids = jobs_started(state, project, question.from, question.to)
   found = assessment.assess(state, question.notice, Set.of(ids))

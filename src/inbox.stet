@@ -57,6 +57,10 @@ type JobsByStart = store.Iter<Text, Job, store.InMemory, store.ByIndex<(Text, In
 
 // The owner's jobs that started in the period that's asked about, earliest first.
 fn jobs_started(state: State, owner: Text, question: Question) -> JobsByStart {
+  claim every id: Text {
+    if result.plan.rows.get(id) is some(job) { state.jobs.row(id) == some(job) }
+  }
+
   state.jobs.all_by(it => it.owner).from((owner, question.from)).before((owner, question.to))
 }
 

@@ -9,6 +9,7 @@ import ./affected {
 import ./assessment { Assessment, true_status }
 import ./flows { Flows, max_searches }
 import ./lineage { is_fed }
+import ./proofs/chains { still_reaching_reaches }
 import ./state { State }
 import ./triage
 

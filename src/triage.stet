@@ -5,10 +5,12 @@ import ./affected {
   reaches, still_reaches,
 }
 import ./assessment {
-  Assessment, Hit, add_jobs, are_inputs, draws_on, fed_has_source, has_hit, is_free, is_start,
-  source_feeds,
+  Assessment, Hit, add_jobs, are_inputs, fed_has_source, has_hit, is_free, is_start, source_feeds,
 }
 import ./lineage { flows_to, is_fed }
+import ./proofs/chains {
+  chain_has_source, draws_on, drew_on_by_an_input, open_means_reached, still_reaching_reaches,
+}
 import ./sorted_sets { sorted_set }
 import ./state { State }
 

@@ -145,11 +145,6 @@ proof fn source_flows(
   }
 }
 
-pub proof fn draws_on(state: State, id: Str, source: Str, chain: Chain) {
-  require chain.length > 0, leads_to(state, id, source, chain.length)
-  claim drew_on(state, id, source)
-}
-
 pub proof fn fed_has_source(
   state: State,
   ids: [Text],

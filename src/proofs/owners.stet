@@ -55,6 +55,12 @@ proof fn numbers_give_ids(state: State, notice: Text, owner: Str, numbered: [Tex
   claim are_jobs_of(state, notice, owner, ids_of(jobs, numbered))
 }
 
+proof fn affected_means_reached(state: State, notice: Text) {
+  claim every id: Text {
+    (true_status(state, notice, id) is not :clear) == reaches(state, notice, id, notice)
+  }
+}
+
 proof fn groups_are_whole(
   state: State,
   found: Assessment,
@@ -85,10 +91,7 @@ proof fn groups_are_whole(
   claim every owner, theirs in groups { are_numbers_of(state, notice, owner, found.ids, theirs) }
 
   assessment.parts_are_true(found, state, notice)
-  prove every id: Text {
-    (true_status(state, notice, id) is not :clear) == reaches(state, notice, id, notice)
-  }
-
+  affected_means_reached(state, notice)
   prove every owner, theirs in groups {
     is_affected_job_of(state, notice, owner, found.ids[theirs[0]])
       and has_job_in(state, owner, found.ids[..found.asked])
@@ -124,10 +127,6 @@ proof fn counts_their_jobs(
   pigeonhole(stored, id => id, ours)
 }
 
-proof fn affected_means_reached(state: State, notice: Text, id: Str) {
-  claim (true_status(state, notice, id) is not :clear) == reaches(state, notice, id, notice)
-}
-
 proof fn open_means_still_reached(state: State, notice: Text, owner: Str, id: Str) {
   require is_owned_by(state, owner, id)
   claim is_open(state, notice, id)
@@ -138,7 +137,7 @@ proof fn open_means_still_reached(state: State, notice: Text, owner: Str, id: St
       other == notice and reaches(state, notice, id, notice)
     }
   } by {
-    triage.still_reaching_reaches(state, notice, owner, id, other)
+    still_reaching_reaches(state, notice, owner, id, other)
   }
 }
 
@@ -225,7 +224,7 @@ proof fn checks_are_listed(sum: Tally, state: State, notice: Text, numbered: [Te
   claim every job, id in numbered {
     (any each in sum.checked { each == job }) == stops_at(state, notice, sum.owner, id)
   } by {
-    affected_means_reached(state, notice, id)
+    affected_means_reached(state, notice)
     checked = ids.filter(each => has_checked(state, sum.owner, each, notice))
     prove checked.has(id) == stops_at(state, notice, sum.owner, id)
   }

@@ -52,13 +52,6 @@ spec fn are_still_reached(
   }
 }
 
-proof fn open_means_reached(state: State, wanted: Text?, owner: Str, id: Str) {
-  require is_owned_by(state, owner, id)
-  claim affected.is_open(state, wanted, id)
-    == (not is_discarded(state, id)
-      and any notice: Text { still_reaches(state, wanted, owner, id, notice) })
-}
-
 // A search for one notice, which stops where it's been checked.
 
 proof fn flow_is_chain(
@@ -218,42 +211,6 @@ proof fn unchecked_are_fed(
 
 // How a notice's still reaching a job compares with its reaching it.
 
-proof fn chain_has_source(
-  state: State,
-  wanted: Text?,
-  owner: Str,
-  id: Str,
-  notice: Str,
-  length: Int,
-) {
-  require comes_unchecked(state, wanted, owner, id, notice, length)
-  claim any source: Text {
-    leads_to(state, id, source, length) and met(state, wanted, source, notice)
-  }
-
-  decreases length
-
-  if length > 0
-      and inputs_of(state, id)
-          .first_where(input => comes_unchecked(state, wanted, owner, input, notice, length - 1))
-        is some(input) {
-    chain_has_source(state, wanted, owner, input, notice, length - 1)
-  }
-}
-
-pub proof fn still_reaching_reaches(state: State, wanted: Text?, owner: Str, id: Str, notice: Str) {
-  require still_reaches(state, wanted, owner, id, notice)
-  claim reaches(state, wanted, id, notice)
-
-  prove every chain: Chain {
-    if chain.length >= 0 and comes_unchecked(state, wanted, owner, id, notice, chain.length) {
-      reaches(state, wanted, id, notice)
-    }
-  } by {
-    chain_has_source(state, wanted, owner, id, notice, chain.length)
-  }
-}
-
 proof fn source_comes_unchecked(
   state: State,
   wanted: Text?,
@@ -380,38 +337,6 @@ proof fn all_are_covered(
 }
 
 // What's first.
-
-proof fn drew_on_by_an_input(state: State, id: Str, source: Str) {
-  claim drew_on(state, id, source)
-    == any input in inputs_of(state, id) { input == source or drew_on(state, input, source) }
-
-  prove every chain: Chain {
-    if chain.length > 0 and leads_to(state, id, source, chain.length) {
-      any input in inputs_of(state, id) { input == source or drew_on(state, input, source) }
-    }
-  } by {
-    if inputs_of(state, id).first_where(input => leads_to(state, input, source, chain.length - 1))
-          is some(input)
-        and chain.length > 1 {
-      draws_on(state, input, source, Chain { length: chain.length - 1 })
-    }
-  }
-
-  prove every input in inputs_of(state, id) {
-    every chain: Chain {
-      if chain.length >= 0 and leads_to(state, input, source, chain.length) {
-        drew_on(state, id, source)
-      }
-    }
-  } by {
-    draws_on(state, id, source, Chain { length: chain.length + 1 })
-  }
-
-  if inputs_of(state, id).has(source) {
-    prove leads_to(state, source, source, 0)
-    draws_on(state, id, source, Chain { length: 1 })
-  }
-}
 
 spec fn drew_on_own_open(state: State, wanted: Text?, owner: Str, id: Str) -> Bool {
   any source: Text {

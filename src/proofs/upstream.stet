@@ -48,33 +48,6 @@ spec fn are_positions(positions: [Size], found: Assessment, id: Str) -> Bool {
   }
 }
 
-proof fn one_more_link(state: State, id: Str, middle: Str, source: Str, length: Int) {
-  require length >= 0, leads_to(state, id, middle, length)
-  require any input in inputs_of(state, middle) { input == source }
-  claim leads_to(state, id, source, length + 1)
-  decreases length
-
-  if length > 0
-      and inputs_of(state, id).first_where(input => leads_to(state, input, middle, length - 1))
-        is some(input) {
-    one_more_link(state, input, middle, source, length - 1)
-  }
-}
-
-proof fn draws_on_inputs(state: State, id: Str, middle: Str, source: Str) {
-  require middle == id or drew_on(state, id, middle)
-  require any input in inputs_of(state, middle) { input == source }
-  claim drew_on(state, id, source)
-
-  prove every chain: Chain {
-    if chain.length >= 0 and leads_to(state, id, middle, chain.length) {
-      drew_on(state, id, source)
-    }
-  } by {
-    one_more_link(state, id, middle, source, chain.length)
-  }
-}
-
 spec fn is_search(
   state: State,
   ids: [Text],

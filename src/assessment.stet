@@ -3,14 +3,12 @@
 import bitset { BitSet }
 import error
 import json { Json }
-import ./affected {
-  are_upstream, Chain, counted_fault, drew_on, inputs_of, is_direct, is_downstream, is_faulty,
-  leads_to, met,
-}
+import ./affected { counted_fault, drew_on, inputs_of, is_direct, is_downstream, is_faulty, met }
 import ./blocks { Block, share_a_moment_on_a_machine }
 import ./exposure
-import ./lineage { Inputs, Consumers, flows_to, is_fed }
+import ./lineage { Inputs, Consumers, is_fed }
 import ./machine_time { is_covered }
+import ./proofs/searches { are_inputs, are_numbers, fed_has_source, is_free, source_feeds }
 import ./roster { Roster }
 import ./state { Notice, State }
 import ./timeline { Timeline }

@@ -10,8 +10,8 @@ import ./assessment { Assessment, true_status }
 import ./flows { Flows, max_searches }
 import ./lineage { is_fed }
 import ./proofs/chains { still_reaching_reaches }
+import ./proofs/searches { are_numbers, fed_is_still_reached, unchecked_still_reaches }
 import ./state { State }
-import ./triage
 
 part proofs/owners
 

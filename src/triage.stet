@@ -1,15 +1,14 @@
 // Works out what one owner's answers leave open. Like an assessment, nothing of this is saved.
 import bitset { BitSet }
 import ./affected {
-  Chain, comes_unchecked, drew_on, has_checked, inputs_of, is_discarded, is_owned_by, leads_to, met,
-  reaches, still_reaches,
+  drew_on, has_checked, inputs_of, is_discarded, is_owned_by, met, reaches, still_reaches,
 }
-import ./assessment {
-  Assessment, Hit, add_jobs, are_inputs, fed_has_source, has_hit, is_free, is_start, source_feeds,
-}
-import ./lineage { flows_to, is_fed }
-import ./proofs/chains {
-  chain_has_source, draws_on, drew_on_by_an_input, open_means_reached, still_reaching_reaches,
+import ./assessment { Assessment, Hit, add_jobs, has_hit }
+import ./lineage { is_fed }
+import ./proofs/chains { drew_on_by_an_input, open_means_reached, still_reaching_reaches }
+import ./proofs/searches {
+  are_inputs, fed_has_source, fed_is_still_reached, is_free, is_start, source_feeds,
+  unchecked_still_reaches,
 }
 import ./sorted_sets { sorted_set }
 import ./state { State }

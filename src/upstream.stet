@@ -1,10 +1,11 @@
 // Works out which notices reached some jobs through their inputs. A page's jobs tend to share a
 // long history, so it's searched for many of them at once.
 import ./affected { are_upstream, Chain, counted_fault, drew_on, inputs_of, leads_to, met }
-import ./assessment { Assessment, Hit, are_inputs, has_hit }
+import ./assessment { Assessment, Hit, has_hit }
 import ./flows { Flows, max_searches }
 import ./lineage { finds_sources, holds_sources, is_input }
 import ./proofs/chains { draws_on_inputs }
+import ./proofs/searches { are_inputs }
 import ./state { State }
 
 part proofs/upstream

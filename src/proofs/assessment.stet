@@ -2,16 +2,6 @@ part of assessment
 
 // In all of these, `ids` has the id of the job that has each number.
 
-pub spec fn are_numbers(numbers: [Size], given: [Text], ids: [Text]) -> Bool {
-  numbers.size == given.size
-    and every at, number in numbers { number < ids.size and ids[number] == given[at] }
-}
-
-pub spec fn are_inputs(state: State, ids: [Text], inputs: [List<Size>]) -> Bool {
-  inputs.size == ids.size
-    and every job, numbers in inputs { are_numbers(numbers, inputs_of(state, ids[job]), ids) }
-}
-
 // These are the positions of just those faults that the run met.
 spec fn are_met(positions: [Size], run: Block, faults: [Block]) -> Bool {
   (every at in positions {
@@ -86,113 +76,6 @@ proof fn hits_are_met(
 proof fn hits_are_direct(state: State, wanted: Text?, faults: Faults, ids: [Text], hits: [Hit]) {
   require faults.are_standing(state, wanted), are_hits(state, faults.blocks, ids, hits)
   claim every job, id in ids { is_direct(state, wanted, id) == is_in_a_hit(job, hits) }
-}
-
-// A search that nothing stops.
-
-pub spec fn is_free(state: State, ids: [Text], inputs: [List<Size>], stops: BitSet) -> Bool {
-  are_inputs(state, ids, inputs) and every job in 0..ids.size { not stops.has(job) }
-}
-
-proof fn flow_has_source(
-  state: State,
-  ids: [Text],
-  inputs: [List<Size>],
-  starts: BitSet,
-  stops: BitSet,
-  job: Int,
-  length: Int,
-) {
-  require is_free(state, ids, inputs, stops), flows_to(inputs, starts, stops, job, length)
-  claim any start, source in ids {
-    starts.has(start) and leads_to(state, ids[job], source, length)
-  }
-
-  decreases length
-
-  if length > 0
-      and inputs[job].find_where(input => flows_to(inputs, starts, stops, input, length - 1))
-        is some(at) {
-    flow_has_source(state, ids, inputs, starts, stops, inputs[job][at], length - 1)
-  }
-}
-
-pub spec fn is_start(ids: [Text], starts: BitSet, source: Str) -> Bool {
-  every job, id in ids {
-    if id == source { starts.has(job) }
-  }
-}
-
-proof fn source_flows(
-  state: State,
-  ids: [Text],
-  inputs: [List<Size>],
-  starts: BitSet,
-  stops: BitSet,
-  job: Int,
-  source: Str,
-  length: Int,
-) {
-  require is_free(state, ids, inputs, stops), 0 <= job < ids.size
-  require leads_to(state, ids[job], source, length), is_start(ids, starts, source)
-  claim flows_to(inputs, starts, stops, job, length)
-  decreases length
-
-  if length > 0
-      and inputs_of(state, ids[job]).find_where(input => leads_to(state, input, source, length - 1))
-        is some(at) {
-    source_flows(state, ids, inputs, starts, stops, inputs[job][at], source, length - 1)
-  }
-}
-
-pub proof fn fed_has_source(
-  state: State,
-  ids: [Text],
-  inputs: [List<Size>],
-  starts: BitSet,
-  stops: BitSet,
-  job: Int,
-) {
-  require is_free(state, ids, inputs, stops),
-    0 <= job < ids.size,
-    is_fed(inputs, starts, stops, job)
-  claim any start, source in ids {
-    starts.has(start) and (source == ids[job] or drew_on(state, ids[job], source))
-  }
-
-  prove every chain: Chain {
-    if chain.length >= 0 and flows_to(inputs, starts, stops, job, chain.length) {
-      any start, source in ids {
-        starts.has(start) and (source == ids[job] or drew_on(state, ids[job], source))
-      }
-    }
-  } by {
-    flow_has_source(state, ids, inputs, starts, stops, job, chain.length)
-  }
-}
-
-pub proof fn source_feeds(
-  state: State,
-  ids: [Text],
-  inputs: [List<Size>],
-  starts: BitSet,
-  stops: BitSet,
-  job: Int,
-  source: Str,
-) {
-  require is_free(state, ids, inputs, stops), 0 <= job < ids.size
-  require source == ids[job] or drew_on(state, ids[job], source), is_start(ids, starts, source)
-  claim is_fed(inputs, starts, stops, job)
-
-  if source != ids[job] {
-    prove every chain: Chain {
-      if chain.length > 0 and leads_to(state, ids[job], source, chain.length) {
-        is_fed(inputs, starts, stops, job)
-      }
-    } by {
-      source_flows(state, ids, inputs, starts, stops, job, source, chain.length)
-    }
-  }
 }
 
 spec fn is_affected(state: State, wanted: Text?, id: Str) -> Bool {

@@ -153,12 +153,8 @@ spec fn stops_at(state: State, notice: Text, owner: Str, id: Str) -> Bool {
 spec fn Tally.is_sum_of(self, state: State, notice: Text, numbered: [Text], done: [Text]) -> Bool {
   @direct_jobs == done.count(id => true_status(state, notice, id) is :direct)
     and @downstream_jobs == done.count(id => true_status(state, notice, id) is :downstream)
-    and assessment.are_numbers(@kept, done.filter(id => is_kept(state, notice, id)), numbered)
-    and assessment.are_numbers(
-      @checked,
-      done.filter(id => has_checked(state, @owner, id, notice)),
-      numbered,
-    )
+    and are_numbers(@kept, done.filter(id => is_kept(state, notice, id)), numbered)
+    and are_numbers(@checked, done.filter(id => has_checked(state, @owner, id, notice)), numbered)
 }
 
 spec fn Tally.is_true(self, state: State, notice: Text, numbered: [Text]) -> Bool {
@@ -243,9 +239,7 @@ proof fn unchecked_are_open(
 
   prove every job in sum.kept { is_still_reached(state, notice, sum.owner, found.ids, job) } by {
     prove is_kept(state, notice, found.ids[job])
-    triage.unchecked_still_reaches(
-      state, notice, sum.owner, found.ids, found.inputs.lists, notice, job,
-    )
+    unchecked_still_reaches(state, notice, sum.owner, found.ids, found.inputs.lists, notice, job)
   }
 }
 
@@ -304,6 +298,6 @@ proof fn search_finds_open(
   prove every job, id in ids {
     is_fed(inputs, starts, stops, job) == still_reaches(state, notice, owner, id, notice)
   } by {
-    triage.fed_is_still_reached(state, notice, owner, ids, inputs, notice, starts, stops, job)
+    fed_is_still_reached(state, notice, owner, ids, inputs, notice, starts, stops, job)
   }
 }

@@ -54,82 +54,6 @@ spec fn are_still_reached(
 
 // A search for one notice, which stops where it's been checked.
 
-proof fn flow_is_chain(
-  state: State,
-  wanted: Text?,
-  owner: Str,
-  ids: [Text],
-  inputs: [List<Size>],
-  notice: Str,
-  starts: BitSet,
-  stops: BitSet,
-  job: Int,
-  length: Int,
-) {
-  require are_inputs(state, ids, inputs), 0 <= job < ids.size
-  require every other, id in ids {
-    starts.has(other) == met(state, wanted, id, notice)
-      and (not reaches(state, wanted, id, notice)
-        or stops.has(other) == has_checked(state, owner, id, notice))
-  }
-
-  claim flows_to(inputs, starts, stops, job, length)
-    == comes_unchecked(state, wanted, owner, ids[job], notice, length)
-  decreases length
-
-  if length > 0 {
-    prove every at, input in inputs[job] {
-      flows_to(inputs, starts, stops, input, length - 1)
-        == comes_unchecked(state, wanted, owner, inputs_of(state, ids[job])[at], notice, length - 1)
-    } by {
-      flow_is_chain(state, wanted, owner, ids, inputs, notice, starts, stops, input, length - 1)
-    }
-
-    // A chain has only jobs that the notice reaches, so checks on the others don't matter.
-    prove every input in inputs_of(state, ids[job]) {
-      if comes_unchecked(state, wanted, owner, input, notice, length - 1) {
-        reaches(state, wanted, ids[job], notice)
-      }
-    } by {
-      chain_has_source(state, wanted, owner, input, notice, length - 1)
-      prove every source: Text {
-        if leads_to(state, input, source, length - 1) { drew_on(state, ids[job], source) }
-      } by {
-        draws_on(state, ids[job], source, Chain { length })
-      }
-    }
-  }
-}
-
-pub proof fn fed_is_still_reached(
-  state: State,
-  wanted: Text?,
-  owner: Str,
-  ids: [Text],
-  inputs: [List<Size>],
-  notice: Str,
-  starts: BitSet,
-  stops: BitSet,
-  job: Int,
-) {
-  require are_inputs(state, ids, inputs), 0 <= job < ids.size
-  require every other, id in ids { starts.has(other) == met(state, wanted, id, notice) }
-  require every other, id in ids {
-    if reaches(state, wanted, id, notice) {
-      stops.has(other) == has_checked(state, owner, id, notice)
-    }
-  }
-
-  claim is_fed(inputs, starts, stops, job) == still_reaches(state, wanted, owner, ids[job], notice)
-
-  prove every chain: Chain {
-    flows_to(inputs, starts, stops, job, chain.length)
-      == comes_unchecked(state, wanted, owner, ids[job], notice, chain.length)
-  } by {
-    flow_is_chain(state, wanted, owner, ids, inputs, notice, starts, stops, job, chain.length)
-  }
-}
-
 proof fn checked_is_fed(
   state: State,
   wanted: Text?,
@@ -209,74 +133,7 @@ proof fn unchecked_are_fed(
   }
 }
 
-// How a notice's still reaching a job compares with its reaching it.
-
-proof fn source_comes_unchecked(
-  state: State,
-  wanted: Text?,
-  owner: Str,
-  ids: [Text],
-  inputs: [List<Size>],
-  notice: Str,
-  job: Int,
-  source: Str,
-  length: Int,
-) {
-  require are_inputs(state, ids, inputs), 0 <= job < ids.size
-  require every id in ids {
-    not (has_checked(state, owner, id, notice) and reaches(state, wanted, id, notice))
-  }
-
-  require leads_to(state, ids[job], source, length), met(state, wanted, source, notice)
-  claim comes_unchecked(state, wanted, owner, ids[job], notice, length)
-  decreases length
-
-  if length > 0
-      and inputs_of(state, ids[job]).find_where(input => leads_to(state, input, source, length - 1))
-        is some(at) {
-    source_comes_unchecked(
-      state,
-      wanted,
-      owner,
-      ids,
-      inputs,
-      notice,
-      inputs[job][at],
-      source,
-      length - 1,
-    )
-  }
-}
-
-pub proof fn unchecked_still_reaches(
-  state: State,
-  wanted: Text?,
-  owner: Str,
-  ids: [Text],
-  inputs: [List<Size>],
-  notice: Str,
-  job: Int,
-) {
-  require are_inputs(state, ids, inputs), 0 <= job < ids.size
-  require every id in ids {
-    not (has_checked(state, owner, id, notice) and reaches(state, wanted, id, notice))
-  }
-
-  require reaches(state, wanted, ids[job], notice)
-  claim still_reaches(state, wanted, owner, ids[job], notice)
-
-  if not met(state, wanted, ids[job], notice) {
-    prove every source: Text, chain: Chain {
-      if chain.length > 0
-          and leads_to(state, ids[job], source, chain.length)
-          and met(state, wanted, source, notice) {
-        still_reaches(state, wanted, owner, ids[job], notice)
-      }
-    } by {
-      source_comes_unchecked(state, wanted, owner, ids, inputs, notice, job, source, chain.length)
-    }
-  }
-}
+// The two kinds of search together.
 
 // Each notice is in one of the searches, or reaches nothing.
 proof fn all_are_covered(

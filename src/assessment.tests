@@ -1,44 +1,13 @@
 import random
 import tasks
-import ./blocks { Machine, Second, Span }
-import ./state { Job }
+import ./blocks { Machine }
+import ./fixtures { add_job, add_notice, block, job_on, notice_on, short_chain }
 import ./upstream { Upstream }
-
-fn on_machine(machine: Machine) -> Block {
-  Block { machines: blocks.ranges_of([machine]), time: Span { start: 0, end: 100 } }
-}
-
-fn add_job(edit state: State, id: Str, machine: Machine, take inputs: List<Text> = []) {
-  state.jobs.insert(id, Job { owner: "ann", project: "climate", run: on_machine(machine), inputs })
-}
-
-fn add_notice(edit state: State, id: Str, machine: Machine, withdrawn_at: Moment? = none) {
-  fault = on_machine(machine)
-  state.notices.insert(id, Notice {
-    summary: "Bad",
-    fault,
-    list: "",
-    posted_at: Moment.epoch(),
-    withdrawn_at,
-  })
-}
-
-fn sample_state() -> State {
-  var state = State {}
-  add_notice(edit state, "memory", 1)
-  add_notice(edit state, "network", 2)
-  add_notice(edit state, "mistake", 0, Moment.epoch())
-  add_job(edit state, "mesh", 0)
-  add_job(edit state, "solve", 1, ["mesh"])
-  add_job(edit state, "refine", 2, ["solve"])
-  add_job(edit state, "plot", 0, ["refine", "unheard-of"])
-  state
-}
 
 fn Assessment.upstream_notices(self, id: Text) -> List<Text> { Upstream(self, [id]).notices(id) }
 
 test "asking about one job follows all that it drew on" {
-  state = sample_state()
+  state = short_chain()
   found = assess(state, none, Set.of(["plot"]))
   expect found.status("plot") == :downstream
     and found.upstream_notices("plot") == ["memory", "network"]
@@ -47,7 +16,7 @@ test "asking about one job follows all that it drew on" {
 }
 
 test "one notice can be assessed by itself" {
-  state = sample_state()
+  state = short_chain()
   found = assess(state, "memory", Set.of(["plot"]))
   expect found.status("refine") == :downstream and found.upstream_notices("plot") == ["memory"]
   expect standing_faults(state, "mistake") == Faults {}
@@ -58,17 +27,9 @@ test "one notice can be assessed by itself" {
 const little_memory = tasks.Limits { memory: 2 << 20 }
 
 test "withdrawn notices with long lists don't use up a report's memory" {
-  var state = sample_state()
-  list = "n".repeat(500_000)
-  for n in 0..40 {
-    state.notices.insert("long{n}", Notice {
-      summary: "Bad",
-      fault: on_machine(0),
-      list,
-      posted_at: Moment.epoch(),
-      withdrawn_at: Moment.epoch(),
-    })
-  }
+  var state = short_chain()
+  notice = Notice { ..notice_on(block([0]), Moment.epoch()), list: "n".repeat(500_000) }
+  for n in 0..40 { state.notices.insert("long{n}", notice) }
 
   status = tasks.isolated(
     limits: little_memory,
@@ -85,18 +46,17 @@ test "a report takes no memory for notices' text, or for those that don't count"
   is_withdrawn: Bool,
   is_narrowed: Bool,
 ) {
-  var notice = Notice { summary: "Bad", fault: on_machine(3), list: "", posted_at: Moment.epoch() }
+  var notice = notice_on(block([3]))
   if is_withdrawn { notice.withdrawn_at = Moment.epoch() }
   match bulk {
     :summary => notice.summary = "n".repeat(4_000)
     :list => notice.list = "n".repeat(4_000)
     :machines => if is_withdrawn or is_narrowed {
-      machines = blocks.ranges_of(List.filled_by(250, i => Machine(3 + 2 * i)))
-      notice.fault = Block { ..notice.fault, machines }
+      notice.fault = block(List.filled_by(250, i => Machine(3 + 2 * i)))
     }
   }
 
-  var state = sample_state()
+  var state = short_chain()
   for n in 0..1_000 { state.notices.insert("bulky{n}", notice) }
   wanted: Text? = if is_narrowed { "memory" } else { none }
   status = tasks.isolated(
@@ -109,19 +69,11 @@ test "a report takes no memory for notices' text, or for those that don't count"
 // The notices and the jobs take turns on one machine, a second each. So no job meets a notice.
 const history = 30_000
 
-fn during(start: Int, end: Int) -> Block {
-  Block { ..on_machine(0), time: Span { start: Second(start), end: Second(end) } }
-}
-
-fn add_fault(edit state: State, id: Str, take fault: Block) {
-  state.notices.insert(id, Notice { summary: "Bad", fault, list: "", posted_at: Moment.epoch() })
-}
-
 fn expect_quickly_clear(take state: State) {
   ids = List.filled_by(history, n => "{n}")
   for n, id in ids {
-    run = during(2 * n + 1, 2 * n + 2)
-    state.jobs.insert(id, Job { owner: "ann", project: "climate", run, inputs: [] })
+    run = block([0], 2 * n + 1, 2 * n + 2)
+    state.jobs.insert(id, job_on(run))
   }
 
   is_clear = tasks.isolated(limits: tasks.Limits { cpu: :total(3s) }, () => {
@@ -135,7 +87,7 @@ fn expect_quickly_clear(take state: State) {
 test "years of notices don't make a report too slow" {
   var state = State {}
   for n in 0..history {
-    add_fault(edit state, n.zero_pad(5), during(2 * n, 2 * n + 1))
+    state.notices.insert(n.zero_pad(5), notice_on(block([0], 2 * n, 2 * n + 1)))
   }
 
   expect_quickly_clear(state)
@@ -158,12 +110,11 @@ test "a report's time doesn't grow with the notices from other times" (
       :shuffled => n * 7_919 % history
     }
 
-    add_fault(edit state, place.zero_pad(5), during(2 * n, 2 * n + 1))
+    state.notices.insert(place.zero_pad(5), notice_on(block([0], 2 * n, 2 * n + 1)))
   }
 
   for n in 0..open_ended {
-    time = Span { start: Second(n * history / 5), end: blocks.max_second }
-    add_fault(edit state, "open{n}", Block { ..on_machine(1), time })
+    state.notices.insert("open{n}", notice_on(block([1], n * history / 5, blocks.max_second)))
   }
 
   expect_quickly_clear(state)

@@ -1,6 +1,4 @@
-fn block(machines: [Machine], start: Second, end: Second) -> Block {
-  Block { machines: ranges_of(machines), time: Span { start, end } }
-}
+import ./fixtures { block }
 
 test "neighboring machines make one range" {
   expect ranges_of([7, 2, 1, 3, 2]) == [Range { first: 1, last: 3 }, Range { first: 7, last: 7 }]

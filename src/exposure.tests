@@ -1,9 +1,6 @@
 import tasks
-import ./blocks { Machine, Second, Span }
-
-fn block(machines: [Machine], start: Second, end: Second) -> Block {
-  Block { machines: blocks.ranges_of(machines), time: Span { start, end } }
-}
+import ./blocks { Machine }
+import ./fixtures { block }
 
 data Run { block: Block, is_direct: Bool = true, is_discarded: Bool = false }
 
@@ -49,7 +46,7 @@ fn laid_out(layout: Layout) -> List<Block> {
   List.filled_by(400, n => match layout {
     :each_has_all => block(all, 0, 400)
     :one_for_each_machine => block([Machine(n)], 0, 400)
-    :one_for_each_second => block(all, Second(n), Second(n + 1))
+    :one_for_each_second => block(all, n, n + 1)
   })
 }
 

@@ -1,8 +1,5 @@
-import ./blocks { Machine, Range }
-
-fn block(machines: [Machine], start: Second, end: Second) -> Block {
-  Block { machines: blocks.ranges_of(machines), time: Span { start, end } }
-}
+import ./blocks { Range }
+import ./fixtures { block }
 
 test "overlapping blocks count a machine-second once" {
   expect machine_seconds([]) == 0

@@ -1,34 +1,20 @@
 import random
 import tasks
-import ./blocks { Block, Second, Span }
-import ./state { Answer, Job, Notice }
+import ./fixtures { block, check_of, job_on, notice_on }
+import ./state { Answer }
 import ./triage { Triage }
 import ./upstream { Upstream }
-
-fn during(start: Int, end: Int) -> Block {
-  Block { machines: blocks.ranges_of([0]), time: Span { start: Second(start), end: Second(end) } }
-}
 
 // Notice "n" hits the jobs numbered below `hit`.
 fn with_notice(hit: Int) -> State {
   var state = State {}
-  state.notices.insert("n", Notice {
-    summary: "Bad",
-    fault: during(0, hit),
-    list: "",
-    posted_at: Moment.epoch(),
-  })
-
+  state.notices.insert("n", notice_on(block([0], 0, hit)))
   state
 }
 
-fn add_job(edit state: State, number: Int, owner: Str, inputs: [Int]) {
-  state.jobs.insert("{number}", Job {
-    owner,
-    project: "climate",
-    run: during(number, number + 1),
-    inputs: inputs.map(input => "{input}"),
-  })
+fn add_numbered_job(edit state: State, number: Int, owner: Str, inputs: [Int]) {
+  run = block([0], number, number + 1)
+  state.jobs.insert("{number}", job_on(run, inputs.map(input => "{input}"), owner))
 }
 
 fn all_entries(state: State) -> List<Entry> {
@@ -42,7 +28,7 @@ test "each of many owners gets the counts that their inbox has" (seed: u64) {
   for number in 0..450 {
     // A job's inputs are near it, and may be later ones, so there are cycles.
     inputs = [number - 1 - rng.below(2), number + 2 - rng.below(6)].filter(input => input != number)
-    add_job(edit state, number, "user{number % 150}", inputs)
+    add_numbered_job(edit state, number, "user{number % 150}", inputs)
     state.answers.insert("{number}", Answer {
       checked: if rng.below(2) == 0 { ["n"] } else { [] },
       discarded: rng.below(5) == 0,
@@ -71,12 +57,10 @@ test "owners who have checked a notice don't each take a search of their own" {
   var state = with_notice(1)
   (jobs, owners) = (60_000, 6_000)
   for number in 0..jobs {
-    add_job(edit state, number, "user{number % owners}", [number - 1])
+    add_numbered_job(edit state, number, "user{number % owners}", [number - 1])
   }
 
-  for number in jobs - owners..jobs {
-    state.answers.insert("{number}", Answer { checked: ["n"], discarded: false, note: none })
-  }
+  for number in jobs - owners..jobs { state.answers.insert("{number}", check_of("n")) }
 
   entries = tasks.isolated(limits: tasks.Limits { cpu: :total(3s), memory: 64 << 20 }, () => {
     all_entries(state)
@@ -99,10 +83,10 @@ test "a report takes a few bytes for each input, wherever the inputs lead" {
       :in_cycles => (number + 1 + 3 * n) % 2_000
     })
 
-    add_job(edit state, number, "ann", inputs.filter(input => input != number))
+    add_numbered_job(edit state, number, "ann", inputs.filter(input => input != number))
   }
 
-  state.answers.insert("1999", Answer { checked: ["n"], discarded: false, note: none })
+  state.answers.insert("1999", check_of("n"))
   tasks.isolated(limits: tasks.Limits { memory: 16_000_000 }, () => {
     ids = state.jobs.all().keys()
     expect all_entries(state)
@@ -113,6 +97,8 @@ test "a report takes a few bytes for each input, wherever the inputs lead" {
   })
 }
 
+fn long_id(number: Int) -> Text { "{10_000_000 + number}.pbs-server01" }
+
 type Reach = one_job | every_job_directly | every_job_downstream
 
 // The ids are as long as PBS's. At 200 bytes a job, a report has room for five million.
@@ -122,20 +108,15 @@ test "a notice's owners take little more memory than one copy of the jobs' ids" 
   var state = with_notice(if reach is :every_job_directly { jobs } else { 1 })
   for number in 0..jobs {
     has_input = number > 1 or (number == 1 and reach is not :one_job)
-    state.jobs.insert(long_id(number), Job {
-      owner: "user{number % 500}",
-      project: "climate",
-      run: during(number, number + 1),
-      inputs: if has_input { [long_id(number - 1)] } else { [] },
-    })
+    inputs: List<Text> = if has_input { [long_id(number - 1)] } else { [] }
+    run = block([0], number, number + 1)
+    state.jobs.insert(long_id(number), job_on(run, inputs, "user{number % 500}"))
   }
 
-  state.answers.insert(long_id(0), Answer { checked: ["n"], discarded: false, note: none })
+  state.answers.insert(long_id(0), check_of("n"))
   entries =
     tasks.isolated(limits: tasks.Limits { memory: 200 * jobs }, () => { all_entries(state) })
 
   expect entries.sum(entry => entry.direct_jobs + entry.downstream_jobs)
     == if reach is :one_job { 1 } else { jobs }
 }
-
-fn long_id(number: Int) -> Text { "{10_000_000 + number}.pbs-server01" }

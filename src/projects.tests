@@ -1,7 +1,7 @@
 import random
 import tasks
-import ./blocks { Block, Machine, Span }
-import ./state { Job, Notice }
+import ./blocks { Machine }
+import ./fixtures { block, job_on, notice_on }
 
 // A center in which each machine's number is at its place in `numbers`. Wide jobs fill it, one
 // round after another, and each notice names `notice_width` neighboring machines for all that time.
@@ -10,38 +10,27 @@ fn center(numbers: [Machine], jobs: Int, notices: Int, notice_width: Int) -> Sta
   for n in 0..jobs {
     (first, round) = (n * 256 % numbers.size, n * 256 / numbers.size)
     run = block(numbers[first..first + 256], round, round + 1)
-    state.jobs.insert("{n}", Job { owner: "ann", project: "p", run, inputs: ["{n - 1}"] })
+    state.jobs.insert("{n}", job_on(run, ["{n - 1}"]))
   }
 
   for n in 0..notices {
     first = n * 50 % (numbers.size - notice_width)
     fault = block(numbers[first..first + notice_width], 0, jobs)
-    state.notices.insert("{n}", Notice {
-      summary: "Bad",
-      fault,
-      list: "",
-      posted_at: Moment.epoch(),
-    })
+    state.notices.insert("{n}", notice_on(fault))
   }
 
   state
-}
-
-fn block(machines: [Machine], start: Int, end: Int) -> Block {
-  Block {
-    machines: blocks.ranges_of(machines),
-    time: Span { start: Second(start), end: Second(end) },
-  }
 }
 
 // Machines are numbered as they're first named, so a rack that comes first numbers them in order.
 fn expect_same_totals(limits: tasks.Limits, build: fn([Machine]) -> State) {
   var numbers = List.filled_by(10_240, n => Machine(n)), rng = random.new(1)
   everything = Question { notice: none, from: 0, to: blocks.max_second }
-  racks_first = add_up(build(numbers), "p", everything)
+  racks_first = add_up(build(numbers), "climate", everything)
   rng.shuffle(edit numbers)
   jobs_first = build(numbers)
-  expect tasks.isolated(limits: limits, () => add_up(jobs_first, "p", everything)) == racks_first
+  expect tasks.isolated(limits: limits, () => add_up(jobs_first, "climate", everything))
+    == racks_first
 }
 
 test "totals take no memory for each job's machines, however those are numbered" {

@@ -1,26 +1,14 @@
 // These tests break each rule in `State.rules` on purpose. The routes never do, so nothing else
 // would notice if a rule were weakened.
 import server/members
-import ./blocks { Span }
+import ./fixtures { block, job_on, notice_on }
 import ./roles { Role }
 
-fn sample_block() -> Block {
-  Block { machines: blocks.ranges_of([0]), time: Span { start: 0, end: 9 } }
-}
-
 fn sample_notice(withdrawn_at: Moment? = none) -> Notice {
-  Notice {
-    summary: "Bad memory",
-    fault: sample_block(),
-    list: "cn1",
-    posted_at: Moment.epoch(),
-    withdrawn_at,
-  }
+  Notice { ..notice_on(block([0]), withdrawn_at), list: "cn1" }
 }
 
-fn sample_job(owner: Str) -> Job {
-  Job { owner, project: "climate", run: sample_block(), inputs: [] }
-}
+fn sample_job(owner: Str) -> Job { job_on(block([0]), owner: owner) }
 
 fn sample_answer() -> Answer { Answer { checked: [], discarded: true, note: none } }
 

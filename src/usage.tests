@@ -1,16 +1,12 @@
-import ./blocks { Block, Span }
+import ./blocks { Block }
+import ./fixtures { block, job_on }
 import ./machines
-import ./state { Job }
 
 fn names_in(list: Str) -> List<Text> { machines.read_machines("machines", list) }
 
 fn put_job(edit state: State, id: Str, list: Str) {
-  run = Block {
-    machines: machines.enroll(edit state, names_in(list)),
-    time: Span { start: 0, end: 9 },
-  }
-
-  state.jobs.put(id, Job { owner: "ann", project: "climate", run, inputs: [] })
+  ranges = machines.enroll(edit state, names_in(list))
+  state.jobs.put(id, job_on(Block { ..block([]), machines: ranges }))
 }
 
 test "a survey points only to the jobs that add a machine" {

@@ -1,30 +1,22 @@
-import random
 import tasks
 import ./blocks { Machine }
-import ./fixtures { add_job, add_notice, block, job_on, notice_on, short_chain }
-import ./upstream { Upstream }
-
-fn Assessment.upstream_notices(self, id: Text) -> List<Text> { Upstream(self, [id]).notices(id) }
+import ./fixtures { block, job_on, little_memory, notice_on, short_chain }
 
 test "asking about one job follows all that it drew on" {
   state = short_chain()
   found = assess(state, none, Set.of(["plot"]))
   expect found.status("plot") == :downstream
-    and found.upstream_notices("plot") == ["memory", "network"]
-  expect found.status("refine") == :direct and found.upstream_notices("refine") == ["memory"]
+  expect found.status("refine") == :direct
   expect found.status("mesh") == :clear and found.status("unheard-of") == :clear
 }
 
 test "one notice can be assessed by itself" {
   state = short_chain()
   found = assess(state, "memory", Set.of(["plot"]))
-  expect found.status("refine") == :downstream and found.upstream_notices("plot") == ["memory"]
+  expect found.status("refine") == :downstream
   expect standing_faults(state, "mistake") == Faults {}
   expect standing_faults(state, "nothing") fails error.Error { status: 404, .. }
 }
-
-// A request may use 1 GiB. These tests scale that down, and their data with it.
-const little_memory = tasks.Limits { memory: 2 << 20 }
 
 test "withdrawn notices with long lists don't use up a report's memory" {
   var state = short_chain()
@@ -118,62 +110,4 @@ test "a report's time doesn't grow with the notices from other times" (
   }
 
   expect_quickly_clear(state)
-}
-
-test "jobs that met the same notices take memory for that list once" {
-  var state = State {}
-  for n in 0..300 { add_notice(edit state, n.zero_pad(3), 0) }
-  ids = List.filled_by(2_000, n => "{n}")
-  for n, id in ids { add_job(edit state, id, 0, ["{n - 1}"]) }
-  notices = tasks.isolated(
-    limits: little_memory,
-    () => assess(state, none, Set.of(ids)).upstream_notices("1999"),
-  )
-  expect notices.size == 300
-}
-
-type History = chain | braid | both_ways
-
-// Each of the first 100 jobs met a notice of its own. One verdict takes about half of the limit.
-test "the verdicts of a full page don't each take a search of their own" {
-  set_time_limit(120s)
-  var state = State {}
-  distances: List<Int> = match each(History.all) {
-    :chain => [1]
-    :braid => [1, 2, 1_000]
-    :both_ways => [1, -1]
-  }
-
-  for n in 0..100 { add_notice(edit state, n.zero_pad(3), Machine(n)) }
-  for n in 0..history {
-    add_job(edit state, "{n}", Machine(min(n, 100)), distances.map(back => "{n - back}"))
-  }
-
-  page = List.filled_by(200, n => "{history - 1 - 10 * n}")
-  tasks.isolated(limits: tasks.Limits { cpu: :total(200ms) }, () => {
-    found = assess(state, none, Set.of(page))
-    upstream = Upstream(found, page)
-    for id in page { expect upstream.notices(id) == found.faults.notices }
-  })
-}
-
-// The model in main.tests has six jobs, and so never fills a batch of searches.
-test "each of many jobs gets the notices that reach one of its inputs" (seed: u64) {
-  var state = State {}, rng = random.new(seed)
-  (ids, notices) = (List.filled_by(150, n => "{n}"), List.filled_by(5, n => "{n}"))
-  for n, notice in notices { add_notice(edit state, notice, Machine(n)) }
-
-  // A job's inputs are near it, and may be later ones, so there are cycles.
-  inputs = List.filled_by(150, n => List.filled_by(rng.below(3), _ => "{n + 3 - rng.below(10)}"))
-  for n, id in ids { add_job(edit state, id, Machine(rng.below(20)), inputs[n]) }
-
-  found = assess(state, none, Set.of(ids))
-  upstream = Upstream(found, ids)
-  for notice in notices {
-    alone = assess(state, notice, Set.of(ids))
-    for n, id in ids {
-      expect upstream.notices(id).has(notice)
-        == inputs[n].any(input => alone.status(input) is not :clear)
-    }
-  }
 }

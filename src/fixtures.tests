@@ -1,6 +1,10 @@
 // The values that the modules' tests build their cases from.
+import tasks
 import ./blocks { Block, Machine, Second, Span }
 import ./state { Answer, Job, Notice, State }
+
+// A request may use 1 GiB. Tests of its memory scale that down, and their data with it.
+pub const little_memory = tasks.Limits { memory: 2 << 20 }
 
 pub fn block(machines: [Machine], start: Int = 0, end: Int = 100) -> Block {
   Block {

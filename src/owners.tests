@@ -22,7 +22,7 @@ fn all_entries(state: State) -> List<Entry> {
   entries_for(state, "n", ids)
 }
 
-// The model in main.tests has two owners, and so never fills a batch of searches.
+// The model in scenes/model.tests has two owners, and so never fills a batch of searches.
 test "each of many owners gets the counts that their inbox has" (seed: u64) {
   var state = with_notice(3), rng = random.new(seed)
   for number in 0..450 {

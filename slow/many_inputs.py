@@ -1,10 +1,9 @@
 #!/usr/bin/env python3
 """Reads reports on 300,000 jobs of 130 inputs each. The server takes about 3 GB."""
 from cases import add_user, chained_job, counts, post_notice, read, upload
-from harness import log_in, start
+from harness import Server, log_in
 
-server = start()
-try:
+with Server():
     root = log_in("root")
     operator, user3 = add_user(root, "olga", "operator"), add_user(root, "user3")
     upload(root, 300_000, lambda n: chained_job(n, range(1, 131)), at_once=3_000)
@@ -19,6 +18,3 @@ try:
     assert counts(read(user3, "/inbox", 10)) == (0, 600, 600)
     verdict = read(user3, "/jobs/10299503", 10)
     assert verdict["status"] == "downstream" and len(verdict["affected_inputs"]) == 130
-finally:
-    server.kill()
-    server.wait()

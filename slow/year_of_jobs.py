@@ -1,7 +1,7 @@
 #!/usr/bin/env python3
 """Has an operator read notices when 3,500,000 jobs are stored."""
 from cases import add_user, counts, job, post_notice, read, upload
-from harness import call, log_in, start
+from harness import Server, call, log_in
 
 JOBS = 3_500_000
 
@@ -20,8 +20,7 @@ def owners_of(operator, notice):
     return [(entry["owner"], counts(entry)) for entry in owners]
 
 
-server = start()
-try:
+with Server():
     root = log_in("root")
     operator = add_user(root, "olga", "operator")
     upload(root, 1, lambda _: job("seed", "user1", "cn00001", 0, 10))
@@ -34,6 +33,3 @@ try:
 
     widest = post_notice(root, "cn[00000-04999]", 100, 100 + JOBS)
     assert owners_of(operator, widest) == sorted((f"user{n}", (7_000, 0, 7_000)) for n in range(500))
-finally:
-    server.kill()
-    server.wait()

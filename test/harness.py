@@ -9,11 +9,34 @@ import urllib.request
 PASSWORD = "a long password"
 
 
-def start(admin="root"):
-    settings = dict(os.environ, ADMIN_NAME=admin, ADMIN_PASSWORD=PASSWORD)
-    server = subprocess.Popen([os.environ["PROGRAM"]], env=settings, stdout=subprocess.PIPE)
-    assert server.stdout.readline(), "the server didn't start"
-    return server
+class Server:
+    """Runs for the length of a `with` block, and is killed however that ends."""
+
+    def __enter__(self):
+        self._start("root")
+        return self
+
+    def __exit__(self, *_):
+        self._kill()
+
+    def restart(self, admin="root"):
+        """Kills the server, and starts it on the same data with this ADMIN_NAME."""
+        self._kill()
+        self._start(admin)
+
+    def stop_cleanly(self):
+        self._process.terminate()
+        assert self._process.wait(60) == 0, "the server didn't stop cleanly"
+
+    def _start(self, admin):
+        settings = dict(os.environ, ADMIN_NAME=admin, ADMIN_PASSWORD=PASSWORD)
+        self._process = subprocess.Popen([os.environ["PROGRAM"]], env=settings,
+                                         stdout=subprocess.PIPE)
+        assert self._process.stdout.readline(), "the server didn't start"
+
+    def _kill(self):
+        self._process.kill()
+        self._process.wait()
 
 
 def call(token, method, path, body=None, status=200):

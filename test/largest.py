@@ -7,7 +7,7 @@ import os
 import time
 from concurrent.futures import ThreadPoolExecutor
 
-from harness import PASSWORD, call, log_in, start
+from harness import PASSWORD, Server, call, log_in
 
 JOBS = int(os.environ.get("JOBS", 100_000))
 MACHINES = 10_000
@@ -174,8 +174,7 @@ def fill_machines(root):
     assert post_notice(root, "spare9-[1-2]", 0, 1, status=400)["names"] == "spare9-1"
 
 
-server = start()
-try:
+with Server() as server:
     root = log_in("root")
     ann = add_researcher(root, "ann")
     call(root, "PUT", "/racks/all", {"machines": f"cn[00000-{MACHINES - 1:05}]"})
@@ -184,16 +183,11 @@ try:
     with ThreadPoolExecutor(8) as pool:
         list(pool.map(lambda _: check_center(root, ann), range(8)))
 
-    server.kill()
-    server.wait()
-    server = start()
+    server.restart()
     check_center(root, ann)
     follow_short_pages(root)
     repeat_a_notice(root)
     name_the_longest(root)
     post_during_corrections(root)
     fill_machines(root)
-    server.terminate()
-    assert server.wait(60) == 0, "the server didn't stop cleanly"
-finally:
-    server.kill()
+    server.stop_cleanly()

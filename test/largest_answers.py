@@ -2,7 +2,7 @@
 """Runs the built server on the largest requests to POST /answers, and on a long answered chain."""
 import time
 
-from harness import PASSWORD, call, log_in, start
+from harness import PASSWORD, Server, call, log_in
 
 JOBS = 100_000
 NOTICES = 300
@@ -69,8 +69,7 @@ def replace_the_answered(root, ann):
     assert call(ann, "GET", "/inbox")["open_jobs"] == JOBS
 
 
-server = start()
-try:
+with Server() as server:
     root = log_in("root")
     account = {"name": "ann", "password": PASSWORD, "role": "researcher"}
     call(root, "POST", "/accounts", account, 201)
@@ -81,11 +80,6 @@ try:
     answer_the_latest(ann, notices)
     check_reports(root, ann, notices)
 
-    server.kill()
-    server.wait()
-    server = start()
+    server.restart()
     check_reports(root, ann, notices)
     replace_the_answered(root, ann)
-finally:
-    server.kill()
-    server.wait()

@@ -2,7 +2,7 @@
 """Reads a notice that reaches 300,000 jobs of 500 owners, who take turns along one chain."""
 import time
 
-from harness import PASSWORD, call, log_in, start
+from harness import PASSWORD, Server, call, log_in
 
 JOBS = 300_000
 OWNERS = 500
@@ -36,8 +36,7 @@ def entry_of(user):
             "open_jobs": user if user < CHECKERS else JOBS // OWNERS}
 
 
-server = start()
-try:
+with Server():
     root = log_in("root")
     for first in range(0, JOBS, 10_000):
         upload(root, first)
@@ -52,6 +51,3 @@ try:
     assert call(tokens[-1], "GET", f"/notices/{notice}")["owners"] == [own]
     inbox = call(tokens[-1], "GET", f"/inbox?notice={notice}&limit=1")
     assert all(inbox[count] == own[count] for count in ("direct_jobs", "downstream_jobs", "open_jobs"))
-finally:
-    server.kill()
-    server.wait()

@@ -1,7 +1,7 @@
 #!/usr/bin/env python3
 """Reads reports on 100,000 wide jobs, whose machines were first named in no particular order."""
 from cases import add_user, counts, job, post_notice, read, upload
-from harness import call, log_in, start
+from harness import Server, call, log_in
 
 END = 10_000_000
 USED = 15_360_000_000
@@ -30,8 +30,7 @@ def withdraw(root, notices):
         call(root, "POST", f"/notices/{notice}/withdraw")
 
 
-server = start()
-try:
+with Server() as server:
     root = log_in("root")
     ann = add_user(root, "ann")
     upload(root, 10_000, small_job)
@@ -40,9 +39,7 @@ try:
     notices = [post_notice(root, "@all", 0, END)]
     check_reports(root, ann, USED)
 
-    server.kill()
-    server.wait()
-    server = start()
+    server.restart()
     check_reports(root, ann, USED)
 
     withdraw(root, notices)
@@ -54,6 +51,3 @@ try:
     for n in range(0, 10_000, 50):
         post_notice(root, f"cn[{n:04}-{n + 49:04}]", 0, END)
     check_reports(root, ann, USED)
-finally:
-    server.kill()
-    server.wait()

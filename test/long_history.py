@@ -1,7 +1,7 @@
 #!/usr/bin/env python3
 """Reads the inbox of a researcher who has 2,000 jobs in a chain of a million."""
 from cases import add_user, chained_job, counts, post_notice, read, upload
-from harness import log_in, start
+from harness import Server, log_in
 
 
 def check_inbox(user3, notice):
@@ -13,8 +13,7 @@ def check_inbox(user3, notice):
         assert job["upstream_notices"] == job["open_notices"] == [notice]
 
 
-server = start()
-try:
+with Server():
     root = log_in("root")
     user3 = add_user(root, "user3")
     upload(root, 1_000_000, lambda n: chained_job(n, [1]))
@@ -23,6 +22,3 @@ try:
 
     upload(root, 1_000_000, lambda n: chained_job(n, [1, 2, 1_000]), replace=True)
     check_inbox(user3, notice)
-finally:
-    server.kill()
-    server.wait()

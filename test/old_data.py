@@ -9,7 +9,7 @@ import os
 import shutil
 from pathlib import Path
 
-from harness import PASSWORD, call, log_in, start
+from harness import PASSWORD, Server, call, log_in
 
 ROLES = {"root": "admin", "ann": "researcher", "bob": "researcher", "slurm": "scheduler",
          "olga": "operator", "ada": "admin"}
@@ -61,8 +61,7 @@ def disable(admin, name, status):
 
 
 os.environ["DATA"] = str(shutil.copytree(Path(__file__).parent / "old-data", "data"))
-server = start()
-try:
+with Server() as server:
     check_roles()
     check_machines()
     check_answers()
@@ -70,11 +69,6 @@ try:
     # The saved admins are equals, and one who's made at a start outranks them both.
     disable("root", "ada", 403)
     disable("ada", "root", 403)
-    server.kill()
-    server.wait()
-    server = start("rescue")
+    server.restart("rescue")
     disable("rescue", "ada", 200)
     disable("rescue", "root", 200)
-finally:
-    server.kill()
-    server.wait()

@@ -1,7 +1,7 @@
 #!/usr/bin/env python3
 """Reads reports on 300,000 jobs of 130 inputs each. The server takes about 3 GB."""
-from cases import add_user, chained_job, counts, post_notice, read, upload
 from harness import Server, log_in
+from helpers import add_user, chained_job, counts, post_notice, read, upload
 
 with Server():
     root = log_in("root")

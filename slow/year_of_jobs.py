@@ -1,7 +1,7 @@
 #!/usr/bin/env python3
 """Has an operator read notices when 3,500,000 jobs are stored."""
-from cases import add_user, counts, job, post_notice, read, upload
 from harness import Server, call, log_in
+from helpers import add_user, counts, job, post_notice, read, upload
 
 JOBS = 3_500_000
 

@@ -4,55 +4,41 @@
 JOBS sets how many jobs to upload.
 """
 import os
-import time
 from concurrent.futures import ThreadPoolExecutor
 
-from harness import PASSWORD, Server, call, log_in
+from harness import Server, call, log_in
+from helpers import add_user, job, post_notice, send_notice, upload
 
 JOBS = int(os.environ.get("JOBS", 100_000))
 MACHINES = 10_000
 HOUR = 3600
 
 
-def add_researcher(root, name):
-    call(root, "POST", "/accounts", {"name": name, "password": PASSWORD, "role": "researcher"}, 201)
-    return log_in(name)
-
-
-def at(second):
-    return time.strftime("%Y-%m-%dT%H:%M:%SZ", time.gmtime(1_700_000_000 + second))
-
-
-def job(id, owner, machines, start, end, inputs=()):
-    return {"id": id, "owner": owner, "project": f"{owner}-project", "machines": machines,
-            "start": at(start), "end": at(end), "inputs": list(inputs)}
-
-
-def post_notice(root, machines, start, end, status=201, **more):
-    notice = {"summary": "Bad memory", "machines": machines, "start": at(start), "end": at(end)}
-    return call(root, "POST", "/notices", dict(notice, **more), status)
+def own_job(id, owner, machines, start, end, inputs=()):
+    """Each owner has a project of their own."""
+    return job(id, owner, machines, start, end, inputs, project=f"{owner}-project")
 
 
 def try_largest_requests(root):
     """Lists of 100,000 names, one of which has no two neighbors, and uploads at both limits."""
-    bo = add_researcher(root, "bo")
+    bo = add_user(root, "bo")
     whole = "big[000001-100000]"
     odd = "big[" + ",".join(f"{n:06}" for n in range(1, 100_000, 2)) + "]"
     assert call(root, "PUT", "/racks/big", {"machines": whole})["machines"] == whole
-    posted = post_notice(root, "@big", -100, -50)
+    posted = send_notice(root, "@big", -100, -50)
     assert posted["machines"] == posted["machines_without_jobs"] == whole
-    assert post_notice(root, odd, -60, -40)["machines"] == odd
-    post_notice(root, "@big,cn00000", -100, -50, status=400)
+    assert send_notice(root, odd, -60, -40)["machines"] == odd
+    send_notice(root, "@big,cn00000", -100, -50, status=400)
 
-    wide = [job(f"wide{n}", "bo", whole, -100, 0) for n in range(4)]
-    wide += [job(f"odd{n}", "bo", odd, -100, 0) for n in range(2)]
-    call(root, "POST", "/jobs", {"jobs": wide[:2] + [job("one", "bo", "big000001", 0, 1)]}, 413)
+    wide = [own_job(f"wide{n}", "bo", whole, -100, 0) for n in range(4)]
+    wide += [own_job(f"odd{n}", "bo", odd, -100, 0) for n in range(2)]
+    call(root, "POST", "/jobs", {"jobs": wide[:2] + [own_job("one", "bo", "big000001", 0, 1)]}, 413)
     for first in range(0, 6, 2):
         assert call(root, "POST", "/jobs", {"jobs": wide[first:first + 2]})["added"] == 2
 
-    small = [job(f"small{n}", "cy", "cn00000", 0, 1) for n in range(10_001)]
+    small = [own_job(f"small{n}", "cy", "cn00000", 0, 1) for n in range(10_001)]
     call(root, "POST", "/jobs", {"jobs": small}, 413)
-    many = [job(f"many{n}", "cy", f"new{n}-[01-20]", 0, 1) for n in range(10_000)]
+    many = [own_job(f"many{n}", "cy", f"new{n}-[01-20]", 0, 1) for n in range(10_000)]
     assert call(root, "POST", "/jobs", {"jobs": many})["added"] == 10_000
 
     moved = [dict(record, owner="di", machines="cn00000") for record in many]
@@ -60,7 +46,7 @@ def try_largest_requests(root):
 
     # This body is just under 8 MB.
     inputs = [f"{n:06}x" for n in range(720_000)]
-    call(root, "POST", "/jobs", {"jobs": [job("gather", "cy", "cn00000", -9, -8, inputs)]})
+    call(root, "POST", "/jobs", {"jobs": [own_job("gather", "cy", "cn00000", -9, -8, inputs)]})
     assert call(root, "GET", "/jobs/gather")["missing_inputs"] == inputs
 
     exposed = 100_000 * 50 + 50_000 * 10
@@ -71,17 +57,16 @@ def try_largest_requests(root):
     assert call(root, "GET", "/projects/bo-project/totals")["machine_seconds"]["exposed"] == exposed
 
 
-def load_center(root):
+def center_job(n):
     """One researcher fills the center with hour-long jobs of 10 machines, all in one chain."""
-    at_once = MACHINES // 10
-    for first in range(0, JOBS, 10_000):
-        jobs = []
-        for n in range(first, min(first + 10_000, JOBS)):
-            hour, machine = n // at_once, n % at_once * 10
-            machines = f"cn[{machine:05}-{machine + 9:05}]"
-            inputs = [str(n - 1)] if n else []
-            jobs.append(job(str(n), "ann", machines, hour * HOUR, (hour + 1) * HOUR, inputs))
-        call(root, "POST", "/jobs", {"jobs": jobs})
+    hour, machine = divmod(n * 10, MACHINES)
+    machines = f"cn[{machine:05}-{machine + 9:05}]"
+    inputs = [str(n - 1)] if n else []
+    return own_job(str(n), "ann", machines, hour * HOUR, (hour + 1) * HOUR, inputs)
+
+
+def load_center(root):
+    upload(root, JOBS, center_job)
 
     # 200 notices cover the first 101 machines for 48 hours, and most of that time more than once.
     for n in range(100):
@@ -116,11 +101,11 @@ def repeat_a_notice(root):
 
 def follow_short_pages(root):
     """10,000 chained jobs are downstream of 250 notices, so 200 verdicts don't fit in a page."""
-    eve = add_researcher(root, "eve")
-    jobs = [job(f"link{n}", "eve", "cn09999", n - 50_000, n - 49_999, [f"link{n - 1}"] if n else [])
-            for n in range(10_000)]
+    eve = add_user(root, "eve")
+    jobs = [own_job(f"link{n}", "eve", "cn09999", n - 50_000, n - 49_999,
+                    [f"link{n - 1}"] if n else []) for n in range(10_000)]
     call(root, "POST", "/jobs", {"jobs": jobs})
-    notices = [post_notice(root, "cn09999", -50_000, -49_999)["id"] for _ in range(250)]
+    notices = [post_notice(root, "cn09999", -50_000, -49_999) for _ in range(250)]
 
     pages = [call(eve, "GET", "/inbox?limit=200")]
     while "next" in pages[-1]:
@@ -134,13 +119,13 @@ def follow_short_pages(root):
 def name_the_longest(root):
     """100,000 names of 253 bytes that don't compact, first unknown and then in a rack."""
     longest = "x" * 245 + "[00000-99999]-a0"
-    assert post_notice(root, longest, 0, 1, status=400)["error"] == "unknown_machines"
-    posted = post_notice(root, longest, 0, 1, allow_unknown_machines=True)
+    assert send_notice(root, longest, 0, 1, status=400)["error"] == "unknown_machines"
+    posted = send_notice(root, longest, 0, 1, allow_unknown_machines=True)
     assert len(posted["machines"]) > 25_000_000
     assert posted["machines_without_jobs"] == posted["machines"]
-    assert post_notice(root, longest, 0, 1, status=400)["error"] == "unknown_machines"
+    assert send_notice(root, longest, 0, 1, status=400)["error"] == "unknown_machines"
     call(root, "PUT", "/racks/longest", {"machines": longest})
-    assert post_notice(root, longest, 0, 1)["machines_without_jobs"] == posted["machines"]
+    assert send_notice(root, longest, 0, 1)["machines_without_jobs"] == posted["machines"]
 
 
 def post_during_corrections(root):
@@ -149,13 +134,13 @@ def post_during_corrections(root):
 
     def correct():
         for n in range(200):
-            moved = job("!first", "fay", f"cn0000{n % 2}", 0, 1)
+            moved = own_job("!first", "fay", f"cn0000{n % 2}", 0, 1)
             call(root, "POST", "/jobs", {"jobs": [moved], "replace": True})
 
     with ThreadPoolExecutor(1) as pool:
         corrections = pool.submit(correct)
         for _ in range(10):
-            assert post_notice(root, "cn00000,@idle", 0, 1)["machines_without_jobs"] == "idle1"
+            assert send_notice(root, "cn00000,@idle", 0, 1)["machines_without_jobs"] == "idle1"
         corrections.result()
 
 
@@ -169,14 +154,14 @@ def fill_machines(root):
     call(root, "PUT", "/racks/more", {"machines": "spare57-10000"})
 
     # This machine is in the last rack, and is unknown once no rack has it.
-    assert post_notice(root, "spare9-1", 0, 1)["machines_without_jobs"] == "spare9-1"
+    assert send_notice(root, "spare9-1", 0, 1)["machines_without_jobs"] == "spare9-1"
     call(root, "PUT", "/racks/spare9", {"machines": "spare9-2"})
-    assert post_notice(root, "spare9-[1-2]", 0, 1, status=400)["names"] == "spare9-1"
+    assert send_notice(root, "spare9-[1-2]", 0, 1, status=400)["names"] == "spare9-1"
 
 
 with Server() as server:
     root = log_in("root")
-    ann = add_researcher(root, "ann")
+    ann = add_user(root, "ann")
     call(root, "PUT", "/racks/all", {"machines": f"cn[00000-{MACHINES - 1:05}]"})
     try_largest_requests(root)
     load_center(root)

@@ -1,30 +1,21 @@
 #!/usr/bin/env python3
 """Runs the built server on the largest requests to POST /answers, and on a long answered chain."""
-import time
-
-from harness import PASSWORD, Server, call, log_in
+from harness import Server, call, log_in
+from helpers import add_user, job, post_notice, upload
 
 JOBS = 100_000
 NOTICES = 300
 ENTRIES = 10_000
 
 
-def at(second):
-    return time.strftime("%Y-%m-%dT%H:%M:%SZ", time.gmtime(1_700_000_000 + second))
-
-
-def upload(root, first, project="p", replace=False):
+def anns_job(n, project="p"):
     """Job n runs in second n, on the results of the one before."""
-    jobs = [{"id": str(n), "owner": "ann", "project": project, "machines": "cn1", "start": at(n),
-             "end": at(n + 1), "inputs": [str(n - 1)] if n else []}
-            for n in range(first, first + ENTRIES)]
-    return call(root, "POST", "/jobs", {"jobs": jobs, "replace": replace})
+    return job(str(n), "ann", "cn1", n, n + 1, [str(n - 1)] if n else [], project)
 
 
 def post_notices(root):
     """Each hits the first half of the chain."""
-    notice = {"summary": "Bad memory", "machines": "cn1", "start": at(0), "end": at(JOBS // 2)}
-    return [call(root, "POST", "/notices", notice, 201)["id"] for _ in range(NOTICES)]
+    return [post_notice(root, "cn1", 0, JOBS // 2) for _ in range(NOTICES)]
 
 
 def send(ann, entries, status=200):
@@ -65,17 +56,15 @@ def check_reports(root, ann, notices):
 
 
 def replace_the_answered(root, ann):
-    assert upload(root, JOBS - ENTRIES, project="q", replace=True)["replaced"] == ENTRIES
+    saved = upload(root, ENTRIES, lambda n: anns_job(JOBS - ENTRIES + n, "q"), replace=True)
+    assert saved["replaced"] == ENTRIES
     assert call(ann, "GET", "/inbox")["open_jobs"] == JOBS
 
 
 with Server() as server:
     root = log_in("root")
-    account = {"name": "ann", "password": PASSWORD, "role": "researcher"}
-    call(root, "POST", "/accounts", account, 201)
-    ann = log_in("ann")
-    for first in range(0, JOBS, ENTRIES):
-        upload(root, first)
+    ann = add_user(root, "ann")
+    upload(root, JOBS, anns_job)
     notices = post_notices(root)
     answer_the_latest(ann, notices)
     check_reports(root, ann, notices)

@@ -1,30 +1,20 @@
 #!/usr/bin/env python3
 """Reads a notice that reaches 300,000 jobs of 500 owners, who take turns along one chain."""
-import time
-
-from harness import PASSWORD, Server, call, log_in
+from harness import Server, call, log_in
+from helpers import add_user, counts, job, post_notice, upload
 
 JOBS = 300_000
 OWNERS = 500
 CHECKERS = 70  # That's more than one batch of searches. Each takes an account, which is slow to make.
 
 
-def at(second):
-    return time.strftime("%Y-%m-%dT%H:%M:%SZ", time.gmtime(1_700_000_000 + second))
-
-
-def upload(root, first):
-    jobs = [{"id": str(n), "owner": f"user{n % OWNERS}", "project": "p", "machines": "cn1",
-             "start": at(n), "end": at(n + 1), "inputs": [str(n - 1)] if n else []}
-            for n in range(first, first + 10_000)]
-    call(root, "POST", "/jobs", {"jobs": jobs})
+def job_in_turn(n):
+    return job(str(n), f"user{n % OWNERS}", "cn1", n, n + 1, [str(n - 1)] if n else [])
 
 
 def check(root, user, notice):
     """User n checks the notice on their job number n, which leaves it open on the n before."""
-    name = f"user{user}"
-    call(root, "POST", "/accounts", {"name": name, "password": PASSWORD, "role": "researcher"}, 201)
-    token = log_in(name)
+    token = add_user(root, f"user{user}")
     entry = {"job": str(user * OWNERS + user), "checked": [notice]}
     call(token, "POST", "/answers", {"answers": [entry]})
     return token
@@ -38,10 +28,8 @@ def entry_of(user):
 
 with Server():
     root = log_in("root")
-    for first in range(0, JOBS, 10_000):
-        upload(root, first)
-    fault = {"summary": "Bad memory", "machines": "cn1", "start": at(0), "end": at(1)}
-    notice = call(root, "POST", "/notices", fault, 201)["id"]
+    upload(root, JOBS, job_in_turn)
+    notice = post_notice(root, "cn1", 0, 1)
     tokens = [check(root, user, notice) for user in range(CHECKERS)]
 
     expected = sorted(map(entry_of, range(OWNERS)), key=lambda e: (-e["open_jobs"], e["owner"]))
@@ -50,4 +38,4 @@ with Server():
     own = entry_of(CHECKERS - 1)
     assert call(tokens[-1], "GET", f"/notices/{notice}")["owners"] == [own]
     inbox = call(tokens[-1], "GET", f"/inbox?notice={notice}&limit=1")
-    assert all(inbox[count] == own[count] for count in ("direct_jobs", "downstream_jobs", "open_jobs"))
+    assert counts(inbox) == counts(own)

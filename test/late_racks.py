@@ -1,7 +1,7 @@
 #!/usr/bin/env python3
 """Reads reports on 100,000 wide jobs, whose machines were first named in no particular order."""
-from cases import add_user, counts, job, post_notice, read, upload
 from harness import Server, call, log_in
+from helpers import add_user, counts, job, post_notice, read, upload
 
 END = 10_000_000
 USED = 15_360_000_000

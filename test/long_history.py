@@ -1,7 +1,7 @@
 #!/usr/bin/env python3
 """Reads the inbox of a researcher who has 2,000 jobs in a chain of a million."""
-from cases import add_user, chained_job, counts, post_notice, read, upload
 from harness import Server, log_in
+from helpers import add_user, chained_job, counts, post_notice, read, upload
 
 
 def check_inbox(user3, notice):

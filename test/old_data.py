@@ -10,10 +10,11 @@ import shutil
 from pathlib import Path
 
 from harness import PASSWORD, Server, call, log_in
+from helpers import job, new_account, new_notice, send_notice
 
 ROLES = {"root": "admin", "ann": "researcher", "bob": "researcher", "slurm": "scheduler",
          "olga": "operator", "ada": "admin"}
-HOUR = {"start": "2027-01-02T10:00:00Z", "end": "2027-01-02T11:00:00Z"}
+START, END = 34 * 3600, 35 * 3600  # That's from 10:00 to 11:00 on 2027-01-02.
 
 
 def check_roles():
@@ -26,25 +27,21 @@ def check_roles():
             call(account["token"], method, path, body, status if is_allowed else refusal)
 
         operates = role in ("operator", "admin")
-        job = dict(HOUR, id=f"by-{name}", owner="cy", project="fusion", machines="cn2")
-        notice = dict(HOUR, summary="Bad memory", machines="cn1")
-        new_account = {"name": f"by-{name}", "password": PASSWORD, "role": "researcher"}
+        record = job(f"by-{name}", "cy", "cn2", START, END, project="fusion")
         expect(name != "bob", "GET", "/jobs/1", refusal=404)
-        expect(role in ("scheduler", "admin"), "POST", "/jobs", {"jobs": [job]})
+        expect(role in ("scheduler", "admin"), "POST", "/jobs", {"jobs": [record]})
         expect(operates, "GET", "/projects/climate/totals", refusal=404)
-        expect(operates, "POST", "/notices", notice, 201)
+        expect(operates, "POST", "/notices", new_notice("cn1", START, END), 201)
         expect(operates, "PUT", "/racks/r2", {"machines": "cn2"})
         expect(role == "admin", "GET", "/accounts")
-        expect(role == "admin", "POST", "/accounts", new_account, 201)
+        expect(role == "admin", "POST", "/accounts", new_account(f"by-{name}"), 201)
 
 
 def check_machines():
     """Only the machines of saved jobs and racks are known, though the others have numbers."""
     olga = log_in("olga")
-    notice = dict(HOUR, summary="Bad memory", machines="cn[1,7-8],cn007")
-    assert call(olga, "POST", "/notices", notice, 400)["names"] == "cn[7-8]"
-    notice["machines"] = "cn1,cn007"
-    assert call(olga, "POST", "/notices", notice, 201)["machines_without_jobs"] == "cn007"
+    assert send_notice(olga, "cn[1,7-8],cn007", START, END, 400)["names"] == "cn[7-8]"
+    assert send_notice(olga, "cn1,cn007", START, END)["machines_without_jobs"] == "cn007"
 
 
 def check_answers():

@@ -1,5 +1,6 @@
-"""What the scripts about a busy center's data share. Seconds count from the start of 2027."""
+"""Makes the scripts' times, jobs, notices and accounts. Seconds count from the start of 2027."""
 import time
+from collections import Counter
 
 from harness import PASSWORD, call, log_in
 
@@ -14,18 +15,35 @@ def job(id, owner, machines, start, end, inputs=(), project="p"):
 
 
 def upload(root, count, job_numbered, at_once=10_000, **more):
+    """Uploads `count` jobs, numbered from 0, and returns the sums of the replies' counts."""
+    saved = Counter()
     for first in range(0, count, at_once):
         jobs = [job_numbered(n) for n in range(first, min(first + at_once, count))]
-        call(root, "POST", "/jobs", dict(more, jobs=jobs))
+        saved.update(call(root, "POST", "/jobs", dict(more, jobs=jobs)))
+    return saved
+
+
+def new_notice(machines, start, end, **more):
+    return dict(more, summary="Bad memory", machines=machines, start=at(start), end=at(end))
+
+
+def send_notice(root, machines, start, end, status=201, **more):
+    """Returns the whole reply, which has to have this status."""
+    return call(root, "POST", "/notices", new_notice(machines, start, end, **more), status)
 
 
 def post_notice(root, machines, start, end):
-    notice = {"summary": "Bad memory", "machines": machines, "start": at(start), "end": at(end)}
-    return call(root, "POST", "/notices", notice, 201)["id"]
+    """Returns the notice's id."""
+    return send_notice(root, machines, start, end)["id"]
+
+
+def new_account(name, role="researcher"):
+    return {"name": name, "password": PASSWORD, "role": role}
 
 
 def add_user(root, name, role="researcher"):
-    call(root, "POST", "/accounts", {"name": name, "password": PASSWORD, "role": role}, 201)
+    """Returns the new account's token."""
+    call(root, "POST", "/accounts", new_account(name, role), 201)
     return log_in(name)
 
 

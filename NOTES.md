@@ -35,7 +35,8 @@ These are the ones that neither SPEC.md nor README.md gives.
 - A `PATCH` of an admin whom the caller doesn't outrank gets 403 `outranked`, even if it's empty, or
   of the caller's own account.
 - An admin made at a start loses that standing once the API gives them a role, even `admin`.
-- An admin who sets someone's password can sign in as them.
+- An admin who sets someone's password can sign in as them, and give answers that look like their
+  own.
 - A job or a project can name a user who has no account yet. They see it once they have one.
 
 ### Jobs
@@ -44,7 +45,8 @@ These are the ones that neither SPEC.md nor README.md gives.
 - A job's id is 1 to 128 printable ASCII characters that a path can hold. So it has no space, slash
   or leading dot, and no `.` or `..` that's set off by `\` or `;`.
 - An id stands for one job for good. A scheduler that reuses ids, or reruns a job under its old one,
-  has to tell the runs apart, as by adding the start time. Jobs are never removed.
+  has to tell the runs apart, as by adding the start time. Jobs are never removed, but `replace`
+  with a reused id overwrites the earlier job, which leaves its owner's inbox without a word.
 - A job's record needs its end, can't name racks, and can't list the job as its own input. Its
   inputs needn't have ended before it began.
 - A job that starts and ends in the same second ran for that one second.
@@ -53,7 +55,11 @@ These are the ones that neither SPEC.md nor README.md gives.
 ### Racks and notices
 - A machine may be in several racks.
 - A notice names the machines that are in a rack when it's posted, and keeps them. If one moved
-  between the fault and the notice, name it by itself.
+  between the fault and the notice, name it by itself, since nothing warns that its jobs are missed.
+- A rack's name becomes a known machine if it's listed before that rack exists, as in the new rack's
+  own list. A notice that leaves out its `@` is then accepted, and misses the rack's machines. Only
+  `machines_without_jobs` hints at that.
+- Only a name's last number is compacted, so `cn[0001-5000]-ib0` comes back as 5,000 separate names.
 - A job that's uploaded while a notice is being posted may be too late to make a machine known, or
   to take it out of `machines_without_jobs`. It's matched all the same, since a notice matches jobs
   whether or not its machines were known.
@@ -66,6 +72,8 @@ These are the ones that neither SPEC.md nor README.md gives.
   affected even if they're someone else's jobs.
 - Owners are told by their inbox alone. No mail is sent, and reading a verdict closes nothing.
 - A project that has no jobs and was never `PUT` gets 404, even for an operator.
+- A leader can narrow the `discarded` total to one second with `from` and `to`, and so learn whether
+  a single job was discarded.
 
 ### Answers
 - An empty `note` is no note. A notice id counts toward a request's 100,000 each time it's sent.

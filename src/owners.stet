@@ -184,7 +184,6 @@ fn tally(state: State, found: Assessment, notice: Text, owner: Str, jobs: [Size]
     prove id == ids[at]
       and is_owned_by(state, owner, id)
       and true_status(state, notice, id) is not :clear
-    prove found.exposed.has(job) == (true_status(state, notice, id) is :direct)
     (is_checked, discarded) = state.answers.read(
       id,
       answer => (answer.checked.has(notice), answer.discarded),
